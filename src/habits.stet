@@ -1,0 +1,131 @@
+// The table of how editing programs name their companion files.
+import csv
+import ./names
+
+const built_in_bytes: [u8] = embed "../habits.csv"
+
+// The part of a document's name that a program puts in the companion's.
+table Part | placeholder: Str {
+  whole    | `{name}`
+  stem     | `{stem}`
+  short    | `{short}`
+}
+
+// An empty list of extensions stands for every document.
+type Habit { program: Text, prefix: Text, part: Part, suffix: Text, extensions: List<Text> }
+
+pub type Habits { rows: List<Habit> }
+
+data Row { program: Text, companion: Text, documents: Text }
+Row is csv.Csv
+
+pub data BadHabit { companion: Text, problem: LogLine }
+
+pub BadHabit is Shown {
+  fn text(self) -> LogLine { "the habit {@companion} {@problem}" }
+}
+
+pub data NoHabits {}
+
+pub NoHabits is Shown {
+  fn text(self) -> LogLine { "the table has no habits" }
+}
+
+pub fn built_in_table() -> Str { built_in_bytes.utf8() else panic("habits.csv is UTF-8") }
+
+pub fn Habits.built_in() -> Habits {
+  Habits.parse(built_in_table()) catch e { panic("habits.csv is valid: {e}") }
+}
+
+pub fn Habits.parse(text: Str) -> Habits {
+  var rows = List<Habit>()
+  for row in csv.decode<Row>(text, ',', csv.RecordOptions { trim_cells: true }) {
+    rows.push(parse_habit(row))
+  }
+
+  // With no habits, every document would look free.
+  if rows.is_empty() { fail NoHabits {} }
+  Habits { rows }
+}
+
+fn parse_habit(row: Row) -> Habit {
+  companion = row.companion
+  part = Part.all.first_where(each => companion.contains(each.placeholder))
+    else fail BadHabit { companion, problem: "needs \{name}, \{stem} or \{short}" }
+
+  (prefix, some(suffix)) = companion.cut_text(part.placeholder) else panic("it was just found")
+  fixed = "{prefix}{suffix}"
+  if fixed.is_blank() or fixed.contains("/") or fixed.contains("\{") {
+    fail BadHabit { companion, problem: "needs one placeholder, some fixed text and no slash" }
+  }
+
+  extensions = row.documents.words().map(word => word.trim_prefix(".").lower_ascii())
+  if extensions.is_empty() {
+    fail BadHabit { companion, problem: "needs extensions, or *" }
+  }
+
+  Habit {
+    program: row.program,
+    prefix: prefix.lower_ascii(),
+    part,
+    suffix: suffix.lower_ascii(),
+    extensions: if extensions.has("*") { [] } else { extensions },
+  }
+}
+
+// Word drops one character from a name that has seven before its extension, and two from a longer
+// one. It counts them as Windows does, so an emoji is two.
+fn shortened(document: Str) -> Str {
+  var length = 0
+  for c in names.stem(document).chars { length += utf16_size(c) }
+
+  var to_drop = (length - 6).clamp(0, 2), start = 0
+  for c in document.chars {
+    if to_drop <= 0 { break }
+    to_drop -= utf16_size(c)
+    start += c.utf8_size()
+  }
+
+  document[start..]
+}
+
+fn utf16_size(c: Char) -> Int {
+  if Int(c) > 0xffff { 2 } else { 1 }
+}
+
+fn Habit.covers(self, document: Str) -> Bool {
+  @extensions.is_empty() or @extensions.has(names.extension(document))
+}
+
+fn Habit.companion_of(self, document: Str) -> Text {
+  middle = match @part {
+    :whole => document
+    :stem => names.stem(document)
+    :short => shortened(document)
+  }
+
+  "{@prefix}{middle}{@suffix}"
+}
+
+fn Habit.could_name(self, lower_name: Str) -> Bool {
+  middle = lower_name.strip_prefix(@prefix)?.strip_suffix(@suffix) else return false
+  not middle.is_empty() and (@part is :stem or @covers(middle))
+}
+
+// Returns the program that would leave a file of this name, or none if it isn't a companion's.
+pub fn Habits.program_of(self, name: Str) -> Text? {
+  lower_name = name.lower_ascii()
+  @rows.first_where(habit => habit.could_name(lower_name))?.program
+}
+
+pub fn Habits.is_companion(self, name: Str) -> Bool { @program_of(name) is not none }
+
+// Returns the `names.key` of each companion that this document could have.
+pub fn Habits.companion_keys(self, document: Str) -> List<Text> {
+  var keys = List<Text>()
+  for habit in @rows {
+    if habit.covers(document) { keys.push(names.key(habit.companion_of(document))) }
+  }
+
+  keys
+}

@@ -1,0 +1,59 @@
+fn fits(companion: Str, document: Str) -> Bool {
+  habits = Habits.built_in()
+  habits.is_companion(companion) and habits.companion_keys(document).has(names.key(companion))
+}
+
+test "each program's companion fits its document" {
+  for (program, companion, document) in [
+    ("Excel", "~$Budget 2027.xlsx", "Budget 2027.xlsx"),
+    ("PowerPoint", "~$Quarterly.pptx", "Quarterly.pptx"),
+    ("Word", "~$cument.docx", "Document.docx"),
+    ("Access", "Stock.laccdb", "Stock.accdb"),
+    ("LibreOffice", ".~lock.Rota.ods#", "Rota.ods"),
+    ("AutoCAD", "Floor.2.dwl2", "Floor.2.dwg"),
+    ("Vim", ".todo.swp", "todo"),
+    ("Emacs", ".#notes.org", "notes.org"),
+  ] {
+    expect fits(companion, document)
+    expect Habits.built_in().program_of(companion) == program
+    expect not Habits.built_in().is_companion(document)
+  }
+}
+
+test "Word shortens a name by its length, and Excel doesn't" {
+  expect fits("~$Report.docx", "Report.docx")
+  expect fits("~$inutes.docx", "Minutes.docx")
+  expect fits("~$port2027.docx", "Report2027.docx") and fits("~$port2027.docx", "Export2027.docx")
+  expect fits("~$ersicht.docx", "Übersicht.docx")
+  expect fits("~$ Figures.docx", "📊 Figures.docx")
+  expect not fits("~$port2027.xlsx", "Report2027.xlsx")
+  expect not fits("~$port.docx", "Report.docx")
+}
+
+test "case and the encoding of an accent don't matter" {
+  expect fits("~$budget.xlsx", "BUDGET.XLSX")
+  expect fits("STOCK.LACCDB", "Stock.accdb")
+  expect fits("~$Caf\u{e9}.xlsx", "Cafe\u{301}.xlsx")
+}
+
+test "any name has the companions that the table gives" (stem: Text) {
+  name = "a{stem}.xlsx"
+  expect fits("~${name}", name) and fits(".~lock.{name}#", name)
+  expect "{stem}.docx".ends_with(shortened("{stem}.docx"))
+}
+
+fn table_of(row: Str) -> Habits { Habits.parse("program,companion,documents\n{row}") }
+
+test "a table of one's own" {
+  habits = table_of(`Ledger, {stem}.LCK, .Book`)
+  expect habits.program_of("May.lck") == "Ledger"
+  expect habits.companion_keys("May.book") == ["may.lck"]
+  expect habits.companion_keys("May.xlsx").is_empty()
+}
+
+test "a table that would hide documents or sessions is refused" {
+  expect table_of("") fails NoHabits {}
+  for row in [`A,lock,*`, `A,{name},*`, `A,locks/{name},*`, `A,{name}.{stem},*`, `A,~{name},`] {
+    expect table_of(row) fails BadHabit { .. }
+  }
+}
