@@ -1,0 +1,116 @@
+// What each folder of the share held when it was last listed. It only reads, and follows no link.
+import io
+import system { FileTime, FsError }
+import ./habits { Habits }
+import ./names
+
+// A save changes a file's stamp, and a rename doesn't.
+pub data Stamp { inode: Int, size: Int, modified: FileTime }
+
+// `fits` has the paths of the documents beside it that it could belong to.
+pub data Companion { program: Text, stamp: Stamp, fits: List<Text> = [] }
+
+// Its maps are by name, and `subfolders` gives each one's inode. If the folder couldn't be listed,
+// `failure` says why, and the rest is what it held before.
+pub data Listing {
+  documents: Map<Text, Stamp> = Map(),
+  companions: Map<Text, Companion> = Map(),
+  subfolders: Map<Text, Int> = Map(),
+  failure: FsError? = none,
+}
+
+pub type Tree { top: Path, pub readonly folders: Map<Text, Listing> = Map() }
+
+pub fn Tree.new(top: Path) -> Tree { Tree { top } }
+
+pub fn Tree.stamp_of(self, document: Str) -> Stamp? {
+  listing = try @folders.get(names.folder_of(document))
+  listing.documents.get(names.name_of(document))
+}
+
+// Returns the folder that the path is in, or the closest one above it that has been listed.
+pub fn Tree.folder_above(self, path: Str) -> Text {
+  var folder = names.folder_of(path)
+  while folder != "" and not @folders.has(folder) { folder = names.folder_of(folder) }
+  folder
+}
+
+pub fn Tree.is_readable(self, path: Str) -> Bool {
+  @folders.get(@folder_above(path)) is some(listing) and listing.failure is none
+}
+
+pub fn Tree.refresh_all(edit self, habits: Habits) {
+  @refresh(habits, [""] + @folders.keys().filter(folder => folder != ""))
+}
+
+// Lists these folders again, and any new ones below them.
+pub fn Tree.refresh(edit self, habits: Habits, folders: [Text]) {
+  top = io.Folder.open_to_read(@top)
+  for start in folders {
+    if start != "" and not @folders.has(start) { continue }  // It went with a folder above it.
+    var pending: List<Text> = [start]
+    while pending.pop() is some(folder) { pending.append(@list(top, habits, folder)) }
+  }
+}
+
+// Lists one folder, and returns its new subfolders.
+fn Tree.list(edit self, top: io.Folder, habits: Habits, folder: Str) -> List<Text> {
+  entries = top.list(folder) catch e {
+    match e.reason {
+      :canceled => fail e
+      // The folder above still names it, so it's tried again until that one has been listed.
+      :missing | :not_folder | :link => List<io.Entry>()
+      else => {
+        @folders.get_or_insert(folder, Listing {}).failure = e.reason
+        return []
+      }
+    }
+  }
+
+  listing = listing_of(habits, folder, entries)
+  before = replace(edit @folders.get_or_insert(folder, Listing {}), Listing {}).subfolders
+  for name, inode in before {
+    if listing.subfolders.get(name) != inode { @forget(names.join(folder, name)) }
+  }
+
+  subfolders = listing.subfolders.map((name, _) => names.join(folder, name))
+  @folders[folder] = listing
+  subfolders.filter(path => not @folders.has(path))
+}
+
+fn Tree.forget(edit self, start: Str) {
+  var pending: List<Text> = [start]
+  while pending.pop() is some(folder) {
+    listing = @folders.swap_remove(folder) else continue
+    for name, _ in listing.subfolders { pending.push(names.join(folder, name)) }
+  }
+}
+
+fn listing_of(habits: Habits, folder: Str, entries: [io.Entry]) -> Listing {
+  var listing = Listing {}
+  for entry in entries {
+    stat = entry.stat
+    stamp = Stamp { inode: stat.inode, size: stat.size, modified: stat.modified }
+    if stat.kind is :folder {
+      listing.subfolders[entry.name] = stat.inode
+    } else if habits.program_of(entry.name) is some(program) {
+      listing.companions[entry.name] = Companion { program, stamp }  // Emacs's is a link.
+    } else if stat.kind is :file {
+      listing.documents[entry.name] = stamp
+    }
+  }
+
+  if not listing.companions.is_empty() { listing.pair(habits, folder) }
+  listing
+}
+
+fn Listing.pair(edit self, habits: Habits, folder: Str) {
+  by_key = @companions.keys().group_by(name => names.key(name))
+  for document, _ in @documents {
+    for key in habits.companion_keys(document) {
+      for name in by_key.get(key) else continue {
+        @companions[name].fits.push_unique(names.join(folder, document))
+      }
+    }
+  }
+}
