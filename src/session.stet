@@ -1,0 +1,125 @@
+// One editing session, as far as its companion shows it, and what the sessions of a document say
+// about whether it's free.
+
+pub data Patience {
+  quiet: Duration,  // Anything that's over sooner than this may be part of a save.
+  crash: Duration,  // until a session is a leftover, once its program has let go of the files
+  stale: Duration,  // the same, for a program that was never seen to keep them open
+}
+
+// Looking at the share takes time. What's found may have happened as late as `ended`, and only
+// what happened before `began` is sure to be found. So a slow look can't shorten a wait.
+pub data Look { began: MonotonicTime, ended: MonotonicTime }
+
+pub fn Look.has_waited(self, since: MonotonicTime, time: Duration) -> Bool {
+  @began - since >= time
+}
+
+// What one look found of a session's companion and documents.
+pub data Signs {
+  is_there: Bool,             // The companion was listed.
+  was_touched: Bool = false,  // The system reported something under the companion's name.
+  has_changed: Bool = false,  // The companion or a document has been written or replaced.
+  is_held: Bool = false,      // A program has one of them locked, or open for writing.
+}
+
+// A leftover is `cleared` while it's missing, but hasn't been for long enough to be sure.
+pub type Phase = live | leftover | cleared | closed
+
+pub type Session {
+  pub readonly active_at: MonotonicTime,
+  pub readonly missing_since: MonotonicTime? = none,
+  held_since: MonotonicTime? = none,
+  keeps_files_open: Bool = false,
+}
+
+pub fn Session.new(active_at: MonotonicTime) -> Session { Session { active_at } }
+
+// Takes in one look, and returns how the session stands after it.
+pub fn Session.observe(edit self, signs: Signs, look: Look, patience: Patience) -> Phase {
+  // It closes when its companion has been missing for the whole quiet time, and no sooner.
+  claim (result is :closed)
+    == (@missing_since is some(since) and look.began - since >= patience.quiet)
+  claim @missing_since
+    == if signs.is_there {
+      none
+    } else if signs.was_touched or old @missing_since is none {
+      some(look.ended)
+    } else {
+      old @missing_since
+    }
+
+  // A companion that's still there is never taken for a closed session.
+  claim if signs.is_there { result is :live | :leftover }
+
+  // A session that shows any sign of life isn't called a leftover.
+  claim if signs.is_held or signs.has_changed { @active_at == look.ended }
+  claim if result is :leftover | :cleared {
+    look.began - @active_at >= min(patience.crash, patience.stale)
+  }
+
+  has_come_back = signs.is_there and @missing_since is not none
+  @note_activity(signs.has_changed or has_come_back, signs.is_held, look, patience.quiet)
+  if signs.is_there {
+    @missing_since = none
+  } else if signs.was_touched or @missing_since is none {
+    @missing_since = look.ended
+  }
+
+  idle_limit = if @keeps_files_open { min(patience.crash, patience.stale) } else { patience.stale }
+  is_abandoned = look.has_waited(@active_at, idle_limit)
+  since = @missing_since else return if is_abandoned { :leftover } else { :live }
+  if look.has_waited(since, patience.quiet) { return :closed }
+  if is_abandoned { :cleared } else { :live }
+}
+
+// Some programs hold their files for the whole session, and others only while they save. Letting
+// go only points to a crash in the first kind, which holds them even when nothing is changing.
+fn Session.note_activity(edit self, has_changed: Bool, is_held: Bool, look: Look, quiet: Duration) {
+  if has_changed or is_held { @active_at = look.ended }
+  if not is_held {
+    @held_since = none
+    if has_changed { @keeps_files_open = false }
+  } else if @held_since is some(since) and not has_changed {
+    if look.has_waited(since, quiet) { @keeps_files_open = true }
+  } else {
+    @held_since = look.ended
+  }
+}
+
+// A session that hasn't closed. `fits` has every document that it may belong to.
+pub data Evidence { companion: Text, program: Text, phase: Phase, fits: List<Text> }
+
+pub type Standing =
+  | free
+  | leftover(Evidence)
+  | open(Evidence)
+  | uncertain(Evidence)
+  | busy  // It has no live session, but is in use or has changed within the quiet time.
+  | missing
+
+// Whether somebody can be given a turn.
+pub fn Standing.is_available(self) -> Bool { self is :free | :leftover(_) }
+
+// Says how a document stands, from all the sessions that may be its own.
+pub fn judge(sessions: [Evidence], is_there: Bool, is_calm: Bool) -> Standing {
+  claim (result is :free) == (sessions.is_empty() and is_there and is_calm)
+  claim if result is :free | :leftover(_) {
+    is_there
+      and is_calm
+      and every each in sessions { each.phase is :leftover and each.fits.size <= 1 }
+  }
+
+  // A name that fits several documents makes each one uncertain, unless another shows it's open.
+  claim if result is :open(sure) { sessions.has(sure) and sure.fits.size <= 1 }
+  claim if sessions.any(each => each.fits.size > 1) { result is :uncertain(_) | :open(_) }
+
+  if sessions.first_where(each => each.phase is :live and each.fits.size <= 1) is some(sure) {
+    return :open(sure)
+  }
+
+  if sessions.first_where(each => each.fits.size > 1) is some(doubt) { return :uncertain(doubt) }
+  if not is_calm or sessions.any(each => each.phase is not :leftover) { return :busy }
+  if not is_there { return :missing }
+  if sessions.first() is some(leftover) { :leftover(leftover) } else { :free }
+}
