@@ -28,6 +28,11 @@ pub fn Tree.stamp_of(self, document: Str) -> Stamp? {
   listing.documents.get(names.name_of(document))
 }
 
+pub fn Tree.companion_at(self, path: Str) -> read Companion? {
+  listing = try @folders.get(names.folder_of(path))
+  listing.companions.get(names.name_of(path))
+}
+
 // Returns the folder that the path is in, or the closest one above it that has been listed.
 pub fn Tree.folder_above(self, path: Str) -> Text {
   var folder = names.folder_of(path)

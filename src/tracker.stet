@@ -1,0 +1,206 @@
+// Follows the share's sessions and documents from one look to the next. It uses no ports.
+import ./habits { Habits }
+import ./names
+import ./session { Evidence, Look, Patience, Phase, Session, Signs, Standing }
+import ./tree { Stamp, Tree }
+
+// A companion's session. A document stays in `documents` until the session closes, since it may be
+// missing from any one listing.
+type Pairing {
+  program: Text,
+  stamp: Stamp,
+  documents: List<Text>,
+  session: Session,
+  phase: Phase = :live,
+}
+
+// A document that has a session, is settling down after one, or is waited for. `stamp` is what it
+// had when it was last seen.
+type Document {
+  stamp: Stamp?,
+  stirred_at: MonotonicTime,
+  is_there: Bool = true,
+  is_held: Bool = false,
+  was_saved: Bool = false,
+  standing: Standing = :busy,
+}
+
+// What the system has reported since the last look. It shows what came and went in between.
+pub type News { touched: Set<Text> = Set(), pub readonly has_gaps: Bool = false }
+
+pub fn News.none() -> News { News {} }
+pub fn News.touch(edit self, path: Str) { @touched.add(path_key(path)) }
+pub fn News.note_gap(edit self) { @has_gaps = true }
+fn News.may_touch(self, key: Str) -> Bool { @has_gaps or @touched.has(key) }
+
+fn path_key(path: Str) -> Text {
+  names.join(names.folder_of(path), names.key(names.name_of(path)))
+}
+
+pub type Event = changed(document: Text, standing: Standing)
+
+pub type Tracker {
+  habits: Habits,
+  patience: Patience,
+  // The date of the first look, until that has been made.
+  starting_at: Moment?,
+  pairings: Map<Text, Pairing> = Map(),
+  documents: Map<Text, Document> = Map(),
+}
+
+pub fn Tracker.new(take habits: Habits, patience: Patience, now: Moment) -> Tracker {
+  Tracker { habits, patience, starting_at: now }
+}
+
+// Nothing is known of a document until it has been watched for a while, so until then it's busy.
+pub fn Tracker.standing(self, document: Str) -> Standing {
+  @documents.get(document)?.standing else :busy
+}
+
+pub fn Tracker.documents(self) -> List<Text> { @documents.keys().sorted() }
+
+// Returns the companions that fit no document.
+pub fn Tracker.strays(self) -> List<Text> {
+  @pairings.keys().filter(companion => @pairings[companion].documents.is_empty()).sorted()
+}
+
+// Takes in one look at the share, and returns what has changed. `is_held` says whether a program
+// has a file locked or open for writing.
+pub fn Tracker.observe(
+  edit self,
+  tree: Tree,
+  news: News,
+  wanted: Set<Text>,
+  look: Look,
+  is_held: fn(Str) -> Bool,
+) -> List<Event> {
+  @pair_companions(tree, look)
+  for path in wanted { @track(path, tree, look) }
+  @observe_documents(tree, news, look, is_held)
+  if @starting_at.take() is some(now) { @backdate_sessions(now, look) }
+  @observe_sessions(tree, news, look, is_held)
+  @judge_documents(wanted, look)
+}
+
+fn Tracker.track(edit self, path: Str, tree: Tree, look: Look) {
+  if @documents.has(path) { return }
+  @documents[path] = Document { stamp: tree.stamp_of(path), stirred_at: look.ended }
+}
+
+fn Tracker.pair_companions(edit self, tree: Tree, look: Look) {
+  for folder, listing in tree.folders {
+    for name, companion in listing.companions {
+      edit pairing = @pairings.get_or_insert(names.join(folder, name), Pairing {
+        program: companion.program,
+        stamp: companion.stamp,
+        documents: [],
+        session: Session.new(look.ended),
+      })
+
+      for path in companion.fits { pairing.documents.push_unique(path) }
+      for path in companion.fits { @track(path, tree, look) }
+    }
+  }
+}
+
+fn Tracker.observe_documents(
+  edit self,
+  tree: Tree,
+  news: News,
+  look: Look,
+  is_held: fn(Str) -> Bool,
+) {
+  by_key = @pairings.keys().group_by(companion => path_key(companion))
+  for path, edit document in @documents {
+    stamp = tree.stamp_of(path)
+    has_come_or_gone = document.is_there != (stamp is not none)
+    document.is_there = stamp is not none
+    document.is_held = document.is_there and is_held(path)
+    document.was_saved = document.is_there and stamp != document.stamp
+    document.stamp = stamp else document.stamp
+
+    companion_keys =
+      @habits.companion_keys(names.name_of(path)).map(key => names.join(names.folder_of(path), key))
+    was_touched = news.may_touch(path_key(path)) or companion_keys.any(key => news.may_touch(key))
+    is_unknown = not tree.is_readable(path)
+    if has_come_or_gone or document.was_saved or document.is_held or was_touched or is_unknown {
+      document.stirred_at = look.ended
+    }
+
+    // A listing can't pair a companion with a document that a save or a rename has just taken away.
+    if document.is_there or document.stamp is none { continue }
+    for key in companion_keys {
+      for companion in by_key.get(key) else continue {
+        @pairings[companion].documents.push_unique(path)
+      }
+    }
+  }
+}
+
+// The files' dates are all there is to say how long the first look's sessions have been idle. After
+// that they're ignored, since they can come from a colleague's computer whose clock is wrong.
+fn Tracker.backdate_sessions(edit self, now: Moment, look: Look) {
+  for _, edit pairing in @pairings {
+    var latest = pairing.stamp.modified
+    for path in pairing.documents {
+      if @documents[path].stamp is some(stamp) and stamp.modified > latest {
+        latest = stamp.modified
+      }
+    }
+
+    pairing.session = Session.new(look.ended - max(now - latest.moment(), 0s))
+  }
+}
+
+fn Tracker.observe_sessions(
+  edit self,
+  tree: Tree,
+  news: News,
+  look: Look,
+  is_held: fn(Str) -> Bool,
+) {
+  for companion, edit pairing in @pairings {
+    stamp = tree.companion_at(companion)?.stamp
+    signs = Signs {
+      is_there: stamp is not none,
+      was_touched: news.may_touch(path_key(companion)) or not tree.is_readable(companion),
+      has_changed: (stamp is some(latest) and latest != pairing.stamp)
+        or pairing.documents.any(path => @documents[path].was_saved),
+      is_held: pairing.documents.any(path => @documents[path].is_held)
+        or (stamp is not none and is_held(companion)),
+    }
+
+    pairing.stamp = stamp else pairing.stamp
+    pairing.phase = pairing.session.observe(signs, look, @patience)
+  }
+
+  @pairings.retain((_, pairing) => pairing.phase is not :closed)
+}
+
+fn Tracker.evidence_by_document(self) -> Map<Text, List<Evidence>> {
+  var found = Map<Text, List<Evidence>>()
+  for companion, pairing in @pairings {
+    fits = pairing.documents.sorted()
+    evidence = Evidence { companion, program: pairing.program, phase: pairing.phase, fits }
+    for path in pairing.documents { found.get_or_insert(path, []).push(evidence) }
+  }
+
+  found
+}
+
+fn Tracker.judge_documents(edit self, wanted: Set<Text>, look: Look) -> List<Event> {
+  var events = List<Event>()
+  evidence = @evidence_by_document()
+  for path, edit document in @documents {
+    is_calm = look.has_waited(document.stirred_at, @patience.quiet)
+    standing = session.judge(evidence.get(path) else [], document.is_there, is_calm)
+    if standing != document.standing { events.push(:changed(path, standing)) }
+    document.standing = standing
+  }
+
+  @documents.retain((path, document) => {
+    wanted.has(path) or evidence.has(path) or document.standing is :busy
+  })
+
+  events
+}
