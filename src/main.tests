@@ -1,0 +1,63 @@
+// These tests run the real main on a simulated machine.
+import file_details
+import server/scenarios { CommandResult, main_host, run_command, wait, write_file }
+
+with scenarios
+
+fn with_share(paths: [Str], scene: fn()) {
+  scenarios.run(main, autostart: false, () => {
+    for path in paths { write_file("share/{path}", "contents") }
+    scene()
+  })
+}
+
+test "look says what's open, uncertain or left over" {
+  with_share(["old/Rota.ods", "old/.~lock.Rota.ods#"], () => {
+    wait(13h)
+    for name in ["Budget.xlsx", "~$Budget.xlsx", "Idle.xlsx", "~$Gone.xlsx"] {
+      write_file("share/{name}", "")
+    }
+
+    for name in ["Report2027.docx", "Export2027.docx", "~$port2027.docx"] {
+      write_file("share/{name}", "")
+    }
+
+    doubt = "uncertain, as ~$port2027.docx could belong to Export2027.docx or Report2027.docx"
+    expect run_command("look share").stdout.lines() == [
+      "Budget.xlsx: open in Excel",
+      "Export2027.docx: {doubt}",
+      "Report2027.docx: {doubt}",
+      "old/Rota.ods: probably free, as .~lock.Rota.ods# is likely left over from a crash",
+      "~$Gone.xlsx: a companion that fits no document",
+    ]
+  })
+}
+
+test "a name can't add a line to the report" {
+  with_share(["a\nb.xlsx", "~$a\nb.xlsx"], () => {
+    expect run_command("look share").stdout.lines().size == 1
+  })
+}
+
+test "look takes a table of one's own" {
+  with_share(["May.book", "May.lck"], () => {
+    write_file("own.csv", run_command("habits").stdout + "Ledger,\{stem}.lck,book\n")
+    expect run_command("look share --habits own.csv")
+      == CommandResult { stdout: "May.book: open in Ledger\n" }
+
+    write_file("own.csv", "program,companion,documents\nLedger,lock,book\n")
+    expect run_command("look share --habits own.csv") == CommandResult {
+      exit_code: 2,
+      stderr: "whenfree: --habits: the habit lock needs \{name}, \{stem} or \{short}\n",
+    }
+  })
+}
+
+test "look fails if it can't see the whole share" {
+  with_share(["hr/Pay.xlsx"], () => {
+    expect run_command("look elsewhere").exit_code == 1
+    main_host().run_function(() => file_details.chmod("share/hr", 0))
+    expect run_command("look share")
+      == CommandResult { exit_code: 1, stderr: "whenfree: can't read ./hr: access is denied\n" }
+  })
+}
