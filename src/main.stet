@@ -1,17 +1,21 @@
 import cli
 import io
+import sockets
 import system
 import ./board
 import ./habits { Habits }
 import ./holders
 import ./session { Look, Patience }
+import ./survey { Pace, Survey }
 import ./tracker { News, Tracker }
 import ./tree { Tree }
+import ./watcher
 
 // Tells waiting colleagues, in turn, when a shared document is free.
 type Command =
-  | look(share: cli.File, LookOptions)  // list the documents that have companions now
-  | habits                              // print the built-in table of naming habits
+  | watch(share: cli.File, WatchOptions)  // follow the sessions until it's stopped
+  | look(share: cli.File, LookOptions)    // list the documents that have companions now
+  | habits                                // print the built-in table of naming habits
 
 Command is cli.Cli
 
@@ -26,9 +30,33 @@ data LookOptions {
 
 LookOptions is cli.Cli { habits as "--habits FILE" }
 
+data WatchOptions {
+  habits: cli.File?,          // a table to use in place of the built-in one
+  quiet: Wait = 10s,          // how long a companion has to stay away before its session is over
+  crash: Wait = 2m,           // how long after its program lets go a session is a likely leftover
+  stale: Wait = usual_stale,  // how long any session can be idle before it's a likely leftover
+  poll: Wait = 1s,            // the time between looks at what has changed or is waited for
+  rescan: Wait = 1m,          // the time between listings of the whole share
+}
+
+WatchOptions is cli.Cli { habits as "--habits FILE" }
+
+data UnusableHabits { why: LogLine }
+
 fn load_habits(file: Path?) -> Habits {
   path = file else return Habits.built_in()
-  Habits.parse(io.read_text(path))
+  Habits.parse(io.read_text(path)) catch e { fail UnusableHabits { why: "{e}" } }
+}
+
+fn watch(share: Path, habits: Habits, options: WatchOptions) -> u8 {
+  _ = io.Folder.open_to_read(share)  // A wrong path should stop it now, and not fail every round.
+  patience = Patience { quiet: options.quiet, crash: options.crash, stale: options.stale }
+  pace = Pace { poll: options.poll, rescan: options.rescan }
+  _ = sockets.until_signal([:int, :term, :hup], 10s, () => {
+    watcher.run(Survey.new(share, habits, patience, pace))
+  })
+
+  0
 }
 
 fn look(share: Path, habits: Habits, stale: Duration) -> u8 {
@@ -48,19 +76,23 @@ fn look(share: Path, habits: Habits, stale: Duration) -> u8 {
   if problems.is_empty() { 0 } else { 1 }
 }
 
-fn main() -> u8 {
-  command = cli.read<Command>("whenfree") catch e { return cli.report(e) }
+fn run(command: Command) -> u8 {
   match command {
-    :look(share, options) => {
-      habits = load_habits(options.habits?.path()) catch e {
-        return io.report(2, "whenfree: --habits: {e}")
-      }
-
-      look(share.path(), habits, options.stale) catch e { io.report(1, "whenfree: {e}") }
-    }
+    :watch(share, options) => watch(share.path(), load_habits(options.habits?.path()), options)
+    :look(share, options) => look(share.path(), load_habits(options.habits?.path()), options.stale)
     :habits => {
       Console.print(habits.built_in_table().trim_end())
       0
+    }
+  }
+}
+
+fn main() -> u8 {
+  command = cli.read<Command>("whenfree") catch e { return cli.report(e) }
+  run(command) catch e {
+    match e {
+      UnusableHabits(table) => io.report(2, "whenfree: --habits: {table.why}")
+      else => io.report(1, "whenfree: {e}")
     }
   }
 }

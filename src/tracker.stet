@@ -64,6 +64,19 @@ pub fn Tracker.strays(self) -> List<Text> {
   @pairings.keys().filter(companion => @pairings[companion].documents.is_empty()).sorted()
 }
 
+// Returns the files whose folders have to be listed for the next look to be trusted.
+pub fn Tracker.paths_to_check(self, wanted: Set<Text>) -> List<Text> {
+  var paths = wanted.keys()
+  for companion, pairing in @pairings {
+    if pairing.session.missing_since is not none
+        or pairing.documents.any(path => wanted.has(path)) {
+      paths.push(companion)
+    }
+  }
+
+  paths
+}
+
 // Takes in one look at the share, and returns what has changed. `is_held` says whether a program
 // has a file locked or open for writing.
 pub fn Tracker.observe(

@@ -1,0 +1,79 @@
+// Keeps the tree and the tracker up to date with the share, a round at a time.
+import io
+import system
+import unix { Change }
+import ./feed { Feed }
+import ./habits { Habits }
+import ./holders
+import ./session { Look, Patience }
+import ./tracker { Event, News, Tracker }
+import ./tree { Tree }
+
+pub data Pace {
+  poll: Duration,    // the time between rounds
+  rescan: Duration,  // the time between listings of the whole share
+}
+
+pub type Survey {
+  pub readonly tree: Tree,
+  pub readonly tracker: Tracker,
+  share: Path,
+  habits: Habits,
+  pace: Pace,
+  feed: Feed,
+  rescan_at: MonotonicTime = MonotonicTime.distant_past(),
+  // These two are about the round that's under way.
+  began: MonotonicTime = MonotonicTime.distant_past(),
+  news: News = News.none(),
+}
+
+pub fn Survey.new(share: Path, habits: Habits, patience: Patience, pace: Pace) -> Survey {
+  tracker = Tracker.new(habits, patience, Clock.now())
+  Survey { tree: Tree.new(share), tracker, share, habits, pace, feed: Feed.new(share) }
+}
+
+// Begins a round. It waits for changes, and lists the folders that they were in.
+pub fn Survey.catch_up(edit self) {
+  @began = Clock.monotonic()
+  changed_folders = @take_in(@feed.listen(@pace.poll))
+  if @news.has_gaps or @began >= @rescan_at {
+    @feed.start()
+    @tree.refresh_all(@habits)
+    @rescan_at = Clock.monotonic() + @pace.rescan
+  } else {
+    @tree.refresh(@habits, changed_folders.keys())
+  }
+}
+
+fn Survey.take_in(edit self, changes: [Change]) -> Set<Text> {
+  var folders = Set<Text>()
+  for change in changes {
+    if change.kind is :events_lost | :watch_ended {
+      @news.note_gap()
+      continue
+    }
+
+    path = system.decode_file_name(change.name)
+    folders.add(@tree.folder_above(path))
+    if change.is_folder { folders.add(path) }
+
+    // A new mode or date isn't a sign of editing.
+    if change.kind is not :metadata_changed { @news.touch(path) }
+  }
+
+  folders
+}
+
+// Ends the round. It lists the folders that a decision depends on, even if no change was reported
+// there, and returns what has changed.
+pub fn Survey.conclude(edit self, wanted: Set<Text>) -> List<Event> {
+  folders = Set.of(@tracker.paths_to_check(wanted).map(path => @tree.folder_above(path)))
+  @tree.refresh(@habits, folders.keys())
+  top = io.Folder.open_to_read(@share)
+  look = Look { began: @began, ended: Clock.monotonic() }
+  news = replace(edit @news, News.none())
+  @tracker.observe(@tree, news, wanted, look, path => holders.is_held(top, path))
+}
+
+// Call it after a round that failed, so that the time isn't taken for quiet.
+pub fn Survey.note_gap(edit self) { @news.note_gap() }
