@@ -24,6 +24,23 @@ pub fn stem(name: Str) -> Str {
 // It's in lower case, and is empty if the name has no dot.
 pub fn extension(name: Str) -> Text { (name.cut_last('.').1 else "").lower_ascii() }
 
+// Whether it's the kind of name that a program gives to a draft or a backup while it saves.
+pub fn is_scratch(name: Str) -> Bool {
+  name.starts_with("~")
+    or name.starts_with(".")
+    or name.starts_with("#")
+    or name.ends_with("~")
+    or extension(name) is "tmp" | "temp" | "bak" | "wbk" | "xlk"
+}
+
+// Returns the path's new name, if it or a folder above it is what was renamed.
+pub fn after_rename(path: Str, from: Str, to: Str) -> Text? {
+  rest = try path.strip_prefix(from)
+  if rest == "" or rest.starts_with("/") { "{to}{rest}" } else { none }
+}
+
+expect after_rename("a/b/c", "a/b", "x") == "x/c" and after_rename("a/bc", "a/b", "x") is none
+expect is_scratch("~WRL0001.tmp") and is_scratch("Rota.ods~") and not is_scratch("Rota.ods")
 expect stem("a.b.XLSX") == "a.b" and extension("a.b.XLSX") == "xlsx"
 expect stem("minutes") == "minutes" and extension("minutes") == ""
 expect folder_of("a/b/c") == "a/b" and name_of("a/b/c") == "c"

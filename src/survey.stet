@@ -46,7 +46,7 @@ pub fn Survey.catch_up(edit self) {
 }
 
 fn Survey.take_in(edit self, changes: [Change]) -> Set<Text> {
-  var folders = Set<Text>()
+  var folders = Set<Text>(), moved_away = Map<Int, Text>()
   for change in changes {
     if change.kind is :events_lost | :watch_ended {
       @news.note_gap()
@@ -56,6 +56,11 @@ fn Survey.take_in(edit self, changes: [Change]) -> Set<Text> {
     path = system.decode_file_name(change.name)
     folders.add(@tree.folder_above(path))
     if change.is_folder { folders.add(path) }
+
+    if change.kind is :moved_away { moved_away[change.move_id] = path }
+    if change.kind is :moved_here and moved_away.get(change.move_id) is some(from) {
+      @news.note_rename(from, path)
+    }
 
     // A new mode or date isn't a sign of editing.
     if change.kind is not :metadata_changed { @news.touch(path) }

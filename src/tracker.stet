@@ -15,10 +15,11 @@ type Pairing {
 }
 
 // A document that has a session, is settling down after one, or is waited for. `stamp` is what it
-// had when it was last seen.
+// had when it was last seen. While it's missing, `moved_to` is where it seems to have gone.
 type Document {
   stamp: Stamp?,
   stirred_at: MonotonicTime,
+  moved_to: Text? = none,
   is_there: Bool = true,
   is_held: Bool = false,
   was_saved: Bool = false,
@@ -26,10 +27,15 @@ type Document {
 }
 
 // What the system has reported since the last look. It shows what came and went in between.
-pub type News { touched: Set<Text> = Set(), pub readonly has_gaps: Bool = false }
+pub type News {
+  touched: Set<Text> = Set(),
+  renames: List<(Text, Text)> = [],
+  pub readonly has_gaps: Bool = false,
+}
 
 pub fn News.none() -> News { News {} }
 pub fn News.touch(edit self, path: Str) { @touched.add(path_key(path)) }
+pub fn News.note_rename(edit self, from: Str, to: Str) { @renames.push((copy from, copy to)) }
 pub fn News.note_gap(edit self) { @has_gaps = true }
 fn News.may_touch(self, key: Str) -> Bool { @has_gaps or @touched.has(key) }
 
@@ -37,7 +43,7 @@ fn path_key(path: Str) -> Text {
   names.join(names.folder_of(path), names.key(names.name_of(path)))
 }
 
-pub type Event = changed(document: Text, standing: Standing)
+pub type Event = changed(document: Text, standing: Standing) | renamed(from: Text, to: Text)
 
 pub type Tracker {
   habits: Habits,
@@ -66,7 +72,7 @@ pub fn Tracker.strays(self) -> List<Text> {
 
 // Returns the files whose folders have to be listed for the next look to be trusted.
 pub fn Tracker.paths_to_check(self, wanted: Set<Text>) -> List<Text> {
-  var paths = wanted.keys()
+  var paths = wanted.keys() + @documents.filter_map((_, document) => document.moved_to)
   for companion, pairing in @pairings {
     if pairing.session.missing_since is not none
         or pairing.documents.any(path => wanted.has(path)) {
@@ -90,9 +96,11 @@ pub fn Tracker.observe(
   @pair_companions(tree, look)
   for path in wanted { @track(path, tree, look) }
   @observe_documents(tree, news, look, is_held)
+  @trace_missing_documents(tree, news)
   if @starting_at.take() is some(now) { @backdate_sessions(now, look) }
   @observe_sessions(tree, news, look, is_held)
-  @judge_documents(wanted, look)
+  renames = @settle_renames(tree, look)
+  renames + @judge_documents(wanted, look)
 }
 
 fn Tracker.track(edit self, path: Str, tree: Tree, look: Look) {
@@ -101,19 +109,42 @@ fn Tracker.track(edit self, path: Str, tree: Tree, look: Look) {
 }
 
 fn Tracker.pair_companions(edit self, tree: Tree, look: Look) {
+  var vanished = Map<Stamp, Text>()
+  for path, pairing in @pairings {
+    if tree.companion_at(path) is none { vanished[pairing.stamp] = path }
+  }
+
   for folder, listing in tree.folders {
     for name, companion in listing.companions {
-      edit pairing = @pairings.get_or_insert(names.join(folder, name), Pairing {
-        program: companion.program,
-        stamp: companion.stamp,
-        documents: [],
-        session: Session.new(look.ended),
-      })
+      path = names.join(folder, name)
+      if not @pairings.has(path) {
+        @pairings[path] = if vanished.get(companion.stamp) is some(before) {
+          @moved_pairing(before, name, tree)
+        } else {
+          Pairing {
+            program: companion.program,
+            stamp: companion.stamp,
+            documents: [],
+            session: Session.new(look.ended),
+          }
+        }
+      }
 
-      for path in companion.fits { pairing.documents.push_unique(path) }
-      for path in companion.fits { @track(path, tree, look) }
+      for document in companion.fits {
+        @pairings[path].documents.push_unique(document)
+        @track(document, tree, look)
+      }
     }
   }
+}
+
+// A companion that has moved takes its session along. If its own name has changed, as after Save
+// As, it leaves behind any document that's still in place. The old pairing closes in the usual way.
+fn Tracker.moved_pairing(self, before: Str, name: Str, tree: Tree) -> Pairing {
+  pairing = @pairings[before]
+  has_same_name = names.name_of(before) == name
+  documents = pairing.documents.filter(path => has_same_name or tree.stamp_of(path) is none)
+  Pairing { ..pairing, documents }
 }
 
 fn Tracker.observe_documents(
@@ -190,10 +221,71 @@ fn Tracker.observe_sessions(
   @pairings.retain((_, pairing) => pairing.phase is not :closed)
 }
 
+// Finds where each missing document has gone: by the renames that were reported, or else by its
+// stamp, which also works for those that weren't.
+fn Tracker.trace_missing_documents(edit self, tree: Tree, news: News) {
+  var lost = Set<Stamp>()
+  for path, edit document in @documents {
+    if document.is_there {
+      document.moved_to = none
+      continue
+    }
+
+    document.follow_renames(path, news)
+    if document.moved_to is some(target) and tree.stamp_of(target) is some(stamp) {
+      document.stamp = stamp
+    } else if document.stamp is some(stamp) {
+      lost.add(stamp)
+    }
+  }
+
+  found = tree.locate(lost)
+  for _, edit document in @documents {
+    if document.is_there { continue }
+    if document.stamp is some(stamp) and found.get(stamp) is some(target) {
+      document.moved_to = target
+    }
+  }
+}
+
+fn Document.follow_renames(edit self, path: Str, news: News) {
+  for (from, to) in news.renames {
+    target = names.after_rename(path, from, to)
+      else names.after_rename(@moved_to else continue, from, to)
+      else continue
+    if not names.is_scratch(names.name_of(target)) { @moved_to = target }
+  }
+}
+
+// A save often renames the old version away and then puts a new one in its place. So a document has
+// only been renamed once its old name has stayed empty for the quiet time.
+fn Tracker.settle_renames(edit self, tree: Tree, look: Look) -> List<Event> {
+  var events = List<Event>()
+  for from in @documents.keys() {
+    if not look.has_waited(@documents[from].stirred_at, @patience.quiet) { continue }
+    to = @documents[from].moved_to else continue
+    if tree.stamp_of(to) is none { continue }
+
+    @documents.swap_remove(from)
+    @track(to, tree, look)
+    for _, edit pairing in @pairings {
+      at = pairing.documents.find(from) else continue
+      pairing.documents.remove(at)
+      pairing.documents.push_unique(to)
+    }
+
+    events.push(:renamed(from, to))
+  }
+
+  events
+}
+
 fn Tracker.evidence_by_document(self) -> Map<Text, List<Evidence>> {
   var found = Map<Text, List<Evidence>>()
   for companion, pairing in @pairings {
-    fits = pairing.documents.sorted()
+    // A document that's being renamed is there under both names, but is only one.
+    fits =
+      Set.of(pairing.documents.map(path => @documents[path].moved_to else path)).keys().sorted()
     evidence = Evidence { companion, program: pairing.program, phase: pairing.phase, fits }
     for path in pairing.documents { found.get_or_insert(path, []).push(evidence) }
   }
@@ -204,8 +296,11 @@ fn Tracker.evidence_by_document(self) -> Map<Text, List<Evidence>> {
 fn Tracker.judge_documents(edit self, wanted: Set<Text>, look: Look) -> List<Event> {
   var events = List<Event>()
   evidence = @evidence_by_document()
+  arriving = Set.of(@documents.filter_map((_, document) => document.moved_to))
   for path, edit document in @documents {
-    is_calm = look.has_waited(document.stirred_at, @patience.quiet)
+    // A new name isn't free until the old name's sessions and line have caught up with it.
+    is_arriving = document.is_there and arriving.has(path)
+    is_calm = look.has_waited(document.stirred_at, @patience.quiet) and not is_arriving
     standing = session.judge(evidence.get(path) else [], document.is_there, is_calm)
     if standing != document.standing { events.push(:changed(path, standing)) }
     document.standing = standing

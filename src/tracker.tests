@@ -13,6 +13,7 @@ type Rig {
   wanted: Set<Text>,
   news: News = News.none(),
   held: Set<Text> = Set(),
+  renames: List<Text> = [],
 }
 
 fn rig(wanted: [Text]) -> Rig {
@@ -44,7 +45,12 @@ fn Rig.looks(edit self, count: Int, document: Str) -> Text {
     @tree.refresh_all(Habits.built_in())
     look = Look { began: Clock.monotonic(), ended: Clock.monotonic() }
     news = replace(edit @news, News.none())
-    _ = @tracker.observe(@tree, news, @wanted, look, path => @held.has(path))
+    for event in @tracker.observe(@tree, news, @wanted, look, path => @held.has(path)) {
+      :renamed(from, to) = event else continue
+      @renames.push("{from} -> {to}")
+      if @wanted.swap_remove(from) { @wanted.add(to) }
+    }
+
     letters.add(match @tracker.standing(document) {
       :free => "F"
       :leftover(_) => "L"
@@ -138,4 +144,100 @@ test "a document that nobody waits for is forgotten after its session" {
   remove("~$a.xlsx")
   _ = watch.looks(4, "a.xlsx")
   expect watch.tracker.documents().is_empty()
+}
+
+fn Rig.rename(edit self, from: Str, to: Str, is_reported: Bool) {
+  io.rename(in_share(from), in_share(to))
+  if is_reported { @news.note_rename(from, to) }
+}
+
+test "a session follows its document to a new name, though the companion keeps the old one" {
+  put(["a.xlsx", "~$a.xlsx"])
+  var watch = rig(["b.xlsx"])
+  _ = watch.looks(1, "a.xlsx")
+  watch.rename("a.xlsx", "b.xlsx", each(true, false))
+  expect watch.looks(6, "b.xlsx") == "bbbooo" and watch.renames == ["a.xlsx -> b.xlsx"]
+
+  remove("~$a.xlsx")
+  expect watch.looks(2, "b.xlsx") == "oo"
+  put(["~$a.xlsx"], "again")
+  expect watch.looks(4, "b.xlsx") == "oooo"
+  remove("~$a.xlsx")
+  expect watch.looks(4, "b.xlsx") == "oooF"
+}
+
+test "a document that's opened and renamed between two looks is still open" {
+  put(["a.xlsx"])
+  var watch = rig(["a.xlsx"])
+  _ = watch.looks(4, "a.xlsx")
+  put(["~$a.xlsx"])
+  watch.rename("a.xlsx", "b.xlsx", each(true, false))
+  expect watch.looks(6, "b.xlsx") == "bbbooo"
+}
+
+test "a reported rename is followed through a save and a second rename" {
+  put(["a.xlsx"])
+  var watch = rig(["a.xlsx"])
+  _ = watch.looks(1, "a.xlsx")
+  watch.rename("a.xlsx", "b.xlsx", true)
+  watch.rename("b.xlsx", "b.tmp", true)
+  put(["b.xlsx"], "saved")
+  watch.rename("b.xlsx", "c.xlsx", true)
+  expect watch.looks(7, "c.xlsx") == "bbbbbbF" and watch.renames == ["a.xlsx -> c.xlsx"]
+}
+
+test "a save that renames the old version away isn't a rename, however slow it is" {
+  put(["a.xlsx", "~$a.xlsx"])
+  var watch = rig(["a.xlsx"])
+  _ = watch.looks(1, "a.xlsx")
+  (backup, looks) = each(("Copy of a.xlsx", 3), ("1F2E.tmp", 9), ("a.xlsx~", 9))
+  watch.rename("a.xlsx", backup, each(true, false))
+  expect watch.looks(looks, "a.xlsx") == "o".repeat(looks)
+  put(["a.xlsx"], "saved")
+  expect watch.looks(5, "a.xlsx") == "ooooo" and watch.renames.is_empty()
+}
+
+test "a document and its companion that are renamed together are one session" {
+  put(["a.xlsx", "~$a.xlsx"])
+  var watch = rig(["a.xlsx"])
+  _ = watch.looks(1, "a.xlsx")
+  is_reported = each(true, false)
+  watch.rename("a.xlsx", "b.xlsx", is_reported)
+  watch.rename("~$a.xlsx", "~$b.xlsx", is_reported)
+  expect watch.looks(6, "b.xlsx") == "oooooo" and watch.tracker.documents() == ["b.xlsx"]
+}
+
+test "Save As frees the document that's left behind" {
+  put(["a.txt", ".a.txt.swp"])
+  var watch = rig(["a.txt"])
+  _ = watch.looks(1, "a.txt")
+  put(["b.txt"])
+  watch.rename(".a.txt.swp", ".b.txt.swp", true)
+  expect watch.looks(4, "a.txt") == "oooF" and watch.looks(1, "b.txt") == "o"
+}
+
+test "a renamed folder keeps its sessions, their documents and their ages" {
+  put(["d/a.xlsx", "d/~$a.xlsx", "d/old.xlsx", "d/~$old.xlsx"])
+  for path in ["d/old.xlsx", "d/~$old.xlsx"] { set_age(path, 2h) }
+  var watch = rig([])
+  _ = watch.looks(1, "d/a.xlsx")
+  is_reported = each(true, false)
+  watch.rename("d/a.xlsx", "d/b.xlsx", is_reported)
+  _ = watch.looks(each(0, 1, 5), "d/b.xlsx")
+  watch.rename("d", "e", is_reported)
+  _ = watch.looks(8, "e/b.xlsx")
+  expect watch.looks(1, "e/b.xlsx") == "o" and watch.looks(1, "e/old.xlsx") == "L"
+  expect watch.tracker.documents() == ["e/b.xlsx", "e/old.xlsx"]
+}
+
+test "a rename is followed even if a save hides the new name when it's due to settle" {
+  put(["a.xlsx", "~$a.xlsx"])
+  var watch = rig(["b.xlsx"])
+  _ = watch.looks(1, "a.xlsx")
+  watch.rename("a.xlsx", "b.xlsx", true)
+  _ = watch.looks(3, "b.xlsx")
+  remove("b.xlsx")
+  _ = watch.looks(1, "b.xlsx")
+  put(["b.xlsx"], "saved")
+  expect watch.looks(6, "b.xlsx") == "oooooo"
 }

@@ -33,6 +33,21 @@ pub fn Tree.companion_at(self, path: Str) -> read Companion? {
   listing.companions.get(names.name_of(path))
 }
 
+// Looks for documents with these stamps under any name but a scratch one.
+pub fn Tree.locate(self, stamps: Set<Stamp>) -> Map<Stamp, Text> {
+  var found = Map<Stamp, Text>()
+  if stamps.is_empty() { return found }
+  for folder, listing in @folders {
+    for name, stamp in listing.documents {
+      if stamps.has(stamp) and not names.is_scratch(name) {
+        found[stamp] = names.join(folder, name)
+      }
+    }
+  }
+
+  found
+}
+
 // Returns the folder that the path is in, or the closest one above it that has been listed.
 pub fn Tree.folder_above(self, path: Str) -> Text {
   var folder = names.folder_of(path)

@@ -32,6 +32,7 @@ fn Watcher.round(edit self) -> List<Text> {
   @survey.catch_up()
   for event in @survey.conclude(Set()) {
     match event {
+      :renamed(from, to) => log("{from}: renamed to {to}")
       :changed(_, :busy) => {}
       :changed(document, standing) => log("{document}: {board.describe(standing)}")
     }
