@@ -1,0 +1,147 @@
+// The waiting line. All documents share one list, in the order that the requests arrived, so two
+// documents' lines merge fairly when one is renamed to the other.
+import system { FileTime }
+import ./session { Look, Standing }
+
+pub type Stage =
+  | waiting
+  | told           // It's their turn, and they have their notice.
+  | taken          // A session began during their turn.
+  | passed         // Their turn ran out.
+  | refused(Text)  // The request doesn't name a document, for this reason.
+
+pub fn Stage.is_in_line(self) -> Bool { self is :waiting | :told }
+
+// A request file as it was when it was read. `asked` is what it says, and `dropped` is its ctime.
+pub data Request { name: Text, asked: Text, dropped: FileTime }
+
+// A ticket lasts as long as its request file, so that a finished request doesn't join again.
+pub data Ticket { request: Request, document: Text, stage: Stage, told_at: MonotonicTime? = none }
+
+pub type Line { pub readonly tickets: List<Ticket> = [] }
+  // Whoever has the turn has nobody ahead of them for that document, waiting or with a turn too.
+  claim every later in 0..@tickets.size {
+    every earlier in 0..later {
+      not (@tickets[later].stage is :told
+        and @tickets[earlier].stage is :waiting | :told
+        and @tickets[earlier].document == @tickets[later].document)
+    }
+  }
+
+pub fn Line.new() -> Line { Line {} }
+
+// Adds a ticket at the back.
+pub fn Line.join(edit self, take ticket: Ticket) {
+  proved require ticket.stage is not :told
+  claim @tickets == old @tickets + [ticket]
+
+  @tickets.push(ticket)
+}
+
+pub fn Line.leave(edit self, at: Size) {
+  require at < @tickets.size
+  claim @tickets == (old @tickets)[..at] + (old @tickets)[at + 1..]
+
+  @tickets.remove(at)
+}
+
+// Notes that a request was saved again. It keeps its place.
+pub fn Line.renew(edit self, at: Size, take request: Request) {
+  require at < @tickets.size
+  claim only_changes(old @tickets, @tickets, at)
+  claim @tickets[at] == Ticket { ..(old @tickets)[at], request }
+
+  @tickets[at].request = request
+}
+
+spec fn only_changes(before: [Ticket], after: [Ticket], at: Int) -> Bool {
+  after.size == before.size
+    and every other in 0..before.size { other == at or after[other] == before[other] }
+}
+
+// Returns whether this person should be told now.
+pub fn Line.is_due(self, at: Size, standing: Standing) -> Bool {
+  require at < @tickets.size
+  claim result
+    == (standing is :free | :leftover(_)
+      and @tickets[at].stage is :waiting
+      and every earlier in 0..at {
+        @tickets[earlier].document != @tickets[at].document
+          or @tickets[earlier].stage is :taken | :passed | :refused(_)
+      })
+
+  ticket = @tickets[at]
+  standing.is_available()
+    and ticket.stage is :waiting
+    and not @tickets[..at].any(
+      ahead => ahead.stage.is_in_line() and ahead.document == ticket.document
+    )
+}
+
+// Call it once the notice is in place, so that a full disk can't use up someone's turn.
+pub fn Line.start_turn(edit self, at: Size, standing: Standing, now: MonotonicTime) {
+  require at < @tickets.size
+  require @is_due(at, standing)
+  claim only_changes(old @tickets, @tickets, at)
+  claim @tickets[at] == Ticket { ..(old @tickets)[at], stage: :told, told_at: now }
+
+  @tickets[at].stage = :told
+  @tickets[at].told_at = now
+}
+
+// Ends this person's turn, if they have one and it's over.
+pub fn Line.review_turn(edit self, at: Size, standing: Standing, look: Look, turn: Duration) {
+  require at < @tickets.size
+  spec before = old @tickets[at]
+  claim only_changes(old @tickets, @tickets, at)
+  claim @tickets[at].request == before.request and @tickets[at].document == before.document
+  claim if before.stage is not :told { @tickets[at] == before }
+
+  // Nobody drops out of the line unless the document was opened or they had their whole turn.
+  claim if before.stage is :told and @tickets[at].stage is not :told | :waiting {
+    standing is :open(_) or (before.told_at is some(start) and look.began - start >= turn)
+  }
+
+  // An unused turn passes on.
+  claim if before.stage is :told and before.told_at is some(start) and look.began - start >= turn {
+    @tickets[at].stage is not :told
+      and (standing is not :free | :leftover(_) or @tickets[at].stage is :passed)
+  }
+
+  claim if before.stage is :told { @tickets[at].told_at == (before.told_at else look.ended) }
+
+  edit ticket = @tickets[at]
+  if ticket.stage is not :told { return }
+
+  // After a restart the turn begins again, since nobody was watching whether it was used.
+  since = ticket.told_at else look.ended
+  is_over = ticket.told_at is not none and look.has_waited(since, turn)
+  ticket.told_at = since
+  ticket.stage = match standing {
+    :open(_) => :taken
+    :uncertain(_) | :missing => :waiting
+    :free | :leftover(_) | :busy => if is_over { :passed } else { :told }
+  }
+}
+
+// Moves a document's line to its new name. A turn for either name is given again, since its notice
+// has the old name, or someone who asked earlier may now be ahead.
+pub fn Line.follow_rename(edit self, from: Str, to: Str) {
+  claim @tickets.size == old @tickets.size
+  claim every at in 0..@tickets.size {
+    @tickets[at].request == (old @tickets)[at].request
+      and @tickets[at].stage.is_in_line() == (old @tickets)[at].stage.is_in_line()
+      and @tickets[at].document
+        == if (old @tickets)[at].document == from { to } else { (old @tickets)[at].document }
+  }
+
+  for edit ticket in @tickets {
+    if ticket.document == from { ticket.document = to }
+    if ticket.document == to and ticket.stage is :told { ticket.stage = :waiting }
+  }
+}
+
+// Returns the documents that somebody is in line for.
+pub fn Line.wanted(self) -> Set<Text> {
+  Set.of(@tickets.filter(ticket => ticket.stage.is_in_line()).map(ticket => ticket.document))
+}

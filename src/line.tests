@@ -1,0 +1,61 @@
+import ./session { Evidence }
+
+const turn = 5m
+
+fn line_of(requests: [(Text, Text)]) -> Line {
+  var line = Line.new()
+  for (name, document) in requests {
+    request = Request { name, asked: document, dropped: FileTime.from_seconds(0) }
+    line.join(Ticket { request, document, stage: :waiting })
+  }
+
+  line
+}
+
+fn session_of(fits: [Text]) -> Evidence {
+  Evidence { companion: "~$a", program: "Word", phase: :live, fits }
+}
+
+// Plays a round in which every document stands the same way, and returns each ticket's stage.
+fn Line.round(edit self, standing: Standing, elapsed: Duration) -> Text {
+  now = MonotonicTime.distant_past() + elapsed
+  for at in 0..@tickets.size {
+    @review_turn(at, standing, Look { began: now, ended: now }, turn)
+    if @is_due(at, standing) { @start_turn(at, standing, now) }
+  }
+
+  @tickets.map(ticket => "{ticket.stage}").join(" ")
+}
+
+test "each document's people are told in order, and an unused turn passes on" {
+  var line = line_of([("Zoe", "a"), ("Ann", "a"), ("Bob", "b"), ("Cy", "a")])
+  expect line.round(:busy, 0s) == "waiting waiting waiting waiting"
+  expect line.round(:free, 1m) == "told waiting told waiting"
+  expect line.round(:free, 6m - 1us) == "told waiting told waiting"
+  expect line.round(:free, 6m) == "passed told passed waiting"
+  expect line.round(:open(session_of(["a"])), 7m) == "passed taken passed waiting"
+  expect line.wanted() == Set.of(["a"])
+  expect line.round(:free, 1h) == "passed taken passed told"
+}
+
+test "someone keeps their place if the document becomes uncertain or goes missing" {
+  var line = line_of([("Ann", "a"), ("Bob", "a")])
+  _ = line.round(:free, 0s)
+  expect line.round(each(:missing, :uncertain(session_of(["a", "b"]))), 1h) == "waiting waiting"
+  expect line.round(:free, 2h) == "told waiting"
+  expect line.round(:free, 2h + 4m) == "told waiting"
+}
+
+test "leaving gives the turn to the next person" {
+  var line = line_of([("Ann", "a"), ("Bob", "a")])
+  _ = line.round(:free, 0s)
+  line.leave(0)
+  expect line.round(:free, 1s) == "told"
+}
+
+test "two lines merge in the order that people asked" {
+  var line = line_of([("Ann", "a"), ("Bob", "b"), ("Cy", "c")])
+  expect line.round(:free, 0s) == "told told told"
+  line.follow_rename("a", "b")
+  expect line.round(:free, 1s) == "told waiting told"
+}
