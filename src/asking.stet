@@ -1,0 +1,81 @@
+// What a request says, and which document that is.
+import ./names
+import ./tree { Tree }
+
+pub type Content = blank | not_text | line(Text)
+
+// Returns the first line that isn't blank, in any encoding that Notepad or PowerShell would use.
+pub fn read_content(bytes: [u8]) -> Content {
+  wide = bytes.strip_prefix([0xff, 0xfe]) else return first_line(bytes)
+  first_line(Text.from_utf16(wide.chunks(2).filter_map(pair => pair.le16(0))))
+}
+
+fn first_line(bytes: [u8]) -> Content {
+  if bytes.has(0) { return :not_text }
+  unmarked = bytes.replace("\u{feff}", "")
+  line = unmarked.trim().cut('\n').0.cut('\r').0.trim()
+  if line.is_empty() { return :blank }
+  :line(if line.utf8() is some(text) { copy text } else { Text.from_latin1(line) })
+}
+
+// Returns the path as the tree spells paths.
+pub fn path_of(asked: Str) -> Text {
+  asked.trim_chars("\"")
+    .replace("\\", "/")
+    .split('/')
+    .filter(name => name != "" and name != ".")
+    .join("/")
+}
+
+pub type Answer =
+  | found(Text)
+  | unclear(List<Text>)  // These have that file name, but the request doesn't single one out.
+  | nothing
+
+// The documents that some requests could mean, by the key of their file name.
+pub type Candidates { by_name: Map<Text, List<Text>> }
+
+// `hidden` has documents that a save may be keeping out of the tree just now.
+pub fn Candidates.new(requests: [Text], tree: Tree, hidden: [Text]) -> Candidates {
+  var candidates = Candidates { by_name: Map() }
+  for asked in requests {
+    candidates.by_name[names.key(names.name_of(path_of(asked)))] = []
+  }
+
+  if requests.is_empty() { return candidates }
+
+  for folder, listing in tree.folders {
+    for name, _ in listing.documents { candidates.consider(folder, name) }
+  }
+
+  for path in hidden {
+    if tree.stamp_of(path) is none {
+      candidates.consider(names.folder_of(path), names.name_of(path))
+    }
+  }
+
+  candidates
+}
+
+fn Candidates.consider(edit self, folder: Str, name: Str) {
+  if edit @by_name.get(names.key(name)) is some(paths) { paths.push(names.join(folder, name)) }
+}
+
+// A request can give the path from the top of the share, or any ending of it that only one document
+// has. Where the share is on a colleague's own computer isn't known, so a full path from there only
+// counts for its file name.
+pub fn Candidates.resolve(self, asked: Str) -> Answer {
+  path = path_of(asked)
+  namesakes = @by_name.get(names.key(names.name_of(path))) else return :nothing
+  if namesakes.is_empty() { return :nothing }
+  if namesakes.has(path) { return :found(path) }
+
+  key = names.key(path)
+  if namesakes.filter(each => names.key(each) == key) is [only] { return :found(only) }
+  endings = namesakes.filter(each => is_full_path(asked) or names.key(each).ends_with("/{key}"))
+  if endings is [only] { :found(only) } else { :unclear(namesakes.sorted()) }
+}
+
+fn is_full_path(asked: Str) -> Bool {
+  asked.trim_chars("\"").bytes is ['/' | '\\', ..] | [_, ':', '/' | '\\', ..]
+}

@@ -1,0 +1,47 @@
+import system { FakeDisk }
+import ./habits { Habits }
+
+with Fs, Disk, FileInfo, FileControl = FakeDisk.new()
+
+test "a request is read as office computers write it" {
+  expect read_content("\u{feff}\r\n  Café.ods \r\nThanks!\r\n") == :line("Café.ods")
+  expect read_content([0x43, 0xe9]) == :line("Cé")
+  expect read_content([0xff, 0xfe, 0xe9, 0, 0x3d, 0xd8, 0xca, 0xdc, 0x0d, 0]) == :line("é📊")
+  expect read_content(each("", " \r\n", "\u{feff}", "\t\u{feff}")) == :blank
+  expect read_content("PK\u{3}\u{4}\u{0}") == :not_text
+}
+
+test "any bytes give at most one line" (bytes: List<u8>, is_wide: Bool) {
+  mark: List<u8> = if is_wide { [0xff, 0xfe] } else { [] }
+  if read_content(mark + bytes) is :line(text) { expect text.lines().size == 1 }
+}
+
+fn answer(asked: Str, hidden: [Text] = []) -> Answer {
+  for path in ["Rota.ods", "hr/Rota.ods", "hr/Pay.xlsx", "hr/2027/Plan.docx", "it/2027/Plan.docx"] {
+    Fs.files["share/{path}"] = []
+  }
+
+  var tree = Tree.new("share")
+  tree.refresh_all(Habits.built_in())
+  Candidates.new([copy asked], tree, hidden).resolve(asked)
+}
+
+test "a path, or an ending that only one document has" {
+  expect answer(each("Rota.ods", "rota.ODS", "./Rota.ods", "/Rota.ods")) == :found("Rota.ods")
+  expect answer(each(`HR\rota.ods`, `"hr/Rota.ods"`)) == :found("hr/Rota.ods")
+  expect answer(each("pay.xlsx", `"S:\hr\Pay.xlsx"`, `\\nas\all\hr\Pay.xlsx`))
+    == :found("hr/Pay.xlsx")
+}
+
+test "it doesn't guess between documents" {
+  plans: List<Text> = ["hr/2027/Plan.docx", "it/2027/Plan.docx"]
+  expect answer(each("Plan.docx", "2027/Plan.docx", `S:\Plan.docx`)) == :unclear(plans)
+  expect answer(each("it/Pay.xlsx", "r/Pay.xlsx", "../hr/Pay.xlsx")) == :unclear(["hr/Pay.xlsx"])
+  expect answer(each("Other.xlsx", "hr", "/", "../../etc/passwd")) == :nothing
+}
+
+test "a document that a save has hidden still counts" {
+  expect answer("Pay.xlsx", ["hr/Pay.xlsx"]) == :found("hr/Pay.xlsx")
+  expect answer("Pay.xlsx", ["Pay.xlsx"]) == :found("Pay.xlsx")
+  expect answer("Pay.xlsx", ["it/Pay.xlsx"]) == :unclear(["hr/Pay.xlsx", "it/Pay.xlsx"])
+}
