@@ -1,5 +1,6 @@
 // The report of how the share's documents stand.
 import printf
+import ./line { Line }
 import ./names
 import ./session { Standing }
 import ./tracker { Tracker }
@@ -22,9 +23,32 @@ pub fn describe(standing: Standing) -> Text {
   }
 }
 
-pub fn lines(tracker: Tracker) -> List<Text> {
-  tracker.documents().map(path => "{path}: {describe(tracker.standing(path))}")
-    + tracker.strays().map(path => "{path}: a companion that fits no document")
+// Has a line for each document, with its queue below it.
+pub fn lines(tracker: Tracker, line: Line) -> List<Text> {
+  queues =
+    line.tickets.filter(ticket => ticket.stage.is_in_line()).group_by(ticket => ticket.document)
+  var report = List<Text>()
+  for path in tracker.documents() {
+    report.push("{path}: {describe(tracker.standing(path))}")
+    for at, ticket in queues.get(path) else continue {
+      turn = if ticket.stage is :told { " has the turn" } else { "" }
+      report.push("  {at + 1}. {ticket.request.person()}{turn}")
+    }
+  }
+
+  report + tracker.strays().map(path => "{path}: a companion that fits no document")
+}
+
+// The text of the status file.
+pub fn page(tracker: Tracker, line: Line, problems: [Text]) -> Text {
+  var report = lines(tracker, line)
+  if report.is_empty() { report.push("No document is open, and nobody is waiting.") }
+  if not problems.is_empty() { report.push("") }
+  report.extend(problems)
+  report.push("")
+  report.push("To wait for a document, put its name in a text file, and save that in the requests")
+  report.push("folder under your own name. To leave the line, delete your request.")
+  report.map(each => "{printable(each)}\n").join("")
 }
 
 pub fn unreadable_folders(tree: Tree) -> List<Text> {

@@ -15,6 +15,8 @@ pub fn Stage.is_in_line(self) -> Bool { self is :waiting | :told }
 // A request file as it was when it was read. `asked` is what it says, and `dropped` is its ctime.
 pub data Request { name: Text, asked: Text, dropped: FileTime }
 
+pub fn Request.person(self) -> Str { @name.trim_suffix(".txt") }
+
 // A ticket lasts as long as its request file, so that a finished request doesn't join again.
 pub data Ticket { request: Request, document: Text, stage: Stage, told_at: MonotonicTime? = none }
 

@@ -3,8 +3,11 @@ import io
 import sockets
 import system
 import ./board
+import ./desk { Desk }
 import ./habits { Habits }
 import ./holders
+import ./inbox { Inbox }
+import ./line { Line }
 import ./session { Look, Patience }
 import ./survey { Pace, Survey }
 import ./tracker { News, Tracker }
@@ -13,7 +16,7 @@ import ./watcher
 
 // Tells waiting colleagues, in turn, when a shared document is free.
 type Command =
-  | watch(share: cli.File, WatchOptions)  // follow the sessions until it's stopped
+  | watch(share: cli.File, WatchOptions)  // follow the sessions and serve the waiting line
   | look(share: cli.File, LookOptions)    // list the documents that have companions now
   | habits                                // print the built-in table of naming habits
 
@@ -31,6 +34,7 @@ data LookOptions {
 LookOptions is cli.Cli { habits as "--habits FILE" }
 
 data WatchOptions {
+  desk: cli.File,             // the folder for requests and notices, which may be inside the share
   habits: cli.File?,          // a table to use in place of the built-in one
   quiet: Wait = 10s,          // how long a companion has to stay away before its session is over
   crash: Wait = 2m,           // how long after its program lets go a session is a likely leftover
@@ -39,7 +43,7 @@ data WatchOptions {
   rescan: Wait = 1m,          // the time between listings of the whole share
 }
 
-WatchOptions is cli.Cli { habits as "--habits FILE" }
+WatchOptions is cli.Cli { desk as "--desk FOLDER", habits as "--habits FILE" }
 
 data UnusableHabits { why: LogLine }
 
@@ -50,10 +54,17 @@ fn load_habits(file: Path?) -> Habits {
 
 fn watch(share: Path, habits: Habits, options: WatchOptions) -> u8 {
   _ = io.Folder.open_to_read(share)  // A wrong path should stop it now, and not fail every round.
+  desk_path = options.desk.path()
+  if io.exists(desk_path) and io.is_within(share, desk_path) {
+    return io.report(2, "whenfree: --desk can't be the share, or a folder above it")
+  }
+
+  desk = Desk.open(desk_path)
   patience = Patience { quiet: options.quiet, crash: options.crash, stale: options.stale }
   pace = Pace { poll: options.poll, rescan: options.rescan }
   _ = sockets.until_signal([:int, :term, :hup], 10s, () => {
-    watcher.run(Survey.new(share, habits, patience, pace))
+    inbox = Inbox.new(desk.requests_path(), habits, options.quiet)
+    watcher.run(desk, Survey.new(share, habits, patience, pace), inbox)
   })
 
   0
@@ -69,7 +80,7 @@ fn look(share: Path, habits: Habits, stale: Duration) -> u8 {
   now = Clock.monotonic()
   instant = Look { began: now, ended: now }
   _ = tracker.observe(tree, News.none(), Set(), instant, path => holders.is_held(top, path))
-  for line in board.lines(tracker) { Console.print(board.printable(line)) }
+  for line in board.lines(tracker, Line.new()) { Console.print(board.printable(line)) }
 
   problems = board.unreadable_folders(tree)
   for problem in problems { Log.line("whenfree: {system.unquoted_line(problem)}") }

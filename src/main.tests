@@ -3,7 +3,7 @@ import file_details
 import io
 import system
 import server/scenarios {
-  CommandResult, HostProcess, main_host, run_command, start_command, wait, write_file,
+  CommandResult, HostProcess, main_host, read_file, run_command, start_command, wait, write_file,
 }
 
 with scenarios
@@ -80,7 +80,7 @@ fn move(from: Str, to: Str) {
 }
 
 fn start_watcher(options: Str = "") -> HostProcess {
-  watcher = start_command("watch share {options}")
+  watcher = start_command("watch share --desk desk {options}")
   wait(2s)
   watcher
 }
@@ -114,7 +114,7 @@ test "with no watches left in the kernel, it finds sessions by listing" {
     watcher = start_watcher("--rescan 5s")
     put("share/~$Budget.xlsx")
     wait(20s)
-    expect watcher.stderr().count("relying on listings") == 1
+    expect watcher.stderr().count("relying on listings") == 2  // the share and the requests
     expect watcher.stderr().ends_with("Budget.xlsx: open in Excel\n")
   })
 }
@@ -130,5 +130,81 @@ test "a share that goes away frees nothing, and is picked up when it's back" {
     remove("share/~$Budget.xlsx")
     wait(14s)
     expect watcher.stderr().ends_with("Budget.xlsx: free\n")
+  })
+}
+
+fn ask(person: Str, document: Str) { put("desk/requests/{person}.txt", document) }
+
+// Returns the board without the instructions at its foot.
+fn status() -> Text {
+  copy (read_file("desk/status.txt") else "").cut_text("\n\nTo wait").0
+}
+
+fn with_budget_open(scene: fn(HostProcess)) {
+  with_share(["Budget.xlsx", "~$Budget.xlsx"], () => scene(start_watcher()))
+}
+
+fn queue() -> Text {
+  status().lines().filter(line => line.starts_with("  ")).join("").trim()
+}
+
+test "requests that arrive together line up in the order that they came" {
+  with_budget_open(_ => {
+    for person in ["Zoe", "Ann", "Max"] { ask(person, "budget.xlsx") }
+    wait(2s)
+    expect status() == "Budget.xlsx: open in Excel\n  1. Zoe\n  2. Ann\n  3. Max"
+  })
+}
+
+test "saving a request again keeps its place, and deleting it gives the place up" {
+  with_budget_open(_ => {
+    for person in ["Zoe", "Ann", "Max"] { ask(person, "Budget.xlsx") }
+    wait(2s)
+    for person in ["Zoe", "Ann"] { remove("desk/requests/{person}.txt") }
+    wait(5s)
+    ask("Zoe", "BUDGET.xlsx\nThank you")
+    wait(10s)
+    expect queue() == "1. Zoe  2. Max"
+    ask("Zoe", "Other.xlsx")
+    wait(2s)
+    ask("Zoe", "Budget.xlsx")
+    wait(2s)
+    expect queue() == "1. Max  2. Zoe"
+  })
+}
+
+test "an editor's own files and an empty file aren't requests, and a link isn't followed" {
+  with_budget_open(_ => {
+    for name in ["~$Ann.txt", ".Ann.txt.swp", "Ann.txt~", "Thumbs.db", "Stock.ldb"] {
+      put("desk/requests/{name}", "Budget.xlsx")
+    }
+
+    ask("New Text Document", "")
+    main_host().run_function(() => file_details.make_symlink("../status.txt", "desk/requests/Eve"))
+    wait(2s)
+    expect queue() == "" and status().contains("can't read the request Eve")
+  })
+}
+
+test "the line follows its document to a new name" {
+  with_budget_open(_ => {
+    ask("Ann", "Budget.xlsx")
+    wait(2s)
+    move("share/Budget.xlsx", "share/Budget 2027.xlsx")
+    wait(15s)
+    ask("Bob", "Budget 2027.xlsx")
+    wait(2s)
+    ask("Ann", "Budget.xlsx")
+    wait(2s)
+    expect status() == "Budget 2027.xlsx: open in Excel\n  1. Ann\n  2. Bob"
+  })
+}
+
+test "it won't start on a desk that's in use, or that holds the share" {
+  with_budget_open(_ => {
+    expect run_command("watch share --desk desk")
+      == CommandResult { exit_code: 1, stderr: "whenfree: another watcher is using the desk\n" }
+    expect run_command("watch share --desk {each("share", ".")}").exit_code == 2
+    expect run_command("watch nowhere --desk other").exit_code == 1
   })
 }

@@ -1,0 +1,139 @@
+// Brings the line up to date with the requests folder. It never changes that folder.
+import file_details
+import io
+import system
+import ./asking { Candidates }
+import ./feed { Feed }
+import ./habits { Habits }
+import ./line { Line, Request, Stage, Ticket }
+import ./names
+import ./survey { Survey }
+
+// Linux allows 255 bytes, and a notice's name puts a heading before its request's.
+const max_name_bytes = 240
+
+// This has room for the longest path, in UTF-16. The rest of a request is ignored.
+const bytes_to_read = 16_384
+
+pub type Inbox {
+  habits: Habits,
+  quiet: Duration,
+  feed: Feed,
+  absent_since: Map<Text, MonotonicTime> = Map(),
+}
+
+pub fn Inbox.new(folder: Path, take habits: Habits, quiet: Duration) -> Inbox {
+  var feed = Feed.new(folder)
+  feed.start()
+  Inbox { habits, quiet, feed }
+}
+
+// Returns what's wrong with any files that it couldn't take as requests.
+pub fn Inbox.update(edit self, folder: io.Folder, survey: Survey, edit line: Line) -> List<Text> {
+  arrivals = @arrivals()
+  var requests = List<Request>(), present = Set<Text>(), problems = List<Text>()
+  for name in folder.list_names() {
+    if @is_clutter(name) { continue }
+    request = read_request(folder, name) catch e {
+      if e.reason is :canceled { fail e }
+      problems.push("can't read the request {name}: {e.reason}")
+      present.add(name)  // Whoever already has a place keeps it.
+      continue
+    }
+
+    requests.push(request else continue)
+    present.add(name)
+  }
+
+  @drop_withdrawn(present, edit line)
+
+  // A copy can keep an old modification time, but nobody can choose a ctime. It only ticks every
+  // few milliseconds, so the kernel's reports break ties.
+  requests.sort_by(request => (request.dropped, arrivals.get(request.name) else Int.max_value()))
+  admit(requests, survey, edit line)
+  problems
+}
+
+// Returns the position of each name's latest change, among those since the last round.
+fn Inbox.arrivals(edit self) -> Map<Text, Int> {
+  var positions = Map<Text, Int>()
+  for at, change in @feed.listen(5ms) { positions[system.decode_file_name(change.name)] = at }
+  @feed.start()
+  positions
+}
+
+// People write their requests in editors, which leave files here too.
+fn Inbox.is_clutter(self, name: Str) -> Bool {
+  names.is_scratch(name)
+    or @habits.is_companion(name)
+    or name.lower_ascii() is "thumbs.db" | "desktop.ini"
+}
+
+// Returns none if the file has gone, or has nothing in it yet. One that isn't text asks for "".
+fn read_request(folder: io.Folder, name: Str) -> Request? {
+  if name.size > max_name_bytes { fail folder.error(name, :invalid) }
+  file = folder.open(name) catch io.Error { reason: :missing, .. } { return none }
+  var buffer = List.filled(bytes_to_read, u8(0))
+  size = file.read_at(0, edit buffer)
+  asked = match asking.read_content(buffer[..size]) {
+    :blank => return none
+    :not_text => ""
+    :line(text) => text
+  }
+
+  Request { name, asked, dropped: file_details.metadata_of(file).changed }
+}
+
+// Saving a request can hide it for a moment too, so it isn't withdrawn until it has stayed away.
+fn Inbox.drop_withdrawn(edit self, present: Set<Text>, edit line: Line) {
+  now = Clock.monotonic()
+  before = replace(edit @absent_since, Map())
+  for at in reverse 0..line.tickets.size {
+    name = line.tickets[at].request.name
+    if present.has(name) { continue }
+    since = before.get(name) else now
+    if now - since >= @quiet { line.leave(at) } else { @absent_since[name] = since }
+  }
+}
+
+// Puts each new request at the back. One that's been saved again is new, unless it's still in line
+// and is for the same document.
+fn admit(requests: [Request], survey: Survey, edit line: Line) {
+  known = Set.of(line.tickets.map(ticket => ticket.request))
+  changed = requests.filter(request => not known.has(request))
+  hidden = survey.tracker.documents_ever_seen()
+  candidates = Candidates.new(changed.map(request => request.asked), survey.tree, hidden)
+  for request in changed {
+    answer = candidates.resolve(request.asked)
+    if line.tickets.find_where(ticket => ticket.request.name == request.name) is some(at) {
+      if keeps_place(line.tickets[at], request, answer) {
+        line.renew(at, request)
+        continue
+      }
+
+      line.leave(at)
+    }
+
+    line.join(new_ticket(request, answer))
+  }
+}
+
+// The same words may no longer find the document, if it has been renamed meanwhile.
+fn keeps_place(ticket: Ticket, request: Request, answer: asking.Answer) -> Bool {
+  ticket.stage.is_in_line() and match answer {
+    :found(document) => document == ticket.document
+    :unclear(_) | :nothing => request.asked == ticket.request.asked
+  }
+}
+
+// Someone can wait for a document that isn't there yet, under the path that they gave.
+fn new_ticket(request: Request, answer: asking.Answer) -> Ticket {
+  path = asking.path_of(request.asked)
+  stage: Stage = match answer {
+    :unclear(paths) => :refused("it doesn't say which document it's for: {paths.join(" or ")}")
+    :nothing if path == "" => :refused("it has to be a text file with a document's name in it")
+    :found(_) | :nothing => :waiting
+  }
+
+  Ticket { request, document: if answer is :found(document) { document } else { path }, stage }
+}
