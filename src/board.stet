@@ -31,7 +31,7 @@ pub fn lines(tracker: Tracker, line: Line) -> List<Text> {
   for path in tracker.documents() {
     report.push("{path}: {describe(tracker.standing(path))}")
     for at, ticket in queues.get(path) else continue {
-      turn = if ticket.stage is :told { " has the turn" } else { "" }
+      turn = if ticket.stage is :told(_) { " has the turn" } else { "" }
       report.push("  {at + 1}. {ticket.request.person()}{turn}")
     }
   }

@@ -130,8 +130,10 @@ fn keeps_place(ticket: Ticket, request: Request, answer: asking.Answer) -> Bool 
 fn new_ticket(request: Request, answer: asking.Answer) -> Ticket {
   path = asking.path_of(request.asked)
   stage: Stage = match answer {
-    :unclear(paths) => :refused("it doesn't say which document it's for: {paths.join(" or ")}")
-    :nothing if path == "" => :refused("it has to be a text file with a document's name in it")
+    :unclear(paths) =>
+      :done(:refused("it doesn't say which document it's for: {paths.join(" or ")}"))
+    :nothing if path == "" =>
+      :done(:refused("it has to be a text file with a document's name in it"))
     :found(_) | :nothing => :waiting
   }
 

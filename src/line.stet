@@ -3,14 +3,15 @@
 import system { FileTime }
 import ./session { Look, Standing }
 
-pub type Stage =
-  | waiting
-  | told           // It's their turn, and they have their notice.
+pub type Outcome =
   | taken          // A session began during their turn.
   | passed         // Their turn ran out.
   | refused(Text)  // The request doesn't name a document, for this reason.
 
-pub fn Stage.is_in_line(self) -> Bool { self is :waiting | :told }
+// Someone who's `told` has the turn, and has had their notice since that time.
+pub type Stage = waiting | told(MonotonicTime) | done(Outcome)
+
+pub fn Stage.is_in_line(self) -> Bool { self is :waiting | :told(_) }
 
 // A request file as it was when it was read. `asked` is what it says, and `dropped` is its ctime.
 pub data Request { name: Text, asked: Text, dropped: FileTime }
@@ -18,14 +19,14 @@ pub data Request { name: Text, asked: Text, dropped: FileTime }
 pub fn Request.person(self) -> Str { @name.trim_suffix(".txt") }
 
 // A ticket lasts as long as its request file, so that a finished request doesn't join again.
-pub data Ticket { request: Request, document: Text, stage: Stage, told_at: MonotonicTime? = none }
+pub data Ticket { request: Request, document: Text, stage: Stage }
 
 pub type Line { pub readonly tickets: List<Ticket> = [] }
   // Whoever has the turn has nobody ahead of them for that document, waiting or with a turn too.
   claim every later in 0..@tickets.size {
     every earlier in 0..later {
-      not (@tickets[later].stage is :told
-        and @tickets[earlier].stage is :waiting | :told
+      not (@tickets[later].stage is :told(_)
+        and @tickets[earlier].stage is :waiting | :told(_)
         and @tickets[earlier].document == @tickets[later].document)
     }
   }
@@ -34,7 +35,7 @@ pub fn Line.new() -> Line { Line {} }
 
 // Adds a ticket at the back.
 pub fn Line.join(edit self, take ticket: Ticket) {
-  proved require ticket.stage is not :told
+  proved require ticket.stage is not :told(_)
   claim @tickets == old @tickets + [ticket]
 
   @tickets.push(ticket)
@@ -68,8 +69,7 @@ pub fn Line.is_due(self, at: Size, standing: Standing) -> Bool {
     == (standing is :free | :leftover(_)
       and @tickets[at].stage is :waiting
       and every earlier in 0..at {
-        @tickets[earlier].document != @tickets[at].document
-          or @tickets[earlier].stage is :taken | :passed | :refused(_)
+        @tickets[earlier].document != @tickets[at].document or @tickets[earlier].stage is :done(_)
       })
 
   ticket = @tickets[at]
@@ -85,10 +85,9 @@ pub fn Line.start_turn(edit self, at: Size, standing: Standing, now: MonotonicTi
   require at < @tickets.size
   require @is_due(at, standing)
   claim only_changes(old @tickets, @tickets, at)
-  claim @tickets[at] == Ticket { ..(old @tickets)[at], stage: :told, told_at: now }
+  claim @tickets[at] == Ticket { ..(old @tickets)[at], stage: :told(now) }
 
-  @tickets[at].stage = :told
-  @tickets[at].told_at = now
+  @tickets[at].stage = :told(now)
 }
 
 // Ends this person's turn, if they have one and it's over.
@@ -96,33 +95,31 @@ pub fn Line.review_turn(edit self, at: Size, standing: Standing, look: Look, tur
   require at < @tickets.size
   spec before = old @tickets[at]
   claim only_changes(old @tickets, @tickets, at)
-  claim @tickets[at].request == before.request and @tickets[at].document == before.document
-  claim if before.stage is not :told { @tickets[at] == before }
+  claim @tickets[at] == Ticket { ..before, stage: @tickets[at].stage }
+  claim if before.stage is not :told(_) { @tickets[at] == before }
 
   // Nobody drops out of the line unless the document was opened or they had their whole turn.
-  claim if before.stage is :told and @tickets[at].stage is not :told | :waiting {
-    standing is :open(_) or (before.told_at is some(start) and look.began - start >= turn)
+  claim if before.stage is :told(start) and @tickets[at].stage is :done(_) {
+    standing is :open(_) or look.began - start >= turn
   }
 
-  // An unused turn passes on.
-  claim if before.stage is :told and before.told_at is some(start) and look.began - start >= turn {
-    @tickets[at].stage is not :told
-      and (standing is not :free | :leftover(_) or @tickets[at].stage is :passed)
+  // An unused turn passes on, and is never stretched.
+  claim if before.stage is :told(start) and standing is :free | :leftover(_) | :busy {
+    @tickets[at].stage == if look.began - start >= turn { :done(:passed) } else { before.stage }
   }
 
-  claim if before.stage is :told { @tickets[at].told_at == (before.told_at else look.ended) }
+  // Nobody still has the turn for a document that's open, uncertain or gone.
+  claim if @tickets[at].stage is :told(_) { standing is :free | :leftover(_) | :busy }
 
-  edit ticket = @tickets[at]
-  if ticket.stage is not :told { return }
-
-  // After a restart the turn begins again, since nobody was watching whether it was used.
-  since = ticket.told_at else look.ended
-  is_over = ticket.told_at is not none and look.has_waited(since, turn)
-  ticket.told_at = since
-  ticket.stage = match standing {
-    :open(_) => :taken
+  :told(since) = @tickets[at].stage else return
+  @tickets[at].stage = match standing {
+    :open(_) => :done(:taken)
     :uncertain(_) | :missing => :waiting
-    :free | :leftover(_) | :busy => if is_over { :passed } else { :told }
+    :free | :leftover(_) | :busy => if look.has_waited(since, turn) {
+      :done(:passed)
+    } else {
+      :told(since)
+    }
   }
 }
 
@@ -139,7 +136,7 @@ pub fn Line.follow_rename(edit self, from: Str, to: Str) {
 
   for edit ticket in @tickets {
     if ticket.document == from { ticket.document = to }
-    if ticket.document == to and ticket.stage is :told { ticket.stage = :waiting }
+    if ticket.document == to and ticket.stage is :told(_) { ticket.stage = :waiting }
   }
 }
 

@@ -16,6 +16,14 @@ fn session_of(fits: [Text]) -> Evidence {
   Evidence { companion: "~$a", program: "Word", phase: :live, fits }
 }
 
+fn word_for(stage: Stage) -> Text {
+  match stage {
+    :waiting => "waiting"
+    :told(_) => "told"
+    :done(outcome) => "{outcome}"
+  }
+}
+
 // Plays a round in which every document stands the same way, and returns each ticket's stage.
 fn Line.round(edit self, standing: Standing, elapsed: Duration) -> Text {
   now = MonotonicTime.distant_past() + elapsed
@@ -24,7 +32,7 @@ fn Line.round(edit self, standing: Standing, elapsed: Duration) -> Text {
     if @is_due(at, standing) { @start_turn(at, standing, now) }
   }
 
-  @tickets.map(ticket => "{ticket.stage}").join(" ")
+  @tickets.map(ticket => word_for(ticket.stage)).join(" ")
 }
 
 test "each document's people are told in order, and an unused turn passes on" {
