@@ -1,5 +1,7 @@
 // The folder where people leave requests and collect notices. All that the program writes is here.
 import io
+import ./habits { Habits }
+import ./notices { Notice }
 
 const board_name = "status.txt"
 
@@ -16,7 +18,7 @@ pub fn Desk.open(path: Path) -> Desk {
   folder = io.Folder.open_or_create(path)
   lock = folder.lock(0s) catch io.Error { reason: :busy, .. } { fail Occupied {} }
   desk = Desk { path, _lock: lock }
-  _ = desk.subfolder("requests")
+  for name in ["requests", "notices"] { _ = desk.subfolder(name) }
   desk
 }
 
@@ -30,10 +32,23 @@ fn Desk.subfolder(self, name: Str) -> io.Folder {
   top.subfolder(name)
 }
 
-// The board is made again in every round, so it needn't survive a power failure.
-pub fn Desk.show_board(self, text: Str) {
-  top = io.Folder.open_to_edit(@path)
-  if not has_contents(top, board_name, text) { top.save(board_name, text, durable: false) }
+pub fn Desk.show_board(self, text: Str) { show(io.Folder.open_to_edit(@path), board_name, text) }
+
+pub fn Desk.post(self, notice: Notice) { show(@subfolder("notices"), notice.name, notice.text) }
+
+// Removes the notices that no longer apply. Someone who's reading one has a companion beside it.
+pub fn Desk.remove_notices(self, keep: Set<Text>, habits: Habits) {
+  folder = @subfolder("notices")
+  for entry in folder.list() {
+    name = entry.name
+    if keep.has(name) or entry.stat.kind is not :file { continue }
+    if notices.has_heading(name) and not habits.is_companion(name) { folder.remove(name) }
+  }
+}
+
+// What's shown is made again after a restart, so it needn't survive a power failure.
+fn show(folder: io.Folder, name: Str, text: Str) {
+  if not has_contents(folder, name, text) { folder.save(name, text, durable: false) }
 }
 
 fn has_contents(folder: io.Folder, name: Str, text: Str) -> Bool {

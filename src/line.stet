@@ -1,7 +1,7 @@
 // The waiting line. All documents share one list, in the order that the requests arrived, so two
 // documents' lines merge fairly when one is renamed to the other.
 import system { FileTime }
-import ./session { Look, Standing }
+import ./session { Standing }
 
 pub type Outcome =
   | taken          // A session began during their turn.
@@ -91,7 +91,13 @@ pub fn Line.start_turn(edit self, at: Size, standing: Standing, now: MonotonicTi
 }
 
 // Ends this person's turn, if they have one and it's over.
-pub fn Line.review_turn(edit self, at: Size, standing: Standing, look: Look, turn: Duration) {
+pub fn Line.review_turn(
+  edit self,
+  at: Size,
+  standing: Standing,
+  now: MonotonicTime,
+  turn: Duration,
+) {
   require at < @tickets.size
   spec before = old @tickets[at]
   claim only_changes(old @tickets, @tickets, at)
@@ -100,12 +106,12 @@ pub fn Line.review_turn(edit self, at: Size, standing: Standing, look: Look, tur
 
   // Nobody drops out of the line unless the document was opened or they had their whole turn.
   claim if before.stage is :told(start) and @tickets[at].stage is :done(_) {
-    standing is :open(_) or look.began - start >= turn
+    standing is :open(_) or now - start >= turn
   }
 
   // An unused turn passes on, and is never stretched.
   claim if before.stage is :told(start) and standing is :free | :leftover(_) | :busy {
-    @tickets[at].stage == if look.began - start >= turn { :done(:passed) } else { before.stage }
+    @tickets[at].stage == if now - start >= turn { :done(:passed) } else { before.stage }
   }
 
   // Nobody still has the turn for a document that's open, uncertain or gone.
@@ -115,11 +121,7 @@ pub fn Line.review_turn(edit self, at: Size, standing: Standing, look: Look, tur
   @tickets[at].stage = match standing {
     :open(_) => :done(:taken)
     :uncertain(_) | :missing => :waiting
-    :free | :leftover(_) | :busy => if look.has_waited(since, turn) {
-      :done(:passed)
-    } else {
-      :told(since)
-    }
+    :free | :leftover(_) | :busy => if now - since >= turn { :done(:passed) } else { :told(since) }
   }
 }
 

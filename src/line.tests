@@ -28,7 +28,7 @@ fn word_for(stage: Stage) -> Text {
 fn Line.round(edit self, standing: Standing, elapsed: Duration) -> Text {
   now = MonotonicTime.distant_past() + elapsed
   for at in 0..@tickets.size {
-    @review_turn(at, standing, Look { began: now, ended: now }, turn)
+    @review_turn(at, standing, now, turn)
     if @is_due(at, standing) { @start_turn(at, standing, now) }
   }
 

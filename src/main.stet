@@ -2,6 +2,7 @@ import cli
 import io
 import sockets
 import system
+import zone
 import ./board
 import ./desk { Desk }
 import ./habits { Habits }
@@ -34,13 +35,14 @@ data LookOptions {
 LookOptions is cli.Cli { habits as "--habits FILE" }
 
 data WatchOptions {
-  desk: cli.File,             // the folder for requests and notices, which may be inside the share
-  habits: cli.File?,          // a table to use in place of the built-in one
-  quiet: Wait = 10s,          // how long a companion has to stay away before its session is over
-  crash: Wait = 2m,           // how long after its program lets go a session is a likely leftover
+  desk: cli.File,  // the folder for requests and notices, which may be inside the share
+  habits: cli.File?,  // a table to use in place of the built-in one
+  turn: Wait = 5m,  // how long someone has to open the document before the next person is told
+  quiet: Wait = 10s,  // how long a companion has to stay away before its session is over
+  crash: Wait = 2m,  // how long after its program lets go a session is a likely leftover
   stale: Wait = usual_stale,  // how long any session can be idle before it's a likely leftover
-  poll: Wait = 1s,            // the time between looks at what has changed or is waited for
-  rescan: Wait = 1m,          // the time between listings of the whole share
+  poll: Wait = 1s,  // the time between looks at what has changed or is waited for
+  rescan: Wait = 1m,  // the time between listings of the whole share
 }
 
 WatchOptions is cli.Cli { desk as "--desk FOLDER", habits as "--habits FILE" }
@@ -59,12 +61,13 @@ fn watch(share: Path, habits: Habits, options: WatchOptions) -> u8 {
     return io.report(2, "whenfree: --desk can't be the share, or a folder above it")
   }
 
+  turns = watcher.Turns { length: options.turn, local: zone.local(system.time_zone()) }
   desk = Desk.open(desk_path)
   patience = Patience { quiet: options.quiet, crash: options.crash, stale: options.stale }
   pace = Pace { poll: options.poll, rescan: options.rescan }
   _ = sockets.until_signal([:int, :term, :hup], 10s, () => {
     inbox = Inbox.new(desk.requests_path(), habits, options.quiet)
-    watcher.run(desk, Survey.new(share, habits, patience, pace), inbox)
+    watcher.run(desk, Survey.new(share, habits, patience, pace), inbox, turns)
   })
 
   0

@@ -3,7 +3,8 @@ import file_details
 import io
 import system
 import server/scenarios {
-  CommandResult, HostProcess, main_host, read_file, run_command, start_command, wait, write_file,
+  CommandResult, HostProcess, becomes_true, consistently, main_host, read_file, run_command,
+  start_command, wait, write_file,
 }
 
 with scenarios
@@ -206,5 +207,106 @@ test "it won't start on a desk that's in use, or that holds the share" {
       == CommandResult { exit_code: 1, stderr: "whenfree: another watcher is using the desk\n" }
     expect run_command("watch share --desk {each("share", ".")}").exit_code == 2
     expect run_command("watch nowhere --desk other").exit_code == 1
+  })
+}
+
+fn notice_names() -> List<Text> {
+  main_host().run_function(() => io.list_names("desk/notices"))
+}
+
+fn notice(name: Str) -> Text { read_file("desk/notices/{name}.txt") else "" }
+
+test "people are told in turn, and an unused turn passes on" {
+  with_share(["Budget.xlsx", "~$Budget.xlsx"], () => {
+    _ = start_watcher("--turn 1m")
+    for person in ["Zoe", "Ann", "Max"] { ask(person, "Budget.xlsx") }
+    wait(20s)
+    remove("share/~$Budget.xlsx")
+    expect consistently(10s, () => notice_names().is_empty())
+    expect becomes_true(3s, () => notice_names() == ["Your turn - Zoe.txt"])
+    expect notice("Your turn - Zoe")
+      .starts_with("Budget.xlsx is free.\nIt's your turn to open it, until 09:01:3")
+    expect consistently(59s, () => notice_names() == ["Your turn - Zoe.txt"])
+    wait(4s)
+    expect notice_names() == ["Turn passed - Zoe.txt", "Your turn - Ann.txt"]
+
+    put("share/~$Budget.xlsx")
+    ask("Zoe", "Budget.xlsx")
+    wait(2m)
+    expect notice_names() == ["Turn taken - Ann.txt"] and queue() == "1. Max  2. Zoe"
+    remove("share/~$Budget.xlsx")
+    remove("desk/requests/Ann.txt")
+    wait(13s)
+    expect notice_names() == ["Your turn - Max.txt"] and queue() == "1. Max has the turn  2. Zoe"
+  })
+}
+
+test "a shortened name that fits two documents frees neither, however old it is" {
+  with_share(["Report2027.docx", "Export2027.docx", "~$port2027.docx"], () => {
+    _ = start_watcher("--stale 30s")
+    ask("Ann", "Report2027.docx")
+    ask("Bob", "Export2027.docx")
+    wait(1m)
+    expect notice_names() == ["Please check - Ann.txt", "Please check - Bob.txt"]
+    expect notice("Please check - Ann").lines()[0]
+      == "Whether Report2027.docx is free is uncertain, as ~$port2027.docx could belong to "
+        + "Export2027.docx or Report2027.docx, and is likely left over from a crash."
+    remove("share/~$port2027.docx")
+    wait(13s)
+    expect notice_names() == ["Your turn - Ann.txt", "Your turn - Bob.txt"]
+  })
+}
+
+test "a leftover gives a turn with a warning, and stays where it is" {
+  with_share(["Budget.xlsx", "~$Budget.xlsx"], () => {
+    _ = start_watcher("--stale 30s")
+    ask("Ann", "Budget.xlsx")
+    wait(40s)
+    expect notice("Your turn - Ann").lines()[0]
+      == "Budget.xlsx is probably free, as ~$Budget.xlsx is likely left over from a crash."
+    expect read_file("share/~$Budget.xlsx") == "contents"
+    put("share/~$Budget.xlsx", "Ann")
+    wait(2s)
+    expect notice_names() == ["Turn taken - Ann.txt"]
+  })
+}
+
+test "a request that can't be served says why" {
+  with_share(["a/Plan.docx", "b/Plan.docx"], () => {
+    _ = start_watcher()
+    for (person, text) in [("Ann", "Plan.docx"), ("Bob", "PK\u{0}"), ("Cy", "../desk/status.txt")] {
+      ask(person, text)
+    }
+
+    wait(13s)
+    expect notice("Please check - Ann").contains("it's for: a/Plan.docx or b/Plan.docx.")
+    expect notice("Please check - Bob").contains("has to be a text file")
+    expect notice("Please check - Cy").contains("can't be found")
+  })
+}
+
+test "a turn doesn't run while its notice can't be written" {
+  with_share(["Budget.xlsx", "Rota.ods"], () => {
+    write_file("desk/notices/Your turn - Ann.txt/in the way", "")
+    _ = start_watcher("--turn 10s")
+    for person in ["Ann", "Bob"] { ask(person, "Budget.xlsx") }
+    ask("Cy", "Rota.ods")
+    wait(1m)
+    expect queue() == "1. Ann  2. Bob" and status().contains("can't write a notice")
+    expect notice("Turn passed - Cy") != ""
+  })
+}
+
+test "stopping takes back the turn's notice, and leaves other files alone" {
+  with_share(["Budget.xlsx"], () => {
+    watcher = start_watcher()
+    ask("Ann", "Budget.xlsx")
+    others = ["Your turn - Ann.ldb", "read me.txt", "~$ur turn - Ann.txt"]
+    for name in others { put("desk/notices/{name}") }
+    expect becomes_true(15s, () => notice("Your turn - Ann") != "")
+    watcher.signal(:term)
+    expect watcher.wait_for_exit(1s) == 0
+    expect notice_names() == ["Your turn - Ann.ldb", "read me.txt", "~$ur turn - Ann.txt"]
+    expect status().starts_with("The watcher isn't running.")
   })
 }

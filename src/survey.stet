@@ -18,12 +18,12 @@ pub type Survey {
   pub readonly tree: Tree,
   pub readonly tracker: Tracker,
   share: Path,
-  habits: Habits,
+  pub readonly habits: Habits,
   pace: Pace,
   feed: Feed,
   rescan_at: MonotonicTime = MonotonicTime.distant_past(),
   // These two are about the round that's under way.
-  began: MonotonicTime = MonotonicTime.distant_past(),
+  pub readonly began: MonotonicTime = MonotonicTime.distant_past(),
   news: News = News.none(),
 }
 

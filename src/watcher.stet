@@ -1,39 +1,64 @@
-// The watcher's loop.
+// The watcher's loop. Each round looks at the share and the requests, and then moves the line on.
 import system
 import tasks
+import zone
 import ./board
 import ./desk { Desk }
 import ./inbox { Inbox }
 import ./line { Line }
+import ./notices { Notice }
 import ./survey { Survey }
 
-// `problems` has the last round's, so that each is logged once however long it lasts.
-type Watcher { survey: Survey, inbox: Inbox, line: Line, problems: Set<Text> = Set() }
+// `local` is the zone in which a notice gives the end of a turn.
+pub data Turns { length: Duration, local: zone.Zone }
+
+// `problems` has what this round has met and carried on from.
+type Watcher { survey: Survey, inbox: Inbox, line: Line, turns: Turns, problems: List<Text> = [] }
 
 // Watches until the task is canceled. A round that fails is logged, and the next one tries again.
-pub fn run(desk: Desk, take survey: Survey, take inbox: Inbox) {
-  var watcher = Watcher { survey, inbox, line: Line.new() }
-  while not tasks.is_canceled() {
-    problems = watcher.round(desk) catch e {
-      if tasks.is_canceled() { return }
+pub fn run(desk: Desk, take survey: Survey, take inbox: Inbox, take turns: Turns) {
+  var watcher = Watcher { survey, inbox, line: Line.new(), turns }
+  loop {
+    logged = Set.of(replace(edit watcher.problems, []))
+    watcher.round(desk) catch e {
       watcher.survey.note_gap()
-      ["{e}"]
+      watcher.problems.push("nobody can be told for now: {e}")
     }
 
-    for problem in problems {
-      if not watcher.problems.has(problem) { log(problem) }
+    if tasks.is_canceled() { break }
+    desk.show_board(board.page(watcher.survey.tracker, watcher.line, watcher.problems)) catch e {
+      watcher.problems.push("can't write the board: {e}")
     }
 
-    watcher.problems = Set.of(problems)
+    for problem in watcher.problems {
+      if not logged.has(problem) { log(problem) }
+    }
   }
+
+  // A notice that says a document is free would only go stale. The next run gives that turn again.
+  as_cleanup(() => {
+    desk.remove_notices(Set.of(watcher.updates().map(update => update.name)), watcher.survey.habits)
+    desk.show_board("The watcher isn't running. Requests keep their places until it's back.\n")
+  })
 }
 
 fn log(line: Str) { Log.line(system.unquoted_line(line)) }
 
-// Returns the problems that it met and carried on from.
-fn Watcher.round(edit self, desk: Desk) -> List<Text> {
+fn Watcher.round(edit self, desk: Desk) {
   @survey.catch_up()
-  var problems = @inbox.update(desk.requests(), @survey, edit @line)
+  @problems.append(@inbox.update(desk.requests(), @survey, edit @line))
+  @follow_documents()
+  @problems.append(board.unreadable_folders(@survey.tree))
+  @end_turns()
+
+  // One person's notice goes before the next person's comes.
+  updates = @updates()
+  desk.remove_notices(Set.of(@turn_notices() + updates.map(update => update.name)), @survey.habits)
+  @start_turns(desk)
+  for update in updates { _ = @post(desk, update) }
+}
+
+fn Watcher.follow_documents(edit self) {
   for event in @survey.conclude(@line.wanted()) {
     match event {
       :renamed(from, to) => {
@@ -44,8 +69,49 @@ fn Watcher.round(edit self, desk: Desk) -> List<Text> {
       :changed(document, standing) => log("{document}: {board.describe(standing)}")
     }
   }
+}
 
-  problems.append(board.unreadable_folders(@survey.tree))
-  desk.show_board(board.page(@survey.tracker, @line, problems))
-  problems
+fn Watcher.end_turns(edit self) {
+  for at in 0..@line.tickets.size {
+    if @line.tickets[at].stage is not :told(_) { continue }
+    standing = @survey.tracker.standing(@line.tickets[at].document)
+    @line.review_turn(at, standing, @survey.began, @turns.length)
+    ticket = @line.tickets[at]
+    if ticket.stage is :done(outcome) {
+      log("{ticket.document}: {ticket.request.person()}'s turn was {outcome}")
+    }
+  }
+}
+
+fn Watcher.start_turns(edit self, desk: Desk) {
+  for at in 0..@line.tickets.size {
+    ticket = @line.tickets[at]
+    standing = @survey.tracker.standing(ticket.document)
+    if not @line.is_due(at, standing) { continue }
+    notice = notices.your_turn(ticket, standing, Clock.now() + @turns.length, @turns.local)
+    if not @post(desk, notice) { continue }
+    log("{ticket.document}: it's {ticket.request.person()}'s turn")
+    @line.start_turn(at, standing, Clock.monotonic())
+  }
+}
+
+// A notice that can't be written doesn't hold up other documents' lines.
+fn Watcher.post(edit self, desk: Desk, notice: Notice) -> Bool {
+  desk.post(notice) catch e {
+    @problems.push("can't write a notice: {e}")
+    return false
+  }
+
+  true
+}
+
+fn Watcher.turn_notices(self) -> List<Text> {
+  told = @line.tickets.filter(ticket => ticket.stage is :told(_))
+  told.map(ticket => notices.name_for(:your_turn, ticket))
+}
+
+fn Watcher.updates(self) -> List<Notice> {
+  @line.tickets.filter_map(ticket => {
+    notices.update_for(ticket, @survey.tracker.standing(ticket.document))
+  })
 }

@@ -1,0 +1,67 @@
+// The names and the words of the notices. A notice's name is a heading and its request's name.
+import zone
+import ./board
+import ./line { Ticket }
+import ./session { Standing }
+
+pub table Kind | heading: Str {
+  your_turn    | "Your turn - "
+  turn_taken   | "Turn taken - "
+  turn_passed  | "Turn passed - "
+  please_check | "Please check - "
+}
+
+pub data Notice { name: Text, text: Text }
+
+pub fn name_for(kind: Kind, ticket: Ticket) -> Text { "{kind.heading}{ticket.request.name}" }
+
+pub fn has_heading(name: Str) -> Bool { Kind.all.any(kind => name.starts_with(kind.heading)) }
+
+fn notice(kind: Kind, ticket: Ticket, lines: [Text]) -> Notice {
+  Notice {
+    name: name_for(kind, ticket),
+    text: lines.map(line => "{board.printable(line)}\n").join(""),
+  }
+}
+
+pub fn your_turn(ticket: Ticket, standing: Standing, until: Moment, local: zone.Zone) -> Notice {
+  notice(:your_turn, ticket, [
+    "{ticket.document} is {board.describe(standing)}.",
+    "It's your turn to open it, until {local.format("%H:%M:%S on %-d %b %Y", until)}.",
+    "If you no longer need it, delete your request, and the next person is told sooner.",
+  ])
+}
+
+const how_to_rejoin =
+  "To join the line again, save your request again. To clear this notice, delete your request."
+
+// Returns any other notice that this person should have now.
+pub fn update_for(ticket: Ticket, standing: Standing) -> Notice? {
+  document = ticket.document
+  match ticket.stage {
+    :told(_) => none
+    :waiting => match standing {
+      :uncertain(_) => notice(:please_check, ticket, [
+        "Whether {document} is free is {board.describe(standing)}.",
+        "You keep your place, and the line moves once that file has gone.",
+      ])
+      :missing => notice(:please_check, ticket, [
+        "{document} can't be found.",
+        "You keep your place in case it appears. If the name is wrong, correct your request.",
+      ])
+      :free | :leftover(_) | :open(_) | :busy => none
+    }
+    :done(:taken) => notice(:turn_taken, ticket, [
+      "{document} was opened during your turn. If that wasn't you, you have to ask again.",
+      how_to_rejoin,
+    ])
+    :done(:passed) => notice(:turn_passed, ticket, [
+      "Your turn to open {document} ran out, and has passed on.",
+      how_to_rejoin,
+    ])
+    :done(:refused(reason)) => notice(:please_check, ticket, [
+      "Your request isn't in line, as {reason}.",
+      "Correct it and save it again.",
+    ])
+  }
+}
