@@ -1,9 +1,12 @@
 // The folder where people leave requests and collect notices. All that the program writes is here.
 import io
+import json
 import ./habits { Habits }
 import ./notices { Notice }
+import ./state { State }
 
 const board_name = "status.txt"
+const state_name = "state.json"
 
 // `_lock` keeps a second watcher away. The system releases it however this process ends.
 pub unique type Desk { path: Path, _lock: io.Lock }
@@ -30,6 +33,22 @@ fn Desk.subfolder(self, name: Str) -> io.Folder {
   top = io.Folder.open_to_edit(@path)
   if not top.exists(name) { top.make_folders(name) }
   top.subfolder(name)
+}
+
+pub data DamagedState { cause: json.Error }
+
+pub DamagedState is Shown {
+  fn text(self) -> LogLine { "the desk's state.json is damaged: {@cause}" }
+}
+
+pub fn Desk.load(self) -> State {
+  top = io.Folder.open_to_read(@path)
+  saved = top.read(state_name) catch io.Error { reason: :missing, .. } { return State {} }
+  json.decode_saved<State>(saved) catch cause { fail DamagedState { cause } }
+}
+
+pub fn Desk.save(self, state: State) {
+  io.Folder.open_to_edit(@path).save(state_name, json.encode(state))
 }
 
 pub fn Desk.show_board(self, text: Str) { show(io.Folder.open_to_edit(@path), board_name, text) }

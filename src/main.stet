@@ -11,7 +11,7 @@ import ./inbox { Inbox }
 import ./line { Line }
 import ./session { Look, Patience }
 import ./survey { Pace, Survey }
-import ./tracker { News, Tracker }
+import ./tracker { Memory, News, Tracker }
 import ./tree { Tree }
 import ./watcher
 
@@ -63,11 +63,13 @@ fn watch(share: Path, habits: Habits, options: WatchOptions) -> u8 {
 
   turns = watcher.Turns { length: options.turn, local: zone.local(system.time_zone()) }
   desk = Desk.open(desk_path)
+  state = desk.load()
   patience = Patience { quiet: options.quiet, crash: options.crash, stale: options.stale }
   pace = Pace { poll: options.poll, rescan: options.rescan }
   _ = sockets.until_signal([:int, :term, :hup], 10s, () => {
     inbox = Inbox.new(desk.requests_path(), habits, options.quiet)
-    watcher.run(desk, Survey.new(share, habits, patience, pace), inbox, turns)
+    survey = Survey.new(share, habits, patience, pace, state.memory)
+    watcher.run(desk, survey, inbox, state.line(), turns)
   })
 
   0
@@ -78,9 +80,10 @@ fn look(share: Path, habits: Habits, stale: Duration) -> u8 {
   tree.refresh_all(habits)
 
   // A single look has no time to wait for quiet, or to see a program let go.
-  var tracker = Tracker.new(habits, Patience { quiet: 0s, crash: stale, stale }, Clock.now())
-  top = io.Folder.open_to_read(share)
+  patience = Patience { quiet: 0s, crash: stale, stale }
   now = Clock.monotonic()
+  var tracker = Tracker.new(habits, patience, Memory {}, Clock.now(), now)
+  top = io.Folder.open_to_read(share)
   instant = Look { began: now, ended: now }
   _ = tracker.observe(tree, News.none(), Set(), instant, path => holders.is_held(top, path))
   for line in board.lines(tracker, Line.new()) { Console.print(board.printable(line)) }

@@ -3,8 +3,8 @@ import file_details
 import io
 import system
 import server/scenarios {
-  CommandResult, HostProcess, becomes_true, consistently, main_host, read_file, run_command,
-  start_command, wait, write_file,
+  CommandResult, HostProcess, becomes_true, consistently, main_host, power_loss, read_file,
+  run_command, set_disk_fault, start_command, wait, write_file,
 }
 
 with scenarios
@@ -308,5 +308,76 @@ test "stopping takes back the turn's notice, and leaves other files alone" {
     expect watcher.wait_for_exit(1s) == 0
     expect notice_names() == ["Your turn - Ann.ldb", "read me.txt", "~$ur turn - Ann.txt"]
     expect status().starts_with("The watcher isn't running.")
+  })
+}
+
+fn crash(watcher: HostProcess) {
+  if each(true, false) { watcher.signal(:kill) } else { power_loss() }
+  _ = watcher.wait_for_exit(1s)
+}
+
+// Makes what the colleagues have written survive a power failure.
+fn sync_files() {
+  main_host().run_function(() => {
+    io.sync_tree("share")
+    io.sync_tree("desk/requests")
+  })
+}
+
+test "after a crash the line is as it was, and whoever had the turn gets a whole one" {
+  with_share(["Budget.xlsx"], () => {
+    watcher = start_watcher("--turn 30s")
+    for person in ["Zoe", "Max", "Ann"] { ask(person, "Budget.xlsx") }
+    expect becomes_true(1m, () => notice("Your turn - Max") != "")
+    ask("Max", "Budget.xlsx")  // Its ctime is now after Ann's.
+    wait(20s)
+    sync_files()
+    crash(watcher)
+    for person in ["Yan", "Bob"] {
+      ask(person, "Budget.xlsx")
+      wait(1s)
+    }
+
+    _ = start_watcher("--turn 30s")
+    wait(38s)
+    expect queue() == "1. Max has the turn  2. Ann  3. Yan  4. Bob"
+    expect notice_names() == ["Turn passed - Zoe.txt", "Your turn - Max.txt"]
+  })
+}
+
+test "an open document that's renamed before or during a restart is still open" {
+  with_budget_open(watcher => {
+    ask("Ann", "Budget.xlsx")
+    wait(2s)
+    is_before = each(true, false)
+    if is_before { move("share/Budget.xlsx", "share/Final.xlsx") }
+    wait(each(2s, 15s))
+    sync_files()
+    crash(watcher)
+    if not is_before { move("share/Budget.xlsx", "share/Final.xlsx") }
+    _ = start_watcher()
+    expect consistently(30s, () => notice_names().is_empty())
+    expect status() == "Final.xlsx: open in Excel\n  1. Ann"
+  })
+}
+
+test "a damaged state stops the watcher, and isn't written over" {
+  with_share(["Budget.xlsx"], () => {
+    write_file("desk/state.json", "[")
+    result = run_command("watch share --desk desk")
+    expect result.exit_code == 1 and result.stderr.contains("state.json is damaged")
+    expect read_file("desk/state.json") == "["
+  })
+}
+
+test "a full disk holds the line, and costs nobody their turn" {
+  with_budget_open(_ => {
+    for person in ["Zoe", "Ann"] { ask(person, "Budget.xlsx") }
+    remove("share/~$Budget.xlsx")
+    set_disk_fault(:full)
+    wait(6m)
+    set_disk_fault(:ok)
+    wait(15s)
+    expect notice_names() == ["Your turn - Zoe.txt"]
   })
 }

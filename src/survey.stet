@@ -6,7 +6,7 @@ import ./feed { Feed }
 import ./habits { Habits }
 import ./holders
 import ./session { Look, Patience }
-import ./tracker { Event, News, Tracker }
+import ./tracker { Event, Memory, News, Tracker }
 import ./tree { Tree }
 
 pub data Pace {
@@ -27,8 +27,14 @@ pub type Survey {
   news: News = News.none(),
 }
 
-pub fn Survey.new(share: Path, habits: Habits, patience: Patience, pace: Pace) -> Survey {
-  tracker = Tracker.new(habits, patience, Clock.now())
+pub fn Survey.new(
+  share: Path,
+  habits: Habits,
+  patience: Patience,
+  pace: Pace,
+  memory: Memory,
+) -> Survey {
+  tracker = Tracker.new(habits, patience, memory, Clock.now(), Clock.monotonic())
   Survey { tree: Tree.new(share), tracker, share, habits, pace, feed: Feed.new(share) }
 }
 

@@ -54,8 +54,48 @@ pub type Tracker {
   documents: Map<Text, Document> = Map(),
 }
 
-pub fn Tracker.new(take habits: Habits, patience: Patience, now: Moment) -> Tracker {
-  Tracker { habits, patience, starting_at: now }
+// What a listing can't tell the next run: which file each document was, in case it's renamed
+// meanwhile, and which documents each companion belongs to, in case they already have been.
+pub data Memory { stamps: Map<Text, Stamp> = Map(), sessions: List<KnownSession> = [] }
+
+pub data KnownSession { companion: Text, program: Text, stamp: Stamp, documents: List<Text> }
+
+pub fn Tracker.new(
+  take habits: Habits,
+  patience: Patience,
+  memory: Memory,
+  date: Moment,
+  now: MonotonicTime,
+) -> Tracker {
+  var tracker = Tracker { habits, patience, starting_at: date }
+  for path in memory.stamps.keys() + memory.sessions.flat_map(known => known.documents) {
+    tracker.documents[path] = Document { stamp: memory.stamps.get(path), stirred_at: now }
+  }
+
+  for known in memory.sessions {
+    tracker.pairings[known.companion] = Pairing {
+      program: known.program,
+      stamp: known.stamp,
+      documents: known.documents,
+      session: Session.new(now),
+    }
+  }
+
+  tracker
+}
+
+pub fn Tracker.memory(self) -> Memory {
+  var memory = Memory {}
+  for path, document in @documents {
+    if document.stamp is some(stamp) { memory.stamps[path] = stamp }
+  }
+
+  for companion, pairing in @pairings {
+    Pairing { program, stamp, documents, .. } = pairing
+    memory.sessions.push(KnownSession { companion, program, stamp, documents })
+  }
+
+  memory
 }
 
 // Nothing is known of a document until it has been watched for a while, so until then it's busy.
@@ -102,7 +142,7 @@ pub fn Tracker.observe(
   for path in wanted { @track(path, tree, look) }
   @observe_documents(tree, news, look, is_held)
   @trace_missing_documents(tree, news)
-  if @starting_at.take() is some(now) { @backdate_sessions(now, look) }
+  if @starting_at.take() is some(now) { @backdate_sessions(tree, now, look) }
   @observe_sessions(tree, news, look, is_held)
   renames = @settle_renames(tree, look)
   renames + @judge_documents(wanted, look)
@@ -188,8 +228,11 @@ fn Tracker.observe_documents(
 
 // The files' dates are all there is to say how long the first look's sessions have been idle. After
 // that they're ignored, since they can come from a colleague's computer whose clock is wrong.
-fn Tracker.backdate_sessions(edit self, now: Moment, look: Look) {
-  for _, edit pairing in @pairings {
+fn Tracker.backdate_sessions(edit self, tree: Tree, now: Moment, look: Look) {
+  // What has changed since the last run's memory didn't happen just now.
+  for _, edit document in @documents { document.was_saved = false }
+  for companion, edit pairing in @pairings {
+    pairing.stamp = tree.companion_at(companion)?.stamp else pairing.stamp
     var latest = pairing.stamp.modified
     for path in pairing.documents {
       if @documents[path].stamp is some(stamp) and stamp.modified > latest {

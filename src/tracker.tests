@@ -16,9 +16,9 @@ type Rig {
   renames: List<Text> = [],
 }
 
-fn rig(wanted: [Text]) -> Rig {
+fn rig(wanted: [Text], memory: Memory = Memory {}) -> Rig {
   patience = Patience { quiet: 3s, crash: 5s, stale: 1h }
-  tracker = Tracker.new(Habits.built_in(), patience, Clock.now())
+  tracker = Tracker.new(Habits.built_in(), patience, memory, Clock.now(), Clock.monotonic())
   Rig { tree: Tree.new("share"), tracker, wanted: Set.of(wanted) }
 }
 
@@ -240,4 +240,14 @@ test "a rename is followed even if a save hides the new name when it's due to se
   _ = watch.looks(1, "b.xlsx")
   put(["b.xlsx"], "saved")
   expect watch.looks(6, "b.xlsx") == "oooooo"
+}
+
+test "the next run dates a session by its files, though they changed while it was down" {
+  put(["a.xlsx", "~$a.xlsx"])
+  var first = rig([])
+  _ = first.looks(1, "a.xlsx")
+  put(["a.xlsx", "~$a.xlsx"], "saved")
+  _ = tasks.sleep(2h)
+  var second = rig([], first.tracker.memory())
+  expect second.looks(4, "a.xlsx") == "bbbL"
 }

@@ -7,17 +7,24 @@ import ./desk { Desk }
 import ./inbox { Inbox }
 import ./line { Line }
 import ./notices { Notice }
+import ./state { State }
 import ./survey { Survey }
 
 // `local` is the zone in which a notice gives the end of a turn.
 pub data Turns { length: Duration, local: zone.Zone }
 
-// `problems` has what this round has met and carried on from.
-type Watcher { survey: Survey, inbox: Inbox, line: Line, turns: Turns, problems: List<Text> = [] }
+type Watcher {
+  survey: Survey,
+  inbox: Inbox,
+  line: Line,
+  turns: Turns,
+  saved: State? = none,       // what's known to be on the disk
+  problems: List<Text> = [],  // what this round has met and carried on from
+}
 
 // Watches until the task is canceled. A round that fails is logged, and the next one tries again.
-pub fn run(desk: Desk, take survey: Survey, take inbox: Inbox, take turns: Turns) {
-  var watcher = Watcher { survey, inbox, line: Line.new(), turns }
+pub fn run(desk: Desk, take survey: Survey, take inbox: Inbox, take line: Line, take turns: Turns) {
+  var watcher = Watcher { survey, inbox, line, turns }
   loop {
     logged = Set.of(replace(edit watcher.problems, []))
     watcher.round(desk) catch e {
@@ -54,8 +61,16 @@ fn Watcher.round(edit self, desk: Desk) {
   // One person's notice goes before the next person's comes.
   updates = @updates()
   desk.remove_notices(Set.of(@turn_notices() + updates.map(update => update.name)), @survey.habits)
+  @save(desk)
   @start_turns(desk)
   for update in updates { _ = @post(desk, update) }
+}
+
+// This comes before anyone is told, or a crash could put someone back ahead of them.
+fn Watcher.save(edit self, desk: Desk) {
+  state = State.of(@line, @survey.tracker)
+  if @saved.take() != state { desk.save(state) }
+  @saved = state
 }
 
 fn Watcher.follow_documents(edit self) {
