@@ -9,11 +9,28 @@ import ./habits { Habits }
 import ./holders
 import ./inbox { Inbox }
 import ./line { Line }
+import ./notices
 import ./session { Look, Patience }
 import ./survey { Pace, Survey }
 import ./tracker { Memory, News, Tracker }
 import ./tree { Tree }
 import ./watcher
+
+// The only file that's ever removed has a notice's name, and has been found not to be a companion.
+claim before io.Folder.remove(_, name, _) {
+  notices.has_heading(name) and last Habits.is_companion(_, name) returned false
+}
+
+// There's no other way in which it removes, renames or writes a file.
+claim never uses files except [
+  files.read,
+  io.Folder.open_or_create,
+  io.Folder.open_to_edit,
+  io.Folder.lock,
+  io.Folder.make_folders,
+  io.Folder.save,
+  io.Folder.remove,
+]
 
 // Tells waiting colleagues, in turn, when a shared document is free.
 type Command =

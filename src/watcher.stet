@@ -99,6 +99,11 @@ fn Watcher.end_turns(edit self) {
 }
 
 fn Watcher.start_turns(edit self, desk: Desk) {
+  // A turn's notice is only written for someone who's due, and their time only runs once it has
+  // been.
+  claim before notices.your_turn(_, _, _, _) { last Line.is_due returned true }
+  claim before Line.start_turn(_, _, _, _) { last Desk.post returned _ }
+
   for at in 0..@line.tickets.size {
     ticket = @line.tickets[at]
     standing = @survey.tracker.standing(ticket.document)
