@@ -1,4 +1,5 @@
 // What a request says, and which document that is.
+import unicode
 import ./names
 import ./tree { Tree }
 
@@ -12,10 +13,13 @@ pub fn read_content(bytes: [u8]) -> Content {
 
 fn first_line(bytes: [u8]) -> Content {
   if bytes.has(0) { return :not_text }
-  unmarked = bytes.replace("\u{feff}", "")
-  line = unmarked.trim().cut('\n').0.cut('\r').0.trim()
-  if line.is_empty() { return :blank }
-  :line(if line.utf8() is some(text) { copy text } else { Text.from_latin1(line) })
+  for raw in bytes.replace("\r", "\n").split('\n') {
+    text: Text = if raw.utf8() is some(valid) { copy valid } else { Text.from_latin1(raw) }
+    line = unicode.trim_where(text, c => c == '\u{feff}' or c.is_space())
+    if not line.is_empty() { return :line(copy line) }
+  }
+
+  :blank
 }
 
 // Returns the path as the tree spells paths.

@@ -8,6 +8,7 @@ test "a request is read as office computers write it" {
   expect read_content([0x43, 0xe9]) == :line("Cé")
   expect read_content([0xff, 0xfe, 0xe9, 0, 0x3d, 0xd8, 0xca, 0xdc, 0x0d, 0]) == :line("é📊")
   expect read_content(each("", " \r\n", "\u{feff}", "\t\u{feff}")) == :blank
+  expect read_content(concat([[0xef], "\u{feff}", [0xbb, 0xbf]])) == :line("ïï»¿»¿")
   expect read_content("PK\u{3}\u{4}\u{0}") == :not_text
 }
 

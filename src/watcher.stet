@@ -58,12 +58,12 @@ fn Watcher.round(edit self, desk: Desk) {
   @problems.append(board.unreadable_folders(@survey.tree))
   @end_turns()
 
-  // One person's notice goes before the next person's comes.
+  // One person is told that their turn is over before the next is told that theirs has come.
   updates = @updates()
   desk.remove_notices(Set.of(@turn_notices() + updates.map(update => update.name)), @survey.habits)
   @save(desk)
-  @start_turns(desk)
   for update in updates { _ = @post(desk, update) }
+  @start_turns(desk)
 }
 
 // This comes before anyone is told, or a crash could put someone back ahead of them.
