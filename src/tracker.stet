@@ -43,7 +43,9 @@ fn path_key(path: Str) -> Text {
   names.join(names.folder_of(path), names.key(names.name_of(path)))
 }
 
-pub type Event = changed(document: Text, standing: Standing) | renamed(from: Text, to: Text)
+pub type Event =
+  | changed(document: Text, before: Standing, after: Standing)
+  | renamed(from: Text, to: Text)
 
 pub type Tracker {
   habits: Habits,
@@ -142,6 +144,8 @@ pub fn Tracker.observe(
   for path in wanted { @track(path, tree, look) }
   @observe_documents(tree, news, look, is_held)
   @trace_missing_documents(tree, news)
+  @pair_missing_documents(tree)
+  @pair_remade_companions(tree)
   if @starting_at.take() is some(now) { @backdate_sessions(tree, now, look) }
   @observe_sessions(tree, news, look, is_held)
   renames = @settle_renames(tree, look)
@@ -199,7 +203,6 @@ fn Tracker.observe_documents(
   look: Look,
   is_held: fn(Str) -> Bool,
 ) {
-  by_key = @pairings.keys().group_by(companion => path_key(companion))
   for path, edit document in @documents {
     stamp = tree.stamp_of(path)
     has_come_or_gone = document.is_there != (stamp is not none)
@@ -215,13 +218,33 @@ fn Tracker.observe_documents(
     if has_come_or_gone or document.was_saved or document.is_held or was_touched or is_unknown {
       document.stirred_at = look.ended
     }
+  }
+}
 
-    // A listing can't pair a companion with a document that a save or a rename has just taken away.
+// A listing can't pair a companion with a document that a save or a rename has taken away. If their
+// folder has moved too, the companion is beside the document's new place, under its old name.
+fn Tracker.pair_missing_documents(edit self, tree: Tree) {
+  by_key = @pairings.keys().group_by(companion => path_key(companion))
+  for path, document in @documents {
     if document.is_there or document.stamp is none { continue }
-    for key in companion_keys {
-      for companion in by_key.get(key) else continue {
-        @pairings[companion].documents.push_unique(path)
-      }
+    new_path = document.moved_to else path
+    for key in @habits.companion_keys(names.name_of(path)) {
+      beside_old = by_key.get(names.join(names.folder_of(path), key)) else []
+      beside_new = by_key.get(names.join(names.folder_of(new_path), key)) else []
+      strays = beside_new.filter(companion => tree.companion_at(companion)?.fits.size == 0)
+      for companion in beside_old + strays { @pairings[companion].documents.push_unique(path) }
+    }
+  }
+}
+
+// A save can remake a companion just as its folder moves, so that its stamp doesn't show the move.
+fn Tracker.pair_remade_companions(edit self, tree: Tree) {
+  for before in @pairings.keys() {
+    if tree.companion_at(before) is not none { continue }
+    for path in copy @pairings[before].documents {
+      new_path = @documents[path].moved_to else path
+      after = names.join(names.folder_of(new_path), names.name_of(before))
+      if edit @pairings.get(after) is some(pairing) { pairing.documents.push_unique(path) }
     }
   }
 }
@@ -350,7 +373,7 @@ fn Tracker.judge_documents(edit self, wanted: Set<Text>, look: Look) -> List<Eve
     is_arriving = document.is_there and arriving.has(path)
     is_calm = look.has_waited(document.stirred_at, @patience.quiet) and not is_arriving
     standing = session.judge(evidence.get(path) else [], document.is_there, is_calm)
-    if standing != document.standing { events.push(:changed(path, standing)) }
+    if standing != document.standing { events.push(:changed(path, document.standing, standing)) }
     document.standing = standing
   }
 

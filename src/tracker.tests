@@ -251,3 +251,18 @@ test "the next run dates a session by its files, though they changed while it wa
   var second = rig([], first.tracker.memory())
   expect second.looks(4, "a.xlsx") == "bbbL"
 }
+
+test "a companion that's made afresh as its folder moves stays with its renamed document" {
+  put(["d/a.xlsx"])
+  was_seen_open = each(true, false)
+  if was_seen_open { put(["d/~$a.xlsx"]) }
+  var watch = rig(["d/a.xlsx", "e/b.xlsx"])
+  _ = watch.looks(1, "d/a.xlsx")
+  is_reported = each(true, false)
+  watch.rename("d/a.xlsx", "d/b.xlsx", is_reported)
+  if was_seen_open { _ = watch.looks(each(0, 1, 5), "d/b.xlsx") }
+  put(["d/~$a.xlsx"], "again")
+  watch.rename("d", "e", is_reported)
+  expect watch.looks(12, "e/b.xlsx").trim_start_chars("b").trim_chars("o") == ""
+  expect watch.looks(1, "e/b.xlsx") == "o"
+}

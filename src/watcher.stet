@@ -80,8 +80,10 @@ fn Watcher.follow_documents(edit self) {
         log("{from}: renamed to {to}")
         @line.follow_rename(from, to)
       }
-      :changed(_, :busy) => {}
-      :changed(document, standing) => log("{document}: {board.describe(standing)}")
+      :changed(document, before, after) => {
+        words = board.describe(after)
+        if after is not :busy and words != board.describe(before) { log("{document}: {words}") }
+      }
     }
   }
 }
