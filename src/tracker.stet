@@ -43,6 +43,11 @@ fn path_key(path: Str) -> Text {
   names.join(names.folder_of(path), names.key(names.name_of(path)))
 }
 
+// Returns the `path_key` of each companion that this document could have.
+fn companion_path_keys(habits: Habits, path: Str) -> List<Text> {
+  habits.companion_keys(names.name_of(path)).map(key => names.join(names.folder_of(path), key))
+}
+
 pub type Event =
   | changed(document: Text, before: Standing, after: Standing)
   | renamed(from: Text, to: Text)
@@ -142,6 +147,7 @@ pub fn Tracker.observe(
 ) -> List<Event> {
   @pair_companions(tree, look)
   for path in wanted { @track(path, tree, look) }
+  @track_renamed_with_companions(tree, news, look)
   @observe_documents(tree, news, look, is_held)
   @trace_missing_documents(tree, news)
   @pair_missing_documents(tree)
@@ -155,6 +161,15 @@ pub fn Tracker.observe(
 fn Tracker.track(edit self, path: Str, tree: Tree, look: Look) {
   if @documents.has(path) { return }
   @documents[path] = Document { stamp: tree.stamp_of(path), stirred_at: look.ended }
+}
+
+// A document can be opened and renamed before any listing shows it beside its companion.
+fn Tracker.track_renamed_with_companions(edit self, tree: Tree, news: News, look: Look) {
+  if news.renames.is_empty() { return }
+  present = Set.of(@pairings.keys().map(companion => path_key(companion)))
+  for (from, _) in news.renames {
+    if companion_path_keys(@habits, from).any(key => present.has(key)) { @track(from, tree, look) }
+  }
 }
 
 fn Tracker.pair_companions(edit self, tree: Tree, look: Look) {
@@ -211,8 +226,7 @@ fn Tracker.observe_documents(
     document.was_saved = document.is_there and stamp != document.stamp
     document.stamp = stamp else document.stamp
 
-    companion_keys =
-      @habits.companion_keys(names.name_of(path)).map(key => names.join(names.folder_of(path), key))
+    companion_keys = companion_path_keys(@habits, path)
     was_touched = news.may_touch(path_key(path)) or companion_keys.any(key => news.may_touch(key))
     is_unknown = not tree.is_readable(path)
     if has_come_or_gone or document.was_saved or document.is_held or was_touched or is_unknown {

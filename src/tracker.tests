@@ -266,3 +266,12 @@ test "a companion that's made afresh as its folder moves stays with its renamed 
   expect watch.looks(12, "e/b.xlsx").trim_start_chars("b").trim_chars("o") == ""
   expect watch.looks(1, "e/b.xlsx") == "o"
 }
+
+test "a reported rename pairs a companion with a document that was never seen beside it" {
+  put(["a.xlsx"])
+  var watch = rig(["b.xlsx"])
+  _ = watch.looks(1, "a.xlsx")
+  put(["~$a.xlsx"])
+  watch.rename("a.xlsx", "b.xlsx", true)
+  expect watch.looks(6, "b.xlsx") == "bbbooo"
+}
