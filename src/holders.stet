@@ -1,4 +1,5 @@
-// Asks the kernel whether a file is in use. It takes no lock that could get in an editor's way.
+// Asks the kernel whether a file is in use. To ask about writers is to take a lease for some
+// microseconds, so a program that opens the file just then waits for it, or is told to try again.
 import io
 
 // Returns true if a program has a lock on the file, or has it open for writing. Linux only tells

@@ -288,14 +288,21 @@ fn Tracker.observe_sessions(
   look: Look,
   is_held: fn(Str) -> Bool,
 ) {
+  var in_session = Set<Text>()
+  for _, pairing in @pairings {
+    if pairing.phase is :live { in_session.extend(pairing.documents) }
+  }
+
   for companion, edit pairing in @pairings {
+    // Someone else's session doesn't bring a leftover back to life.
+    documents = pairing.documents.filter(path => pairing.phase is :live or not in_session.has(path))
     stamp = tree.companion_at(companion)?.stamp
     signs = Signs {
       is_there: stamp is not none,
       was_touched: news.may_touch(path_key(companion)) or not tree.is_readable(companion),
       has_changed: (stamp is some(latest) and latest != pairing.stamp)
-        or pairing.documents.any(path => @documents[path].was_saved),
-      is_held: pairing.documents.any(path => @documents[path].is_held)
+        or documents.any(path => @documents[path].was_saved),
+      is_held: documents.any(path => @documents[path].is_held)
         or (stamp is not none and is_held(companion)),
     }
 

@@ -275,3 +275,16 @@ test "a reported rename pairs a companion with a document that was never seen be
   watch.rename("a.xlsx", "b.xlsx", true)
   expect watch.looks(6, "b.xlsx") == "bbbooo"
 }
+
+test "a save revives a leftover, unless another session explains it" {
+  put(["a.xlsx", "~$a.xlsx"])
+  for path in ["a.xlsx", "~$a.xlsx"] { set_age(path, 2h) }
+  var watch = rig([])
+  expect watch.looks(4, "a.xlsx") == "bbbL"
+  put([".~lock.a.xlsx#", "a.xlsx"], "saved")
+  expect watch.looks(1, "a.xlsx") == "o"
+  remove(".~lock.a.xlsx#")
+  expect watch.looks(4, "a.xlsx") == "oooL"
+  put(["a.xlsx"], "saved again")
+  expect watch.looks(5, "a.xlsx") == "ooooo"
+}
