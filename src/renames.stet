@@ -1,0 +1,107 @@
+// How the tracker keeps documents and companions together when either of them moves.
+part of tracker
+
+// A document can be opened and renamed before any listing shows it beside its companion.
+fn Tracker.track_renamed_with_companions(edit self, tree: Tree, news: News, look: Look) {
+  if news.renames.is_empty() { return }
+  present = Set.of(@pairings.keys().map(companion => path_key(companion)))
+  for (from, _) in news.renames {
+    if companion_path_keys(@habits, from).any(key => present.has(key)) { @track(from, tree, look) }
+  }
+}
+
+// Finds where each missing document has gone: by the renames that were reported, or else by its
+// stamp, which also works for those that weren't.
+fn Tracker.trace_missing_documents(edit self, tree: Tree, news: News) {
+  var lost = Set<Stamp>()
+  for path, edit document in @documents {
+    if document.is_there {
+      document.moved_to = none
+      continue
+    }
+
+    document.follow_renames(path, news)
+    if document.moved_to is some(target) and tree.stamp_of(target) is some(stamp) {
+      document.stamp = stamp
+    } else if document.stamp is some(stamp) {
+      lost.add(stamp)
+    }
+  }
+
+  found = tree.locate(lost)
+  for _, edit document in @documents {
+    if document.is_there { continue }
+    if document.stamp is some(stamp) and found.get(stamp) is some(target) {
+      document.moved_to = target
+    }
+  }
+}
+
+fn Document.follow_renames(edit self, path: Str, news: News) {
+  for (from, to) in news.renames {
+    target = names.after_rename(path, from, to)
+      else names.after_rename(@moved_to else continue, from, to)
+      else continue
+    if not names.is_scratch(names.name_of(target)) { @moved_to = target }
+  }
+}
+
+// A companion that has moved takes its session along. If its own name has changed, as after Save
+// As, it leaves behind any document that's still in place. The old pairing closes in the usual way.
+fn Tracker.moved_pairing(self, before: Str, name: Str, tree: Tree) -> Pairing {
+  pairing = @pairings[before]
+  has_same_name = names.name_of(before) == name
+  documents = pairing.documents.filter(path => has_same_name or tree.stamp_of(path) is none)
+  Pairing { ..pairing, documents }
+}
+
+// A listing can't pair a companion with a document that a save or a rename has taken away. If their
+// folder has moved too, the companion is beside the document's new place, under its old name.
+fn Tracker.pair_missing_documents(edit self, tree: Tree) {
+  by_key = @pairings.keys().group_by(companion => path_key(companion))
+  for path, document in @documents {
+    if document.is_there or document.stamp is none { continue }
+    new_path = document.moved_to else path
+    for key in @habits.companion_keys(names.name_of(path)) {
+      beside_old = by_key.get(names.join(names.folder_of(path), key)) else []
+      beside_new = by_key.get(names.join(names.folder_of(new_path), key)) else []
+      strays = beside_new.filter(companion => tree.companion_at(companion)?.fits.size == 0)
+      for companion in beside_old + strays { @pairings[companion].documents.push_unique(path) }
+    }
+  }
+}
+
+// A save can remake a companion just as its folder moves, so that its stamp doesn't show the move.
+fn Tracker.pair_remade_companions(edit self, tree: Tree) {
+  for before in @pairings.keys() {
+    if tree.companion_at(before) is not none { continue }
+    for path in copy @pairings[before].documents {
+      new_path = @documents[path].moved_to else path
+      after = names.join(names.folder_of(new_path), names.name_of(before))
+      if edit @pairings.get(after) is some(pairing) { pairing.documents.push_unique(path) }
+    }
+  }
+}
+
+// A save often renames the old version away and then puts a new one in its place. So a document has
+// only been renamed once its old name has stayed empty for the quiet time.
+fn Tracker.settle_renames(edit self, tree: Tree, look: Look) -> List<Event> {
+  var events = List<Event>()
+  for from in @documents.keys() {
+    if not look.has_waited(@documents[from].stirred_at, @patience.quiet) { continue }
+    to = @documents[from].moved_to else continue
+    if tree.stamp_of(to) is none { continue }
+
+    @documents.swap_remove(from)
+    @track(to, tree, look)
+    for _, edit pairing in @pairings {
+      at = pairing.documents.find(from) else continue
+      pairing.documents.remove(at)
+      pairing.documents.push_unique(to)
+    }
+
+    events.push(:renamed(from, to))
+  }
+
+  events
+}
