@@ -18,3 +18,27 @@
 5. A likely crash leftover is never passed off as a closed session.
 6. The watcher never deletes a companion, and never changes our documents.
 7. I keep my place in line when the watcher restarts or the power fails.
+
+## Other rules
+- A request takes its place when it first has something in it. Requests that arrive within a few
+  milliseconds of each other while the watcher is down go in the order of their names.
+- Saving a request again keeps its place, unless it's now for another document. A deleted request
+  keeps its place for the quiet time, since editors hide files as they save.
+- Any change to a finished request, even to its permissions, counts as asking again.
+- Only a request's first line that isn't blank is read. Case doesn't matter. A partial path has to fit
+  one document, and a full path from a colleague's computer counts only for its file name.
+- Someone can wait for a path that doesn't exist yet, unless a document elsewhere has that file name.
+- Hidden files, backups and companions in `requests` are ignored. A link, a folder, or a name of over
+  240 bytes, which leaves no room for a notice's heading, is listed on the board as unreadable.
+- Someone whose document becomes uncertain, goes missing or is renamed during their turn keeps their
+  place and gets a whole turn later. So does someone whose turn a restart cuts short.
+- Nobody is told while the line can't be saved, or an old notice can't be removed.
+- Nothing in a folder that can't be read is called free. Links in the share aren't followed.
+- A rename counts once the old name has stayed empty for the quiet time. If a new file takes the old
+  name sooner, it was a save, and the line stays with the name. A rename to a hidden, temporary or
+  backup name isn't followed, and nor is one that's both unreported and followed by a save.
+- Once a companion has fitted several documents, they're all uncertain until it goes, apart from one
+  that another companion shows to be open.
+- At the start, a session's age comes from its files' dates. After that it comes from what's seen.
+- To ask whether a file is open for writing, the watcher takes a lease on it for some microseconds in
+  each round. A program that opens it just then without blocking is told to try again.
