@@ -32,12 +32,7 @@ fn line_of(places: [Place]) -> Line {
   claim every at in 0..places.size { result.tickets[at] == ticket_of(places[at]) }
 
   var line = Line.new()
-  for at, place in places {
-    invariant line.tickets.size == at
-    invariant every done in 0..at { line.tickets[done] == ticket_of(places[done]) }
-
-    line.join(ticket_of(place))
-  }
+  for place in places { line.join(ticket_of(place)) }
 
   line
 }
