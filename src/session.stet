@@ -29,11 +29,17 @@ pub type Phase = live | leftover | cleared | closed
 pub type Session {
   pub readonly active_at: MonotonicTime,
   pub readonly missing_since: MonotonicTime? = none,
-  held_since: MonotonicTime? = none,
-  keeps_files_open: Bool = false,
+  // Its files have been held at every look since then, and haven't changed.
+  pub readonly held_since: MonotonicTime? = none,
+  pub readonly keeps_files_open: Bool = false,
 }
 
-pub fn Session.new(active_at: MonotonicTime) -> Session { Session { active_at } }
+pub fn Session.new(active_at: MonotonicTime) -> Session {
+  claim result.active_at == active_at and result.missing_since is none
+  claim result.held_since is none and not result.keeps_files_open
+
+  Session { active_at }
+}
 
 // Takes in one look, and returns how the session stands after it.
 pub fn Session.observe(edit self, signs: Signs, look: Look, patience: Patience) -> Phase {
@@ -52,10 +58,48 @@ pub fn Session.observe(edit self, signs: Signs, look: Look, patience: Patience) 
   // A companion that's still there is never taken for a closed session.
   claim if signs.is_there { result is :live | :leftover }
 
-  // A session that shows any sign of life isn't called a leftover.
-  claim if signs.is_held or signs.has_changed { @active_at == look.ended }
-  claim if result is :leftover | :cleared {
-    look.began - @active_at >= min(patience.crash, patience.stale)
+  // Its idle time starts again at every sign of life, and at nothing else.
+  spec is_stirred = signs.has_changed or (signs.is_there and old @missing_since is not none)
+  claim @active_at == if is_stirred or signs.is_held { look.ended } else { old @active_at }
+
+  // Its program keeps files open if it has held them, unchanged, for the whole quiet time. That's
+  // forgotten if they change while they aren't held.
+  claim @held_since
+    == if not signs.is_held {
+      none
+    } else if is_stirred or old @held_since is none {
+      some(look.ended)
+    } else {
+      old @held_since
+    }
+
+  claim @keeps_files_open
+    == if signs.is_held {
+      old @keeps_files_open
+        or (not is_stirred
+          and old @held_since is some(since)
+          and look.began - since >= patience.quiet)
+    } else {
+      old @keeps_files_open and not is_stirred
+    }
+
+  // It's a leftover as soon as it has been idle for the stale time, or for the crash time if its
+  // program keeps files open, and no sooner.
+  claim if result is not :closed {
+    idle = look.began - @active_at
+    (result is :leftover | :cleared)
+      == (idle >= patience.stale or (@keeps_files_open and idle >= patience.crash))
+  }
+
+  // A leftover whose companion is away may be in the middle of a save after all.
+  claim if result is :leftover { signs.is_there }
+
+  // A colleague who's seen at work is never taken for a crash, whatever came before.
+  claim if signs.is_there
+      and (signs.is_held or signs.has_changed)
+      and look.began <= look.ended
+      and min(patience.crash, patience.stale) > 0s {
+    result is :live
   }
 
   has_come_back = signs.is_there and @missing_since is not none
@@ -104,13 +148,14 @@ pub fn Standing.is_available(self) -> Bool { self is :free | :leftover(_) }
 // Says how a document stands, from all the sessions that may be its own.
 pub fn judge(sessions: [Evidence], is_there: Bool, is_calm: Bool) -> Standing {
   claim (result is :free) == (sessions.is_empty() and is_there and is_calm)
-  claim if result is :free | :leftover(_) {
-    is_there
+  claim (result is :free | :leftover(_))
+    == (is_there
       and is_calm
-      and every each in sessions { each.phase is :leftover and each.fits.size <= 1 }
-  }
+      and every each in sessions { each.phase is :leftover and each.fits.size <= 1 })
+  claim if result is :leftover(found) { sessions.has(found) }
 
   // A name that fits several documents makes each one uncertain, unless another shows it's open.
+  claim (result is :open(_)) == sessions.any(each => each.phase is :live and each.fits.size <= 1)
   claim if result is :open(sure) { sessions.has(sure) and sure.fits.size <= 1 }
   claim if sessions.any(each => each.fits.size > 1) { result is :uncertain(_) | :open(_) }
 
