@@ -11,6 +11,19 @@ const state_name = "state.json"
 // `_lock` keeps a second watcher away. The system releases it however this process ends.
 pub unique type Desk { path: Path, _lock: io.Lock }
 
+// Whether this is a folder that was opened by the desk's path.
+pub spec fn is_top_folder(folder: io.Folder) -> Bool {
+  any io.Folder.open_to_edit(path) returned top {
+    identical(top, folder) and any Desk.open(desk_path) returned _ { path == desk_path }
+  }
+}
+
+pub spec fn is_notices_folder(folder: io.Folder) -> Bool {
+  any io.Folder.subfolder(top, name) returned below {
+    identical(below, folder) and name == "notices" and is_top_folder(top)
+  }
+}
+
 pub data Occupied {}
 
 pub Occupied is Shown {

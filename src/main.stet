@@ -16,9 +16,18 @@ import ./tracker { Memory, News, Tracker }
 import ./tree { Tree }
 import ./watcher
 
-// The only file that's ever removed has a notice's name, and has been found not to be a companion.
-claim before io.Folder.remove(_, name, _) {
-  notices.has_heading(name) and last Habits.is_companion(_, name) returned false
+// The only file that's ever removed is in the desk's folder of notices, has a notice's name, and
+// has been found not to be a companion.
+claim before io.Folder.remove(folder, name, _) {
+  desk.is_notices_folder(folder)
+    and notices.has_heading(name)
+    and last Habits.is_companion(_, name) returned false
+}
+
+// The only files that are ever written are the board, the state and the notices.
+claim before io.Folder.save(folder, name, _, _, _) {
+  (desk.is_top_folder(folder) and name is "status.txt" | "state.json")
+    or (desk.is_notices_folder(folder) and notices.has_heading(name))
 }
 
 // There's no other way in which it removes, renames or writes a file.

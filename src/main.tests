@@ -311,6 +311,20 @@ test "stopping takes back the turn's notice, and leaves other files alone" {
   })
 }
 
+test "a file with a notice's name is left alone in any other folder" {
+  with_share(["Your turn - Ann.txt"], () => {
+    watcher = start_watcher()
+    copies = ["desk/Your turn - Ann.txt", "desk/requests/Your turn - Ann.txt"]
+    for path in copies { put(path) }
+    put("desk/notices/Your turn - Ann.txt")
+    wait(2s)
+    watcher.signal(:term)
+    expect watcher.wait_for_exit(1s) == 0
+    expect notice_names().is_empty() and read_file("share/Your turn - Ann.txt") == "contents"
+    expect copies.all(path => read_file(path) == "")
+  })
+}
+
 fn crash(watcher: HostProcess) {
   if each(true, false) { watcher.signal(:kill) } else { power_loss() }
   _ = watcher.wait_for_exit(1s)

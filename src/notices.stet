@@ -11,11 +11,20 @@ pub table Kind | heading: Str {
   please_check | "Please check - "
 }
 
-pub data Notice { name: Text, text: Text }
+pub type Notice { pub readonly name: Text, pub readonly text: Text }
+  claim has_heading(@name)
 
 pub fn name_for(kind: Kind, ticket: Ticket) -> Text { "{kind.heading}{ticket.request.name}" }
 
-pub fn has_heading(name: Str) -> Bool { Kind.all.any(kind => name.starts_with(kind.heading)) }
+pub fn has_heading(name: Str) -> Bool {
+  claim result
+    == (name.starts_with("Your turn - ")
+      or name.starts_with("Turn taken - ")
+      or name.starts_with("Turn passed - ")
+      or name.starts_with("Please check - "))
+
+  Kind.all.any(kind => name.starts_with(kind.heading))
+}
 
 fn notice(kind: Kind, ticket: Ticket, lines: [Text]) -> Notice {
   Notice {
