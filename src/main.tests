@@ -1,11 +1,11 @@
 // These tests run the real main on a simulated machine.
 import file_details
-import io
-import system
 import server/scenarios {
   CommandResult, HostProcess, becomes_true, consistently, main_host, power_loss, read_file,
   run_command, set_disk_fault, start_command, wait, write_file,
 }
+import ./machine { ask, move, notice, notice_names, put, remove, start_watcher, status, sync_files }
+import ./office { Step, Steps }
 
 with scenarios
 
@@ -67,25 +67,6 @@ test "look fails if it can't see the whole share" {
   })
 }
 
-// These change the disk as another program would, so the watcher's kernel reports it.
-fn put(path: Str, contents: Str = "") {
-  main_host().run_function(() => { expect Fs.write(system.any_path(path), contents) == :done })
-}
-
-fn remove(path: Str) {
-  main_host().run_function(() => io.remove(system.any_path(path)))
-}
-
-fn move(from: Str, to: Str) {
-  main_host().run_function(() => io.rename(system.any_path(from), system.any_path(to)))
-}
-
-fn start_watcher(options: Str = "") -> HostProcess {
-  watcher = start_command("watch share --desk desk {options}")
-  wait(2s)
-  watcher
-}
-
 test "a session with saves is logged as opened once, and free once" {
   with_share(["a/Budget.xlsx"], () => {
     watcher = start_watcher()
@@ -132,13 +113,6 @@ test "a share that goes away frees nothing, and is picked up when it's back" {
     wait(14s)
     expect watcher.stderr().ends_with("Budget.xlsx: free\n")
   })
-}
-
-fn ask(person: Str, document: Str) { put("desk/requests/{person}.txt", document) }
-
-// Returns the board without the instructions at its foot.
-fn status() -> Text {
-  copy (read_file("desk/status.txt") else "").cut_text("\n\nTo wait").0
 }
 
 fn with_budget_open(scene: fn(HostProcess)) {
@@ -209,12 +183,6 @@ test "it won't start on a desk that's in use, or that holds the share" {
     expect run_command("watch nowhere --desk other").exit_code == 1
   })
 }
-
-fn notice_names() -> List<Text> {
-  main_host().run_function(() => io.list_names("desk/notices"))
-}
-
-fn notice(name: Str) -> Text { read_file("desk/notices/{name}.txt") else "" }
 
 test "people are told in turn, and an unused turn passes on" {
   with_share(["Budget.xlsx", "~$Budget.xlsx"], () => {
@@ -330,14 +298,6 @@ fn crash(watcher: HostProcess) {
   _ = watcher.wait_for_exit(1s)
 }
 
-// Makes what the colleagues have written survive a power failure.
-fn sync_files() {
-  main_host().run_function(() => {
-    io.sync_tree("share")
-    io.sync_tree("desk/requests")
-  })
-}
-
 test "after a crash the line is as it was, and whoever had the turn gets a whole one" {
   with_share(["Budget.xlsx"], () => {
     watcher = start_watcher("--turn 30s")
@@ -396,117 +356,7 @@ test "a full disk holds the line, and costs nobody their turn" {
   })
 }
 
-type Seconds = Int where 0 <= it <= 6
-type Person = ann | bob | cy
-
-type Step =
-  | open
-  | close
-  | save(gap: Seconds)  // The document and its companion are away for half this many seconds.
-  | rename
-  | request(Person)
-  | idle(Seconds)
-  | restart
-
-type Steps = List<Step> where it.size <= 12
-
-const office_options = "--quiet 4s --turn 5s"
-
-// Colleagues who work on one document, and check what they're told by what they know themselves.
-type Office {
-  watcher: HostProcess,
-  document: Text = "v0.xlsx",
-  renames: Int = 0,
-  companion: Text? = none,
-  opened_at: MonotonicTime = MonotonicTime.distant_past(),
-  line: List<Text> = [],
-  told: Text? = none,
-}
-
-fn Office.check(edit self) {
-  names = notice_names()
-  turns = names.filter_map(name => name.strip_prefix("Your turn - ")).map(name => copy name)
-  expect turns.size <= 1
-
-  // Nobody leaves the line without having had their turn.
-  while @line.first() is some(first)
-      and (names.has("Turn taken - {first}") or names.has("Turn passed - {first}")) {
-    expect @told == first
-    @line.remove(0)
-    @told = none
-  }
-
-  person = turns.first() else return
-  expect @line.first() == person
-
-  // A notice that came just before a session began takes a round or two to go.
-  expect @companion is none or Clock.monotonic() - @opened_at <= 2.5s
-  @told = person
-}
-
-fn Office.pass(edit self, time: Duration) {
-  for _ in 0..time / 500ms {
-    wait(500ms)
-    @check()
-  }
-}
-
-fn Office.act(edit self, step: Step) {
-  match step {
-    :open => if @companion is none {
-      put("share/~${@document}")
-      (@companion, @opened_at) = ("share/~${@document}", Clock.monotonic())
-      @pass(1.5s)
-    }
-    :close => if @companion.take() is some(companion) { remove(companion) }
-    :save(gap) => if copy @companion is some(companion) {
-      remove(companion)
-      move("share/{@document}", "share/1F2E.tmp")
-      @pass(500ms * gap)
-      put("share/{@document}", "saved")
-      remove("share/1F2E.tmp")
-      put(companion)
-    }
-    :rename => {
-      @renames += 1
-      move("share/{@document}", "share/v{@renames}.xlsx")
-      @document = "v{@renames}.xlsx"
-    }
-    :request(person) => if not @line.has("{person.name}.txt") {
-      ask(person.name, @document)
-      wait(1.5s)  // Their last request's notice goes in this time.
-      @line.push("{person.name}.txt")
-      @check()
-    }
-    :idle(seconds) => @pass(1s * seconds)
-    :restart => {
-      @pass(1.5s)
-      @watcher.signal(:kill)
-      _ = @watcher.wait_for_exit(1s)
-      @watcher = start_command("watch share --desk desk {office_options}")
-      @pass(1.5s)
-    }
-  }
-}
-
-fn play(steps: [Step]) {
-  with_share(["v0.xlsx"], () => {
-    var office = Office { watcher: start_watcher(office_options) }
-    office.act(:open)
-    office.act(:request(:cy))
-    for step in steps { office.act(step) }
-
-    // In the end, everybody gets their turn.
-    office.pass(8s)
-    office.act(:close)
-    for _ in 0..60 {
-      if office.line.is_empty() { break }
-      office.pass(1s)
-    }
-
-    expect office.line.is_empty()
-  })
-}
+fn play(steps: [Step]) { with_share([], () => office.play(steps)) }
 
 test "whatever an office does, people are told in order, and never during a session" (
   steps: Steps,

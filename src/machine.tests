@@ -1,0 +1,44 @@
+// What colleagues do and see on the simulated machine.
+import io
+import system
+import server/scenarios { HostProcess, main_host, read_file, start_command, wait }
+
+// These change the disk as another program would, so the watcher's kernel reports it.
+pub fn put(path: Str, contents: Str = "") {
+  main_host().run_function(() => { expect Fs.write(system.any_path(path), contents) == :done })
+}
+
+pub fn remove(path: Str) {
+  main_host().run_function(() => io.remove(system.any_path(path)))
+}
+
+pub fn move(from: Str, to: Str) {
+  main_host().run_function(() => io.rename(system.any_path(from), system.any_path(to)))
+}
+
+pub fn start_watcher(options: Str = "") -> HostProcess {
+  watcher = start_command("watch share --desk desk {options}")
+  wait(2s)
+  watcher
+}
+
+pub fn ask(person: Str, document: Str) { put("desk/requests/{person}.txt", document) }
+
+// Returns the board without the instructions at its foot.
+pub fn status() -> Text {
+  copy (read_file("desk/status.txt") else "").cut_text("\n\nTo wait").0
+}
+
+pub fn notice_names() -> List<Text> {
+  main_host().run_function(() => io.list_names("desk/notices"))
+}
+
+pub fn notice(name: Str) -> Text { read_file("desk/notices/{name}.txt") else "" }
+
+// Makes what the colleagues have written survive a power failure.
+pub fn sync_files() {
+  main_host().run_function(() => {
+    io.sync_tree("share")
+    io.sync_tree("desk/requests")
+  })
+}
