@@ -18,7 +18,7 @@ pub fn describe(standing: Standing) -> Text {
       age = if found.phase is :live { "" } else { ", and is likely left over from a crash" }
       "uncertain, as {names.name_of(found.companion)} could belong to {fits}{age}"
     }
-    :busy => "busy, or not yet seen to be quiet"
+    :busy | :moving => "busy, or not yet seen to be quiet"
     :missing => "not found"
   }
 }

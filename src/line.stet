@@ -117,10 +117,15 @@ pub fn Line.review_turn(
   // Nobody still has the turn for a document that's open, uncertain or gone.
   claim if @tickets[at].stage is :told(_) { standing is :free | :leftover(_) | :busy }
 
+  // They keep their place if it's uncertain or gone, however late in their turn that happens.
+  claim if before.stage is :told(_) and standing is :uncertain(_) | :moving | :missing {
+    @tickets[at].stage is :waiting
+  }
+
   :told(since) = @tickets[at].stage else return
   @tickets[at].stage = match standing {
     :open(_) => :done(:taken)
-    :uncertain(_) | :missing => :waiting
+    :uncertain(_) | :moving | :missing => :waiting
     :free | :leftover(_) | :busy => if now - since >= turn { :done(:passed) } else { :told(since) }
   }
 }

@@ -49,7 +49,8 @@ test "each document's people are told in order, and an unused turn passes on" {
 test "someone keeps their place if the document becomes uncertain or goes missing" {
   var line = line_of([("Ann", "a"), ("Bob", "a")])
   _ = line.round(:free, 0s)
-  expect line.round(each(:missing, :uncertain(session_of(["a", "b"]))), 1h) == "waiting waiting"
+  expect line.round(each(:missing, :moving, :uncertain(session_of(["a", "b"]))), 1h)
+    == "waiting waiting"
   expect line.round(:free, 2h) == "told waiting"
   expect line.round(:free, 2h + 4m) == "told waiting"
 }

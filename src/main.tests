@@ -209,6 +209,31 @@ test "people are told in turn, and an unused turn passes on" {
   })
 }
 
+test "a rename takes a turn's notice back at once, and the turn is given again in full" {
+  with_share(["Budget.xlsx"], () => {
+    _ = start_watcher("--turn 30s")
+    for person in ["Zoe", "Ann"] { ask(person, "Budget.xlsx") }
+    expect becomes_true(15s, () => notice("Your turn - Zoe") != "")
+    wait(each(1s, 27s))
+    move("share/Budget.xlsx", "share/Final.xlsx")
+    expect becomes_true(2s, () => notice_names().is_empty())
+    expect becomes_true(30s, () => notice("Your turn - Zoe").starts_with("Final.xlsx is free."))
+    expect consistently(29s, () => notice_names() == ["Your turn - Zoe.txt"])
+  })
+}
+
+test "a turn's notice is taken back at once if an open document is renamed over that one" {
+  with_share(["Budget.xlsx", "Draft.xlsx", "~$Draft.xlsx"], () => {
+    _ = start_watcher()
+    ask("Zoe", "Budget.xlsx")
+    expect becomes_true(15s, () => notice("Your turn - Zoe") != "")
+    move("share/Draft.xlsx", "share/Budget.xlsx")
+    wait(2s)
+    expect consistently(30s, () => notice_names().is_empty())
+    expect status() == "Budget.xlsx: open in Excel\n  1. Zoe"
+  })
+}
+
 test "a shortened name that fits two documents frees neither, however old it is" {
   with_share(["Report2027.docx", "Export2027.docx", "~$port2027.docx"], () => {
     _ = start_watcher("--stale 30s")

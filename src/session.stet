@@ -139,7 +139,8 @@ pub type Standing =
   | leftover(Evidence)
   | open(Evidence)
   | uncertain(Evidence)
-  | busy  // It has no live session, but is in use or has changed within the quiet time.
+  | busy    // It has no live session, but is in use or has changed within the quiet time.
+  | moving  // It has only just gone, or come under this name, by what may be a save or a rename.
   | missing
 
 // Whether somebody can be given a turn.
@@ -153,6 +154,7 @@ pub fn judge(sessions: [Evidence], is_there: Bool, is_calm: Bool) -> Standing {
       and is_calm
       and every each in sessions { each.phase is :leftover and each.fits.size <= 1 })
   claim if result is :leftover(found) { sessions.has(found) }
+  claim if result is :busy { is_there }
 
   // A name that fits several documents makes each one uncertain, unless another shows it's open.
   claim (result is :open(_)) == sessions.any(each => each.phase is :live and each.fits.size <= 1)
@@ -164,7 +166,10 @@ pub fn judge(sessions: [Evidence], is_there: Bool, is_calm: Bool) -> Standing {
   }
 
   if sessions.first_where(each => each.fits.size > 1) is some(doubt) { return :uncertain(doubt) }
-  if not is_calm or sessions.any(each => each.phase is not :leftover) { return :busy }
+  if not is_calm or sessions.any(each => each.phase is not :leftover) {
+    return if is_there { :busy } else { :moving }
+  }
+
   if not is_there { return :missing }
   if sessions.first() is some(leftover) { :leftover(leftover) } else { :free }
 }

@@ -69,7 +69,8 @@ test "how a document stands" {
   (live, leftover) = (evidence(:live, ["a"]), evidence(:leftover, ["a"]))
   doubt = evidence(each(:live, :leftover), ["a", "b"])
   expect judge([], true, true) == :free
-  expect judge([], each(true, false), false) == :busy
+  expect judge([], true, false) == :busy
+  expect judge([], false, false) == :moving
   expect judge([], false, true) == :missing
   expect judge([leftover], true, true) == :leftover(leftover)
   expect judge([evidence(:cleared, ["a"])], true, true) == :busy

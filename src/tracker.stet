@@ -290,13 +290,14 @@ fn Tracker.judge_documents(edit self, wanted: Set<Text>, look: Look) -> List<Eve
     // A new name isn't free until the old name's sessions and line have caught up with it.
     is_arriving = document.is_there and arriving.has(path)
     is_calm = look.has_waited(document.stirred_at, @patience.quiet) and not is_arriving
-    standing = session.judge(evidence.get(path) else [], document.is_there, is_calm)
+    standing =
+      session.judge(evidence.get(path) else [], document.is_there and not is_arriving, is_calm)
     if standing != document.standing { events.push(:changed(path, document.standing, standing)) }
     document.standing = standing
   }
 
   @documents.retain((path, document) => {
-    wanted.has(path) or evidence.has(path) or document.standing is :busy
+    wanted.has(path) or evidence.has(path) or document.standing is :busy | :moving
   })
 
   events

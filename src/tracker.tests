@@ -57,6 +57,7 @@ fn Rig.looks(edit self, count: Int, document: Str) -> Text {
       :open(_) => "o"
       :uncertain(_) => "?"
       :busy => "b"
+      :moving => "m"
       :missing => "M"
     })
   }
@@ -77,7 +78,7 @@ test "a document is free once it has been quiet, and not during a save" {
   remove("~$a.xlsx")
   expect watch.looks(4, "a.xlsx") == "oooF"
   remove("a.xlsx")
-  expect watch.looks(4, "a.xlsx") == "bbbM"
+  expect watch.looks(4, "a.xlsx") == "mmmM"
 }
 
 test "whatever stirs a document starts the quiet time again" {
@@ -156,7 +157,7 @@ test "a session follows its document to a new name, though the companion keeps t
   var watch = rig(["b.xlsx"])
   _ = watch.looks(1, "a.xlsx")
   watch.rename("a.xlsx", "b.xlsx", each(true, false))
-  expect watch.looks(6, "b.xlsx") == "bbbooo" and watch.renames == ["a.xlsx -> b.xlsx"]
+  expect watch.looks(6, "b.xlsx") == "mmmooo" and watch.renames == ["a.xlsx -> b.xlsx"]
 
   remove("~$a.xlsx")
   expect watch.looks(2, "b.xlsx") == "oo"
@@ -263,7 +264,7 @@ test "a companion that's made afresh as its folder moves stays with its renamed 
   if was_seen_open { _ = watch.looks(each(0, 1, 5), "d/b.xlsx") }
   put(["d/~$a.xlsx"], "again")
   watch.rename("d", "e", is_reported)
-  expect watch.looks(12, "e/b.xlsx").trim_start_chars("b").trim_chars("o") == ""
+  expect watch.looks(12, "e/b.xlsx").trim_start_chars("m").trim_chars("o") == ""
   expect watch.looks(1, "e/b.xlsx") == "o"
 }
 
@@ -273,7 +274,7 @@ test "a reported rename pairs a companion with a document that was never seen be
   _ = watch.looks(1, "a.xlsx")
   put(["~$a.xlsx"])
   watch.rename("a.xlsx", "b.xlsx", true)
-  expect watch.looks(6, "b.xlsx") == "bbbooo"
+  expect watch.looks(6, "b.xlsx") == "mmmooo"
 }
 
 test "a save revives a leftover, unless another session explains it" {

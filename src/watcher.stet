@@ -82,7 +82,9 @@ fn Watcher.follow_documents(edit self) {
       }
       :changed(document, before, after) => {
         words = board.describe(after)
-        if after is not :busy and words != board.describe(before) { log("{document}: {words}") }
+        if after is not :busy | :moving and words != board.describe(before) {
+          log("{document}: {words}")
+        }
       }
     }
   }
