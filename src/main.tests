@@ -5,7 +5,7 @@ import server/scenarios {
   run_command, set_disk_fault, start_command, wait, write_file,
 }
 import ./machine { ask, move, notice, notice_names, put, remove, start_watcher, status, sync_files }
-import ./office { Step, Steps }
+import ./office { Step, Steps, Title }
 
 with scenarios
 
@@ -384,10 +384,16 @@ test "a full disk holds the line, and costs nobody their turn" {
 fn play(steps: [Step]) { with_share([], () => office.play(steps)) }
 
 test "whatever an office does, people are told in order, and never during a session" (
+  title: Title,
   steps: Steps,
 ) {
   set_time_limit(120s)
-  play(steps)
+  play([:turn_to(title), :open(:microsoft), :request(:cy)] + steps)
+}
+
+test "the same goes for a day that begins with someone's turn" (title: Title, steps: Steps) {
+  set_time_limit(120s)
+  play([:turn_to(title), :request(:cy), :request(:ann), :idle(6)] + steps)
 }
 
 test "whatever fails while a turn passes on, nobody loses their place" {
@@ -418,5 +424,16 @@ test "whatever fails while a turn passes on, nobody loses their place" {
 }
 
 test "a turn's end is posted before the next turn" {
-  play([:restart, :save(6), :request(:bob), :save(5), :rename, :rename, :save(6), :rename])
+  play([
+    :open(:microsoft),
+    :request(:cy),
+    :restart,
+    :save(6),
+    :request(:bob),
+    :save(5),
+    :rename,
+    :rename,
+    :save(6),
+    :rename,
+  ])
 }
