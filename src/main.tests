@@ -5,7 +5,7 @@ import server/scenarios {
   run_command, set_disk_fault, start_command, wait, write_file,
 }
 import ./machine { ask, move, notice, notice_names, put, remove, start_watcher, status, sync_files }
-import ./office { Step, Steps, Title }
+import ./office { Program, Step, Steps, Title }
 
 with scenarios
 
@@ -385,15 +385,23 @@ fn play(steps: [Step]) { with_share([], () => office.play(steps)) }
 
 test "whatever an office does, people are told in order, and never during a session" (
   title: Title,
+  program: Program,
   steps: Steps,
 ) {
   set_time_limit(120s)
-  play([:turn_to(title), :open(:microsoft), :request(:cy)] + steps)
+  play([:turn_to(title), :open(program), :request(:cy)] + steps)
 }
 
 test "the same goes for a day that begins with someone's turn" (title: Title, steps: Steps) {
   set_time_limit(120s)
   play([:turn_to(title), :request(:cy), :request(:ann), :idle(6)] + steps)
+}
+
+test "the same goes for a day that begins with a crash" (title: Title, steps: Steps) {
+  set_time_limit(120s)
+  play(
+    [:turn_to(title), :open(:local_microsoft), :request(:cy), :idle(6), :idle(3), :crash] + steps
+  )
 }
 
 test "whatever fails while a turn passes on, nobody loses their place" {

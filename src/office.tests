@@ -1,12 +1,13 @@
 // A day at an office, which checks all that the watcher says against the rules in NOTES.md. It goes
 // by what the colleagues know themselves, and shares no code with the program.
 import io
+import system
 import server/scenarios { HostProcess, main_host, read_file, start_command, wait, write_file }
 import ./machine { ask, move, notice, notice_names, put, remove, start_watcher, status }
 
 const quiet = 4s
 const turn_length = 5s
-const options = "--quiet {quiet} --turn {turn_length}"
+const options = "--quiet {quiet} --turn {turn_length} --crash 5s"
 
 // The colleagues look at their notices this often.
 const glance = 500ms
@@ -21,7 +22,14 @@ pub table Title | first_path: Str {
   export        | "Export2027.docx"
 }
 
-pub type Program = microsoft | libre
+// `holds` is whether the watcher can see that it has the document open for writing.
+pub table Program | holds: Bool {
+  microsoft       | false
+  local_microsoft | true
+  libre           | false
+  no_companion    | true
+}
+
 pub type Person = ann | bob | cy
 pub type Seconds = Int where 0 <= it <= 6
 
@@ -31,6 +39,8 @@ pub type Step =
   | open(Program)
   | close
   | save(gap: Seconds)  // The document and its companion are away for half this many seconds.
+  | crash
+  | remove_leftovers
   | rename
   | request(Person)
   | idle(Seconds)
@@ -42,22 +52,36 @@ const long_ago = MonotonicTime.distant_past()
 
 fn since(time: MonotonicTime) -> Duration { Clock.monotonic() - time }
 
-type Editor { companion: Text, opened_at: MonotonicTime }
+// `steady_since` is when the last save, rename or restart hid its hold on the document.
+type Editor {
+  program: Program,
+  companion: Text?,
+  opened_at: MonotonicTime,
+  steady_since: MonotonicTime,
+}
 
 type Paper {
   folder: Text,
   name: Text,
   contents: Text = "contents",
   editor: Editor? = none,
+  leftovers: List<Text> = [],
+  is_crash_plain: Bool = false,  // The watcher has seen enough to tell that they're leftovers.
   closed_at: MonotonicTime = long_ago,
-  renamed_at: MonotonicTime = long_ago,
+  moved_at: MonotonicTime = long_ago,
 }
 
 fn Paper.path(self) -> Text { "{@folder}{@name}" }
 
-fn Paper.companion(self, program: Program) -> Text {
+fn Paper.companions(self) -> List<Text> {
+  if @editor?.companion is some(own) { @leftovers + [own] } else { @leftovers }
+}
+
+fn Paper.companion_in(self, program: Program) -> Text? {
   match program {
-    :microsoft => "{@folder}~${if @name.ends_with(".docx") { @name[2..] } else { @name }}"
+    :no_companion => none
+    :microsoft | :local_microsoft =>
+      "{@folder}~${if @name.ends_with(".docx") { @name[2..] } else { @name }}"
     :libre => "{@folder}.~lock.{@name}#"
   }
 }
@@ -72,9 +96,10 @@ type Turn {
 // `paper` is a position in the office's `papers`.
 type Place { person: Text, paper: Int, asked_at: MonotonicTime, turn: Turn? = none }
 
-type Office {
+unique type Office {
   watcher: HostProcess,
   papers: List<Paper>,
+  holds: Map<Int, io.File> = Map(),
   at_hand: Int = 0,
   names_used: Int = 0,
   line: List<Place> = [],
@@ -142,7 +167,7 @@ fn Office.check_lost_turn(edit self, at: Int, text: Str) {
     return
   }
 
-  expect max(@papers[paper].renamed_at, @restarted_at) >= turn.not_before - glance
+  expect max(@papers[paper].moved_at, @restarted_at) >= turn.not_before - glance
     or @may_be_uncertain(paper)
   @line[at].turn = none
 }
@@ -157,27 +182,33 @@ fn Office.check_turn(edit self, at: Int, text: Str) {
   // Rule 1: a notice from before a session is soon taken back.
   edited_for = if paper.editor is some(editor) { since(editor.opened_at) } else { 0s }
   if place.turn is some(turn) {
-    expect edited_for <= lag
+    // A turn runs on while a program with no companion has the document, as it may be their own.
+    expect edited_for <= lag or paper.editor?.program == :no_companion
     expect since(turn.seen_at) <= turn_length + lag  // Rule 3: an unused turn passes on.
     return
   }
 
   // A new one can only cross with what has happened in the last moment.
   expect edited_for < glance * 2
-  expect text.starts_with("{paper.path()} is free.") or since(paper.renamed_at) < glance * 2
+  if since(max(paper.moved_at, paper.closed_at)) >= glance * 2 and edited_for == 0s {
+    // Rule 5: a leftover isn't passed off as a closed session.
+    words = if paper.leftovers.is_empty() { "free." } else { "probably free" }
+    expect text.starts_with("{paper.path()} is {words}")
+  }
+
   @line[at].turn = Turn { text, not_before: @checked_at, seen_at: Clock.monotonic() }
 }
 
 fn Office.may_be_uncertain(self, paper: Int) -> Bool {
   twins = @papers[Int(Title.report)..=Int(Title.export)]
   paper != Int(Title.budget)
-    and twins.any(twin => twin.editor is not none or since(twin.closed_at) < lag)
+    and twins.any(twin => not twin.companions().is_empty() or since(twin.closed_at) < lag)
 }
 
 // Rule 4: while one companion fits both documents, the board doesn't guess, and nobody is told.
 fn Office.check_shortened_name(self) {
   twins = @papers[Int(Title.report)..=Int(Title.export)]
-  if twins.any(twin => twin.renamed_at != long_ago) { return }
+  if twins.any(twin => not twin.name.ends_with("port2027.docx")) { return }
   is_shared = twins.any(twin => {
     twin.editor is some(editor)
       and editor.companion == "~$port2027.docx"
@@ -205,7 +236,9 @@ fn Office.act(edit self, step: Step) {
   match step {
     :turn_to(title) => @at_hand = Int(title)
     :open(program) => @open(program)
-    :close => @papers[@at_hand].close()
+    :close => @close(@at_hand)
+    :crash => @crash()
+    :remove_leftovers => @papers[@at_hand].remove_leftovers()
     :save(gap) => @save(500ms * gap)
     :rename => @rename()
     :request(person) => @request(person.name)
@@ -214,31 +247,74 @@ fn Office.act(edit self, step: Step) {
   }
 }
 
+// A program takes over its own leftover, but not another document's companion.
 fn Office.open(edit self, program: Program) {
-  companion = @papers[@at_hand].companion(program)
   if @papers[@at_hand].editor is not none { return }
-  if @papers.any(paper => paper.editor?.companion == companion) { return }
-  put("share/{companion}")
-  @papers[@at_hand].editor = Editor { companion, opened_at: Clock.monotonic() }
+  companion = @papers[@at_hand].companion_in(program)
+  if companion is some(path) {
+    @papers[@at_hand].leftovers.retain(leftover => leftover != path)
+    if @papers.any(paper => paper.companions().has(path)) { return }
+    put("share/{path}")
+  }
+
+  now = Clock.monotonic()
+  @papers[@at_hand].editor = Editor { program, companion, opened_at: now, steady_since: now }
+  @papers[@at_hand].is_crash_plain = false
+  @take_hold(@at_hand)
   @pass(lag)
 }
 
-fn Paper.close(edit self) {
-  editor = @editor.take() else return
-  remove("share/{editor.companion}")
-  @closed_at = Clock.monotonic()
+fn Office.take_hold(edit self, paper: Int) {
+  edit editor = @papers[paper].editor else return
+  editor.steady_since = Clock.monotonic()
+  if not editor.program.holds { return }
+  path = system.any_path("share/{@papers[paper].path()}")
+  @holds[paper] = main_host().run_function(() => io.open_to_write(path))
+}
+
+fn Office.let_go(edit self, paper: Int) {
+  main_host().run_function(() => if @holds.swap_remove(paper) is some(file) { file.close() })
+}
+
+fn Office.close(edit self, paper: Int) {
+  editor = @papers[paper].editor.take() else return
+  @let_go(paper)
+  if editor.companion is some(path) { remove("share/{path}") }
+  @papers[paper].closed_at = Clock.monotonic()
+}
+
+fn Office.crash(edit self) {
+  editor = @papers[@at_hand].editor.take() else return
+  @let_go(@at_hand)
+  edit paper = @papers[@at_hand]
+  paper.closed_at = Clock.monotonic()
+  companion = editor.companion else return
+  paper.is_crash_plain = editor.program.holds
+    and paper.leftovers.is_empty()
+    and since(editor.steady_since) >= quiet + lag * 2
+  paper.leftovers.push(companion)
+}
+
+fn Paper.remove_leftovers(edit self) {
+  for path in replace(edit @leftovers, []) {
+    remove("share/{path}")
+    @closed_at = Clock.monotonic()
+  }
 }
 
 fn Office.save(edit self, gap: Duration) {
-  companion = copy @papers[@at_hand].editor?.companion else return
+  editor = copy @papers[@at_hand].editor else return
   path = "share/{@papers[@at_hand].path()}"
-  remove("share/{companion}")
+  @let_go(@at_hand)
+  if editor.companion is some(companion) { remove("share/{companion}") }
   move(path, "share/1F2E.tmp")
+  @papers[@at_hand].moved_at = Clock.monotonic()
   @pass(gap)
   @papers[@at_hand].contents.add(", saved")
   put(path, @papers[@at_hand].contents)
   remove("share/1F2E.tmp")
-  put("share/{companion}")
+  if editor.companion is some(companion) { put("share/{companion}") }
+  @take_hold(@at_hand)
 }
 
 fn Office.rename(edit self) {
@@ -246,8 +322,9 @@ fn Office.rename(edit self) {
   edit paper = @papers[@at_hand]
   before = paper.path()
   paper.name = "Version {@names_used}.{paper.name.cut('.').1 else ""}"
-  paper.renamed_at = Clock.monotonic()
   move("share/{before}", "share/{paper.path()}")
+  paper.moved_at = Clock.monotonic()
+  if edit paper.editor is some(editor) { editor.steady_since = Clock.monotonic() + quiet + lag }
 }
 
 fn Office.request(edit self, person: Str) {
@@ -263,23 +340,35 @@ fn Office.restart(edit self) {
   _ = @watcher.wait_for_exit(1s)
   @watcher = start_command("watch share --desk desk {options}")
   @restarted_at = Clock.monotonic()
+  for edit paper in @papers {
+    paper.is_crash_plain = false
+    if edit paper.editor is some(editor) { editor.steady_since = @restarted_at + quiet + lag }
+  }
+
   @pass(lag)
 }
 
+fn Office.may_be_held_up(self, at: Int) -> Bool {
+  paper = @papers[at]
+  paper.editor is not none
+    or (not paper.leftovers.is_empty() and not paper.is_crash_plain)
+    or @may_be_uncertain(at)
+}
+
 // Everybody whose document is available gets their turn, whatever holds up the others.
-fn Office.serve(edit self, is_held_up: fn(Office, Int) -> Bool) {
+fn Office.serve(edit self) {
   for _ in 0..60 {
-    if @line.all(place => is_held_up(self, place.paper)) { return }
+    if @line.all(place => @may_be_held_up(place.paper)) { return }
     @pass(1s)
   }
 
-  expect @line.all(place => is_held_up(self, place.paper))
+  expect @line.all(place => @may_be_held_up(place.paper))
 }
 
 // Rule 6: the share has what the colleagues left there.
 fn Office.check_share(self) {
   entries = main_host().run_function(() => io.walk("share", _ => true))
-  companions = @papers.filter_map(paper => paper.editor?.companion)
+  companions = @papers.flat_map(paper => paper.companions())
   expect entries.filter(entry => entry.stat.kind is :file).map(entry => entry.name).sorted()
     == (@papers.map(paper => paper.path()) + companions).sorted()
   for paper in @papers { expect read_file("share/{paper.path()}") == paper.contents }
@@ -296,8 +385,14 @@ pub fn play(steps: [Step]) {
   for step in steps { office.act(step) }
 
   office.pass(quiet * 2)
-  office.serve((now, paper) => now.papers[paper].editor is not none or now.may_be_uncertain(paper))
+  office.serve()
   office.check_share()
-  for edit paper in office.papers { paper.close() }
-  office.serve((_, _) => false)
+  for paper in 0..office.papers.size {
+    office.close(paper)
+    office.papers[paper].remove_leftovers()
+  }
+
+  office.pass(lag)
+  office.serve()
+  expect office.line.is_empty()
 }
