@@ -37,16 +37,20 @@ pub type Answer =
   | nothing
 
 // The documents that some requests could mean, by the key of their file name.
-pub type Candidates { by_name: Map<Text, List<Text>> }
+pub type Candidates { by_name: Map<Text, List<Text>>, moves: Map<Text, Text> }
 
-// `hidden` has documents that a save may be keeping out of the tree just now.
-pub fn Candidates.new(requests: [Text], tree: Tree, hidden: [Text]) -> Candidates {
-  var candidates = Candidates { by_name: Map() }
+// `hidden` has documents that a save may be keeping out of the tree just now. `moves` has the new
+// names of those that are being renamed.
+pub fn Candidates.new(
+  requests: [Text],
+  tree: Tree,
+  hidden: [Text],
+  take moves: Map<Text, Text>,
+) -> Candidates {
+  var candidates = Candidates { by_name: Map(), moves }
   for asked in requests {
     candidates.by_name[names.key(names.name_of(path_of(asked)))] = []
   }
-
-  if requests.is_empty() { return candidates }
 
   for folder, listing in tree.folders {
     for name, _ in listing.documents { candidates.consider(folder, name) }
@@ -75,9 +79,22 @@ pub fn Candidates.resolve(self, asked: Str) -> Answer {
   if namesakes.has(path) { return :found(path) }
 
   key = names.key(path)
-  if namesakes.filter(each => names.key(each) == key) is [only] { return :found(only) }
+  if @only_one(namesakes.filter(each => names.key(each) == key)) is some(only) {
+    return :found(only)
+  }
+
   endings = namesakes.filter(each => is_full_path(asked) or names.key(each).ends_with("/{key}"))
-  if endings is [only] { :found(only) } else { :unclear(namesakes.sorted()) }
+  if @only_one(endings) is some(only) { :found(only) } else { :unclear(namesakes.sorted()) }
+}
+
+fn Candidates.only_one(self, paths: [Text]) -> Text? {
+  first = try paths.first()
+  if paths.all(path => @are_same(path, first)) { first } else { none }
+}
+
+// A document that's being renamed goes by both its names.
+pub fn Candidates.are_same(self, one: Str, other: Str) -> Bool {
+  (@moves.get(one) else one) == (@moves.get(other) else other)
 }
 
 fn is_full_path(asked: Str) -> Bool {

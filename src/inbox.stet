@@ -101,12 +101,11 @@ fn Inbox.drop_withdrawn(edit self, present: Set<Text>, edit line: Line) {
 fn admit(requests: [Request], survey: Survey, edit line: Line) {
   known = Set.of(line.tickets.map(ticket => ticket.request))
   changed = requests.filter(request => not known.has(request))
-  hidden = survey.tracker.documents_ever_seen()
-  candidates = Candidates.new(changed.map(request => request.asked), survey.tree, hidden)
+  if changed.is_empty() { return }
+  candidates = candidates_for(changed, survey)
   for request in changed {
-    answer = candidates.resolve(request.asked)
     if line.tickets.find_where(ticket => ticket.request.name == request.name) is some(at) {
-      if keeps_place(line.tickets[at], request, answer) {
+      if keeps_place(line.tickets[at], request, candidates) {
         line.renew(at, request)
         continue
       }
@@ -114,14 +113,19 @@ fn admit(requests: [Request], survey: Survey, edit line: Line) {
       line.leave(at)
     }
 
-    line.join(new_ticket(request, answer))
+    line.join(new_ticket(request, candidates.resolve(request.asked)))
   }
 }
 
+fn candidates_for(requests: [Request], survey: Survey) -> Candidates {
+  hidden = survey.tracker.documents_ever_seen()
+  Candidates.new(requests.map(request => request.asked), survey.tree, hidden, survey.moves())
+}
+
 // The same words may no longer find the document, if it has been renamed meanwhile.
-fn keeps_place(ticket: Ticket, request: Request, answer: asking.Answer) -> Bool {
-  ticket.stage.is_in_line() and match answer {
-    :found(document) => document == ticket.document
+fn keeps_place(ticket: Ticket, request: Request, candidates: Candidates) -> Bool {
+  ticket.stage.is_in_line() and match candidates.resolve(request.asked) {
+    :found(document) => candidates.are_same(document, ticket.document)
     :unclear(_) | :nothing => request.asked == ticket.request.asked
   }
 }

@@ -175,6 +175,29 @@ test "the line follows its document to a new name" {
   })
 }
 
+test "a request that's corrected to the new name keeps its place, however soon that is" {
+  with_budget_open(_ => {
+    for person in ["Zoe", "Ann"] { ask(person, "Budget.xlsx") }
+    wait(2s)
+    move("share/Budget.xlsx", "share/Final.xlsx")
+    wait(each(0s, 2s, 15s))
+    ask("Zoe", "Final.xlsx")
+    wait(15s)
+    expect status() == "Final.xlsx: open in Excel\n  1. Zoe\n  2. Ann"
+  })
+}
+
+test "a document whose folder has just been renamed isn't taken for two" {
+  with_share(["a/Budget.xlsx", "a/~$Budget.xlsx"], () => {
+    _ = start_watcher()
+    move("share/a", "share/b")
+    wait(each(0s, 2s))
+    for (person, name) in [("Zoe", "Budget.xlsx"), ("Ann", "a/Budget.xlsx")] { ask(person, name) }
+    wait(15s)
+    expect status() == "b/Budget.xlsx: open in Excel\n  1. Zoe\n  2. Ann"
+  })
+}
+
 test "it won't start on a desk that's in use, or that holds the share" {
   with_budget_open(_ => {
     expect run_command("watch share --desk desk")

@@ -20,7 +20,7 @@ fn Tracker.trace_missing_documents(edit self, tree: Tree, news: News) {
       continue
     }
 
-    document.follow_renames(path, news)
+    document.moved_to = news.follow(path, document.moved_to)
     if document.moved_to is some(target) and tree.stamp_of(target) is some(stamp) {
       document.stamp = stamp
     } else if document.stamp is some(stamp) {
@@ -37,13 +37,28 @@ fn Tracker.trace_missing_documents(edit self, tree: Tree, news: News) {
   }
 }
 
-fn Document.follow_renames(edit self, path: Str, news: News) {
-  for (from, to) in news.renames {
+// Returns where a file has gone, given where it was already known to have.
+fn News.follow(self, path: Str, known: Text?) -> Text? {
+  var moved_to = known
+  for (from, to) in @renames {
     target = names.after_rename(path, from, to)
-      else names.after_rename(@moved_to else continue, from, to)
+      else names.after_rename(moved_to else continue, from, to)
       else continue
-    if not names.is_scratch(names.name_of(target)) { @moved_to = target }
+    if not names.is_scratch(names.name_of(target)) { moved_to = target }
   }
+
+  moved_to
+}
+
+// Returns the new name of each document whose rename hasn't settled, or has yet to be observed.
+pub fn Tracker.moves(self, tree: Tree, news: News) -> Map<Text, Text> {
+  var moves = Map<Text, Text>()
+  for path, document in @documents {
+    if tree.stamp_of(path) is not none { continue }
+    if news.follow(path, document.moved_to) is some(target) { moves[path] = target }
+  }
+
+  moves
 }
 
 // A companion that has moved takes its session along. If its own name has changed, as after Save

@@ -86,5 +86,7 @@ pub fn Survey.conclude(edit self, wanted: Set<Text>) -> List<Event> {
   @tracker.observe(@tree, news, wanted, look, path => holders.is_held(top, path))
 }
 
+pub fn Survey.moves(self) -> Map<Text, Text> { @tracker.moves(@tree, @news) }
+
 // Call it after a round that failed, so that the time isn't taken for quiet.
 pub fn Survey.note_gap(edit self) { @news.note_gap() }
