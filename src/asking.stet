@@ -37,17 +37,11 @@ pub type Answer =
   | nothing
 
 // The documents that some requests could mean, by the key of their file name.
-pub type Candidates { by_name: Map<Text, List<Text>>, moves: Map<Text, Text> }
+pub type Candidates { by_name: Map<Text, List<Text>> }
 
-// `hidden` has documents that a save may be keeping out of the tree just now. `moves` has the new
-// names of those that are being renamed.
-pub fn Candidates.new(
-  requests: [Text],
-  tree: Tree,
-  hidden: [Text],
-  take moves: Map<Text, Text>,
-) -> Candidates {
-  var candidates = Candidates { by_name: Map(), moves }
+// `hidden` has documents that a save or a rename may be keeping out of the tree just now.
+pub fn Candidates.new(requests: [Text], tree: Tree, hidden: [Text]) -> Candidates {
+  var candidates = Candidates { by_name: Map() }
   for asked in requests {
     candidates.by_name[names.key(names.name_of(path_of(asked)))] = []
   }
@@ -71,30 +65,21 @@ fn Candidates.consider(edit self, folder: Str, name: Str) {
 
 // A request can give the path from the top of the share, or any ending of it that only one document
 // has. Where the share is on a colleague's own computer isn't known, so a full path from there only
-// counts for its file name.
-pub fn Candidates.resolve(self, asked: Str) -> Answer {
+// counts for its file name. Names that have the same `destination` are one document's.
+pub fn Candidates.resolve(self, asked: Str, destination: fn(Str) -> Text) -> Answer {
   path = path_of(asked)
   namesakes = @by_name.get(names.key(names.name_of(path))) else return :nothing
   if namesakes.is_empty() { return :nothing }
   if namesakes.has(path) { return :found(path) }
 
   key = names.key(path)
-  if @only_one(namesakes.filter(each => names.key(each) == key)) is some(only) {
-    return :found(only)
+  whole = namesakes.filter(each => names.key(each) == key)
+  endings = namesakes.filter(each => is_full_path(asked) or names.key(each).ends_with("/{key}"))
+  for fits in [whole, endings] {
+    if Set.of(fits.map(each => destination(each))).size == 1 { return :found(fits[0]) }
   }
 
-  endings = namesakes.filter(each => is_full_path(asked) or names.key(each).ends_with("/{key}"))
-  if @only_one(endings) is some(only) { :found(only) } else { :unclear(namesakes.sorted()) }
-}
-
-fn Candidates.only_one(self, paths: [Text]) -> Text? {
-  first = try paths.first()
-  if paths.all(path => @are_same(path, first)) { first } else { none }
-}
-
-// A document that's being renamed goes by both its names.
-pub fn Candidates.are_same(self, one: Str, other: Str) -> Bool {
-  (@moves.get(one) else one) == (@moves.get(other) else other)
+  :unclear(namesakes.sorted())
 }
 
 fn is_full_path(asked: Str) -> Bool {

@@ -24,7 +24,7 @@ fn answer(asked: Str, hidden: [Text] = []) -> Answer {
 
   var tree = Tree.new("share")
   tree.refresh_all(Habits.built_in())
-  Candidates.new([copy asked], tree, hidden, Map()).resolve(asked)
+  Candidates.new([copy asked], tree, hidden).resolve(asked, path => copy path)
 }
 
 test "a path, or an ending that only one document has" {

@@ -104,8 +104,9 @@ fn admit(requests: [Request], survey: Survey, edit line: Line) {
   if changed.is_empty() { return }
   candidates = candidates_for(changed, survey)
   for request in changed {
+    answer = candidates.resolve(request.asked, path => survey.destination(path))
     if line.tickets.find_where(ticket => ticket.request.name == request.name) is some(at) {
-      if keeps_place(line.tickets[at], request, candidates) {
+      if keeps_place(line.tickets[at], request, answer, survey) {
         line.renew(at, request)
         continue
       }
@@ -113,19 +114,24 @@ fn admit(requests: [Request], survey: Survey, edit line: Line) {
       line.leave(at)
     }
 
-    line.join(new_ticket(request, candidates.resolve(request.asked)))
+    line.join(new_ticket(request, answer))
   }
 }
 
 fn candidates_for(requests: [Request], survey: Survey) -> Candidates {
-  hidden = survey.tracker.documents_ever_seen()
-  Candidates.new(requests.map(request => request.asked), survey.tree, hidden, survey.moves())
+  var hidden = survey.recent_names()
+  for request in requests {
+    path = asking.path_of(request.asked)
+    if survey.destination(path) != path { hidden.add(path) }  // Its folder has just been renamed.
+  }
+
+  Candidates.new(requests.map(request => request.asked), survey.tree, hidden.keys())
 }
 
 // The same words may no longer find the document, if it has been renamed meanwhile.
-fn keeps_place(ticket: Ticket, request: Request, candidates: Candidates) -> Bool {
-  ticket.stage.is_in_line() and match candidates.resolve(request.asked) {
-    :found(document) => candidates.are_same(document, ticket.document)
+fn keeps_place(ticket: Ticket, request: Request, answer: asking.Answer, survey: Survey) -> Bool {
+  ticket.stage.is_in_line() and match answer {
+    :found(document) => survey.destination(document) == survey.destination(ticket.document)
     :unclear(_) | :nothing => request.asked == ticket.request.asked
   }
 }

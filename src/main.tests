@@ -187,6 +187,35 @@ test "a request that's corrected to the new name keeps its place, however soon t
   })
 }
 
+test "a request keeps its place though the name that it gives has just gone" {
+  with_budget_open(_ => {
+    for person in ["Zoe", "Ann"] { ask(person, "Budget.xlsx") }
+    wait(2s)
+    move("share/Budget.xlsx", "share/Draft.xlsx")
+    wait(each(0s, 2s))
+    ask("Zoe", "draft.xlsx")
+    next = each("Final.xlsx", "1F2E.tmp")
+    move("share/Draft.xlsx", "share/{next}")
+    wait(2s)
+    if next == "1F2E.tmp" { put("share/Draft.xlsx", "saved") }
+    wait(15s)
+    expect queue() == "1. Zoe  2. Ann"
+  })
+}
+
+test "a request follows a document that's renamed before the request is read" {
+  with_share(["a/Budget.xlsx"], () => {
+    _ = start_watcher()
+    (asked, from, to, now) = each(
+      ("budget.xlsx", "a/Budget.xlsx", "a/Final.xlsx", "a/Final.xlsx"),
+      ("a/Budget.xlsx", "a", "b", "b/Budget.xlsx"),
+    )
+    ask("Zoe", asked)
+    move("share/{from}", "share/{to}")
+    expect becomes_true(30s, () => notice("Your turn - Zoe").starts_with("{now} is free."))
+  })
+}
+
 test "a document whose folder has just been renamed isn't taken for two" {
   with_share(["a/Budget.xlsx", "a/~$Budget.xlsx"], () => {
     _ = start_watcher()

@@ -50,15 +50,21 @@ fn News.follow(self, path: Str, known: Text?) -> Text? {
   moved_to
 }
 
-// Returns the new name of each document whose rename hasn't settled, or has yet to be observed.
-pub fn Tracker.moves(self, tree: Tree, news: News) -> Map<Text, Text> {
-  var moves = Map<Text, Text>()
+// Returns the name that a file has now, though its rename hasn't settled or has yet to be observed.
+pub fn Tracker.destination(self, path: Str, tree: Tree, news: News) -> Text {
+  if tree.stamp_of(path) is not none { return path }
+  news.follow(path, @documents.get(path)?.moved_to) else path
+}
+
+// Returns names that are known to have been in use, and may only be empty for a save or a rename.
+pub fn Tracker.recent_names(self, news: News) -> Set<Text> {
+  var paths = Set.of(news.renames.map(((from, _)) => from))
   for path, document in @documents {
-    if tree.stamp_of(path) is not none { continue }
-    if news.follow(path, document.moved_to) is some(target) { moves[path] = target }
+    if document.stamp is not none { paths.add(path) }
+    if document.moved_to is some(target) { paths.add(target) }
   }
 
-  moves
+  paths
 }
 
 // A companion that has moved takes its session along. If its own name has changed, as after Save

@@ -86,7 +86,9 @@ pub fn Survey.conclude(edit self, wanted: Set<Text>) -> List<Event> {
   @tracker.observe(@tree, news, wanted, look, path => holders.is_held(top, path))
 }
 
-pub fn Survey.moves(self) -> Map<Text, Text> { @tracker.moves(@tree, @news) }
+// These two take in the news of the round that's under way.
+pub fn Survey.destination(self, path: Str) -> Text { @tracker.destination(path, @tree, @news) }
+pub fn Survey.recent_names(self) -> Set<Text> { @tracker.recent_names(@news) }
 
 // Call it after a round that failed, so that the time isn't taken for quiet.
 pub fn Survey.note_gap(edit self) { @news.note_gap() }

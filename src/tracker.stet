@@ -114,11 +114,6 @@ pub fn Tracker.standing(self, document: Str) -> Standing {
 
 pub fn Tracker.documents(self) -> List<Text> { @documents.keys().sorted() }
 
-// Returns those of `documents` that are known to have existed.
-pub fn Tracker.documents_ever_seen(self) -> List<Text> {
-  @documents.keys().filter(path => @documents[path].stamp is not none)
-}
-
 // Returns the companions that fit no document.
 pub fn Tracker.strays(self) -> List<Text> {
   @pairings.keys().filter(companion => @pairings[companion].documents.is_empty()).sorted()
