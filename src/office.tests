@@ -2,8 +2,10 @@
 // by what the colleagues know themselves, and shares no code with the program.
 import io
 import system
-import server/scenarios { HostProcess, main_host, read_file, start_command, wait, write_file }
-import ./machine { ask, move, notice, notice_names, put, remove, start_watcher, status }
+import server/scenarios {
+  HostProcess, main_host, power_loss, read_file, start_command, wait, write_file,
+}
+import ./machine { ask, move, notice, notice_names, put, remove, start_watcher, status, sync_files }
 
 const quiet = 4s
 const turn_length = 5s
@@ -43,8 +45,10 @@ pub type Step =
   | remove_leftovers
   | rename
   | request(Person)
+  | withdraw(Person)
   | idle(Seconds)
   | restart
+  | power_cut
 
 pub type Steps = List<Step> where it.size <= 16
 
@@ -94,7 +98,31 @@ type Turn {
 }
 
 // `paper` is a position in the office's `papers`.
-type Place { person: Text, paper: Int, asked_at: MonotonicTime, turn: Turn? = none }
+type Place {
+  person: Text,
+  paper: Int,
+  asked_at: MonotonicTime,
+  withdrawn_at: MonotonicTime? = none,
+  turn: Turn? = none,
+}
+
+// A deleted request keeps its place for the quiet time, and then soon loses it.
+fn Place.is_kept(self) -> Bool {
+  @withdrawn_at is not some(time) or since(time) < quiet - glance
+}
+
+// A restart begins that time again.
+fn Place.is_lost(self, restarted_at: MonotonicTime) -> Bool {
+  @withdrawn_at is some(time) and since(max(time, restarted_at)) > quiet + lag * 2
+}
+
+// Whether the watcher could rightly take a request from them now either for the same or for a new
+// one, because it hasn't read the last, or their place or their turn is just ending.
+fn Place.is_in_doubt(self) -> Bool {
+  since(@asked_at) < lag
+    or (@withdrawn_at is some(time) and since(time) > quiet - lag)
+    or (@turn is some(turn) and (turn.has_gone or since(turn.not_before) > turn_length - lag))
+}
 
 unique type Office {
   watcher: HostProcess,
@@ -122,16 +150,19 @@ fn read_notices() -> Map<Text, Text> {
 
 fn Office.check(edit self) {
   notices = read_notices()
-  @line = @line.filter(place => not @is_over(place, notices))
+  @line = @line.filter(place => not place.is_lost(@restarted_at) and not @is_over(place, notices))
   for at in 0..@line.size {
     text = notices.get("Your turn - {@line[at].person}") else ""
     @check_lost_turn(at, text)
     if text != "" { @check_turn(at, text) }
   }
 
+  // Rule 2: only one person has a document's turn, and it's someone who's in line.
+  var given = Set<Int>()
   for name, _ in notices {
     person = name.strip_prefix("Your turn - ") else continue
-    expect @line.any(place => place.person == person)
+    expect @line.first_where(place => place.person == person) is some(place)
+      and given.add(place.paper)
   }
 
   @checked_at = Clock.monotonic()
@@ -169,6 +200,7 @@ fn Office.check_lost_turn(edit self, at: Int, text: Str) {
 
   expect max(@papers[paper].moved_at, @restarted_at) >= turn.not_before - glance
     or @may_be_uncertain(paper)
+    or not @line[at].is_kept()
   @line[at].turn = none
 }
 
@@ -177,7 +209,7 @@ fn Office.check_turn(edit self, at: Int, text: Str) {
   paper = @papers[place.paper]
 
   // Rule 2: nobody who asked earlier is still in line.
-  expect @line[..at].all(ahead => ahead.paper != place.paper)
+  expect @line[..at].all(ahead => ahead.paper != place.paper or not ahead.is_kept())
 
   // Rule 1: a notice from before a session is soon taken back.
   edited_for = if paper.editor is some(editor) { since(editor.opened_at) } else { 0s }
@@ -216,6 +248,7 @@ fn Office.check_shortened_name(self) {
   })
 
   if not is_shared { return }
+  if since(@restarted_at) < lag { return }  // A power cut empties the board until the first round.
 
   board = status()
   for twin in twins {
@@ -242,8 +275,10 @@ fn Office.act(edit self, step: Step) {
     :save(gap) => @save(500ms * gap)
     :rename => @rename()
     :request(person) => @request(person.name)
+    :withdraw(person) => @withdraw(person.name)
     :idle(seconds) => @pass(1s * seconds)
-    :restart => @restart()
+    :restart => @restart(has_power: true)
+    :power_cut => @restart(has_power: false)
   }
 }
 
@@ -328,15 +363,40 @@ fn Office.rename(edit self) {
 }
 
 fn Office.request(edit self, person: Str) {
-  if @line.any(place => place.person == person) { return }
+  while @line.any(place => place.person == person and place.is_in_doubt()) { @pass(glance) }
+
+  // Someone who's in line saves their request again, and keeps their place.
+  if edit @line.first_where(place => place.person == person) is some(place) {
+    ask(person, @papers[place.paper].path())
+    place.withdrawn_at = none
+    return
+  }
+
   ask(person, @papers[@at_hand].path())
   @line.push(Place { person, paper: @at_hand, asked_at: Clock.monotonic() })
 }
 
+fn Office.withdraw(edit self, person: Str) {
+  while @line.any(place => place.person == person and since(place.asked_at) < lag) { @pass(glance) }
+  edit place = @line.first_where(each => each.person == person) else return
+  if place.withdrawn_at is not none { return }
+  remove("desk/requests/{person}.txt")
+  place.withdrawn_at = Clock.monotonic()
+}
+
 // Rule 7: the line is checked as before.
-fn Office.restart(edit self) {
+fn Office.restart(edit self, has_power: Bool) {
   @pass(lag)
-  @watcher.signal(:kill)
+  holders = @holds.keys()
+  if has_power {
+    @watcher.signal(:kill)
+  } else {
+    for paper in holders { @let_go(paper) }
+    sync_files()
+    power_loss()
+    for paper in holders { @take_hold(paper) }
+  }
+
   _ = @watcher.wait_for_exit(1s)
   @watcher = start_command("watch share --desk desk {options}")
   @restarted_at = Clock.monotonic()
