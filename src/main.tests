@@ -179,7 +179,14 @@ test "a request that's corrected to the new name keeps its place, however soon t
   with_budget_open(_ => {
     for person in ["Zoe", "Ann"] { ask(person, "Budget.xlsx") }
     wait(2s)
-    move("share/Budget.xlsx", "share/Final.xlsx")
+    if each(true, false) {
+      move("share/Budget.xlsx", "share/Final.xlsx")
+    } else {
+      // By way of a folder outside the share, it isn't reported as a rename.
+      move("share/Budget.xlsx", "Budget.xlsx")
+      move("Budget.xlsx", "share/Final.xlsx")
+    }
+
     wait(each(0s, 2s, 15s))
     ask("Zoe", "Final.xlsx")
     wait(15s)
@@ -486,6 +493,7 @@ test "whatever fails while a turn passes on, nobody loses their place" {
 test "a turn's end is posted before the next turn" {
   play([
     :open(:microsoft),
+    :idle(2),
     :request(:cy),
     :restart,
     :save(6),

@@ -20,7 +20,7 @@ fn Tracker.trace_missing_documents(edit self, tree: Tree, news: News) {
       continue
     }
 
-    document.moved_to = news.follow(path, document.moved_to)
+    document.moved_to = news.follow(path, document.moved_to, tree)
     if document.moved_to is some(target) and tree.stamp_of(target) is some(stamp) {
       document.stamp = stamp
     } else if document.stamp is some(stamp) {
@@ -38,12 +38,17 @@ fn Tracker.trace_missing_documents(edit self, tree: Tree, news: News) {
 }
 
 // Returns where a file has gone, given where it was already known to have.
-fn News.follow(self, path: Str, known: Text?) -> Text? {
+fn News.follow(self, path: Str, known: Text?, tree: Tree) -> Text? {
   var moved_to = known
   for (from, to) in @renames {
-    target = names.after_rename(path, from, to)
-      else names.after_rename(moved_to else continue, from, to)
-      else continue
+    // Once it has left its first name, that only counts if a save has put a file there again.
+    target = if names.after_rename(path, from, to) is some(by_name)
+        and (from == path or tree.stamp_of(by_name) is not none) {
+      by_name
+    } else {
+      names.after_rename(moved_to else path, from, to) else continue
+    }
+
     if not names.is_scratch(names.name_of(target)) { moved_to = target }
   }
 
@@ -53,7 +58,10 @@ fn News.follow(self, path: Str, known: Text?) -> Text? {
 // Returns the name that a file has now, though its rename hasn't settled or has yet to be observed.
 pub fn Tracker.destination(self, path: Str, tree: Tree, news: News) -> Text {
   if tree.stamp_of(path) is not none { return path }
-  news.follow(path, @documents.get(path)?.moved_to) else path
+  reported = news.follow(path, @documents.get(path)?.moved_to, tree) else path
+  if tree.stamp_of(reported) is not none { return reported }
+  stamp = @documents.get(path)?.stamp else return reported
+  tree.locate(Set.of([stamp])).get(stamp) else reported
 }
 
 // Returns names that are known to have been in use, and may only be empty for a save or a rename.

@@ -187,6 +187,28 @@ test "a reported rename is followed through a save and a second rename" {
   expect watch.looks(7, "c.xlsx") == "bbbbbbF" and watch.renames == ["a.xlsx -> c.xlsx"]
 }
 
+test "a reported rename is followed through a save and a rename of its old folder" {
+  put(["d/a.xlsx", "d/~$a.xlsx", "other/x"])
+  var watch = rig([])
+  _ = watch.looks(1, "d/a.xlsx")
+  (first, last) = each(("d/b.xlsx", "e/b.xlsx"), ("other/b.xlsx", "other/b.xlsx"))
+  watch.rename("d/a.xlsx", first, true)
+  put([first], "saved")
+  watch.rename("d", "e", true)
+  expect watch.looks(6, last) == "bbbooo"
+}
+
+test "a save isn't taken for a rename because its folder is renamed too" {
+  put(["d/a.xlsx"])
+  var watch = rig(["d/a.xlsx"])
+  _ = watch.looks(1, "d/a.xlsx")
+  watch.rename("d/a.xlsx", "d/Copy of a.xlsx", true)
+  put(["d/a.xlsx"], "saved")
+  watch.rename("d", "e", true)
+  _ = watch.looks(6, "e/a.xlsx")
+  expect watch.renames == ["d/a.xlsx -> e/a.xlsx"]
+}
+
 test "a save that renames the old version away isn't a rename, however slow it is" {
   put(["a.xlsx", "~$a.xlsx"])
   var watch = rig(["a.xlsx"])
