@@ -20,6 +20,7 @@ pub type Inbox {
   quiet: Duration,
   feed: Feed,
   absent_since: Map<Text, MonotonicTime> = Map(),
+  put_off: Set<Request> = Set(),  // those that the last round left for a second look
 }
 
 pub fn Inbox.new(folder: Path, take habits: Habits, quiet: Duration) -> Inbox {
@@ -50,7 +51,7 @@ pub fn Inbox.update(edit self, folder: io.Folder, survey: Survey, edit line: Lin
   // A copy can keep an old modification time, but nobody can choose a ctime. It only ticks every
   // few milliseconds, so the kernel's reports break ties.
   requests.sort_by(request => (request.dropped, arrivals.get(request.name) else Int.max_value()))
-  admit(requests, survey, edit line)
+  @admit(requests, survey, edit line)
   problems
 }
 
@@ -98,7 +99,8 @@ fn Inbox.drop_withdrawn(edit self, present: Set<Text>, edit line: Line) {
 
 // Puts each new request at the back. One that's been saved again is new, unless it's still in line
 // and is for the same document.
-fn admit(requests: [Request], survey: Survey, edit line: Line) {
+fn Inbox.admit(edit self, requests: [Request], survey: Survey, edit line: Line) {
+  had_a_look = replace(edit @put_off, Set())
   known = Set.of(line.tickets.map(ticket => ticket.request))
   changed = requests.filter(request => not known.has(request))
   if changed.is_empty() { return }
@@ -108,6 +110,14 @@ fn admit(requests: [Request], survey: Survey, edit line: Line) {
     if line.tickets.find_where(ticket => ticket.request.name == request.name) is some(at) {
       if keeps_place(line.tickets[at], request, answer, survey) {
         line.renew(at, request)
+        continue
+      }
+
+      // The tree can be older than the request, and lack its document's new name.
+      if line.tickets[at].stage.is_in_line()
+          and answer is not :found(_)
+          and not had_a_look.has(request) {
+        @put_off.add(request)
         continue
       }
 

@@ -194,6 +194,19 @@ test "a request that's corrected to the new name keeps its place, however soon t
   })
 }
 
+test "a corrected request keeps its place though it's read before the rename is seen" {
+  with_share(["Budget.xlsx", "~$Budget.xlsx"], () => {
+    main_host().edit_disk((edit disk) => disk.max_watches = 0)
+    _ = start_watcher()
+    for person in ["Ann", "Zoe"] { ask(person, "Budget.xlsx") }
+    wait(2s)
+    move("share/Budget.xlsx", "share/Final.xlsx")
+    ask("Ann", "Final.xlsx")
+    wait(15s)
+    expect status() == "Final.xlsx: open in Excel\n  1. Ann\n  2. Zoe"
+  })
+}
+
 test "a request keeps its place though the name that it gives has just gone" {
   with_budget_open(_ => {
     for person in ["Zoe", "Ann"] { ask(person, "Budget.xlsx") }
