@@ -132,7 +132,10 @@ fn candidates_for(requests: [Request], survey: Survey) -> Candidates {
   var hidden = survey.recent_names()
   for request in requests {
     path = asking.path_of(request.asked)
-    if survey.destination(path) != path { hidden.add(path) }  // Its folder has just been renamed.
+
+    // Its folder may just have been renamed.
+    now = survey.destination(path)
+    if survey.tree.stamp_of(now) is not none or hidden.has(now) { hidden.add(path) }
   }
 
   Candidates.new(requests.map(request => request.asked), survey.tree, hidden.keys())

@@ -1,12 +1,24 @@
 // How the tracker keeps documents and companions together when either of them moves.
 part of tracker
 
-// A document can be opened and renamed before any listing shows it beside its companion.
+// A document can be opened and renamed before any listing shows it beside its companion. That may
+// have moved with its folder, or be away for a save.
 fn Tracker.track_renamed_with_companions(edit self, tree: Tree, news: News, look: Look) {
-  if news.renames.is_empty() { return }
+  if news.renames.is_empty() and tree.gone.is_empty() { return }
   present = Set.of(@pairings.keys().map(companion => path_key(companion)))
-  for (from, _) in news.renames {
-    if companion_path_keys(@habits, from).any(key => present.has(key)) { @track(from, tree, look) }
+  strays = Set.of(@strays().map(companion => names.key(names.name_of(companion))))
+  var left = news.renames.map(((from, _)) => from)
+  for folder, documents in tree.gone {
+    for name, _ in documents { left.push(names.join(folder, name)) }
+  }
+
+  for path in left {
+    has_companion = @habits.companion_keys(names.name_of(path)).any(key => {
+      beside = names.join(names.folder_of(path), key)
+      present.has(beside) or news.touched.has(beside) or strays.has(key)
+    })
+
+    if has_companion { @track(path, tree, look) }
   }
 }
 

@@ -83,7 +83,9 @@ pub fn Survey.conclude(edit self, wanted: Set<Text>) -> List<Event> {
   top = io.Folder.open_to_read(@share)
   look = Look { began: @began, ended: Clock.monotonic() }
   news = replace(edit @news, News.none())
-  @tracker.observe(@tree, news, wanted, look, path => holders.is_held(top, path))
+  events = @tracker.observe(@tree, news, wanted, look, path => holders.is_held(top, path))
+  @tree.forget_gone()
+  events
 }
 
 // These two take in the news of the round that's under way.

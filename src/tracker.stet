@@ -157,7 +157,7 @@ pub fn Tracker.observe(
 
 fn Tracker.track(edit self, path: Str, tree: Tree, look: Look) {
   if @documents.has(path) { return }
-  @documents[path] = Document { stamp: tree.stamp_of(path), stirred_at: look.ended }
+  @documents[path] = Document { stamp: tree.last_stamp_of(path), stirred_at: look.ended }
 }
 
 fn Tracker.pair_companions(edit self, tree: Tree, look: Look) {

@@ -51,6 +51,7 @@ fn Rig.looks(edit self, count: Int, document: Str) -> Text {
       if @wanted.swap_remove(from) { @wanted.add(to) }
     }
 
+    @tree.forget_gone()
     letters.add(match @tracker.standing(document) {
       :free => "F"
       :leftover(_) => "L"
@@ -290,13 +291,26 @@ test "a companion that's made afresh as its folder moves stays with its renamed 
   expect watch.looks(1, "e/b.xlsx") == "o"
 }
 
-test "a reported rename pairs a companion with a document that was never seen beside it" {
+test "a rename pairs a companion with a document that was never seen beside it" {
+  put(["d/a.xlsx"])
+  folder = each("d", "e")
+  var watch = rig(["{folder}/b.xlsx"])
+  _ = watch.looks(1, "d/a.xlsx")
+  put(["d/~$a.xlsx"])
+  watch.rename("d/a.xlsx", "d/b.xlsx", each(true, false))
+  if folder == "e" { watch.rename("d", "e", each(true, false)) }
+  expect watch.looks(6, "{folder}/b.xlsx") == "mmmooo"
+}
+
+test "so it does if a save hides the companion at the first look" {
   put(["a.xlsx"])
   var watch = rig(["b.xlsx"])
   _ = watch.looks(1, "a.xlsx")
-  put(["~$a.xlsx"])
+  watch.news.touch("~$a.xlsx")
   watch.rename("a.xlsx", "b.xlsx", true)
-  expect watch.looks(6, "b.xlsx") == "mmmooo"
+  _ = watch.looks(1, "b.xlsx")
+  put(["~$a.xlsx"])
+  expect watch.looks(6, "b.xlsx") == "mmoooo"
 }
 
 test "a save revives a leftover, unless another session explains it" {

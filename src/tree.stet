@@ -19,7 +19,12 @@ pub data Listing {
   failure: FsError? = none,
 }
 
-pub type Tree { top: Path, pub readonly folders: Map<Text, Listing> = Map() }
+pub type Tree {
+  top: Path,
+  pub readonly folders: Map<Text, Listing> = Map(),
+  // The documents that listings have lost since `forget_gone`, by folder and then by name.
+  pub readonly gone: Map<Text, Map<Text, Stamp>> = Map(),
+}
 
 pub fn Tree.new(top: Path) -> Tree { Tree { top } }
 
@@ -27,6 +32,13 @@ pub fn Tree.stamp_of(self, document: Str) -> Stamp? {
   listing = try @folders.get(names.folder_of(document))
   listing.documents.get(names.name_of(document))
 }
+
+// Returns the stamp that a document has, or had if it has only just gone.
+pub fn Tree.last_stamp_of(self, document: Str) -> Stamp? {
+  @stamp_of(document) else @gone.get(names.folder_of(document))?.get(names.name_of(document))
+}
+
+pub fn Tree.forget_gone(edit self) { @gone.clear() }
 
 pub fn Tree.companion_at(self, path: Str) -> read Companion? {
   listing = try @folders.get(names.folder_of(path))
@@ -88,8 +100,12 @@ fn Tree.list(edit self, top: io.Folder, habits: Habits, folder: Str) -> List<Tex
   }
 
   listing = listing_of(habits, folder, entries)
-  before = replace(edit @folders.get_or_insert(folder, Listing {}), Listing {}).subfolders
-  for name, inode in before {
+  before = replace(edit @folders.get_or_insert(folder, Listing {}), Listing {})
+  for name, stamp in before.documents {
+    if not listing.documents.has(name) { @gone.get_or_insert(folder, Map())[name] = stamp }
+  }
+
+  for name, inode in before.subfolders {
     if listing.subfolders.get(name) != inode { @forget(names.join(folder, name)) }
   }
 
@@ -103,6 +119,7 @@ fn Tree.forget(edit self, start: Str) {
   while pending.pop() is some(folder) {
     listing = @folders.swap_remove(folder) else continue
     for name, _ in listing.subfolders { pending.push(names.join(folder, name)) }
+    for name, stamp in listing.documents { @gone.get_or_insert(folder, Map())[name] = stamp }
   }
 }
 
