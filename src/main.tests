@@ -518,3 +518,23 @@ test "a turn's end is posted before the next turn" {
     :rename,
   ])
 }
+
+test "days on which a rename once lost a session or a place" {
+  days: List<List<Step>> = [
+    [:open(:microsoft), :request(:cy), :rename, :request(:ann), :rename_folder],
+    [:request(:cy), :request(:ann), :idle(6), :rename, :rename_folder, :request(:cy)],
+    [
+      :request(:cy),
+      :request(:ann),
+      :idle(6),
+      :rename,
+      :request(:cy),
+      :rename_folder,
+      :open(:microsoft),
+      :save(1),
+    ],
+    [:request(:cy), :request(:ann), :idle(6), :rename, :open(:libre)],
+    [:open(:microsoft), :rename, :request(:ann), :save(4)],
+  ]
+  play(days[each(0..days.size)])
+}

@@ -44,6 +44,8 @@ pub type Step =
   | crash
   | remove_leftovers
   | rename
+  | rename_unreported
+  | rename_folder  // It's the budget's.
   | request(Person)
   | withdraw(Person)
   | idle(Seconds)
@@ -62,6 +64,7 @@ type Editor {
   companion: Text?,
   opened_at: MonotonicTime,
   steady_since: MonotonicTime,
+  is_elusive: Bool = false,  // It saved so soon that the watcher may never have seen its companion.
 }
 
 type Paper {
@@ -73,6 +76,7 @@ type Paper {
   is_crash_plain: Bool = false,  // The watcher has seen enough to tell that they're leftovers.
   closed_at: MonotonicTime = long_ago,
   moved_at: MonotonicTime = long_ago,
+  folder_renamed_at: MonotonicTime = long_ago,
 }
 
 fn Paper.path(self) -> Text { "{@folder}{@name}" }
@@ -102,6 +106,8 @@ type Place {
   person: Text,
   paper: Int,
   asked_at: MonotonicTime,
+  // Its folder was renamed as it was made, so its path may fit nothing.
+  was_overtaken: Bool = false,
   withdrawn_at: MonotonicTime? = none,
   turn: Turn? = none,
 }
@@ -171,6 +177,13 @@ fn Office.check(edit self) {
 
 // Rule 3: nobody leaves the line unless they had their whole turn, or the document was opened.
 fn Office.is_over(self, place: Place, notices: Map<Text, Text>) -> Bool {
+  paper = @papers[place.paper]
+  problem = notices.get("Please check - {place.person}") else ""
+  if problem.starts_with("Your request isn't in line") and since(place.asked_at) >= lag {
+    expect place.was_overtaken
+    return true
+  }
+
   has_passed = notices.has("Turn passed - {place.person}")
   if not has_passed and not notices.has("Turn taken - {place.person}") { return false }
   turn = place.turn else {
@@ -178,7 +191,6 @@ fn Office.is_over(self, place: Place, notices: Map<Text, Text>) -> Bool {
     return false
   }
 
-  paper = @papers[place.paper]
   if has_passed {
     expect since(turn.not_before) >= turn_length
   } else {
@@ -245,10 +257,10 @@ fn Office.check_shortened_name(self) {
     twin.editor is some(editor)
       and editor.companion == "~$port2027.docx"
       and since(editor.opened_at) > quiet + lag
+      and not editor.is_elusive
   })
 
   if not is_shared { return }
-  if since(@restarted_at) < lag { return }  // A power cut empties the board until the first round.
 
   board = status()
   for twin in twins {
@@ -273,7 +285,9 @@ fn Office.act(edit self, step: Step) {
     :crash => @crash()
     :remove_leftovers => @papers[@at_hand].remove_leftovers()
     :save(gap) => @save(500ms * gap)
-    :rename => @rename()
+    :rename => @rename(is_reported: true)
+    :rename_unreported => @rename(is_reported: false)
+    :rename_folder => @rename_folder()
     :request(person) => @request(person.name)
     :withdraw(person) => @withdraw(person.name)
     :idle(seconds) => @pass(1s * seconds)
@@ -296,7 +310,6 @@ fn Office.open(edit self, program: Program) {
   @papers[@at_hand].editor = Editor { program, companion, opened_at: now, steady_since: now }
   @papers[@at_hand].is_crash_plain = false
   @take_hold(@at_hand)
-  @pass(lag)
 }
 
 fn Office.take_hold(edit self, paper: Int) {
@@ -339,6 +352,10 @@ fn Paper.remove_leftovers(edit self) {
 
 fn Office.save(edit self, gap: Duration) {
   editor = copy @papers[@at_hand].editor else return
+  if since(editor.opened_at) < lag {
+    @papers[@at_hand].editor = Editor { ..editor, is_elusive: true }
+  }
+
   path = "share/{@papers[@at_hand].path()}"
   @let_go(@at_hand)
   if editor.companion is some(companion) { remove("share/{companion}") }
@@ -352,14 +369,48 @@ fn Office.save(edit self, gap: Duration) {
   @take_hold(@at_hand)
 }
 
-fn Office.rename(edit self) {
+// As NOTES.md says, an unreported rename is only followed if the file is listed, unchanged, under
+// both names. The kernel also misses one in a folder that has only just been renamed.
+fn Office.rename(edit self, is_reported: Bool) {
+  if since(@papers[@at_hand].folder_renamed_at) < glance { @pass(glance) }
+  if not is_reported { @pass(lag) }
   @names_used += 1
   edit paper = @papers[@at_hand]
   before = paper.path()
   paper.name = "Version {@names_used}.{paper.name.cut('.').1 else ""}"
-  move("share/{before}", "share/{paper.path()}")
-  paper.moved_at = Clock.monotonic()
-  if edit paper.editor is some(editor) { editor.steady_since = Clock.monotonic() + quiet + lag }
+  if is_reported {
+    move("share/{before}", "share/{paper.path()}")
+  } else {
+    move("share/{before}", "outside")
+    move("outside", "share/{paper.path()}")
+  }
+
+  paper.note_move()
+  if not is_reported { @pass(lag) }
+}
+
+fn Office.rename_folder(edit self) {
+  @names_used += 1
+  edit paper = @papers[Int(Title.budget)]
+  before = replace(edit paper.folder, "Finance {@names_used}/")
+  move("share/{before.trim_suffix("/")}", "share/Finance {@names_used}")
+  paper.folder_renamed_at = Clock.monotonic()
+  paper.leftovers = paper.leftovers.map(path => path.replace(before, paper.folder))
+  if edit paper.editor is some(editor) {
+    editor.companion = editor.companion.map(path => path.replace(before, paper.folder))
+  }
+
+  paper.note_move()
+  for edit place in @line {
+    if place.paper == Int(Title.budget) and since(place.asked_at) < lag {
+      place.was_overtaken = true
+    }
+  }
+}
+
+fn Paper.note_move(edit self) {
+  @moved_at = Clock.monotonic()
+  if edit @editor is some(editor) { editor.steady_since = @moved_at + quiet + lag }
 }
 
 fn Office.request(edit self, person: Str) {
@@ -405,7 +456,9 @@ fn Office.restart(edit self, has_power: Bool) {
     if edit paper.editor is some(editor) { editor.steady_since = @restarted_at + quiet + lag }
   }
 
-  @pass(lag)
+  // A power cut can lose the board and the notices, until the first round has made them again.
+  if not has_power { wait(lag - glance) }
+  @pass(if has_power { lag } else { glance })
 }
 
 fn Office.may_be_held_up(self, at: Int) -> Bool {
