@@ -28,7 +28,7 @@ fn Tracker.trace_missing_documents(edit self, tree: Tree, news: News) {
   var lost = Set<Stamp>()
   for path, edit document in @documents {
     if document.is_there {
-      document.moved_to = none
+      if document.moved_to.take() is some(place) { document.old_files.push_unique(place) }
       continue
     }
 
@@ -87,6 +87,58 @@ pub fn Tracker.recent_names(self, news: News) -> Set<Text> {
   paths
 }
 
+// Finds where the files have gone that new ones have replaced under a document's name.
+fn Tracker.trace_old_files(edit self, tree: Tree, news: News, replaced: Map<Text, Stamp>) {
+  unreported = replaced.filter_map((path, stamp) => {
+    if news.has_gaps or not news.touched.has(path_key(path)) { stamp } else { none }
+  })
+
+  found = tree.locate(Set.of(unreported))
+  for path in @documents.keys() {
+    var places = copy @documents[path].old_files
+    if replaced.get(path) is some(stamp) and found.get(stamp) is some(place) { places.push(place) }
+    if not news.renames.is_empty() and news.touched.has(path_key(path)) {
+      for (from, to) in news.renames {
+        place = names.after_rename(path, from, to) else continue
+        if from == path or tree.stamp_of(place) is not none { places.push(place) }
+      }
+    }
+
+    own = @documents[path].moved_to else path
+    old_files = Set.of(places.map(place => @destination(place, tree, news))).keys()
+    @documents[path].old_files =
+      old_files.filter(file => file != own and not names.is_scratch(names.name_of(file)))
+  }
+}
+
+// A new file that takes a document's name before its rename has settled is taken for a save. But
+// the editor may still have the file that was renamed, so the session holds that one up too.
+fn Tracker.set_aside_old_files(edit self, tree: Tree, look: Look) {
+  var claimed = List<Text>()
+  for _, edit pairing in @pairings {
+    // A save's temporary name may never be listed.
+    pairing.set_aside.retain(path => {
+      @documents[path].stamp is not none
+        or not look.has_waited(@documents[path].stirred_at, @patience.quiet)
+    })
+
+    for path in pairing.all_documents() {
+      for file in @documents[path].old_files {
+        pairing.set_aside.push_unique(file)
+        claimed.push(file)
+      }
+    }
+  }
+
+  // Until the document is quiet, a companion that a save is hiding may yet come back for them.
+  for _, edit document in @documents {
+    is_quiet = look.has_waited(document.stirred_at, @patience.quiet)
+    document.old_files.retain(file => not is_quiet and not claimed.has(file))
+  }
+
+  for file in claimed { @track(file, tree, look) }
+}
+
 // A companion that has moved takes its session along. If its own name has changed, as after Save
 // As, it leaves behind any document that's still in place. The old pairing closes in the usual way.
 fn Tracker.moved_pairing(self, before: Str, name: Str, tree: Tree) -> Pairing {
@@ -116,10 +168,13 @@ fn Tracker.pair_missing_documents(edit self, tree: Tree) {
 fn Tracker.pair_remade_companions(edit self, tree: Tree) {
   for before in @pairings.keys() {
     if tree.companion_at(before) is not none { continue }
+    set_aside = copy @pairings[before].set_aside
     for path in copy @pairings[before].documents {
       new_path = @documents[path].moved_to else path
       after = names.join(names.folder_of(new_path), names.name_of(before))
-      if edit @pairings.get(after) is some(pairing) { pairing.documents.push_unique(path) }
+      edit pairing = @pairings.get(after) else continue
+      pairing.documents.push_unique(path)
+      for file in set_aside { pairing.set_aside.push_unique(file) }
     }
   }
 }
@@ -136,13 +191,17 @@ fn Tracker.settle_renames(edit self, tree: Tree, look: Look) -> List<Event> {
     @documents.swap_remove(from)
     @track(to, tree, look)
     for _, edit pairing in @pairings {
-      at = pairing.documents.find(from) else continue
-      pairing.documents.remove(at)
-      pairing.documents.push_unique(to)
+      replace_path(edit pairing.documents, from, to)
+      replace_path(edit pairing.set_aside, from, to)
     }
 
     events.push(:renamed(from, to))
   }
 
   events
+}
+
+fn replace_path(edit paths: List<Text>, from: Str, to: Str) {
+  paths.remove(paths.find(from) else return)
+  paths.push_unique(to)
 }

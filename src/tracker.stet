@@ -7,14 +7,17 @@ import ./session { Evidence, Look, Patience, Phase, Session, Signs, Standing }
 import ./tree { Stamp, Tree }
 
 // A companion's session. A document stays in `documents` until the session closes, since it may be
-// missing from any one listing.
+// missing from any one listing. `set_aside` has files that used to have a document's name.
 type Pairing {
   program: Text,
   stamp: Stamp,
   documents: List<Text>,
+  set_aside: List<Text> = [],
   session: Session,
   phase: Phase = :live,
 }
+
+fn Pairing.all_documents(self) -> List<Text> { @documents + @set_aside }
 
 // A document that has a session, is settling down after one, or is waited for. `stamp` is what it
 // had when it was last seen. While it's missing, `moved_to` is where it seems to have gone.
@@ -22,6 +25,8 @@ type Document {
   stamp: Stamp?,
   stirred_at: MonotonicTime,
   moved_to: Text? = none,
+  // those that have just given up its name, until a session claims them
+  old_files: List<Text> = [],
   is_there: Bool = true,
   is_held: Bool = false,
   was_saved: Bool = false,
@@ -67,7 +72,13 @@ pub type Tracker {
 // meanwhile, and which documents each companion belongs to, in case they already have been.
 pub data Memory { stamps: Map<Text, Stamp> = Map(), sessions: List<KnownSession> = [] }
 
-pub data KnownSession { companion: Text, program: Text, stamp: Stamp, documents: List<Text> }
+pub data KnownSession {
+  companion: Text,
+  program: Text,
+  stamp: Stamp,
+  documents: List<Text>,
+  set_aside: List<Text> = [],
+}
 
 pub fn Tracker.new(
   take habits: Habits,
@@ -77,7 +88,8 @@ pub fn Tracker.new(
   now: MonotonicTime,
 ) -> Tracker {
   var tracker = Tracker { habits, patience, starting_at: date }
-  for path in memory.stamps.keys() + memory.sessions.flat_map(known => known.documents) {
+  for path in memory.stamps.keys()
+      + memory.sessions.flat_map(known => known.documents + known.set_aside) {
     tracker.documents[path] = Document { stamp: memory.stamps.get(path), stirred_at: now }
   }
 
@@ -86,6 +98,7 @@ pub fn Tracker.new(
       program: known.program,
       stamp: known.stamp,
       documents: known.documents,
+      set_aside: known.set_aside,
       session: Session.new(now),
     }
   }
@@ -100,8 +113,8 @@ pub fn Tracker.memory(self) -> Memory {
   }
 
   for companion, pairing in @pairings {
-    Pairing { program, stamp, documents, .. } = pairing
-    memory.sessions.push(KnownSession { companion, program, stamp, documents })
+    Pairing { program, stamp, documents, set_aside, .. } = pairing
+    memory.sessions.push(KnownSession { companion, program, stamp, documents, set_aside })
   }
 
   memory
@@ -124,7 +137,7 @@ pub fn Tracker.paths_to_check(self, wanted: Set<Text>) -> List<Text> {
   var paths = wanted.keys() + @documents.filter_map((_, document) => document.moved_to)
   for companion, pairing in @pairings {
     if pairing.session.missing_since is not none
-        or pairing.documents.any(path => wanted.has(path)) {
+        or pairing.all_documents().any(path => wanted.has(path)) {
       paths.push(companion)
     }
   }
@@ -145,10 +158,12 @@ pub fn Tracker.observe(
   @pair_companions(tree, look)
   for path in wanted { @track(path, tree, look) }
   @track_renamed_with_companions(tree, news, look)
-  @observe_documents(tree, news, look, is_held)
+  replaced = @observe_documents(tree, news, look, is_held)
   @trace_missing_documents(tree, news)
+  @trace_old_files(tree, news, replaced)
   @pair_missing_documents(tree)
   @pair_remade_companions(tree)
+  @set_aside_old_files(tree, look)
   if @starting_at.take() is some(now) { @backdate_sessions(tree, now, look) }
   @observe_sessions(tree, news, look, is_held)
   renames = @settle_renames(tree, look)
@@ -190,15 +205,21 @@ fn Tracker.pair_companions(edit self, tree: Tree, look: Look) {
   }
 }
 
+// Returns the earlier stamp of each document that's now another file.
 fn Tracker.observe_documents(
   edit self,
   tree: Tree,
   news: News,
   look: Look,
   is_held: fn(Str) -> Bool,
-) {
+) -> Map<Text, Stamp> {
+  var replaced = Map<Text, Stamp>()
   for path, edit document in @documents {
     stamp = tree.stamp_of(path)
+    if document.stamp is some(before) and stamp is some(now) and now.inode != before.inode {
+      replaced[path] = before
+    }
+
     has_come_or_gone = document.is_there != (stamp is not none)
     document.is_there = stamp is not none
     document.is_held = document.is_there and is_held(path)
@@ -212,6 +233,8 @@ fn Tracker.observe_documents(
       document.stirred_at = look.ended
     }
   }
+
+  replaced
 }
 
 // The files' dates are all there is to say how long the first look's sessions have been idle. After
@@ -222,7 +245,7 @@ fn Tracker.backdate_sessions(edit self, tree: Tree, now: Moment, look: Look) {
   for companion, edit pairing in @pairings {
     pairing.stamp = tree.companion_at(companion)?.stamp else pairing.stamp
     var latest = pairing.stamp.modified
-    for path in pairing.documents {
+    for path in pairing.all_documents() {
       if @documents[path].stamp is some(stamp) and stamp.modified > latest {
         latest = stamp.modified
       }
@@ -241,12 +264,13 @@ fn Tracker.observe_sessions(
 ) {
   var in_session = Set<Text>()
   for _, pairing in @pairings {
-    if pairing.phase is :live { in_session.extend(pairing.documents) }
+    if pairing.phase is :live { in_session.extend(pairing.all_documents()) }
   }
 
   for companion, edit pairing in @pairings {
     // Someone else's session doesn't bring a leftover back to life.
-    documents = pairing.documents.filter(path => pairing.phase is :live or not in_session.has(path))
+    documents =
+      pairing.all_documents().filter(path => pairing.phase is :live or not in_session.has(path))
     stamp = tree.companion_at(companion)?.stamp
     signs = Signs {
       is_there: stamp is not none,
@@ -267,14 +291,19 @@ fn Tracker.observe_sessions(
 fn Tracker.evidence_by_document(self) -> Map<Text, List<Evidence>> {
   var found = Map<Text, List<Evidence>>()
   for companion, pairing in @pairings {
-    // A document that's being renamed is there under both names, but is only one.
-    fits =
-      Set.of(pairing.documents.map(path => @documents[path].moved_to else path)).keys().sorted()
-    evidence = Evidence { companion, program: pairing.program, phase: pairing.phase, fits }
-    for path in pairing.documents { found.get_or_insert(path, []).push(evidence) }
+    for path in pairing.all_documents() {
+      found.get_or_insert(path, []).push(@evidence(companion, pairing, path))
+    }
   }
 
   found
+}
+
+// A file that's set aside is in doubt itself, but casts none on the documents.
+fn Tracker.evidence(self, companion: Str, pairing: Pairing, path: Str) -> Evidence {
+  // A document that's being renamed is there under both names, but is only one.
+  fits = Set.of((pairing.documents + [copy path]).map(each => @documents[each].moved_to else each))
+  Evidence { companion, program: pairing.program, phase: pairing.phase, fits: fits.keys().sorted() }
 }
 
 fn Tracker.judge_documents(edit self, wanted: Set<Text>, look: Look) -> List<Event> {

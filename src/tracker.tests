@@ -150,7 +150,9 @@ test "a document that nobody waits for is forgotten after its session" {
 
 fn Rig.rename(edit self, from: Str, to: Str, is_reported: Bool) {
   io.rename(in_share(from), in_share(to))
-  if is_reported { @news.note_rename(from, to) }
+  if not is_reported { return }
+  @news.note_rename(from, to)
+  for path in [from, to] { @news.touch(path) }
 }
 
 test "a session follows its document to a new name, though the companion keeps the old one" {
@@ -324,4 +326,42 @@ test "a save revives a leftover, unless another session explains it" {
   expect watch.looks(4, "a.xlsx") == "oooL"
   put(["a.xlsx"], "saved again")
   expect watch.looks(5, "a.xlsx") == "ooooo"
+}
+
+test "a renamed document isn't free while it's edited, though a new file soon takes its name" {
+  put(["a.xlsx", "~$a.xlsx"])
+  var watch = rig(["a.xlsx", "b.xlsx"])
+  _ = watch.looks(1, "a.xlsx")
+  is_reported = each(true, false)
+  watch.rename("a.xlsx", "b.xlsx", is_reported)
+  _ = watch.looks(each(0, 2), "a.xlsx")
+  put(["a.xlsx"], "new")
+  expect watch.looks(6, "b.xlsx") == "??????" and watch.looks(1, "a.xlsx") == "o"
+
+  if each(true, false) { watch = rig(["c.xlsx"], watch.tracker.memory()) }
+  watch.rename("b.xlsx", "c.xlsx", is_reported)
+  _ = watch.looks(4, "c.xlsx")
+  expect watch.looks(6, "c.xlsx") == "??????"
+  remove("~$a.xlsx")
+  expect watch.looks(4, "c.xlsx") == "???F"
+}
+
+test "nor is it if that happens while the watcher is down" {
+  put(["a.xlsx", "~$a.xlsx"])
+  var first = rig([])
+  _ = first.looks(1, "a.xlsx")
+  first.rename("a.xlsx", "b.xlsx", false)
+  put(["a.xlsx"], "new")
+  var second = rig(["b.xlsx"], first.tracker.memory())
+  expect second.looks(6, "b.xlsx") == "??????"
+}
+
+test "a temporary name that a save gives the old version is soon forgotten" {
+  put(["a.xlsx", "~$a.xlsx"])
+  var watch = rig([])
+  _ = watch.looks(1, "a.xlsx")
+  watch.rename("a.xlsx", "1F2E3D4C", true)
+  put(["a.xlsx"], "saved")
+  remove("1F2E3D4C")
+  expect watch.looks(6, "a.xlsx") == "oooooo" and watch.tracker.documents() == ["a.xlsx"]
 }
