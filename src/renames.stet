@@ -27,12 +27,14 @@ fn Tracker.track_renamed_with_companions(edit self, tree: Tree, news: News, look
 fn Tracker.trace_missing_documents(edit self, tree: Tree, news: News) {
   var lost = Set<Stamp>()
   for path, edit document in @documents {
-    if document.is_there {
-      if document.moved_to.take() is some(place) { document.old_files.push_unique(place) }
+    if document.is_there and document.moved_to is none and not news.touched.has(path_key(path)) {
       continue
     }
 
-    document.moved_to = news.follow(path, document.moved_to, tree)
+    trail = news.follow(path, document.moved_to, tree)
+    document.moved_to = trail.moved_to
+    document.old_files.extend(trail.old_files)
+    if document.is_there { continue }
     if document.moved_to is some(target) and tree.stamp_of(target) is some(stamp) {
       document.stamp = stamp
     } else if document.stamp is some(stamp) {
@@ -49,28 +51,36 @@ fn Tracker.trace_missing_documents(edit self, tree: Tree, news: News) {
   }
 }
 
-// Returns where a file has gone, given where it was already known to have.
-fn News.follow(self, path: Str, known: Text?, tree: Tree) -> Text? {
-  var moved_to = known
+// Where a document is now, if that's not under its name, and the other files that have had the
+// name.
+type Trail { moved_to: Text?, old_files: List<Text> }
+
+// Follows a name through the reported renames, given where its file was already known to have gone.
+fn News.follow(self, path: Str, known: Text?, tree: Tree) -> Trail {
+  // The name only moves with its folder. `files` are those that have left it, in order.
+  var home = copy path, files: List<Text> = if known is some(place) { [place] } else { [] }
   for (from, to) in @renames {
-    // Once it has left its first name, that only counts if a save has put a file there again.
-    target = if names.after_rename(path, from, to) is some(by_name)
-        and (from == path or tree.stamp_of(by_name) is not none) {
-      by_name
-    } else {
-      names.after_rename(moved_to else path, from, to) else continue
+    for edit file in files {
+      target = names.after_rename(file, from, to) else continue
+      if not names.is_scratch(names.name_of(target)) { file = target }
     }
 
-    if not names.is_scratch(names.name_of(target)) { moved_to = target }
+    if from != home {
+      if names.after_rename(home, from, to) is some(target) { home = target }
+    } else if not names.is_scratch(names.name_of(to)) {
+      files.push(to)
+    }
   }
 
-  moved_to
+  if home != path and (files.is_empty() or tree.stamp_of(home) is not none) { files.push(home) }
+  moved_to = if tree.stamp_of(path) is none { files.pop() } else { none }
+  Trail { moved_to, old_files: files }
 }
 
 // Returns the name that a file has now, though its rename hasn't settled or has yet to be observed.
 pub fn Tracker.destination(self, path: Str, tree: Tree, news: News) -> Text {
   if tree.stamp_of(path) is not none { return path }
-  reported = news.follow(path, @documents.get(path)?.moved_to, tree) else path
+  reported = news.follow(path, @documents.get(path)?.moved_to, tree).moved_to else path
   if tree.stamp_of(reported) is not none { return reported }
   stamp = @documents.get(path)?.stamp else return reported
   tree.locate(Set.of([stamp])).get(stamp) else reported
@@ -97,13 +107,6 @@ fn Tracker.trace_old_files(edit self, tree: Tree, news: News, replaced: Map<Text
   for path in @documents.keys() {
     var places = copy @documents[path].old_files
     if replaced.get(path) is some(stamp) and found.get(stamp) is some(place) { places.push(place) }
-    if not news.renames.is_empty() and news.touched.has(path_key(path)) {
-      for (from, to) in news.renames {
-        place = names.after_rename(path, from, to) else continue
-        if from == path or tree.stamp_of(place) is not none { places.push(place) }
-      }
-    }
-
     own = @documents[path].moved_to else path
     old_files = Set.of(places.map(place => @destination(place, tree, news))).keys()
     @documents[path].old_files =

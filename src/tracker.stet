@@ -268,9 +268,13 @@ fn Tracker.observe_sessions(
   }
 
   for companion, edit pairing in @pairings {
-    // Someone else's session doesn't bring a leftover back to life.
-    documents =
-      pairing.all_documents().filter(path => pairing.phase is :live or not in_session.has(path))
+    // Someone else's session doesn't bring a leftover back to life, and nor does an old file.
+    documents = if pairing.phase is :live {
+      pairing.all_documents()
+    } else {
+      pairing.documents.filter(path => not in_session.has(path))
+    }
+
     stamp = tree.companion_at(companion)?.stamp
     signs = Signs {
       is_there: stamp is not none,
@@ -278,6 +282,7 @@ fn Tracker.observe_sessions(
       has_changed: (stamp is some(latest) and latest != pairing.stamp)
         or documents.any(path => @documents[path].was_saved),
       is_held: documents.any(path => @documents[path].is_held)
+        or documents.any(path => @documents[path].moved_to is some(place) and is_held(place))
         or (stamp is not none and is_held(companion)),
     }
 

@@ -365,3 +365,16 @@ test "a temporary name that a save gives the old version is soon forgotten" {
   remove("1F2E3D4C")
   expect watch.looks(6, "a.xlsx") == "oooooo" and watch.tracker.documents() == ["a.xlsx"]
 }
+
+test "a program that still holds a renamed document isn't taken to have let go" {
+  put(["0.xlsx", "~$0.xlsx"])
+  var watch = rig([])
+  watch.held.add("0.xlsx")
+  _ = watch.looks(5, "0.xlsx")
+  for version in 1..=3 {
+    watch.rename("{version - 1}.xlsx", "{version}.xlsx", true)
+    watch.news.touch("~$0.xlsx")  // This keeps the rename from settling.
+    watch.held = Set.of(["{version}.xlsx"])
+    expect watch.looks(2, "0.xlsx") == "oo"
+  }
+}
