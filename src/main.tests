@@ -535,6 +535,27 @@ test "days on which a rename once lost a session or a place" {
     ],
     [:request(:cy), :request(:ann), :idle(6), :rename, :open(:libre)],
     [:open(:microsoft), :rename, :request(:ann), :save(4)],
+    [
+      :open(:microsoft),
+      :idle(2),
+      :reuse_name_soon(1),
+      :request(:bob),
+      :turn_to_newest,
+      :reuse_name_later,
+    ],
+    [:open(:microsoft), :request(:cy), :reuse_name_soon(0), :rename_folder, :rename_folder],
+    [
+      :open(:local_microsoft),
+      :request(:cy),
+      :idle(6),
+      :idle(3),
+      :crash,
+      :open(:no_companion),
+      :reuse_name_soon(0),
+      :turn_to_newest,
+      :reuse_name_soon(0),
+      :rename_folder,
+    ],
   ]
   play(days[each(0..days.size)])
 }

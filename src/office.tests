@@ -17,6 +17,9 @@ const glance = 500ms
 // By this time, the watcher has finished a round that began after something happened.
 const lag = 2s
 
+// By this time, a rename has settled if nothing else has happened.
+const settling = quiet + lag * 2
+
 // Word gives the last two the same companion.
 pub table Title | first_path: Str {
   budget        | "Finance/Budget.xlsx"
@@ -45,6 +48,10 @@ pub type Step =
   | remove_leftovers
   | rename
   | rename_unreported
+  // It's renamed, and half this many seconds later a new file has its old name.
+  | reuse_name_soon(gap: Seconds)
+  | reuse_name_later
+  | turn_to_newest
   | rename_folder  // It's the budget's.
   | request(Person)
   | withdraw(Person)
@@ -67,7 +74,9 @@ type Editor {
   is_elusive: Bool = false,  // It saved so soon that the watcher may never have seen its companion.
 }
 
+// The papers of one `family` have had the same name, or the same shortened one.
 type Paper {
+  family: Text,
   folder: Text,
   name: Text,
   contents: Text = "contents",
@@ -119,7 +128,7 @@ fn Place.is_kept(self) -> Bool {
 
 // A restart begins that time again.
 fn Place.is_lost(self, restarted_at: MonotonicTime) -> Bool {
-  @withdrawn_at is some(time) and since(max(time, restarted_at)) > quiet + lag * 2
+  @withdrawn_at is some(time) and since(max(time, restarted_at)) > settling
 }
 
 // Whether the watcher could rightly take a request from them now either for the same or for a new
@@ -194,7 +203,9 @@ fn Office.is_over(self, place: Place, notices: Map<Text, Text>) -> Bool {
   if has_passed {
     expect since(turn.not_before) >= turn_length
   } else {
-    expect paper.editor is not none or paper.closed_at >= turn.not_before - glance
+    expect paper.editor is not none
+      or paper.closed_at >= turn.not_before - glance
+      or (paper.moved_at >= turn.not_before - glance and @may_be_uncertain(place.paper))
   }
 
   true
@@ -228,7 +239,9 @@ fn Office.check_turn(edit self, at: Int, text: Str) {
   if place.turn is some(turn) {
     // A turn runs on while a program with no companion has the document, as it may be their own.
     expect edited_for <= lag or paper.editor?.program == :no_companion
-    expect since(turn.seen_at) <= turn_length + lag  // Rule 3: an unused turn passes on.
+
+    // Rule 3: an unused turn passes on. If the watcher was killed just then, the next one ends it.
+    expect since(turn.seen_at) <= turn_length + lag or since(@restarted_at) < lag
     return
   }
 
@@ -236,17 +249,23 @@ fn Office.check_turn(edit self, at: Int, text: Str) {
   expect edited_for < glance * 2
   if since(max(paper.moved_at, paper.closed_at)) >= glance * 2 and edited_for == 0s {
     // Rule 5: a leftover isn't passed off as a closed session.
-    words = if paper.leftovers.is_empty() { "free." } else { "probably free" }
-    expect text.starts_with("{paper.path()} is {words}")
+    is_probable = text.starts_with("{paper.path()} is probably free")
+    expect is_probable
+      or (text.starts_with("{paper.path()} is free.") and paper.leftovers.is_empty())
+    expect not is_probable or @family_of(place.paper).any(each => not each.leftovers.is_empty())
   }
 
   @line[at].turn = Turn { text, not_before: @checked_at, seen_at: Clock.monotonic() }
 }
 
+fn Office.family_of(self, paper: Int) -> List<Paper> {
+  @papers.filter(each => each.family == @papers[paper].family)
+}
+
 fn Office.may_be_uncertain(self, paper: Int) -> Bool {
-  twins = @papers[Int(Title.report)..=Int(Title.export)]
-  paper != Int(Title.budget)
-    and twins.any(twin => not twin.companions().is_empty() or since(twin.closed_at) < lag)
+  family = @family_of(paper)
+  family.size > 1
+    and family.any(each => not each.companions().is_empty() or since(each.closed_at) < lag)
 }
 
 // Rule 4: while one companion fits both documents, the board doesn't guess, and nobody is told.
@@ -267,7 +286,9 @@ fn Office.check_shortened_name(self) {
     expect board.contains("{twin.name}: uncertain") or board.contains("{twin.name}: open in Libre")
   }
 
-  expect @line.all(place => place.paper == Int(Title.budget) or place.turn is none)
+  expect @line.all(
+    place => not @papers[place.paper].name.ends_with("port2027.docx") or place.turn is none
+  )
 }
 
 fn Office.pass(edit self, time: Duration) {
@@ -287,6 +308,9 @@ fn Office.act(edit self, step: Step) {
     :save(gap) => @save(500ms * gap)
     :rename => @rename(is_reported: true)
     :rename_unreported => @rename(is_reported: false)
+    :reuse_name_soon(gap) => @reuse_name_soon(glance * min(gap, 4))
+    :reuse_name_later => _ = @reuse_name(settling)
+    :turn_to_newest => @at_hand = @papers.size - 1
     :rename_folder => @rename_folder()
     :request(person) => @request(person.name)
     :withdraw(person) => @withdraw(person.name)
@@ -389,22 +413,51 @@ fn Office.rename(edit self, is_reported: Bool) {
   if not is_reported { @pass(lag) }
 }
 
+// Renames the document, and after `gap` makes a new one under its old name. Returns its position.
+fn Office.reuse_name(edit self, gap: Duration) -> Int {
+  Paper { family, folder, name, .. } = copy @papers[@at_hand]
+  @rename(is_reported: true)
+  @pass(gap)
+  @papers.push(Paper {
+    family,
+    folder,
+    name,
+    moved_at: Clock.monotonic(),
+    folder_renamed_at: @papers[@at_hand].folder_renamed_at,
+  })
+
+  put("share/{folder}{name}", "contents")
+  @papers.size - 1
+}
+
+// Within the quiet time it's taken for a save, so the line stays with the name.
+fn Office.reuse_name_soon(edit self, gap: Duration) {
+  if @papers[@at_hand].moved_at != long_ago { @pass(settling) }
+  newcomer = @reuse_name(gap)
+  for edit place in @line {
+    if place.paper == @at_hand { place.paper = newcomer }
+  }
+}
+
 fn Office.rename_folder(edit self) {
   @names_used += 1
-  edit paper = @papers[Int(Title.budget)]
-  before = replace(edit paper.folder, "Finance {@names_used}/")
-  move("share/{before.trim_suffix("/")}", "share/Finance {@names_used}")
-  paper.folder_renamed_at = Clock.monotonic()
-  paper.leftovers = paper.leftovers.map(path => path.replace(before, paper.folder))
-  if edit paper.editor is some(editor) {
-    editor.companion = editor.companion.map(path => path.replace(before, paper.folder))
-  }
-
-  paper.note_move()
+  (before, after) = (copy @papers[Int(Title.budget)].folder, "Finance {@names_used}/")
+  move("share/{before.trim_suffix("/")}", "share/{after.trim_suffix("/")}")
   for edit place in @line {
-    if place.paper == Int(Title.budget) and since(place.asked_at) < lag {
+    if @papers[place.paper].folder == before and since(place.asked_at) < lag {
       place.was_overtaken = true
     }
+  }
+
+  for edit paper in @papers {
+    if paper.folder != before { continue }
+    (paper.folder, paper.folder_renamed_at) = (after, Clock.monotonic())
+    paper.leftovers = paper.leftovers.map(path => path.replace(before, after))
+    if edit paper.editor is some(editor) {
+      editor.companion = editor.companion.map(path => path.replace(before, after))
+    }
+
+    paper.note_move()
   }
 }
 
@@ -491,7 +544,7 @@ pub fn play(steps: [Step]) {
   papers = Title.all.map(title => {
     write_file("share/{title.first_path}", "contents")
     name = title.first_path.trim_prefix("Finance/")
-    Paper { folder: title.first_path.trim_suffix(name), name }
+    Paper { family: name.last_bytes(4), folder: title.first_path.trim_suffix(name), name }
   })
 
   var office = Office { watcher: start_watcher(options), papers }
