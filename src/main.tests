@@ -247,6 +247,32 @@ test "a document whose folder has just been renamed isn't taken for two" {
   })
 }
 
+test "someone who asks before the document is there is first, however they spell it" {
+  with_share(["a/Other.xlsx"], () => {
+    _ = start_watcher()
+    ask("Zoe", each("plan.xlsx", `A\Plan.xlsx`, `S:\a\Plan.xlsx`))
+    ask("Ann", "a/Plan.xlsx")
+    wait(15s)
+    expect notice("Please check - Zoe").contains("can't be found")
+    put("share/a/Plan.xlsx")
+    expect becomes_true(15s, () => notice_names() == ["Your turn - Zoe.txt"])
+    expect status() == "a/Plan.xlsx: free\n  1. Zoe has the turn\n  2. Ann"
+  })
+}
+
+test "someone whose document was deleted isn't given another of the same name" {
+  with_share(["a/Plan.xlsx", "a/~$Plan.xlsx", "b/Other.xlsx"], () => {
+    _ = start_watcher()
+    ask("Zoe", "Plan.xlsx")
+    wait(2s)
+    for name in ["Plan.xlsx", "~$Plan.xlsx"] { remove("share/a/{name}") }
+    wait(15s)
+    put("share/b/Plan.xlsx")
+    wait(15s)
+    expect status() == "a/Plan.xlsx: not found\n  1. Zoe"
+  })
+}
+
 test "it won't start on a desk that's in use, or that holds the share" {
   with_budget_open(_ => {
     expect run_command("watch share --desk desk")

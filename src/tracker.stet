@@ -127,6 +127,8 @@ pub fn Tracker.standing(self, document: Str) -> Standing {
 
 pub fn Tracker.documents(self) -> List<Text> { @documents.keys().sorted() }
 
+pub fn Tracker.has_seen(self, document: Str) -> Bool { @documents.get(document)?.stamp is not none }
+
 // Returns the companions that fit no document.
 pub fn Tracker.strays(self) -> List<Text> {
   @pairings.keys().filter(companion => @pairings[companion].documents.is_empty()).sorted()
