@@ -171,9 +171,12 @@ fn candidates_for(requests: [Request], survey: Survey) -> Candidates {
 
 // The same words may no longer find the document, if it has been renamed meanwhile.
 fn keeps_place(ticket: Ticket, request: Request, answer: asking.Answer, survey: Survey) -> Bool {
+  own = survey.destination(ticket.document)
+  has_same_words = request.asked == ticket.request.asked
   ticket.stage.is_in_line() and match answer {
-    :found(document) => survey.destination(document) == survey.destination(ticket.document)
-    :unclear(_) | :nothing => request.asked == ticket.request.asked
+    :found(document) => survey.destination(document) == own
+    :unclear(namesakes) => has_same_words or namesakes.all(path => survey.destination(path) == own)
+    :nothing => has_same_words
   }
 }
 

@@ -207,6 +207,16 @@ test "a corrected request keeps its place though it's read before the rename is 
   })
 }
 
+test "a request with an old folder in it keeps its place if no other document has that name" {
+  with_budget_open(_ => {
+    for person in ["Zoe", "Ann"] { ask(person, "Budget.xlsx") }
+    wait(2s)
+    ask("Zoe", "Last year/Budget.xlsx")
+    wait(5s)
+    expect queue() == "1. Zoe  2. Ann"
+  })
+}
+
 test "a request keeps its place though the name that it gives has just gone" {
   with_budget_open(_ => {
     for person in ["Zoe", "Ann"] { ask(person, "Budget.xlsx") }
