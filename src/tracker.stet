@@ -278,9 +278,16 @@ fn Tracker.observe_sessions(
     }
 
     stamp = tree.companion_at(companion)?.stamp
+
+    // If its folder has moved, a save may be remaking it there.
+    places = [copy companion] + pairing.documents.map(path => {
+      names.join(names.folder_of(@documents[path].moved_to else path), names.name_of(companion))
+    })
+
     signs = Signs {
       is_there: stamp is not none,
-      was_touched: news.may_touch(path_key(companion)) or not tree.is_readable(companion),
+      was_touched: places.any(place => news.may_touch(path_key(place)))
+        or not tree.is_readable(companion),
       has_changed: (stamp is some(latest) and latest != pairing.stamp)
         or documents.any(path => @documents[path].was_saved),
       is_held: documents.any(path => @documents[path].is_held)

@@ -378,3 +378,20 @@ test "a program that still holds a renamed document isn't taken to have let go" 
     expect watch.looks(2, "0.xlsx") == "oo"
   }
 }
+
+test "a companion that only comes and goes in its folder's new place keeps its session open" {
+  put(["d/a.xlsx", "d/~$a.xlsx"])
+  var watch = rig(["e/b.xlsx"])
+  _ = watch.looks(1, "d/a.xlsx")
+  watch.rename("d/a.xlsx", "d/b.xlsx", true)
+  _ = watch.looks(5, "d/b.xlsx")
+  watch.rename("d", "e", true)
+  remove("e/~$a.xlsx")
+  for _ in 0..4 {
+    expect not watch.looks(2, "e/b.xlsx").contains("F")
+    watch.news.touch("e/~$a.xlsx")
+  }
+
+  put(["e/~$a.xlsx"], "again")
+  expect watch.looks(6, "e/b.xlsx") == "oooooo"
+}
