@@ -54,6 +54,8 @@ pub type Step =
   | turn_to_newest
   | rename_folder  // It's the budget's.
   | request(Person)
+  | request_during_save(Person)
+  | request_new_document(Person, gap: Seconds)  // It's made this many seconds after they ask.
   | withdraw(Person)
   | idle(Seconds)
   | restart
@@ -252,7 +254,9 @@ fn Office.check_turn(edit self, at: Int, text: Str) {
     is_probable = text.starts_with("{paper.path()} is probably free")
     expect is_probable
       or (text.starts_with("{paper.path()} is free.") and paper.leftovers.is_empty())
-    expect not is_probable or @family_of(place.paper).any(each => not each.leftovers.is_empty())
+
+    // The session of a file that once had this name can look like a leftover too.
+    expect not is_probable or not paper.leftovers.is_empty() or @may_be_uncertain(place.paper)
   }
 
   @line[at].turn = Turn { text, not_before: @checked_at, seen_at: Clock.monotonic() }
@@ -305,14 +309,16 @@ fn Office.act(edit self, step: Step) {
     :close => @close(@at_hand)
     :crash => @crash()
     :remove_leftovers => @papers[@at_hand].remove_leftovers()
-    :save(gap) => @save(500ms * gap)
+    :save(gap) => @save(glance * gap, asker: none)
     :rename => @rename(is_reported: true)
     :rename_unreported => @rename(is_reported: false)
     :reuse_name_soon(gap) => @reuse_name_soon(glance * min(gap, 4))
     :reuse_name_later => _ = @reuse_name(settling)
     :turn_to_newest => @at_hand = @papers.size - 1
     :rename_folder => @rename_folder()
-    :request(person) => @request(person.name)
+    :request(person) => @request(person)
+    :request_during_save(person) => @save(lag, asker: person)
+    :request_new_document(person, gap) => @request_new_document(person, 1s * gap)
     :withdraw(person) => @withdraw(person.name)
     :idle(seconds) => @pass(1s * seconds)
     :restart => @restart(has_power: true)
@@ -374,7 +380,7 @@ fn Paper.remove_leftovers(edit self) {
   }
 }
 
-fn Office.save(edit self, gap: Duration) {
+fn Office.save(edit self, gap: Duration, asker: Person?) {
   editor = copy @papers[@at_hand].editor else return
   if since(editor.opened_at) < lag {
     @papers[@at_hand].editor = Editor { ..editor, is_elusive: true }
@@ -385,6 +391,7 @@ fn Office.save(edit self, gap: Duration) {
   if editor.companion is some(companion) { remove("share/{companion}") }
   move(path, "share/1F2E.tmp")
   @papers[@at_hand].moved_at = Clock.monotonic()
+  if asker is some(person) and @line.all(place => place.person != person.name) { @request(person) }
   @pass(gap)
   @papers[@at_hand].contents.add(", saved")
   put(path, @papers[@at_hand].contents)
@@ -466,18 +473,44 @@ fn Paper.note_move(edit self) {
   if edit @editor is some(editor) { editor.steady_since = @moved_at + quiet + lag }
 }
 
-fn Office.request(edit self, person: Str) {
+// Each of them has their own way to name a document.
+fn Person.spell(self, paper: Paper) -> Text {
+  match self {
+    :ann => paper.name.lower_ascii()
+    :bob => "S:\\{paper.path().replace("/", "\\")}"
+    :cy => paper.path()
+  }
+}
+
+fn Office.request(edit self, asker: Person) {
+  person = asker.name
   while @line.any(place => place.person == person and place.is_in_doubt()) { @pass(glance) }
 
   // Someone who's in line saves their request again, and keeps their place.
   if edit @line.first_where(place => place.person == person) is some(place) {
-    ask(person, @papers[place.paper].path())
+    ask(person, asker.spell(@papers[place.paper]))
     place.withdrawn_at = none
     return
   }
 
-  ask(person, @papers[@at_hand].path())
+  ask(person, asker.spell(@papers[@at_hand]))
   @line.push(Place { person, paper: @at_hand, asked_at: Clock.monotonic() })
+}
+
+fn Office.request_new_document(edit self, asker: Person, gap: Duration) {
+  @names_used += 1
+  name = "Plan {@names_used}.xlsx"
+  @at_hand = @papers.size
+  @papers.push(Paper {
+    family: name,
+    folder: @papers[Int(Title.budget)].folder,
+    name,
+    folder_renamed_at: @papers[Int(Title.budget)].folder_renamed_at,
+  })
+
+  @request(asker)
+  @pass(gap)
+  put("share/{@papers[@at_hand].path()}", "contents")
 }
 
 fn Office.withdraw(edit self, person: Str) {
