@@ -580,6 +580,7 @@ test "days on which a rename once lost a session or a place" {
       :reuse_name_later,
     ],
     [:open(:microsoft), :request(:cy), :reuse_name_soon(0), :rename_folder, :rename_folder],
+    [:open(:libre), :request(:cy), :reuse_name_soon(0), :rename_folder, :request(:bob)],
     [
       :open(:local_microsoft),
       :request(:cy),

@@ -161,8 +161,12 @@ fn Tracker.pair_missing_documents(edit self, tree: Tree) {
     for key in @habits.companion_keys(names.name_of(path)) {
       beside_old = by_key.get(names.join(names.folder_of(path), key)) else []
       beside_new = by_key.get(names.join(names.folder_of(new_path), key)) else []
-      strays = beside_new.filter(companion => tree.companion_at(companion)?.fits.size == 0)
-      for companion in beside_old + strays { @pairings[companion].documents.push_unique(path) }
+      own = beside_new.filter(companion => {
+        tree.companion_at(companion) is some(found)
+          and (found.fits.is_empty() or found.fits.has(new_path))
+      })
+
+      for companion in beside_old + own { @pairings[companion].documents.push_unique(path) }
     }
   }
 }
