@@ -76,7 +76,10 @@ pub fn Candidates.resolve(self, asked: Str, destination: fn(Str) -> Text) -> Ans
   whole = namesakes.filter(each => names.key(each) == key)
   endings = namesakes.filter(each => is_full_path(asked) or names.key(each).ends_with("/{key}"))
   for fits in [whole, endings] {
-    if Set.of(fits.map(each => destination(each))).size == 1 { return :found(fits[0]) }
+    // One that keeps the name comes before one that's giving it up.
+    keepers = fits.filter(each => names.name_of(destination(each)) == names.name_of(each))
+    best = if keepers.is_empty() { fits } else { keepers }
+    if Set.of(best.map(each => destination(each))).size == 1 { return :found(best[0]) }
   }
 
   :unclear(namesakes.sorted())

@@ -17,14 +17,15 @@ test "any bytes give at most one line" (bytes: List<u8>, is_wide: Bool) {
   if read_content(mark + bytes) is :line(text) { expect text.lines().size == 1 }
 }
 
-fn answer(asked: Str, hidden: [Text] = []) -> Answer {
+fn answer(asked: Str, hidden: [Text] = [], moved_to: Text? = none) -> Answer {
   for path in ["Rota.ods", "hr/Rota.ods", "hr/Pay.xlsx", "hr/2027/Plan.docx", "it/2027/Plan.docx"] {
     Fs.files["share/{path}"] = []
   }
 
   var tree = Tree.new("share")
   tree.refresh_all(Habits.built_in())
-  Candidates.new([copy asked], tree, hidden).resolve(asked, path => copy path)
+  Candidates.new([copy asked], tree, hidden)
+    .resolve(asked, path => if hidden.has(path) { moved_to else path } else { path })
 }
 
 test "a path, or an ending that only one document has" {
@@ -45,4 +46,11 @@ test "a document that a save has hidden still counts" {
   expect answer("Pay.xlsx", ["hr/Pay.xlsx"]) == :found("hr/Pay.xlsx")
   expect answer("Pay.xlsx", ["Pay.xlsx"]) == :found("Pay.xlsx")
   expect answer("Pay.xlsx", ["it/Pay.xlsx"]) == :unclear(["hr/Pay.xlsx", "it/Pay.xlsx"])
+}
+
+test "a document that's being renamed doesn't make a name unclear" {
+  moved_to: Text = each("hr/Pay.xlsx", "it/Old pay.xlsx")
+  expect answer("Pay.xlsx", ["it/Pay.xlsx"], moved_to) == :found("hr/Pay.xlsx")
+  expect answer("it/Pay.xlsx", ["it/Pay.xlsx"], moved_to) == :found("it/Pay.xlsx")
+  expect answer("Old.xlsx", ["it/Old.xlsx"], moved_to) == :found("it/Old.xlsx")
 }
