@@ -582,6 +582,17 @@ test "days on which a rename once lost a session or a place" {
     [:open(:microsoft), :request(:cy), :reuse_name_soon(0), :rename_folder, :rename_folder],
     [:open(:libre), :request(:cy), :reuse_name_soon(0), :rename_folder, :request(:bob)],
     [
+      :open(:libre),
+      :request(:cy),
+      :close,
+      :reuse_name_soon(0),
+      :turn_to_newest,
+      :open(:microsoft),
+      :rename_folder,
+      :save(0),
+      :request_during_save(:bob),
+    ],
+    [
       :open(:local_microsoft),
       :request(:cy),
       :idle(6),

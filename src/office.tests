@@ -85,6 +85,7 @@ type Paper {
   editor: Editor? = none,
   leftovers: List<Text> = [],
   is_crash_plain: Bool = false,  // The watcher has seen enough to tell that they're leftovers.
+  took_name_at: MonotonicTime = long_ago,
   closed_at: MonotonicTime = long_ago,
   moved_at: MonotonicTime = long_ago,
   folder_renamed_at: MonotonicTime = long_ago,
@@ -381,6 +382,12 @@ fn Paper.remove_leftovers(edit self) {
 }
 
 fn Office.save(edit self, gap: Duration, asker: Person?) {
+  // A new file that no listing shows, in a folder that's renamed meanwhile, can't keep its name's
+  // line.
+  if since(min(@papers[@at_hand].took_name_at, @papers[@at_hand].folder_renamed_at)) < lag {
+    @pass(lag)
+  }
+
   editor = copy @papers[@at_hand].editor else return
   if since(editor.opened_at) < lag {
     @papers[@at_hand].editor = Editor { ..editor, is_elusive: true }
@@ -429,6 +436,7 @@ fn Office.reuse_name(edit self, gap: Duration) -> Int {
     family,
     folder,
     name,
+    took_name_at: Clock.monotonic(),
     moved_at: Clock.monotonic(),
     folder_renamed_at: @papers[@at_hand].folder_renamed_at,
   })
