@@ -25,6 +25,12 @@ fn Tracker.track_renamed_with_companions(edit self, tree: Tree, news: News, look
 // Finds where each missing document has gone: by the renames that were reported, or else by its
 // stamp, which also works for those that weren't.
 fn Tracker.trace_missing_documents(edit self, tree: Tree, news: News) {
+  proved require every path, document in @documents {
+    document.is_there == (tree.stamp_of(path) is not none)
+  }
+
+  claim moves_fit(@documents, tree)
+
   var lost = Set<Stamp>()
   for path, edit document in @documents {
     if document.is_there and document.moved_to is none and not news.touched.has(path_key(path)) {
@@ -57,6 +63,8 @@ type Trail { moved_to: Text?, old_files: List<Text> }
 
 // Follows a name through the reported renames, given where its file was already known to have gone.
 fn News.follow(self, path: Str, known: Text?, tree: Tree) -> Trail {
+  claim result.moved_to is none or tree.stamp_of(path) is none
+
   // The name only moves with its folder. `files` are those that have left it, in order.
   var home = copy path, files: List<Text> = if known is some(place) { [place] } else { [] }
   for (from, to) in @renames {
@@ -99,6 +107,8 @@ pub fn Tracker.recent_names(self, news: News) -> Set<Text> {
 
 // Finds where the files have gone that new ones have replaced under a document's name.
 fn Tracker.trace_old_files(edit self, tree: Tree, news: News, replaced: Map<Text, Stamp>) {
+  claim if moves_fit(old @documents, tree) { moves_fit(@documents, tree) }
+
   unreported = replaced.filter_map((path, stamp) => {
     if news.has_gaps or not news.touched.has(path_key(path)) { stamp } else { none }
   })
@@ -117,6 +127,9 @@ fn Tracker.trace_old_files(edit self, tree: Tree, news: News, replaced: Map<Text
 // A new file that takes a document's name before its rename has settled is taken for a save. But
 // the editor may still have the file that was renamed, so the session holds that one up too.
 fn Tracker.set_aside_old_files(edit self, tree: Tree, look: Look) {
+  claim only_adds(old @pairings, @pairings)
+  claim if moves_fit(old @documents, tree) { moves_fit(@documents, tree) }
+
   var claimed = List<Text>()
   for _, edit pairing in @pairings {
     // A save's temporary name may never be listed.
@@ -154,11 +167,17 @@ fn Tracker.moved_pairing(self, before: Str, name: Str, tree: Tree) -> Pairing {
 // A listing can't pair a companion with a document that a save or a rename has taken away. If their
 // folder has moved too, the companion is beside the document's new place, under its old name.
 fn Tracker.pair_missing_documents(edit self, tree: Tree) {
+  claim only_adds(old @pairings, @pairings)
+
   by_key = @pairings.keys().group_by(companion => path_key(companion))
   for path, document in @documents {
+    invariant only_adds(old @pairings, @pairings)
+
     if document.is_there or document.stamp is none { continue }
     new_path = document.moved_to else path
     for key in @habits.companion_keys(names.name_of(path)) {
+      invariant only_adds(old @pairings, @pairings)
+
       beside_old = by_key.get(names.join(names.folder_of(path), key)) else []
       beside_new = by_key.get(names.join(names.folder_of(new_path), key)) else []
       own = beside_new.filter(companion => {
@@ -166,13 +185,19 @@ fn Tracker.pair_missing_documents(edit self, tree: Tree) {
           and (found.fits.is_empty() or found.fits.has(new_path))
       })
 
-      for companion in beside_old + own { @pairings[companion].documents.push_unique(path) }
+      for companion in beside_old + own {
+        invariant only_adds(old @pairings, @pairings)
+
+        pair(edit @pairings, companion, [copy path])
+      }
     }
   }
 }
 
 // A save can remake a companion just as its folder moves, so that its stamp doesn't show the move.
 fn Tracker.pair_remade_companions(edit self, tree: Tree) {
+  claim only_adds(old @pairings, @pairings)
+
   for before in @pairings.keys() {
     if tree.companion_at(before) is not none { continue }
     set_aside = copy @pairings[before].set_aside
@@ -189,26 +214,49 @@ fn Tracker.pair_remade_companions(edit self, tree: Tree) {
 // A save often renames the old version away and then puts a new one in its place. So a document has
 // only been renamed once its old name has stayed empty for the quiet time.
 fn Tracker.settle_renames(edit self, tree: Tree, look: Look) -> List<Event> {
+  proved require moves_fit(@documents, tree)
+  claim moves_fit(@documents, tree)
+  claim follows_all(old @pairings, @pairings, result, tree)
+
   var events = List<Event>()
   for from in @documents.keys() {
+    invariant moves_fit(@documents, tree)
+    invariant follows_all(old @pairings, @pairings, events, tree)
+
     if not look.has_waited(@documents[from].stirred_at, @patience.quiet) { continue }
     to = @documents[from].moved_to else continue
     if tree.stamp_of(to) is none { continue }
 
     @documents.swap_remove(from)
     @track(to, tree, look)
-    for _, edit pairing in @pairings {
-      replace_path(edit pairing.documents, from, to)
-      replace_path(edit pairing.set_aside, from, to)
-    }
-
+    rename_in_sessions(edit @pairings, from, to)
     events.push(:renamed(from, to))
   }
 
   events
 }
 
-fn replace_path(edit paths: List<Text>, from: Str, to: Str) {
+fn rename_in_sessions(edit pairings: Map<Text, Pairing>, from: Text, to: Text) {
+  claim every companion, _ in pairings { (old pairings).has(companion) }
+  claim every companion, before in old pairings {
+    pairings.get(companion) is some(now)
+      and (now.session, now.phase) == (before.session, before.phase)
+      and every path in before.documents {
+        now.documents.has(if path == from { to } else { path })
+      }
+  }
+
+  for _, edit pairing in pairings {
+    replace_path(edit pairing.documents, from, to)
+    replace_path(edit pairing.set_aside, from, to)
+  }
+}
+
+fn replace_path(edit paths: List<Text>, from: Text, to: Text) {
+  claim every path in old paths {
+    paths.has(if path == from { to } else { path })
+  }
+
   paths.remove(paths.find(from) else return)
   paths.push_unique(to)
 }

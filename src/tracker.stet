@@ -1,10 +1,10 @@
 // Follows the share's sessions and documents from one look to the next. It uses no ports.
-part renames
+part promises, renames
 
 import ./habits { Habits }
 import ./names
 import ./session { Evidence, Look, Patience, Phase, Session, Signs, Standing }
-import ./tree { Stamp, Tree }
+import ./tree { Companion, Listing, Stamp, Tree }
 
 // A companion's session. A document stays in `documents` until the session closes, since it may be
 // missing from any one listing. `set_aside` has files that used to have a document's name.
@@ -157,54 +157,160 @@ pub fn Tracker.observe(
   look: Look,
   is_held: fn(Str) -> Bool,
 ) -> List<Event> {
+  // Every session counts toward the standing of each of its documents.
+  claim every _, pairing in @pairings {
+    every path in pairing.documents + pairing.set_aside { pairing.allows(@standing(path)) }
+  }
+
+  // Every companion that's in the tree has a session, with each document there that it fits.
+  claim every folder, listing in tree.folders {
+    every name, companion in listing.companions {
+      tree.companion_at(names.join(folder, name)) is none
+        or has_session(@pairings, names.join(folder, name), companion.fits, tree)
+    }
+  }
+
+  // No session is dropped before it closes, and it only gives up a document for its new name.
+  claim every companion, before in old @pairings {
+    match @pairings.get(companion) {
+      some(now) => every path in before.documents { now.follows(path, result, tree) }
+      none => tree.companion_at(companion) is none and before.may_close(look, @patience.quiet)
+    }
+  }
+
+  // Each session goes by whether its own companion is there, and by its own idle time.
+  claim every companion, pairing in @pairings {
+    pairing.is_up_to_date(companion, tree, look, @patience)
+  }
+
+  // A companion that fits two documents that are both there makes neither available.
+  claim every _, pairing in @pairings {
+    every path in pairing.documents {
+      every other in pairing.documents {
+        other == path
+          or tree.stamp_of(path) is none
+          or tree.stamp_of(other) is none
+          or not @standing(path).is_available()
+      }
+    }
+  }
+
+  @match_up(tree, news, wanted, look, is_held)
+  spec paired = @pairings
+  @observe_sessions(tree, news, look, is_held)
+  spec observed = @pairings
+  renames = @settle_renames(tree, look)
+  prove every companion, before in paired {
+    match @pairings.get(companion) {
+      some(now) => every path in before.documents { now.follows(path, renames, tree) }
+      none => tree.companion_at(companion) is none and before.may_close(look, @patience.quiet)
+    }
+  }
+
+  changes = @judge_documents(wanted, look)
+  prove every event in renames { (renames + changes).has(event) }
+  renames + changes
+}
+
+// Works out where the documents are, and which of them each companion belongs to.
+fn Tracker.match_up(
+  edit self,
+  tree: Tree,
+  news: News,
+  wanted: Set<Text>,
+  look: Look,
+  is_held: fn(Str) -> Bool,
+) {
+  claim pairs_all(@pairings, tree)
+  claim only_adds(old @pairings, @pairings)
+  claim moves_fit(@documents, tree)
+
   @pair_companions(tree, look)
+  spec listed = @pairings
   for path in wanted { @track(path, tree, look) }
   @track_renamed_with_companions(tree, news, look)
   replaced = @observe_documents(tree, news, look, is_held)
   @trace_missing_documents(tree, news)
   @trace_old_files(tree, news, replaced)
+  prove identical(listed, @pairings)
   @pair_missing_documents(tree)
   @pair_remade_companions(tree)
+  prove only_adds(listed, @pairings)
   @set_aside_old_files(tree, look)
+  prove only_adds(listed, @pairings)
   if @starting_at.take() is some(now) { @backdate_sessions(tree, now, look) }
-  @observe_sessions(tree, news, look, is_held)
-  renames = @settle_renames(tree, look)
-  renames + @judge_documents(wanted, look)
+  prove only_adds(listed, @pairings)
 }
 
 fn Tracker.track(edit self, path: Str, tree: Tree, look: Look) {
+  claim if moves_fit(old @documents, tree) { moves_fit(@documents, tree) }
+
   if @documents.has(path) { return }
   @documents[path] = Document { stamp: tree.last_stamp_of(path), stirred_at: look.ended }
 }
 
 fn Tracker.pair_companions(edit self, tree: Tree, look: Look) {
+  claim pairs_all(@pairings, tree)
+  claim only_adds(old @pairings, @pairings)
+
   var vanished = Map<Stamp, Text>()
   for path, pairing in @pairings {
     if tree.companion_at(path) is none { vanished[pairing.stamp] = path }
   }
 
   for folder, listing in tree.folders {
-    for name, companion in listing.companions {
-      path = names.join(folder, name)
-      if not @pairings.has(path) {
-        @pairings[path] = if vanished.get(companion.stamp) is some(before) {
-          @moved_pairing(before, name, tree)
-        } else {
-          Pairing {
-            program: companion.program,
-            stamp: companion.stamp,
-            documents: [],
-            session: Session.new(look.ended),
-          }
+    invariant only_adds(old @pairings, @pairings)
+    invariant every done, listed in tree.folders {
+      _rest.has(done) or pairs_folder(@pairings, done, listed)
+    }
+
+    @pair_folder(folder, listing, vanished, tree, look)
+  }
+}
+
+fn Tracker.pair_folder(
+  edit self,
+  folder: Text,
+  listing: Listing,
+  vanished: Map<Stamp, Text>,
+  tree: Tree,
+  look: Look,
+) {
+  claim pairs_folder(@pairings, folder, listing)
+  claim only_adds(old @pairings, @pairings)
+
+  for name, companion in listing.companions {
+    invariant only_adds(old @pairings, @pairings)
+    invariant every done, listed in listing.companions {
+      _rest.has(done) or is_paired(@pairings, names.join(folder, done), listed)
+    }
+
+    path = names.join(folder, name)
+    if not @pairings.has(path) {
+      @pairings[path] = if vanished.get(companion.stamp) is some(before) {
+        @moved_pairing(before, name, tree)
+      } else {
+        Pairing {
+          program: companion.program,
+          stamp: companion.stamp,
+          documents: [],
+          session: Session.new(look.ended),
         }
       }
-
-      for document in companion.fits {
-        @pairings[path].documents.push_unique(document)
-        @track(document, tree, look)
-      }
     }
+
+    pair(edit @pairings, path, companion.fits)
+    for document in companion.fits { @track(document, tree, look) }
   }
+}
+
+fn pair(edit pairings: Map<Text, Pairing>, companion: Text, documents: [Text]) {
+  claim only_adds(old pairings, pairings)
+  claim pairings.get(companion) is some(pairing)
+    and every path in documents { pairing.documents.has(path) }
+
+  edit pairing = pairings[companion]
+  for path in documents { pairing.documents.push_unique(path) }
 }
 
 // Returns the earlier stamp of each document that's now another file.
@@ -215,6 +321,10 @@ fn Tracker.observe_documents(
   look: Look,
   is_held: fn(Str) -> Bool,
 ) -> Map<Text, Stamp> {
+  claim every path, document in @documents {
+    document.is_there == (tree.stamp_of(path) is not none)
+  }
+
   var replaced = Map<Text, Stamp>()
   for path, edit document in @documents {
     stamp = tree.stamp_of(path)
@@ -242,6 +352,9 @@ fn Tracker.observe_documents(
 // The files' dates are all there is to say how long the first look's sessions have been idle. After
 // that they're ignored, since they can come from a colleague's computer whose clock is wrong.
 fn Tracker.backdate_sessions(edit self, tree: Tree, now: Moment, look: Look) {
+  claim only_adds(old @pairings, @pairings)
+  claim if moves_fit(old @documents, tree) { moves_fit(@documents, tree) }
+
   // What has changed since the last run's memory didn't happen just now.
   for _, edit document in @documents { document.was_saved = false }
   for companion, edit pairing in @pairings {
@@ -264,45 +377,89 @@ fn Tracker.observe_sessions(
   look: Look,
   is_held: fn(Str) -> Bool,
 ) {
+  claim every companion, before in old @pairings {
+    match @pairings.get(companion) {
+      some(now) => now.documents == before.documents
+      none => tree.companion_at(companion) is none and before.may_close(look, @patience.quiet)
+    }
+  }
+
+  claim every companion, pairing in @pairings {
+    pairing.is_up_to_date(companion, tree, look, @patience)
+  }
+
   var in_session = Set<Text>()
   for _, pairing in @pairings {
     if pairing.phase is :live { in_session.extend(pairing.all_documents()) }
   }
 
   for companion, edit pairing in @pairings {
-    // Someone else's session doesn't bring a leftover back to life, and nor does an old file.
-    documents = if pairing.phase is :live {
-      pairing.all_documents()
-    } else {
-      pairing.documents.filter(path => not in_session.has(path))
+    invariant every done, before in old @pairings {
+      @pairings.get(done) is some(now)
+        and now.documents == before.documents
+        and if _rest.has(done) {
+          now.session == before.session
+        } else {
+          now.is_up_to_date(done, tree, look, @patience)
+            and (now.phase is not :closed
+              or (tree.companion_at(done) is none and before.may_close(look, @patience.quiet)))
+        }
     }
 
-    stamp = tree.companion_at(companion)?.stamp
-
-    // If its folder has moved, a save may be remaking it there.
-    places = [copy companion] + pairing.documents.map(path => {
-      names.join(names.folder_of(@documents[path].moved_to else path), names.name_of(companion))
-    })
-
-    signs = Signs {
-      is_there: stamp is not none,
-      was_touched: places.any(place => news.may_touch(path_key(place)))
-        or not tree.is_readable(companion),
-      has_changed: (stamp is some(latest) and latest != pairing.stamp)
-        or documents.any(path => @documents[path].was_saved),
-      is_held: documents.any(path => @documents[path].is_held)
-        or documents.any(path => @documents[path].moved_to is some(place) and is_held(place))
-        or (stamp is not none and is_held(companion)),
-    }
-
-    pairing.stamp = stamp else pairing.stamp
+    signs = pairing.signs(companion, @documents, in_session, tree, news, is_held)
+    pairing.stamp = tree.companion_at(companion)?.stamp else pairing.stamp
     pairing.phase = pairing.session.observe(signs, look, @patience)
   }
 
   @pairings.retain((_, pairing) => pairing.phase is not :closed)
 }
 
+// `in_session` has the documents of the sessions that were live before this look.
+fn Pairing.signs(
+  self,
+  companion: Text,
+  documents: Map<Text, Document>,
+  in_session: Set<Text>,
+  tree: Tree,
+  news: News,
+  is_held: fn(Str) -> Bool,
+) -> Signs {
+  claim result.is_there == (tree.companion_at(companion) is not none)
+
+  // Someone else's session doesn't bring a leftover back to life, and nor does an old file.
+  own = if @phase is :live {
+    @all_documents()
+  } else {
+    @documents.filter(path => not in_session.has(path))
+  }
+
+  stamp = tree.companion_at(companion)?.stamp
+
+  // If its folder has moved, a save may be remaking it there.
+  places = [copy companion] + @documents.map(path => {
+    names.join(names.folder_of(documents[path].moved_to else path), names.name_of(companion))
+  })
+
+  Signs {
+    is_there: stamp is not none,
+    was_touched: places.any(place => news.may_touch(path_key(place)))
+      or not tree.is_readable(companion),
+    has_changed: (stamp is some(latest) and latest != @stamp)
+      or own.any(path => documents[path].was_saved),
+    is_held: own.any(path => documents[path].is_held)
+      or own.any(path => documents[path].moved_to is some(place) and is_held(place))
+      or (stamp is not none and is_held(companion)),
+  }
+}
+
 fn Tracker.evidence_by_document(self) -> Map<Text, List<Evidence>> {
+  claim every _, pairing in @pairings {
+    every path in pairing.documents + pairing.set_aside {
+      result.get(path) is some(sessions)
+        and any each in sessions { pairing.is_shown_by(each, path, @documents) }
+    }
+  }
+
   var found = Map<Text, List<Evidence>>()
   for companion, pairing in @pairings {
     for path in pairing.all_documents() {
@@ -315,16 +472,35 @@ fn Tracker.evidence_by_document(self) -> Map<Text, List<Evidence>> {
 
 // A file that's set aside is in doubt itself, but casts none on the documents.
 fn Tracker.evidence(self, companion: Str, pairing: Pairing, path: Str) -> Evidence {
+  claim pairing.is_shown_by(result, path, @documents)
+
   // A document that's being renamed is there under both names, but is only one.
   fits = Set.of((pairing.documents + [copy path]).map(each => @documents[each].moved_to else each))
   Evidence { companion, program: pairing.program, phase: pairing.phase, fits: fits.keys().sorted() }
 }
 
 fn Tracker.judge_documents(edit self, wanted: Set<Text>, look: Look) -> List<Event> {
+  claim identical(@pairings, old @pairings)
+  claim every _, pairing in @pairings {
+    every path in pairing.documents + pairing.set_aside {
+      pairing.allows(@standing(path))
+        and not (pairing.has_rival(path, old @documents) and @standing(path).is_available())
+    }
+  }
+
   var events = List<Event>()
   evidence = @evidence_by_document()
   arriving = Set.of(@documents.filter_map((_, document) => document.moved_to))
   for path, edit document in @documents {
+    invariant every other, judged in @documents {
+      _rest.has(other)
+        or not judged.standing.is_available()
+        or evidence.get(other) is not some(sessions)
+        or (every each in sessions {
+          each.phase is :leftover and each.fits.size <= 1 and judged.standing is not :free
+        })
+    }
+
     // A new name isn't free until the old name's sessions and line have caught up with it.
     is_arriving = document.is_there and arriving.has(path)
     is_calm = look.has_waited(document.stirred_at, @patience.quiet) and not is_arriving
