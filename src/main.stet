@@ -30,6 +30,9 @@ claim before io.Folder.save(folder, name, _, _, _) {
     or (desk.is_notices_folder(folder) and notices.has_heading(name))
 }
 
+// Only a round tells anyone that it's their turn.
+claim never uses notices.your_turn except [watcher.Watcher.round]
+
 // There's no other way in which it removes, renames or writes a file.
 claim never uses files except [
   files.read,

@@ -46,6 +46,8 @@ const how_to_rejoin =
 
 // Returns any other notice that this person should have now.
 pub fn update_for(ticket: Ticket, standing: Standing) -> Notice? {
+  claim if result is some(update) { not update.name.starts_with("Your turn - ") }
+
   document = ticket.document
   match ticket.stage {
     :told(_) => none

@@ -7,8 +7,10 @@ import ./desk { Desk }
 import ./inbox { Inbox }
 import ./line { Line }
 import ./notices { Notice }
+import ./session { Standing }
 import ./state { State }
 import ./survey { Survey }
+import ./tracker { Tracker }
 
 // `local` is the zone in which a notice gives the end of a turn.
 pub data Turns { length: Duration, local: zone.Zone }
@@ -51,7 +53,27 @@ pub fn run(desk: Desk, take survey: Survey, take inbox: Inbox, take line: Line, 
 
 fn log(line: Str) { Log.line(system.unquoted_line(line)) }
 
+// Whether this is how the document stands after the look that this round has taken.
+spec fn is_current(standing: Standing, document: Text) -> Bool {
+  any Tracker.observe(tracker, _, _, _, _, _) returned _ { standing == tracker.standing(document) }
+}
+
 fn Watcher.round(edit self, desk: Desk) {
+  // A turn is given, and ended, by how that person's own document stands now.
+  claim Tracker.observe.calls.size <= 1
+  claim before notices.your_turn(ticket, standing, _, _) {
+    standing is :free | :leftover(_) and is_current(standing, ticket.document)
+  }
+
+  claim before Line.review_turn(queue, at, standing, _, _) {
+    is_current(standing, queue.tickets[at].document)
+  }
+
+  // Nobody is told until the old notices have gone, and the line has been saved.
+  claim before notices.your_turn(_, _, _, _) {
+    Desk.remove_notices returned _ and Watcher.save returned _
+  }
+
   @survey.catch_up()
   @problems.append(@inbox.update(desk.requests(), @survey, edit @line))
   @follow_documents()
@@ -68,6 +90,14 @@ fn Watcher.round(edit self, desk: Desk) {
 
 // This comes before anyone is told, or a crash could put someone back ahead of them.
 fn Watcher.save(edit self, desk: Desk) {
+  // It only skips the write if this very state is known to be on the disk.
+  claim if succeeds {
+    @saved == State.of(@line, @survey.tracker)
+      and (old @saved == @saved or any Desk.save(_, written) returned _ { written == @saved })
+  }
+
+  claim if fails { @saved is none }
+
   state = State.of(@line, @survey.tracker)
   if @saved.take() != state { desk.save(state) }
   @saved = state
@@ -105,8 +135,14 @@ fn Watcher.end_turns(edit self) {
 fn Watcher.start_turns(edit self, desk: Desk) {
   // A turn's notice is only written for someone who's due, and their time only runs once it has
   // been.
-  claim before notices.your_turn(_, _, _, _) { last Line.is_due returned true }
-  claim before Line.start_turn(_, _, _, _) { last Desk.post returned _ }
+  claim before notices.your_turn(ticket, _, _, _) {
+    last Line.is_due(queue, at, _) returned true and queue.tickets[at] == ticket
+  }
+
+  claim before Line.start_turn(queue, at, _, _) {
+    last Desk.post(_, notice) returned _
+      and notice.name == notices.name_for(:your_turn, queue.tickets[at])
+  }
 
   for at in 0..@line.tickets.size {
     ticket = @line.tickets[at]
