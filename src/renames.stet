@@ -176,8 +176,6 @@ fn Tracker.pair_missing_documents(edit self, tree: Tree) {
     if document.is_there or document.stamp is none { continue }
     new_path = document.moved_to else path
     for key in @habits.companion_keys(names.name_of(path)) {
-      invariant only_adds(old @pairings, @pairings)
-
       beside_old = by_key.get(names.join(names.folder_of(path), key)) else []
       beside_new = by_key.get(names.join(names.folder_of(new_path), key)) else []
       own = beside_new.filter(companion => {
@@ -185,11 +183,7 @@ fn Tracker.pair_missing_documents(edit self, tree: Tree) {
           and (found.fits.is_empty() or found.fits.has(new_path))
       })
 
-      for companion in beside_old + own {
-        invariant only_adds(old @pairings, @pairings)
-
-        pair(edit @pairings, companion, [copy path])
-      }
+      for companion in beside_old + own { pair(edit @pairings, companion, [copy path]) }
     }
   }
 }

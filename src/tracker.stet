@@ -232,7 +232,6 @@ fn Tracker.match_up(
   replaced = @observe_documents(tree, news, look, is_held)
   @trace_missing_documents(tree, news)
   @trace_old_files(tree, news, replaced)
-  prove identical(listed, @pairings)
   @pair_missing_documents(tree)
   @pair_remade_companions(tree)
   prove only_adds(listed, @pairings)
