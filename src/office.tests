@@ -48,7 +48,7 @@ pub type Step =
   | remove_leftovers
   | rename
   | rename_unreported
-  // It's renamed, and half this many seconds later a new file has its old name.
+  // It's renamed, and a new file has its old name half this many seconds later, or two at most.
   | reuse_name_soon(gap: Seconds)
   | reuse_name_later
   | turn_to_newest

@@ -395,3 +395,15 @@ test "a companion that only comes and goes in its folder's new place keeps its s
   put(["e/~$a.xlsx"], "again")
   expect watch.looks(6, "e/b.xlsx") == "oooooo"
 }
+
+test "a file stays set aside when a save remakes the companion as their folder moves" {
+  put(["d/a.xlsx", "d/~$a.xlsx"])
+  var watch = rig(["e/b.xlsx"])
+  _ = watch.looks(1, "d/a.xlsx")
+  watch.rename("d/a.xlsx", "d/b.xlsx", true)
+  put(["d/a.xlsx"], "new")
+  _ = watch.looks(5, "d/b.xlsx")
+  put(["d/~$a.xlsx"], "again")
+  watch.rename("d", "e", true)
+  expect watch.looks(9, "e/b.xlsx") == "mmm??????"
+}

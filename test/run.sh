@@ -79,3 +79,20 @@ rm 'share/Money/.~lock.Final.xlsx#'
 start 1s
 await notices_are 'Turn passed - Ann.txt|Turn passed - Max.txt|Turn taken - Zoe.txt|'
 [ "$(sed -n "s/.*it's \(.*\)'s turn/\1/p" log | uniq | tr '\n' ' ')" = 'Zoe Max Ann ' ]
+
+# Dee's open document is renamed, and a new one takes its name at once.
+kill $watcher
+wait $watcher
+rm share/desk/requests/*
+echo 1 >share/Money/Rota.ods
+echo Dee >'share/Money/.~lock.Rota.ods#'
+start 1h
+await board_has 'Money/Rota.ods: open in LibreOffice'
+mv share/Money/Rota.ods share/Money/Old.ods
+echo 2 >share/Money/Rota.ods
+echo old.ods >share/desk/requests/Eve.txt
+await notices_are 'Please check - Eve.txt|'
+sleep 4
+board_has 'Money/Old.ods: uncertain'
+rm 'share/Money/.~lock.Rota.ods#'
+await notices_are 'Your turn - Eve.txt|'
