@@ -117,6 +117,7 @@ fn Tracker.trace_old_files(edit self, tree: Tree, news: News, replaced: Map<Text
   for path in @documents.keys() {
     var places = copy @documents[path].old_files
     if replaced.get(path) is some(stamp) and found.get(stamp) is some(place) { places.push(place) }
+    if places.is_empty() { continue }
     own = @documents[path].moved_to else path
     old_files = Set.of(places.map(place => @destination(place, tree, news))).keys()
     @documents[path].old_files =

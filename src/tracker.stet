@@ -435,13 +435,15 @@ fn Pairing.signs(
   stamp = tree.companion_at(companion)?.stamp
 
   // If its folder has moved, a save may be remaking it there.
-  places = [copy companion] + @documents.map(path => {
-    names.join(names.folder_of(documents[path].moved_to else path), names.name_of(companion))
+  is_remade = stamp is none and @documents.any(path => {
+    folder = names.folder_of(documents[path].moved_to else path)
+    news.may_touch(path_key(names.join(folder, names.name_of(companion))))
   })
 
   Signs {
     is_there: stamp is not none,
-    was_touched: places.any(place => news.may_touch(path_key(place)))
+    was_touched: is_remade
+      or news.may_touch(path_key(companion))
       or not tree.is_readable(companion),
     has_changed: (stamp is some(latest) and latest != @stamp)
       or own.any(path => documents[path].was_saved),
