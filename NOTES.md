@@ -1,6 +1,14 @@
 # Notes
 
 ## Open questions
+- **What if a rename can't be traced?** A rename that the kernel doesn't report is only followed if the
+  file is listed, unchanged, under both names. It isn't reported on a network disk, while the watcher
+  is down, or in the instant after its folder is renamed. While the watcher is down, it's also only
+  followed for a document that was open or waited for. Otherwise rule 1 can fail: the new name is free,
+  though its editor's companion has the old one. Holding up a whole folder for such a companion would
+  be safer, but every old leftover there would then stop its lines.
+- **Whose hold is it?** The kernel doesn't say which program holds a document. If a second one holds it
+  for the quiet time and lets go, an idle session becomes "probably free" after the crash time.
 - **Who used a turn?** A companion doesn't reliably say who opened a document, so any session that
   begins during a turn counts as using it. If a colleague slips in, the person whose turn it was is
   told so, and has to ask again.
@@ -22,21 +30,29 @@
 ## Other rules
 - A request takes its place when it first has something in it. Requests that arrive within a few
   milliseconds of each other while the watcher is down go in the order of their names.
-- Saving a request again keeps its place, unless it's now for another document. A deleted request
-  keeps its place for the quiet time, since editors hide files as they save.
+- Saving a request again keeps its place, unless it's now for another document. A document that's being
+  renamed goes by both names. A deleted request keeps its place for the quiet time, since editors hide
+  files as they save.
+- A request means what its words name when it's read. If its folder is renamed in that instant, it may
+  be refused as unclear.
 - Any change to a finished request, even to its permissions, counts as asking again.
 - Only a request's first line that isn't blank is read. Case doesn't matter. A partial path has to fit
   one document, and a full path from a colleague's computer counts only for its file name.
 - Someone can wait for a path that doesn't exist yet, unless a document elsewhere has that file name.
+  When a document appears that their words fit, they're in its line, with the place that they had.
 - Hidden files, backups and companions in `requests` are ignored. A link, a folder, or a name of over
   240 bytes, which leaves no room for a notice's heading, is listed on the board as unreadable.
 - Someone whose document becomes uncertain, goes missing or is renamed during their turn keeps their
-  place and gets a whole turn later. So does someone whose turn a restart cuts short.
-- Nobody is told while the line can't be saved, or an old notice can't be removed.
+  place and gets a whole turn later. So does someone whose turn a restart cuts short. Their notice is
+  taken back at once. A turn runs on while the document is only held or changed, with no companion.
+- Nobody is told while the line can't be saved, or an old notice can't be removed. While the share or
+  the requests can't be read at all, the notices that are out stay as they are.
 - Nothing in a folder that can't be read is called free. Links in the share aren't followed.
 - A rename counts once the old name has stayed empty for the quiet time. If a new file takes the old
-  name sooner, it was a save, and the line stays with the name. A rename to a hidden, temporary or
-  backup name isn't followed, and nor is one that's both unreported and followed by a save.
+  name sooner, it was a save, and the line stays with the name. If the document was open, the renamed
+  file is then uncertain until that companion goes. A rename to a hidden, temporary or backup name
+  isn't followed. If no listing shows the new file before its folder is renamed, the line may follow
+  the old one.
 - Once a companion has fitted several documents, they're all uncertain until it goes, apart from one
   that another companion shows to be open.
 - At the start, a session's age comes from its files' dates. After that it comes from what's seen.
