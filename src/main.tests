@@ -584,6 +584,16 @@ test "days on which a rename once lost a session or a place" {
     [
       :open(:libre),
       :request(:cy),
+      :reuse_name_soon(0),
+      :turn_to_newest,
+      :rename,
+      :open(:microsoft),
+      :request_during_save(:bob),
+      :close,
+    ],
+    [
+      :open(:libre),
+      :request(:cy),
       :close,
       :reuse_name_soon(0),
       :turn_to_newest,

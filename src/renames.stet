@@ -43,6 +43,8 @@ fn Tracker.trace_missing_documents(edit self, tree: Tree, news: News) {
     if document.is_there { continue }
     if document.moved_to is some(target) and tree.stamp_of(target) is some(stamp) {
       document.stamp = stamp
+    } else if trail.has_left_behind(document.stamp, tree) {
+      document.stamp = none
     } else if document.stamp is some(stamp) {
       lost.add(stamp)
     }
@@ -60,6 +62,11 @@ fn Tracker.trace_missing_documents(edit self, tree: Tree, news: News) {
 // Where a document is now, if that's not under its name, and the other files that have had the
 // name.
 type Trail { moved_to: Text?, old_files: List<Text> }
+
+// Whether the stamp is an old file's, so that it can't be used to find the document.
+fn Trail.has_left_behind(self, stamp: Stamp?, tree: Tree) -> Bool {
+  stamp is not none and @old_files.any(file => tree.stamp_of(file) == stamp)
+}
 
 // Follows a name through the reported renames, given where its file was already known to have gone.
 fn News.follow(self, path: Str, known: Text?, tree: Tree) -> Trail {
@@ -88,9 +95,11 @@ fn News.follow(self, path: Str, known: Text?, tree: Tree) -> Trail {
 // Returns the name that a file has now, though its rename hasn't settled or has yet to be observed.
 pub fn Tracker.destination(self, path: Str, tree: Tree, news: News) -> Text {
   if tree.stamp_of(path) is not none { return path }
-  reported = news.follow(path, @documents.get(path)?.moved_to, tree).moved_to else path
+  trail = news.follow(path, @documents.get(path)?.moved_to, tree)
+  reported = trail.moved_to else path
   if tree.stamp_of(reported) is not none { return reported }
   stamp = @documents.get(path)?.stamp else return reported
+  if trail.has_left_behind(stamp, tree) { return reported }
   tree.locate(Set.of([stamp])).get(stamp) else reported
 }
 
@@ -174,7 +183,7 @@ fn Tracker.pair_missing_documents(edit self, tree: Tree) {
   for path, document in @documents {
     invariant only_adds(old @pairings, @pairings)
 
-    if document.is_there or document.stamp is none { continue }
+    if document.is_there or (document.stamp is none and document.moved_to is none) { continue }
     new_path = document.moved_to else path
     for key in @habits.companion_keys(names.name_of(path)) {
       beside_old = by_key.get(names.join(names.folder_of(path), key)) else []
