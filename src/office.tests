@@ -219,8 +219,11 @@ fn Office.check_lost_turn(edit self, at: Int, text: Str) {
   paper = @line[at].paper
   turn = copy @line[at].turn else return
   if turn.text == text { return }
-  if text == "" and not turn.has_gone {
-    @line[at].turn = Turn { ..turn, has_gone: true }  // The notice of its end may be on its way.
+
+  // The notice of its end may be on its way, from the next watcher if this one was killed just
+  // then.
+  if text == "" and (not turn.has_gone or since(@restarted_at) < lag) {
+    @line[at].turn = Turn { ..turn, has_gone: true }
     return
   }
 
