@@ -15,15 +15,12 @@ const max_name_bytes = 240
 // This has room for the longest path, in UTF-16. The rest of a request is ignored.
 const bytes_to_read = 16_384
 
-data Search { documents: List<Text> = [], names_gained: Int = 0 }
-
 pub type Inbox {
   habits: Habits,
   quiet: Duration,
   feed: Feed,
   absent_since: Map<Text, MonotonicTime> = Map(),
   put_off: Set<Request> = Set(),  // those that the last round left for a second look
-  last_search: Search = Search {},
 }
 
 pub fn Inbox.new(folder: Path, take habits: Habits, quiet: Duration) -> Inbox {
@@ -50,7 +47,7 @@ pub fn Inbox.update(edit self, folder: io.Folder, survey: Survey, edit line: Lin
   }
 
   @drop_withdrawn(present, edit line)
-  @find_newcomers(survey, edit line)
+  find_newcomers(survey, edit line)
 
   // A copy can keep an old modification time, but nobody can choose a ctime. It only ticks every
   // few milliseconds, so the kernel's reports break ties.
@@ -103,20 +100,14 @@ fn Inbox.drop_withdrawn(edit self, present: Set<Text>, edit line: Line) {
 
 // Someone who asked for a document before it was listed may not have spelled it as the tree does.
 // They have to be in its line before anyone who asks later is told.
-fn Inbox.find_newcomers(edit self, survey: Survey, edit line: Line) {
+fn find_newcomers(survey: Survey, edit line: Line) {
   unplaced = line.tickets.filter(ticket => {
     ticket.stage.is_in_line()
       and survey.tree.stamp_of(ticket.document) is none
       and not survey.tracker.has_seen(ticket.document)
   })
 
-  // A search goes through the whole tree, so it's only made again if its answer could differ.
-  search = Search {
-    documents: unplaced.map(ticket => ticket.document),
-    names_gained: survey.tree.names_gained,
-  }
-
-  if replace(edit @last_search, search) == search or unplaced.is_empty() { return }
+  if unplaced.is_empty() { return }
   candidates = candidates_for(unplaced.map(ticket => ticket.request), survey)
   for ticket in unplaced {
     :found(document) =

@@ -582,6 +582,17 @@ test "days on which a rename once lost a session or a place" {
     [:open(:microsoft), :request(:cy), :reuse_name_soon(0), :rename_folder, :rename_folder],
     [:open(:libre), :request(:cy), :reuse_name_soon(0), :rename_folder, :request(:bob)],
     [
+      :request(:cy),
+      :request(:ann),
+      :idle(6),
+      :rename_folder,
+      :rename_folder,
+      :request_new_document(:cy, 6),
+      :request_new_document(:bob, 6),
+      :rename_folder,
+      :reuse_name_later,
+    ],
+    [
       :open(:libre),
       :request(:cy),
       :reuse_name_soon(0),

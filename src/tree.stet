@@ -24,7 +24,6 @@ pub type Tree {
   pub readonly folders: Map<Text, Listing> = Map(),
   // The documents that listings have lost since `forget_gone`, by folder and then by name.
   pub readonly gone: Map<Text, Map<Text, Stamp>> = Map(),
-  pub readonly names_gained: Int = 0,  // how many listings have had a document that's new to them
 }
 
 pub fn Tree.new(top: Path) -> Tree { Tree { top } }
@@ -106,7 +105,6 @@ fn Tree.list(edit self, top: io.Folder, habits: Habits, folder: Str) -> List<Tex
     if not listing.documents.has(name) { @gone.get_or_insert(folder, Map())[name] = stamp }
   }
 
-  if listing.documents.any((name, _) => not before.documents.has(name)) { @names_gained += 1 }
   for name, inode in before.subfolders {
     if listing.subfolders.get(name) != inode { @forget(names.join(folder, name)) }
   }
