@@ -20,6 +20,7 @@ pub type Inbox {
   quiet: Duration,
   feed: Feed,
   absent_since: Map<Text, MonotonicTime> = Map(),
+  late: List<Text> = [],          // the changes that came while the last round was reading
   put_off: Set<Request> = Set(),  // those that the last round left for a second look
 }
 
@@ -31,7 +32,9 @@ pub fn Inbox.new(folder: Path, take habits: Habits, quiet: Duration) -> Inbox {
 
 // Returns what's wrong with any files that it couldn't take as requests.
 pub fn Inbox.update(edit self, folder: io.Folder, survey: Survey, edit line: Line) -> List<Text> {
-  arrivals = @arrivals()
+  var arrivals = Map<Text, Int>()
+  for at, name in replace(edit @late, []) + @changed_names() { arrivals[name] = at }
+
   var requests = List<Request>(), present = Set<Text>(), problems = List<Text>()
   for name in folder.list_names() {
     if @is_clutter(name) { continue }
@@ -46,6 +49,11 @@ pub fn Inbox.update(edit self, folder: io.Folder, survey: Survey, edit line: Lin
     present.add(name)
   }
 
+  // One that came during the reading waits a round, as one from just before may have been missed.
+  @late = @changed_names()
+  late = Set.of(@late)
+  requests.retain(request => not late.has(request.name))
+
   @drop_withdrawn(present, edit line)
   find_newcomers(survey, edit line)
 
@@ -56,12 +64,11 @@ pub fn Inbox.update(edit self, folder: io.Folder, survey: Survey, edit line: Lin
   problems
 }
 
-// Returns the position of each name's latest change, among those since the last round.
-fn Inbox.arrivals(edit self) -> Map<Text, Int> {
-  var positions = Map<Text, Int>()
-  for at, change in @feed.listen(5ms) { positions[system.decode_file_name(change.name)] = at }
+// Returns the name of each change since the last call, in order.
+fn Inbox.changed_names(edit self) -> List<Text> {
+  changes = @feed.listen(5ms)
   @feed.start()
-  positions
+  changes.map(change => system.decode_file_name(change.name))
 }
 
 // People write their requests in editors, which leave files here too.

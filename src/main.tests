@@ -131,6 +131,17 @@ test "requests that arrive together line up in the order that they came" {
   })
 }
 
+test "so they do if they arrive while the requests are being read" {
+  with_budget_open(_ => {
+    for number in 0..20 { ask("Other {number}", "") }
+    for person in ["Ann", "Bob", "Zoe"] { ask(person, "") }
+    wait(2s + 50ms * each(0..26))
+    for person in ["Bob", "Zoe", "Ann"] { ask(person, "Budget.xlsx") }
+    wait(4s)
+    expect queue() == "1. Bob  2. Zoe  3. Ann"
+  })
+}
+
 test "saving a request again keeps its place, and deleting it gives the place up" {
   with_budget_open(_ => {
     for person in ["Zoe", "Ann", "Max"] { ask(person, "Budget.xlsx") }
