@@ -500,7 +500,9 @@ test "a full disk holds the line, and costs nobody their turn" {
   })
 }
 
-fn play(steps: [Step]) { with_share([], () => office.play(steps)) }
+fn play(steps: [Step], is_hasty: Bool = false) {
+  with_share([], () => office.play(steps, is_hasty))
+}
 
 test "whatever an office does, people are told in order, and never during a session" (
   title: Title,
@@ -637,5 +639,5 @@ test "days on which a rename once lost a session or a place" {
       :rename_folder,
     ],
   ]
-  play(days[each(0..days.size)])
+  play(days[each(0..days.size)], is_hasty: true)
 }

@@ -145,6 +145,7 @@ fn Place.is_in_doubt(self) -> Bool {
 unique type Office {
   watcher: HostProcess,
   papers: List<Paper>,
+  is_hasty: Bool,  // It takes a chance that only a day with known timing can.
   holds: Map<Int, io.File> = Map(),
   at_hand: Int = 0,
   names_used: Int = 0,
@@ -458,6 +459,9 @@ fn Office.reuse_name_soon(edit self, gap: Duration) {
 }
 
 fn Office.rename_folder(edit self) {
+  // As NOTES.md says, a line is only sure to stay with a reused name once the new file is listed.
+  is_unsure = @line.any(place => since(@papers[place.paper].took_name_at) < lag)
+  if is_unsure and not @is_hasty { @pass(lag) }
   @names_used += 1
   (before, after) = (copy @papers[Int(Title.budget)].folder, "Finance {@names_used}/")
   move("share/{before.trim_suffix("/")}", "share/{after.trim_suffix("/")}")
@@ -584,14 +588,14 @@ fn Office.check_share(self) {
   for paper in @papers { expect read_file("share/{paper.path()}") == paper.contents }
 }
 
-pub fn play(steps: [Step]) {
+pub fn play(steps: [Step], is_hasty: Bool) {
   papers = Title.all.map(title => {
     write_file("share/{title.first_path}", "contents")
     name = title.first_path.trim_prefix("Finance/")
     Paper { family: name.last_bytes(4), folder: title.first_path.trim_suffix(name), name }
   })
 
-  var office = Office { watcher: start_watcher(options), papers }
+  var office = Office { watcher: start_watcher(options), papers, is_hasty }
   for step in steps { office.act(step) }
 
   office.pass(quiet * 2)
