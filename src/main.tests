@@ -463,6 +463,19 @@ test "after a crash the line is as it was, and whoever had the turn gets a whole
   })
 }
 
+test "a power cut just after someone has joined the line doesn't cost them their place" {
+  with_budget_open(watcher => {
+    sync_files()
+    for person in ["Zoe", "Ann"] { ask(person, "Budget.xlsx") }
+    expect becomes_true(5s, () => queue() == "1. Zoe  2. Ann")
+    power_loss()
+    _ = watcher.wait_for_exit(1s)
+    _ = start_watcher()
+    wait(20s)
+    expect queue() == "1. Zoe  2. Ann"
+  })
+}
+
 test "an open document that's renamed before or during a restart is still open" {
   with_budget_open(watcher => {
     ask("Ann", "Budget.xlsx")
