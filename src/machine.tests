@@ -35,10 +35,5 @@ pub fn notice_names() -> List<Text> {
 
 pub fn notice(name: Str) -> Text { read_file("desk/notices/{name}.txt") else "" }
 
-// Makes what the colleagues have written survive a power failure.
-pub fn sync_files() {
-  main_host().run_function(() => {
-    io.sync_tree("share")
-    io.sync_tree("desk/requests")
-  })
-}
+// Makes the documents survive a power failure. The requests are the watcher's to look after.
+pub fn sync_share() { main_host().run_function(() => io.sync_tree("share")) }

@@ -4,7 +4,7 @@ import server/scenarios {
   CommandResult, HostProcess, becomes_true, consistently, main_host, power_loss, read_file,
   run_command, set_disk_fault, start_command, wait, write_file,
 }
-import ./machine { ask, move, notice, notice_names, put, remove, start_watcher, status, sync_files }
+import ./machine { ask, move, notice, notice_names, put, remove, start_watcher, status, sync_share }
 import ./office { Program, Step, Steps, Title }
 
 with scenarios
@@ -449,7 +449,7 @@ test "after a crash the line is as it was, and whoever had the turn gets a whole
     expect becomes_true(1m, () => notice("Your turn - Max") != "")
     ask("Max", "Budget.xlsx")  // Its ctime is now after Ann's.
     wait(20s)
-    sync_files()
+    sync_share()
     crash(watcher)
     for person in ["Yan", "Bob"] {
       ask(person, "Budget.xlsx")
@@ -465,7 +465,7 @@ test "after a crash the line is as it was, and whoever had the turn gets a whole
 
 test "a power cut just after someone has joined the line doesn't cost them their place" {
   with_budget_open(watcher => {
-    sync_files()
+    sync_share()
     for person in ["Zoe", "Ann"] { ask(person, "Budget.xlsx") }
     expect becomes_true(5s, () => queue() == "1. Zoe  2. Ann")
     power_loss()
@@ -483,7 +483,7 @@ test "an open document that's renamed before or during a restart is still open" 
     is_before = each(true, false)
     if is_before { move("share/Budget.xlsx", "share/Final.xlsx") }
     wait(each(2s, 15s))
-    sync_files()
+    sync_share()
     crash(watcher)
     if not is_before { move("share/Budget.xlsx", "share/Final.xlsx") }
     _ = start_watcher()
@@ -546,7 +546,7 @@ test "whatever fails while a turn passes on, nobody loses their place" {
     wait(1s)
     for person in ["Zoe", "Max", "Ann"] { ask(person, "Budget.xlsx") }
     expect becomes_true(5s, () => notice("Your turn - Zoe") != "")
-    sync_files()
+    sync_share()
     wait(2s)
     simulate(() => wait(3s))
 

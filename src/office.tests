@@ -5,7 +5,7 @@ import system
 import server/scenarios {
   HostProcess, main_host, power_loss, read_file, start_command, wait, write_file,
 }
-import ./machine { ask, move, notice, notice_names, put, remove, start_watcher, status, sync_files }
+import ./machine { ask, move, notice, notice_names, put, remove, start_watcher, status, sync_share }
 
 const quiet = 4s
 const turn_length = 5s
@@ -544,7 +544,7 @@ fn Office.restart(edit self, has_power: Bool) {
     @watcher.signal(:kill)
   } else {
     for paper in holders { @let_go(paper) }
-    sync_files()
+    sync_share()
     power_loss()
     for paper in holders { @take_hold(paper) }
   }
