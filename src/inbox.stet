@@ -52,9 +52,15 @@ pub fn Inbox.update(edit self, folder: io.Folder, survey: Survey, edit line: Lin
   // One that came during the reading waits a round, as one from just before may have been missed.
   @late = @changed_names()
   late = Set.of(@late)
-  requests.retain(request => not late.has(request.name))
+  known = Set.of(line.tickets.map(ticket => ticket.request))
+  requests.retain(request => not late.has(request.name) and not known.has(request))
 
   @drop_withdrawn(present, edit line)
+  @make_durable(folder, requests) catch e {
+    if e.reason is :canceled { fail e }
+    problems.push("the requests may not survive a power failure: {e.reason}")
+  }
+
   find_newcomers(survey, edit line)
 
   // A copy can keep an old modification time, but nobody can choose a ctime. It only ticks every
@@ -105,6 +111,13 @@ fn Inbox.drop_withdrawn(edit self, present: Set<Text>, edit line: Line) {
   }
 }
 
+// A place lasts only as long as its file, and the programs that write or delete those don't wait
+// for the disk.
+fn Inbox.make_durable(self, folder: io.Folder, changed: [Request]) {
+  for request in changed { folder.sync(request.name) }
+  if not changed.is_empty() or not @absent_since.is_empty() { folder.sync() }
+}
+
 // Someone who asked for a document before it was listed may not have spelled it as the tree does.
 // They have to be in its line before anyone who asks later is told.
 fn find_newcomers(survey: Survey, edit line: Line) {
@@ -125,10 +138,8 @@ fn find_newcomers(survey: Survey, edit line: Line) {
 
 // Puts each new request at the back. One that's been saved again is new, unless it's still in line
 // and is for the same document.
-fn Inbox.admit(edit self, requests: [Request], survey: Survey, edit line: Line) {
+fn Inbox.admit(edit self, changed: [Request], survey: Survey, edit line: Line) {
   had_a_look = replace(edit @put_off, Set())
-  known = Set.of(line.tickets.map(ticket => ticket.request))
-  changed = requests.filter(request => not known.has(request))
   if changed.is_empty() { return }
   candidates = candidates_for(changed, survey)
   for request in changed {

@@ -41,6 +41,7 @@ claim never uses files except [
   io.Folder.lock,
   io.Folder.make_folders,
   io.Folder.save,
+  io.Folder.sync,
   io.Folder.remove,
 ]
 
