@@ -242,6 +242,23 @@ test "Save As frees the document that's left behind" {
   expect watch.looks(4, "a.txt") == "oooF" and watch.looks(1, "b.txt") == "o"
 }
 
+test "so does Save As to another folder, under the same name" {
+  put(["a.txt", ".a.txt.swp", "d/a.txt"])
+  var watch = rig(["a.txt"])
+  _ = watch.looks(1, "a.txt")
+  watch.rename(".a.txt.swp", "d/.a.txt.swp", each(true, false))
+  expect watch.looks(4, "a.txt") == "oooF" and watch.looks(1, "d/a.txt") == "o"
+}
+
+test "a companion that's put in a recycle bin has gone" {
+  put(["a.xlsx", "~$a.xlsx", ".recycle/other"])
+  var watch = rig(["a.xlsx"])
+  _ = watch.looks(1, "a.xlsx")
+  if each(true, false) { watch = rig(["a.xlsx"], watch.tracker.memory()) }
+  watch.rename("~$a.xlsx", ".recycle/~$a.xlsx", each(true, false))
+  expect watch.looks(4, "a.xlsx") == "oooF"
+}
+
 test "a renamed folder keeps its sessions, their documents and their ages" {
   put(["d/a.xlsx", "d/~$a.xlsx", "d/old.xlsx", "d/~$old.xlsx"])
   for path in ["d/old.xlsx", "d/~$old.xlsx"] { set_age(path, 2h) }
