@@ -538,6 +538,15 @@ test "the same goes for a day that begins with a crash" (title: Title, steps: St
   )
 }
 
+test "the same goes for a server with a recycle bin" (
+  title: Title,
+  program: Program,
+  steps: Steps,
+) {
+  set_time_limit(120s)
+  play([:use_bin, :turn_to(title), :open(program), :request(:cy), :idle(2)] + steps)
+}
+
 test "whatever fails while a turn passes on, nobody loses their place" {
   set_time_limit(120s)
   with_share(["Budget.xlsx"], () => {

@@ -10,6 +10,7 @@ import ./machine { ask, move, notice, notice_names, put, remove, start_watcher, 
 const quiet = 4s
 const turn_length = 5s
 const options = "--quiet {quiet} --turn {turn_length} --crash 5s"
+const bin = ".recycle"
 
 // The colleagues look at their notices this often.
 const glance = 500ms
@@ -46,6 +47,7 @@ pub type Step =
   | save(gap: Seconds)  // The document and its companion are away for half this many seconds.
   | crash
   | remove_leftovers
+  | use_bin  // From now on, the server moves each deleted companion to a recycle bin.
   | rename
   | rename_unreported
   // It's renamed, and a new file has its old name half this many seconds later, or two at most.
@@ -147,6 +149,7 @@ unique type Office {
   papers: List<Paper>,
   is_hasty: Bool,  // It takes a chance that only a day with known timing can.
   holds: Map<Int, io.File> = Map(),
+  has_bin: Bool = false,
   at_hand: Int = 0,
   names_used: Int = 0,
   line: List<Place> = [],
@@ -313,7 +316,8 @@ fn Office.act(edit self, step: Step) {
     :open(program) => @open(program)
     :close => @close(@at_hand)
     :crash => @crash()
-    :remove_leftovers => @papers[@at_hand].remove_leftovers()
+    :remove_leftovers => @remove_leftovers(@at_hand)
+    :use_bin => @has_bin = true
     :save(gap) => @save(glance * gap, asker: none)
     :rename => @rename(is_reported: true)
     :rename_unreported => @rename(is_reported: false)
@@ -359,10 +363,15 @@ fn Office.let_go(edit self, paper: Int) {
   main_host().run_function(() => if @holds.swap_remove(paper) is some(file) { file.close() })
 }
 
+fn Office.delete_companion(self, path: Str) {
+  if not @has_bin { return remove("share/{path}") }
+  move("share/{path}", "share/{bin}/{path.cut_last('/').1 else path}")
+}
+
 fn Office.close(edit self, paper: Int) {
   editor = @papers[paper].editor.take() else return
   @let_go(paper)
-  if editor.companion is some(path) { remove("share/{path}") }
+  if editor.companion is some(path) { @delete_companion(path) }
   @papers[paper].closed_at = Clock.monotonic()
 }
 
@@ -378,10 +387,10 @@ fn Office.crash(edit self) {
   paper.leftovers.push(companion)
 }
 
-fn Paper.remove_leftovers(edit self) {
-  for path in replace(edit @leftovers, []) {
-    remove("share/{path}")
-    @closed_at = Clock.monotonic()
+fn Office.remove_leftovers(edit self, paper: Int) {
+  for path in replace(edit @papers[paper].leftovers, []) {
+    @delete_companion(path)
+    @papers[paper].closed_at = Clock.monotonic()
   }
 }
 
@@ -399,7 +408,7 @@ fn Office.save(edit self, gap: Duration, asker: Person?) {
 
   path = "share/{@papers[@at_hand].path()}"
   @let_go(@at_hand)
-  if editor.companion is some(companion) { remove("share/{companion}") }
+  if editor.companion is some(companion) { @delete_companion(companion) }
   move(path, "share/1F2E.tmp")
   @papers[@at_hand].moved_at = Clock.monotonic()
   if asker is some(person) and @line.all(place => place.person != person.name) { @request(person) }
@@ -581,7 +590,7 @@ fn Office.serve(edit self) {
 
 // Rule 6: the share has what the colleagues left there.
 fn Office.check_share(self) {
-  entries = main_host().run_function(() => io.walk("share", _ => true))
+  entries = main_host().run_function(() => io.walk("share", folder => folder != bin))
   companions = @papers.flat_map(paper => paper.companions())
   expect entries.filter(entry => entry.stat.kind is :file).map(entry => entry.name).sorted()
     == (@papers.map(paper => paper.path()) + companions).sorted()
@@ -595,6 +604,7 @@ pub fn play(steps: [Step], is_hasty: Bool) {
     Paper { family: name.last_bytes(4), folder: title.first_path.trim_suffix(name), name }
   })
 
+  write_file("share/{bin}/Old.xlsx", "contents")
   var office = Office { watcher: start_watcher(options), papers, is_hasty }
   for step in steps { office.act(step) }
 
@@ -603,7 +613,7 @@ pub fn play(steps: [Step], is_hasty: Bool) {
   office.check_share()
   for paper in 0..office.papers.size {
     office.close(paper)
-    office.papers[paper].remove_leftovers()
+    office.remove_leftovers(paper)
   }
 
   office.pass(lag)
