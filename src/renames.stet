@@ -167,9 +167,15 @@ fn Tracker.set_aside_old_files(edit self, tree: Tree, look: Look) {
 
 // A companion that has moved takes its session along. If its own name has changed, as after Save
 // As, it leaves behind any document that's still in place. The old pairing closes in the usual way.
-fn Tracker.moved_pairing(self, before: Str, name: Str, tree: Tree) -> Pairing {
+fn Tracker.moved_pairing(self, before: Str, after: Str, tree: Tree) -> Pairing {
   pairing = @pairings[before]
-  has_same_name = names.name_of(before) == name
+
+  // It has left its folder, as for a recycle bin. A document that went too is paired with it anew.
+  if tree.inode_above(after) != pairing.folder_inode {
+    return Pairing { ..pairing, documents: [], set_aside: [] }
+  }
+
+  has_same_name = names.name_of(before) == names.name_of(after)
   documents = pairing.documents.filter(path => has_same_name or tree.stamp_of(path) is none)
   Pairing { ..pairing, documents }
 }

@@ -8,9 +8,11 @@ import ./tree { Companion, Listing, Stamp, Tree }
 
 // A companion's session. A document stays in `documents` until the session closes, since it may be
 // missing from any one listing. `set_aside` has files that used to have a document's name.
+// `folder_inode` tells a companion that moves with its folder from one that leaves it.
 type Pairing {
   program: Text,
   stamp: Stamp,
+  folder_inode: Int,
   documents: List<Text>,
   set_aside: List<Text> = [],
   session: Session,
@@ -78,6 +80,7 @@ pub data KnownSession {
   stamp: Stamp,
   documents: List<Text>,
   set_aside: List<Text> = [],
+  folder_inode: Int = 0,
 }
 
 pub fn Tracker.new(
@@ -97,6 +100,7 @@ pub fn Tracker.new(
     tracker.pairings[known.companion] = Pairing {
       program: known.program,
       stamp: known.stamp,
+      folder_inode: known.folder_inode,
       documents: known.documents,
       set_aside: known.set_aside,
       session: Session.new(now),
@@ -113,8 +117,15 @@ pub fn Tracker.memory(self) -> Memory {
   }
 
   for companion, pairing in @pairings {
-    Pairing { program, stamp, documents, set_aside, .. } = pairing
-    memory.sessions.push(KnownSession { companion, program, stamp, documents, set_aside })
+    Pairing { program, stamp, documents, set_aside, folder_inode, .. } = pairing
+    memory.sessions.push(KnownSession {
+      companion,
+      program,
+      stamp,
+      documents,
+      set_aside,
+      folder_inode,
+    })
   }
 
   memory
@@ -287,11 +298,12 @@ fn Tracker.pair_folder(
     path = names.join(folder, name)
     if not @pairings.has(path) {
       @pairings[path] = if vanished.get(companion.stamp) is some(before) {
-        @moved_pairing(before, name, tree)
+        @moved_pairing(before, path, tree)
       } else {
         Pairing {
           program: companion.program,
           stamp: companion.stamp,
+          folder_inode: tree.inode_above(path),
           documents: [],
           session: Session.new(look.ended),
         }
@@ -406,7 +418,10 @@ fn Tracker.observe_sessions(
     }
 
     signs = pairing.signs(companion, @documents, in_session, tree, news, is_held)
-    pairing.stamp = tree.companion_at(companion)?.stamp else pairing.stamp
+    if tree.companion_at(companion) is some(found) {
+      (pairing.stamp, pairing.folder_inode) = (found.stamp, tree.inode_above(companion))
+    }
+
     pairing.phase = pairing.session.observe(signs, look, @patience)
   }
 

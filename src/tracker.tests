@@ -259,6 +259,30 @@ test "a companion that's put in a recycle bin has gone" {
   expect watch.looks(4, "a.xlsx") == "oooF"
 }
 
+test "a companion that's moved along with its renamed document still holds it" {
+  put(["a.xlsx", "~$a.xlsx", "d/other"])
+  var watch = rig(["d/b.xlsx"])
+  _ = watch.looks(1, "a.xlsx")
+  is_reported = each(true, false)
+  watch.rename("a.xlsx", "b.xlsx", is_reported)
+  _ = watch.looks(each(0, 1, 5), "b.xlsx")
+  for name in ["b.xlsx", "~$a.xlsx"] { watch.rename(name, "d/{name}", is_reported) }
+  expect watch.looks(3, "d/b.xlsx").trim_start_chars("m").trim_chars("o") == ""
+  expect watch.looks(6, "d/b.xlsx") == "oooooo"
+}
+
+test "a companion whose folder is renamed still holds a document that has gone elsewhere" {
+  put(["d/a.xlsx", "d/~$a.xlsx"])
+  var watch = rig(["b.xlsx"])
+  _ = watch.looks(1, "d/a.xlsx")
+  watch.rename("d/a.xlsx", "b.xlsx", true)
+  _ = watch.looks(5, "b.xlsx")
+  if each(true, false) { watch = rig(["b.xlsx"], watch.tracker.memory()) }
+  watch.rename("d", "e", each(true, false))
+  if each(true, false) { put(["d/other"]) }
+  expect watch.looks(9, "b.xlsx") == "ooooooooo"
+}
+
 test "a renamed folder keeps its sessions, their documents and their ages" {
   put(["d/a.xlsx", "d/~$a.xlsx", "d/old.xlsx", "d/~$old.xlsx"])
   for path in ["d/old.xlsx", "d/~$old.xlsx"] { set_age(path, 2h) }

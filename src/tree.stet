@@ -67,6 +67,13 @@ pub fn Tree.folder_above(self, path: Str) -> Text {
   folder
 }
 
+// Returns the inode of the folder that the path is in, which a rename doesn't change. The top's
+// is 0.
+pub fn Tree.inode_above(self, path: Str) -> Int {
+  folder = names.folder_of(path)
+  @folders.get(names.folder_of(folder))?.subfolders.get(names.name_of(folder)) else 0
+}
+
 pub fn Tree.is_readable(self, path: Str) -> Bool {
   @folders.get(@folder_above(path)) is some(listing) and listing.failure is none
 }
