@@ -101,6 +101,24 @@ test "with no watches left in the kernel, it finds sessions by listing" {
   })
 }
 
+// Nothing is reported, as on a network disk.
+fn with_unreported_share(paths: [Str], scene: fn()) {
+  with_share(paths, () => {
+    main_host().edit_disk((edit disk) => disk.max_watches = 0)
+    _ = start_watcher()
+    scene()
+  })
+}
+
+test "an open document that's moved to another folder unreported isn't free there" {
+  with_unreported_share(["a/Budget.xlsx", "a/~$Budget.xlsx", "b/Other.xlsx"], () => {
+    move("share/a/Budget.xlsx", "share/b/Final.xlsx")
+    ask("Ann", "b/Final.xlsx")
+    expect consistently(30s, () => notice("Your turn - Ann") == "")
+    expect status() == "b/Final.xlsx: open in Excel\n  1. Ann"
+  })
+}
+
 test "a share that goes away frees nothing, and is picked up when it's back" {
   with_share(["Budget.xlsx", "~$Budget.xlsx"], () => {
     watcher = start_watcher()
