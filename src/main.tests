@@ -119,6 +119,23 @@ test "an open document that's moved to another folder unreported isn't free ther
   })
 }
 
+test "wherever an open document goes unreported, its turn comes after it's closed" {
+  set_time_limit(120s)
+  folders: List<Text> = ["", "a/", "a/deep/", "b/"]
+  (from, to) = (folders[each(0..4)], "{folders[each(0..4)]}Final.xlsx")
+  with_unreported_share(["{from}Budget.xlsx", "a/deep/Other.xlsx", "b/Other.xlsx"], () => {
+    is_asked_first = each(true, false)
+    if is_asked_first { ask("Ann", to) }
+    put("share/{from}~$Budget.xlsx")
+    wait(each(0s, 62s))  // by when a rescan has shown the session
+    move("share/{from}Budget.xlsx", "share/{to}")
+    if not is_asked_first { ask("Ann", to) }
+    expect consistently(20s, () => notice("Your turn - Ann") == "")
+    remove("share/{from}~$Budget.xlsx")
+    expect becomes_true(15s, () => notice("Your turn - Ann").starts_with("{to} is free."))
+  })
+}
+
 test "a share that goes away frees nothing, and is picked up when it's back" {
   with_share(["Budget.xlsx", "~$Budget.xlsx"], () => {
     watcher = start_watcher()
