@@ -80,6 +80,11 @@ fn Survey.take_in(edit self, changes: [Change]) -> Set<Text> {
 pub fn Survey.conclude(edit self, wanted: Set<Text>) -> List<Event> {
   folders = Set.of(@tracker.paths_to_check(wanted).map(path => @tree.folder_above(path)))
   @tree.refresh(@habits, folders.keys())
+
+  // A wanted document may have come, unreported, from a folder that still has its companion.
+  origins = @tree.folders_with(@tracker.new_stamps(wanted, @tree))
+  @tree.refresh(@habits, origins.filter(folder => not folders.has(folder)))
+
   top = io.Folder.open_to_read(@share)
   look = Look { began: @began, ended: Clock.monotonic() }
   news = replace(edit @news, News.none())

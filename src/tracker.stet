@@ -158,6 +158,14 @@ pub fn Tracker.paths_to_check(self, wanted: Set<Text>) -> List<Text> {
   paths
 }
 
+// Returns the stamps of the wanted documents that aren't as the last look found them.
+pub fn Tracker.new_stamps(self, wanted: Set<Text>, tree: Tree) -> Set<Stamp> {
+  Set.of(wanted.filter_map(path => {
+    stamp = try tree.stamp_of(path)
+    if @documents.get(path)?.stamp == stamp { none } else { stamp }
+  }))
+}
+
 // Takes in one look at the share, and returns what has changed. `is_held` says whether a program
 // has a file locked or open for writing.
 pub fn Tracker.observe(

@@ -60,6 +60,12 @@ pub fn Tree.locate(self, stamps: Set<Stamp>) -> Map<Stamp, Text> {
   found
 }
 
+// Returns each folder that was last listed with a document that has one of these stamps.
+pub fn Tree.folders_with(self, stamps: Set<Stamp>) -> List<Text> {
+  if stamps.is_empty() { return [] }
+  @folders.keys().filter(folder => @folders[folder].documents.any((_, stamp) => stamps.has(stamp)))
+}
+
 // Returns the folder that the path is in, or the closest one above it that has been listed.
 pub fn Tree.folder_above(self, path: Str) -> Text {
   var folder = names.folder_of(path)
