@@ -316,6 +316,15 @@ test "someone who asks before the document is there is first, however they spell
   })
 }
 
+test "a request for a document that's too new to have been listed isn't refused" {
+  with_unreported_share(["2027/Budget.xlsx", "2028/Other.xlsx"], () => {
+    put("share/2028/Budget.xlsx")
+    ask("Ann", "2028/Budget.xlsx")
+    wait(2s)
+    expect queue() == "1. Ann"
+  })
+}
+
 test "someone whose document was deleted isn't given another of the same name" {
   with_share(["a/Plan.xlsx", "a/~$Plan.xlsx", "b/Other.xlsx"], () => {
     _ = start_watcher()
