@@ -1,5 +1,6 @@
 // These tests run the real main on a simulated machine.
 import file_details
+import io
 import server/scenarios {
   CommandResult, HostProcess, becomes_true, consistently, main_host, power_loss, read_file,
   run_command, set_disk_fault, start_command, wait, write_file,
@@ -322,6 +323,26 @@ test "a request for a document that's too new to have been listed isn't refused"
     ask("Ann", "2028/Budget.xlsx")
     wait(2s)
     expect queue() == "1. Ann"
+  })
+}
+
+test "a path means the same whether or not its document was there at the last rescan" {
+  (asked, listed) = each(
+    ("hr/2028/Pay.xlsx", "hr/2028/Other.xlsx"),
+    ("2028/pay.xlsx", "hr/2028/Other.xlsx"),
+    (`HR\2028\Pay.xlsx`, "hr/Other.xlsx"),
+    (`S:\hr\2028\Pay.xlsx`, "hr/Other.xlsx"),
+    ("hr/2028/Pay.xlsx", "Other.xlsx"),
+  )
+  with_unreported_share(["2027/Pay.xlsx", listed], () => {
+    main_host().run_function(() => io.make_folders("share/hr/2028"))
+    for name in ["Pay.xlsx", "~$Pay.xlsx"] { put("share/hr/2028/{name}") }
+    ask("Ann", asked)
+    wait(70s)
+    ask("Bob", asked)
+    wait(3s)
+    expect notice("Please check - Ann") == notice("Please check - Bob")
+    expect queue() == if notice("Please check - Bob") == "" { "1. Ann  2. Bob" } else { "" }
   })
 }
 
