@@ -34,7 +34,7 @@
   renamed goes by both names. A deleted request keeps its place for the quiet time, since editors hide
   files as they save.
 - A request means what its words name when it's read. If its folder is renamed in that instant, it may
-  be refused as unclear.
+  be refused as unclear. On a network disk, a folder that it doesn't name counts as it was last listed.
 - Any change to a finished request, even to its permissions, counts as asking again.
 - Only a request's first line that isn't blank is read. Case doesn't matter. A partial path has to fit
   one document, and a full path from a colleague's computer counts only for its file name.

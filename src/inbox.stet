@@ -31,7 +31,12 @@ pub fn Inbox.new(folder: Path, take habits: Habits, quiet: Duration) -> Inbox {
 }
 
 // Returns what's wrong with any files that it couldn't take as requests.
-pub fn Inbox.update(edit self, folder: io.Folder, survey: Survey, edit line: Line) -> List<Text> {
+pub fn Inbox.update(
+  edit self,
+  folder: io.Folder,
+  edit survey: Survey,
+  edit line: Line,
+) -> List<Text> {
   var arrivals = Map<Text, Int>()
   for at, name in replace(edit @late, []) + @changed_names() { arrivals[name] = at }
 
@@ -61,6 +66,7 @@ pub fn Inbox.update(edit self, folder: io.Folder, survey: Survey, edit line: Lin
     problems.push("the requests may not survive a power failure: {e.reason}")
   }
 
+  survey.look_along(requests.map(request => asking.path_of(request.asked)))
   find_newcomers(survey, edit line)
 
   // A copy can keep an old modification time, but nobody can choose a ctime. It only ticks every

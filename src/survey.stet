@@ -5,6 +5,7 @@ import unix { Change }
 import ./feed { Feed }
 import ./habits { Habits }
 import ./holders
+import ./names
 import ./session { Look, Patience }
 import ./tracker { Event, Memory, News, Tracker }
 import ./tree { Tree }
@@ -73,6 +74,16 @@ fn Survey.take_in(edit self, changes: [Change]) -> Set<Text> {
   }
 
   folders
+}
+
+// Lists the top, and every folder whose name is in one of these paths, in case a document has come
+// there unreported.
+pub fn Survey.look_along(edit self, paths: [Text]) {
+  steps = paths.flat_map(path => names.folder_of(path).split('/').filter(name => name != ""))
+  if steps.is_empty() { return }
+  keys = Set.of(steps.map(name => names.key(name)))
+  named = @tree.folders.keys().filter(folder => keys.has(names.key(names.name_of(folder))))
+  @tree.refresh(@habits, [""] + named)
 }
 
 // Ends the round. It lists the folders that a decision depends on, even if no change was reported

@@ -75,7 +75,7 @@ fn Watcher.round(edit self, desk: Desk) {
   }
 
   @survey.catch_up()
-  @problems.append(@inbox.update(desk.requests(), @survey, edit @line))
+  @problems.append(@inbox.update(desk.requests(), edit @survey, edit @line))
   @follow_documents()
   @problems.append(board.unreadable_folders(@survey.tree))
   @end_turns()
