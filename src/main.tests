@@ -195,6 +195,28 @@ test "saving a request again keeps its place, and deleting it gives the place up
   })
 }
 
+test "someone who changes to a document that isn't there is ahead of whoever asks next" {
+  with_budget_open(_ => {
+    ask("Zoe", "Budget.xlsx")
+    wait(3s)
+    for person in ["Zoe", "Ann"] { ask(person, "New.xlsx") }
+    wait(4s)
+    expect queue() == "1. Zoe  2. Ann"
+  })
+}
+
+test "a request for a document that isn't there keeps its place if only its case changes" {
+  with_budget_open(_ => {
+    for person in ["Zoe", "Ann"] { ask(person, "New.xlsx") }
+    wait(3s)
+    ask("Zoe", "new.xlsx")
+    wait(4s)
+    put("share/New.xlsx")
+    wait(2s)
+    expect queue() == "1. Zoe  2. Ann"
+  })
+}
+
 test "an editor's own files and an empty file aren't requests, and a link isn't followed" {
   with_budget_open(_ => {
     for name in ["~$Ann.txt", ".Ann.txt.swp", "Ann.txt~", "Thumbs.db", "Stock.ldb"] {
