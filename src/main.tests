@@ -217,6 +217,53 @@ test "a request for a document that isn't there keeps its place if only its case
   })
 }
 
+// Only the first is there while people ask.
+table Wish | path: Str {
+  budget   | "a/Budget.xlsx"
+  plan     | "a/Plan.xlsx"
+  rota     | "a/Rota.xlsx"
+}
+
+data Asking { person: office.Person, wish: Wish, is_windows_style: Bool }
+type Askings = List<Asking> where it.size <= 12
+
+test "however requests are changed, each line is in the order of asking" (askings: Askings) {
+  set_time_limit(120s)
+  with_share(["a/Budget.xlsx", "a/~$Budget.xlsx"], () => {
+    _ = start_watcher()
+    var line = List<Asking>(), unread = Set<Text>()
+    for next in askings {
+      // A request that's replaced before it's read counts for nothing, so give it time.
+      if unread.has(next.person.name) {
+        wait(4s)
+        unread.clear()
+      }
+
+      unread.add(next.person.name)
+      path = next.wish.path
+      ask(
+        next.person.name,
+        if next.is_windows_style { path.upper_ascii().replace("/", "\\") } else { path },
+      )
+      line.retain(place => place.person != next.person or place.wish == next.wish)
+      if line.all(place => place.person != next.person) { line.push(next) }
+    }
+
+    wait(4s)
+    for name in ["Plan", "Rota", "~$Plan", "~$Rota"] { put("share/a/{name}.xlsx") }
+    wait(14s)
+    var expected = List<Text>()
+    for wish in Wish.all {
+      expected.push("{wish.path}: open in Excel")
+      for at, place in line.filter(place => place.wish == wish) {
+        expected.push("  {at + 1}. {place.person.name}")
+      }
+    }
+
+    expect status() == expected.join("\n")
+  })
+}
+
 test "an editor's own files and an empty file aren't requests, and a link isn't followed" {
   with_budget_open(_ => {
     for name in ["~$Ann.txt", ".Ann.txt.swp", "Ann.txt~", "Thumbs.db", "Stock.ldb"] {
