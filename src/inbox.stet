@@ -20,8 +20,8 @@ pub type Inbox {
   quiet: Duration,
   feed: Feed,
   absent_since: Map<Text, MonotonicTime> = Map(),
-  late: List<Text> = [],          // the changes that came while the last round was reading
-  put_off: Set<Request> = Set(),  // those that the last round left for a second look
+  late: List<Text> = [],        // the changes that came while the last round was reading
+  put_off: List<Request> = [],  // those that the last round left for a second look, in order
 }
 
 pub fn Inbox.new(folder: Path, take habits: Habits, quiet: Duration) -> Inbox {
@@ -38,7 +38,8 @@ pub fn Inbox.update(
   edit line: Line,
 ) -> List<Text> {
   var arrivals = Map<Text, Int>()
-  for at, name in replace(edit @late, []) + @changed_names() { arrivals[name] = at }
+  earlier = @put_off.map(request => request.name) + replace(edit @late, [])
+  for at, name in earlier + @changed_names() { arrivals[name] = at }
 
   var requests = List<Request>(), present = Set<Text>(), problems = List<Text>()
   for name in folder.list_names() {
@@ -145,10 +146,10 @@ fn find_newcomers(survey: Survey, edit line: Line) {
 // Puts each new request at the back. One that's been saved again is new, unless it's still in line
 // and is for the same document.
 fn Inbox.admit(edit self, changed: [Request], survey: Survey, edit line: Line) {
-  had_a_look = replace(edit @put_off, Set())
+  had_a_look = Set.of(replace(edit @put_off, []))
   if changed.is_empty() { return }
   candidates = candidates_for(changed, survey)
-  for request in changed {
+  for position, request in changed {
     answer = candidates.resolve(request.asked, path => survey.destination(path))
     if line.tickets.find_where(ticket => ticket.request.name == request.name) is some(at) {
       if keeps_place(line.tickets[at], request, answer, survey) {
@@ -156,12 +157,13 @@ fn Inbox.admit(edit self, changed: [Request], survey: Survey, edit line: Line) {
         continue
       }
 
-      // The tree can be older than the request, and lack its document's new name.
+      // The tree can be older than the request, and lack its document's new name. Those that came
+      // after it wait too, or they'd get ahead.
       if line.tickets[at].stage.is_in_line()
           and answer is not :found(_)
           and not had_a_look.has(request) {
-        @put_off.add(request)
-        continue
+        @put_off = copy changed[position..]
+        return
       }
 
       line.leave(at)
@@ -187,7 +189,8 @@ fn candidates_for(requests: [Request], survey: Survey) -> Candidates {
 // The same words may no longer find the document, if it has been renamed meanwhile.
 fn keeps_place(ticket: Ticket, request: Request, answer: asking.Answer, survey: Survey) -> Bool {
   own = survey.destination(ticket.document)
-  has_same_words = request.asked == ticket.request.asked
+  has_same_words =
+    names.key(asking.path_of(request.asked)) == names.key(asking.path_of(ticket.request.asked))
   ticket.stage.is_in_line() and match answer {
     :found(document) => survey.destination(document) == own
     :unclear(namesakes) => has_same_words or namesakes.all(path => survey.destination(path) == own)
