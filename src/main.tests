@@ -428,6 +428,26 @@ test "someone whose document was deleted isn't given another of the same name" {
   })
 }
 
+// Zoe is still waiting for `deleted`, long after it has gone.
+fn with_deleted_plan(deleted: Str, others: [Str], scene: fn()) {
+  with_share([deleted] + others, () => {
+    _ = start_watcher()
+    ask("Zoe", deleted)
+    wait(2s)
+    remove("share/{deleted}")
+    wait(1m)
+    scene()
+  })
+}
+
+test "a deleted document doesn't make another one's name unclear" {
+  with_deleted_plan("a/Plan.xlsx", ["b/Plan.xlsx"], () => {
+    ask("Bob", "Plan.xlsx")
+    wait(15s)
+    expect notice("Your turn - Bob").starts_with("b/Plan.xlsx is free.")
+  })
+}
+
 test "it won't start on a desk that's in use, or that holds the share" {
   with_budget_open(_ => {
     expect run_command("watch share --desk desk")
