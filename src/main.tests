@@ -429,8 +429,9 @@ test "someone whose document was deleted isn't given another of the same name" {
 }
 
 // Zoe is still waiting for `deleted`, long after it has gone.
-fn with_deleted_plan(deleted: Str, others: [Str], scene: fn()) {
-  with_share([deleted] + others, () => {
+fn with_deleted_plan(deleted: Str, others: [Text], scene: fn()) {
+  with_share([deleted], () => {
+    for path in others { write_file("share/{path}", "contents") }
     _ = start_watcher()
     ask("Zoe", deleted)
     wait(2s)
@@ -445,6 +446,36 @@ test "a deleted document doesn't make another one's name unclear" {
     ask("Bob", "Plan.xlsx")
     wait(15s)
     expect notice("Your turn - Bob").starts_with("b/Plan.xlsx is free.")
+  })
+}
+
+test "nobody's answer depends on whether someone waits for a deleted document" {
+  set_time_limit(120s)
+  others: List<List<Text>> = [["b/Other.xlsx"], ["b/Plan.xlsx"], ["b/Plan.xlsx", "c/Plan.xlsx"]]
+  with_deleted_plan(each("Plan.xlsx", "a/Plan.xlsx"), others[each(0..3)], () => {
+    asked = each("plan.xlsx", "a/Plan.xlsx", "b/Plan.xlsx", `S:\Plan.xlsx`)
+    var answers = List<Text>()
+    for _ in 0..2 {
+      ask("Bob", asked)
+      wait(15s)
+      answers.push(copy (notice("Your turn - Bob") + notice("Please check - Bob")).cut('\n').0)
+      for person in ["Zoe", "Bob"] { remove("desk/requests/{person}.txt") }
+      wait(15s)
+    }
+
+    expect answers[0] != "" and answers[0] == answers[1]
+  })
+}
+
+test "whoever waits for a deleted document can save their request again in other words" {
+  with_deleted_plan("a/Plan.xlsx", [], () => {
+    ask("Bob", "a/Plan.xlsx")
+    wait(2s)
+    ask("Zoe", each("plan.xlsx", `A\Plan.xlsx`, `S:\a\Plan.xlsx`))
+    wait(4s)
+    put("share/a/Plan.xlsx")
+    wait(2s)
+    expect queue() == "1. Zoe  2. Bob"
   })
 }
 
