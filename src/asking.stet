@@ -74,7 +74,7 @@ pub fn Candidates.resolve(self, asked: Str, destination: fn(Str) -> Text) -> Ans
 
   key = names.key(path)
   whole = namesakes.filter(each => names.key(each) == key)
-  endings = namesakes.filter(each => is_full_path(asked) or names.key(each).ends_with("/{key}"))
+  endings = namesakes.filter(each => could_mean(asked, each))
   for fits in [whole, endings] {
     // One that keeps the name comes before one that's giving it up.
     keepers = fits.filter(each => names.name_of(destination(each)) == names.name_of(each))
@@ -83,6 +83,13 @@ pub fn Candidates.resolve(self, asked: Str, destination: fn(Str) -> Text) -> Ans
   }
 
   :unclear(namesakes.sorted())
+}
+
+// Whether the request fits this document, whatever others it fits too.
+pub fn could_mean(asked: Str, document: Str) -> Bool {
+  path = path_of(asked)
+  ending = if is_full_path(asked) { names.name_of(path) } else { path }
+  "/{names.key(document)}".ends_with("/{names.key(ending)}")
 }
 
 fn is_full_path(asked: Str) -> Bool {

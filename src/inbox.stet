@@ -186,15 +186,18 @@ fn candidates_for(requests: [Request], survey: Survey) -> Candidates {
   Candidates.new(requests.map(request => request.asked), survey.tree, hidden.keys())
 }
 
-// The same words may no longer find the document, if it has been renamed meanwhile.
+// The same words may no longer find the document, if it has been renamed or deleted meanwhile.
 fn keeps_place(ticket: Ticket, request: Request, answer: asking.Answer, survey: Survey) -> Bool {
   own = survey.destination(ticket.document)
   has_same_words =
     names.key(asking.path_of(request.asked)) == names.key(asking.path_of(ticket.request.asked))
+  still_fits = has_same_words
+    or (survey.tracker.has_seen(ticket.document)
+      and asking.could_mean(request.asked, ticket.document))
   ticket.stage.is_in_line() and match answer {
     :found(document) => survey.destination(document) == own
-    :unclear(namesakes) => has_same_words or namesakes.all(path => survey.destination(path) == own)
-    :nothing => has_same_words
+    :unclear(namesakes) => still_fits or namesakes.all(path => survey.destination(path) == own)
+    :nothing => still_fits
   }
 }
 

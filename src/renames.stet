@@ -107,6 +107,7 @@ pub fn Tracker.destination(self, path: Str, tree: Tree, news: News) -> Text {
 pub fn Tracker.recent_names(self, news: News) -> Set<Text> {
   var paths = Set.of(news.renames.map(((from, _)) => from))
   for path, document in @documents {
+    if document.standing is :missing { continue }
     if document.stamp is not none { paths.add(path) }
     if document.moved_to is some(target) { paths.add(target) }
   }
