@@ -291,6 +291,19 @@ test "the line follows its document to a new name" {
   })
 }
 
+test "the line stays with a document whose name a save puts in another case" {
+  with_budget_open(_ => {
+    ask("Zoe", "Budget.xlsx")
+    wait(2s)
+    remove("share/Budget.xlsx")
+    put("share/budget.xlsx", "saved")
+    wait(15s)
+    ask("Bob", "budget.xlsx")
+    wait(2s)
+    expect status() == "budget.xlsx: open in Excel\n  1. Zoe\n  2. Bob"
+  })
+}
+
 test "a request that's corrected to the new name keeps its place, however soon that is" {
   with_budget_open(_ => {
     for person in ["Zoe", "Ann"] { ask(person, "Budget.xlsx") }
