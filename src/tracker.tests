@@ -223,6 +223,22 @@ test "a save that renames the old version away isn't a rename, however slow it i
   expect watch.looks(5, "a.xlsx") == "ooooo" and watch.renames.is_empty()
 }
 
+test "however a save respells a name, it's still one document, and open" {
+  (before, after) =
+    each(("Plan.xlsx", "plan.xlsx"), ("a.XLSX", "a.xlsx"), ("\u{e9}.ods", "e\u{301}.ods"))
+  put([before, "~${before}"])
+  var watch = rig([copy before])
+  _ = watch.looks(1, before)
+  (aside, is_reported) = (each("1F2E.tmp", "1F2E3D4C"), each(true, false))
+  watch.rename(before, aside, is_reported)
+  _ = watch.looks(each(0, 2), before)
+  put([after], "saved")
+  remove(aside)
+  expect watch.looks(6, after) == "oooooo" and watch.renames == ["{before} -> {after}"]
+  remove("~${before}")
+  expect watch.looks(4, after) == "oooF"
+}
+
 test "a document and its companion that are renamed together are one session" {
   put(["a.xlsx", "~$a.xlsx"])
   var watch = rig(["a.xlsx"])
