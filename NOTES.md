@@ -53,6 +53,7 @@
   file is then uncertain until that companion goes. A rename to a hidden, temporary or backup name
   isn't followed. If no listing shows the new file before its folder is renamed, the line may follow
   the old one.
+- A document that's replaced by one whose name differs only in case counts as renamed.
 - A companion that's moved out of its folder without its document, as into a recycle bin, has gone.
 - Once a companion has fitted several documents, they're all uncertain until it goes, apart from one
   that another companion shows to be open.

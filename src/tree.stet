@@ -60,6 +60,20 @@ pub fn Tree.locate(self, stamps: Set<Stamp>) -> Map<Stamp, Text> {
   found
 }
 
+// Looks beside each path for a document whose name office computers would take for the same.
+pub fn Tree.respellings(self, paths: [Text]) -> Map<Text, Text> {
+  var found = Map<Text, Text>()
+  for folder, beside in paths.group_by(path => copy names.folder_of(path)) {
+    listing = @folders.get(folder) else continue
+    by_key = Map.of_pairs(listing.documents.map((name, _) => (names.key(name), name)))
+    for path in beside {
+      found[path] = names.join(folder, by_key.get(names.key(names.name_of(path))) else continue)
+    }
+  }
+
+  found
+}
+
 // Returns each folder that was last listed with a document that has one of these stamps.
 pub fn Tree.folders_with(self, stamps: Set<Stamp>) -> List<Text> {
   if stamps.is_empty() { return [] }
