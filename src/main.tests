@@ -304,6 +304,15 @@ test "the line stays with a document whose name a save puts in another case" {
   })
 }
 
+test "a name that begins with # is an ordinary one, for a document or a request" {
+  with_budget_open(_ => {
+    move("share/Budget.xlsx", "share/#2 Budget.xlsx")
+    for person in ["Ann", "#14 Bob"] { ask(person, "#2 Budget.xlsx") }
+    wait(15s)
+    expect status() == "#2 Budget.xlsx: open in Excel\n  1. Ann\n  2. #14 Bob"
+  })
+}
+
 test "a request that's corrected to the new name keeps its place, however soon that is" {
   with_budget_open(_ => {
     for person in ["Zoe", "Ann"] { ask(person, "Budget.xlsx") }
