@@ -170,6 +170,17 @@ test "a session follows its document to a new name, though the companion keeps t
   expect watch.looks(4, "b.xlsx") == "oooF"
 }
 
+test "a session follows its document to any name that isn't marked as hidden or temporary" {
+  mark = Char(u8(each(32..127)))
+  name = each("{mark}b.xlsx", "b{mark}.xlsx")
+  if mark == '/' or name is ".b.xlsx" | "~b.xlsx" { return }
+  put(["a.xlsx", "~$a.xlsx"])
+  var watch = rig([name])
+  _ = watch.looks(1, "a.xlsx")
+  watch.rename("a.xlsx", name, true)
+  expect watch.looks(5, name) == "mmmoo"
+}
+
 test "a document that's opened and renamed between two looks is still open" {
   put(["a.xlsx"])
   var watch = rig(["a.xlsx"])
