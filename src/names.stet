@@ -28,7 +28,7 @@ pub fn extension(name: Str) -> Text { (name.cut_last('.').1 else "").lower_ascii
 pub fn is_scratch(name: Str) -> Bool {
   name.starts_with("~")
     or name.starts_with(".")
-    or name.starts_with("#")
+    or (name.starts_with("#") and name.ends_with("#"))
     or name.ends_with("~")
     or extension(name) is "tmp" | "temp" | "bak" | "wbk" | "xlk"
 }
@@ -41,6 +41,7 @@ pub fn after_rename(path: Str, from: Str, to: Str) -> Text? {
 
 expect after_rename("a/b/c", "a/b", "x") == "x/c" and after_rename("a/bc", "a/b", "x") is none
 expect is_scratch("~WRL0001.tmp") and is_scratch("Rota.ods~") and not is_scratch("Rota.ods")
+expect is_scratch("#notes.org#") and not is_scratch("#2 Rota.ods")
 expect stem("a.b.XLSX") == "a.b" and extension("a.b.XLSX") == "xlsx"
 expect stem("minutes") == "minutes" and extension("minutes") == ""
 expect folder_of("a/b/c") == "a/b" and name_of("a/b/c") == "c"
