@@ -57,3 +57,9 @@ test "a table that would hide documents or sessions is refused" {
     expect table_of(row) fails BadHabit { .. }
   }
 }
+
+test "so is one that's written with wildcards or commas, which would match nothing" {
+  expect table_of(
+    each(`A,{stem}.lck,*.book`, `A,{stem}.lck,"book,sums"`, `A,{stem}.lc?,book`)
+  ) fails BadHabit { .. }
+}
