@@ -63,3 +63,14 @@ test "so is one that's written with wildcards or commas, which would match nothi
     each(`A,{stem}.lck,*.book`, `A,{stem}.lck,"book,sums"`, `A,{stem}.lc?,book`)
   ) fails BadHabit { .. }
 }
+
+test "however a row is written, it's either refused or finds what its author meant" {
+  companion = each(`{stem}.lck`, `{stem}.l*`, `{stem}.lc?`, `.\{stem}.lck`)
+  (before, between) = (each("", ".", "*", "*.", "*.*."), each(" ", ",", ", ", ";", "/", "|"))
+  habits = table_of("A,{companion},\"{before}book{between}{before}sums\"") catch BadHabit(_) {
+    expect companion != `{stem}.lck` or before.contains("*") or between != " "
+    return
+  }
+
+  expect ["May.book", "May.sums"].all(name => habits.companion_keys(name).has("may.lck"))
+}
