@@ -48,6 +48,10 @@ pub fn Habits.parse(text: Str) -> Habits {
   Habits { rows }
 }
 
+// A row with one of these would match no name, and leave its program's documents looking free.
+const wildcards = ascii_set(`*?`)
+const separators = ascii_set(`.,;|/\`)
+
 fn parse_habit(row: Row) -> Habit {
   companion = row.companion
   part = Part.all.first_where(each => companion.contains(each.placeholder))
@@ -55,13 +59,17 @@ fn parse_habit(row: Row) -> Habit {
 
   (prefix, some(suffix)) = companion.cut_text(part.placeholder) else panic("it was just found")
   fixed = "{prefix}{suffix}"
-  if fixed.is_blank() or fixed.contains("/") or fixed.contains("\{") {
+  if fixed.is_blank() or fixed.contains("/") or fixed.contains("\\") or fixed.contains("\{") {
     fail BadHabit { companion, problem: "needs one placeholder, some fixed text and no slash" }
   }
 
+  if fixed.find_in(wildcards) is not none {
+    fail BadHabit { companion, problem: "can't have a wildcard" }
+  }
+
   extensions = row.documents.words().map(word => word.trim_prefix(".").lower_ascii())
-  if extensions.is_empty() {
-    fail BadHabit { companion, problem: "needs extensions, or *" }
+  if extensions.is_empty() or not extensions.all(word => word == "*" or is_extension(word)) {
+    fail BadHabit { companion, problem: "needs plain extensions with spaces between them, or *" }
   }
 
   Habit {
@@ -71,6 +79,10 @@ fn parse_habit(row: Row) -> Habit {
     suffix: suffix.lower_ascii(),
     extensions: if extensions.has("*") { [] } else { extensions },
   }
+}
+
+fn is_extension(word: Str) -> Bool {
+  word.find_in(wildcards) is none and word.find_in(separators) is none
 }
 
 // Word drops one character from a name that has seven before its extension, and two from a longer
