@@ -12,6 +12,12 @@ test "a request is read as office computers write it" {
   expect read_content("PK\u{3}\u{4}\u{0}") == :not_text
 }
 
+test "so it is in Notepad's ANSI and UTF-16 BE" {
+  expect read_content(concat(["Q1 ", [0x96], " Ann", [0x92], "s ", [0x80]]))
+    == :line("Q1 – Ann’s €")
+  expect read_content([0xfe, 0xff, 0, 0xe9, 0xd8, 0x3d, 0xdc, 0xca, 0, 0x0d]) == :line("é📊")
+}
+
 test "any bytes give at most one line" (bytes: List<u8>, is_wide: Bool) {
   mark: List<u8> = if is_wide { [0xff, 0xfe] } else { [] }
   if read_content(mark + bytes) is :line(text) { expect text.lines().size == 1 }
