@@ -18,6 +18,21 @@ test "so it is in Notepad's ANSI and UTF-16 BE" {
   expect read_content([0xfe, 0xff, 0, 0xe9, 0xd8, 0x3d, 0xdc, 0xca, 0, 0x0d]) == :line("é📊")
 }
 
+test "a request means the same in each form of Unicode" (text: Text) {
+  units = text.to_utf16()
+  low_first = concat([[0xff, 0xfe], units.flat_map(unit => copy unit.le_bytes()[..])])
+  high_first = concat([[0xfe, 0xff], units.flat_map(unit => copy unit.be_bytes()[..])])
+  expect read_content(each(low_first, high_first)) == read_content(text)
+}
+
+test "each letter and sign of ANSI is read as one" {
+  byte = u8(each(0x80..0x100))
+  if byte is 0x81 | 0x8d | 0x8f | 0x90 | 0x9d { return }  // These aren't assigned.
+  expect read_content([0x61, byte, 0x61]) is :line(text)
+    and text.char_count() == 3
+    and text.chars.all(c => Int(c) is not 0x80..=0x9f)
+}
+
 test "any bytes give at most one line" (bytes: List<u8>, is_wide: Bool) {
   mark: List<u8> = if is_wide { [0xff, 0xfe] } else { [] }
   if read_content(mark + bytes) is :line(text) { expect text.lines().size == 1 }
