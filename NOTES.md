@@ -37,7 +37,8 @@
   be refused as unclear. On a network disk, a folder that it doesn't name counts as it was last listed.
 - Any change to a finished request, even to its permissions, counts as asking again.
 - Only a request's first line that isn't blank is read. Case doesn't matter. A partial path has to fit
-  one document, and a full path from a colleague's computer counts only for its file name.
+  one document, and a full path from a colleague's computer counts only for its file name. A request
+  that isn't in Unicode is read as Windows-1252.
 - Someone can wait for a path that doesn't exist yet, unless a document elsewhere has that file name.
   When a document appears that their words fit, they're in its line, with the place that they had.
 - Hidden files, backups and companions in `requests` are ignored. A link, a folder, or a name of over

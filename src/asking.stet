@@ -7,14 +7,31 @@ pub type Content = blank | not_text | line(Text)
 
 // Returns the first line that isn't blank, in any encoding that Notepad or PowerShell would use.
 pub fn read_content(bytes: [u8]) -> Content {
-  wide = bytes.strip_prefix([0xff, 0xfe]) else return first_line(bytes)
-  first_line(Text.from_utf16(wide.chunks(2).filter_map(pair => pair.le16(0))))
+  units = match bytes {
+    [0xff, 0xfe, ..] => bytes[2..].chunks(2).filter_map(pair => pair.le16(0))
+    [0xfe, 0xff, ..] => bytes[2..].chunks(2).filter_map(pair => pair.be16(0))
+    else => return first_line(bytes)
+  }
+
+  first_line(Text.from_utf16(units))
+}
+
+// Windows-1252, which Notepad calls ANSI, is Latin-1 but for these, from 0x80 on.
+const ansi_signs: List<Char> = "€�‚ƒ„…†‡ˆ‰Š‹Œ�Ž��‘’“”•–—˜™š›œ�žŸ".char_list()
+
+fn from_ansi(bytes: [u8]) -> Text {
+  var text = ""
+  for byte in bytes {
+    text.push_char(if byte is 0x80..=0x9f { ansi_signs[byte - 0x80] } else { Char(byte) })
+  }
+
+  text
 }
 
 fn first_line(bytes: [u8]) -> Content {
   if bytes.has(0) { return :not_text }
   for raw in bytes.replace("\r", "\n").split('\n') {
-    text: Text = if raw.utf8() is some(valid) { copy valid } else { Text.from_latin1(raw) }
+    text: Text = if raw.utf8() is some(valid) { copy valid } else { from_ansi(raw) }
     line = unicode.trim_where(text, c => c == '\u{feff}' or c.is_space())
     if not line.is_empty() { return :line(copy line) }
   }
