@@ -501,6 +501,25 @@ test "whoever waits for a deleted document can save their request again in other
   })
 }
 
+// The share is the whole working folder, so the desk is inside it.
+fn with_desk_inside(paths: [Str], scene: fn()) {
+  with_share(paths, () => {
+    _ = start_command("watch . --desk desk")
+    wait(2s)
+    scene()
+  })
+}
+
+test "a copy of a document that's dropped among the requests doesn't make its name unclear" {
+  with_desk_inside(["Budget.xlsx"], () => {
+    put("desk/requests/Budget.xlsx", "PK\u{0}")
+    wait(2s)
+    ask("Ann", "Budget.xlsx")
+    wait(15s)
+    expect notice("Your turn - Ann").starts_with("share/Budget.xlsx is free.")
+  })
+}
+
 test "it won't start on a desk that's in use, or that holds the share" {
   with_budget_open(_ => {
     expect run_command("watch share --desk desk")
