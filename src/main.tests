@@ -520,6 +520,19 @@ test "a copy of a document that's dropped among the requests doesn't make its na
   })
 }
 
+test "nothing in the desk is taken for a document or a companion" {
+  name = each("status.txt", "state.json", "Bob.txt", "Please check - Bob.txt")
+  with_desk_inside([], () => {
+    ask("Bob", "Gone.xlsx")
+    put("desk/{each("", "requests/", "notices/")}.Bob.txt.swp")
+    wait(15s)
+    ask("Ann", name)
+    wait(15s)
+    expect status()
+      == ["Gone.xlsx: not found\n  1. Bob", "{name}: not found\n  1. Ann"].sorted().join("\n")
+  })
+}
+
 test "it won't start on a desk that's in use, or that holds the share" {
   with_budget_open(_ => {
     expect run_command("watch share --desk desk")
