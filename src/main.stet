@@ -93,12 +93,13 @@ fn watch(share: Path, habits: Habits, options: WatchOptions) -> u8 {
 
   turns = watcher.Turns { length: options.turn, local: zone.local(system.time_zone()) }
   desk = Desk.open(desk_path)
+  desk_stat = io.stat(desk_path)
   state = desk.load()
   patience = Patience { quiet: options.quiet, crash: options.crash, stale: options.stale }
   pace = Pace { poll: options.poll, rescan: options.rescan }
   _ = sockets.until_signal([:int, :term, :hup], 10s, () => {
     inbox = Inbox.new(desk.requests_path(), habits, options.quiet)
-    survey = Survey.new(share, habits, patience, pace, state.memory)
+    survey = Survey.new(share, desk_stat, habits, patience, pace, state.memory)
     watcher.run(desk, survey, inbox, state.line(), turns)
   })
 

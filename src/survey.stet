@@ -30,13 +30,14 @@ pub type Survey {
 
 pub fn Survey.new(
   share: Path,
+  desk: system.Stat?,
   habits: Habits,
   patience: Patience,
   pace: Pace,
   memory: Memory,
 ) -> Survey {
   tracker = Tracker.new(habits, patience, memory, Clock.now(), Clock.monotonic())
-  Survey { tree: Tree.new(share), tracker, share, habits, pace, feed: Feed.new(share) }
+  Survey { tree: Tree.new(share, desk), tracker, share, habits, pace, feed: Feed.new(share) }
 }
 
 // Begins a round. It waits for changes, and lists the folders that they were in.

@@ -1,6 +1,6 @@
 // What each folder of the share held when it was last listed. It only reads, and follows no link.
 import io
-import system { FileTime, FsError }
+import system { FileTime, FsError, Stat }
 import ./habits { Habits }
 import ./names
 
@@ -21,12 +21,13 @@ pub data Listing {
 
 pub type Tree {
   top: Path,
+  desk: Stat?,  // This folder is left out, wherever it is.
   pub readonly folders: Map<Text, Listing> = Map(),
   // The documents that listings have lost since `forget_gone`, by folder and then by name.
   pub readonly gone: Map<Text, Map<Text, Stamp>> = Map(),
 }
 
-pub fn Tree.new(top: Path) -> Tree { Tree { top } }
+pub fn Tree.new(top: Path, desk: Stat? = none) -> Tree { Tree { top, desk } }
 
 pub fn Tree.stamp_of(self, document: Str) -> Stamp? {
   listing = try @folders.get(names.folder_of(document))
@@ -114,7 +115,7 @@ pub fn Tree.refresh(edit self, habits: Habits, folders: [Text]) {
 
 // Lists one folder, and returns its new subfolders.
 fn Tree.list(edit self, top: io.Folder, habits: Habits, folder: Str) -> List<Text> {
-  entries = top.list(folder) catch e {
+  var entries = top.list(folder) catch e {
     match e.reason {
       :canceled => fail e
       // The folder above still names it, so it's tried again until that one has been listed.
@@ -126,6 +127,7 @@ fn Tree.list(edit self, top: io.Folder, habits: Habits, folder: Str) -> List<Tex
     }
   }
 
+  if @desk is some(desk) { entries.retain(entry => not entry.stat.is_same_file(desk)) }
   listing = listing_of(habits, folder, entries)
   before = replace(edit @folders.get_or_insert(folder, Listing {}), Listing {})
   for name, stamp in before.documents {
