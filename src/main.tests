@@ -676,6 +676,19 @@ test "a file with a notice's name is left alone in any other folder" {
   })
 }
 
+test "a link that's put in the desk's place isn't written through" {
+  with_share(["hr/status.txt", "Budget.xlsx"], () => {
+    _ = start_watcher()
+    move("desk", "moved")
+    main_host().run_function(() => file_details.make_symlink("share/hr", "desk"))
+    put("moved/requests/Ann.txt", "Budget.xlsx")
+    wait(15s)
+    expect read_file("share/hr/status.txt") == "contents"
+    expect main_host().run_function(() => io.list_names("share/hr")) == ["status.txt"]
+    expect read_file("moved/notices/Your turn - Ann.txt") is not none
+  })
+}
+
 fn crash(watcher: HostProcess) {
   if each(true, false) { watcher.signal(:kill) } else { power_loss() }
   _ = watcher.wait_for_exit(1s)
