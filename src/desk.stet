@@ -11,11 +11,9 @@ const state_name = "state.json"
 // `_lock` keeps a second watcher away. The system releases it however this process ends.
 pub unique type Desk { path: Path, _lock: io.Lock }
 
-// Whether this is a folder that was opened by the desk's path.
+// Whether this is the very folder that the watcher locked, whatever its path leads to by now.
 pub spec fn is_top_folder(folder: io.Folder) -> Bool {
-  any io.Folder.open_to_edit(path) returned top {
-    identical(top, folder) and any Desk.open(desk_path) returned _ { path == desk_path }
-  }
+  any io.Folder.lock(locked, _, _) returned _ { identical(locked, folder) }
 }
 
 pub spec fn is_notices_folder(folder: io.Folder) -> Bool {
