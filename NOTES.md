@@ -48,6 +48,7 @@
   taken back at once. A turn runs on while the document is only held or changed, with no companion.
 - Nobody is told while the line can't be saved, or an old notice can't be removed. While the share or
   the requests can't be read at all, the notices that are out stay as they are.
+- A desk that's renamed is still served, under its new name. If it's deleted, restart the watcher.
 - Nothing in a folder that can't be read is called free. Links in the share aren't followed, and nothing
   in the desk counts as a document.
 - A rename counts once the old name has stayed empty for the quiet time. If a new file takes the old

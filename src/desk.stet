@@ -8,8 +8,9 @@ import ./state { State }
 const board_name = "status.txt"
 const state_name = "state.json"
 
-// `_lock` keeps a second watcher away. The system releases it however this process ends.
-pub unique type Desk { path: Path, _lock: io.Lock }
+// `_lock` keeps a second watcher away. The system releases it however this process ends. `top` is
+// kept open, since a colleague may be able to put a link to another folder at `path`.
+pub unique type Desk { path: Path, top: io.Folder, _lock: io.Lock }
 
 // Whether this is the very folder that the watcher locked, whatever its path leads to by now.
 pub spec fn is_top_folder(folder: io.Folder) -> Bool {
@@ -29,9 +30,9 @@ pub Occupied is Shown {
 }
 
 pub fn Desk.open(path: Path) -> Desk {
-  folder = io.Folder.open_or_create(path)
-  lock = folder.lock(0s) catch io.Error { reason: :busy, .. } { fail Occupied {} }
-  desk = Desk { path, _lock: lock }
+  top = io.Folder.open_or_create(path)
+  lock = top.lock(0s) catch io.Error { reason: :busy, .. } { fail Occupied {} }
+  desk = Desk { path, top, _lock: lock }
   for name in ["requests", "notices"] { _ = desk.subfolder(name) }
   desk
 }
@@ -41,9 +42,8 @@ pub fn Desk.requests(self) -> io.Folder { @subfolder("requests") }
 
 // Colleagues can write here, so no link is followed, and a folder that they remove is made again.
 fn Desk.subfolder(self, name: Str) -> io.Folder {
-  top = io.Folder.open_to_edit(@path)
-  if not top.exists(name) { top.make_folders(name) }
-  top.subfolder(name)
+  if not @top.exists(name) { @top.make_folders(name) }
+  @top.subfolder(name)
 }
 
 pub data DamagedState { cause: json.Error }
@@ -53,16 +53,13 @@ pub DamagedState is Shown {
 }
 
 pub fn Desk.load(self) -> State {
-  top = io.Folder.open_to_read(@path)
-  saved = top.read(state_name) catch io.Error { reason: :missing, .. } { return State {} }
+  saved = @top.read(state_name) catch io.Error { reason: :missing, .. } { return State {} }
   json.decode_saved<State>(saved) catch cause { fail DamagedState { cause } }
 }
 
-pub fn Desk.save(self, state: State) {
-  io.Folder.open_to_edit(@path).save(state_name, json.encode(state))
-}
+pub fn Desk.save(self, state: State) { @top.save(state_name, json.encode(state)) }
 
-pub fn Desk.show_board(self, text: Str) { show(io.Folder.open_to_edit(@path), board_name, text) }
+pub fn Desk.show_board(self, text: Str) { show(@top, board_name, text) }
 
 pub fn Desk.post(self, notice: Notice) { show(@subfolder("notices"), notice.name, notice.text) }
 

@@ -37,7 +37,6 @@ claim never uses notices.your_turn except [watcher.Watcher.round]
 claim never uses files except [
   files.read,
   io.Folder.open_or_create,
-  io.Folder.open_to_edit,
   io.Folder.lock,
   io.Folder.make_folders,
   io.Folder.save,
