@@ -53,6 +53,11 @@ test "a program that only holds the files to save isn't taken to have crashed" {
   expect phases("hhhhsoooooo") == "ooooooooooo"
 }
 
+test "nor is one whose document someone else holds for a while" {
+  expect phases("oooohhhhoooooo") == "oooooooooooooo"
+  expect phases("oooohhhhohhhhoooooo") == "ooooooooooooooooooo"
+}
+
 test "a slow look doesn't count as quiet time" {
   start = Clock.monotonic()
   var session = Session.new(start)
