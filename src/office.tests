@@ -45,6 +45,7 @@ pub type Step =
   | open(Program)
   | close
   | save(gap: Seconds)  // The document and its companion are away for half this many seconds.
+  | look_in             // While its editor is idle, someone else holds it open for a while.
   | crash
   | remove_leftovers
   | use_bin  // From now on, the server moves each deleted companion to a recycle bin.
@@ -315,6 +316,7 @@ fn Office.act(edit self, step: Step) {
     :turn_to(title) => @at_hand = Int(title)
     :open(program) => @open(program)
     :close => @close(@at_hand)
+    :look_in => @look_in()
     :crash => @crash()
     :remove_leftovers => @remove_leftovers(@at_hand)
     :use_bin => @has_bin = true
@@ -361,6 +363,16 @@ fn Office.take_hold(edit self, paper: Int) {
 
 fn Office.let_go(edit self, paper: Int) {
   main_host().run_function(() => if @holds.swap_remove(paper) is some(file) { file.close() })
+}
+
+// As NOTES.md says, a hold that comes soon after a save is taken for the editor's own.
+fn Office.look_in(edit self) {
+  if @papers[@at_hand].editor is not some(editor) or editor.program.holds { return }
+  @pass(settling)
+  path = system.any_path("share/{@papers[@at_hand].path()}")
+  @holds[@at_hand] = main_host().run_function(() => io.open_to_write(path))
+  @pass(settling)
+  @let_go(@at_hand)
 }
 
 fn Office.delete_companion(self, path: Str) {
