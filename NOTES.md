@@ -7,8 +7,11 @@
   followed for a document that was open or waited for. Otherwise rule 1 can fail: the new name is free,
   though its editor's companion has the old one. Holding up a whole folder for such a companion would
   be safer, but every old leftover there would then stop its lines.
-- **Whose hold is it?** The kernel doesn't say which program holds a document. If a second one holds it
-  for the quiet time and lets go, an idle session becomes "probably free" after the crash time.
+- **Whose hold is it?** The kernel doesn't say which program holds a document. A hold is taken for
+  the editor's own if it begins within the quiet time of the opening, a save or the watcher's start, or
+  lasts through one. If it was really a second program's, and lasted the quiet time, rule 1 can fail: the
+  idle session becomes "probably free" after the crash time. Setting `--crash` as high as `--stale`
+  rules that out, but then every crash holds up its line for that long.
 - **Who used a turn?** A companion doesn't reliably say who opened a document, so any session that
   begins during a turn counts as using it. If a colleague slips in, the person whose turn it was is
   told so, and has to ask again.

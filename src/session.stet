@@ -32,11 +32,13 @@ pub type Session {
   // Its files have been held at every look since then, and haven't changed.
   pub readonly held_since: MonotonicTime? = none,
   pub readonly keeps_files_open: Bool = false,
+  // Since they last changed, its program has done without holding them for the quiet time.
+  pub readonly rests_unheld: Bool = false,
 }
 
 pub fn Session.new(active_at: MonotonicTime) -> Session {
   claim result.active_at == active_at and result.missing_since is none
-  claim result.held_since is none and not result.keeps_files_open
+  claim result.held_since is none and not result.keeps_files_open and not result.rests_unheld
 
   Session { active_at }
 }
@@ -62,8 +64,19 @@ pub fn Session.observe(edit self, signs: Signs, look: Look, patience: Patience) 
   spec is_stirred = signs.has_changed or (signs.is_there and old @missing_since is not none)
   claim @active_at == if is_stirred or signs.is_held { look.ended } else { old @active_at }
 
-  // Its program keeps files open if it has held them, unchanged, for the whole quiet time. That's
-  // forgotten if they change while they aren't held.
+  // Once it has been seen at rest with nothing held, a hold is someone else's, until its files
+  // change or it's stale anyway.
+  spec rest = look.began - old @active_at
+  claim @rests_unheld
+    == (not is_stirred
+      and if signs.is_held {
+        old @rests_unheld
+      } else {
+        rest < patience.stale and (old @rests_unheld or rest >= patience.quiet)
+      })
+
+  // Its program keeps files open if it has held them itself, unchanged, for the whole quiet time.
+  // That's forgotten if they change while they aren't held.
   claim @held_since
     == if not signs.is_held {
       none
@@ -77,6 +90,7 @@ pub fn Session.observe(edit self, signs: Signs, look: Look, patience: Patience) 
     == if signs.is_held {
       old @keeps_files_open
         or (not is_stirred
+          and not old @rests_unheld
           and old @held_since is some(since)
           and look.began - since >= patience.quiet)
     } else {
@@ -103,7 +117,7 @@ pub fn Session.observe(edit self, signs: Signs, look: Look, patience: Patience) 
   }
 
   has_come_back = signs.is_there and @missing_since is not none
-  @note_activity(signs.has_changed or has_come_back, signs.is_held, look, patience.quiet)
+  @note_activity(signs.has_changed or has_come_back, signs.is_held, look, patience)
   if signs.is_there {
     @missing_since = none
   } else if signs.was_touched or @missing_since is none {
@@ -119,13 +133,25 @@ pub fn Session.observe(edit self, signs: Signs, look: Look, patience: Patience) 
 
 // Some programs hold their files for the whole session, and others only while they save. Letting
 // go only points to a crash in the first kind, which holds them even when nothing is changing.
-fn Session.note_activity(edit self, has_changed: Bool, is_held: Bool, look: Look, quiet: Duration) {
+fn Session.note_activity(
+  edit self,
+  has_changed: Bool,
+  is_held: Bool,
+  look: Look,
+  patience: Patience,
+) {
+  if has_changed or (not is_held and look.has_waited(@active_at, patience.stale)) {
+    @rests_unheld = false
+  } else if not is_held and look.has_waited(@active_at, patience.quiet) {
+    @rests_unheld = true
+  }
+
   if has_changed or is_held { @active_at = look.ended }
   if not is_held {
     @held_since = none
     if has_changed { @keeps_files_open = false }
   } else if @held_since is some(since) and not has_changed {
-    if look.has_waited(since, quiet) { @keeps_files_open = true }
+    if look.has_waited(since, patience.quiet) and not @rests_unheld { @keeps_files_open = true }
   } else {
     @held_since = look.ended
   }

@@ -58,6 +58,11 @@ test "nor is one whose document someone else holds for a while" {
   expect phases("oooohhhhohhhhoooooo") == "ooooooooooooooooooo"
 }
 
+test "a hold counts again after a save, or once the session is a leftover anyway" {
+  expect phases("oooowhhhoooooo") == "ooooooooooooLL"
+  expect phases("ooooooooooooohhhhoooooo") == "ooooooooooooLooooooooLL"
+}
+
 test "a slow look doesn't count as quiet time" {
   start = Clock.monotonic()
   var session = Session.new(start)
