@@ -608,6 +608,21 @@ test "a shortened name that fits two documents frees neither, however old it is"
   })
 }
 
+test "a doubt between documents in two folders says which they are, and where the companion is" {
+  with_share(["a/Budget.xlsx", "a/~$Budget.xlsx"], () => {
+    _ = start_watcher()
+    ask("Ann", "a/Budget.xlsx")
+    wait(2s)
+    move("share/a", "share/old")
+    main_host().run_function(() => io.make_folders("share/a"))
+    put("share/a/Budget.xlsx")
+    wait(15s)
+    expect notice("Please check - Ann").lines()[0]
+      == "Whether a/Budget.xlsx is free is uncertain, as old/~$Budget.xlsx could belong to "
+        + "a/Budget.xlsx or old/Budget.xlsx."
+  })
+}
+
 test "a leftover gives a turn with a warning, and stays where it is" {
   with_share(["Budget.xlsx", "~$Budget.xlsx"], () => {
     _ = start_watcher("--stale 30s")
