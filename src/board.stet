@@ -14,13 +14,19 @@ pub fn describe(standing: Standing) -> Text {
       "probably free, as {names.name_of(found.companion)} is likely left over from a crash"
     :open(found) => "open in {found.program}"
     :uncertain(found) => {
-      fits = found.fits.map(path => names.name_of(path)).join(" or ")
+      is_one_folder =
+        found.fits.all(path => names.folder_of(path) == names.folder_of(found.companion))
+      fits = found.fits.map(path => shown(path, is_one_folder)).join(" or ")
       age = if found.phase is :live { "" } else { ", and is likely left over from a crash" }
-      "uncertain, as {names.name_of(found.companion)} could belong to {fits}{age}"
+      "uncertain, as {shown(found.companion, is_one_folder)} could belong to {fits}{age}"
     }
     :busy | :moving => "busy, or not yet seen to be quiet"
     :missing => "not found"
   }
+}
+
+fn shown(path: Str, is_folder_known: Bool) -> Str {
+  if is_folder_known { names.name_of(path) } else { path }
 }
 
 // Has a line for each document, with its queue below it.
