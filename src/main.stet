@@ -30,6 +30,13 @@ claim before io.Folder.save(folder, name, _, _, _) {
     or (desk.is_notices_folder(folder) and notices.has_heading(name))
 }
 
+// The only folders that are ever made are the desk and its own two.
+claim before io.Folder.make_folders(folder, name, _, _) {
+  desk.is_top_folder(folder) and name is "requests" | "notices"
+}
+
+claim never uses io.Folder.open_or_create except [desk.Desk.open]
+
 // Only a round tells anyone that it's their turn.
 claim never uses notices.your_turn except [watcher.Watcher.round]
 
