@@ -7,6 +7,9 @@
   followed for a document that was open or waited for. Otherwise rule 1 can fail: the new name is free,
   though its editor's companion has the old one. Holding up a whole folder for such a companion would
   be safer, but every old leftover there would then stop its lines.
+- **Should a rename to a temporary name be followed?** It isn't, since saves make those all the time.
+  So rule 1 fails for someone who asks for an open document that was renamed to, say, `~Budget.xlsx`.
+  Refusing requests for such names would prevent that.
 - **Whose hold is it?** The kernel doesn't say which program holds a document. A hold is taken for
   the editor's own if it begins within the quiet time of the opening, a save or the watcher's start, or
   lasts through one. If it was really a second program's, and lasted the quiet time, rule 1 can fail: the
@@ -14,7 +17,15 @@
   rules that out, but then every crash holds up its line for that long.
 - **Who used a turn?** A companion doesn't reliably say who opened a document, so any session that
   begins during a turn counts as using it. If a colleague slips in, the person whose turn it was is
-  told so, and has to ask again.
+  told so, and has to ask again. If a program with no companion opens it, the turn runs on, and its
+  notice still says "free". The other choice is to take the notice back and give the turn again later.
+- **Are recycle bins and snapshots part of the share?** Here they are. Their copies can make a name
+  unclear, and the line for a document that's deleted into a bin follows it there. A list of folders
+  to leave out would stop that.
+- **May everyone see every name?** The board and the notices name documents from the whole share, even
+  in folders that their reader can't open. Keeping those private takes a watcher and a desk for each.
+- **Should a restart remember a crash?** It forgets that a program let go, so a document that was
+  "probably free" can be "open" again until the stale time. That delays a line, but frees nothing.
 - **Does a likely crash leftover hold up the line?** Here it doesn't. The next person gets a turn,
   with a notice that says "probably free" and names the leftover.
 - **Does an uncertain name hold up the line?** Here it does, for every document that it fits, even
