@@ -16,7 +16,7 @@ pub fn read_content(bytes: [u8]) -> Content {
   first_line(Text.from_utf16(units))
 }
 
-// Windows-1252, which Notepad calls ANSI, is Latin-1 but for these, from 0x80 on.
+// Windows-1252, which Notepad calls ANSI, is Latin-1 but for these, from 0x80 on. Five are unused.
 const ansi_signs: List<Char> = "€�‚ƒ„…†‡ˆ‰Š‹Œ�Ž��‘’“”•–—˜™š›œ�žŸ".char_list()
 
 fn from_ansi(bytes: [u8]) -> Text {
