@@ -37,3 +37,14 @@ pub fn notice(name: Str) -> Text { read_file("desk/notices/{name}.txt") else "" 
 
 // Makes the documents survive a power failure. The requests are the watcher's to look after.
 pub fn sync_share() { main_host().run_function(() => io.sync_tree("share")) }
+
+// Saves as office programs do, by putting a new file in the old one's place.
+pub fn replace_with_copy(path: Str) {
+  put("{path}.tmp", "saved")
+  move("{path}.tmp", path)
+}
+
+pub fn kill(watcher: HostProcess) {
+  watcher.signal(:kill)
+  _ = watcher.wait_for_exit(1s)
+}

@@ -5,7 +5,10 @@ import server/scenarios {
   CommandResult, HostProcess, becomes_true, consistently, main_host, power_loss, read_file,
   run_command, set_disk_fault, start_command, wait, write_file,
 }
-import ./machine { ask, move, notice, notice_names, put, remove, start_watcher, status, sync_share }
+import ./machine {
+  ask, kill, move, notice, notice_names, put, remove, replace_with_copy, start_watcher, status,
+  sync_share,
+}
 import ./office { Program, Step, Steps, Title }
 
 with scenarios
@@ -756,6 +759,34 @@ test "an open document that's renamed before or during a restart is still open" 
     _ = start_watcher()
     expect consistently(30s, () => notice_names().is_empty())
     expect status() == "Final.xlsx: open in Excel\n  1. Ann"
+  })
+}
+
+// Ann waits for A.ods, which is open. Bob and Cy ask once it has become B.ods.
+fn expect_only_the_new_name_to_be_uncertain() {
+  for (person, document) in [("Bob", "B.ods"), ("Cy", "Old.ods")] { ask(person, document) }
+  expect consistently(15s, () => notice("Your turn - Bob") == "")
+  expect notice_names() == ["Please check - Bob.txt", "Your turn - Cy.txt"]
+  expect notice("Please check - Bob").lines()[0]
+    == "Whether B.ods is free is uncertain, as .~lock.A.ods# could belong to A.ods or B.ods."
+  remove("share/.~lock.A.ods#")
+  wait(15s)
+  expect notice("Your turn - Bob").starts_with("B.ods is free.")
+  expect notice("Please check - Ann").starts_with("A.ods can't be found.")
+}
+
+test "an open document that's saved and renamed unseen is uncertain under its new name" {
+  with_share(["Old.ods", "A.ods", ".~lock.A.ods#"], () => {
+    is_stopped = each(true, false)
+    if not is_stopped { main_host().edit_disk((edit disk) => disk.max_watches = 0) }
+    watcher = start_watcher()
+    ask("Ann", "A.ods")
+    wait(15s)
+    if is_stopped { kill(watcher) }
+    replace_with_copy("share/A.ods")
+    move("share/A.ods", "share/B.ods")
+    if is_stopped { _ = start_watcher() }
+    expect_only_the_new_name_to_be_uncertain()
   })
 }
 
