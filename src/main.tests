@@ -1,6 +1,7 @@
 // These tests run the real main on a simulated machine.
 import file_details
 import io
+import system
 import server/scenarios {
   CommandResult, HostProcess, becomes_true, consistently, main_host, power_loss, read_file,
   run_command, set_disk_fault, start_command, wait, write_file,
@@ -787,6 +788,105 @@ test "an open document that's saved and renamed unseen is uncertain under its ne
     move("share/A.ods", "share/B.ods")
     if is_stopped { _ = start_watcher() }
     expect_only_the_new_name_to_be_uncertain()
+  })
+}
+
+// Why the watcher doesn't see what happens.
+type Blindness = killed | power_cut | no_reports
+
+// What was known of the document before that.
+type Acquaintance = awaited | open | awaited_and_open | listed
+
+type Deed =
+  | save
+  | save_with_date(hours_off: i8)  // The editor's computer has the wrong time.
+  | rename
+  | rename_over_neighbor
+  | change_neighbor
+  | make_neighbor
+  | move_in_old_neighbor
+
+type Deeds = List<Deed> where it.size <= 5
+
+// The documents in share/d. `touched` has those that may have been the one that's being edited.
+data Folder { edited: Text, was_saved: Bool = false, touched: Set<Text> = Set() }
+
+fn Folder.act(edit self, deed: Deed, new_name: Text) {
+  path = "share/d/{@edited}"
+  match deed {
+    :save => replace_with_copy(path)
+    :save_with_date(hours_off) => {
+      replace_with_copy(path)
+      date = system.FileTime.of(Clock.now() + 1h * hours_off)
+      main_host().run_function(() => file_details.set_times(system.any_path(path), date, date))
+    }
+    :rename | :rename_over_neighbor => {
+      @edited = if deed is :rename { new_name } else { "Near.ods" }
+      move(path, "share/d/{@edited}")
+      @touched.retain(name => "share/d/{name}" != path)
+    }
+    :change_neighbor => put("share/d/Busy.ods", new_name)
+    :make_neighbor => put("share/d/{new_name}")
+    :move_in_old_neighbor => move("archive/{new_name}", "share/d/{new_name}")
+  }
+
+  if deed is :save | :save_with_date(_) { @was_saved = true }
+  if deed is :change_neighbor { @touched.add("Busy.ods") }
+  if deed is :make_neighbor | :move_in_old_neighbor { @touched.add(new_name) }
+}
+
+test "whatever happens unseen, the edited document isn't free, and an untouched one is" (
+  blindness: Blindness,
+  known: Acquaintance,
+  deeds: Deeds,
+  restarts_again: Bool,
+) {
+  set_time_limit(120s)
+  with_share(["d/A.ods", "d/Old.ods", "d/Near.ods", "d/Busy.ods", "d/Edited.ods"], () => {
+    for at in 0..deeds.size { write_file("archive/{at}.ODS", "contents") }
+    if blindness is :no_reports { main_host().edit_disk((edit disk) => disk.max_watches = 0) }
+    options = "--quiet 3s --rescan 5s"
+    var watcher = start_watcher(options)
+    is_open = known is :open | :awaited_and_open
+    if is_open { put("share/d/.~lock.A.ods#") }
+    if known is :awaited | :awaited_and_open { ask("Ann", "d/A.ods") }
+    wait(2s)
+    put("share/d/Edited.ods", "while the watcher could still see it")
+    wait(8s)
+
+    sync_share()
+    if blindness is :power_cut { power_loss() }
+    if blindness is not :no_reports { kill(watcher) }
+    if not is_open { put("share/d/.~lock.A.ods#") }
+    var folder = Folder { edited: "A.ods" }
+    for at, deed in deeds { folder.act(deed, "{at}.ODS") }
+    for path in ["d/Other.odt", "Elsewhere.ods"] { put("share/{path}") }
+    if blindness is not :no_reports { watcher = start_watcher(options) }
+
+    // A file that's unchanged can be traced, if the watcher knew which it was.
+    is_lost = folder.edited != "A.ods"
+      and (folder.was_saved or (known is :listed and blindness is not :no_reports))
+    others = ["Old.ods", "Edited.ods", "Other.odt", "Elsewhere.ods"].map(name => copy name)
+      + folder.touched.keys()
+    remove("desk/requests/Ann.txt")
+    for name in others + [folder.edited] { ask(name, name) }
+    for _ in 0..if restarts_again { 2 } else { 1 } {
+      expect consistently(12s, () => notice("Your turn - {folder.edited}") == "")
+      for name in others {
+        is_held_up = is_lost and folder.touched.has(name)
+        expect (notice("Your turn - {name}") == "") == is_held_up
+        expect notice("Please check - {name}").contains(".~lock.A.ods# could") == is_held_up
+      }
+
+      kill(watcher)
+      watcher = start_watcher(options)
+    }
+
+    remove("share/d/.~lock.A.ods#")
+    wait(8s)
+    for name in others + [folder.edited] {
+      expect notice("Your turn - {name}").contains("{name} is free.")
+    }
   })
 }
 
