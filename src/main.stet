@@ -13,7 +13,7 @@ import ./notices
 import ./session { Look, Patience }
 import ./survey { Pace, Survey }
 import ./tracker { Memory, News, Tracker }
-import ./tree { Tree }
+import ./tree { Tree, changed_at }
 import ./watcher
 
 // The only file that's ever removed is in the desk's folder of notices, has a notice's name, and
@@ -122,7 +122,14 @@ fn look(share: Path, habits: Habits, stale: Duration) -> u8 {
   var tracker = Tracker.new(habits, patience, Memory {}, Clock.now(), now)
   top = io.Folder.open_to_read(share)
   instant = Look { began: now, ended: now }
-  _ = tracker.observe(tree, News.none(), Set(), instant, path => holders.is_held(top, path))
+  _ = tracker.observe(
+    tree,
+    News.none(),
+    Set(),
+    instant,
+    path => holders.is_held(top, path),
+    path => changed_at(top, path),
+  )
   for line in board.lines(tracker, Line.new()) { Console.print(board.printable(line)) }
 
   problems = board.unreadable_folders(tree)

@@ -791,6 +791,27 @@ test "an open document that's saved and renamed unseen is uncertain under its ne
   })
 }
 
+test "so it is if its folder is renamed too, or if a desk from an older watcher is used" {
+  with_share(["d/Old.ods", "d/A.ods", "d/.~lock.A.ods#"], () => {
+    watcher = start_watcher()
+    kill(watcher)
+    if each(true, false) {
+      state = read_file("desk/state.json") else ""
+      (older, newer) = state.cut_text(`,"seen_at"`)
+      expect newer is not none
+      put("desk/state.json", older + "}}")
+    }
+
+    replace_with_copy("share/d/A.ods")
+    move("share/d/A.ods", "share/d/B.ods")
+    if each(true, false) { move("share/d", "share/e") }
+    _ = start_watcher()
+    for (person, document) in [("Bob", "B.ods"), ("Cy", "Old.ods")] { ask(person, document) }
+    wait(15s)
+    expect notice_names() == ["Please check - Bob.txt", "Your turn - Cy.txt"]
+  })
+}
+
 // Why the watcher doesn't see what happens.
 type Blindness = killed | power_cut | no_reports
 

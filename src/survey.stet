@@ -8,7 +8,7 @@ import ./holders
 import ./names
 import ./session { Look, Patience }
 import ./tracker { Event, Memory, News, Tracker }
-import ./tree { Tree }
+import ./tree { Tree, changed_at }
 
 pub data Pace {
   poll: Duration,    // the time between rounds
@@ -100,8 +100,15 @@ pub fn Survey.conclude(edit self, wanted: Set<Text>) -> List<Event> {
   top = io.Folder.open_to_read(@share)
   look = Look { began: @began, ended: Clock.monotonic() }
   news = replace(edit @news, News.none())
-  events = @tracker.observe(@tree, news, wanted, look, path => holders.is_held(top, path))
-  @tree.forget_gone()
+  events = @tracker.observe(
+    @tree,
+    news,
+    wanted,
+    look,
+    path => holders.is_held(top, path),
+    path => changed_at(top, path),
+  )
+  @tree.forget_changes()
   events
 }
 

@@ -1,13 +1,15 @@
 // Follows the share's sessions and documents from one look to the next. It uses no ports.
-part promises, renames
+part promises, renames, untraced
 
+import system { FileTime }
 import ./habits { Habits }
 import ./names
 import ./session { Evidence, Look, Patience, Phase, Session, Signs, Standing }
 import ./tree { Companion, Listing, Stamp, Tree }
 
 // A companion's session. A document stays in `documents` until the session closes, since it may be
-// missing from any one listing. `set_aside` has files that used to have a document's name.
+// missing from any one listing. `set_aside` has other files that its editor may have: those that
+// used to have a document's name, and those that a lost document may have become.
 // `folder_inode` tells a companion that moves with its folder from one that leaves it.
 type Pairing {
   program: Text,
@@ -22,11 +24,14 @@ type Pairing {
 fn Pairing.all_documents(self) -> List<Text> { @documents + @set_aside }
 
 // A document that has a session, is settling down after one, or is waited for. `stamp` is what it
-// had when it was last seen. While it's missing, `moved_to` is where it seems to have gone.
+// had when it was last seen, and `seen_at` is that listing's date. While it's missing, `moved_to`
+// is where it seems to have gone.
 type Document {
   stamp: Stamp?,
+  seen_at: FileTime?,
   stirred_at: MonotonicTime,
   moved_to: Text? = none,
+  loss: Loss? = none,
   // those that have just given up its name, until a session claims them
   old_files: List<Text> = [],
   is_there: Bool = true,
@@ -70,9 +75,13 @@ pub type Tracker {
   documents: Map<Text, Document> = Map(),
 }
 
-// What a listing can't tell the next run: which file each document was, in case it's renamed
-// meanwhile, and which documents each companion belongs to, in case they already have been.
-pub data Memory { stamps: Map<Text, Stamp> = Map(), sessions: List<KnownSession> = [] }
+// What a listing can't tell the next run: which file each document was and when, in case it's
+// renamed meanwhile, and which documents each companion belongs to, in case they already have been.
+pub data Memory {
+  stamps: Map<Text, Stamp> = Map(),
+  sessions: List<KnownSession> = [],
+  seen_at: Map<Text, FileTime> = Map(),
+}
 
 pub data KnownSession {
   companion: Text,
@@ -93,10 +102,16 @@ pub fn Tracker.new(
   var tracker = Tracker { habits, patience, starting_at: date }
   for path in memory.stamps.keys()
       + memory.sessions.flat_map(known => known.documents + known.set_aside) {
-    tracker.documents[path] = Document { stamp: memory.stamps.get(path), stirred_at: now }
+    (stamp, seen_at) = (memory.stamps.get(path), memory.seen_at.get(path))
+    tracker.documents[path] = Document { stamp, seen_at, stirred_at: now }
   }
 
   for known in memory.sessions {
+    // Older desks don't say when a document was seen, but it was there with its companion.
+    for path in known.documents {
+      tracker.documents[path].seen_at = memory.seen_at.get(path) else known.stamp.modified
+    }
+
     tracker.pairings[known.companion] = Pairing {
       program: known.program,
       stamp: known.stamp,
@@ -114,6 +129,7 @@ pub fn Tracker.memory(self) -> Memory {
   var memory = Memory {}
   for path, document in @documents {
     if document.stamp is some(stamp) { memory.stamps[path] = stamp }
+    if document.seen_at is some(date) { memory.seen_at[path] = date }
   }
 
   for companion, pairing in @pairings {
@@ -167,7 +183,7 @@ pub fn Tracker.new_stamps(self, wanted: Set<Text>, tree: Tree) -> Set<Stamp> {
 }
 
 // Takes in one look at the share, and returns what has changed. `is_held` says whether a program
-// has a file locked or open for writing.
+// has a file locked or open for writing, and `changed_at` gives a file's ctime.
 pub fn Tracker.observe(
   edit self,
   tree: Tree,
@@ -175,6 +191,7 @@ pub fn Tracker.observe(
   wanted: Set<Text>,
   look: Look,
   is_held: fn(Str) -> Bool,
+  changed_at: fn(Str) -> FileTime?,
 ) -> List<Event> {
   // Every session counts toward the standing of each of its documents.
   claim every _, pairing in @pairings {
@@ -214,7 +231,7 @@ pub fn Tracker.observe(
     }
   }
 
-  @match_up(tree, news, wanted, look, is_held)
+  @match_up(tree, news, wanted, look, is_held, changed_at)
   spec paired = @pairings
   @observe_sessions(tree, news, look, is_held)
   spec observed = @pairings
@@ -239,6 +256,7 @@ fn Tracker.match_up(
   wanted: Set<Text>,
   look: Look,
   is_held: fn(Str) -> Bool,
+  changed_at: fn(Str) -> FileTime?,
 ) {
   claim pairs_all(@pairings, tree)
   claim only_adds(old @pairings, @pairings)
@@ -256,6 +274,9 @@ fn Tracker.match_up(
   prove only_adds(listed, @pairings)
   @set_aside_old_files(tree, look)
   prove only_adds(listed, @pairings)
+  @note_losses(tree, news, look, changed_at)
+  @set_aside_suspects(tree, look)
+  prove only_adds(listed, @pairings)
   if @starting_at.take() is some(now) { @backdate_sessions(tree, now, look) }
   prove only_adds(listed, @pairings)
 }
@@ -264,7 +285,8 @@ fn Tracker.track(edit self, path: Str, tree: Tree, look: Look) {
   claim if moves_fit(old @documents, tree) { moves_fit(@documents, tree) }
 
   if @documents.has(path) { return }
-  @documents[path] = Document { stamp: tree.last_stamp_of(path), stirred_at: look.ended }
+  (stamp, seen_at) = (tree.last_stamp_of(path), tree.last_date_of(path))
+  @documents[path] = Document { stamp, seen_at, stirred_at: look.ended }
 }
 
 fn Tracker.pair_companions(edit self, tree: Tree, look: Look) {
@@ -514,7 +536,7 @@ fn Tracker.judge_documents(edit self, wanted: Set<Text>, look: Look) -> List<Eve
 
   var events = List<Event>()
   evidence = @evidence_by_document()
-  arriving = Set.of(@documents.filter_map((_, document) => document.moved_to))
+  arriving = @possible_new_names(evidence)
   for path, edit document in @documents {
     invariant every other, judged in @documents {
       _rest.has(other)

@@ -2,6 +2,7 @@ import file_details
 import io
 import system { FakeDisk, FileTime }
 import tasks
+import ./tree { changed_at }
 
 with Fs, Disk, FileInfo, FileControl = FakeDisk.new()
 
@@ -45,13 +46,22 @@ fn Rig.looks(edit self, count: Int, document: Str) -> Text {
     @tree.refresh_all(Habits.built_in())
     look = Look { began: Clock.monotonic(), ended: Clock.monotonic() }
     news = replace(edit @news, News.none())
-    for event in @tracker.observe(@tree, news, @wanted, look, path => @held.has(path)) {
+    top = io.Folder.open_to_read("share")
+    events = @tracker.observe(
+      @tree,
+      news,
+      @wanted,
+      look,
+      path => @held.has(path),
+      path => changed_at(top, path),
+    )
+    for event in events {
       :renamed(from, to) = event else continue
       @renames.push("{from} -> {to}")
       if @wanted.swap_remove(from) { @wanted.add(to) }
     }
 
-    @tree.forget_gone()
+    @tree.forget_changes()
     letters.add(match @tracker.standing(document) {
       :free => "F"
       :leftover(_) => "L"
@@ -474,4 +484,75 @@ test "a file stays set aside when a save remakes the companion as their folder m
   put(["d/~$a.xlsx"], "again")
   watch.rename("d", "e", true)
   expect watch.looks(9, "e/b.xlsx") == "mmm??????"
+}
+
+// Saves an open document and renames it, with no report.
+fn Rig.lose(edit self, from: Str, to: Str) {
+  put([from], "saved as {to}")
+  @rename(from, to, false)
+}
+
+test "a lost document's suspects wait for the quiet time, and then until its companion goes" {
+  put(["a.xlsx", "~$a.xlsx", "b.xlsx"])
+  var watch = rig(["a.xlsx", "b.xlsx"])
+  expect watch.looks(4, "b.xlsx") == "bbbF"
+  watch.lose("a.xlsx", "b.xlsx")
+  expect watch.looks(5, "b.xlsx") == "mmm??" and watch.looks(1, "a.xlsx") == "o"
+  if each(true, false) { put(["a.xlsx"], "new") }
+  expect watch.looks(5, "b.xlsx") == "?????"
+  remove("~$a.xlsx")
+  expect watch.looks(4, "b.xlsx") == "???F" and watch.renames.is_empty()
+}
+
+test "a document that changes during another's save isn't held up by it" {
+  put(["a.xlsx", "~$a.xlsx"])
+  var watch = rig(["b.xlsx"])
+  _ = watch.looks(1, "a.xlsx")
+  remove("a.xlsx")
+  put(["b.xlsx"])
+  expect watch.looks(3, "b.xlsx") == "mmm"
+  put(["a.xlsx"], "saved")
+  expect watch.looks(2, "b.xlsx") == "FF"
+}
+
+test "nor is it by a document that had no companion, or by a save's temporary file" {
+  put(["a.xlsx", "c.xlsx", "~$c.xlsx"])
+  var watch = rig(["a.xlsx", "b.xlsx", "README"])
+  _ = watch.looks(1, "a.xlsx")
+  watch.rename("c.xlsx", "1F2E3D4C", true)
+  put(["c.xlsx"], "saved")
+  _ = watch.looks(1, "a.xlsx")
+  for path in ["a.xlsx", "1F2E3D4C"] { remove(path) }
+  _ = watch.looks(5, "a.xlsx")
+  put(["b.xlsx", "README"])
+  expect watch.looks(4, each("b.xlsx", "README")) == "bbbF"
+}
+
+test "a suspect is still held up when it's renamed again, traced or not" {
+  put(["a.xlsx", "~$a.xlsx", "d/other"])
+  is_reported = each(true, false)
+  last = if is_reported { "d/c.xlsx" } else { "c.xlsx" }
+  var watch = rig([copy last])
+  _ = watch.looks(1, "a.xlsx")
+  watch.lose("a.xlsx", "b.xlsx")
+  _ = watch.looks(each(1, 5), "b.xlsx")
+  if is_reported { watch.rename("b.xlsx", last, true) } else { watch.lose("b.xlsx", last) }
+  expect watch.looks(9, last).trim_start_chars("m").trim_chars("?") == ""
+  expect watch.looks(1, last) == "?"
+}
+
+test "a document can be lost after it was traced, set aside, or taken for a leftover's" {
+  put(["a.xlsx", "~$a.xlsx", "d/other"])
+  (place, last) = each(("d/b.xlsx", "d/c.xlsx"), ("b.xlsx", "c.xlsx"), ("a.xlsx", "c.xlsx"))
+  if place == "a.xlsx" {
+    for path in ["a.xlsx", "~$a.xlsx"] { set_age(path, 2h) }
+  }
+
+  var watch = rig([copy last])
+  _ = watch.looks(1, "a.xlsx")
+  if place != "a.xlsx" { watch.rename("a.xlsx", place, true) }
+  if place == "b.xlsx" { put(["a.xlsx"], "new") }
+  _ = watch.looks(each(1, 5), place)
+  watch.lose(place, last)
+  expect watch.looks(6, last) == "mmm???"
 }

@@ -1,4 +1,5 @@
 // What each folder of the share held when it was last listed. It only reads, and follows no link.
+import file_details
 import io
 import system { FileTime, FsError, Stat }
 import ./habits { Habits }
@@ -11,20 +12,27 @@ pub data Stamp { inode: Int, size: Int, modified: FileTime }
 pub data Companion { program: Text, stamp: Stamp, fits: List<Text> = [] }
 
 // Its maps are by name, and `subfolders` gives each one's inode. If the folder couldn't be listed,
-// `failure` says why, and the rest is what it held before.
+// `failure` says why, and the rest is what it held before. `date` is from the disk's own clock, and
+// any document that's made, changed or moved there after the listing has a later ctime.
 pub data Listing {
   documents: Map<Text, Stamp> = Map(),
   companions: Map<Text, Companion> = Map(),
   subfolders: Map<Text, Int> = Map(),
+  date: FileTime? = none,
   failure: FsError? = none,
 }
+
+// How a folder has changed since its listing of `before`: `fresh` has the names of its new and
+// changed documents. Nothing is known if there was no such listing.
+data Update { before: FileTime?, fresh: Set<Text> = Set() }
 
 pub type Tree {
   top: Path,
   desk: Stat?,  // This folder is left out, wherever it is.
   pub readonly folders: Map<Text, Listing> = Map(),
-  // The documents that listings have lost since `forget_gone`, by folder and then by name.
+  // The documents that listings have lost since `forget_changes`, by folder and then by name.
   pub readonly gone: Map<Text, Map<Text, Stamp>> = Map(),
+  updates: Map<Text, Update> = Map(),  // for each folder that has been listed since then
 }
 
 pub fn Tree.new(top: Path, desk: Stat? = none) -> Tree { Tree { top, desk } }
@@ -39,7 +47,35 @@ pub fn Tree.last_stamp_of(self, document: Str) -> Stamp? {
   @stamp_of(document) else @gone.get(names.folder_of(document))?.get(names.name_of(document))
 }
 
-pub fn Tree.forget_gone(edit self) { @gone.clear() }
+// Returns the date of the last listing that had this document, if it's there or has only just gone.
+pub fn Tree.last_date_of(self, document: Str) -> FileTime? {
+  folder = names.folder_of(document)
+  if @stamp_of(document) is not none { return @folders[folder].date }
+  if @last_stamp_of(document) is none { none } else { @updates.get(folder)?.before }
+}
+
+// Returns the folder's documents with this extension that may have been made, changed or moved
+// since `forget_changes`. With no earlier listing to compare, it's those changed after `since`.
+pub fn Tree.fresh_in(
+  self,
+  folder: Str,
+  extension: Str,
+  since: FileTime,
+  changed_at: fn(Str) -> FileTime?,
+) -> List<Text> {
+  update = @updates.get(folder) else return []
+  listing = @folders.get(folder) else return []
+  is_first = update.before is none
+  paths = (if is_first { listing.documents.keys() } else { update.fresh.keys() })
+    .filter(name => names.extension(name) == extension and not names.is_scratch(name))
+    .map(name => names.join(folder, name))
+  paths.filter(path => not is_first or changed_at(path) is not some(date) or date > since)
+}
+
+pub fn Tree.forget_changes(edit self) {
+  @gone.clear()
+  @updates.clear()
+}
 
 pub fn Tree.companion_at(self, path: Str) -> read Companion? {
   listing = try @folders.get(names.folder_of(path))
@@ -115,6 +151,7 @@ pub fn Tree.refresh(edit self, habits: Habits, folders: [Text]) {
 
 // Lists one folder, and returns its new subfolders.
 fn Tree.list(edit self, top: io.Folder, habits: Habits, folder: Str) -> List<Text> {
+  folder_date = changed_at(top, folder)
   var entries = top.list(folder) catch e {
     match e.reason {
       :canceled => fail e
@@ -128,8 +165,16 @@ fn Tree.list(edit self, top: io.Folder, habits: Habits, folder: Str) -> List<Tex
   }
 
   if @desk is some(desk) { entries.retain(entry => not entry.stat.is_same_file(desk)) }
-  listing = listing_of(habits, folder, entries)
+  var listing = listing_of(habits, folder, entries)
+  listing.date = folder_date.map(date => date_of(top, folder, date, entries))
   before = replace(edit @folders.get_or_insert(folder, Listing {}), Listing {})
+  edit update = @updates.get_or_insert(folder, Update { before: before.date })
+  if update.before is not none {
+    for name, stamp in listing.documents {
+      if before.documents.get(name) != stamp { update.fresh.add(name) }
+    }
+  }
+
   for name, stamp in before.documents {
     if not listing.documents.has(name) { @gone.get_or_insert(folder, Map())[name] = stamp }
   }
@@ -147,9 +192,24 @@ fn Tree.forget(edit self, start: Str) {
   var pending: List<Text> = [start]
   while pending.pop() is some(folder) {
     listing = @folders.swap_remove(folder) else continue
+    if not @updates.has(folder) { @updates[folder] = Update { before: listing.date } }
     for name, _ in listing.subfolders { pending.push(names.join(folder, name)) }
     for name, stamp in listing.documents { @gone.get_or_insert(folder, Map())[name] = stamp }
   }
+}
+
+// Returns a file's ctime, if it can be read. Unlike its stamp, that's renewed by a rename, and a
+// colleague's computer can't set it.
+pub fn changed_at(top: io.Folder, path: Str) -> FileTime? {
+  (file_details.metadata_in(top, path) catch _ { none })?.changed
+}
+
+// Writing a file in place doesn't renew its folder's date, so the last such write counts too.
+fn date_of(top: io.Folder, folder: Str, folder_date: FileTime, entries: [io.Entry]) -> FileTime {
+  written = entries.filter(entry => entry.stat.kind is :file and entry.stat.modified > folder_date)
+  latest = written.max_by(entry => entry.stat.modified) else return folder_date
+  changed = changed_at(top, names.join(folder, latest.name)) else return folder_date
+  if changed < latest.stat.modified { changed } else { latest.stat.modified }
 }
 
 fn listing_of(habits: Habits, folder: Str, entries: [io.Entry]) -> Listing {
