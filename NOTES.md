@@ -1,12 +1,10 @@
 # Notes
 
 ## Open questions
-- **What if a rename can't be traced?** A rename that the kernel doesn't report is only followed if the
-  file is listed, unchanged, under both names. It isn't reported on a network disk, while the watcher
-  is down, or in the instant after its folder is renamed. While the watcher is down, it's also only
-  followed for a document that was open or waited for. Otherwise rule 1 can fail: the new name is free,
-  though its editor's companion has the old one. Holding up a whole folder for such a companion would
-  be safer, but every old leftover there would then stop its lines.
+- **Should a leftover whose document has gone hold up its neighbors?** Here it does, like an open one,
+  since its editor may only have been idle, and a deletion looks just like an untraced rename. So until
+  someone removes the companion that the notice names, each document of that kind that changes in its
+  folder becomes uncertain.
 - **Should a rename to a temporary name be followed?** It isn't, since saves make those all the time.
   So rule 1 fails for someone who asks for an open document that was renamed to, say, `~Budget.xlsx`.
   Refusing requests for such names would prevent that.
@@ -70,6 +68,14 @@
   file is then uncertain until that companion goes. A rename to a hidden, temporary or backup name
   isn't followed. If no listing shows the new file before its folder is renamed, the line may follow
   the old one.
+- A rename that the kernel doesn't report is traced if the file is listed, unchanged, under both names.
+  A line only follows a rename that's traced.
+- If a document with a companion stays away for the quiet time and isn't traced, each document beside it
+  with the same extension that may have been made, changed or moved since it was last seen is uncertain
+  until that companion goes, even if the document returns. Meanwhile they're busy, and a turn for one is
+  taken back. What happened while the watcher was down is judged by ctime, so new permissions count too.
+- A companion that came while the watcher was down, within the stale time, and fits no document is taken
+  for such a document's, last seen at the companion's date. Any other that fits none holds up nothing.
 - A document that's replaced by one whose name differs only in case counts as renamed.
 - A companion that's moved out of its folder without its document, as into a recycle bin, has gone.
 - Once a companion has fitted several documents, they're all uncertain until it goes, apart from one

@@ -132,6 +132,18 @@ pub fn Habits.program_of(self, name: Str) -> Text? {
 
 pub fn Habits.is_companion(self, name: Str) -> Bool { @program_of(name) is not none }
 
+// Returns the names of the documents that would have this companion. An ellipsis stands for what
+// Word may have dropped.
+pub fn Habits.documents_of(self, companion: Str) -> List<Text> {
+  habit = @rows.first_where(each => each.could_name(companion.lower_ascii())) else return []
+  middle = companion[habit.prefix.size..companion.size - habit.suffix.size]
+  match habit.part {
+    :stem if not habit.extensions.is_empty() => habit.extensions.map(each => "{middle}.{each}")
+    :short if shortened("x{middle}") == middle or shortened("xx{middle}") == middle => ["…{middle}"]
+    :whole | :stem | :short => [copy middle]
+  }
+}
+
 // Returns the `names.key` of each companion that this document could have.
 pub fn Habits.companion_keys(self, document: Str) -> List<Text> {
   var keys = List<Text>()

@@ -74,3 +74,13 @@ test "however a row is written, it's either refused or finds what its author mea
 
   expect ["May.book", "May.sums"].all(name => habits.companion_keys(name).has("may.lck"))
 }
+
+fn documents_of(companion: Str) -> Text { Habits.built_in().documents_of(companion).join(" ") }
+
+test "a companion's name says what its document is called" {
+  expect documents_of(each(".~lock.Café.ODS#", "~$Café.ODS", ".#Café.ODS")) == "Café.ODS"
+  expect documents_of("Stock.LDB") == "Stock.mdb Stock.mde"
+  expect documents_of("~$Plan.docx") == "Plan.docx"
+  expect documents_of("~$port2027.docx") == "…port2027.docx"
+  expect documents_of("Plan.docx") == ""
+}

@@ -66,11 +66,13 @@ pub type Event =
   | changed(document: Text, before: Standing, after: Standing)
   | renamed(from: Text, to: Text)
 
+// The date of the first look, and what the last run left.
+data Start { date: Moment, memory: Memory }
+
 pub type Tracker {
   habits: Habits,
   patience: Patience,
-  // The date of the first look, until that has been made.
-  starting_at: Moment?,
+  start: Start?,  // until the first look has been made
   pairings: Map<Text, Pairing> = Map(),
   documents: Map<Text, Document> = Map(),
 }
@@ -81,6 +83,7 @@ pub data Memory {
   stamps: Map<Text, Stamp> = Map(),
   sessions: List<KnownSession> = [],
   seen_at: Map<Text, FileTime> = Map(),
+  has_looked: Bool = false,  // If so, a companion that isn't among the sessions has come since.
 }
 
 pub data KnownSession {
@@ -99,7 +102,7 @@ pub fn Tracker.new(
   date: Moment,
   now: MonotonicTime,
 ) -> Tracker {
-  var tracker = Tracker { habits, patience, starting_at: date }
+  var tracker = Tracker { habits, patience, start: Start { date, memory } }
   for path in memory.stamps.keys()
       + memory.sessions.flat_map(known => known.documents + known.set_aside) {
     (stamp, seen_at) = (memory.stamps.get(path), memory.seen_at.get(path))
@@ -126,7 +129,7 @@ pub fn Tracker.new(
 }
 
 pub fn Tracker.memory(self) -> Memory {
-  var memory = Memory {}
+  var memory = Memory { has_looked: true }
   for path, document in @documents {
     if document.stamp is some(stamp) { memory.stamps[path] = stamp }
     if document.seen_at is some(date) { memory.seen_at[path] = date }
@@ -274,10 +277,13 @@ fn Tracker.match_up(
   prove only_adds(listed, @pairings)
   @set_aside_old_files(tree, look)
   prove only_adds(listed, @pairings)
+  start = @start.take()
+  if start is some(first) { @pair_unseen_documents(first, tree, look, changed_at) }
+  prove only_adds(listed, @pairings)
   @note_losses(tree, news, look, changed_at)
   @set_aside_suspects(tree, look)
   prove only_adds(listed, @pairings)
-  if @starting_at.take() is some(now) { @backdate_sessions(tree, now, look) }
+  if start is some(first) { @backdate_sessions(tree, first.date, look) }
   prove only_adds(listed, @pairings)
 }
 

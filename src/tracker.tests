@@ -556,3 +556,18 @@ test "a document can be lost after it was traced, set aside, or taken for a left
   watch.lose(place, last)
   expect watch.looks(6, last) == "mmm???"
 }
+
+test "a companion that fits no document only holds others up if it came while the watcher was down" {
+  put(["old.xlsx", "~$known.xlsx"])
+  var watch = rig(["old.xlsx", "b.xlsx"])
+  _ = tasks.sleep(1s)
+  put(["b.xlsx"])
+  expect watch.looks(4, "b.xlsx") == "bbbF"
+  watch = rig(["old.xlsx", "b.xlsx"], watch.tracker.memory())
+  expect watch.looks(4, "b.xlsx").ends_with("F")
+
+  put(["~$a.xlsx", "~$a.pptx", "c.xlsx"])
+  watch = rig(["old.xlsx", "b.xlsx"], watch.tracker.memory())
+  expect watch.looks(5, "c.xlsx") == "bbb??" and watch.looks(1, each("old.xlsx", "b.xlsx")) == "F"
+  expect watch.tracker.strays() == ["~$a.pptx", "~$known.xlsx"]
+}

@@ -6,6 +6,37 @@ part of tracker
 // the documents that it may have become, until its sessions have set them aside.
 type Loss { since: MonotonicTime, suspects: Set<Text> = Set() }
 
+// A document can be opened and renamed while the watcher is down, which leaves only a new companion
+// that fits nothing. If there's a file that it may have become, it's lost like any other.
+fn Tracker.pair_unseen_documents(
+  edit self,
+  start: Start,
+  tree: Tree,
+  look: Look,
+  changed_at: fn(Str) -> FileTime?,
+) {
+  claim only_adds(old @pairings, @pairings)
+  claim if moves_fit(old @documents, tree) { moves_fit(@documents, tree) }
+
+  if not start.memory.has_looked { return }
+  known = Set.of(start.memory.sessions.map(each => each.stamp))
+  for companion in @strays() {
+    stamp = tree.companion_at(companion)?.stamp else continue
+    opened_at = (changed_at(companion) else stamp.modified).moment()
+    if known.has(stamp) or start.date - opened_at >= @patience.stale { continue }
+
+    // The rename may have come in the same tick of the disk's clock.
+    seen_at = FileTime.of(opened_at - 1us)
+    folder = names.folder_of(companion)
+    for name in @habits.documents_of(names.name_of(companion)) {
+      if tree.fresh_in(folder, names.extension(name), seen_at, changed_at).is_empty() { continue }
+      path = names.join(folder, name)
+      @documents[path] = Document { stamp: none, seen_at, stirred_at: look.ended, is_there: false }
+      pair(edit @pairings, companion, [path])
+    }
+  }
+}
+
 fn Tracker.note_losses(
   edit self,
   tree: Tree,
