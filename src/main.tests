@@ -317,6 +317,20 @@ test "a name that begins with # is an ordinary one, for a document or a request"
   })
 }
 
+test "a request for an open document's temporary name is refused" {
+  with_budget_open(_ => {
+    ask("Ann", "Budget.xlsx")
+    wait(15s)
+    move("share/Budget.xlsx", "share/~Budget.xlsx")
+    ask("Bob", "~Budget.xlsx")
+    wait(15s)
+    expect notice_names() == ["Please check - Bob.txt"]
+    expect notice("Please check - Bob").lines()[0]
+      == "Your request isn't in line, as ~Budget.xlsx is a hidden, temporary or backup name."
+    expect status() == "Budget.xlsx: open in Excel\n  1. Ann"
+  })
+}
+
 test "a request that's corrected to the new name keeps its place, however soon that is" {
   with_budget_open(_ => {
     for person in ["Zoe", "Ann"] { ask(person, "Budget.xlsx") }
