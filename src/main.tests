@@ -1,16 +1,19 @@
 // These tests run the real main on a simulated machine.
 import file_details
 import io
+import json
 import system
 import server/scenarios {
   CommandResult, HostProcess, becomes_true, consistently, main_host, power_loss, read_file,
   run_command, set_disk_fault, start_command, wait, write_file,
 }
+import ./line { Outcome, Request }
 import ./machine {
   ask, kill, move, notice, notice_names, put, remove, replace_with_copy, start_watcher, status,
   sync_share,
 }
 import ./office { Program, Step, Steps, Title }
+import ./state { Place, State }
 
 with scenarios
 
@@ -328,6 +331,39 @@ test "a request for an open document's temporary name is refused" {
     expect notice("Please check - Bob").lines()[0]
       == "Your request isn't in line, as ~Budget.xlsx is a hidden, temporary or backup name."
     expect status() == "Budget.xlsx: open in Excel\n  1. Ann"
+  })
+}
+
+// Leaves the desk as a watcher from before would have, with Bob in line for `document`.
+fn write_desk_with_place(asked: Str, document: Str, outcome: Outcome? = none) {
+  write_file("desk/requests/Bob.txt", asked)
+  dropped = main_host()
+    .run_function(() => file_details.metadata_of(io.open("desk/requests/Bob.txt")).changed)
+  place = Place { request: Request { name: "Bob.txt", asked, dropped }, document, outcome }
+  write_file("desk/state.json", json.encode(State { places: [place] }))
+}
+
+test "whatever an open document is renamed to, whoever asks for that is in its line or refused" {
+  set_time_limit(120s)
+  names = "~B.xlsx .B.xlsx #B.xlsx# B.xlsx~ B.TMP B.temp B.bak B.wbk B.xlk B~.xlsx".words().list()
+  name = copy names[each(0..names.size)]
+  way = each("by name", "by path", "with a space", "beforehand", "at an older desk")
+  with_share(["d/Budget.xlsx", "d/~$Budget.xlsx"], () => {
+    if way == "at an older desk" { write_desk_with_place(name, "d/{name}") }
+    _ = start_watcher("--quiet 2s")
+    if way == "beforehand" { ask("Bob", name) }
+    wait(2s)
+    move("share/d/Budget.xlsx", "share/d/{name}")
+    if way == "by name" { ask("Bob", name.lower_ascii()) }
+    if way == "by path" { ask("Bob", "S:\\d\\{name}") }
+    if way == "with a space" { ask("Bob", "\" {name} \"") }
+    expect consistently(6s, () => notice("Your turn - Bob") == "")
+    if name == "B~.xlsx" {
+      expect status() == "d/{name}: open in Excel\n  1. Bob"
+    } else {
+      expect status() == "d/Budget.xlsx: open in Excel"
+      expect notice("Please check - Bob").contains("hidden, temporary or backup name")
+    }
   })
 }
 
