@@ -5,9 +5,6 @@
   since its editor may only have been idle, and a deletion looks just like an untraced rename. So until
   someone removes the companion that the notice names, each document of that kind that changes in its
   folder becomes uncertain.
-- **Should a rename to a temporary name be followed?** It isn't, since saves make those all the time.
-  So rule 1 fails for someone who asks for an open document that was renamed to, say, `~Budget.xlsx`.
-  Refusing requests for such names would prevent that.
 - **Whose hold is it?** The kernel doesn't say which program holds a document. A hold is taken for
   the editor's own if it begins within the quiet time of the opening, a save or the watcher's start, or
   lasts through one. If it was really a second program's, and lasted the quiet time, rule 1 can fail: the
@@ -51,6 +48,8 @@
 - Only a request's first line that isn't blank is read. Case doesn't matter. A partial path has to fit
   one document, and a full path from a colleague's computer counts only for its file name. A request
   that isn't in Unicode is read as Windows-1252.
+- A request for a hidden, temporary or backup name is refused, whether or not there's such a file. Those
+  begin with `.` or `~`, end with `~`, have `#` at both ends, or are .tmp, .temp, .bak, .wbk or .xlk files.
 - Someone can wait for a path that doesn't exist yet, unless a document elsewhere has that file name.
   When a document appears that their words fit, they're in its line, with the place that they had.
 - Hidden files, backups and companions in `requests` are ignored. A link, a folder, or a name of over

@@ -51,6 +51,7 @@ pub fn path_of(asked: Str) -> Text {
 pub type Answer =
   | found(Text)
   | unclear(List<Text>)  // These have that file name, but the request doesn't single one out.
+  | scratch  // It's a name that no rename is followed to, so its session can't be known.
   | nothing
 
 // The documents that some requests could mean, by the key of their file name.
@@ -85,7 +86,9 @@ fn Candidates.consider(edit self, folder: Str, name: Str) {
 // counts for its file name. Names that have the same `destination` are one document's.
 pub fn Candidates.resolve(self, asked: Str, destination: fn(Str) -> Text) -> Answer {
   path = path_of(asked)
-  namesakes = @by_name.get(names.key(names.name_of(path))) else return :nothing
+  name_key = names.key(names.name_of(path))
+  if names.is_scratch(name_key) { return :scratch }
+  namesakes = @by_name.get(name_key) else return :nothing
   if namesakes.is_empty() { return :nothing }
   if namesakes.has(path) { return :found(path) }
 

@@ -198,6 +198,7 @@ fn keeps_place(ticket: Ticket, request: Request, answer: asking.Answer, survey: 
     :found(document) => survey.destination(document) == own
     :unclear(namesakes) => still_fits or namesakes.all(path => survey.destination(path) == own)
     :nothing => still_fits
+    :scratch => false
   }
 }
 
@@ -207,6 +208,7 @@ fn new_ticket(request: Request, answer: asking.Answer) -> Ticket {
   stage: Stage = match answer {
     :unclear(paths) =>
       :done(:refused("it doesn't say which document it's for: {paths.join(" or ")}"))
+    :scratch => :done(:refused("{names.name_of(path)} is a hidden, temporary or backup name"))
     :nothing if path == "" =>
       :done(:refused("it has to be a text file with a document's name in it"))
     :found(_) | :nothing => :waiting

@@ -100,7 +100,8 @@ fn watch(share: Path, habits: Habits, options: WatchOptions) -> u8 {
   turns = watcher.Turns { length: options.turn, local: zone.local(system.time_zone()) }
   desk = Desk.open(desk_path)
   desk_stat = io.stat(desk_path)
-  state = desk.load()
+  var state = desk.load()
+  state.vet()
   patience = Patience { quiet: options.quiet, crash: options.crash, stale: options.stale }
   pace = Pace { poll: options.poll, rescan: options.rescan }
   _ = sockets.until_signal([:int, :term, :hup], 10s, () => {

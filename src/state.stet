@@ -2,6 +2,7 @@
 // followed.
 import json { Json }
 import ./line { Line, Outcome, Request, Stage, Ticket }
+import ./names
 import ./tracker { Memory, Tracker }
 
 // A turn isn't saved. Nobody sees whether it's used while the watcher is down, so whoever had it
@@ -38,6 +39,13 @@ fn line_of(places: [Place]) -> Line {
 }
 
 pub fn State.line(self) -> Line { line_of(@places) }
+
+// Drops the places that a request couldn't be given now. Those requests are then read afresh.
+pub fn State.vet(edit self) {
+  @places.retain(
+    place => place.outcome is not none or not names.is_scratch(names.name_of(place.document))
+  )
+}
 
 pub proof fn a_restart_keeps_every_place(before: Line) {
   spec after = line_of(places_of(before))
