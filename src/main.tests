@@ -555,6 +555,30 @@ test "whoever waits for a deleted document can save their request again in other
   })
 }
 
+test "copies in bins don't count, and a line waits for its document to come out of one" {
+  with_share(["Finance/~$Budget.xlsx", ".recycle/Finance/Other.xlsx"], () => {
+    for folder in ["", "#recycle/", ".snapshots/1/"] {
+      write_file("share/{folder}Finance/Budget.xlsx", "contents")
+    }
+
+    _ = start_watcher()
+    for person in ["Ann", "Bob"] { ask(person, "Budget.xlsx") }
+    wait(15s)
+    expect status() == "Finance/Budget.xlsx: open in Excel\n  1. Ann\n  2. Bob"
+    remove("share/Finance/~$Budget.xlsx")
+    move("share/Finance/Budget.xlsx", "share/.recycle/Finance/Budget.xlsx")
+    wait(15s)
+    for person in ["Ann", "Bob"] {
+      expect notice("Please check - {person}").starts_with("Finance/Budget.xlsx can't be found.")
+    }
+
+    move("share/.recycle/Finance/Budget.xlsx", "share/Finance/Budget.xlsx")
+    wait(15s)
+    expect notice_names() == ["Your turn - Ann.txt"]
+    expect status() == "Finance/Budget.xlsx: free\n  1. Ann has the turn\n  2. Bob"
+  })
+}
+
 // The share is the whole working folder, so the desk is inside it.
 fn with_desk_inside(paths: [Str], scene: fn()) {
   with_share(paths, () => {
