@@ -579,6 +579,91 @@ test "copies in bins don't count, and a line waits for its document to come out 
   })
 }
 
+table Aside | path: Str {
+  hidden    | ".Trash-1000"
+  deep      | "Finance/.snapshots"
+  recycle   | "#Recycle"
+  snapshot  | "Finance/#snapshot"
+  qnap      | "@RECYCLE"
+  windows   | "$Recycle.Bin"
+}
+
+// Each move is made there or back, whichever can be.
+type Errand =
+  | move_document
+  | move_under_secret_name
+  | move_companion
+  | move_folder
+  | rename_secret
+  | save_secret
+  | ask_for_namesake
+  | restart
+
+type Errands = List<Errand> where it.size <= 6
+
+fn move_either_way(one: Str, other: Str) {
+  (has_one, has_other) = main_host()
+    .run_function(() => (io.exists(system.any_path(one)), io.exists(system.any_path(other))))
+  if has_one and not has_other { move(one, other) }
+  if has_other and not has_one { move(other, one) }
+}
+
+// Returns all that the watcher shows after each errand, with the folder `aside` kept at `place`.
+fn shown_with_folder_at(place: Str, aside: Aside, errands: [Errand]) -> List<Text> {
+  var shown = List<Text>()
+  with_share(["Finance/Budget.xlsx", "Finance/~$Budget.xlsx", "Team/Rota.ods"], () => {
+    for name in ["a/Secret.xlsx", "a/~$Secret.xlsx", "a/Budget.xlsx", "a/~$Secret stray.xlsx"] {
+      write_file("{place}/{name}", "contents")
+    }
+
+    options = "--quiet 2s"
+    var watcher = start_watcher(options)
+    for (person, document) in [("Ann", "Budget.xlsx"), ("Bob", "Rota.ods")] {
+      ask(person, document)
+    }
+
+    wait(6s)
+    for errand in errands {
+      match errand {
+        :move_document => move_either_way("share/Team/Rota.ods", "{place}/Rota.ods")
+        :move_under_secret_name =>
+          move_either_way("share/Finance/Budget.xlsx", "{place}/Secret budget.xlsx")
+        :move_companion => move_either_way("share/Finance/~$Budget.xlsx", "{place}/~$Budget.xlsx")
+        :move_folder => if read_file("{place}/Rota.ods") is none {
+          move_either_way("share/Team", "{place}/Secret team")
+        }
+        :rename_secret => move_either_way("{place}/a/Secret.xlsx", "{place}/Secret.xlsx")
+        :save_secret => replace_with_copy("{place}/a/Budget.xlsx")
+        :ask_for_namesake => ask("Dee", "{aside.path}/a/Budget.xlsx")
+        :restart => {
+          kill(watcher)
+          watcher = start_watcher(options)
+        }
+      }
+
+      ask("Eve", "SECRET.XLSX")
+      wait(7s)
+      expect not (watcher.stderr() + (read_file("desk/state.json") else "")).contains("Secret")
+      shown.push(status())
+      for name in notice_names() {
+        shown.push("{name}: {notice(name.trim_suffix(".txt")).cut('\n').0}")
+      }
+    }
+  })
+
+  shown
+}
+
+test "the desk shows the same as if a left-out folder were outside the share" (
+  aside: Aside,
+  first: Errand,
+  errands: Errands,
+) {
+  set_time_limit(120s)
+  expect shown_with_folder_at("share/{aside.path}", aside, [first] + errands)
+    == shown_with_folder_at("outside", aside, [first] + errands)
+}
+
 // The share is the whole working folder, so the desk is inside it.
 fn with_desk_inside(paths: [Str], scene: fn()) {
   with_share(paths, () => {
