@@ -14,9 +14,6 @@
   begins during a turn counts as using it. If a colleague slips in, the person whose turn it was is
   told so, and has to ask again. If a program with no companion opens it, the turn runs on, and its
   notice still says "free". The other choice is to take the notice back and give the turn again later.
-- **Are recycle bins and snapshots part of the share?** Here they are. Their copies can make a name
-  unclear, and the line for a document that's deleted into a bin follows it there. A list of folders
-  to leave out would stop that.
 - **May everyone see every name?** The board and the notices name documents from the whole share, even
   in folders that their reader can't open. Keeping those private takes a watcher and a desk for each.
 - **Should a restart remember a crash?** It forgets that a program let go, so a document that was

@@ -7,6 +7,7 @@ import ./feed { Feed }
 import ./habits { Habits }
 import ./line { Line, Request, Stage, Ticket }
 import ./names
+import ./scope { Scope }
 import ./survey { Survey }
 
 // Linux allows 255 bytes, and a notice's name puts a heading before its request's.
@@ -25,7 +26,7 @@ pub type Inbox {
 }
 
 pub fn Inbox.new(folder: Path, take habits: Habits, quiet: Duration) -> Inbox {
-  var feed = Feed.new(folder)
+  var feed = Feed.new(folder, Scope.usual())
   feed.start()
   Inbox { habits, quiet, feed }
 }

@@ -10,6 +10,7 @@ import ./holders
 import ./inbox { Inbox }
 import ./line { Line }
 import ./notices
+import ./scope { Scope }
 import ./session { Look, Patience }
 import ./survey { Pace, Survey }
 import ./tracker { Memory, News, Tracker }
@@ -106,7 +107,7 @@ fn watch(share: Path, habits: Habits, options: WatchOptions) -> u8 {
   pace = Pace { poll: options.poll, rescan: options.rescan }
   _ = sockets.until_signal([:int, :term, :hup], 10s, () => {
     inbox = Inbox.new(desk.requests_path(), habits, options.quiet)
-    survey = Survey.new(share, desk_stat, habits, patience, pace, state.memory)
+    survey = Survey.new(share, Scope.usual(), desk_stat, habits, patience, pace, state.memory)
     watcher.run(desk, survey, inbox, state.line(), turns)
   })
 

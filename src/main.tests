@@ -1117,12 +1117,13 @@ test "the same goes for a day that begins with a crash" (title: Title, steps: St
 }
 
 test "the same goes for a server with a recycle bin" (
+  bin: office.Bin,
   title: Title,
   program: Program,
   steps: Steps,
 ) {
   set_time_limit(120s)
-  play([:use_bin, :turn_to(title), :open(program), :request(:cy), :idle(2)] + steps)
+  play([:use_bin(bin), :turn_to(title), :open(program), :request(:cy), :idle(2)] + steps)
 }
 
 test "whatever fails while a turn passes on, nobody loses their place" {

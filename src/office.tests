@@ -10,7 +10,6 @@ import ./machine { ask, move, notice, notice_names, put, remove, start_watcher, 
 const quiet = 4s
 const turn_length = 5s
 const options = "--quiet {quiet} --turn {turn_length} --crash 5s"
-const bin = ".recycle"
 
 // The colleagues look at their notices this often.
 const glance = 500ms
@@ -36,6 +35,12 @@ pub table Program | holds: Bool {
   no_companion    | true
 }
 
+// Only the first is left out of the share.
+pub table Bin | folder: Str {
+  hidden      | ".recycle"
+  plain       | "Trash"
+}
+
 pub type Person = ann | bob | cy
 pub type Seconds = Int where 0 <= it <= 6
 
@@ -48,7 +53,7 @@ pub type Step =
   | look_in             // While its editor is idle, someone else holds it open for a while.
   | crash
   | remove_leftovers
-  | use_bin  // From now on, the server moves each deleted companion to a recycle bin.
+  | use_bin(Bin)  // From now on, the server moves each deleted companion to a recycle bin.
   | rename
   | rename_unreported
   // It's renamed, and a new file has its old name half this many seconds later, or two at most.
@@ -150,7 +155,7 @@ unique type Office {
   papers: List<Paper>,
   is_hasty: Bool,  // It takes a chance that only a day with known timing can.
   holds: Map<Int, io.File> = Map(),
-  has_bin: Bool = false,
+  bin: Bin? = none,
   at_hand: Int = 0,
   names_used: Int = 0,
   line: List<Place> = [],
@@ -319,7 +324,7 @@ fn Office.act(edit self, step: Step) {
     :look_in => @look_in()
     :crash => @crash()
     :remove_leftovers => @remove_leftovers(@at_hand)
-    :use_bin => @has_bin = true
+    :use_bin(bin) => @bin = bin
     :save(gap) => @save(glance * gap, asker: none)
     :rename => @rename(is_reported: true)
     :rename_unreported => @rename(is_reported: false)
@@ -376,7 +381,7 @@ fn Office.look_in(edit self) {
 }
 
 fn Office.delete_companion(self, path: Str) {
-  if not @has_bin { return remove("share/{path}") }
+  bin = @bin?.folder else return remove("share/{path}")
   move("share/{path}", "share/{bin}/{path.cut_last('/').1 else path}")
 }
 
@@ -602,7 +607,8 @@ fn Office.serve(edit self) {
 
 // Rule 6: the share has what the colleagues left there.
 fn Office.check_share(self) {
-  entries = main_host().run_function(() => io.walk("share", folder => folder != bin))
+  entries = main_host()
+    .run_function(() => io.walk("share", folder => Bin.all.all(bin => folder != bin.folder)))
   companions = @papers.flat_map(paper => paper.companions())
   expect entries.filter(entry => entry.stat.kind is :file).map(entry => entry.name).sorted()
     == (@papers.map(paper => paper.path()) + companions).sorted()
@@ -616,7 +622,7 @@ pub fn play(steps: [Step], is_hasty: Bool) {
     Paper { family: name.last_bytes(4), folder: title.first_path.trim_suffix(name), name }
   })
 
-  write_file("share/{bin}/Old.xlsx", "contents")
+  for bin in Bin.all { write_file("share/{bin.folder}/Old.xlsx", "contents") }
   var office = Office { watcher: start_watcher(options), papers, is_hasty }
   for step in steps { office.act(step) }
 

@@ -6,6 +6,7 @@ import ./feed { Feed }
 import ./habits { Habits }
 import ./holders
 import ./names
+import ./scope { Scope }
 import ./session { Look, Patience }
 import ./tracker { Event, Memory, News, Tracker }
 import ./tree { Tree, changed_at }
@@ -30,6 +31,7 @@ pub type Survey {
 
 pub fn Survey.new(
   share: Path,
+  scope: Scope,
   desk: system.Stat?,
   habits: Habits,
   patience: Patience,
@@ -37,7 +39,8 @@ pub fn Survey.new(
   memory: Memory,
 ) -> Survey {
   tracker = Tracker.new(habits, patience, memory, Clock.now(), Clock.monotonic())
-  Survey { tree: Tree.new(share, desk), tracker, share, habits, pace, feed: Feed.new(share) }
+  (tree, feed) = (Tree.new(share, scope, desk), Feed.new(share, scope))
+  Survey { tree, tracker, share, habits, pace, feed }
 }
 
 // Begins a round. It waits for changes, and lists the folders that they were in.

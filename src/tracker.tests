@@ -288,11 +288,12 @@ test "so does Save As to another folder, under the same name" {
 }
 
 test "a companion that's put in a recycle bin has gone" {
-  put(["a.xlsx", "~$a.xlsx", ".recycle/other"])
+  bin = each(".recycle", "Trash")  // Only the first is left out of the share.
+  put(["a.xlsx", "~$a.xlsx", "{bin}/other"])
   var watch = rig(["a.xlsx"])
   _ = watch.looks(1, "a.xlsx")
   if each(true, false) { watch = rig(["a.xlsx"], watch.tracker.memory()) }
-  watch.rename("~$a.xlsx", ".recycle/~$a.xlsx", each(true, false))
+  watch.rename("~$a.xlsx", "{bin}/~$a.xlsx", each(true, false))
   expect watch.looks(4, "a.xlsx") == "oooF"
 }
 

@@ -4,6 +4,7 @@ import io
 import system { FileTime, FsError, Stat }
 import ./habits { Habits }
 import ./names
+import ./scope { Scope }
 
 // A save changes a file's stamp, and a rename doesn't.
 pub data Stamp { inode: Int, size: Int, modified: FileTime }
@@ -29,13 +30,16 @@ data Update { before: FileTime?, fresh: Set<Text> = Set() }
 pub type Tree {
   top: Path,
   desk: Stat?,  // This folder is left out, wherever it is.
+  pub readonly scope: Scope,
   pub readonly folders: Map<Text, Listing> = Map(),
   // The documents that listings have lost since `forget_changes`, by folder and then by name.
   pub readonly gone: Map<Text, Map<Text, Stamp>> = Map(),
   updates: Map<Text, Update> = Map(),  // for each folder that has been listed since then
 }
 
-pub fn Tree.new(top: Path, desk: Stat? = none) -> Tree { Tree { top, desk } }
+pub fn Tree.new(top: Path, take scope: Scope = Scope.usual(), desk: Stat? = none) -> Tree {
+  Tree { top, desk, scope }
+}
 
 pub fn Tree.stamp_of(self, document: Str) -> Stamp? {
   listing = try @folders.get(names.folder_of(document))
@@ -165,6 +169,10 @@ fn Tree.list(edit self, top: io.Folder, habits: Habits, folder: Str) -> List<Tex
   }
 
   if @desk is some(desk) { entries.retain(entry => not entry.stat.is_same_file(desk)) }
+  entries.retain(entry => {
+    entry.stat.kind is not :folder or not @scope.leaves_out_folder(names.join(folder, entry.name))
+  })
+
   var listing = listing_of(habits, folder, entries)
   listing.date = folder_date.map(date => date_of(top, folder, date, entries))
   before = replace(edit @folders.get_or_insert(folder, Listing {}), Listing {})
