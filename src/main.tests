@@ -579,6 +579,41 @@ test "copies in bins don't count, and a line waits for its document to come out 
   })
 }
 
+const private_share: [Str] = [
+  "HR/Dismissal.docx", "HR/~$smissal.docx", "HR2/Rota.xlsx", "HR2/~$Rota.xlsx",
+]
+
+test "look leaves out a skipped folder" {
+  with_share(private_share, () => {
+    expect run_command("look share --skip {each("hr", "HR/", "./Hr")}")
+      == CommandResult { stdout: "HR2/Rota.xlsx: open in Excel\n" }
+    expect run_command("look share --skip hr --skip hr2") == CommandResult {}
+  })
+}
+
+test "a folder to skip has to be there" {
+  with_share(private_share, () => {
+    write_file("share/a/Deep/Plan.xlsx", "")
+    main_host().run_function(() => file_details.make_symlink("HR", "share/Link"))
+    wrong = each("HRR", "Deep", "share/HR", "HR/Dismissal.docx", "Link", "..", ".")
+    expect run_command("{each("look share", "watch share --desk desk")} --skip hr --skip {wrong}")
+      == CommandResult {
+        exit_code: 2,
+        stderr: "whenfree: --skip: there's no folder {wrong} below the share's top\n",
+      }
+  })
+}
+
+test "a request for a document in a skipped folder is answered as if there were none" {
+  with_share(private_share, () => {
+    _ = start_watcher("--skip HR")
+    ask("Ann", "Dismissal.docx")
+    wait(15s)
+    expect notice("Please check - Ann").starts_with("Dismissal.docx can't be found.")
+    expect status() == "Dismissal.docx: not found\n  1. Ann\nHR2/Rota.xlsx: open in Excel"
+  })
+}
+
 table Aside | path: Str {
   hidden    | ".Trash-1000"
   deep      | "Finance/.snapshots"
@@ -586,6 +621,8 @@ table Aside | path: Str {
   snapshot  | "Finance/#snapshot"
   qnap      | "@RECYCLE"
   windows   | "$Recycle.Bin"
+  skipped   | "HR"
+  nested    | "Finance/Pay"
 }
 
 // Each move is made there or back, whichever can be.
@@ -616,7 +653,8 @@ fn shown_with_folder_at(place: Str, aside: Aside, errands: [Errand]) -> List<Tex
       write_file("{place}/{name}", "contents")
     }
 
-    options = "--quiet 2s"
+    for folder in ["hR", "Finance/pay"] { write_file("share/{folder}/Secret.ods", "contents") }
+    options = "--quiet 2s --skip hr --skip FINANCE/PAY"
     var watcher = start_watcher(options)
     for (person, document) in [("Ann", "Budget.xlsx"), ("Bob", "Rota.ods")] {
       ask(person, document)
