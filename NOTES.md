@@ -14,8 +14,6 @@
   begins during a turn counts as using it. If a colleague slips in, the person whose turn it was is
   told so, and has to ask again. If a program with no companion opens it, the turn runs on, and its
   notice still says "free". The other choice is to take the notice back and give the turn again later.
-- **May everyone see every name?** The board and the notices name documents from the whole share, even
-  in folders that their reader can't open. Keeping those private takes a watcher and a desk for each.
 - **Should a restart remember a crash?** It forgets that a program let go, so a document that was
   "probably free" can be "open" again until the stale time. That delays a line, but frees nothing.
 - **Does a likely crash leftover hold up the line?** Here it doesn't. The next person gets a turn,

@@ -10,7 +10,7 @@ import ./holders
 import ./inbox { Inbox }
 import ./line { Line }
 import ./notices
-import ./scope { Scope }
+import ./scope { NoSuchFolder, Scope }
 import ./session { Look, Patience }
 import ./survey { Pace, Survey }
 import ./tracker { Memory, News, Tracker }
@@ -65,14 +65,16 @@ type Wait = Duration where it > 0s, "has to be more than 0s"
 const usual_stale = 12h
 
 data LookOptions {
+  skip: List<Text>,           // a folder to leave out, by its path from the share's top
   habits: cli.File?,          // a table to use in place of the built-in one
   stale: Wait = usual_stale,  // how long a session can be idle before it's a likely leftover
 }
 
-LookOptions is cli.Cli { habits as "--habits FILE" }
+LookOptions is cli.Cli { skip as "--skip FOLDER", habits as "--habits FILE" }
 
 data WatchOptions {
   desk: cli.File,  // the folder for requests and notices, which may be inside the share
+  skip: List<Text>,  // a folder to leave out, by its path from the share's top
   habits: cli.File?,  // a table to use in place of the built-in one
   turn: Wait = 5m,  // how long someone has to open the document before the next person is told
   quiet: Wait = 10s,  // how long a companion has to stay away before its session is over
@@ -82,7 +84,9 @@ data WatchOptions {
   rescan: Wait = 1m,  // the time between listings of the whole share
 }
 
-WatchOptions is cli.Cli { desk as "--desk FOLDER", habits as "--habits FILE" }
+WatchOptions is cli.Cli {
+  desk as "--desk FOLDER", skip as "--skip FOLDER", habits as "--habits FILE"
+}
 
 data UnusableHabits { why: LogLine }
 
@@ -92,7 +96,8 @@ fn load_habits(file: Path?) -> Habits {
 }
 
 fn watch(share: Path, habits: Habits, options: WatchOptions) -> u8 {
-  _ = io.Folder.open_to_read(share)  // A wrong path should stop it now, and not fail every round.
+  // This also stops it now if the share's path is wrong.
+  scope = Scope.skipping(share, options.skip)
   desk_path = options.desk.path()
   if io.exists(desk_path) and io.is_within(share, desk_path) {
     return io.report(2, "whenfree: --desk can't be the share, or a folder above it")
@@ -107,19 +112,19 @@ fn watch(share: Path, habits: Habits, options: WatchOptions) -> u8 {
   pace = Pace { poll: options.poll, rescan: options.rescan }
   _ = sockets.until_signal([:int, :term, :hup], 10s, () => {
     inbox = Inbox.new(desk.requests_path(), habits, options.quiet)
-    survey = Survey.new(share, Scope.usual(), desk_stat, habits, patience, pace, state.memory)
+    survey = Survey.new(share, scope, desk_stat, habits, patience, pace, state.memory)
     watcher.run(desk, survey, inbox, state.line(), turns)
   })
 
   0
 }
 
-fn look(share: Path, habits: Habits, stale: Duration) -> u8 {
-  var tree = Tree.new(share)
+fn look(share: Path, habits: Habits, options: LookOptions) -> u8 {
+  var tree = Tree.new(share, Scope.skipping(share, options.skip))
   tree.refresh_all(habits)
 
   // A single look has no time to wait for quiet, or to see a program let go.
-  patience = Patience { quiet: 0s, crash: stale, stale }
+  patience = Patience { quiet: 0s, crash: options.stale, stale: options.stale }
   now = Clock.monotonic()
   var tracker = Tracker.new(habits, patience, Memory {}, Clock.now(), now)
   top = io.Folder.open_to_read(share)
@@ -142,7 +147,7 @@ fn look(share: Path, habits: Habits, stale: Duration) -> u8 {
 fn run(command: Command) -> u8 {
   match command {
     :watch(share, options) => watch(share.path(), load_habits(options.habits?.path()), options)
-    :look(share, options) => look(share.path(), load_habits(options.habits?.path()), options.stale)
+    :look(share, options) => look(share.path(), load_habits(options.habits?.path()), options)
     :habits => {
       Console.print(habits.built_in_table().trim_end())
       0
@@ -155,6 +160,8 @@ fn main() -> u8 {
   run(command) catch e {
     match e {
       UnusableHabits(table) => io.report(2, "whenfree: --habits: {table.why}")
+      NoSuchFolder(skip) =>
+        io.report(2, "whenfree: --skip: there's no folder {skip.path} below the share's top")
       else => io.report(1, "whenfree: {e}")
     }
   }
