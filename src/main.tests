@@ -614,6 +614,67 @@ test "a request for a document in a skipped folder is answered as if there were 
   })
 }
 
+// Returns every word that colleagues can read at the desk, but for their own requests.
+fn desk_contents() -> Text {
+  notices = notice_names().map(name => notice(name.trim_suffix(".txt")))
+  status() + notices.join("") + (read_file("desk/state.json") else "")
+}
+
+test "a desk from before a folder was left out forgets its names, and keeps its places" {
+  with_share(["HR/Open.ods", "HR/~$Open.ods", "HR/Plan.ods", "HR/Pay.ods", "a/Plan.ods"], () => {
+    for name in ["Rota.ods", "~$Rota.ods"] { write_file("share/a/{name}", "contents") }
+    watcher = start_watcher("--turn 1s")
+    for (person, document) in [("Zoe", "Rota.ods"), ("Ann", "a/Rota.ods"), ("Bob", "open.ods")] {
+      ask(person, document)
+    }
+
+    for (person, document) in [("Cy", "Plan.ods"), ("Dee", "Pay.ods")] { ask(person, document) }
+    wait(2s)
+    move("share/a/Rota.ods", "share/HR/Rota.ods")
+    wait(30s)
+    expect notice_names() == ["Please check - Cy.txt", "Turn passed - Dee.txt"]
+    kill(watcher)
+
+    second = start_watcher("--skip hr")
+    expect consistently(15s, () => not (desk_contents() + second.stderr()).contains("HR"))
+    expect notice("Please check - Bob").starts_with("open.ods can't be found.")
+    expect notice("Your turn - Cy").starts_with("a/Plan.ods is free.")
+    expect notice("Turn passed - Dee") != ""
+    move("share/HR/Rota.ods", "share/a/Rota.ods")
+    wait(2s)
+    expect status().contains("a/Rota.ods: open in Excel\n  1. Zoe\n  2. Ann")
+  })
+}
+
+test "the same goes for a line that an older watcher followed into a bin" {
+  with_share([".recycle/a/Plan.ods", "a/Other.ods"], () => {
+    is_refused = each(true, false)
+    why = "it doesn't say which document it's for: #1 or 2/Plan.ods or .recycle/a/Plan.ods"
+    outcome: Outcome? = if is_refused { :refused(why) } else { none }
+    write_desk_with_place(
+      "Plan.ods",
+      if is_refused { "Plan.ods" } else { ".recycle/a/Plan.ods" },
+      outcome,
+    )
+    _ = start_watcher()
+    expect consistently(15s, () => not desk_contents().contains(".recycle"))
+    move("share/.recycle/a/Plan.ods", "share/a/Plan.ods")
+    expect becomes_true(15s, () => notice("Your turn - Bob").starts_with("a/Plan.ods is free."))
+  })
+}
+
+test "a document isn't followed when the folder above it takes a skipped one's path" {
+  with_share(["a/HR/Report2027.docx", "a/HR/Export2027.docx", "a/HR/~$port2027.docx"], () => {
+    _ = start_watcher("--skip a/HR")
+    move("share/a", "share/b")
+    ask("Ann", "Report2027.docx")
+    wait(5s)
+    move("share/b", "share/a")
+    expect consistently(20s, () => not desk_contents().contains("a/HR"))
+    expect status() == "b/HR/Report2027.docx: not found\n  1. Ann"
+  })
+}
+
 table Aside | path: Str {
   hidden    | ".Trash-1000"
   deep      | "Finance/.snapshots"
