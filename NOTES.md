@@ -30,6 +30,7 @@
 5. A likely crash leftover is never passed off as a closed session.
 6. The watcher never deletes a companion, and never changes our documents.
 7. I keep my place in line when the watcher restarts or the power fails.
+8. I'm never given a turn for anything in a left-out folder, and the watcher reveals no name from one.
 
 ## Other rules
 - A request takes its place when it first has something in it. Requests that arrive within a few
@@ -54,6 +55,9 @@
   taken back at once. A turn runs on while the document is only held or changed, with no companion.
 - Nobody is told while the line can't be saved, or an old notice can't be removed. While the share or
   the requests can't be read at all, the notices that are out stay as they are.
+- Someone whose document's folder is left out at a restart keeps their place, as if they had asked for a
+  document that isn't there yet. A request that was refused with a name from there is read again.
+- The folder for `--skip` has to be a real one, and not a link or the share's top. Otherwise it exits with 2.
 - A desk that's renamed is still served, under its new name. If it's deleted, restart the watcher.
 - Nothing in a folder that can't be read is called free. Links in the share aren't followed, and nothing
   in the desk counts as a document.

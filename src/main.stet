@@ -107,7 +107,7 @@ fn watch(share: Path, habits: Habits, options: WatchOptions) -> u8 {
   desk = Desk.open(desk_path)
   desk_stat = io.stat(desk_path)
   var state = desk.load()
-  state.vet()
+  state.vet(scope)
   patience = Patience { quiet: options.quiet, crash: options.crash, stale: options.stale }
   pace = Pace { poll: options.poll, rescan: options.rescan }
   _ = sockets.until_signal([:int, :term, :hup], 10s, () => {

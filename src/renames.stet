@@ -91,6 +91,7 @@ fn News.follow(self, path: Str, known: Text?, tree: Tree) -> Trail {
   }
 
   if home != path and (files.is_empty() or tree.stamp_of(home) is not none) { files.push(home) }
+  files.retain(file => not tree.scope.leaves_out(file))  // A folder above it can take it there.
   moved_to = if tree.stamp_of(path) is none { files.pop() } else { none }
   Trail { moved_to, old_files: files }
 }

@@ -1,8 +1,10 @@
 // What the watcher saves, so that a restart loses nobody's place and no rename that it has
 // followed.
 import json { Json }
+import ./asking
 import ./line { Line, Outcome, Request, Stage, Ticket }
 import ./names
+import ./scope { Scope }
 import ./tracker { Memory, Tracker }
 
 // A turn isn't saved. Nobody sees whether it's used while the watcher is down, so whoever had it
@@ -40,11 +42,31 @@ fn line_of(places: [Place]) -> Line {
 
 pub fn State.line(self) -> Line { line_of(@places) }
 
-// Drops the places that a request couldn't be given now. Those requests are then read afresh.
-pub fn State.vet(edit self) {
-  @places.retain(
-    place => place.outcome is not none or not names.is_scratch(names.name_of(place.document))
-  )
+// Forgets what an earlier run knew of the folders that are now left out. Whoever asked for a
+// document there keeps their place, under their own words. A request whose place is dropped is read
+// afresh.
+pub fn State.vet(edit self, scope: Scope) {
+  @memory.forget(scope)
+  for edit place in @places {
+    if scope.leaves_out(place.document) { place.document = asking.path_of(place.request.asked) }
+  }
+
+  @places.retain(place => match place.outcome {
+    none => not names.is_scratch(names.name_of(place.document))
+    some(:refused(reason)) => not may_name_left_out(reason, scope)
+    some(:taken | :passed) => true
+  })
+}
+
+// A refusal lists paths after a colon, with "or" between them. A path can have that word in it too.
+fn may_name_left_out(reason: Str, scope: Scope) -> Bool {
+  var rest = reason.cut_text(": ").1
+  while rest is some(paths) {
+    if scope.leaves_out(paths) { return true }
+    rest = paths.cut_text(" or ").1
+  }
+
+  false
 }
 
 pub proof fn a_restart_keeps_every_place(before: Line) {

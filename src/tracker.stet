@@ -4,6 +4,7 @@ part promises, renames, untraced
 import system { FileTime }
 import ./habits { Habits }
 import ./names
+import ./scope { Scope }
 import ./session { Evidence, Look, Patience, Phase, Session, Signs, Standing }
 import ./tree { Companion, Listing, Stamp, Tree }
 
@@ -93,6 +94,17 @@ pub data KnownSession {
   documents: List<Text>,
   set_aside: List<Text> = [],
   folder_inode: Int = 0,
+}
+
+// Forgets every file that's left out.
+pub fn Memory.forget(edit self, scope: Scope) {
+  @stamps.retain((path, _) => not scope.leaves_out(path))
+  @seen_at.retain((path, _) => not scope.leaves_out(path))
+  @sessions.retain(known => not scope.leaves_out(known.companion))
+  for edit known in @sessions {
+    known.documents.retain(path => not scope.leaves_out(path))
+    known.set_aside.retain(path => not scope.leaves_out(path))
+  }
 }
 
 pub fn Tracker.new(
