@@ -48,3 +48,15 @@ pub fn kill(watcher: HostProcess) {
   watcher.signal(:kill)
   _ = watcher.wait_for_exit(1s)
 }
+
+// Locks a file as a program with no companion would, until `scene` ends.
+pub fn while_locked(path: Str, scene: fn()) {
+  var held: io.File? = main_host().run_function(() => {
+    file = io.open_to_write(system.any_path(path))
+    expect Disk.lock(file.handle, 0, 1, :exclusive) == :done
+    file
+  })
+
+  scene()
+  main_host().run_function(() => if held.take() is some(file) { file.close() })
+}

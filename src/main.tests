@@ -10,7 +10,7 @@ import server/scenarios {
 import ./line { Outcome, Request }
 import ./machine {
   ask, kill, move, notice, notice_names, put, remove, replace_with_copy, start_watcher, status,
-  sync_share,
+  sync_share, while_locked,
 }
 import ./office { Program, Step, Steps, Title }
 import ./state { Place, State }
@@ -826,6 +826,23 @@ test "people are told in turn, and an unused turn passes on" {
     remove("desk/requests/Ann.txt")
     wait(13s)
     expect notice_names() == ["Your turn - Max.txt"] and queue() == "1. Max has the turn  2. Zoe"
+  })
+}
+
+test "a document that's held for the quiet time during a turn counts as opened" {
+  with_share(["Old.xls"], () => {
+    _ = start_watcher()
+    for person in ["Ann", "Bob"] { ask(person, "Old.xls") }
+    wait(15s)
+    while_locked("share/Old.xls", () => wait(8s))
+    expect consistently(15s, () => notice_names() == ["Your turn - Ann.txt"])
+    while_locked("share/Old.xls", () => {
+      wait(15s)
+      expect consistently(30s, () => notice_names() == ["Turn taken - Ann.txt"])
+    })
+
+    expect consistently(8s, () => notice_names() == ["Turn taken - Ann.txt"])
+    expect becomes_true(5s, () => notice("Your turn - Bob").starts_with("Old.xls is free."))
   })
 }
 
