@@ -846,6 +846,49 @@ test "a document that's held for the quiet time during a turn counts as opened" 
   })
 }
 
+// These are either side of a quiet time of 5s, by as much as the looks need.
+table Hold | length: Duration {
+  glimpse  | 1s
+  short    | 4s
+  long     | 8s
+}
+
+data Visit { hold: Hold, is_saved: Bool, pause: office.Seconds }
+type Visits = List<Visit> where it.size <= 4
+
+test "a turn is taken by the first hold that lasts the quiet time, and runs out if none does" (
+  is_leftover: Bool,
+  first: Visit,
+  visits: Visits,
+) {
+  set_time_limit(120s)
+  with_share(if is_leftover { ["Old.xls", "~$Old.xls"] } else { ["Old.xls"] }, () => {
+    wait(13h)
+    _ = start_watcher("--quiet 5s --turn 90s")
+    ask("Ann", "Old.xls")
+    expect becomes_true(10s, () => notice("Your turn - Ann") != "")
+    var is_used = false
+    for visit in [first] + visits {
+      while_locked("share/Old.xls", () => {
+        wait(visit.hold.length / 2)
+
+        // A save would show that a leftover's session is live.
+        if visit.is_saved and not is_leftover { put("share/Old.xls", "saved") }
+        wait(visit.hold.length / 2)
+      })
+
+      is_used = is_used or visit.hold is :long
+      expect notice_names()
+        == [if is_used { "Turn taken - Ann.txt" } else { "Your turn - Ann.txt" }]
+      wait(2s + 1s * visit.pause)
+    }
+
+    wait(90s)
+    expect notice_names()
+      == [if is_used { "Turn taken - Ann.txt" } else { "Turn passed - Ann.txt" }]
+  })
+}
+
 test "a rename takes a turn's notice back at once, and the turn is given again in full" {
   with_share(["Budget.xlsx"], () => {
     _ = start_watcher("--turn 30s")
