@@ -5,21 +5,8 @@
   since its editor may only have been idle, and a deletion looks just like an untraced rename. So until
   someone removes the companion that the notice names, each document of that kind that changes in its
   folder becomes uncertain.
-- **Whose hold is it?** The kernel doesn't say which program holds a document. A hold is taken for
-  the editor's own if it begins within the quiet time of the opening, a save or the watcher's start, or
-  lasts through one. If it was really a second program's, and lasted the quiet time, rule 1 can fail: the
-  idle session becomes "probably free" after the crash time. Setting `--crash` as high as `--stale`
-  rules that out, but then every crash holds up its line for that long.
-- **Who used a turn?** A companion doesn't reliably say who opened a document, so any session that
-  begins during a turn counts as using it. If a colleague slips in, the person whose turn it was is
-  told so, and has to ask again. If a program with no companion opens it, the turn runs on, and its
-  notice still says "free". The other choice is to take the notice back and give the turn again later.
 - **Should a restart remember a crash?** It forgets that a program let go, so a document that was
   "probably free" can be "open" again until the stale time. That delays a line, but frees nothing.
-- **Does a likely crash leftover hold up the line?** Here it doesn't. The next person gets a turn,
-  with a notice that says "probably free" and names the leftover.
-- **Does an uncertain name hold up the line?** Here it does, for every document that it fits, even
-  once it looks like a leftover. The people waiting are told why.
 
 ## Rules that must always hold
 1. I'm never told that a document is free while a colleague is editing it, even if its companion
@@ -52,7 +39,12 @@
   240 bytes, which leaves no room for a notice's heading, is listed on the board as unreadable.
 - Someone whose document becomes uncertain, goes missing or is renamed during their turn keeps their
   place and gets a whole turn later. So does someone whose turn a restart cuts short. Their notice is
-  taken back at once. A turn runs on while the document is only held or changed, with no companion.
+  taken back at once. A turn runs on while the document is only changed, with no companion.
+- Any session that begins during a turn counts as using it, and so does a hold that lasts the quiet time,
+  whoever's it is. A shorter hold leaves the turn running, even for a leftover. A turn isn't stretched, so
+  it still passes if the hold begins less than the quiet time before its end.
+- A hold is taken for the editor's own if it begins within the quiet time of the opening, a save or the
+  watcher's start, or lasts through one.
 - Nobody is told while the line can't be saved, or an old notice can't be removed. While the share or
   the requests can't be read at all, the notices that are out stay as they are.
 - Someone whose document's folder is left out at a restart keeps their place, as if they had asked for a

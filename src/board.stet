@@ -20,7 +20,7 @@ pub fn describe(standing: Standing) -> Text {
       age = if found.phase is :live { "" } else { ", and is likely left over from a crash" }
       "uncertain, as {shown(found.companion, is_one_folder)} could belong to {fits}{age}"
     }
-    :busy | :moving => "busy, or not yet seen to be quiet"
+    :busy | :held | :moving => "busy, or not yet seen to be quiet"
     :missing => "not found"
   }
 }

@@ -4,7 +4,7 @@ import system { FileTime }
 import ./session { Standing }
 
 pub type Outcome =
-  | taken          // A session began during their turn.
+  | taken          // A session or a long hold began during their turn.
   | passed         // Their turn ran out.
   | refused(Text)  // The request doesn't name a document, for this reason.
 
@@ -106,7 +106,12 @@ pub fn Line.review_turn(
 
   // Nobody drops out of the line unless the document was opened or they had their whole turn.
   claim if before.stage is :told(start) and @tickets[at].stage is :done(_) {
-    standing is :open(_) or now - start >= turn
+    standing is :open(_) | :held or now - start >= turn
+  }
+
+  // Someone who has used their turn isn't told that it ran out.
+  claim if before.stage is :told(_) and standing is :open(_) | :held {
+    @tickets[at].stage is :done(:taken)
   }
 
   // An unused turn passes on, and is never stretched.
@@ -124,7 +129,7 @@ pub fn Line.review_turn(
 
   :told(since) = @tickets[at].stage else return
   @tickets[at].stage = match standing {
-    :open(_) => :done(:taken)
+    :open(_) | :held => :done(:taken)
     :uncertain(_) | :moving | :missing => :waiting
     :free | :leftover(_) | :busy => if now - since >= turn { :done(:passed) } else { :told(since) }
   }

@@ -60,7 +60,7 @@ pub fn update_for(ticket: Ticket, standing: Standing) -> Notice? {
         "{document} can't be found.",
         "You keep your place in case it appears. If the name is wrong, correct your request.",
       ])
-      :free | :leftover(_) | :open(_) | :busy | :moving => none
+      :free | :leftover(_) | :open(_) | :busy | :held | :moving => none
     }
     :done(:taken) => notice(:turn_taken, ticket, [
       "{document} was opened during your turn. If that wasn't you, you have to ask again.",

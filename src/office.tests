@@ -253,7 +253,7 @@ fn Office.check_turn(edit self, at: Int, text: Str) {
   // Rule 1: a notice from before a session is soon taken back.
   edited_for = if paper.editor is some(editor) { since(editor.opened_at) } else { 0s }
   if place.turn is some(turn) {
-    // A turn runs on while a program with no companion has the document, as it may be their own.
+    // A hold with no companion only takes the turn once it has lasted the quiet time.
     expect edited_for <= lag or paper.editor?.program == :no_companion
 
     // Rule 3: an unused turn passes on. If the watcher was killed just then, the next one ends it.

@@ -166,6 +166,7 @@ pub type Standing =
   | open(Evidence)
   | uncertain(Evidence)
   | busy    // It has no live session, but is in use or has changed within the quiet time.
+  | held    // It has no live session, but a program has held it for the whole quiet time.
   | moving  // It has only just gone, or come under this name, by what may be a save or a rename.
   | missing
 
@@ -173,14 +174,19 @@ pub type Standing =
 pub fn Standing.is_available(self) -> Bool { self is :free | :leftover(_) }
 
 // Says how a document stands, from all the sessions that may be its own.
-pub fn judge(sessions: [Evidence], is_there: Bool, is_calm: Bool) -> Standing {
+pub fn judge(
+  sessions: [Evidence],
+  is_there: Bool,
+  is_calm: Bool,
+  is_long_held: Bool = false,
+) -> Standing {
   claim (result is :free) == (sessions.is_empty() and is_there and is_calm)
   claim (result is :free | :leftover(_))
     == (is_there
       and is_calm
       and every each in sessions { each.phase is :leftover and each.fits.size <= 1 })
   claim if result is :leftover(found) { sessions.has(found) }
-  claim if result is :busy { is_there }
+  claim if result is :busy | :held { is_there and (result is :held) == is_long_held }
 
   // A name that fits several documents makes each one uncertain, unless another shows it's open.
   claim (result is :open(_)) == sessions.any(each => each.phase is :live and each.fits.size <= 1)
@@ -193,7 +199,7 @@ pub fn judge(sessions: [Evidence], is_there: Bool, is_calm: Bool) -> Standing {
 
   if sessions.first_where(each => each.fits.size > 1) is some(doubt) { return :uncertain(doubt) }
   if not is_calm or sessions.any(each => each.phase is not :leftover) {
-    return if is_there { :busy } else { :moving }
+    return if not is_there { :moving } else if is_long_held { :held } else { :busy }
   }
 
   if not is_there { return :missing }

@@ -80,6 +80,7 @@ test "how a document stands" {
   doubt = evidence(each(:live, :leftover), ["a", "b"])
   expect judge([], true, true) == :free
   expect judge([], true, false) == :busy
+  expect judge([], true, false, is_long_held: true) == :held
   expect judge([], false, false) == :moving
   expect judge([], false, true) == :missing
   expect judge([leftover], true, true) == :leftover(leftover)

@@ -36,9 +36,15 @@ type Document {
   // those that have just given up its name, until a session claims them
   old_files: List<Text> = [],
   is_there: Bool = true,
-  is_held: Bool = false,
+  held_since: MonotonicTime? = none,  // It has been held at every look since then.
   was_saved: Bool = false,
   standing: Standing = :busy,
+}
+
+fn Document.is_held(self) -> Bool { @held_since is not none }
+
+fn Document.is_long_held(self, look: Look, quiet: Duration) -> Bool {
+  @held_since is some(since) and look.has_waited(since, quiet)
 }
 
 // What the system has reported since the last look. It shows what came and went in between.
@@ -248,7 +254,7 @@ pub fn Tracker.observe(
 
   @match_up(tree, news, wanted, look, is_held, changed_at)
   spec paired = @pairings
-  @observe_sessions(tree, news, look, is_held)
+  @observe_sessions(tree, news, wanted, look, is_held)
   spec observed = @pairings
   renames = @settle_renames(tree, look)
   prove every companion, before in paired {
@@ -393,14 +399,20 @@ fn Tracker.observe_documents(
 
     has_come_or_gone = document.is_there != (stamp is not none)
     document.is_there = stamp is not none
-    document.is_held = document.is_there and is_held(path)
+    held_before = if news.has_gaps { none } else { document.held_since }
+    document.held_since = if document.is_there and is_held(path) {
+      held_before else look.ended
+    } else {
+      none
+    }
+
     document.was_saved = document.is_there and stamp != document.stamp
     document.stamp = stamp else document.stamp
 
     companion_keys = companion_path_keys(@habits, path)
     was_touched = news.may_touch(path_key(path)) or companion_keys.any(key => news.may_touch(key))
     is_unknown = not tree.is_readable(path)
-    if has_come_or_gone or document.was_saved or document.is_held or was_touched or is_unknown {
+    if has_come_or_gone or document.was_saved or document.is_held() or was_touched or is_unknown {
       document.stirred_at = look.ended
     }
   }
@@ -433,6 +445,7 @@ fn Tracker.observe_sessions(
   edit self,
   tree: Tree,
   news: News,
+  wanted: Set<Text>,
   look: Look,
   is_held: fn(Str) -> Bool,
 ) {
@@ -452,6 +465,13 @@ fn Tracker.observe_sessions(
     if pairing.phase is :live { in_session.extend(pairing.all_documents()) }
   }
 
+  // A short hold leaves a turn running, so it mustn't bring that document's leftover back to life.
+  glanced_at = wanted.filter(path => {
+    @documents.get(path) is some(document)
+      and document.is_held()
+      and not document.is_long_held(look, @patience.quiet)
+  })
+
   for companion, edit pairing in @pairings {
     invariant every done, before in old @pairings {
       @pairings.get(done) is some(now)
@@ -465,7 +485,7 @@ fn Tracker.observe_sessions(
         }
     }
 
-    signs = pairing.signs(companion, @documents, in_session, tree, news, is_held)
+    signs = pairing.signs(companion, @documents, in_session, glanced_at, tree, news, is_held)
     if tree.companion_at(companion) is some(found) {
       (pairing.stamp, pairing.folder_inode) = (found.stamp, tree.inode_above(companion))
     }
@@ -476,12 +496,14 @@ fn Tracker.observe_sessions(
   @pairings.retain((_, pairing) => pairing.phase is not :closed)
 }
 
-// `in_session` has the documents of the sessions that were live before this look.
+// `in_session` has the documents of the sessions that were live before this look, and `glanced_at`
+// those whose hold doesn't count for a leftover.
 fn Pairing.signs(
   self,
   companion: Text,
   documents: Map<Text, Document>,
   in_session: Set<Text>,
+  glanced_at: Set<Text>,
   tree: Tree,
   news: News,
   is_held: fn(Str) -> Bool,
@@ -510,7 +532,9 @@ fn Pairing.signs(
       or not tree.is_readable(companion),
     has_changed: (stamp is some(latest) and latest != @stamp)
       or own.any(path => documents[path].was_saved),
-    is_held: own.any(path => documents[path].is_held)
+    is_held: own.any(
+      path => documents[path].is_held() and (@phase is :live or not glanced_at.has(path))
+    )
       or own.any(path => documents[path].moved_to is some(place) and is_held(place))
       or (stamp is not none and is_held(companion)),
   }
@@ -568,14 +592,15 @@ fn Tracker.judge_documents(edit self, wanted: Set<Text>, look: Look) -> List<Eve
     // A new name isn't free until the old name's sessions and line have caught up with it.
     is_arriving = document.is_there and arriving.has(path)
     is_calm = look.has_waited(document.stirred_at, @patience.quiet) and not is_arriving
-    standing =
-      session.judge(evidence.get(path) else [], document.is_there and not is_arriving, is_calm)
+    is_there = document.is_there and not is_arriving
+    is_long_held = document.is_long_held(look, @patience.quiet)
+    standing = session.judge(evidence.get(path) else [], is_there, is_calm, is_long_held)
     if standing != document.standing { events.push(:changed(path, document.standing, standing)) }
     document.standing = standing
   }
 
   @documents.retain((path, document) => {
-    wanted.has(path) or evidence.has(path) or document.standing is :busy | :moving
+    wanted.has(path) or evidence.has(path) or document.standing is :busy | :held | :moving
   })
 
   events

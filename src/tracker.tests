@@ -68,6 +68,7 @@ fn Rig.looks(edit self, count: Int, document: Str) -> Text {
       :open(_) => "o"
       :uncertain(_) => "?"
       :busy => "b"
+      :held => "h"
       :moving => "m"
       :missing => "M"
     })
@@ -571,4 +572,25 @@ test "a companion that fits no document only holds others up if it came while th
   watch = rig(["old.xlsx", "b.xlsx"], watch.tracker.memory())
   expect watch.looks(5, "c.xlsx") == "bbb??" and watch.looks(1, each("old.xlsx", "b.xlsx")) == "F"
   expect watch.tracker.strays() == ["~$a.pptx", "~$known.xlsx"]
+}
+
+test "a hold only lasts the quiet time if it's seen at every look" {
+  put(["a.xlsx"])
+  var watch = rig(["a.xlsx"])
+  watch.held.add("a.xlsx")
+  expect watch.looks(3, "a.xlsx") == "bbb"
+  watch.news.note_gap()
+  expect watch.looks(5, "a.xlsx") == "bbbhh"
+  watch.held.clear()
+  expect watch.looks(3, "a.xlsx") == "bbF"
+}
+
+test "a hold revives a leftover at once, or after the quiet time if someone may have the turn" {
+  put(["a.xlsx", "~$a.xlsx"])
+  for path in ["a.xlsx", "~$a.xlsx"] { set_age(path, 2h) }
+  is_wanted = each(true, false)
+  var watch = rig(if is_wanted { ["a.xlsx"] } else { [] })
+  expect watch.looks(4, "a.xlsx") == "bbbL"
+  watch.held.add("a.xlsx")
+  expect watch.looks(4, "a.xlsx") == if is_wanted { "bbbo" } else { "oooo" }
 }

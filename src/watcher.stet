@@ -114,7 +114,7 @@ fn Watcher.follow_documents(edit self) {
       }
       :changed(document, before, after) => {
         words = board.describe(after)
-        if after is not :busy | :moving and words != board.describe(before) {
+        if after is not :busy | :held | :moving and words != board.describe(before) {
           log("{document}: {words}")
         }
       }
