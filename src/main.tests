@@ -1229,6 +1229,32 @@ test "whatever happens unseen, the edited document isn't free, and an untouched 
   })
 }
 
+test "a restart remembers a crash, unless the companion has been written anew" {
+  with_share(["B.xlsx", "~$B.xlsx"], () => {
+    watcher = start_watcher("--turn 1m")
+    ask("Ann", "B.xlsx")
+    while_locked("share/B.xlsx", () => wait(15s))
+    expect becomes_true(
+      125s,
+      () => notice("Your turn - Ann").starts_with("B.xlsx is probably free"),
+    )
+    wait(30s)
+    kill(watcher)
+    is_reopened = each(false, true)
+    if is_reopened { put("share/~$B.xlsx", "contents") }
+    _ = start_watcher("--turn 1m")
+    if is_reopened {
+      expect consistently(3m, () => status() == "B.xlsx: open in Excel\n  1. Ann")
+    } else {
+      expect becomes_true(12s, () => notice("Your turn - Ann") != "")
+      expect consistently(
+        59s,
+        () => notice("Your turn - Ann").starts_with("B.xlsx is probably free"),
+      )
+    }
+  })
+}
+
 test "a damaged state stops the watcher, and isn't written over" {
   with_share(["Budget.xlsx"], () => {
     write_file("desk/state.json", "[")
