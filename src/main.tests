@@ -1255,6 +1255,79 @@ test "a restart remembers a crash, unless the companion has been written anew" {
   })
 }
 
+// What happens to a crashed editor's files while the watcher is down.
+table Meanwhile     | is_use: Bool {
+  nothing           | false
+  rename_document   | false
+  rename_folder     | false
+  change_neighbor   | false
+  borrow_document   | false
+  write_document    | true
+  replace_document  | true
+  respell_document  | true
+  write_companion   | true
+  replace_companion | true
+  hold_document     | true
+  hold_companion    | true
+}
+
+test "after any restart a leftover is still one, unless its files have been used" {
+  set_time_limit(120s)
+  meanwhile = each(Meanwhile.all)
+  (was_recognized, stop) = each((true, "kill"), (true, "term"), (true, "power"), (false, "kill"))
+  with_share(["d/B.xlsx", "d/~$B.xlsx"], () => {
+    (document, companion, options) = ("share/d/B.xlsx", "share/d/~$B.xlsx", "--quiet 2s --crash 4s")
+    watcher = start_command("watch share --desk desk {options}")
+    while_locked(document, () => wait(5s))
+    ask("Ann", "B.xlsx")
+    wait(if was_recognized { 6s } else { 2s })
+    expect status().contains("probably free") == was_recognized
+    sync_share()
+    if stop == "power" {
+      power_loss()
+    } else {
+      watcher.signal(if stop == "kill" { :kill } else { :term })
+    }
+
+    _ = watcher.wait_for_exit(1s)
+
+    match meanwhile {
+      :nothing | :hold_document | :hold_companion => {}
+      :rename_document => move(document, "share/d/C.xlsx")
+      :rename_folder => move("share/d", "share/e")
+      :change_neighbor => put("share/d/Other.xlsx")
+      :borrow_document => move(document, "outside")
+      :write_document => put(document, "saved")
+      :replace_document => replace_with_copy(document)
+      :respell_document => {
+        put("share/d/b.xlsx", "saved")
+        remove(document)
+      }
+      :write_companion => put(companion, "contents")
+      :replace_companion => replace_with_copy(companion)
+    }
+
+    // It's started twice, and any hold only lasts for the first look.
+    held = if meanwhile is :hold_document {
+      document
+    } else if meanwhile is :hold_companion {
+      companion
+    } else {
+      "unrelated"
+    }
+
+    while_locked(held, () => kill(start_watcher(options)))
+    _ = start_watcher(options)
+    if meanwhile is :borrow_document { move("outside", document) }
+    wait(8s)
+    if was_recognized and not meanwhile.is_use {
+      expect notice("Your turn - Ann").contains(".xlsx is probably free")
+    } else {
+      expect notice_names().is_empty() and status().ends_with(".xlsx: open in Excel\n  1. Ann")
+    }
+  })
+}
+
 test "a damaged state stops the watcher, and isn't written over" {
   with_share(["Budget.xlsx"], () => {
     write_file("desk/state.json", "[")
