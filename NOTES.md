@@ -5,8 +5,6 @@
   since its editor may only have been idle, and a deletion looks just like an untraced rename. So until
   someone removes the companion that the notice names, each document of that kind that changes in its
   folder becomes uncertain.
-- **Should a restart remember a crash?** It forgets that a program let go, so a document that was
-  "probably free" can be "open" again until the stale time. That delays a line, but frees nothing.
 
 ## Rules that must always hold
 1. I'm never told that a document is free while a colleague is editing it, even if its companion
@@ -16,7 +14,8 @@
 4. A shortened name that fits several documents is reported as uncertain, and never guessed at.
 5. A likely crash leftover is never passed off as a closed session.
 6. The watcher never deletes a companion, and never changes our documents.
-7. I keep my place in line when the watcher restarts or the power fails.
+7. I keep my place in line when the watcher restarts or the power fails, and a crash that it had
+   already recognized isn't forgotten.
 8. I'm never given a turn for anything in a left-out folder, and the watcher reveals no name from one.
 
 ## Other rules
@@ -70,6 +69,8 @@
 - A companion that's moved out of its folder without its document, as into a recycle bin, has gone.
 - Once a companion has fitted several documents, they're all uncertain until it goes, apart from one
   that another companion shows to be open.
-- At the start, a session's age comes from its files' dates. After that it comes from what's seen.
+- At the start, a session's age comes from its files' dates. After that it comes from what's seen. A
+  leftover stays one across a restart, unless its companion or its document has changed or is held, or
+  the companion can't be listed at the start.
 - To ask whether a file is open for writing, the watcher takes a lease on it for some microseconds in
   each round. A program that opens it just then without blocking is told to try again.

@@ -7,6 +7,10 @@ pub data Patience {
   stale: Duration,  // the same, for a program that was never seen to keep them open
 }
 
+fn Patience.idle_limit(self, keeps_files_open: Bool) -> Duration {
+  if keeps_files_open { min(@crash, @stale) } else { @stale }
+}
+
 // Looking at the share takes time. What's found may have happened as late as `ended`, and only
 // what happened before `began` is sure to be found. So a slow look can't shorten a wait.
 pub data Look { began: MonotonicTime, ended: MonotonicTime }
@@ -41,6 +45,17 @@ pub fn Session.new(active_at: MonotonicTime) -> Session {
   claim result.held_since is none and not result.keeps_files_open and not result.rests_unheld
 
   Session { active_at }
+}
+
+// Takes up a session that an earlier run found to be a leftover, as one that's just old enough.
+pub fn Session.left_over(
+  keeps_files_open: Bool,
+  now: MonotonicTime,
+  patience: Patience,
+) -> Session {
+  claim result.missing_since is none and result.keeps_files_open == keeps_files_open
+
+  Session { active_at: now - patience.idle_limit(keeps_files_open), keeps_files_open }
 }
 
 // Takes in one look, and returns how the session stands after it.
@@ -124,8 +139,7 @@ pub fn Session.observe(edit self, signs: Signs, look: Look, patience: Patience) 
     @missing_since = look.ended
   }
 
-  idle_limit = if @keeps_files_open { min(patience.crash, patience.stale) } else { patience.stale }
-  is_abandoned = look.has_waited(@active_at, idle_limit)
+  is_abandoned = look.has_waited(@active_at, patience.idle_limit(@keeps_files_open))
   since = @missing_since else return if is_abandoned { :leftover } else { :live }
   if look.has_waited(since, patience.quiet) { return :closed }
   if is_abandoned { :cleared } else { :live }

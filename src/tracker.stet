@@ -100,6 +100,8 @@ pub data KnownSession {
   documents: List<Text>,
   set_aside: List<Text> = [],
   folder_inode: Int = 0,
+  is_leftover: Bool = false,
+  keeps_files_open: Bool = false,  // It's only saved for a leftover.
 }
 
 // Forgets every file that's left out.
@@ -155,6 +157,7 @@ pub fn Tracker.memory(self) -> Memory {
 
   for companion, pairing in @pairings {
     Pairing { program, stamp, documents, set_aside, folder_inode, .. } = pairing
+    is_leftover = pairing.phase is :leftover
     memory.sessions.push(KnownSession {
       companion,
       program,
@@ -162,6 +165,8 @@ pub fn Tracker.memory(self) -> Memory {
       documents,
       set_aside,
       folder_inode,
+      is_leftover,
+      keeps_files_open: is_leftover and pairing.session.keeps_files_open,
     })
   }
 
@@ -303,6 +308,8 @@ fn Tracker.match_up(
   prove only_adds(listed, @pairings)
   if start is some(first) { @backdate_sessions(tree, first.date, look) }
   prove only_adds(listed, @pairings)
+  if start is some(first) { @restore_leftovers(first.memory, tree, look) }
+  prove only_adds(listed, @pairings)
 }
 
 fn Tracker.track(edit self, path: Str, tree: Tree, look: Look) {
@@ -438,6 +445,26 @@ fn Tracker.backdate_sessions(edit self, tree: Tree, now: Moment, look: Look) {
     }
 
     pairing.session = Session.new(look.ended - max(now - latest.moment(), 0s))
+  }
+}
+
+// The dates can't show that a program let go, so the last run's leftovers stay leftovers, unless
+// their files have changed or are held. They're known by their stamps, as they may have moved.
+fn Tracker.restore_leftovers(edit self, memory: Memory, tree: Tree, look: Look) {
+  claim only_adds(old @pairings, @pairings)
+  claim identical(@documents, old @documents)
+
+  leftovers = Map.of(memory.sessions.filter(each => each.is_leftover), each => (each.stamp, each))
+  for _, edit pairing in @pairings {
+    known = leftovers.get(pairing.stamp) else continue
+    stamps = known.documents.filter_map(path => memory.stamps.get(path))
+    is_used = pairing.documents.any(path => {
+      @documents[path].is_held() or (tree.stamp_of(path) is some(stamp) and not stamps.has(stamp))
+    })
+
+    if is_used { continue }
+    pairing.session = Session.left_over(known.keeps_files_open, look.began, @patience)
+    pairing.phase = :leftover
   }
 }
 
