@@ -544,6 +544,7 @@ fn Pairing.signs(
     @documents.filter(path => not in_session.has(path))
   }
 
+  held = own.filter(path => documents[path].is_held())
   stamp = tree.companion_at(companion)?.stamp
 
   // If its folder has moved, a save may be remaking it there.
@@ -559,9 +560,7 @@ fn Pairing.signs(
       or not tree.is_readable(companion),
     has_changed: (stamp is some(latest) and latest != @stamp)
       or own.any(path => documents[path].was_saved),
-    is_held: own.any(
-      path => documents[path].is_held() and (@phase is :live or not glanced_at.has(path))
-    )
+    is_held: held.any(path => @phase is :live or not glanced_at.has(path))
       or own.any(path => documents[path].moved_to is some(place) and is_held(place))
       or (stamp is not none and is_held(companion)),
   }

@@ -37,6 +37,8 @@ fn Tracker.pair_unseen_documents(
   }
 }
 
+// Gathers suspects from the first look at which a document is lost, since each look only shows what
+// has changed since the last. They follow any renames that are reported meanwhile.
 fn Tracker.note_losses(
   edit self,
   tree: Tree,
