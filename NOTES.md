@@ -1,6 +1,9 @@
 # Notes
 
 ## Open questions
+- **Is one more limit acceptable?** Besides the three that the ticket names, README.md gives an untraced
+  rename that doesn't show as one, because the old name is filled at once or was never seen. Closing it
+  would take holding up changed documents at every unreported save, and beside every stray companion.
 - **Should a leftover whose document has gone hold up its neighbors?** Here it does, like an open one,
   since its editor may only have been idle, and a deletion looks just like an untraced rename. So until
   someone removes the companion that the notice names, each document of that kind that changes in its
@@ -8,7 +11,7 @@
 
 ## Rules that must always hold
 1. I'm never told that a document is free while a colleague is editing it, even if its companion
-   disappears for a moment during a save, or the document is renamed.
+   disappears for a moment during a save, or the document is renamed, apart from README.md's limits.
 2. Nobody who asked after me is told before me, and only one of us has the turn at a time.
 3. I get my whole turn, and if I don't use it, it passes to the next person.
 4. A shortened name that fits several documents is reported as uncertain, and never guessed at.
@@ -40,7 +43,7 @@
   place and gets a whole turn later. So does someone whose turn a restart cuts short. Their notice is
   taken back at once. A turn runs on while the document is only changed, with no companion.
 - Any session that begins during a turn counts as using it, and so does a hold that lasts the quiet time,
-  whoever's it is. A shorter hold leaves the turn running, even for a leftover. A turn isn't stretched, so
+  whoever holds it. A shorter hold leaves the turn running, even for a leftover. A turn isn't stretched, so
   it still passes if the hold begins less than the quiet time before its end.
 - A hold is taken for the editor's own if it begins within the quiet time of the opening, a save or the
   watcher's start, or lasts through one.
@@ -48,7 +51,7 @@
   the requests can't be read at all, the notices that are out stay as they are.
 - Someone whose document's folder is left out at a restart keeps their place, as if they had asked for a
   document that isn't there yet. A request that was refused with a name from there is read again.
-- The folder for `--skip` has to be a real one, and not a link or the share's top. Otherwise it exits with 2.
+- `--skip` takes a real folder, and not a link or the share's top. Otherwise the program exits with 2.
 - A desk that's renamed is still served, under its new name. If it's deleted, restart the watcher.
 - Nothing in a folder that can't be read is called free. Links in the share aren't followed, and nothing
   in the desk counts as a document.
@@ -64,7 +67,8 @@
   until that companion goes, even if the document returns. Meanwhile they're busy, and a turn for one is
   taken back. What happened while the watcher was down is judged by ctime, so new permissions count too.
 - A companion that came while the watcher was down, within the stale time, and fits no document is taken
-  for such a document's, last seen at the companion's date. Any other that fits none holds up nothing.
+  for such a document's, last seen at the companion's date. Its name is shown with … for what Word may
+  have dropped. Any other companion that fits none holds up nothing.
 - A document that's replaced by one whose name differs only in case counts as renamed.
 - A companion that's moved out of its folder without its document, as into a recycle bin, has gone.
 - Once a companion has fitted several documents, they're all uncertain until it goes, apart from one
