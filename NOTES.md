@@ -1,13 +1,10 @@
 # Notes
 
 ## Open questions
-- **Is one more limit acceptable?** Besides the three that the ticket names, README.md gives an untraced
-  rename that doesn't show as one, because the old name is filled at once or was never seen. Closing it
-  would take holding up changed documents at every unreported save, and beside every stray companion.
-- **Should a leftover whose document has gone hold up its neighbors?** Here it does, like an open one,
-  since its editor may only have been idle, and a deletion looks just like an untraced rename. So until
-  someone removes the companion that the notice names, each document of that kind that changes in its
-  folder becomes uncertain.
+- **Whose is a leftover that comes back to life with its companion unchanged?** A save or a long hold
+  revives it, and nothing says who did that. Here it's still the person's that the companion names. So if
+  I use a "probably free" turn in a program that leaves no companion, I get "Place kept", with the name of
+  the colleague who crashed. The other choice would cost me my place when that colleague was only idle.
 
 ## Rules that must always hold
 1. I'm never told that a document is free while a colleague is editing it, even if its companion
@@ -20,6 +17,10 @@
 7. I keep my place in line when the watcher restarts or the power fails, and a crash that it had
    already recognized isn't forgotten.
 8. I'm never given a turn for anything in a left-out folder, and the watcher reveals no name from one.
+9. A colleague who opens the document under their own name during my turn doesn't cost me my place, the
+   first two times, even across a restart.
+10. Nobody gets "Place kept" a third time without joining at the back.
+11. Nothing inside a companion can make a document look free, or stop the watcher.
 
 ## Other rules
 - A request takes its place when it first has something in it. Requests that arrive within a few
@@ -42,9 +43,21 @@
 - Someone whose document becomes uncertain, goes missing or is renamed during their turn keeps their
   place and gets a whole turn later. So does someone whose turn a restart cuts short. Their notice is
   taken back at once. A turn runs on while the document is only changed, with no companion.
-- Any session that begins during a turn counts as using it, and so does a hold that lasts the quiet time,
-  whoever holds it. A shorter hold leaves the turn running, even for a leftover. A turn isn't stretched, so
-  it still passes if the hold begins less than the quiet time before its end.
+- A session that opens the document during a turn takes it if it's in that person's name, or is still
+  nameless after the quiet time, or closes so. That wait is the same for a program that never gives a
+  name, and the turn can't pass during it. A restart during it cuts the turn short, so the place is kept.
+- A nameless session that fits several documents brings "Please check" at once. It still takes the turn if
+  it began during that, and gets that person's name within the quiet time.
+- "Place kept" names the session that the board shows. It doesn't come back once another notice has
+  replaced it. An opening while the watcher is down brings no such notice, and isn't one of the two.
+- A hold that lasts the quiet time, with no companion, takes the turn, whoever holds it. A shorter hold
+  leaves the turn running, even for a leftover. A turn isn't stretched, so it still passes if the hold
+  begins less than the quiet time before its end.
+- A name's words are parted by spaces, so the first word of `Roy, Cy` has the comma in it. A tab or a line
+  break is a control character, even at the end. Whatever follows LibreOffice's semicolon is ignored.
+- If a live session's companion is rewritten with no name, the old one lasts for the quiet time, as it may
+  be in a save. A leftover's companion that's rewritten is a new opening, and loses the old name at once.
+- A row of the habits table can leave off its `editor` cell, comma and all.
 - A hold is taken for the editor's own if it begins within the quiet time of the opening, a save or the
   watcher's start, or lasts through one.
 - Nobody is told while the line can't be saved, or an old notice can't be removed. While the share or
