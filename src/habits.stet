@@ -1,5 +1,6 @@
 // The table of how editing programs name their companion files.
 import csv
+import ./editors { Layout }
 import ./names
 
 const built_in_bytes: [u8] = embed "../habits.csv"
@@ -12,11 +13,18 @@ table Part | placeholder: Str {
 }
 
 // An empty list of extensions stands for every document.
-type Habit { program: Text, prefix: Text, part: Part, suffix: Text, extensions: List<Text> }
+type Habit {
+  program: Text,
+  prefix: Text,
+  part: Part,
+  suffix: Text,
+  extensions: List<Text>,
+  layout: Layout?,
+}
 
 pub type Habits { rows: List<Habit> }
 
-data Row { program: Text, companion: Text, documents: Text }
+data Row { program: Text, companion: Text, documents: Text, editor: Text = "" }
 Row is csv.Csv
 
 pub data BadHabit { companion: Text, problem: LogLine }
@@ -39,9 +47,9 @@ pub fn Habits.built_in() -> Habits {
 
 pub fn Habits.parse(text: Str) -> Habits {
   var rows = List<Habit>()
-  for row in csv.decode<Row>(text, ',', csv.RecordOptions { trim_cells: true }) {
-    rows.push(parse_habit(row))
-  }
+  options = csv.Options { header_rules: csv.HeaderRules { allow_short_rows: true } }
+  records = csv.RecordOptions { trim_cells: true, allow_missing: ["editor"] }
+  for row in csv.decode_with<Row>(text, options, records: records) { rows.push(parse_habit(row)) }
 
   // With no habits, every document would look free.
   if rows.is_empty() { fail NoHabits {} }
@@ -72,12 +80,18 @@ fn parse_habit(row: Row) -> Habit {
     fail BadHabit { companion, problem: "needs plain extensions with spaces between them, or *" }
   }
 
+  layout = Layout.from_name(row.editor)
+  if layout is none and row.editor != "" {
+    fail BadHabit { companion, problem: "needs word, excel, libreoffice or a blank as its editor" }
+  }
+
   Habit {
     program: row.program,
     prefix: prefix.lower_ascii(),
     part,
     suffix: suffix.lower_ascii(),
     extensions: if extensions.has("*") { [] } else { extensions },
+    layout,
   }
 }
 
@@ -128,6 +142,12 @@ fn Habit.could_name(self, lower_name: Str) -> Bool {
 pub fn Habits.program_of(self, name: Str) -> Text? {
   lower_name = name.lower_ascii()
   @rows.first_where(habit => habit.could_name(lower_name))?.program
+}
+
+// Returns how a companion of this name gives its editor's, if it does.
+pub fn Habits.layout_of(self, name: Str) -> Layout? {
+  lower_name = name.lower_ascii()
+  @rows.first_where(habit => habit.could_name(lower_name))?.layout
 }
 
 pub fn Habits.is_companion(self, name: Str) -> Bool { @program_of(name) is not none }

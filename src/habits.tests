@@ -84,3 +84,23 @@ test "a companion's name says what its document is called" {
   expect documents_of("~$port2027.docx") == "…port2027.docx"
   expect documents_of("Plan.docx") == ""
 }
+
+test "the built-in table says which companions have their editor's name" {
+  habits = Habits.built_in()
+  expect habits.layout_of("~$Plan.DOCX") == :word
+  expect habits.layout_of(each("~$Plan.xlsx", "~$Plan.pptx")) == :excel
+  expect habits.layout_of(".~lock.Plan.docx#") == :libreoffice
+  expect habits.layout_of(each(".Plan.swp", "Plan.ldb", "Plan.docx")) is none
+}
+
+fn table_with_editors(row: Str) -> Habits {
+  Habits.parse("program,companion,documents,editor\n{row}")
+}
+
+test "the editor can be blank or left off, but not misspelled" {
+  expect table_with_editors(`A,{stem}.lck,book, word `).layout_of("May.lck") == :word
+  expect table_with_editors(`A,{stem}.lck,book` + each("", ",", ", ")).layout_of("May.lck") is none
+  expect table_of(`A,{stem}.lck,book`).layout_of("May.lck") is none
+  expect table_with_editors(`A,{stem}.lck,book,` + each("exel", "Word")) fails BadHabit { .. }
+  expect table_with_editors(`A,{stem}.lck`) fails csv.RecordError { .. }
+}
