@@ -2,7 +2,7 @@
 import printf
 import ./line { Line }
 import ./names
-import ./session { Standing }
+import ./session { Evidence, Standing }
 import ./tracker { Tracker }
 import ./tree { Tree }
 
@@ -12,17 +12,27 @@ pub fn describe(standing: Standing) -> Text {
     :free => "free"
     :leftover(found) =>
       "probably free, as {names.name_of(found.companion)} is likely left over from a crash"
-    :open(found) => "open in {found.program}"
+        + opened_by(found)
+    :open(found) => open_in(found.program, found.editor)
     :uncertain(found) => {
       is_one_folder =
         found.fits.all(path => names.folder_of(path) == names.folder_of(found.companion))
       fits = found.fits.map(path => shown(path, is_one_folder)).join(" or ")
       age = if found.phase is :live { "" } else { ", and is likely left over from a crash" }
       "uncertain, as {shown(found.companion, is_one_folder)} could belong to {fits}{age}"
+        + opened_by(found)
     }
     :busy | :held | :moving => "busy, or not yet seen to be quiet"
     :missing => "not found"
   }
+}
+
+pub fn open_in(program: Str, editor: Str?) -> Text {
+  if editor is some(name) { "open in {program} by {name}" } else { "open in {program}" }
+}
+
+fn opened_by(found: Evidence) -> Text {
+  if found.editor is some(name) { " (opened by {name})" } else { "" }
 }
 
 fn shown(path: Str, is_folder_known: Bool) -> Str {

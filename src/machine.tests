@@ -4,7 +4,7 @@ import system
 import server/scenarios { HostProcess, main_host, read_file, start_command, wait }
 
 // These change the disk as another program would, so the watcher's kernel reports it.
-pub fn put(path: Str, contents: Str = "") {
+pub fn put(path: Str, contents: [u8] = "") {
   main_host().run_function(() => { expect Fs.write(system.any_path(path), contents) == :done })
 }
 

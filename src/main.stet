@@ -5,6 +5,7 @@ import system
 import zone
 import ./board
 import ./desk { Desk }
+import ./editors
 import ./habits { Habits }
 import ./holders
 import ./inbox { Inbox }
@@ -136,6 +137,7 @@ fn look(share: Path, habits: Habits, options: LookOptions) -> u8 {
     instant,
     path => holders.is_held(top, path),
     path => changed_at(top, path),
+    path => editors.read_start(top, path),
   )
   for line in board.lines(tracker, Line.new()) { Console.print(board.printable(line)) }
 

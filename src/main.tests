@@ -7,6 +7,7 @@ import server/scenarios {
   CommandResult, HostProcess, becomes_true, consistently, main_host, power_loss, read_file,
   run_command, set_disk_fault, start_command, wait, write_file,
 }
+import ./companions { in_excel, in_word }
 import ./line { Outcome, Request }
 import ./machine {
   ask, kill, move, notice, notice_names, put, remove, replace_with_copy, start_watcher, status,
@@ -1499,4 +1500,70 @@ test "days on which a rename once lost a session or a place" {
     ],
   ]
   play(days[each(0..days.size)], is_hasty: true)
+}
+
+test "look says who has each document, if the table says how to tell" {
+  with_share(["Old.ods"], () => {
+    write_file("share/.~lock.Old.ods#", ",eve,pc2,06.01.2027 09:00,x;")
+    wait(48h)
+    for name in ["Budget.xlsx", "Export2027.docx", "Report2027.docx", "Rota.ods"] {
+      write_file("share/{name}", "")
+    }
+
+    write_file("share/~$Budget.xlsx", in_excel("Dee Smith"))
+    write_file("share/~$port2027.docx", in_word("Zoë Łuk"))
+    write_file("share/.~lock.Rota.ods#", `Roy\, Cy,cy,pc7,08.01.2027 09:00,x;`)
+    doubt = "uncertain, as ~$port2027.docx could belong to Export2027.docx or Report2027.docx"
+    report: List<(Text, Text)> = [
+      ("Budget.xlsx: open in Excel", " by Dee Smith"),
+      ("Export2027.docx: {doubt}", " (opened by Zoë Łuk)"),
+      (
+        "Old.ods: probably free, as .~lock.Old.ods# is likely left over from a crash",
+        " (opened by eve)",
+      ),
+      ("Report2027.docx: {doubt}", " (opened by Zoë Łuk)"),
+      ("Rota.ods: open in LibreOffice", " by Roy, Cy"),
+    ]
+    expect run_command("look share").stdout
+      == report.map(((words, who)) => "{words}{who}\n").join("")
+
+    built_in = run_command("habits").stdout
+    write_file("own.csv", built_in.lines().map(row => row.cut_last(',').0).join("\n"))
+    expect run_command("look share --habits own.csv").stdout
+      == report.map(((words, _)) => "{words}\n").join("")
+
+    write_file("own.csv", built_in.replace(",excel", ",exel"))
+    expect run_command("look share --habits own.csv").exit_code == 2
+  })
+}
+
+test "a companion with no name to be read is a session all the same" {
+  documents = ["Cut.xlsx", "Empty.xlsx", "Feed.xlsx", "Link.xlsx", "Pipe.xlsx"]
+  with_share(documents, () => {
+    write_file("share/~$Cut.xlsx", in_excel("Dee Smith")[..65])
+    write_file("share/~$Empty.xlsx", "")
+    write_file("share/~$Feed.xlsx", in_excel("Dee\nSmith"))
+    write_file("share/good", in_excel("Dee Smith"))
+    main_host().run_function(() => {
+      file_details.make_symlink("good", "share/~$Link.xlsx")
+      file_details.make_pipe("share/~$Pipe.xlsx", 0o644)
+    })
+
+    report = documents.map(name => "{name}: open in Excel").join("\n")
+    expect run_command("look share") == CommandResult { stdout: "{report}\n" }
+    _ = start_watcher()
+    expect consistently(15s, () => status() == report)
+  })
+}
+
+test "a restart finds the names that a desk lacks, and drops those that the table doesn't give" {
+  with_share(["Budget.xlsx"], () => {
+    write_file("share/~$Budget.xlsx", in_excel("Dee Smith"))
+    write_file("own.csv", "program,companion,documents\nExcel,~$\{name},xlsx\n")
+    for has_names in [false, true, false] {
+      watcher = start_watcher(if has_names { "" } else { "--habits own.csv" })
+      expect status() == "Budget.xlsx: open in Excel{if has_names { " by Dee Smith" } else { "" }}"
+      kill(watcher)
+    }
+  })
 }

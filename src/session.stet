@@ -172,7 +172,13 @@ fn Session.note_activity(
 }
 
 // A session that hasn't closed. `fits` has every document that it may belong to.
-pub data Evidence { companion: Text, program: Text, phase: Phase, fits: List<Text> }
+pub data Evidence {
+  companion: Text,
+  program: Text,
+  phase: Phase,
+  fits: List<Text>,
+  editor: Text? = none,
+}
 
 pub type Standing =
   | free

@@ -2,6 +2,7 @@
 import io
 import system
 import unix { Change }
+import ./editors
 import ./feed { Feed }
 import ./habits { Habits }
 import ./holders
@@ -110,6 +111,7 @@ pub fn Survey.conclude(edit self, wanted: Set<Text>) -> List<Event> {
     look,
     path => holders.is_held(top, path),
     path => changed_at(top, path),
+    path => editors.read_start(top, path),
   )
   @tree.forget_changes()
   events

@@ -2,6 +2,7 @@
 part promises, renames, untraced
 
 import system { FileTime }
+import ./byline { Byline, Reading }
 import ./habits { Habits }
 import ./names
 import ./scope { Scope }
@@ -20,6 +21,7 @@ type Pairing {
   set_aside: List<Text> = [],
   session: Session,
   phase: Phase = :live,
+  byline: Byline,
 }
 
 fn Pairing.all_documents(self) -> List<Text> { @documents + @set_aside }
@@ -102,6 +104,7 @@ pub data KnownSession {
   folder_inode: Int = 0,
   is_leftover: Bool = false,
   keeps_files_open: Bool = false,  // It's only saved for a leftover.
+  editor: Text? = none,
 }
 
 // Forgets every file that's left out.
@@ -135,6 +138,7 @@ pub fn Tracker.new(
       tracker.documents[path].seen_at = memory.seen_at.get(path) else known.stamp.modified
     }
 
+    has_names = tracker.habits.layout_of(names.name_of(known.companion)) is not none
     tracker.pairings[known.companion] = Pairing {
       program: known.program,
       stamp: known.stamp,
@@ -142,6 +146,7 @@ pub fn Tracker.new(
       documents: known.documents,
       set_aside: known.set_aside,
       session: Session.new(now),
+      byline: Byline.new(if has_names { known.editor } else { none }),
     }
   }
 
@@ -167,6 +172,7 @@ pub fn Tracker.memory(self) -> Memory {
       folder_inode,
       is_leftover,
       keeps_files_open: is_leftover and pairing.session.keeps_files_open,
+      editor: pairing.byline.name,
     })
   }
 
@@ -209,7 +215,8 @@ pub fn Tracker.new_stamps(self, wanted: Set<Text>, tree: Tree) -> Set<Stamp> {
 }
 
 // Takes in one look at the share, and returns what has changed. `is_held` says whether a program
-// has a file locked or open for writing, and `changed_at` gives a file's ctime.
+// has a file locked or open for writing, `changed_at` gives a file's ctime, and `read_start` its
+// first bytes.
 pub fn Tracker.observe(
   edit self,
   tree: Tree,
@@ -218,6 +225,7 @@ pub fn Tracker.observe(
   look: Look,
   is_held: fn(Str) -> Bool,
   changed_at: fn(Str) -> FileTime?,
+  read_start: fn(Str) -> List<u8>?,
 ) -> List<Event> {
   // Every session counts toward the standing of each of its documents.
   claim every _, pairing in @pairings {
@@ -259,7 +267,7 @@ pub fn Tracker.observe(
 
   @match_up(tree, news, wanted, look, is_held, changed_at)
   spec paired = @pairings
-  @observe_sessions(tree, news, wanted, look, is_held)
+  @observe_sessions(tree, news, wanted, look, is_held, read_start)
   spec observed = @pairings
   renames = @settle_renames(tree, look)
   prove every companion, before in paired {
@@ -367,6 +375,7 @@ fn Tracker.pair_folder(
           folder_inode: tree.inode_above(path),
           documents: [],
           session: Session.new(look.ended),
+          byline: Byline.new(),
         }
       }
     }
@@ -475,6 +484,7 @@ fn Tracker.observe_sessions(
   wanted: Set<Text>,
   look: Look,
   is_held: fn(Str) -> Bool,
+  read_start: fn(Str) -> List<u8>?,
 ) {
   claim every companion, before in old @pairings {
     match @pairings.get(companion) {
@@ -513,14 +523,30 @@ fn Tracker.observe_sessions(
     }
 
     signs = pairing.signs(companion, @documents, in_session, glanced_at, tree, news, is_held)
+    was_live = pairing.phase is :live
+    pairing.phase = pairing.session.observe(signs, look, @patience)
     if tree.companion_at(companion) is some(found) {
+      // A hold can revive a leftover before any listing shows that it has been rewritten.
+      may_have_changed = found.stamp != pairing.stamp
+        or signs.was_touched
+        or (pairing.phase is :live and not was_live)
+      if may_have_changed or not pairing.byline.is_read {
+        pairing.byline.take_in(read_name(@habits, companion, read_start), was_live, look)
+      }
+
       (pairing.stamp, pairing.folder_inode) = (found.stamp, tree.inode_above(companion))
     }
 
-    pairing.phase = pairing.session.observe(signs, look, @patience)
+    pairing.byline.expire(look, @patience.quiet)
   }
 
   @pairings.retain((_, pairing) => pairing.phase is not :closed)
+}
+
+fn read_name(habits: Habits, companion: Str, read_start: fn(Str) -> List<u8>?) -> Reading {
+  layout = habits.layout_of(names.name_of(companion)) else return :nameless
+  bytes = read_start(companion) else return :unreadable
+  if layout.name_in(bytes) is some(name) { :named(name) } else { :nameless }
 }
 
 // `in_session` has the documents of the sessions that were live before this look, and `glanced_at`
@@ -590,7 +616,13 @@ fn Tracker.evidence(self, companion: Str, pairing: Pairing, path: Str) -> Eviden
 
   // A document that's being renamed is there under both names, but is only one.
   fits = Set.of((pairing.documents + [copy path]).map(each => @documents[each].moved_to else each))
-  Evidence { companion, program: pairing.program, phase: pairing.phase, fits: fits.keys().sorted() }
+  Evidence {
+    companion,
+    program: pairing.program,
+    phase: pairing.phase,
+    fits: fits.keys().sorted(),
+    editor: pairing.byline.name,
+  }
 }
 
 fn Tracker.judge_documents(edit self, wanted: Set<Text>, look: Look) -> List<Event> {

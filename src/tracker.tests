@@ -2,6 +2,8 @@ import file_details
 import io
 import system { FakeDisk, FileTime }
 import tasks
+import ./companions { in_excel, in_libreoffice }
+import ./editors
 import ./tree { changed_at }
 
 with Fs, Disk, FileInfo, FileControl = FakeDisk.new()
@@ -23,7 +25,7 @@ fn rig(wanted: [Text], memory: Memory = Memory {}) -> Rig {
   Rig { tree: Tree.new("share"), tracker, wanted: Set.of(wanted) }
 }
 
-fn put(paths: [Str], contents: Str = "") {
+fn put(paths: [Str], contents: [u8] = "") {
   for path in paths {
     io.make_folders("share")
     Fs.write_file("share/{path}", contents)
@@ -54,6 +56,7 @@ fn Rig.looks(edit self, count: Int, document: Str) -> Text {
       look,
       path => @held.has(path),
       path => changed_at(top, path),
+      path => editors.read_start(top, path),
     )
     for event in events {
       :renamed(from, to) = event else continue
@@ -593,4 +596,83 @@ test "a hold revives a leftover at once, or after the quiet time if someone may 
   expect watch.looks(4, "a.xlsx") == "bbbL"
   watch.held.add("a.xlsx")
   expect watch.looks(4, "a.xlsx") == if is_wanted { "bbbo" } else { "oooo" }
+}
+
+// Returns the initial of the document's editor after each look, or a dash for none.
+fn Rig.initials(edit self, count: Int, document: Str) -> Text {
+  var letters = ""
+  for _ in 0..count {
+    _ = @looks(1, document)
+    letters.add(match @tracker.standing(document) {
+      :open(found) | :leftover(found) | :uncertain(found) => (found.editor else "-").first_bytes(1)
+      :free | :busy | :held | :moving | :missing => " "
+    })
+  }
+
+  letters
+}
+
+fn rig_with_dee_editing() -> Rig {
+  put(["d/a.xlsx", "d/~$a.xlsx"], in_excel("Dee"))
+  var watch = rig([])
+  expect watch.initials(1, "d/a.xlsx") == "D"
+  watch
+}
+
+test "a name lasts through a save, but not in a companion that stays nameless" {
+  var watch = rig_with_dee_editing()
+  remove("d/~$a.xlsx")
+  expect watch.initials(3, "d/a.xlsx") == "DDD"
+  put(["d/a.xlsx", "d/~$a.xlsx"])
+  expect watch.initials(3, "d/a.xlsx") == "DDD"
+  put(["d/~$a.xlsx"], in_excel("Eve"))
+  expect watch.initials(5, "d/a.xlsx") == "EEEEE"
+  put(["d/~$a.xlsx"], "damaged")
+  expect watch.initials(5, "d/a.xlsx") == "EEE--"
+}
+
+test "a name lasts through a rename, and a restart at which its companion is away" {
+  var watch = rig_with_dee_editing()
+  is_reported = each(true, false)
+  watch.rename("d/a.xlsx", "d/b.xlsx", is_reported)
+  watch.rename("d", "e", is_reported)
+  expect watch.initials(6, "e/b.xlsx") == "   DDD"
+  remove("e/~$a.xlsx")
+  watch = rig([], watch.tracker.memory())
+  expect watch.initials(3, "e/b.xlsx") == "DDD"
+}
+
+test "a reported rewrite is read, though its size and date are the same" {
+  var watch = rig_with_dee_editing()
+  put(["d/~$a.xlsx"], in_excel("Eve"))
+  date = watch.tracker.pairings["d/~$a.xlsx"].stamp.modified
+  file_details.set_times(in_share("d/~$a.xlsx"), date, date)
+  expect watch.initials(1, "d/a.xlsx") == "D"
+  watch.news.touch("d/~$a.xlsx")
+  expect watch.initials(1, "d/a.xlsx") == "E"
+}
+
+test "a companion that couldn't be read is tried again" {
+  put(["a.xlsx", "~$a.xlsx"], in_excel("Dee"))
+  file_details.chmod(in_share("~$a.xlsx"), 0)
+  var watch = rig([])
+  expect watch.initials(2, "a.xlsx") == "--"
+  file_details.chmod(in_share("~$a.xlsx"), 0o644)
+  expect watch.initials(1, "a.xlsx") == "D"
+}
+
+test "only a companion's first 4,096 bytes are read" {
+  (size, initial) = each((4096, "D"), (4097, "-"))
+  put(["a.ods", ".~lock.a.ods#"], "Dee,".pad_end(size - 1, 'x') + ";")
+  var watch = rig([])
+  expect watch.initials(1, "a.ods") == initial
+}
+
+test "a leftover that's emptied loses its name at once" {
+  put(["a.ods", ".~lock.a.ods#"], in_libreoffice("Dee"))
+  for path in ["a.ods", ".~lock.a.ods#"] { set_age(path, 2h) }
+  var watch = rig([])
+  expect watch.initials(4, "a.ods") == "   D"
+  put([".~lock.a.ods#"])
+  expect watch.initials(1, "a.ods") == "-"
 }

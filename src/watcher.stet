@@ -55,7 +55,7 @@ fn log(line: Str) { Log.line(system.unquoted_line(line)) }
 
 // Whether this is how the document stands after the look that this round has taken.
 spec fn is_current(standing: Standing, document: Text) -> Bool {
-  any Tracker.observe(tracker, _, _, _, _, _, _) returned _ {
+  any Tracker.observe(tracker, _, _, _, _, _, _, _) returned _ {
     standing == tracker.standing(document)
   }
 }
