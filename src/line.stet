@@ -1,10 +1,12 @@
 // The waiting line. All documents share one list, in the order that the requests arrived, so two
 // documents' lines merge fairly when one is renamed to the other.
 import system { FileTime }
-import ./session { Standing }
+import unicode
+import ./names
+import ./session { Evidence, Standing }
 
 pub type Outcome =
-  | taken          // A session or a long hold began during their turn.
+  | taken          // A session or a long hold during their turn counted as theirs.
   | passed         // Their turn ran out.
   | refused(Text)  // The request doesn't name a document, for this reason.
 
@@ -18,8 +20,44 @@ pub data Request { name: Text, asked: Text, dropped: FileTime }
 
 pub fn Request.person(self) -> Str { @name.trim_suffix(".txt") }
 
+// Whether the request's name is this editor's whole name or its first word.
+pub fn Request.is_from(self, editor: Str) -> Bool {
+  own = names.key(names.key(@name).trim_suffix(".txt"))
+  own == names.key(editor)
+    or own == names.key(unicode.split_prefix_where(editor, c => not c.is_space()).0)
+}
+
+// A colleague who opened a document during someone else's turn.
+pub data Opener { name: Text, program: Text }
+
+// An editor's name may not match their own request, which would then never leave the line.
+const max_times_kept = 2
+pub type TimesKept = Int where 0 <= it <= max_times_kept
+
 // A ticket lasts as long as its request file, so that a finished request doesn't join again.
-pub data Ticket { request: Request, document: Text, stage: Stage }
+// It has an `opener` for as long as its notice is "Place kept".
+pub data Ticket {
+  request: Request,
+  document: Text,
+  stage: Stage,
+  times_kept: TimesKept = 0,
+  opener: Opener? = none,
+}
+
+// Decides what it means for this turn that its document is open. `found` is one of the sessions.
+fn Ticket.meet_opening(edit self, found: Evidence, sessions: [Evidence]) {
+  are_others = sessions.all(each => {
+    not each.shows_open() or (each.editor is some(name) and not @request.is_from(name))
+  })
+
+  if are_others and found.editor is some(name) and @times_kept < max_times_kept {
+    @stage = :waiting
+    @times_kept += 1
+    @opener = Opener { name, program: found.program }
+  } else {
+    @stage = :done(:taken)
+  }
+}
 
 pub type Line { pub readonly tickets: List<Ticket> = [] }
   // Whoever has the turn has nobody ahead of them for that document, waiting or with a turn too.
@@ -95,14 +133,32 @@ pub fn Line.review_turn(
   edit self,
   at: Size,
   standing: Standing,
+  sessions: [Evidence],
   now: MonotonicTime,
   turn: Duration,
 ) {
   require at < @tickets.size
   spec before = old @tickets[at]
   claim only_changes(old @tickets, @tickets, at)
-  claim @tickets[at] == Ticket { ..before, stage: @tickets[at].stage }
   claim if before.stage is not :told(_) { @tickets[at] == before }
+
+  // The first two times that only colleagues have opened it, they keep their place. Nothing else
+  // brings that notice or changes the count.
+  spec is_kept = before.stage is :told(_)
+    and before.times_kept < 2
+    and is_open_by_others(standing, sessions, before.request)
+  claim if is_kept {
+    standing is :open(found)
+      and found.editor is some(name)
+      and @tickets[at] == Ticket {
+        ..before,
+        stage: :waiting,
+        times_kept: before.times_kept + 1,
+        opener: Opener { name, program: found.program },
+      }
+  } else {
+    @tickets[at] == Ticket { ..before, stage: @tickets[at].stage }
+  }
 
   // Nobody drops out of the line unless the document was opened or they had their whole turn.
   claim if before.stage is :told(start) and @tickets[at].stage is :done(_) {
@@ -110,7 +166,7 @@ pub fn Line.review_turn(
   }
 
   // Someone who has used their turn isn't told that it ran out.
-  claim if before.stage is :told(_) and standing is :open(_) | :held {
+  claim if before.stage is :told(_) and standing is :open(_) | :held and not is_kept {
     @tickets[at].stage is :done(:taken)
   }
 
@@ -128,11 +184,31 @@ pub fn Line.review_turn(
   }
 
   :told(since) = @tickets[at].stage else return
-  @tickets[at].stage = match standing {
-    :open(_) | :held => :done(:taken)
-    :uncertain(_) | :moving | :missing => :waiting
-    :free | :leftover(_) | :busy => if now - since >= turn { :done(:passed) } else { :told(since) }
+  edit ticket = @tickets[at]
+  match standing {
+    :open(found) => ticket.meet_opening(found, sessions)
+    :held => ticket.stage = :done(:taken)
+    :uncertain(_) | :moving | :missing => ticket.stage = :waiting
+    :free | :leftover(_) | :busy => if now - since >= turn { ticket.stage = :done(:passed) }
   }
+}
+
+spec fn is_open_by_others(standing: Standing, sessions: [Evidence], request: Request) -> Bool {
+  standing is :open(found) and found.editor is not none and every each in sessions {
+    if each.phase is :live and each.fits.size <= 1 {
+      each.editor is some(name) and not request.is_from(name)
+    }
+  }
+}
+
+// Ends "Place kept" if another notice is about to replace it, so that it can't come back.
+pub fn Line.review_kept_place(edit self, at: Size, standing: Standing) {
+  require at < @tickets.size
+  spec before = old @tickets[at]
+  claim only_changes(old @tickets, @tickets, at)
+  claim @tickets[at] == before or @tickets[at] == Ticket { ..before, opener: none }
+
+  if standing is :uncertain(_) | :missing or @is_due(at, standing) { @tickets[at].opener = none }
 }
 
 // Moves a document's line to its new name. A turn for either name is given again, since its notice
@@ -141,6 +217,8 @@ pub fn Line.follow_rename(edit self, from: Str, to: Str) {
   claim @tickets.size == old @tickets.size
   claim every at in 0..@tickets.size {
     @tickets[at].request == (old @tickets)[at].request
+      and @tickets[at].times_kept == (old @tickets)[at].times_kept
+      and @tickets[at].opener == (old @tickets)[at].opener
       and @tickets[at].stage.is_in_line() == (old @tickets)[at].stage.is_in_line()
       and @tickets[at].document
         == if (old @tickets)[at].document == from { to } else { (old @tickets)[at].document }

@@ -1,5 +1,3 @@
-import ./session { Evidence }
-
 const turn = 5m
 
 fn line_of(requests: [(Text, Text)]) -> Line {
@@ -25,10 +23,12 @@ fn word_for(stage: Stage) -> Text {
 }
 
 // Plays a round in which every document stands the same way, and returns each ticket's stage.
-fn Line.round(edit self, standing: Standing, elapsed: Duration) -> Text {
+// `others` are its sessions besides the one that the standing gives.
+fn Line.round(edit self, standing: Standing, elapsed: Duration, others: [Evidence] = []) -> Text {
   now = MonotonicTime.distant_past() + elapsed
+  sessions: List<Evidence> = if standing is :open(found) | :uncertain(found) { [found] } else { [] }
   for at in 0..@tickets.size {
-    @review_turn(at, standing, now, turn)
+    @review_turn(at, standing, sessions + others, now, turn)
     if @is_due(at, standing) { @start_turn(at, standing, now) }
   }
 
@@ -67,4 +67,30 @@ test "two lines merge in the order that people asked" {
   expect line.round(:free, 0s) == "told told told"
   line.follow_rename("a", "b")
   expect line.round(:free, 1s) == "told waiting told"
+}
+
+fn is_own(request: Text, editor: Str) -> Bool {
+  line_of([(request, "a")]).tickets[0].request.is_from(editor)
+}
+
+test "a name is mine if my request's is the whole of it or its first word" {
+  expect is_own(each("ann.txt", "ANN.TXT", "Ann", "Ann .txt", "ann lee.txt"), "Ann Lee")
+  expect is_own("ZOE\u{308}.txt", each("Zoë", "Zoë Łuk", "Zoë\u{3000}Łuk"))
+  expect not is_own("ann.txt", each("Anna Lee", "Lee Ann", "Ann-Marie", "An"))
+  expect not is_own("Ann Lee.txt", each("Ann Roy", "Ann", "Ann Lee Roy"))
+}
+
+fn opened_by(editor: Text?) -> Evidence { Evidence { ..session_of(["a"]), editor } }
+
+test "a place is only kept if every session that has the document open is someone else's" {
+  var line = line_of([("Ann", "a")])
+  _ = line.round(:free, 0s)
+  (other, stage) = each(
+    (opened_by("Eve"), "waiting"),
+    (opened_by("Ann Lee"), "taken"),
+    (opened_by(none), "taken"),
+    (Evidence { ..opened_by("Ann Lee"), phase: :leftover }, "waiting"),
+    (session_of(["a", "b"]), "waiting"),
+  )
+  expect line.round(:open(opened_by("Dee")), 1m, [other]) == stage
 }

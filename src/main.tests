@@ -7,7 +7,7 @@ import server/scenarios {
   CommandResult, HostProcess, becomes_true, consistently, main_host, power_loss, read_file,
   run_command, set_disk_fault, start_command, wait, write_file,
 }
-import ./companions { in_excel, in_word }
+import ./companions { in_excel, in_libreoffice, in_word }
 import ./line { Outcome, Request }
 import ./machine {
   ask, kill, move, notice, notice_names, put, remove, replace_with_copy, start_watcher, status,
@@ -1565,5 +1565,151 @@ test "a restart finds the names that a desk lacks, and drops those that the tabl
       expect status() == "Budget.xlsx: open in Excel{if has_names { " by Dee Smith" } else { "" }}"
       kill(watcher)
     }
+  })
+}
+
+// The first of these people has the turn for the first of these documents.
+fn with_turn(documents: [Str], people: [Str], scene: fn(HostProcess)) {
+  with_share(documents, () => {
+    watcher = start_watcher("--turn 1m")
+    for person in people { ask(person, documents[0]) }
+    expect_notices(["Your turn - {people[0]}"])
+    scene(watcher)
+  })
+}
+
+// Lets the quiet time pass first.
+fn expect_notices(expected: [Text]) {
+  wait(14s)
+  expect notice_names() == expected.map(name => "{name}.txt")
+}
+
+const rota_lock = "share/.~lock.Rota.ods#"
+const budget_lock = "share/~$Budget.xlsx"
+
+test "a colleague who slips in costs nobody their place, even across a restart" {
+  with_turn(["Rota.ods"], ["Ann", "Bob"], watcher => {
+    put(rota_lock, in_libreoffice("Dee Smith"))
+    wait(2s)
+    for has_restarted in [false, true] {
+      if has_restarted {
+        sync_share()
+        crash(watcher)
+        _ = start_watcher("--turn 1m")
+      }
+
+      expect consistently(14s, () => notice_names() == ["Place kept - Ann.txt"])
+      expect notice("Place kept - Ann").lines()[0]
+        == "During your turn, Rota.ods was open in LibreOffice by Dee Smith."
+      expect status() == "Rota.ods: open in LibreOffice by Dee Smith\n  1. Ann\n  2. Bob"
+    }
+
+    remove(rota_lock)
+    expect becomes_true(14s, () => notice("Your turn - Ann") != "")
+    expect consistently(57s, () => notice_names() == ["Your turn - Ann.txt"])
+    put(rota_lock, in_libreoffice("Ann Lee"))
+    expect_notices(["Turn taken - Ann"])
+    remove(rota_lock)
+    expect_notices(["Turn taken - Ann", "Your turn - Bob"])
+  })
+}
+
+test "a third opening takes the turn, and only joining at the back starts the count afresh" {
+  with_turn(["Budget.xlsx"], ["Ann", "Bob"], watcher => {
+    put(budget_lock, in_excel("alee"))
+    expect_notices(["Place kept - Ann"])
+    remove(budget_lock)
+    expect_notices(["Your turn - Ann"])
+    put(budget_lock, in_excel("alee"))
+    expect_notices(["Place kept - Ann"])
+    ask("Ann", "Budget.xlsx")
+    expect_notices(["Place kept - Ann"])
+    move("share/Budget.xlsx", "share/Budget2.xlsx")
+    expect_notices(["Place kept - Ann"])
+    watcher.signal(each(:kill, :term))
+    expect_notices(["Place kept - Ann"])
+    _ = start_watcher()
+    remove(budget_lock)
+    expect_notices(["Your turn - Ann"])
+    put("share/~$Budget2.xlsx", in_excel("alee"))
+    expect_notices(["Turn taken - Ann"])
+    remove("share/~$Budget2.xlsx")
+    expect_notices(["Turn taken - Ann", "Your turn - Bob"])
+
+    ask("Ann", "Budget2.xlsx")
+    remove("desk/requests/Bob.txt")
+    expect_notices(["Your turn - Ann"])
+    put("share/~$Budget2.xlsx", in_excel("alee"))
+    expect_notices(["Place kept - Ann"])
+  })
+}
+
+test "someone further back who opens the document keeps their own place" {
+  with_turn(["Rota.ods"], ["Ann", "Bob", "Cy"], _ => {
+    put(rota_lock, in_libreoffice("Bob Jones"))
+    expect_notices(["Place kept - Ann"])
+    expect queue() == "1. Ann  2. Bob  3. Cy"
+    remove("desk/requests/Ann.txt")
+    expect_notices([])
+    remove(rota_lock)
+    expect_notices(["Your turn - Bob"])
+  })
+}
+
+test "a kept place's notice doesn't come back after another one" {
+  with_turn(["Report2027.docx"], ["Ann"], _ => {
+    put("share/.~lock.Report2027.docx#", in_libreoffice("Dee Smith"))
+    expect_notices(["Place kept - Ann"])
+    remove("share/.~lock.Report2027.docx#")
+    if each(true, false) {
+      remove("share/Report2027.docx")
+    } else {
+      for name in ["Export2027.docx", "~$port2027.docx"] { put("share/{name}") }
+    }
+
+    expect_notices(["Please check - Ann"])
+    put("share/Report2027.docx")
+    put("share/.~lock.Report2027.docx#", in_libreoffice("Dee Smith"))
+    expect_notices([])
+  })
+}
+
+test "a leftover that's written anew is the new editor's" {
+  with_share(["B.xlsx"], () => {
+    write_file("share/~$B.xlsx", in_excel("Dee Smith"))
+    wait(13h)
+    _ = start_watcher()
+    ask("Ann", "B.xlsx")
+    expect_notices(["Your turn - Ann"])
+    expect notice("Your turn - Ann").lines()[0]
+      == "B.xlsx is probably free, as ~$B.xlsx is likely left over from a crash (opened by Dee Smith)."
+    put("share/~$B.xlsx", in_excel("Ann Lee"))
+    expect_notices(["Turn taken - Ann"])
+    remove("share/~$B.xlsx")
+    expect consistently(5s, () => status() == "B.xlsx: open in Excel by Ann Lee")
+    put("share/~$B.xlsx", in_excel("Ann Lee"))
+    expect consistently(14s, () => status() == "B.xlsx: open in Excel by Ann Lee")
+  })
+}
+
+test "a desk from before there were names still opens" {
+  with_share(["Budget.xlsx"], () => {
+    write_file(budget_lock, in_excel("Dee Smith"))
+    watcher = start_watcher()
+    for person in ["Zoe", "Ann", "Zoe"] {
+      ask(person, "Budget.xlsx")
+      wait(2s)
+    }
+
+    kill(watcher)
+    var state = read_file("desk/state.json") else ""
+    for field in [`,"times_kept":0`, `,"opener":null`, `,"editor":"Dee Smith"`] {
+      state = state.replace(field, "")
+    }
+
+    expect not ["times_kept", "opener", "editor"].any(field => state.contains(field))
+    put("desk/state.json", state)
+    _ = start_watcher()
+    expect status() == "Budget.xlsx: open in Excel by Dee Smith\n  1. Zoe\n  2. Ann"
   })
 }

@@ -8,6 +8,7 @@ pub table Kind | heading: Str {
   your_turn    | "Your turn - "
   turn_taken   | "Turn taken - "
   turn_passed  | "Turn passed - "
+  place_kept   | "Place kept - "
   please_check | "Please check - "
 }
 
@@ -21,6 +22,7 @@ pub fn has_heading(name: Str) -> Bool {
     == (name.starts_with("Your turn - ")
       or name.starts_with("Turn taken - ")
       or name.starts_with("Turn passed - ")
+      or name.starts_with("Place kept - ")
       or name.starts_with("Please check - "))
 
   Kind.all.any(kind => name.starts_with(kind.heading))
@@ -38,6 +40,14 @@ pub fn your_turn(ticket: Ticket, standing: Standing, until: Moment, local: zone.
     "{ticket.document} is {board.describe(standing)}.",
     "It's your turn to open it, until {local.format("%H:%M:%S on %-d %b %Y", until)}.",
     "If you no longer need it, delete your request, and the next person is told sooner.",
+  ])
+}
+
+fn place_kept(ticket: Ticket) -> Notice? {
+  opener = try ticket.opener
+  notice(:place_kept, ticket, [
+    "During your turn, {ticket.document} was {board.open_in(opener.program, opener.name)}.",
+    "You keep your place, and get a whole turn once it's free.",
   ])
 }
 
@@ -60,7 +70,7 @@ pub fn update_for(ticket: Ticket, standing: Standing) -> Notice? {
         "{document} can't be found.",
         "You keep your place in case it appears. If the name is wrong, correct your request.",
       ])
-      :free | :leftover(_) | :open(_) | :busy | :held | :moving => none
+      :free | :leftover(_) | :open(_) | :busy | :held | :moving => place_kept(ticket)
     }
     :done(:taken) => notice(:turn_taken, ticket, [
       "{document} was opened during your turn. If that wasn't you, you have to ask again.",

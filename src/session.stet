@@ -180,6 +180,8 @@ pub data Evidence {
   editor: Text? = none,
 }
 
+pub fn Evidence.shows_open(self) -> Bool { @phase is :live and @fits.size <= 1 }
+
 pub type Standing =
   | free
   | leftover(Evidence)
@@ -213,9 +215,7 @@ pub fn judge(
   claim if result is :open(sure) { sessions.has(sure) and sure.fits.size <= 1 }
   claim if sessions.any(each => each.fits.size > 1) { result is :uncertain(_) | :open(_) }
 
-  if sessions.first_where(each => each.phase is :live and each.fits.size <= 1) is some(sure) {
-    return :open(sure)
-  }
+  if sessions.first_where(each => each.shows_open()) is some(sure) { return :open(sure) }
 
   if sessions.first_where(each => each.fits.size > 1) is some(doubt) { return :uncertain(doubt) }
   if not is_calm or sessions.any(each => each.phase is not :leftover) {

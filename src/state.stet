@@ -2,14 +2,20 @@
 // followed.
 import json { Json }
 import ./asking
-import ./line { Line, Outcome, Request, Stage, Ticket }
+import ./line { Line, Opener, Outcome, Request, Stage, Ticket, TimesKept }
 import ./names
 import ./scope { Scope }
 import ./tracker { Memory, Tracker }
 
 // A turn isn't saved. Nobody sees whether it's used while the watcher is down, so whoever had it
 // comes back at the front of their line, and is given a whole one again.
-pub data Place { request: Request, document: Text, outcome: Outcome? }
+pub data Place {
+  request: Request,
+  document: Text,
+  outcome: Outcome?,
+  times_kept: TimesKept = 0,
+  opener: Opener? = none,
+}
 
 pub data State { places: List<Place> = [], memory: Memory = Memory {} }
 pub State is Json { is_saved = true }
@@ -22,12 +28,14 @@ fn places_of(line: Line) -> List<Place> { line.tickets.map(ticket => place_of(ti
 
 fn place_of(ticket: Ticket) -> Place {
   outcome: Outcome? = if ticket.stage is :done(how) { how } else { none }
-  Place { request: ticket.request, document: ticket.document, outcome }
+  Ticket { request, document, times_kept, opener, .. } = ticket
+  Place { request, document, outcome, times_kept, opener }
 }
 
 fn ticket_of(place: Place) -> Ticket {
   stage: Stage = if place.outcome is some(how) { :done(how) } else { :waiting }
-  Ticket { request: place.request, document: place.document, stage }
+  Place { request, document, times_kept, opener, .. } = place
+  Ticket { request, document, stage, times_kept, opener }
 }
 
 fn line_of(places: [Place]) -> Line {

@@ -84,6 +84,7 @@ pub type Tracker {
   start: Start?,  // until the first look has been made
   pairings: Map<Text, Pairing> = Map(),
   documents: Map<Text, Document> = Map(),
+  sessions_by_document: Map<Text, List<Evidence>> = Map(),  // as of the last look
 }
 
 // What a listing can't tell the next run: which file each document was and when, in case it's
@@ -182,6 +183,11 @@ pub fn Tracker.memory(self) -> Memory {
 // Nothing is known of a document until it has been watched for a while, so until then it's busy.
 pub fn Tracker.standing(self, document: Str) -> Standing {
   @documents.get(document)?.standing else :busy
+}
+
+// Returns all the sessions from which the document's standing was judged.
+pub fn Tracker.sessions(self, document: Str) -> List<Evidence> {
+  @sessions_by_document.get(document) else []
 }
 
 pub fn Tracker.documents(self) -> List<Text> { @documents.keys().sorted() }
@@ -661,5 +667,6 @@ fn Tracker.judge_documents(edit self, wanted: Set<Text>, look: Look) -> List<Eve
     wanted.has(path) or evidence.has(path) or document.standing is :busy | :held | :moving
   })
 
+  @sessions_by_document = evidence
   events
 }

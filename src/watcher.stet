@@ -7,7 +7,7 @@ import ./desk { Desk }
 import ./inbox { Inbox }
 import ./line { Line }
 import ./notices { Notice }
-import ./session { Standing }
+import ./session { Evidence, Standing }
 import ./state { State }
 import ./survey { Survey }
 import ./tracker { Tracker }
@@ -60,6 +60,12 @@ spec fn is_current(standing: Standing, document: Text) -> Bool {
   }
 }
 
+spec fn are_current(sessions: [Evidence], document: Text) -> Bool {
+  any Tracker.observe(tracker, _, _, _, _, _, _, _) returned _ {
+    sessions == tracker.sessions(document)
+  }
+}
+
 fn Watcher.round(edit self, desk: Desk) {
   // A turn is given, and ended, by how that person's own document stands now.
   claim Tracker.observe.calls.size <= 1
@@ -67,8 +73,9 @@ fn Watcher.round(edit self, desk: Desk) {
     standing is :free | :leftover(_) and is_current(standing, ticket.document)
   }
 
-  claim before Line.review_turn(queue, at, standing, _, _) {
+  claim before Line.review_turn(queue, at, standing, sessions, _, _) {
     is_current(standing, queue.tickets[at].document)
+      and are_current(sessions, queue.tickets[at].document)
   }
 
   // Nobody is told until the old notices have gone, and the line has been saved.
@@ -81,6 +88,7 @@ fn Watcher.round(edit self, desk: Desk) {
   @follow_documents()
   @problems.append(board.unreadable_folders(@survey.tree))
   @end_turns()
+  @review_kept_places()
 
   // One person is told that their turn is over before the next is told that theirs has come.
   updates = @updates()
@@ -126,11 +134,21 @@ fn Watcher.end_turns(edit self) {
   for at in 0..@line.tickets.size {
     if @line.tickets[at].stage is not :told(_) { continue }
     standing = @survey.tracker.standing(@line.tickets[at].document)
-    @line.review_turn(at, standing, @survey.began, @turns.length)
+    sessions = @survey.tracker.sessions(@line.tickets[at].document)
+    @line.review_turn(at, standing, sessions, @survey.began, @turns.length)
     ticket = @line.tickets[at]
     if ticket.stage is :done(outcome) {
       log("{ticket.document}: {ticket.request.person()}'s turn was {outcome}")
+    } else if ticket.opener is not none {
+      log("{ticket.document}: {ticket.request.person()}'s place was kept")
     }
+  }
+}
+
+fn Watcher.review_kept_places(edit self) {
+  for at in 0..@line.tickets.size {
+    if @line.tickets[at].opener is none { continue }
+    @line.review_kept_place(at, @survey.tracker.standing(@line.tickets[at].document))
   }
 }
 
