@@ -11,9 +11,18 @@ pub type Outcome =
   | refused(Text)  // The request doesn't name a document, for this reason.
 
 // Someone who's `told` has the turn, and has had their notice since that time.
-pub type Stage = waiting | told(MonotonicTime) | done(Outcome)
+pub type Stage =
+  | waiting
+  | told(MonotonicTime)
+  | opened(MonotonicTime)  // That turn's document is open, and its companion may yet say by whom.
+  | done(Outcome)
 
-pub fn Stage.is_in_line(self) -> Bool { self is :waiting | :told(_) }
+pub fn Stage.is_in_line(self) -> Bool { self is not :done(_) }
+
+// Returns when the turn began, if there's one whose end hasn't been decided.
+pub fn Stage.turn_start(self) -> MonotonicTime? {
+  if self is :told(start) | :opened(start) { start } else { none }
+}
 
 // A request file as it was when it was read. `asked` is what it says, and `dropped` is its ctime.
 pub data Request { name: Text, asked: Text, dropped: FileTime }
@@ -45,12 +54,26 @@ pub data Ticket {
 }
 
 // Decides what it means for this turn that its document is open. `found` is one of the sessions.
-fn Ticket.meet_opening(edit self, found: Evidence, sessions: [Evidence]) {
-  are_others = sessions.all(each => {
-    not each.shows_open() or (each.editor is some(name) and not @request.is_from(name))
+fn Ticket.meet_opening(
+  edit self,
+  found: Evidence,
+  sessions: [Evidence],
+  start: MonotonicTime,
+  now: MonotonicTime,
+  quiet: Duration,
+) {
+  is_used = sessions.any(each => {
+    each.shows_open() and match each.editor {
+      some(name) => @request.is_from(name)
+      none => not each.awaits_name(now, quiet)
+    }
   })
 
-  if are_others and found.editor is some(name) and @times_kept < max_times_kept {
+  if is_used {
+    @stage = :done(:taken)
+  } else if sessions.any(each => each.shows_open() and each.editor is none) {
+    @stage = :opened(start)
+  } else if found.editor is some(name) and @times_kept < max_times_kept {
     @stage = :waiting
     @times_kept += 1
     @opener = Opener { name, program: found.program }
@@ -64,7 +87,7 @@ pub type Line { pub readonly tickets: List<Ticket> = [] }
   claim every later in 0..@tickets.size {
     every earlier in 0..later {
       not (@tickets[later].stage is :told(_)
-        and @tickets[earlier].stage is :waiting | :told(_)
+        and @tickets[earlier].stage is not :done(_)
         and @tickets[earlier].document == @tickets[later].document)
     }
   }
@@ -136,15 +159,16 @@ pub fn Line.review_turn(
   sessions: [Evidence],
   now: MonotonicTime,
   turn: Duration,
+  quiet: Duration,
 ) {
   require at < @tickets.size
   spec before = old @tickets[at]
   claim only_changes(old @tickets, @tickets, at)
-  claim if before.stage is not :told(_) { @tickets[at] == before }
+  claim if before.stage is :waiting | :done(_) { @tickets[at] == before }
 
   // The first two times that only colleagues have opened it, they keep their place. Nothing else
   // brings that notice or changes the count.
-  spec is_kept = before.stage is :told(_)
+  spec is_kept = before.stage is :told(_) | :opened(_)
     and before.times_kept < 2
     and is_open_by_others(standing, sessions, before.request)
   claim if is_kept {
@@ -166,7 +190,19 @@ pub fn Line.review_turn(
   }
 
   // Someone who has used their turn isn't told that it ran out.
-  claim if before.stage is :told(_) and standing is :open(_) | :held and not is_kept {
+  claim if before.stage is :told(start) | :opened(start)
+      and standing is :open(_) | :held
+      and not is_kept {
+    @tickets[at].stage
+      == if standing is :open(_) and may_be_others(sessions, before.request, now, quiet) {
+        :opened(start)
+      } else {
+        :done(:taken)
+      }
+  }
+
+  // A session that ends nameless takes the turn.
+  claim if before.stage is :opened(_) and standing is not :open(_) | :uncertain(_) {
     @tickets[at].stage is :done(:taken)
   }
 
@@ -183,13 +219,15 @@ pub fn Line.review_turn(
     @tickets[at].stage is :waiting
   }
 
-  :told(since) = @tickets[at].stage else return
   edit ticket = @tickets[at]
+  start = ticket.stage.turn_start() else return
   match standing {
-    :open(found) => ticket.meet_opening(found, sessions)
+    :open(found) => ticket.meet_opening(found, sessions, start, now, quiet)
+    :uncertain(_) => ticket.stage = :waiting
+    _ if ticket.stage is :opened(_) => ticket.stage = :done(:taken)
     :held => ticket.stage = :done(:taken)
-    :uncertain(_) | :moving | :missing => ticket.stage = :waiting
-    :free | :leftover(_) | :busy => if now - since >= turn { ticket.stage = :done(:passed) }
+    :moving | :missing => ticket.stage = :waiting
+    :free | :leftover(_) | :busy => if now - start >= turn { ticket.stage = :done(:passed) }
   }
 }
 
@@ -199,6 +237,27 @@ spec fn is_open_by_others(standing: Standing, sessions: [Evidence], request: Req
       each.editor is some(name) and not request.is_from(name)
     }
   }
+}
+
+// Whether a session has no name, but still has time to get one, and none counts as this person's.
+spec fn may_be_others(
+  sessions: [Evidence],
+  request: Request,
+  now: MonotonicTime,
+  quiet: Duration,
+) -> Bool {
+  (any each in sessions {
+    each.phase is :live and each.fits.size <= 1 and each.editor is none
+  })
+    and every each in sessions {
+      if each.phase is :live and each.fits.size <= 1 {
+        if each.editor is some(name) {
+          not request.is_from(name)
+        } else {
+          now - each.opened_at < quiet
+        }
+      }
+    }
 }
 
 // Ends "Place kept" if another notice is about to replace it, so that it can't come back.

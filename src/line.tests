@@ -1,4 +1,5 @@
 const turn = 5m
+const quiet = 10s
 
 fn line_of(requests: [(Text, Text)]) -> Line {
   var line = Line.new()
@@ -18,6 +19,7 @@ fn word_for(stage: Stage) -> Text {
   match stage {
     :waiting => "waiting"
     :told(_) => "told"
+    :opened(_) => "opened"
     :done(outcome) => "{outcome}"
   }
 }
@@ -28,7 +30,7 @@ fn Line.round(edit self, standing: Standing, elapsed: Duration, others: [Evidenc
   now = MonotonicTime.distant_past() + elapsed
   sessions: List<Evidence> = if standing is :open(found) | :uncertain(found) { [found] } else { [] }
   for at in 0..@tickets.size {
-    @review_turn(at, standing, sessions + others, now, turn)
+    @review_turn(at, standing, sessions + others, now, turn, quiet)
     if @is_due(at, standing) { @start_turn(at, standing, now) }
   }
 
@@ -93,4 +95,24 @@ test "a place is only kept if every session that has the document open is someon
     (session_of(["a", "b"]), "waiting"),
   )
   expect line.round(:open(opened_by("Dee")), 1m, [other]) == stage
+}
+
+fn nameless_since(elapsed: Duration) -> Evidence {
+  Evidence { ..session_of(["a"]), opened_at: MonotonicTime.distant_past() + elapsed }
+}
+
+test "each nameless session has the whole quiet time, however late in the turn" {
+  var line = line_of([("Ann", "a"), ("Bob", "a")])
+  _ = line.round(:free, 0s)
+  (first, second) = (nameless_since(turn - 1s), nameless_since(turn + 5s))
+  expect line.round(:open(first), turn + 9s - 1us) == "opened waiting"
+  expect line.round(:open(opened_by("Dee")), turn + 15s - 1us, [second]) == "opened waiting"
+  expect line.round(:open(opened_by("Dee")), turn + 15s, [second]) == "taken waiting"
+}
+
+test "a session that has closed nameless by the next look takes the turn" {
+  var line = line_of([("Ann", "a")])
+  _ = line.round(:free, 0s)
+  expect line.round(:open(nameless_since(1s)), 1s) == "opened"
+  expect line.round(each(:free, :busy, :held, :moving, :missing), 1m) == "taken"
 }

@@ -104,7 +104,12 @@ fn watch(share: Path, habits: Habits, options: WatchOptions) -> u8 {
     return io.report(2, "whenfree: --desk can't be the share, or a folder above it")
   }
 
-  turns = watcher.Turns { length: options.turn, local: zone.local(system.time_zone()) }
+  turns = watcher.Turns {
+    length: options.turn,
+    quiet: options.quiet,
+    local: zone.local(system.time_zone()),
+  }
+
   desk = Desk.open(desk_path)
   desk_stat = io.stat(desk_path)
   var state = desk.load()

@@ -956,6 +956,8 @@ test "a leftover gives a turn with a warning, and stays where it is" {
     expect read_file("share/~$Budget.xlsx") == "contents"
     put("share/~$Budget.xlsx", "Ann")
     wait(2s)
+    expect notice_names().is_empty()
+    wait(11s)
     expect notice_names() == ["Turn taken - Ann.txt"]
   })
 }
@@ -1711,5 +1713,83 @@ test "a desk from before there were names still opens" {
     put("desk/state.json", state)
     _ = start_watcher()
     expect status() == "Budget.xlsx: open in Excel by Dee Smith\n  1. Zoe\n  2. Ann"
+  })
+}
+
+test "an empty companion has the quiet time to get a name" {
+  (name, heading) = each(("Dee Smith", "Place kept"), ("Ann Lee", "Turn taken"))
+  with_turn(["Budget.xlsx"], ["Ann", "Bob"], _ => {
+    put(budget_lock)
+    wait(2s)
+    expect consistently(
+      each(3s, 7s),
+      () => notice_names().is_empty() and queue() == "1. Ann  2. Bob",
+    )
+    put(budget_lock, in_excel(name))
+    expect becomes_true(2s, () => not notice_names().is_empty())
+    expect consistently(14s, () => notice_names() == ["{heading} - Ann.txt"])
+  })
+}
+
+test "one that stays or closes nameless takes the turn" {
+  with_turn(["Budget.xlsx"], ["Ann"], _ => {
+    put(budget_lock)
+    if each(true, false) { move("share/Budget.xlsx", "share/Final.xlsx") }
+    wait(2s)
+    if each(true, false) { remove(budget_lock) }
+    expect consistently(8s, () => notice_names().is_empty())
+    expect becomes_true(3s, () => notice_names() == ["Turn taken - Ann.txt"])
+  })
+}
+
+test "a leftover's old name doesn't decide whose the next opening is" {
+  (name, heading) = each(("Dee Smith", "Place kept"), ("Ann Lee", "Turn taken"))
+  with_share(["Budget.xlsx"], () => {
+    write_file(budget_lock, in_excel(each("Ann Lee", "Dee Smith", "")))
+    wait(13h)
+    _ = start_watcher()
+    ask("Ann", "Budget.xlsx")
+    expect_notices(["Your turn - Ann"])
+    if each(true, false) { remove(budget_lock) }
+    wait(3s)
+    put(budget_lock)
+    wait(5s)
+    put(budget_lock, in_excel(name))
+    expect_notices(["{heading} - Ann"])
+  })
+}
+
+test "a rename before the companion has a name changes nothing" {
+  set_time_limit(120s)
+  (name, heading) = each(("Dee Smith", "Place kept"), ("Ann Lee", "Turn taken"))
+  with_turn(["d/A.xlsx"], ["Ann"], _ => {
+    put("share/d/~$A.xlsx")
+    wait(2s)
+    companion = each("e/~$A.xlsx", "d/~$A.xlsx", "d/~$B.xlsx")
+    if companion.starts_with("e") {
+      move("share/d", "share/e")
+    } else {
+      move("share/d/A.xlsx", "share/d/B.xlsx")
+    }
+
+    if companion == "d/~$B.xlsx" { move("share/d/~$A.xlsx", "share/{companion}") }
+    wait(each(0s, 3s))
+    put("share/{companion}", in_excel(name))
+    expect_notices(["{heading} - Ann"])
+  })
+}
+
+test "a restart before the companion has a name cuts the turn short, and so keeps the place" {
+  with_turn(["Budget.xlsx"], ["Ann", "Bob"], watcher => {
+    put(budget_lock)
+    wait(each(0s, 2s))
+    kill(watcher)
+    put(budget_lock, in_excel("Dee Smith"))
+    is_closed = each(true, false)
+    if is_closed { remove(budget_lock) }
+    _ = start_watcher()
+    expect_notices(if is_closed { ["Your turn - Ann"] } else { [] })
+    remove(budget_lock)
+    expect_notices(["Your turn - Ann"])
   })
 }

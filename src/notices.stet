@@ -60,7 +60,7 @@ pub fn update_for(ticket: Ticket, standing: Standing) -> Notice? {
 
   document = ticket.document
   match ticket.stage {
-    :told(_) => none
+    :told(_) | :opened(_) => none
     :waiting => match standing {
       :uncertain(_) => notice(:please_check, ticket, [
         "Whether {document} is free is {board.describe(standing)}.",

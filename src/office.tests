@@ -94,6 +94,7 @@ type Paper {
   leftovers: List<Text> = [],
   is_crash_plain: Bool = false,  // The watcher has seen enough to tell that they're leftovers.
   took_name_at: MonotonicTime = long_ago,
+  opened_at: MonotonicTime = long_ago,  // in a program that has a companion
   closed_at: MonotonicTime = long_ago,
   moved_at: MonotonicTime = long_ago,
   folder_renamed_at: MonotonicTime = long_ago,
@@ -231,8 +232,10 @@ fn Office.check_lost_turn(edit self, at: Int, text: Str) {
   if turn.text == text { return }
 
   // The notice of its end may be on its way, from the next watcher if this one was killed just
-  // then.
-  if text == "" and (not turn.has_gone or since(@restarted_at) < lag) {
+  // then. A nameless companion has the quiet time first.
+  opened_at = @papers[paper].opened_at
+  awaits_name = opened_at >= turn.not_before - glance and since(opened_at) <= quiet + lag
+  if text == "" and (not turn.has_gone or awaits_name or since(@restarted_at) < lag) {
     @line[at].turn = Turn { ..turn, has_gone: true }
     return
   }
@@ -350,6 +353,7 @@ fn Office.open(edit self, program: Program) {
     @papers[@at_hand].leftovers.retain(leftover => leftover != path)
     if @papers.any(paper => paper.companions().has(path)) { return }
     put("share/{path}")
+    @papers[@at_hand].opened_at = Clock.monotonic()
   }
 
   now = Clock.monotonic()

@@ -178,9 +178,15 @@ pub data Evidence {
   phase: Phase,
   fits: List<Text>,
   editor: Text? = none,
+  opened_at: MonotonicTime = MonotonicTime.distant_past(),
 }
 
 pub fn Evidence.shows_open(self) -> Bool { @phase is :live and @fits.size <= 1 }
+
+// Companions start empty, so one has the quiet time to get a name.
+pub fn Evidence.awaits_name(self, now: MonotonicTime, quiet: Duration) -> Bool {
+  @editor is none and now - @opened_at < quiet
+}
 
 pub type Standing =
   | free

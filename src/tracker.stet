@@ -22,6 +22,7 @@ type Pairing {
   session: Session,
   phase: Phase = :live,
   byline: Byline,
+  opened_at: MonotonicTime,  // when it was first seen, or was written anew as a leftover
 }
 
 fn Pairing.all_documents(self) -> List<Text> { @documents + @set_aside }
@@ -148,6 +149,7 @@ pub fn Tracker.new(
       set_aside: known.set_aside,
       session: Session.new(now),
       byline: Byline.new(if has_names { known.editor } else { none }),
+      opened_at: now,
     }
   }
 
@@ -382,6 +384,7 @@ fn Tracker.pair_folder(
           documents: [],
           session: Session.new(look.ended),
           byline: Byline.new(),
+          opened_at: look.ended,
         }
       }
     }
@@ -532,10 +535,12 @@ fn Tracker.observe_sessions(
     was_live = pairing.phase is :live
     pairing.phase = pairing.session.observe(signs, look, @patience)
     if tree.companion_at(companion) is some(found) {
+      is_rewritten = found.stamp != pairing.stamp
+      if is_rewritten and not was_live { pairing.opened_at = look.ended }
+
       // A hold can revive a leftover before any listing shows that it has been rewritten.
-      may_have_changed = found.stamp != pairing.stamp
-        or signs.was_touched
-        or (pairing.phase is :live and not was_live)
+      may_have_changed =
+        is_rewritten or signs.was_touched or (pairing.phase is :live and not was_live)
       if may_have_changed or not pairing.byline.is_read {
         pairing.byline.take_in(read_name(@habits, companion, read_start), was_live, look)
       }
@@ -546,6 +551,7 @@ fn Tracker.observe_sessions(
     pairing.byline.expire(look, @patience.quiet)
   }
 
+  @name_moved_companions(tree)
   @pairings.retain((_, pairing) => pairing.phase is not :closed)
 }
 
@@ -628,6 +634,7 @@ fn Tracker.evidence(self, companion: Str, pairing: Pairing, path: Str) -> Eviden
     phase: pairing.phase,
     fits: fits.keys().sorted(),
     editor: pairing.byline.name,
+    opened_at: pairing.opened_at,
   }
 }
 

@@ -12,8 +12,9 @@ import ./state { State }
 import ./survey { Survey }
 import ./tracker { Tracker }
 
-// `local` is the zone in which a notice gives the end of a turn.
-pub data Turns { length: Duration, local: zone.Zone }
+// `quiet` is how long a companion has to get a name, and `local` is the zone in which a notice
+// gives the end of a turn.
+pub data Turns { length: Duration, quiet: Duration, local: zone.Zone }
 
 type Watcher {
   survey: Survey,
@@ -73,7 +74,7 @@ fn Watcher.round(edit self, desk: Desk) {
     standing is :free | :leftover(_) and is_current(standing, ticket.document)
   }
 
-  claim before Line.review_turn(queue, at, standing, sessions, _, _) {
+  claim before Line.review_turn(queue, at, standing, sessions, _, _, _) {
     is_current(standing, queue.tickets[at].document)
       and are_current(sessions, queue.tickets[at].document)
   }
@@ -132,10 +133,10 @@ fn Watcher.follow_documents(edit self) {
 
 fn Watcher.end_turns(edit self) {
   for at in 0..@line.tickets.size {
-    if @line.tickets[at].stage is not :told(_) { continue }
+    if @line.tickets[at].stage.turn_start() is none { continue }
     standing = @survey.tracker.standing(@line.tickets[at].document)
     sessions = @survey.tracker.sessions(@line.tickets[at].document)
-    @line.review_turn(at, standing, sessions, @survey.began, @turns.length)
+    @line.review_turn(at, standing, sessions, @survey.began, @turns.length, @turns.quiet)
     ticket = @line.tickets[at]
     if ticket.stage is :done(outcome) {
       log("{ticket.document}: {ticket.request.person()}'s turn was {outcome}")
