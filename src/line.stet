@@ -14,14 +14,18 @@ pub type Outcome =
 pub type Stage =
   | waiting
   | told(MonotonicTime)
-  | opened(MonotonicTime)  // That turn's document is open, and its companion may yet say by whom.
+  | opened(MonotonicTime)   // That turn's document is open, and its companion may yet say by whom.
+  | doubted(MonotonicTime)  // The same goes for a companion that fits other documents too.
   | done(Outcome)
 
 pub fn Stage.is_in_line(self) -> Bool { self is not :done(_) }
 
 // Returns when the turn began, if there's one whose end hasn't been decided.
 pub fn Stage.turn_start(self) -> MonotonicTime? {
-  if self is :told(start) | :opened(start) { start } else { none }
+  match self {
+    :told(start) | :opened(start) | :doubted(start) => start
+    :waiting | :done(_) => none
+  }
 }
 
 // A request file as it was when it was read. `asked` is what it says, and `dropped` is its ctime.
@@ -53,30 +57,26 @@ pub data Ticket {
   opener: Opener? = none,
 }
 
-// Decides what it means for this turn that its document is open. `found` is one of the sessions.
-fn Ticket.meet_opening(
-  edit self,
-  found: Evidence,
-  sessions: [Evidence],
+// Whether this session counts as this person's use of the turn that began at `start`.
+fn Ticket.is_used_by(
+  self,
+  session: Evidence,
   start: MonotonicTime,
   now: MonotonicTime,
   quiet: Duration,
-) {
-  is_used = sessions.any(each => {
-    each.shows_open() and match each.editor {
-      some(name) => @request.is_from(name)
-      none => not each.awaits_name(now, quiet)
-    }
-  })
+) -> Bool {
+  match session.editor {
+    some(name) => @request.is_from(name) and (session.shows_open() or session.opened_at > start)
+    none => session.shows_open() and not session.awaits_name(now, quiet)
+  }
+}
 
-  if is_used {
-    @stage = :done(:taken)
-  } else if sessions.any(each => each.shows_open() and each.editor is none) {
-    @stage = :opened(start)
-  } else if found.editor is some(name) and @times_kept < max_times_kept {
+// Ends a turn that a colleague has cut short.
+fn Ticket.give_way(edit self, session: Evidence) {
+  if session.editor is some(name) and @times_kept < max_times_kept {
     @stage = :waiting
     @times_kept += 1
-    @opener = Opener { name, program: found.program }
+    @opener = Opener { name, program: session.program }
   } else {
     @stage = :done(:taken)
   }
@@ -166,11 +166,19 @@ pub fn Line.review_turn(
   claim only_changes(old @tickets, @tickets, at)
   claim if before.stage is :waiting | :done(_) { @tickets[at] == before }
 
+  spec is_own = has_own_session(before, sessions)
+  spec is_named = every each in sessions { not is_sure(each) or each.editor is not none }
+  spec is_name_overdue = any each in sessions {
+    is_sure(each) and each.editor is none and now - each.opened_at >= quiet
+  }
+
   // The first two times that only colleagues have opened it, they keep their place. Nothing else
   // brings that notice or changes the count.
-  spec is_kept = before.stage is :told(_) | :opened(_)
+  spec is_kept = before.stage is :told(_) | :opened(_) | :doubted(_)
     and before.times_kept < 2
-    and is_open_by_others(standing, sessions, before.request)
+    and (standing is :open(shown) and shown.editor is not none)
+    and is_named
+    and not is_own
   claim if is_kept {
     standing is :open(found)
       and found.editor is some(name)
@@ -186,20 +194,18 @@ pub fn Line.review_turn(
 
   // Nobody drops out of the line unless the document was opened or they had their whole turn.
   claim if before.stage is :told(start) and @tickets[at].stage is :done(_) {
-    standing is :open(_) | :held or now - start >= turn
+    standing is :open(_) | :held or (standing is :uncertain(_) and is_own) or now - start >= turn
   }
 
   // Someone who has used their turn isn't told that it ran out.
-  claim if before.stage is :told(start) | :opened(start)
-      and standing is :open(_) | :held
+  claim if before.stage is :told(start) | :opened(start) | :doubted(start)
+      and standing is :open(_)
       and not is_kept {
     @tickets[at].stage
-      == if standing is :open(_) and may_be_others(sessions, before.request, now, quiet) {
-        :opened(start)
-      } else {
-        :done(:taken)
-      }
+      == if is_own or is_named or is_name_overdue { :done(:taken) } else { :opened(start) }
   }
+
+  claim if before.stage is :told(_) and standing is :held { @tickets[at].stage is :done(:taken) }
 
   // A session that ends nameless takes the turn.
   claim if before.stage is :opened(_) and standing is not :open(_) | :uncertain(_) {
@@ -214,50 +220,57 @@ pub fn Line.review_turn(
   // Nobody still has the turn for a document that's open, uncertain or gone.
   claim if @tickets[at].stage is :told(_) { standing is :free | :leftover(_) | :busy }
 
-  // They keep their place if it's uncertain or gone, however late in their turn that happens.
-  claim if before.stage is :told(_) and standing is :uncertain(_) | :moving | :missing {
+  // They keep their place if it's gone, or is uncertain with no session of their own, however late
+  // in their turn that happens.
+  claim if before.stage is :told(_) and standing is :moving | :missing {
+    @tickets[at].stage is :waiting
+  }
+
+  claim if before.stage is :told(start) | :opened(start) | :doubted(start)
+      and standing is :uncertain(_) {
+    may_be_own = any each in sessions {
+      each.opened_at > start and each.editor is none and now - each.opened_at < quiet
+    }
+
+    @tickets[at].stage
+      == if is_own { :done(:taken) } else if may_be_own { :doubted(start) } else { :waiting }
+  }
+
+  claim if before.stage is :doubted(_) and standing is not :open(_) | :uncertain(_) {
     @tickets[at].stage is :waiting
   }
 
   edit ticket = @tickets[at]
   start = ticket.stage.turn_start() else return
-  match standing {
-    :open(found) => ticket.meet_opening(found, sessions, start, now, quiet)
-    :uncertain(_) => ticket.stage = :waiting
-    _ if ticket.stage is :opened(_) => ticket.stage = :done(:taken)
-    :held => ticket.stage = :done(:taken)
-    :moving | :missing => ticket.stage = :waiting
-    :free | :leftover(_) | :busy => if now - start >= turn { ticket.stage = :done(:passed) }
+  is_used = sessions.any(each => ticket.is_used_by(each, start, now, quiet))
+  unnamed = sessions.filter(each => each.awaits_name(now, quiet))
+  ticket.stage = match standing {
+    :open(_) | :uncertain(_) if is_used => :done(:taken)
+    :open(_) if unnamed.any(each => each.shows_open()) => :opened(start)
+    :open(found) => return ticket.give_way(found)
+    :uncertain(_) if unnamed.any(each => each.opened_at > start) => :doubted(start)
+    :uncertain(_) => :waiting
+
+    // The session has ended with no name.
+    _ if ticket.stage is :opened(_) => :done(:taken)
+    _ if ticket.stage is :doubted(_) => :waiting
+
+    :held => :done(:taken)
+    :moving | :missing => :waiting
+    :free | :leftover(_) | :busy => if now - start >= turn { :done(:passed) } else { :told(start) }
   }
 }
 
-spec fn is_open_by_others(standing: Standing, sessions: [Evidence], request: Request) -> Bool {
-  standing is :open(found) and found.editor is not none and every each in sessions {
-    if each.phase is :live and each.fits.size <= 1 {
-      each.editor is some(name) and not request.is_from(name)
-    }
-  }
-}
+spec fn is_sure(session: Evidence) -> Bool { session.phase is :live and session.fits.size <= 1 }
 
-// Whether a session has no name, but still has time to get one, and none counts as this person's.
-spec fn may_be_others(
-  sessions: [Evidence],
-  request: Request,
-  now: MonotonicTime,
-  quiet: Duration,
-) -> Bool {
-  (any each in sessions {
-    each.phase is :live and each.fits.size <= 1 and each.editor is none
-  })
-    and every each in sessions {
-      if each.phase is :live and each.fits.size <= 1 {
-        if each.editor is some(name) {
-          not request.is_from(name)
-        } else {
-          now - each.opened_at < quiet
-        }
-      }
-    }
+// Whether a session in this person's name has the document open, or began in their turn and may
+// have.
+spec fn has_own_session(ticket: Ticket, sessions: [Evidence]) -> Bool {
+  ticket.stage is :told(start) | :opened(start) | :doubted(start) and any each in sessions {
+    each.editor is some(name)
+      and ticket.request.is_from(name)
+      and (is_sure(each) or each.opened_at > start)
+  }
 }
 
 // Ends "Place kept" if another notice is about to replace it, so that it can't come back.

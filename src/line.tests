@@ -20,6 +20,7 @@ fn word_for(stage: Stage) -> Text {
     :waiting => "waiting"
     :told(_) => "told"
     :opened(_) => "opened"
+    :doubted(_) => "doubted"
     :done(outcome) => "{outcome}"
   }
 }
@@ -115,4 +116,20 @@ test "a session that has closed nameless by the next look takes the turn" {
   _ = line.round(:free, 0s)
   expect line.round(:open(nameless_since(1s)), 1s) == "opened"
   expect line.round(each(:free, :busy, :held, :moving, :missing), 1m) == "taken"
+}
+
+test "an uncertain session only takes the turn if it's new, and in that person's name" {
+  var line = line_of([("Ann", "a")])
+  _ = line.round(:free, 1m)
+  (since, stage) = each((1m, "waiting"), (1m + 1us, "taken"))
+  doubt = Evidence { ..nameless_since(since), fits: ["a", "b"], editor: "Ann Lee" }
+  expect line.round(:uncertain(session_of(["a", "c"])), 2m, [doubt]) == stage
+}
+
+test "one that has closed nameless by the next look leaves the place" {
+  var line = line_of([("Ann", "a"), ("Bob", "a")])
+  _ = line.round(:free, 0s)
+  doubt = Evidence { ..nameless_since(1s), fits: ["a", "b"] }
+  expect line.round(:uncertain(doubt), 1s) == "doubted waiting"
+  expect line.round(:free, 1h) == "told waiting"
 }

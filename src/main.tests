@@ -1793,3 +1793,38 @@ test "a restart before the companion has a name cuts the turn short, and so keep
     expect_notices(["Your turn - Ann"])
   })
 }
+
+const twins: [Str] = ["Report2027.docx", "Export2027.docx"]
+const twins_lock = "share/~$port2027.docx"
+
+fn open_twin(name: Str, starts_empty: Bool) {
+  if starts_empty {
+    put(twins_lock)
+    wait(5s)
+  }
+
+  put(twins_lock, in_word(name))
+}
+
+test "a session in my name takes my turn, though it fits several documents" {
+  with_turn(twins, ["Ann", "Bob"], _ => {
+    open_twin("Ann Lee", starts_empty: each(false, true))
+    expect_notices(["Please check - Bob", "Turn taken - Ann"])
+    expect twins.all(twin => status().contains("{twin}: uncertain"))
+    expect notice("Please check - Bob").lines()[0].ends_with(" (opened by Ann Lee).")
+    remove(twins_lock)
+    expect_notices(["Turn taken - Ann", "Your turn - Bob"])
+  })
+}
+
+test "any other that fits several leaves my place, however often" {
+  with_turn(twins, ["Ann", "Bob"], _ => {
+    (name, starts_empty) = (each("Dee Smith", ""), each(false, true))
+    for _ in 0..4 {
+      open_twin(name, starts_empty)
+      expect_notices(["Please check - Ann", "Please check - Bob"])
+      remove(twins_lock)
+      expect_notices(["Your turn - Ann"])
+    }
+  })
+}

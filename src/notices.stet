@@ -61,7 +61,7 @@ pub fn update_for(ticket: Ticket, standing: Standing) -> Notice? {
   document = ticket.document
   match ticket.stage {
     :told(_) | :opened(_) => none
-    :waiting => match standing {
+    :waiting | :doubted(_) => match standing {
       :uncertain(_) => notice(:please_check, ticket, [
         "Whether {document} is free is {board.describe(standing)}.",
         "You keep your place, and the line moves once that file has gone.",
