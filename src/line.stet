@@ -57,18 +57,11 @@ pub data Ticket {
   opener: Opener? = none,
 }
 
-// Whether this session counts as this person's use of the turn that began at `start`.
-fn Ticket.is_used_by(
-  self,
-  session: Evidence,
-  start: MonotonicTime,
-  now: MonotonicTime,
-  quiet: Duration,
-) -> Bool {
-  match session.editor {
-    some(name) => @request.is_from(name) and (session.shows_open() or session.opened_at > start)
-    none => session.shows_open() and not session.awaits_name(now, quiet)
-  }
+// Whether this person opened the document in this session, or may have since `start`.
+fn Request.has_opened(self, session: Evidence, start: MonotonicTime) -> Bool {
+  session.editor is some(name)
+    and @is_from(name)
+    and (session.shows_open() or session.opened_at > start)
 }
 
 // Ends a turn that a colleague has cut short.
@@ -242,13 +235,17 @@ pub fn Line.review_turn(
 
   edit ticket = @tickets[at]
   start = ticket.stage.turn_start() else return
-  is_used = sessions.any(each => ticket.is_used_by(each, start, now, quiet))
-  unnamed = sessions.filter(each => each.awaits_name(now, quiet))
+  is_used = sessions.any(each => ticket.request.has_opened(each, start))
+
+  // Companions start empty, so each has the quiet time to get a name.
+  awaited = sessions.filter(each => each.editor is none and now - each.opened_at < quiet)
+  nameless = sessions.filter(each => each.editor is none and now - each.opened_at >= quiet)
   ticket.stage = match standing {
     :open(_) | :uncertain(_) if is_used => :done(:taken)
-    :open(_) if unnamed.any(each => each.shows_open()) => :opened(start)
+    :open(_) if nameless.any(each => each.shows_open()) => :done(:taken)
+    :open(_) if awaited.any(each => each.shows_open()) => :opened(start)
     :open(found) => return ticket.give_way(found)
-    :uncertain(_) if unnamed.any(each => each.opened_at > start) => :doubted(start)
+    :uncertain(_) if awaited.any(each => each.opened_at > start) => :doubted(start)
     :uncertain(_) => :waiting
 
     // The session has ended with no name.

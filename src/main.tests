@@ -1370,6 +1370,27 @@ test "the same goes for a day that begins with someone's turn" (title: Title, st
   play([:turn_to(title), :request(:cy), :request(:ann), :idle(6)] + steps)
 }
 
+type Slips = List<Program> where it.size <= 2
+
+test "the same goes for a day on which colleagues keep slipping in" (
+  title: Title,
+  gap: office.Seconds,
+  slips: Slips,
+  last: Program,
+  steps: Steps,
+) {
+  set_time_limit(120s)
+  var day: List<Step> = [
+    :turn_to(title),
+    :request(:cy),
+    :request(:ann),
+    :sign_as(:dee, gap),
+    :idle(6),
+  ]
+  for program in slips { day.extend([:open(program), :close, :idle(6)]) }
+  play(day + [:open(last)] + steps)
+}
+
 test "the same goes for a day that begins with a crash" (title: Title, steps: Steps) {
   set_time_limit(120s)
   play(
@@ -1428,6 +1449,12 @@ test "a turn's end is posted before the next turn" {
     :save(6),
     :rename,
   ])
+}
+
+test "a day on which a folder's rename once hid a crash" {
+  crash: List<Step> = [:open(:local_microsoft), :request(:cy), :idle(6), :idle(3), :crash]
+  renames: List<Step> = [:rename, :rename_folder]
+  play(crash + renames + List.filled(3, Step.rename_unreported) + renames)
 }
 
 test "days on which a rename once lost a session or a place" {
@@ -1825,6 +1852,32 @@ test "any other that fits several leaves my place, however often" {
       expect_notices(["Please check - Ann", "Please check - Bob"])
       remove(twins_lock)
       expect_notices(["Your turn - Ann"])
+    }
+  })
+}
+
+test "whatever fails while a colleague slips in, the place is kept, and only twice" {
+  set_time_limit(120s)
+  with_share(["Budget.xlsx"], () => {
+    first = start_watcher("--quiet 2s")
+    for person in ["Ann", "Bob"] { ask(person, "Budget.xlsx") }
+    expect becomes_true(6s, () => notice("Your turn - Ann") != "")
+    put(budget_lock, in_excel("Dee Smith"))
+    sync_share()
+    simulate(() => wait(2s))
+
+    was_told = notice("Place kept - Ann") != ""
+    kill(first)
+    _ = start_watcher("--quiet 2s")
+    expect queue() == "1. Ann  2. Bob"
+    if not was_told { return }
+    expect notice_names() == ["Place kept - Ann.txt"]
+    for heading in ["Place kept", "Turn taken"] {
+      remove(budget_lock)
+      expect becomes_true(6s, () => notice("Your turn - Ann") != "")
+      put(budget_lock, in_excel("Dee Smith"))
+      wait(2s)
+      expect notice_names() == ["{heading} - Ann.txt"]
     }
   })
 }

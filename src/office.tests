@@ -5,6 +5,7 @@ import system
 import server/scenarios {
   HostProcess, main_host, power_loss, read_file, start_command, wait, write_file,
 }
+import ./companions { in_excel, in_libreoffice, in_word }
 import ./machine { ask, move, notice, notice_names, put, remove, start_watcher, status, sync_share }
 
 const quiet = 4s
@@ -42,11 +43,36 @@ pub table Bin | folder: Str {
 }
 
 pub type Person = ann | bob | cy
+
+// The name that an editor's program writes in its companion, and whose request that fits.
+pub table Signer | written: Str | person: Str {
+  nobody         | ""           | ""
+  dee            | "Dee Smith"  | "dee"
+  cy             | "Cy Roy"     | "cy"
+  anna           | "Anna Lee"   | "anna"
+}
+
+fn Signer.fill(self, companion: Str) {
+  contents: List<u8> = if self is :nobody {
+    []
+  } else if companion.ends_with("#") {
+    in_libreoffice(@written)
+  } else if companion.ends_with(".docx") {
+    in_word(@written)
+  } else {
+    in_excel(@written)
+  }
+
+  put("share/{companion}", contents)
+}
+
 pub type Seconds = Int where 0 <= it <= 6
 
 // A step is about the document that the office last turned to.
 pub type Step =
   | turn_to(Title)
+  // New companions get this name after half this many seconds, or two at most.
+  | sign_as(Signer, gap: Seconds)
   | open(Program)
   | close
   | save(gap: Seconds)  // The document and its companion are away for half this many seconds.
@@ -79,6 +105,7 @@ fn since(time: MonotonicTime) -> Duration { Clock.monotonic() - time }
 type Editor {
   program: Program,
   companion: Text?,
+  signer: Signer,
   opened_at: MonotonicTime,
   steady_since: MonotonicTime,
   is_elusive: Bool = false,  // It saved so soon that the watcher may never have seen its companion.
@@ -115,11 +142,14 @@ fn Paper.companion_in(self, program: Program) -> Text? {
   }
 }
 
+type Opening { family: Text, signer: Signer, at: MonotonicTime }
+
 type Turn {
   text: Text,  // its notice, which has the time that it ends
   not_before: MonotonicTime,
   seen_at: MonotonicTime,
   has_gone: Bool = false,
+  went_in_doubt: Bool = false,  // Its document may have been uncertain when its notice went.
 }
 
 // `paper` is a position in the office's `papers`.
@@ -131,6 +161,8 @@ type Place {
   was_overtaken: Bool = false,
   withdrawn_at: MonotonicTime? = none,
   turn: Turn? = none,
+  times_kept: Int = 0,
+  has_kept_notice: Bool = false,
 }
 
 // A deleted request keeps its place for the quiet time, and then soon loses it.
@@ -157,6 +189,9 @@ unique type Office {
   is_hasty: Bool,  // It takes a chance that only a day with known timing can.
   holds: Map<Int, io.File> = Map(),
   bin: Bin? = none,
+  signer: Signer = :nobody,
+  signing_gap: Duration = 0s,
+  openings: List<Opening> = [],
   at_hand: Int = 0,
   names_used: Int = 0,
   line: List<Place> = [],
@@ -182,6 +217,7 @@ fn Office.check(edit self) {
   @line = @line.filter(place => not place.is_lost(@restarted_at) and not @is_over(place, notices))
   for at in 0..@line.size {
     text = notices.get("Your turn - {@line[at].person}") else ""
+    @check_kept_place(at, notices.get("Place kept - {@line[at].person}") else "")
     @check_lost_turn(at, text)
     if text != "" { @check_turn(at, text) }
   }
@@ -217,12 +253,44 @@ fn Office.is_over(self, place: Place, notices: Map<Text, Text>) -> Bool {
   if has_passed {
     expect since(turn.not_before) >= turn_length
   } else {
-    expect paper.editor is not none
-      or paper.closed_at >= turn.not_before - glance
+    is_own = @has_signed_during(turn, place)
+    expect is_own
+      or paper.editor is not none
+      or max(paper.opened_at, paper.closed_at) >= turn.not_before - glance
       or (paper.moved_at >= turn.not_before - glance and @may_be_uncertain(place.paper))
+
+    // Rule 9: it wasn't just a colleague under their own name, unless for the third time.
+    expect is_own or place.times_kept == 2 or @signers_during(turn, paper).has(:nobody)
   }
 
   true
+}
+
+fn Office.has_signed_during(self, turn: Turn, place: Place) -> Bool {
+  @signers_during(turn, @papers[place.paper]).any(signer => signer.person == place.person)
+}
+
+// A rename can bring an earlier session to the document.
+fn Office.signers_during(self, turn: Turn, paper: Paper) -> List<Signer> {
+  @openings
+    .filter(
+      each => each.family == paper.family
+        and max(each.at, paper.moved_at) >= turn.not_before - glance
+    )
+    .map(each => each.signer)
+}
+
+// Rule 10: each "Place kept" ends a turn, names someone else, and is one of two at most.
+fn Office.check_kept_place(edit self, at: Int, text: Str) {
+  edit place = @line[at]
+  if replace(edit place.has_kept_notice, text != "") or text == "" { return }
+  place.times_kept += 1
+  expect place.turn is not none and place.times_kept <= 2
+  expect @openings.any(each => {
+    each.signer.person != place.person and text.contains(" by {each.signer.written}.")
+  })
+
+  place.turn = none
 }
 
 // Rule 3: a turn is only taken back for a reason.
@@ -233,14 +301,18 @@ fn Office.check_lost_turn(edit self, at: Int, text: Str) {
 
   // The notice of its end may be on its way, from the next watcher if this one was killed just
   // then. A nameless companion has the quiet time first.
-  opened_at = @papers[paper].opened_at
-  awaits_name = opened_at >= turn.not_before - glance and since(opened_at) <= quiet + lag
+  awaits_name = @family_of(paper).any(each => {
+    each.opened_at >= turn.not_before - glance and since(each.opened_at) <= quiet + lag
+  })
+
   if text == "" and (not turn.has_gone or awaits_name or since(@restarted_at) < lag) {
-    @line[at].turn = Turn { ..turn, has_gone: true }
+    went_in_doubt = if turn.has_gone { turn.went_in_doubt } else { @may_be_uncertain(paper) }
+    @line[at].turn = Turn { ..turn, has_gone: true, went_in_doubt }
     return
   }
 
   expect max(@papers[paper].moved_at, @restarted_at) >= turn.not_before - glance
+    or turn.went_in_doubt
     or @may_be_uncertain(paper)
     or not @line[at].is_kept()
   @line[at].turn = none
@@ -308,7 +380,9 @@ fn Office.check_shortened_name(self) {
   }
 
   expect @line.all(
-    place => not @papers[place.paper].name.ends_with("port2027.docx") or place.turn is none
+    place => not @papers[place.paper].name.ends_with("port2027.docx")
+      or place.turn is not some(turn)
+      or turn.has_gone
   )
 }
 
@@ -322,6 +396,7 @@ fn Office.pass(edit self, time: Duration) {
 fn Office.act(edit self, step: Step) {
   match step {
     :turn_to(title) => @at_hand = Int(title)
+    :sign_as(signer, gap) => (@signer, @signing_gap) = (signer, glance * min(gap, 4))
     :open(program) => @open(program)
     :close => @close(@at_hand)
     :look_in => @look_in()
@@ -357,9 +432,25 @@ fn Office.open(edit self, program: Program) {
   }
 
   now = Clock.monotonic()
-  @papers[@at_hand].editor = Editor { program, companion, opened_at: now, steady_since: now }
+  signer: Signer = if companion is none { :nobody } else { @signer }
+  @openings.push(Opening { family: @papers[@at_hand].family, signer, at: now })
+  @papers[@at_hand].editor = Editor {
+    program,
+    companion,
+    signer,
+    opened_at: now,
+    steady_since: now,
+  }
+
   @papers[@at_hand].is_crash_plain = false
   @take_hold(@at_hand)
+  if companion is some(path) and signer is not :nobody {
+    @pass(@signing_gap)
+    signer.fill(path)
+
+    // As README.md says, a name only counts if it's there at a look.
+    @pass(lag)
+  }
 }
 
 fn Office.take_hold(edit self, paper: Int) {
@@ -437,7 +528,7 @@ fn Office.save(edit self, gap: Duration, asker: Person?) {
   @papers[@at_hand].contents.add(", saved")
   put(path, @papers[@at_hand].contents)
   remove("share/1F2E.tmp")
-  if editor.companion is some(companion) { put("share/{companion}") }
+  if editor.companion is some(companion) { editor.signer.fill(companion) }
   @take_hold(@at_hand)
 }
 
@@ -483,6 +574,7 @@ fn Office.reuse_name(edit self, gap: Duration) -> Int {
 fn Office.reuse_name_soon(edit self, gap: Duration) {
   if @papers[@at_hand].moved_at != long_ago { @pass(settling) }
   newcomer = @reuse_name(gap)
+  @papers[newcomer].opened_at = @papers[@at_hand].opened_at
   for edit place in @line {
     if place.paper == @at_hand { place.paper = newcomer }
   }

@@ -182,7 +182,11 @@ fn Tracker.moved_pairing(self, before: Str, after: Str, tree: Tree) -> Pairing {
 
   has_same_name = names.name_of(before) == names.name_of(after)
   documents = pairing.documents.filter(path => has_same_name or tree.stamp_of(path) is none)
-  Pairing { ..pairing, documents }
+
+  // A look that falls during a folder's rename can find the companion under neither path.
+  var session = pairing.session
+  if has_same_name { session.forget_absence() }
+  Pairing { ..pairing, documents, session }
 }
 
 // A listing can't pair a companion with a document that a save or a rename has taken away. If their

@@ -58,6 +58,9 @@ pub fn Session.left_over(
   Session { active_at: now - patience.idle_limit(keeps_files_open), keeps_files_open }
 }
 
+// Its companion was only out of sight, so its return isn't a sign of life.
+pub fn Session.forget_absence(edit self) { @missing_since = none }
+
 // Takes in one look, and returns how the session stands after it.
 pub fn Session.observe(edit self, signs: Signs, look: Look, patience: Patience) -> Phase {
   // It closes when its companion has been missing for the whole quiet time, and no sooner.
@@ -182,11 +185,6 @@ pub data Evidence {
 }
 
 pub fn Evidence.shows_open(self) -> Bool { @phase is :live and @fits.size <= 1 }
-
-// Companions start empty, so one has the quiet time to get a name.
-pub fn Evidence.awaits_name(self, now: MonotonicTime, quiet: Duration) -> Bool {
-  @editor is none and now - @opened_at < quiet
-}
 
 pub type Standing =
   | free

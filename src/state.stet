@@ -82,6 +82,10 @@ pub proof fn a_restart_keeps_every_place(before: Line) {
   claim after.tickets.size == before.tickets.size
   claim every at, ticket in before.tickets {
     after.tickets[at]
-      == if ticket.stage is :told(_) { Ticket { ..ticket, stage: :waiting } } else { ticket }
+      == if ticket.stage is :told(_) | :opened(_) | :doubted(_) {
+        Ticket { ..ticket, stage: :waiting }
+      } else {
+        ticket
+      }
   }
 }

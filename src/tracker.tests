@@ -153,6 +153,18 @@ test "a program that dies with the document open leaves a leftover" {
   expect watch.looks(5, "a.xlsx") == "ooooL"
 }
 
+test "it's still one if a look falls in the middle of its folder's rename" {
+  put(["d/a.xlsx", "d/~$a.xlsx"])
+  var watch = rig([])
+  watch.held.add("d/a.xlsx")
+  _ = watch.looks(4, "d/a.xlsx")
+  watch.held.clear()
+  io.rename("share/d", "between")
+  _ = watch.looks(1, "d/a.xlsx")
+  io.rename("between", "share/e")
+  expect watch.looks(9, "e/a.xlsx").ends_with("L")
+}
+
 test "a document that nobody waits for is forgotten after its session" {
   put(["a.xlsx", "~$a.xlsx", "~$gone.xlsx"])
   var watch = rig([])
