@@ -1,6 +1,6 @@
 #!/bin/sh
 # A large office: 50,000 documents in 500 folders, with 500 open and 1,000 people waiting. Then more
-# changes come at once than the kernel can report.
+# changes come at once than the kernel can report. At last, a colleague slips in on every turn.
 set -e
 
 watcher=
@@ -40,3 +40,9 @@ kill -CONT $watcher
 await_count 500 '1. first.* has the turn' desk/status.txt
 await_count 1 '7/42.xlsx: open in Excel' desk/status.txt
 [ "$(ls desk/notices | wc -l)" = 500 ]
+
+for team in $(seq 500); do
+  printf 'Dee Smith,%4085s;' '' >"share/$team/.~lock.Plan$team.xlsx#"
+done
+await_count 500 'open in LibreOffice by Dee Smith' desk/status.txt
+[ "$(ls desk/notices | grep -c '^Place kept - first')" = 500 ]
