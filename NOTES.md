@@ -43,9 +43,8 @@
 - Someone whose document becomes uncertain, goes missing or is renamed during their turn keeps their
   place and gets a whole turn later. So does someone whose turn a restart cuts short. Their notice is
   taken back at once. A turn runs on while the document is only changed, with no companion.
-- A session that opens the document during a turn takes it if it's in that person's name, or is still
-  nameless after the quiet time, or closes so. That wait is the same for a program that never gives a
-  name, and the turn can't pass during it. A restart during it cuts the turn short, so the place is kept.
+- The wait for a companion's name is the same for a program that never gives one, and the turn can't pass
+  during it. A restart during it cuts the turn short, so the place is kept. A rename doesn't.
 - A nameless session that fits several documents brings "Please check" at once. It still takes the turn if
   it began during that, and gets that person's name within the quiet time.
 - "Place kept" names the session that the board shows. It doesn't come back once another notice has

@@ -8,7 +8,8 @@ import ./scope { Scope }
 import ./tracker { Memory, Tracker }
 
 // A turn isn't saved. Nobody sees whether it's used while the watcher is down, so whoever had it
-// comes back at the front of their line, and is given a whole one again.
+// comes back at the front of their line, and is given a whole one again. So does someone who was
+// waiting for a companion to get a name.
 pub data Place {
   request: Request,
   document: Text,
