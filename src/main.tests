@@ -1721,6 +1721,16 @@ test "a leftover that's written anew is the new editor's" {
   })
 }
 
+test "who opened a document is forgotten once its folder is left out" {
+  with_turn(["HR/Pay.xlsx"], ["Ann"], watcher => {
+    put("share/HR/~$Pay.xlsx", in_excel("Dee Smith"))
+    expect_notices(["Place kept - Ann"])
+    kill(watcher)
+    _ = start_watcher("--skip HR")
+    expect not desk_contents().contains("Dee") and queue() == "1. Ann"
+  })
+}
+
 test "a desk from before there were names still opens" {
   with_share(["Budget.xlsx"], () => {
     write_file(budget_lock, in_excel("Dee Smith"))

@@ -57,7 +57,8 @@ pub fn State.line(self) -> Line { line_of(@places) }
 pub fn State.vet(edit self, scope: Scope) {
   @memory.forget(scope)
   for edit place in @places {
-    if scope.leaves_out(place.document) { place.document = asking.path_of(place.request.asked) }
+    if not scope.leaves_out(place.document) { continue }
+    (place.document, place.opener) = (asking.path_of(place.request.asked), none)
   }
 
   @places.retain(place => match place.outcome {
