@@ -300,9 +300,10 @@ fn Office.check_lost_turn(edit self, at: Int, text: Str) {
   if turn.text == text { return }
 
   // The notice of its end may be on its way, from the next watcher if this one was killed just
-  // then. A nameless companion has the quiet time first.
+  // then. A nameless companion has the quiet time first, between the round that finds it and the
+  // one that gives up.
   awaits_name = @family_of(paper).any(each => {
-    each.opened_at >= turn.not_before - glance and since(each.opened_at) <= quiet + lag
+    each.opened_at >= turn.not_before - glance and since(each.opened_at) <= settling
   })
 
   if text == "" and (not turn.has_gone or awaits_name or since(@restarted_at) < lag) {
