@@ -1,10 +1,12 @@
 # Notes
 
 ## Open questions
-- **Whose is a leftover that comes back to life with its companion unchanged?** A save or a long hold
-  revives it, and nothing says who did that. Here it's still the person's that the companion names. So if
-  I use a "probably free" turn in a program that leaves no companion, I get "Place kept", with the name of
-  the colleague who crashed. The other choice would cost me my place when that colleague was only idle.
+- **Who last closed a document whose leftover has gone?** Someone may have cleared up after a crash, or its
+  editor may only have been idle, and have closed it at last. Here nobody is named, because of rule 5, even
+  if a colleague opened and closed the document while the leftover lay there.
+- **Does a program that leaves no companion open the document?** Here a hold that lasts the quiet time does,
+  as it takes a turn too, so "last closed by" is dropped. A shorter hold or a save alone leaves the name,
+  though the latest work may then be someone else's.
 
 ## Rules that must always hold
 1. I'm never told that a document is free while a colleague is editing it, even if its companion
@@ -21,6 +23,8 @@
    first two times, even across a restart.
 10. Nobody gets "Place kept" a third time without joining at the back.
 11. Nothing inside a companion can make a document look free, or stop the watcher.
+12. The words "last closed by" never change who is told, or when.
+13. An earlier editor is never named in place of a later one whose session the watcher saw.
 
 ## Other rules
 - A request takes its place when it first has something in it. Requests that arrive within a few
@@ -56,6 +60,14 @@
   break is a control character, even at the end. Whatever follows LibreOffice's semicolon is ignored.
 - If a live session's companion is rewritten with no name, the old one lasts for the quiet time, as it may
   be in a save. A leftover's companion that's rewritten is a new opening, and loses the old name at once.
+- Sessions end together if the same look was the last to find their companions. A session names nobody as
+  the last to close a document if it was then uncertain or a leftover, or its companion had no name just
+  then. Nor does one that ended while the watcher was down, or was reported but fell between two looks.
+- A document that's renamed over another brings its own "last closed by", or none. A file that had no
+  session, and has a temporary name or another extension, is taken for a save, which leaves the name.
+- "Last closed by" is dropped if a document that isn't on the board changes unreported, as on a network
+  disk, since it may have been opened or gone meanwhile.
+- A "Your turn" that's out keeps its words. The log says just `free`.
 - A row of the habits table can leave off its `editor` cell, comma and all.
 - A hold is taken for the editor's own if it begins within the quiet time of the opening, a save or the
   watcher's start, or lasts through one.
