@@ -3,13 +3,13 @@ import printf
 import ./line { Line }
 import ./names
 import ./session { Evidence, Standing }
-import ./tracker { Tracker }
+import ./tracker { Closers, Tracker }
 import ./tree { Tree }
 
 // Returns words that can follow the document's name and a colon.
-pub fn describe(standing: Standing) -> Text {
+pub fn describe(standing: Standing, closer: Str? = none) -> Text {
   match standing {
-    :free => "free"
+    :free => if closer is some(name) { "free (last closed by {name})" } else { "free" }
     :leftover(found) =>
       "probably free, as {names.name_of(found.companion)} is likely left over from a crash"
         + opened_by(found)
@@ -40,12 +40,12 @@ fn shown(path: Str, is_folder_known: Bool) -> Str {
 }
 
 // Has a line for each document, with its queue below it.
-pub fn lines(tracker: Tracker, line: Line) -> List<Text> {
+pub fn lines(tracker: Tracker, closers: Closers, line: Line) -> List<Text> {
   queues =
     line.tickets.filter(ticket => ticket.stage.is_in_line()).group_by(ticket => ticket.document)
   var report = List<Text>()
   for path in tracker.documents() {
-    report.push("{path}: {describe(tracker.standing(path))}")
+    report.push("{path}: {describe(tracker.standing(path), closers.name_of(path))}")
     for at, ticket in queues.get(path) else continue {
       turn = if ticket.stage is :told(_) { " has the turn" } else { "" }
       report.push("  {at + 1}. {ticket.request.person()}{turn}")
@@ -56,8 +56,8 @@ pub fn lines(tracker: Tracker, line: Line) -> List<Text> {
 }
 
 // The text of the status file.
-pub fn page(tracker: Tracker, line: Line, problems: [Text]) -> Text {
-  var report = lines(tracker, line)
+pub fn page(tracker: Tracker, closers: Closers, line: Line, problems: [Text]) -> Text {
+  var report = lines(tracker, closers, line)
   if report.is_empty() { report.push("No document is open, and nobody is waiting.") }
   if not problems.is_empty() { report.push("") }
   report.extend(problems)

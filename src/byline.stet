@@ -11,6 +11,8 @@ pub type Byline {
 
 pub fn Byline.new(take name: Text? = none) -> Byline { Byline { name } }
 
+pub fn Byline.is_blank(self) -> Bool { @blank_since is not none }
+
 // `may_be_saving` is false for a leftover, whose companion is only emptied by someone opening it.
 pub fn Byline.take_in(edit self, reading: Reading, may_be_saving: Bool, look: Look) {
   @is_read = reading is not :unreadable

@@ -14,7 +14,7 @@ import ./notices
 import ./scope { NoSuchFolder, Scope }
 import ./session { Look, Patience }
 import ./survey { Pace, Survey }
-import ./tracker { Memory, News, Tracker }
+import ./tracker { Closers, Memory, News, Tracker }
 import ./tree { Tree, changed_at }
 import ./watcher
 
@@ -144,7 +144,9 @@ fn look(share: Path, habits: Habits, options: LookOptions) -> u8 {
     path => changed_at(top, path),
     path => editors.read_start(top, path),
   )
-  for line in board.lines(tracker, Line.new()) { Console.print(board.printable(line)) }
+  for line in board.lines(tracker, Closers.new(), Line.new()) {
+    Console.print(board.printable(line))
+  }
 
   problems = board.unreadable_folders(tree)
   for problem in problems { Log.line("whenfree: {system.unquoted_line(problem)}") }

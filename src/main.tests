@@ -1891,3 +1891,83 @@ test "whatever fails while a colleague slips in, the place is kept, and only twi
     }
   })
 }
+
+// These steps each let the quiet time pass.
+fn open_with(companion: Str, contents: [u8]) {
+  put(companion, contents)
+  wait(14s)
+}
+
+fn delete(path: Str) {
+  remove(path)
+  wait(14s)
+}
+
+fn join_line(person: Str, document: Str) {
+  ask(person, document)
+  wait(14s)
+}
+
+fn expect_turn(person: Str, document: Str, words: Str) {
+  expect notice("Your turn - {person}").cut('\n').0 == "{document} is {words}."
+  expect status().lines().has("{document}: {words}")
+}
+
+test "everyone whose turn comes is told who last closed the document" {
+  with_share(["Budget.xlsx"], () => {
+    watcher = start_watcher("--turn 1m")
+    open_with(budget_lock, in_excel("Dee Smith"))
+    for person in ["Ann", "Bob"] { join_line(person, "Budget.xlsx") }
+    delete(budget_lock)
+    expect_turn("Ann", "Budget.xlsx", "free (last closed by Dee Smith)")
+    wait(1m)
+    expect_turn("Bob", "Budget.xlsx", "free (last closed by Dee Smith)")
+    expect watcher.stderr().lines().has("Budget.xlsx: free")
+  })
+}
+
+test "the next session replaces that name with its own, or with none" {
+  with_share(["Budget.xlsx"], () => {
+    _ = start_watcher()
+    open_with(budget_lock, in_excel("Dee Smith"))
+    for person in ["Ann", "Bob"] { join_line(person, "Budget.xlsx") }
+    delete(budget_lock)
+    is_named = each(true, false)
+    open_with(budget_lock, if is_named { in_excel("Ann Lee") } else { [] })
+    delete(budget_lock)
+    expect_turn(
+      "Bob",
+      "Budget.xlsx",
+      if is_named { "free (last closed by Ann Lee)" } else { "free" },
+    )
+  })
+}
+
+test "of two editors, the last to close the document is named" {
+  with_share(["Budget.xlsx"], () => {
+    _ = start_watcher()
+    open_with(budget_lock, in_excel("Dee Smith"))
+    open_with("share/.~lock.Budget.xlsx#", in_libreoffice("Cy Roy"))
+    join_line("Ann", "Budget.xlsx")
+    delete("share/.~lock.Budget.xlsx#")
+    expect status() == "Budget.xlsx: open in Excel by Dee Smith\n  1. Ann"
+    delete(budget_lock)
+    expect_turn("Ann", "Budget.xlsx", "free (last closed by Dee Smith)")
+  })
+}
+
+test "after a restart, only someone who has closed the document since is named" {
+  with_share(["Budget.xlsx"], () => {
+    watcher = start_watcher()
+    open_with(budget_lock, in_excel("Dee Smith"))
+    closed = each("before", "meanwhile", "since")
+    if closed == "before" { delete(budget_lock) }
+    kill(watcher)
+    if closed == "meanwhile" { delete(budget_lock) }
+    _ = start_watcher()
+    if closed == "since" { delete(budget_lock) }
+    join_line("Ann", "Budget.xlsx")
+    words = if closed == "since" { "free (last closed by Dee Smith)" } else { "free" }
+    expect_turn("Ann", "Budget.xlsx", words)
+  })
+}

@@ -35,9 +35,15 @@ fn notice(kind: Kind, ticket: Ticket, lines: [Text]) -> Notice {
   }
 }
 
-pub fn your_turn(ticket: Ticket, standing: Standing, until: Moment, local: zone.Zone) -> Notice {
+pub fn your_turn(
+  ticket: Ticket,
+  standing: Standing,
+  closer: Str?,
+  until: Moment,
+  local: zone.Zone,
+) -> Notice {
   notice(:your_turn, ticket, [
-    "{ticket.document} is {board.describe(standing)}.",
+    "{ticket.document} is {board.describe(standing, closer)}.",
     "It's your turn to open it, until {local.format("%H:%M:%S on %-d %b %Y", until)}.",
     "If you no longer need it, delete your request, and the next person is told sooner.",
   ])

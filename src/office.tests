@@ -52,6 +52,10 @@ pub table Signer | written: Str | person: Str {
   anna           | "Anna Lee"   | "anna"
 }
 
+fn Signer.left_it(self) -> Text {
+  if self is :nobody { "free" } else { "free (last closed by {@written})" }
+}
+
 fn Signer.fill(self, companion: Str) {
   contents: List<u8> = if self is :nobody {
     []
@@ -342,8 +346,8 @@ fn Office.check_turn(edit self, at: Int, text: Str) {
   if since(max(paper.moved_at, paper.closed_at)) >= glance * 2 and edited_for == 0s {
     // Rule 5: a leftover isn't passed off as a closed session.
     is_probable = text.starts_with("{paper.path()} is probably free")
-    expect is_probable
-      or (text.starts_with("{paper.path()} is free.") and paper.leftovers.is_empty())
+    closer = Signer.all.first_where(each => text.starts_with("{paper.path()} is {each.left_it()}."))
+    expect is_probable or (closer is not none and paper.leftovers.is_empty())
 
     // The session of a file that once had this name can look like a leftover too.
     expect not is_probable or not paper.leftovers.is_empty() or @may_be_uncertain(place.paper)

@@ -9,7 +9,7 @@ import ./holders
 import ./names
 import ./scope { Scope }
 import ./session { Look, Patience }
-import ./tracker { Event, Memory, News, Tracker }
+import ./tracker { Closers, Event, Memory, News, Tracker }
 import ./tree { Tree, changed_at }
 
 pub data Pace {
@@ -20,6 +20,7 @@ pub data Pace {
 pub type Survey {
   pub readonly tree: Tree,
   pub readonly tracker: Tracker,
+  pub readonly closers: Closers = Closers.new(),
   share: Path,
   pub readonly habits: Habits,
   pace: Pace,
@@ -113,6 +114,7 @@ pub fn Survey.conclude(edit self, wanted: Set<Text>) -> List<Event> {
     path => changed_at(top, path),
     path => editors.read_start(top, path),
   )
+  @closers.observe(@tracker, @tree, look)
   @tree.forget_changes()
   events
 }

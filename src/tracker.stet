@@ -1,5 +1,5 @@
 // Follows the share's sessions and documents from one look to the next. It uses no ports.
-part promises, renames, untraced
+part closers, promises, renames, untraced
 
 import system { FileTime }
 import ./byline { Byline, Reading }

@@ -2,7 +2,7 @@ import file_details
 import io
 import system { FakeDisk, FileTime }
 import tasks
-import ./companions { in_excel, in_libreoffice }
+import ./companions { in_excel, in_libreoffice, in_word }
 import ./editors
 import ./tree { changed_at }
 
@@ -13,6 +13,7 @@ with Fs, Disk, FileInfo, FileControl = FakeDisk.new()
 type Rig {
   tree: Tree,
   tracker: Tracker,
+  closers: Closers = Closers.new(),
   wanted: Set<Text>,
   news: News = News.none(),
   held: Set<Text> = Set(),
@@ -64,6 +65,7 @@ fn Rig.looks(edit self, count: Int, document: Str) -> Text {
       if @wanted.swap_remove(from) { @wanted.add(to) }
     }
 
+    @closers.observe(@tracker, @tree, look)
     @tree.forget_changes()
     letters.add(match @tracker.standing(document) {
       :free => "F"
@@ -687,4 +689,78 @@ test "a leftover that's emptied loses its name at once" {
   expect watch.initials(4, "a.ods") == "   D"
   put([".~lock.a.ods#"])
   expect watch.initials(1, "a.ods") == "-"
+}
+
+// Asks for the document, and returns who last closed it as of the first look at which it's free.
+fn Rig.closer(edit self, document: Str) -> Text? {
+  @wanted.add(document)
+  for _ in 0..12 {
+    if @looks(1, document) == "F" { break }
+  }
+
+  expect @tracker.standing(document) is :free
+  @closers.name_of(document)
+}
+
+test "the last session to end counts, and those that end together have to agree" {
+  var watch = rig_with_dee_editing()
+  other = each("Cy", "Dee", "")
+  put(["d/.~lock.a.xlsx#"], in_libreoffice(other))
+  _ = watch.looks(1, "d/a.xlsx")
+  (first, last, name) =
+    each(("d/~$a.xlsx", "d/.~lock.a.xlsx#", other), ("d/.~lock.a.xlsx#", "d/~$a.xlsx", "Dee"))
+  gap = each(0, 1, 5)
+  remove(first)
+  _ = watch.looks(gap, "d/a.xlsx")
+  remove(last)
+  expect (watch.closer("d/a.xlsx") else "") == if gap > 0 or other == "Dee" { name } else { "" }
+}
+
+test "a nameless session leaves no closer, however soon it follows a named one" {
+  var watch = rig_with_dee_editing()
+  remove("d/~$a.xlsx")
+  _ = watch.looks(each(0, 1, 5), "d/a.xlsx")
+  companion = each("d/~$a.xlsx", "d/.a.xlsx.swp")
+  put([companion])
+  _ = watch.looks(each(1, 5), "d/a.xlsx")
+  remove(companion)
+  expect watch.closer("d/a.xlsx") is none
+}
+
+test "a leftover that goes leaves no closer, unless it had come back to life" {
+  var watch = rig_with_dee_editing()
+  remove("d/~$a.xlsx")
+  expect watch.closer("d/a.xlsx") == "Dee"
+  put(["d/~$a.xlsx"], in_excel("Eve"))
+  _ = watch.looks(1, "d/a.xlsx")
+  _ = tasks.sleep(1h)
+  expect watch.looks(1, "d/a.xlsx") == "L"
+  is_revived = each(true, false)
+  if is_revived { put(["d/a.xlsx"], "saved") }
+  _ = watch.looks(1, "d/a.xlsx")
+  remove("d/~$a.xlsx")
+  expect (watch.closer("d/a.xlsx") else "") == if is_revived { "Eve" } else { "" }
+}
+
+test "a session that's closed just before the stale time leaves its name" {
+  var watch = rig_with_dee_editing()
+  _ = tasks.sleep(1h - 3s)
+  expect watch.looks(1, "d/a.xlsx") == "o"
+  remove("d/~$a.xlsx")
+  expect watch.closer("d/a.xlsx") == "Dee"
+}
+
+test "a session that fits several documents leaves no closer, unless a sure one outlasts it" {
+  put(["Report2027.docx", "Export2027.docx", ".~lock.Report2027.docx#"], in_libreoffice("Cy"))
+  put(["~$port2027.docx"], in_word("Dee"))
+  var watch = rig([]), order = ["~$port2027.docx", ".~lock.Report2027.docx#"]
+  is_cy_last = each(true, false)
+  if not is_cy_last { order.reverse() }
+  for companion in order {
+    _ = watch.looks(1, "Report2027.docx")
+    remove(companion)
+  }
+
+  expect (watch.closer("Report2027.docx") else "") == if is_cy_last { "Cy" } else { "" }
+  expect watch.closer("Export2027.docx") is none
 }

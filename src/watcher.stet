@@ -36,9 +36,9 @@ pub fn run(desk: Desk, take survey: Survey, take inbox: Inbox, take line: Line, 
     }
 
     if tasks.is_canceled() { break }
-    desk.show_board(board.page(watcher.survey.tracker, watcher.line, watcher.problems)) catch e {
-      watcher.problems.push("can't write the board: {e}")
-    }
+    page =
+      board.page(watcher.survey.tracker, watcher.survey.closers, watcher.line, watcher.problems)
+    desk.show_board(page) catch e { watcher.problems.push("can't write the board: {e}") }
 
     for problem in watcher.problems {
       if not logged.has(problem) { log(problem) }
@@ -70,7 +70,7 @@ spec fn are_current(sessions: [Evidence], document: Text) -> Bool {
 fn Watcher.round(edit self, desk: Desk) {
   // A turn is given, and ended, by how that person's own document stands now.
   claim Tracker.observe.calls.size <= 1
-  claim before notices.your_turn(ticket, standing, _, _) {
+  claim before notices.your_turn(ticket, standing, _, _, _) {
     standing is :free | :leftover(_) and is_current(standing, ticket.document)
   }
 
@@ -80,7 +80,7 @@ fn Watcher.round(edit self, desk: Desk) {
   }
 
   // Nobody is told until the old notices have gone, and the line has been saved.
-  claim before notices.your_turn(_, _, _, _) {
+  claim before notices.your_turn(_, _, _, _, _) {
     Desk.remove_notices returned _ and Watcher.save returned _
   }
 
@@ -156,7 +156,7 @@ fn Watcher.review_kept_places(edit self) {
 fn Watcher.start_turns(edit self, desk: Desk) {
   // A turn's notice is only written for someone who's due, and their time only runs once it has
   // been.
-  claim before notices.your_turn(ticket, _, _, _) {
+  claim before notices.your_turn(ticket, _, _, _, _) {
     last Line.is_due(queue, at, _) returned true and queue.tickets[at] == ticket
   }
 
@@ -169,7 +169,8 @@ fn Watcher.start_turns(edit self, desk: Desk) {
     ticket = @line.tickets[at]
     standing = @survey.tracker.standing(ticket.document)
     if not @line.is_due(at, standing) { continue }
-    notice = notices.your_turn(ticket, standing, Clock.now() + @turns.length, @turns.local)
+    closer = @survey.closers.name_of(ticket.document)
+    notice = notices.your_turn(ticket, standing, closer, Clock.now() + @turns.length, @turns.local)
     if not @post(desk, notice) { continue }
     log("{ticket.document}: it's {ticket.request.person()}'s turn")
     @line.start_turn(at, standing, Clock.monotonic())
