@@ -6,14 +6,62 @@ part of tracker
 // have closed it.
 type Closer { name: Text?, seen_at: MonotonicTime }
 
-pub type Closers { by_document: Map<Text, Closer> = Map() }
+pub type Closers {
+  by_document: Map<Text, Closer> = Map(),
+  missing: Map<Text, Document> = Map(),  // those that have left their names within the quiet time
+}
 
 pub fn Closers.new() -> Closers { Closers {} }
 
 pub fn Closers.name_of(self, document: Str) -> Text? { @by_document.get(document)?.name }
 
 // Takes in the look that the tracker has just observed.
-pub fn Closers.observe(edit self, tracker: Tracker, tree: Tree, look: Look) {
+pub fn Closers.observe(edit self, tracker: Tracker, tree: Tree, news: News, look: Look) {
+  @follow_missing(tree, news, look)
+  @settle_missing(look, tracker.patience.quiet)
+  @note_sessions(tracker, tree, look)
+}
+
+// Every document may have a closer, so this only visits those that have gone.
+fn Closers.follow_missing(edit self, tree: Tree, news: News, look: Look) {
+  for folder, documents in tree.gone {
+    for name, stamp in documents {
+      path = names.join(folder, name)
+      if not @by_document.has(path) { continue }
+      @missing[path] = Document { stamp, seen_at: none, stirred_at: look.ended }
+    }
+  }
+
+  for path, edit document in @missing { document.is_there = tree.stamp_of(path) is not none }
+  @missing.retain((_, document) => not document.is_there)
+  trace_missing(edit @missing, tree, news)
+  for _, edit document in @missing {
+    is_found = document.moved_to is some(place) and tree.stamp_of(place) is not none
+    document.loss = if is_found { none } else { document.loss else Loss { since: look.ended } }
+  }
+}
+
+// Once a name has stayed empty for the quiet time, its closer moves on or is forgotten.
+fn Closers.settle_missing(edit self, look: Look, quiet: Duration) {
+  for path in @missing.keys() {
+    if not look.has_waited(@missing[path].stirred_at, quiet) { continue }
+    document = @missing.swap_remove(path) else panic("it was just there")
+    closer = @by_document.swap_remove(path) else continue
+    place = document.moved_to else continue
+
+    // A save may be hiding it under its new name.
+    if document.loss is some(loss) {
+      if look.has_waited(loss.since, quiet) { continue }
+      @missing[place] = Document { ..document, moved_to: none, stirred_at: loss.since }
+    }
+
+    // A session under the new name is only sure to be the later one if it came after the move.
+    edit there = @by_document.get_or_insert(place, closer)
+    if there.seen_at < document.stirred_at and there.name != closer.name { there.name = none }
+  }
+}
+
+fn Closers.note_sessions(edit self, tracker: Tracker, tree: Tree, look: Look) {
   for path, sessions in tracker.sessions_by_document {
     for each in sessions {
       if tree.companion_at(each.companion) is none { continue }

@@ -1971,3 +1971,50 @@ test "after a restart, only someone who has closed the document since is named" 
     expect_turn("Ann", "Budget.xlsx", words)
   })
 }
+
+test "the name is kept with nobody waiting, and follows a rename" {
+  with_share(["Rota.ods"], () => {
+    _ = start_watcher()
+    open_with(rota_lock, in_libreoffice("Dee Smith"))
+    delete(rota_lock)
+    expect status() == "No document is open, and nobody is waiting."
+    move("share/Rota.ods", "share/Rota2.ods")
+    wait(each(14s, 0s))
+    join_line("Ann", "Rota2.ods")
+    expect_turn("Ann", "Rota2.ods", "free (last closed by Dee Smith)")
+  })
+}
+
+test "the name is forgotten with a document that's deleted or left out" {
+  with_share(["Budget.xlsx", ".recycle/Old.xlsx"], () => {
+    _ = start_watcher()
+    open_with(budget_lock, in_excel("Dee Smith"))
+    delete(budget_lock)
+    if each(true, false) {
+      delete("share/Budget.xlsx")
+      put("share/Budget.xlsx")
+    } else {
+      move("share/Budget.xlsx", "share/.recycle/Budget.xlsx")
+      wait(14s)
+      move("share/.recycle/Budget.xlsx", "share/Budget.xlsx")
+    }
+
+    join_line("Ann", "Budget.xlsx")
+    expect_turn("Ann", "Budget.xlsx", "free")
+  })
+}
+
+test "knowing who closed a document brings its turn no sooner and no later" {
+  with_share(["Budget.xlsx", "Rota.ods"], () => {
+    _ = start_watcher("--turn 5s")
+    open_with(budget_lock, in_excel("Dee Smith"))
+    delete(budget_lock)
+    ask("Ann", "Budget.xlsx")
+    ask("Bob", "Rota.ods")
+    expect consistently(
+      20s,
+      () => (notice("Your turn - Ann") == "") == (notice("Your turn - Bob") == ""),
+    )
+    expect_notices(["Turn passed - Ann", "Turn passed - Bob"])
+  })
+}

@@ -24,15 +24,15 @@ fn Tracker.track_renamed_with_companions(edit self, tree: Tree, news: News, look
 
 // Finds where each missing document has gone: by the renames that were reported, or else by its
 // stamp, which also works for those that weren't. Failing both, a save may have respelled its name.
-fn Tracker.trace_missing_documents(edit self, tree: Tree, news: News) {
-  proved require every path, document in @documents {
+fn trace_missing(edit documents: Map<Text, Document>, tree: Tree, news: News) {
+  proved require every path, document in documents {
     document.is_there == (tree.stamp_of(path) is not none)
   }
 
-  claim moves_fit(@documents, tree)
+  claim moves_fit(documents, tree)
 
   var lost = Map<Text, Stamp>()
-  for path, edit document in @documents {
+  for path, edit document in documents {
     if document.is_there and document.moved_to is none and not news.touched.has(path_key(path)) {
       continue
     }
@@ -52,7 +52,7 @@ fn Tracker.trace_missing_documents(edit self, tree: Tree, news: News) {
 
   found = tree.locate(Set.of(lost.values()))
   respellings = tree.respellings(lost.keys())
-  for path, edit document in @documents {
+  for path, edit document in documents {
     if document.is_there { continue }
     if document.stamp is some(stamp) and found.get(stamp) is some(target) {
       document.moved_to = target

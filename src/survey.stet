@@ -114,7 +114,7 @@ pub fn Survey.conclude(edit self, wanted: Set<Text>) -> List<Event> {
     path => changed_at(top, path),
     path => editors.read_start(top, path),
   )
-  @closers.observe(@tracker, @tree, look)
+  @closers.observe(@tracker, @tree, news, look)
   @tree.forget_changes()
   events
 }

@@ -309,7 +309,7 @@ fn Tracker.match_up(
   for path in wanted { @track(path, tree, look) }
   @track_renamed_with_companions(tree, news, look)
   replaced = @observe_documents(tree, news, look, is_held)
-  @trace_missing_documents(tree, news)
+  trace_missing(edit @documents, tree, news)
   @trace_old_files(tree, news, replaced)
   @pair_missing_documents(tree)
   @pair_remade_companions(tree)

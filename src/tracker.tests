@@ -65,7 +65,7 @@ fn Rig.looks(edit self, count: Int, document: Str) -> Text {
       if @wanted.swap_remove(from) { @wanted.add(to) }
     }
 
-    @closers.observe(@tracker, @tree, look)
+    @closers.observe(@tracker, @tree, news, look)
     @tree.forget_changes()
     letters.add(match @tracker.standing(document) {
       :free => "F"
@@ -763,4 +763,92 @@ test "a session that fits several documents leaves no closer, unless a sure one 
 
   expect (watch.closer("Report2027.docx") else "") == if is_cy_last { "Cy" } else { "" }
   expect watch.closer("Export2027.docx") is none
+}
+
+fn Rig.open_and_close(edit self, document: Str, editor: Str) {
+  companion = names.join(names.folder_of(document), "~${names.name_of(document)}")
+  put([companion], in_excel(editor))
+  _ = @looks(1, document)
+  remove(companion)
+  _ = @looks(1, document)
+}
+
+fn rig_after_dee() -> Rig {
+  put(["d/a.xlsx"], "Dee's work")
+  var watch = rig([])
+  watch.open_and_close("d/a.xlsx", "Dee")
+  _ = watch.looks(3, "d/a.xlsx")
+  expect watch.tracker.documents().is_empty()
+  watch
+}
+
+test "a closer follows a rename, whenever the document is closed" {
+  var watch = rig_with_dee_editing()
+  (from, to, place, companion) =
+    each(("d/a.xlsx", "b.xlsx", "b.xlsx", "d/~$a.xlsx"), ("d", "e", "e/a.xlsx", "e/~$a.xlsx"))
+  (gap, is_reported) = (each(0, 1, 3, 5), each(true, false))
+  if each(true, false) {
+    remove("d/~$a.xlsx")
+    _ = watch.looks(gap, place)
+    watch.rename(from, to, is_reported)
+  } else {
+    watch.rename(from, to, is_reported)
+    _ = watch.looks(gap, place)
+    remove(companion)
+    if is_reported { watch.news.touch(companion) }
+  }
+
+  expect watch.closer(place) == "Dee"
+  put(["d/a.xlsx"], "new")
+  expect watch.closer("d/a.xlsx") is none
+}
+
+test "a closer follows a second rename, even back to the first name" {
+  var watch = rig_after_dee()
+  (last, is_reported) = (each("d/a.xlsx", "d/c.xlsx"), each(true, false))
+  watch.rename("d/a.xlsx", "d/b.xlsx", is_reported)
+  _ = watch.looks(each(0, 1, 3, 5), last)
+  watch.rename("d/b.xlsx", last, is_reported)
+  expect watch.closer(last) == "Dee"
+}
+
+test "a rename doesn't bring a closer back over a session under the new name" {
+  var watch = rig_after_dee()
+  editor = each("Eve", "")
+  watch.rename("d/a.xlsx", "d/b.xlsx", each(true, false))
+  watch.open_and_close("d/b.xlsx", editor)
+  last = each("d/a.xlsx", "d/b.xlsx", "d/c.xlsx")
+  if last != "d/b.xlsx" { watch.rename("d/b.xlsx", last, true) }
+  expect watch.closer(last) != "Dee"
+}
+
+test "a closer is forgotten once the document has been gone for the quiet time, and no sooner" {
+  var watch = rig_after_dee()
+  place = each("d/a.xlsx", "d/b.xlsx")
+  if place != "d/a.xlsx" { watch.rename("d/a.xlsx", place, true) }
+  _ = watch.looks(each(0, 1, 3, 5), place)
+  remove(place)
+  watch.news.touch(place)
+  gap = each(1, 3, 4)
+  _ = watch.looks(gap, place)
+  put([place], "new")
+  watch.news.touch(place)
+  expect (watch.closer(place) else "") == if gap < 4 { "Dee" } else { "" }
+}
+
+test "a companion that outlasts its document leaves no closer for the next of that name" {
+  var watch = rig_with_dee_editing()
+  remove("d/a.xlsx")
+  _ = watch.looks(each(4, 6), "d/a.xlsx")
+  remove("d/~$a.xlsx")
+  put(["d/a.xlsx"], "new")
+  expect watch.closer("d/a.xlsx") is none
+}
+
+test "a closer stays with the name if a save renames the old version away" {
+  var watch = rig_after_dee()
+  watch.rename("d/a.xlsx", "d/b.xlsx", true)
+  _ = watch.looks(each(0, 3), "d/a.xlsx")
+  put(["d/a.xlsx"], "saved")
+  expect watch.closer("d/a.xlsx") == "Dee" and watch.closer("d/b.xlsx") is none
 }
