@@ -6,6 +6,8 @@ part of tracker
 // have closed it.
 type Closer { name: Text?, seen_at: MonotonicTime }
 
+fn Closer.predates(self, missing: Document) -> Bool { @seen_at < missing.stirred_at }
+
 pub type Closers {
   by_document: Map<Text, Closer> = Map(),
   missing: Map<Text, Document> = Map(),  // those that have left their names within the quiet time
@@ -17,13 +19,47 @@ pub fn Closers.name_of(self, document: Str) -> Text? { @by_document.get(document
 
 // Takes in the look that the tracker has just observed.
 pub fn Closers.observe(edit self, tracker: Tracker, tree: Tree, news: News, look: Look) {
-  @follow_missing(tree, news, look)
+  fresh = tree.fresh_documents()
+  @forget_replaced(fresh, tracker, news)
+  @follow_missing(fresh, tree, news, look)
   @settle_missing(look, tracker.patience.quiet)
   @note_sessions(tracker, tree, look)
 }
 
+// A changed document keeps its closer, unless it may be another document by now.
+fn Closers.forget_replaced(edit self, fresh: Set<Text>, tracker: Tracker, news: News) {
+  // A closer stays under a document's old name until its rename has settled.
+  var old_names = Map<Text, Text>(), replaced = List<Text>()
+  for path, document in @missing { old_names[document.moved_to else continue] = path }
+
+  for path in fresh {
+    was_watched = news.touched.has(path_key(path))
+      or @missing.has(path)
+      or (tracker.documents.get(path) is some(document) and document.was_saved)
+    if not was_watched { replaced.extend([path, old_names.get(path) else path]) }
+  }
+
+  for (from, to) in news.renames {
+    if fresh.has(to) and not @may_be_save(from, to) {
+      replaced.extend([to, old_names.get(to) else to])
+    }
+
+    old_names[to] = old_names.swap_remove(from) else from
+  }
+
+  for path in replaced { @by_document.swap_remove(path) }
+}
+
+// Whether a rename may only bring a document's new version into place, or its old one back.
+fn Closers.may_be_save(self, from: Text, to: Text) -> Bool {
+  if @by_document.has(from) { return false }
+  names.is_scratch(names.name_of(from))
+    or names.extension(names.name_of(from)) != names.extension(names.name_of(to))
+    or @missing.get(to)?.moved_to == from
+}
+
 // Every document may have a closer, so this only visits those that have gone.
-fn Closers.follow_missing(edit self, tree: Tree, news: News, look: Look) {
+fn Closers.follow_missing(edit self, fresh: Set<Text>, tree: Tree, news: News, look: Look) {
   for folder, documents in tree.gone {
     for name, stamp in documents {
       path = names.join(folder, name)
@@ -38,6 +74,12 @@ fn Closers.follow_missing(edit self, tree: Tree, news: News, look: Look) {
   for _, edit document in @missing {
     is_found = document.moved_to is some(place) and tree.stamp_of(place) is not none
     document.loss = if is_found { none } else { document.loss else Loss { since: look.ended } }
+
+    // It has just replaced whatever had its new name.
+    place = document.moved_to else continue
+    if fresh.has(place) and @by_document.get(place) is some(there) and there.predates(document) {
+      @by_document.swap_remove(place)
+    }
   }
 }
 
@@ -57,7 +99,7 @@ fn Closers.settle_missing(edit self, look: Look, quiet: Duration) {
 
     // A session under the new name is only sure to be the later one if it came after the move.
     edit there = @by_document.get_or_insert(place, closer)
-    if there.seen_at < document.stirred_at and there.name != closer.name { there.name = none }
+    if there.predates(document) and there.name != closer.name { there.name = none }
   }
 }
 

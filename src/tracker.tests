@@ -775,6 +775,7 @@ fn Rig.open_and_close(edit self, document: Str, editor: Str) {
 
 fn rig_after_dee() -> Rig {
   put(["d/a.xlsx"], "Dee's work")
+  put(["d/other.xlsx"])
   var watch = rig([])
   watch.open_and_close("d/a.xlsx", "Dee")
   _ = watch.looks(3, "d/a.xlsx")
@@ -851,4 +852,48 @@ test "a closer stays with the name if a save renames the old version away" {
   _ = watch.looks(each(0, 3), "d/a.xlsx")
   put(["d/a.xlsx"], "saved")
   expect watch.closer("d/a.xlsx") == "Dee" and watch.closer("d/b.xlsx") is none
+}
+
+test "a document that's renamed over another brings its own closer, or none" {
+  var watch = rig_after_dee()
+  other = each("Eve", "", "never opened")
+  if other != "never opened" { watch.open_and_close("d/other.xlsx", other) }
+  (from, to, name) = each(
+    ("d/a.xlsx", "d/other.xlsx", "Dee"),
+    ("d/other.xlsx", "d/a.xlsx", if other == "Eve" { "Eve" } else { "" }),
+  )
+  (is_wanted, is_reported) = (each(true, false), each(true, false))
+  if is_wanted { watch.wanted.add(to) }
+  _ = watch.looks(5, to)
+  watch.rename(from, to, is_reported)
+
+  // With neither a report nor a session, nothing tells it from a save.
+  is_save = is_wanted and not is_reported and other == "never opened"
+  expect (watch.closer(to) else "") == if is_save { "Dee" } else { name }
+}
+
+test "so it does if the other has only just been given that name" {
+  var watch = rig_after_dee()
+  other = each("Eve", "")
+  if other != "" { watch.open_and_close("d/other.xlsx", other) }
+  (is_first_reported, gap, is_reported) = (each(true, false), each(0, 1, 3), each(true, false))
+  watch.rename("d/a.xlsx", "d/b.xlsx", is_first_reported)
+  _ = watch.looks(gap, "d/b.xlsx")
+  watch.rename("d/other.xlsx", "d/b.xlsx", is_reported)
+
+  // If one look takes in both, and only the first is reported, the second may have been a save.
+  is_unclear = is_first_reported and gap == 0 and not is_reported
+  name = if not is_unclear { other } else if other == "" { "Dee" } else { "" }
+  expect (watch.closer("d/b.xlsx") else "") == name
+}
+
+test "a save with no companion leaves the closer, unless nothing was watching the document" {
+  var watch = rig_after_dee()
+  (is_wanted, is_reported) = (each(true, false), each(true, false))
+  if is_wanted { watch.wanted.add("d/a.xlsx") }
+  draft = each("d/a.tmp", "d/1F2E3D4C")
+  put([draft], "saved")
+  _ = watch.looks(1, "d/a.xlsx")
+  watch.rename(draft, "d/a.xlsx", is_reported)
+  expect (watch.closer("d/a.xlsx") else "") == if is_wanted or is_reported { "Dee" } else { "" }
 }

@@ -76,6 +76,16 @@ pub fn Tree.fresh_in(
   paths.filter(path => not is_first or changed_at(path) is not some(date) or date > since)
 }
 
+// Returns the documents that are new or changed since `forget_changes`, in folders listed before.
+pub fn Tree.fresh_documents(self) -> Set<Text> {
+  var paths = Set<Text>()
+  for folder, update in @updates {
+    for name in update.fresh { paths.add(names.join(folder, name)) }
+  }
+
+  paths
+}
+
 pub fn Tree.forget_changes(edit self) {
   @gone.clear()
   @updates.clear()
