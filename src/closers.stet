@@ -22,6 +22,7 @@ pub fn Closers.observe(edit self, tracker: Tracker, tree: Tree, news: News, look
   fresh = tree.fresh_documents()
   @forget_replaced(fresh, tracker, news)
   @follow_missing(fresh, tree, news, look)
+  @note_doubts(tracker, tree, news, look)
   @settle_missing(look, tracker.patience.quiet)
   @note_sessions(tracker, tree, look)
 }
@@ -81,6 +82,65 @@ fn Closers.follow_missing(edit self, fresh: Set<Text>, tree: Tree, news: News, l
       @by_document.swap_remove(place)
     }
   }
+}
+
+// Nobody is named for a document that has been opened with no companion left to say by whom.
+fn Closers.note_doubts(edit self, tracker: Tracker, tree: Tree, news: News, look: Look) {
+  var doubted = @opened_between_looks(tracker, tree, news) + @take_suspects(tracker, look)
+  for path, document in tracker.documents {
+    // A session can set a file aside after its companion has gone.
+    is_others = tracker.sessions_by_document.get(path) is some(sessions)
+      and not sessions.any(each => each.fits.size <= 1 and each.editor == @name_of(path))
+    if is_others or document.standing is :held { doubted.push(path) }
+  }
+
+  for path in doubted {
+    is_open = tracker.sessions(path).any(each => tree.companion_at(each.companion) is not none)
+    if not is_open { @note(path, none, tree, look) }
+  }
+}
+
+// Returns the documents that an open one may have replaced, once it has been lost for the quiet
+// time. The tracker has dropped them by then if the session has closed.
+fn Closers.take_suspects(edit self, tracker: Tracker, look: Look) -> List<Text> {
+  var due = List<Text>()
+  for path, edit document in @missing {
+    edit loss = document.loss else continue
+    if tracker.sessions_by_document.has(path) and tracker.documents[path].loss is some(known) {
+      loss.suspects.add_all(known.suspects)
+    }
+
+    if not look.has_waited(loss.since, tracker.patience.quiet) { continue }
+    for file in replace(edit loss.suspects, Set()) {
+      if @by_document.get(file) is some(closer) and closer.predates(document) { due.push(file) }
+    }
+  }
+
+  due
+}
+
+// Returns the documents with a companion that was reported, and isn't their closer's.
+fn Closers.opened_between_looks(self, tracker: Tracker, tree: Tree, news: News) -> List<Text> {
+  reported = news.touched.filter(key => tracker.habits.is_companion(names.name_of(key)))
+  if reported.is_empty() { return [] }
+  var paths = @missing.keys()
+  for folder in Set.of(reported.map(key => copy names.folder_of(key))) {
+    listing = tree.folders.get(folder) else continue
+    paths.extend(listing.documents.map((name, _) => names.join(folder, name)))
+  }
+
+  paths.filter(path => {
+    name = @name_of(path) else return false
+    own = tracker.sessions(path)
+      .filter(each => each.editor == name)
+      .map(each => names.key(names.name_of(each.companion)))
+    var keys = companion_path_keys(tracker.habits, path)
+    if @missing.get(path)?.moved_to is some(place) {
+      keys.append(companion_path_keys(tracker.habits, place))
+    }
+
+    keys.any(key => reported.has(key) and not own.has(names.name_of(key)))
+  })
 }
 
 // Once a name has stayed empty for the quiet time, its closer moves on or is forgotten.

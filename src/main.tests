@@ -2018,3 +2018,17 @@ test "knowing who closed a document brings its turn no sooner and no later" {
     expect_notices(["Turn passed - Ann", "Turn passed - Bob"])
   })
 }
+
+test "a hold that takes a turn drops the name, and a shorter one or a save doesn't" {
+  with_share(["Budget.xlsx"], () => {
+    _ = start_watcher("--turn 1m")
+    open_with(budget_lock, in_excel("Dee Smith"))
+    for person in ["Ann", "Bob"] { join_line(person, "Budget.xlsx") }
+    delete(budget_lock)
+    (hold, words) = each((14s, "free"), (5s, "free (last closed by Dee Smith)"))
+    while_locked("share/Budget.xlsx", () => wait(hold))
+    replace_with_copy("share/Budget.xlsx")
+    wait(1m)
+    expect_turn("Bob", "Budget.xlsx", words)
+  })
+}

@@ -897,3 +897,34 @@ test "a save with no companion leaves the closer, unless nothing was watching th
   watch.rename(draft, "d/a.xlsx", is_reported)
   expect (watch.closer("d/a.xlsx") else "") == if is_wanted or is_reported { "Dee" } else { "" }
 }
+
+test "a session that's only reported leaves no closer, unless a known one outlasts it" {
+  var watch = rig_with_dee_editing()
+  is_dee_last = each(true, false)
+  if not is_dee_last { remove("d/~$a.xlsx") }
+  _ = watch.looks(each(0, 1, 5), "d/a.xlsx")
+  opened = each("A.xlsx", "other.xlsx")
+  watch.news.touch("d/.~lock.{opened}#")
+  _ = watch.looks(1, "d/a.xlsx")
+  remove("d/~$a.xlsx")
+  expect (watch.closer("d/a.xlsx") else "")
+    == if is_dee_last or opened != "A.xlsx" { "Dee" } else { "" }
+}
+
+test "nor does one under either name of a document that's being renamed" {
+  var watch = rig_after_dee()
+  watch.rename("d/a.xlsx", "d/b.xlsx", true)
+  _ = watch.looks(each(0, 1, 3), "d/b.xlsx")
+  watch.news.touch(each("d/~$a.xlsx", "d/~$b.xlsx"))
+  expect watch.closer("d/b.xlsx") is none
+}
+
+test "a document that a closing session may have moved to loses its closer" {
+  var watch = rig_after_dee()
+  put(["d/~$other.xlsx"], in_excel("Eve"))
+  _ = watch.looks(1, "d/other.xlsx")
+  watch.lose("d/other.xlsx", "d/a.xlsx")
+  remove("d/~$other.xlsx")
+  watch.news.touch("d/a.xlsx")
+  expect watch.closer("d/a.xlsx") is none
+}
