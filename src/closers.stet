@@ -22,8 +22,10 @@ pub fn Closers.observe(edit self, tracker: Tracker, tree: Tree, news: News, look
   fresh = tree.fresh_documents()
   @forget_replaced(fresh, tracker, news)
   @follow_missing(fresh, tree, news, look)
-  @note_doubts(tracker, tree, news, look)
+  @note_doubts(@opened_between_looks(tracker, tree, news), tracker, tree, look)
+  suspects = @take_suspects(tracker, look)
   @settle_missing(look, tracker.patience.quiet)
+  @note_doubts(suspects + @used_by_others(tracker), tracker, tree, look)
   @note_sessions(tracker, tree, look)
 }
 
@@ -41,6 +43,8 @@ fn Closers.forget_replaced(edit self, fresh: Set<Text>, tracker: Tracker, news: 
   }
 
   for (from, to) in news.renames {
+    // Each save may put the old version aside under the same name.
+    if names.is_scratch(names.name_of(to)) or old_names.get(to) == from { continue }
     if fresh.has(to) and not @may_be_save(from, to) {
       replaced.extend([to, old_names.get(to) else to])
     }
@@ -72,7 +76,13 @@ fn Closers.follow_missing(edit self, fresh: Set<Text>, tree: Tree, news: News, l
   for path, edit document in @missing { document.is_there = tree.stamp_of(path) is not none }
   @missing.retain((_, document) => not document.is_there)
   trace_missing(edit @missing, tree, news)
-  for _, edit document in @missing {
+  for path, edit document in @missing {
+    // It may have been back between two looks.
+    if news.touched.has(path_key(document.moved_to else path)) {
+      if edit document.loss is some(loss) { loss.since = look.ended }
+      if document.moved_to is none { document.stirred_at = look.ended }
+    }
+
     is_found = document.moved_to is some(place) and tree.stamp_of(place) is not none
     document.loss = if is_found { none } else { document.loss else Loss { since: look.ended } }
 
@@ -85,19 +95,22 @@ fn Closers.follow_missing(edit self, fresh: Set<Text>, tree: Tree, news: News, l
 }
 
 // Nobody is named for a document that has been opened with no companion left to say by whom.
-fn Closers.note_doubts(edit self, tracker: Tracker, tree: Tree, news: News, look: Look) {
-  var doubted = @opened_between_looks(tracker, tree, news) + @take_suspects(tracker, look)
-  for path, document in tracker.documents {
-    // A session can set a file aside after its companion has gone.
-    is_others = tracker.sessions_by_document.get(path) is some(sessions)
-      and not sessions.any(each => each.fits.size <= 1 and each.editor == @name_of(path))
-    if is_others or document.standing is :held { doubted.push(path) }
-  }
-
-  for path in doubted {
+fn Closers.note_doubts(edit self, paths: [Text], tracker: Tracker, tree: Tree, look: Look) {
+  for path in paths {
+    if @by_document.get(path) is some(closer) and closer.name is none { continue }
     is_open = tracker.sessions(path).any(each => tree.companion_at(each.companion) is not none)
     if not is_open { @note(path, none, tree, look) }
   }
+}
+
+// Returns the documents that have a long hold, or sessions of which none is surely their closer's.
+// A session can set a file aside after its companion has gone.
+fn Closers.used_by_others(self, tracker: Tracker) -> List<Text> {
+  tracker.documents.keys().filter(path => {
+    sessions = tracker.sessions_by_document.get(path) else return tracker.standing(path) is :held
+    name = @name_of(path)  // If there's none, it may still be on its way from an old name.
+    not sessions.any(each => each.fits.size <= 1 and (name is none or each.editor == name))
+  })
 }
 
 // Returns the documents that an open one may have replaced, once it has been lost for the quiet
@@ -129,17 +142,20 @@ fn Closers.opened_between_looks(self, tracker: Tracker, tree: Tree, news: News) 
     paths.extend(listing.documents.map((name, _) => names.join(folder, name)))
   }
 
+  // The closer's own companion is reported as it goes, perhaps in a folder that has just moved.
+  closing = Set.of(tracker.pairings.filter_map((companion, pairing) => {
+    if tree.companion_at(companion) is not none { return none }
+    (names.key(names.name_of(companion)), try pairing.byline.name)
+  }))
+
   paths.filter(path => {
     name = @name_of(path) else return false
-    own = tracker.sessions(path)
-      .filter(each => each.editor == name)
-      .map(each => names.key(names.name_of(each.companion)))
     var keys = companion_path_keys(tracker.habits, path)
     if @missing.get(path)?.moved_to is some(place) {
       keys.append(companion_path_keys(tracker.habits, place))
     }
 
-    keys.any(key => reported.has(key) and not own.has(names.name_of(key)))
+    keys.any(key => reported.has(key) and not closing.has((copy names.name_of(key), name)))
   })
 }
 
@@ -157,9 +173,14 @@ fn Closers.settle_missing(edit self, look: Look, quiet: Duration) {
       @missing[place] = Document { ..document, moved_to: none, stirred_at: loss.since }
     }
 
-    // A session under the new name is only sure to be the later one if it came after the move.
+    // A later session under the new name is only sure to be this document's if it came after the
+    // move.
     edit there = @by_document.get_or_insert(place, closer)
-    if there.predates(document) and there.name != closer.name { there.name = none }
+    if there.seen_at < closer.seen_at {
+      there = closer
+    } else if there.predates(document) and there.name != closer.name {
+      there.name = none
+    }
   }
 }
 

@@ -1391,6 +1391,17 @@ test "the same goes for a day on which colleagues keep slipping in" (
   play(day + [:open(last)] + steps)
 }
 
+test "the same goes for a day on which a document changes hands" (
+  title: Title,
+  program: Program,
+  next: office.Signer,
+  steps: Steps,
+) {
+  set_time_limit(120s)
+  first: List<Step> = [:turn_to(title), :sign_as(:dee, 0), :open(program), :close]
+  play(first + [:sign_as(next, 0)] + steps + [:close, :request(:ann), :request(:bob)])
+}
+
 test "the same goes for a day that begins with a crash" (title: Title, steps: Steps) {
   set_time_limit(120s)
   play(
@@ -2031,4 +2042,24 @@ test "a hold that takes a turn drops the name, and a shorter one or a save doesn
     wait(1m)
     expect_turn("Bob", "Budget.xlsx", words)
   })
+}
+
+test "days on which the last to close a document was once forgotten" {
+  days: List<List<Step>> = [
+    [:save(0), :save(1)],
+    [:rename_folder, :save(1)],
+    [:rename_folder, :restart, :rename_folder],
+    [:save(4), :save(4), :save(4)],
+    [:close, :rename, :open(:microsoft), :rename_folder],
+    [
+      :close,
+      :sign_as(:anna, 0),
+      :rename_folder,
+      :open(:microsoft),
+      :request_during_save(:ann),
+      :save(1),
+    ],
+  ]
+  first: List<Step> = [:sign_as(:dee, 0), :open(:microsoft)]
+  play(first + days[each(0..days.size)] + [:close, :request(:ann)])
 }

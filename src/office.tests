@@ -123,7 +123,9 @@ type Paper {
   contents: Text = "contents",
   editor: Editor? = none,
   leftovers: List<Text> = [],
-  is_crash_plain: Bool = false,  // The watcher has seen enough to tell that they're leftovers.
+  is_crash_plain: Bool = false,       // The watcher has seen enough to tell that they're leftovers.
+  crashed: List<Signer> = [],         // whose they are
+  closers: List<Signer> = [:nobody],  // The watcher has to name one of these once it's free.
   took_name_at: MonotonicTime = long_ago,
   opened_at: MonotonicTime = long_ago,  // in a program that has a companion
   closed_at: MonotonicTime = long_ago,
@@ -349,6 +351,9 @@ fn Office.check_turn(edit self, at: Int, text: Str) {
     closer = Signer.all.first_where(each => text.starts_with("{paper.path()} is {each.left_it()}."))
     expect is_probable or (closer is not none and paper.leftovers.is_empty())
 
+    // Rule 13: it names whoever closed the document last.
+    if closer is some(named) { expect paper.closers.has(named) }
+
     // The session of a file that once had this name can look like a leftover too.
     expect not is_probable or not paper.leftovers.is_empty() or @may_be_uncertain(place.paper)
   }
@@ -448,6 +453,7 @@ fn Office.open(edit self, program: Program) {
   }
 
   @papers[@at_hand].is_crash_plain = false
+  @papers[@at_hand].closers.push(signer)
   @take_hold(@at_hand)
   if companion is some(path) and signer is not :nobody {
     @pass(@signing_gap)
@@ -489,7 +495,22 @@ fn Office.close(edit self, paper: Int) {
   editor = @papers[paper].editor.take() else return
   @let_go(paper)
   if editor.companion is some(path) { @delete_companion(path) }
-  @papers[paper].closed_at = Clock.monotonic()
+  was_seen = editor.signer is not :nobody
+    or (editor.companion is not none and since(editor.opened_at) >= lag and not editor.is_elusive)
+  @note_closing(paper, [editor.signer], was_seen)
+}
+
+fn Office.note_closing(edit self, at: Int, signers: [Signer], was_seen: Bool) {
+  is_plain = @family_of(at).size == 1 and since(@papers[at].closed_at) >= lag
+  if was_seen { @papers[at].closers.clear() }
+  family = copy @papers[at].family
+  for edit paper in @papers {
+    if paper.family != family { continue }
+    paper.closers.extend(signers)
+    if not is_plain { paper.closers.push(:nobody) }
+  }
+
+  @papers[at].closed_at = Clock.monotonic()
 }
 
 fn Office.crash(edit self) {
@@ -498,6 +519,7 @@ fn Office.crash(edit self) {
   edit paper = @papers[@at_hand]
   paper.closed_at = Clock.monotonic()
   companion = editor.companion else return
+  paper.crashed.push(editor.signer)
   paper.is_crash_plain = editor.program.holds
     and paper.leftovers.is_empty()
     and since(editor.steady_since) >= quiet + lag * 2
@@ -505,10 +527,12 @@ fn Office.crash(edit self) {
 }
 
 fn Office.remove_leftovers(edit self, paper: Int) {
-  for path in replace(edit @papers[paper].leftovers, []) {
-    @delete_companion(path)
-    @papers[paper].closed_at = Clock.monotonic()
-  }
+  if @papers[paper].leftovers.is_empty() { return }
+  for path in replace(edit @papers[paper].leftovers, []) { @delete_companion(path) }
+
+  // If the watcher hadn't yet recognized the crash, this looks like closing the document.
+  crashed = replace(edit @papers[paper].crashed, [])
+  @note_closing(paper, crashed + [:nobody], was_seen: not crashed.has(:nobody))
 }
 
 fn Office.save(edit self, gap: Duration, asker: Person?) {
@@ -580,6 +604,8 @@ fn Office.reuse_name_soon(edit self, gap: Duration) {
   if @papers[@at_hand].moved_at != long_ago { @pass(settling) }
   newcomer = @reuse_name(gap)
   @papers[newcomer].opened_at = @papers[@at_hand].opened_at
+  @papers[newcomer].closers = @papers[@at_hand].closers
+  @papers[@at_hand].closers.push(:nobody)
   for edit place in @line {
     if place.paper == @at_hand { place.paper = newcomer }
   }
@@ -680,7 +706,7 @@ fn Office.restart(edit self, has_power: Bool) {
   @watcher = start_command("watch share --desk desk {options}")
   @restarted_at = Clock.monotonic()
   for edit paper in @papers {
-    paper.is_crash_plain = false
+    (paper.is_crash_plain, paper.closers) = (false, [:nobody])
     if edit paper.editor is some(editor) { editor.steady_since = @restarted_at + quiet + lag }
   }
 

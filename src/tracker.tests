@@ -883,8 +883,8 @@ test "so it does if the other has only just been given that name" {
 
   // If one look takes in both, and only the first is reported, the second may have been a save.
   is_unclear = is_first_reported and gap == 0 and not is_reported
-  name = if not is_unclear { other } else if other == "" { "Dee" } else { "" }
-  expect (watch.closer("d/b.xlsx") else "") == name
+  expect (watch.closer("d/b.xlsx") else "")
+    == if is_unclear and other == "" { "Dee" } else { other }
 }
 
 test "a save with no companion leaves the closer, unless nothing was watching the document" {
