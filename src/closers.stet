@@ -19,6 +19,14 @@ pub fn Closers.name_of(self, document: Str) -> Text? { @by_document.get(document
 
 // Takes in the look that the tracker has just observed.
 pub fn Closers.observe(edit self, tracker: Tracker, tree: Tree, news: News, look: Look) {
+  // Each session whose companion is there leaves its documents with its own name or none, whoever
+  // came before.
+  claim every path, sessions in tracker.sessions_by_document {
+    every each in sessions {
+      tree.companion_at(each.companion) is none or may_leave(each, @name_of(path))
+    }
+  }
+
   fresh = tree.fresh_documents()
   @forget_replaced(fresh, tracker, news)
   @follow_missing(fresh, tree, news, look)
@@ -185,8 +193,20 @@ fn Closers.settle_missing(edit self, look: Look, quiet: Duration) {
 }
 
 fn Closers.note_sessions(edit self, tracker: Tracker, tree: Tree, look: Look) {
+  claim every path, sessions in tracker.sessions_by_document {
+    every each in sessions { @has_noted(path, each, tree, look) }
+  }
+
   for path, sessions in tracker.sessions_by_document {
-    for each in sessions {
+    invariant every done, noted in tracker.sessions_by_document {
+      _rest.has(done) or every each in noted { @has_noted(done, each, tree, look) }
+    }
+
+    spec before = self
+    for at, each in sessions {
+      invariant @keeps_notes(before, tree, look)
+      invariant every noted in sessions[..at] { @has_noted(path, noted, tree, look) }
+
       if tree.companion_at(each.companion) is none { continue }
       name = tracker.closing_name(each)
       @note(path, name, tree, look)
@@ -203,6 +223,9 @@ fn Tracker.closing_name(self, found: Evidence) -> Text? {
 }
 
 fn Closers.note(edit self, path: Text, name: Text?, tree: Tree, look: Look) {
+  claim @keeps_notes(old self, tree, look)
+  claim @is_noted(path, tree, look) and (@name_of(path) is none or @name_of(path) == name)
+
   before = @by_document.get(path)
   if before is none and tree.stamp_of(path) is none { return }
   is_disputed = before is some(other) and other.seen_at == look.ended and other.name != name
