@@ -51,3 +51,6 @@ await board_has 'Budget.xlsx: open in Excel by Dee'
 notices_are 'Place kept - Ann.txt'
 rm 'share/~$Budget.xlsx'
 await notices_are 'Your turn - Ann.txt'
+grep -qxF 'Budget.xlsx is free (last closed by Dee).' 'desk/notices/Your turn - Ann.txt'
+mv share/Budget.xlsx share/Final.xlsx
+await board_has 'Final.xlsx: free (last closed by Dee)'

@@ -46,3 +46,5 @@ for team in $(seq 500); do
 done
 await_count 500 'open in LibreOffice by Dee Smith' desk/status.txt
 [ "$(ls desk/notices | grep -c '^Place kept - first')" = 500 ]
+rm share/*/.~lock.*
+await_count 500 'free (last closed by Dee Smith)' desk/status.txt
