@@ -16,6 +16,10 @@ pub fn move(from: Str, to: Str) {
   main_host().run_function(() => io.rename(system.any_path(from), system.any_path(to)))
 }
 
+pub fn make_folder(path: Str) {
+  main_host().run_function(() => io.make_folders(system.any_path(path)))
+}
+
 pub fn start_watcher(options: Str = "") -> HostProcess {
   watcher = start_command("watch share --desk desk {options}")
   wait(2s)

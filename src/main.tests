@@ -10,8 +10,8 @@ import server/scenarios {
 import ./companions { in_excel, in_libreoffice, in_word }
 import ./line { Outcome, Request }
 import ./machine {
-  ask, kill, move, notice, notice_names, put, remove, replace_with_copy, start_watcher, status,
-  sync_share, while_locked,
+  ask, kill, make_folder, move, notice, notice_names, put, remove, replace_with_copy, start_watcher,
+  status, sync_share, while_locked,
 }
 import ./office { Program, Step, Steps, Title }
 import ./state { Place, State }
@@ -2062,4 +2062,36 @@ test "days on which the last to close a document was once forgotten" {
   ]
   first: List<Step> = [:sign_as(:dee, 0), :open(:microsoft)]
   play(first + days[each(0..days.size)] + [:close, :request(:ann)])
+}
+
+test "a Word document is open, whichever of the two names has its accents split" {
+  pairs = [
+    ("a/Re\u{301}sume\u{301}.docx", "a/~$R\u{e9}sum\u{e9}.docx"),
+    ("b/U\u{308}bersicht.docx", "b/~$ersicht.docx"),
+    ("c/\u{dc}bersicht.docx", "c/~$bersicht.docx"),
+  ]
+  with_share(["a/Resume.docx"], () => {
+    _ = start_watcher()
+    for at, (document, companion) in pairs {
+      make_folder("share/{document.cut('/').0}")
+      put("share/{document}")
+      put("share/{companion}", in_word("Dee Smith"))
+      join_line("Asker {at}", document)
+    }
+
+    join_line("Ann", "Resume.docx")
+    report = pairs.map(((document, _)) => "{document}: open in Word by Dee Smith\n")
+    expect run_command("look share").stdout == report.join("")
+    expect report.all(line => status().contains(line))
+    expect notice_names() == ["Your turn - Ann.txt"]
+  })
+}
+
+test "a companion that fits one name with its accent joined, and another, leaves both uncertain" {
+  documents = ["Re\u{301}union mars.docx", "Reunion mars.docx"]
+  with_share(documents, () => {
+    _ = start_watcher()
+    open_with("share/~$union mars.docx", in_word("Dee Smith"))
+    expect documents.all(document => status().contains("{document}: uncertain"))
+  })
 }
