@@ -1,3 +1,5 @@
+import unicode
+
 fn fits(companion: Str, document: Str) -> Bool {
   habits = Habits.built_in()
   habits.is_companion(companion) and habits.companion_keys(document).has(names.key(companion))
@@ -103,4 +105,51 @@ test "the editor can be blank or left off, but not misspelled" {
   expect table_of(`A,{stem}.lck,book`).layout_of("May.lck") is none
   expect table_with_editors(`A,{stem}.lck,book,` + each("exel", "Word")) fails BadHabit { .. }
   expect table_with_editors(`A,{stem}.lck`) fails csv.RecordError { .. }
+}
+
+// Each row has every way to encode one letter.
+const letters: List<List<Text>> = [
+  ["a"],
+  ["📊"],
+  ["\u{e9}", "e\u{301}"],
+  ["\u{c5}", "\u{212b}", "A\u{30a}"],
+  ["\u{1d6}", "\u{fc}\u{304}", "u\u{308}\u{304}"],
+  ["\u{1ec7}", "\u{ea}\u{323}", "\u{1eb9}\u{302}", "e\u{323}\u{302}", "e\u{302}\u{323}"],
+  ["\u{304c}", "\u{304b}\u{3099}"],
+  ["\u{d55c}", "\u{d558}\u{11ab}", "\u{1112}\u{1161}\u{11ab}"],
+]
+
+data Letter { row: u8, on_disk: u8, in_editor: u8 }
+type Letters = List<Letter> where 1 <= it.size <= 9
+
+fn Letter.spelled(self, way: u8) -> Text {
+  ways = letters[Int(@row) % letters.size]
+  ways[Int(way) % ways.size]
+}
+
+test "a companion fits however the disk and the editor each encode every accent" (name: Letters) {
+  stored = name.map(letter => letter.spelled(letter.on_disk)).join("")
+  seen = name.map(letter => letter.spelled(letter.in_editor)).join("")
+  (units, characters) = (seen.to_utf16().size, seen.char_list())
+  dropped = if units < 7 { 0 } else if units == 7 or characters[0] == '📊' { 1 } else { 2 }
+  left = characters[dropped..].map(c => "{c}").join("")
+  for (companion, extension) in [
+    ("~${left}.docx", "docx"),
+    ("~${seen}.xlsx", "xlsx"),
+    ("{seen}.ldb", "mdb"),
+  ] {
+    for written in [companion, unicode.nfc(companion), unicode.nfd(companion)] {
+      expect fits(written, "{stored}.{extension}")
+    }
+  }
+}
+
+test "so it does however an accent is encoded in a habit's fixed text or extension" {
+  [habit, listed, companion, document] =
+    List.filled_by(4, _ => copy each("\u{e9}", "e\u{301}")) else panic("there are four")
+  habits = table_of("A,\{name}.bloqu{habit},donn{listed}es")
+  name = "May.donn{companion}es.bloqu{companion}"
+  expect habits.is_companion(name)
+  expect habits.companion_keys("May.donn{document}es") == [names.key(name)]
+  expect habits.documents_of(name) == ["May.donn\u{e9}es"]
 }
