@@ -25,6 +25,7 @@
 11. Nothing inside a companion can make a document look free, or stop the watcher.
 12. The words "last closed by" never change who is told, or when.
 13. An earlier editor is never named in place of a later one whose session the watcher saw.
+14. How an accent is encoded never makes an open document look free.
 
 ## Other rules
 - A request takes its place when it first has something in it. Requests that arrive within a few
@@ -68,6 +69,8 @@
 - "Last closed by" is dropped if a document that isn't on the board changes unreported, as on a network
   disk, since it may have been opened or gone meanwhile.
 - A "Your turn" that's out keeps its words. The log says just `free`.
+- Word may have shortened any mix of joined and split accents, so one name can have several companions.
+  An accent in a habit's fixed text or extension fits either way too.
 - A row of the habits table can leave off its `editor` cell, comma and all.
 - A hold is taken for the editor's own if it begins within the quiet time of the opening, a save or the
   watcher's start, or lasts through one.

@@ -1,5 +1,6 @@
 // The table of how editing programs name their companion files.
 import csv
+import unicode
 import ./editors { Layout }
 import ./names
 
@@ -75,7 +76,7 @@ fn parse_habit(row: Row) -> Habit {
     fail BadHabit { companion, problem: "can't have a wildcard" }
   }
 
-  extensions = row.documents.words().map(word => word.trim_prefix(".").lower_ascii())
+  extensions = row.documents.words().map(word => names.folded(word.trim_prefix(".")))
   if extensions.is_empty() or not extensions.all(word => word == "*" or is_extension(word)) {
     fail BadHabit { companion, problem: "needs plain extensions with spaces between them, or *" }
   }
@@ -87,9 +88,9 @@ fn parse_habit(row: Row) -> Habit {
 
   Habit {
     program: row.program,
-    prefix: prefix.lower_ascii(),
+    prefix: names.folded(prefix),
     part,
-    suffix: suffix.lower_ascii(),
+    suffix: names.folded(suffix),
     extensions: if extensions.has("*") { [] } else { extensions },
     layout,
   }
@@ -100,12 +101,17 @@ fn is_extension(word: Str) -> Bool {
 }
 
 // Word drops one character from a name that has seven before its extension, and two from a longer
-// one. It counts them as Windows does, so an emoji is two.
-fn shortened(document: Str) -> Str {
+// one.
+fn shortened(document: Str) -> Str { without_start(document, dropped_from(document)) }
+
+fn dropped_from(document: Str) -> Int {
   var length = 0
   for c in names.stem(document).chars { length += utf16_size(c) }
+  (length - 6).clamp(0, 2)
+}
 
-  var to_drop = (length - 6).clamp(0, 2), start = 0
+fn without_start(document: Str, count: Int) -> Str {
+  var to_drop = count, start = 0
   for c in document.chars {
     if to_drop <= 0 { break }
     to_drop -= utf16_size(c)
@@ -115,39 +121,49 @@ fn shortened(document: Str) -> Str {
   document[start..]
 }
 
+// Word counts characters as Windows does, so an emoji is two.
 fn utf16_size(c: Char) -> Int {
   if Int(c) > 0xffff { 2 } else { 1 }
+}
+
+// Word may be given the name with any of its accents joined or split, whatever the disk has. That
+// changes how many characters it drops, and which the first two are.
+fn shortenings(document: Str) -> List<Text> {
+  var found: List<Text> = [shortened(document)]
+  if document.is_ascii() { return found }
+  for (first, after_first) in names.beginnings(document) {
+    for (second, rest) in names.beginnings(after_first) {
+      (joined, split) = ("{first}{second}{names.joined(rest)}", "{first}{second}{rest}")
+      for count in dropped_from(joined)..=dropped_from(split) {
+        found.push_unique(unicode.nfd(without_start(split, count)))
+      }
+    }
+  }
+
+  found
 }
 
 fn Habit.covers(self, document: Str) -> Bool {
   @extensions.is_empty() or @extensions.has(names.extension(document))
 }
 
-fn Habit.companion_of(self, document: Str) -> Text {
-  middle = match @part {
-    :whole => document
-    :stem => names.stem(document)
-    :short => shortened(document)
-  }
+fn Habit.key_around(self, middle: Str) -> Text { names.key("{@prefix}{middle}{@suffix}") }
 
-  "{@prefix}{middle}{@suffix}"
-}
-
-fn Habit.could_name(self, lower_name: Str) -> Bool {
-  middle = lower_name.strip_prefix(@prefix)?.strip_suffix(@suffix) else return false
+fn Habit.could_name(self, folded_name: Str) -> Bool {
+  middle = folded_name.strip_prefix(@prefix)?.strip_suffix(@suffix) else return false
   not middle.is_empty() and (@part is :stem or @covers(middle))
 }
 
 // Returns the program that would leave a file of this name, or none if it isn't a companion's.
 pub fn Habits.program_of(self, name: Str) -> Text? {
-  lower_name = name.lower_ascii()
-  @rows.first_where(habit => habit.could_name(lower_name))?.program
+  folded_name = names.folded(name)
+  @rows.first_where(habit => habit.could_name(folded_name))?.program
 }
 
 // Returns how a companion of this name gives its editor's, if it does.
 pub fn Habits.layout_of(self, name: Str) -> Layout? {
-  lower_name = name.lower_ascii()
-  @rows.first_where(habit => habit.could_name(lower_name))?.layout
+  folded_name = names.folded(name)
+  @rows.first_where(habit => habit.could_name(folded_name))?.layout
 }
 
 pub fn Habits.is_companion(self, name: Str) -> Bool { @program_of(name) is not none }
@@ -155,8 +171,10 @@ pub fn Habits.is_companion(self, name: Str) -> Bool { @program_of(name) is not n
 // Returns the names of the documents that would have this companion. An ellipsis stands for what
 // Word may have dropped.
 pub fn Habits.documents_of(self, companion: Str) -> List<Text> {
-  habit = @rows.first_where(each => each.could_name(companion.lower_ascii())) else return []
-  middle = companion[habit.prefix.size..companion.size - habit.suffix.size]
+  folded_name = names.folded(companion)
+  habit = @rows.first_where(each => each.could_name(folded_name)) else return []
+  split = unicode.nfd(companion)
+  middle = unicode.nfc(split[habit.prefix.size..split.size - habit.suffix.size])
   match habit.part {
     :stem if not habit.extensions.is_empty() => habit.extensions.map(each => "{middle}.{each}")
     :short if shortened("x{middle}") == middle or shortened("xx{middle}") == middle => ["…{middle}"]
@@ -168,7 +186,12 @@ pub fn Habits.documents_of(self, companion: Str) -> List<Text> {
 pub fn Habits.companion_keys(self, document: Str) -> List<Text> {
   var keys = List<Text>()
   for habit in @rows {
-    if habit.covers(document) { keys.push(names.key(habit.companion_of(document))) }
+    if not habit.covers(document) { continue }
+    match habit.part {
+      :whole => keys.push(habit.key_around(document))
+      :stem => keys.push(habit.key_around(names.stem(document)))
+      :short => for middle in shortenings(document) { keys.push(habit.key_around(middle)) }
+    }
   }
 
   keys

@@ -115,6 +115,7 @@ const letters: List<List<Text>> = [
   ["\u{c5}", "\u{212b}", "A\u{30a}"],
   ["\u{1d6}", "\u{fc}\u{304}", "u\u{308}\u{304}"],
   ["\u{1ec7}", "\u{ea}\u{323}", "\u{1eb9}\u{302}", "e\u{323}\u{302}", "e\u{302}\u{323}"],
+  ["\u{95b}", "\u{91c}\u{93c}"],
   ["\u{304c}", "\u{304b}\u{3099}"],
   ["\u{d55c}", "\u{d558}\u{11ab}", "\u{1112}\u{1161}\u{11ab}"],
 ]
