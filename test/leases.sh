@@ -1,0 +1,107 @@
+#!/bin/sh
+# A program that won't give up its lease on a file, which only the real kernel can show.
+set -e
+
+command -v python3 >/dev/null || { echo 'python3 is needed to take a lease' >"$SKIP_FILE"; exit; }
+
+watcher= holder=
+trap 'kill -9 $watcher $holder 2>/dev/null || true' EXIT
+
+# This gives up well before the kernel would break a lease, which takes 45 seconds.
+await() {
+  for _ in $(seq 100); do
+    if "$@" 2>/dev/null; then return; fi
+    sleep 0.1
+  done
+  echo "gave up waiting for: $*"
+  cat log desk/status.txt
+  exit 1
+}
+
+board_has() { grep -qxF -- "$1" desk/status.txt; }
+notices_are() { [ "$(ls desk/notices)" = "$1" ]; }
+line_is() { [ "$(sed -n '/^Budget/,/^Rota/s/^  //p' desk/status.txt | tr '\n' ' ')" = "$1 " ]; }
+signed() { printf '%55s\003\000%s\000%s\000%s\000' '' "$@"; }
+
+# Takes a write lease on a file, and keeps it until `release`.
+lease() {
+  rm -f leased
+  python3 -c '
+import fcntl, os, signal, sys, time
+signal.signal(signal.SIGIO, signal.SIG_IGN)
+file = os.open(sys.argv[1], os.O_RDONLY)
+for _ in range(500):
+    try:
+        fcntl.fcntl(file, fcntl.F_SETLEASE, fcntl.F_WRLCK)
+        open("leased", "w").close()
+        break
+    except BlockingIOError:  # The watcher has it open.
+        time.sleep(0.01)
+time.sleep(60)' "$1" &
+  holder=$!
+  await test -e leased
+}
+
+release() { kill $holder; wait $holder 2>/dev/null || true; }
+
+# Dee has Budget.xlsx open, Bob waits for it, and Ann has the turn for Rota.xlsx.
+begin() {
+  if [ -n "$watcher" ]; then kill $watcher; wait $watcher; fi
+  rm -rf share desk
+  mkdir -p share desk/requests
+  touch share/Budget.xlsx share/Rota.xlsx
+  signed D e e >'share/~$Budget.xlsx'
+  echo Budget.xlsx >desk/requests/Bob.txt
+  echo Rota.xlsx >desk/requests/Ann.txt
+  "$PROGRAM" watch share --desk desk --quiet 2s --poll 100ms 2>log &
+  watcher=$!
+  await notices_are 'Your turn - Ann.txt'
+}
+
+for file in share/Budget.xlsx 'share/~$Budget.xlsx' desk/requests/Bob.txt \
+  'desk/notices/Your turn - Ann.txt' desk/status.txt desk/state.json; do
+  begin
+  lease "$file"
+  sleep 0.5
+  signed R o y >'share/~$Rota.xlsx'
+  await notices_are 'Place kept - Ann.txt'
+  await board_has 'Budget.xlsx: open in Excel by Dee'
+  line_is '1. Bob'
+  timeout 10 "$PROGRAM" look share | grep -q '^Budget.xlsx: open in Excel'
+  release
+done
+
+# A leased request keeps its place for longer than the quiet time, and a new one joins late.
+lease desk/requests/Bob.txt
+echo Budget.xlsx >desk/requests/Cy.txt
+sleep 3
+release
+await line_is '1. Bob 2. Cy'
+echo Budget.xlsx >Eve.txt
+lease Eve.txt
+mv Eve.txt desk/requests
+echo Budget.xlsx >desk/requests/Flo.txt
+await line_is '1. Bob 2. Cy 3. Flo'
+release
+await line_is '1. Bob 2. Cy 3. Flo 4. Eve'
+
+# A leased document is held.
+lease share/Budget.xlsx
+rm 'share/~$Budget.xlsx'
+await board_has 'Budget.xlsx: busy, or not yet seen to be quiet'
+sleep 3
+notices_are 'Place kept - Ann.txt'
+release
+await board_has '  1. Bob has the turn'
+
+# A colleague whose name a lease hides for the quiet time doesn't cost Ann her place.
+begin
+signed R o y >companion
+lease companion
+mv companion 'share/~$Rota.xlsx'
+await board_has 'Rota.xlsx: open in Excel'
+sleep 3
+notices_are ''
+release
+await notices_are 'Place kept - Ann.txt'
+await board_has 'Rota.xlsx: open in Excel by Roy'
