@@ -6,6 +6,7 @@ import zone
 import ./board
 import ./desk { Desk }
 import ./editors
+import ./feed
 import ./habits { Habits }
 import ./holders
 import ./inbox { Inbox }
@@ -52,6 +53,28 @@ claim never uses files except [
   io.Folder.sync,
   io.Folder.remove,
 ]
+
+// Opening a file waits for any lease on it. So only folders and new files are opened, apart from
+// the habits and the state, which are read once at the start.
+claim never uses Disk.open except [
+  io.Folder.open_to_read,
+  io.Folder.open_or_create,
+  io.Folder.subfolder,
+  io.Folder.make_folders,
+  io.Folder.list,
+  io.Folder.list_names,
+  io.Folder.exists,
+  io.Folder.save,
+  io.Folder.remove,
+  io.is_within,
+  tree.changed_at,
+  feed.Feed.start,
+  feed.Feed.listen,
+  desk.Desk.load,
+  load_habits,
+]
+
+claim never uses FileInfo.has_writer_in
 
 // Tells waiting colleagues, in turn, when a shared document is free.
 type Command =
