@@ -26,6 +26,8 @@
 12. The words "last closed by" never change who is told, or when.
 13. An earlier editor is never named in place of a later one whose session the watcher saw.
 14. How an accent is encoded never makes an open document look free.
+15. A lease on another document, its companion or someone else's request never delays my notice, or its
+    being taken back.
 
 ## Other rules
 - A request takes its place when it first has something in it. Requests that arrive within a few
@@ -103,5 +105,10 @@
 - At the start, a session's age comes from its files' dates. After that it comes from what's seen. A
   leftover stays one across a restart, unless its companion or its document has changed or is held, or
   the companion can't be listed at the start.
+- A leased document or companion counts as held. A companion's time to get a name doesn't run while it's
+  leased, because of rule 9.
+- A leased request is listed on the board as unreadable. It keeps any place that it has, and a new one
+  joins at the back once it can be read.
+- A leased notice, board or `state.json` counts as one that can't be written, and is tried in each round.
 - To ask whether a file is open for writing, the watcher takes a lease on it for some microseconds in
   each round. A program that opens it just then without blocking is told to try again.

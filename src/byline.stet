@@ -1,7 +1,7 @@
 // Whose name a session is in, from one look to the next.
 import ./session { Look }
 
-pub type Reading = named(Text) | nameless | unreadable
+pub type Reading = named(Text) | nameless | leased | unreadable
 
 pub type Byline {
   pub readonly name: Text?,
@@ -15,7 +15,7 @@ pub fn Byline.is_blank(self) -> Bool { @blank_since is not none }
 
 // `may_be_saving` is false for a leftover, whose companion is only emptied by someone opening it.
 pub fn Byline.take_in(edit self, reading: Reading, may_be_saving: Bool, look: Look) {
-  @is_read = reading is not :unreadable
+  @is_read = reading is not :leased | :unreadable
   if reading is :named(name) {
     (@name, @blank_since) = (name, none)
   } else if may_be_saving {

@@ -2,6 +2,7 @@
 import io
 import json
 import ./habits { Habits }
+import ./leases
 import ./notices { Notice }
 import ./state { State }
 
@@ -57,7 +58,11 @@ pub fn Desk.load(self) -> State {
   json.decode_saved<State>(saved) catch cause { fail DamagedState { cause } }
 }
 
-pub fn Desk.save(self, state: State) { @top.save(state_name, json.encode(state)) }
+pub fn Desk.save(self, state: State) {
+  encoded = json.encode(state)
+  if leases.is_leased(@top, state_name) { fail @top.error(state_name, :busy) }
+  @top.save(state_name, encoded)
+}
 
 pub fn Desk.show_board(self, text: Str) { show(@top, board_name, text) }
 
@@ -78,10 +83,10 @@ fn show(folder: io.Folder, name: Str, text: Str) {
   if not has_contents(folder, name, text) { folder.save(name, text, durable: false) }
 }
 
+// It fails for a leased file, which a save would wait for.
 fn has_contents(folder: io.Folder, name: Str, text: Str) -> Bool {
-  found = folder.read(name, text.size) catch io.Error { reason: :missing | :too_large, .. } {
-    return false
-  }
-
-  found == text.bytes
+  file = leases.open(folder, name) catch io.Error { reason: :missing, .. } { return false }
+  var found = List.filled(text.size + 1, u8(0))
+  size = file.read_at(0, edit found)
+  found[..size] == text.bytes
 }

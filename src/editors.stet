@@ -1,6 +1,7 @@
 // How companions give their editors' names. Anyone can write one, so nothing in it is relied on.
 import io
 import unicode
+import ./leases
 
 pub type Layout = word | excel | libreoffice
 
@@ -8,12 +9,17 @@ const bytes_to_read = 4096
 const max_units = 52
 const max_characters = 100
 
-// Returns the start of a companion, or none if it's unreadable, a link or not a plain file.
-pub fn read_start(top: io.Folder, companion: Str) -> List<u8>? {
+// A link is unreadable, and so is anything else that isn't a plain file.
+pub type Contents = start(List<u8>) | leased | unreadable
+
+pub fn read_start(top: io.Folder, companion: Str) -> Contents {
   var bytes = List.filled(bytes_to_read, u8(0))
-  size = top.open(companion).read_at(0, edit bytes) catch _ { return none }
+  size = leases.open(top, companion).read_at(0, edit bytes) catch e {
+    return if e.reason is :busy { :leased } else { :unreadable }
+  }
+
   bytes.truncate(size)
-  bytes
+  :start(bytes)
 }
 
 pub fn Layout.name_in(self, bytes: [u8]) -> Text? {

@@ -5,6 +5,7 @@ import system
 import ./asking { Candidates }
 import ./feed { Feed }
 import ./habits { Habits }
+import ./leases
 import ./line { Line, Request, Stage, Ticket }
 import ./names
 import ./scope { Scope }
@@ -95,7 +96,7 @@ fn Inbox.is_clutter(self, name: Str) -> Bool {
 // Returns none if the file has gone, or has nothing in it yet. One that isn't text asks for "".
 fn read_request(folder: io.Folder, name: Str) -> Request? {
   if name.size > max_name_bytes { fail folder.error(name, :invalid) }
-  file = folder.open(name) catch io.Error { reason: :missing, .. } { return none }
+  file = leases.open(folder, name) catch io.Error { reason: :missing, .. } { return none }
   var buffer = List.filled(bytes_to_read, u8(0))
   size = file.read_at(0, edit buffer)
   asked = match asking.read_content(buffer[..size]) {
@@ -122,9 +123,22 @@ fn Inbox.drop_withdrawn(edit self, present: Set<Text>, edit line: Line) {
 // A place lasts only as long as its file, and the programs that write or delete those don't wait
 // for the disk.
 fn Inbox.make_durable(self, folder: io.Folder, changed: [Request]) {
-  for request in changed { folder.sync(request.name) }
-  if not changed.is_empty() or not @absent_since.is_empty() { folder.sync() }
+  var is_any_leased = false
+  for request in changed {
+    file = leases.open(folder, request.name) catch e {
+      if e.reason is not :missing | :busy { fail e }
+      if e.reason is :busy { is_any_leased = true }
+      continue
+    }
+
+    file.sync()
+  }
+
+  if not changed.is_empty() or not @absent_since.is_empty() { sync_names(folder) }
+  if is_any_leased { fail folder.error("", :busy) }
 }
+
+fn sync_names(folder: io.Folder) { folder.sync() }
 
 // Someone who asked for a document before it was listed may not have spelled it as the tree does.
 // They have to be in its line before anyone who asks later is told.

@@ -10,6 +10,7 @@ import ./feed
 import ./habits { Habits }
 import ./holders
 import ./inbox { Inbox }
+import ./leases
 import ./line { Line }
 import ./notices
 import ./scope { NoSuchFolder, Scope }
@@ -51,12 +52,16 @@ claim never uses files except [
   io.Folder.make_folders,
   io.Folder.save,
   io.Folder.sync,
+  io.File.sync,
   io.Folder.remove,
 ]
 
-// Opening a file waits for any lease on it. So only folders and new files are opened, apart from
-// the habits and the state, which are read once at the start.
+// Opening a file waits for any lease on it. So outside leases.stet only folders and new files are
+// opened, apart from the habits and the state, which are read once at the start. A save opens the
+// old file too, so the desk tries that first.
 claim never uses Disk.open except [
+  leases.open,
+  leases.is_open_for_writing,
   io.Folder.open_to_read,
   io.Folder.open_or_create,
   io.Folder.subfolder,
@@ -70,11 +75,12 @@ claim never uses Disk.open except [
   tree.changed_at,
   feed.Feed.start,
   feed.Feed.listen,
+  inbox.sync_names,
   desk.Desk.load,
   load_habits,
 ]
 
-claim never uses FileInfo.has_writer_in
+claim never uses FileInfo.has_writer_in except [leases.is_open_for_writing]
 
 // Tells waiting colleagues, in turn, when a shared document is free.
 type Command =

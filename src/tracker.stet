@@ -3,6 +3,7 @@ part closers, promises, renames, untraced
 
 import system { FileTime }
 import ./byline { Byline, Reading }
+import ./editors { Contents }
 import ./habits { Habits }
 import ./names
 import ./scope { Scope }
@@ -22,7 +23,7 @@ type Pairing {
   session: Session,
   phase: Phase = :live,
   byline: Byline,
-  opened_at: MonotonicTime,  // when it was first seen, or was written anew as a leftover
+  opened_at: MonotonicTime,  // when it first could be read, or was written anew as a leftover
 }
 
 fn Pairing.all_documents(self) -> List<Text> { @documents + @set_aside }
@@ -233,7 +234,7 @@ pub fn Tracker.observe(
   look: Look,
   is_held: fn(Str) -> Bool,
   changed_at: fn(Str) -> FileTime?,
-  read_start: fn(Str) -> List<u8>?,
+  read_start: fn(Str) -> Contents,
 ) -> List<Event> {
   // Every session counts toward the standing of each of its documents.
   claim every _, pairing in @pairings {
@@ -493,7 +494,7 @@ fn Tracker.observe_sessions(
   wanted: Set<Text>,
   look: Look,
   is_held: fn(Str) -> Bool,
-  read_start: fn(Str) -> List<u8>?,
+  read_start: fn(Str) -> Contents,
 ) {
   claim every companion, before in old @pairings {
     match @pairings.get(companion) {
@@ -542,7 +543,11 @@ fn Tracker.observe_sessions(
       may_have_changed =
         is_rewritten or signs.was_touched or (pairing.phase is :live and not was_live)
       if may_have_changed or not pairing.byline.is_read {
-        pairing.byline.take_in(read_name(@habits, companion, read_start), was_live, look)
+        reading = read_name(@habits, companion, read_start)
+        pairing.byline.take_in(reading, was_live, look)
+
+        // It may be a colleague's, so the wait for its name only begins once that can be read.
+        if reading is :leased and pairing.byline.name is none { pairing.opened_at = look.ended }
       }
 
       (pairing.stamp, pairing.folder_inode) = (found.stamp, tree.inode_above(companion))
@@ -555,10 +560,13 @@ fn Tracker.observe_sessions(
   @pairings.retain((_, pairing) => pairing.phase is not :closed)
 }
 
-fn read_name(habits: Habits, companion: Str, read_start: fn(Str) -> List<u8>?) -> Reading {
+fn read_name(habits: Habits, companion: Str, read_start: fn(Str) -> Contents) -> Reading {
   layout = habits.layout_of(names.name_of(companion)) else return :nameless
-  bytes = read_start(companion) else return :unreadable
-  if layout.name_in(bytes) is some(name) { :named(name) } else { :nameless }
+  match read_start(companion) {
+    :start(bytes) => if layout.name_in(bytes) is some(name) { :named(name) } else { :nameless }
+    :leased => :leased
+    :unreadable => :unreadable
+  }
 }
 
 // `in_session` has the documents of the sessions that were live before this look, and `glanced_at`

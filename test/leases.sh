@@ -59,7 +59,7 @@ begin() {
 }
 
 for file in share/Budget.xlsx 'share/~$Budget.xlsx' desk/requests/Bob.txt \
-  'desk/notices/Your turn - Ann.txt' desk/status.txt desk/state.json; do
+  'desk/notices/Your turn - Ann.txt'; do
   begin
   lease "$file"
   sleep 0.5
@@ -69,6 +69,19 @@ for file in share/Budget.xlsx 'share/~$Budget.xlsx' desk/requests/Bob.txt \
   line_is '1. Bob'
   timeout 10 "$PROGRAM" look share | grep -q '^Budget.xlsx: open in Excel'
   release
+done
+
+# The desk's own files can't be replaced while they're leased, but a notice is still taken back.
+for file in desk/status.txt desk/state.json; do
+  begin
+  lease $file
+  sleep 0.5
+  touch share/Other.xlsx 'share/~$Other.xlsx'
+  sleep 0.5
+  signed R o y >'share/~$Rota.xlsx'
+  await test ! -e 'desk/notices/Your turn - Ann.txt'
+  release
+  await notices_are 'Place kept - Ann.txt'
 done
 
 # A leased request keeps its place for longer than the quiet time, and a new one joins late.
