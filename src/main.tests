@@ -2095,3 +2095,19 @@ test "a companion that fits one name with its accent joined, and another, leaves
     expect documents.all(document => status().contains("{document}: uncertain"))
   })
 }
+
+test "a deleted neighbor leaves the board, or isn't found if someone waits for it" {
+  with_share(["mon.csv", "~$mon.csv"], () => {
+    _ = start_watcher()
+    remove("share/mon.csv")
+    for number in 0..3 { put("share/tue-{number}.csv") }
+    join_line("Ann", "tue-0.csv")
+    for number in 0..2 { delete("share/tue-{number}.csv") }
+    expect status().lines() == [
+      "mon.csv: open in Excel",
+      "tue-0.csv: not found",
+      "  1. Ann",
+      "tue-2.csv: uncertain, as ~$mon.csv could belong to mon.csv or tue-2.csv",
+    ]
+  })
+}
