@@ -928,3 +928,60 @@ test "a document that a closing session may have moved to loses its closer" {
   watch.news.touch("d/a.xlsx")
   expect watch.closer("d/a.xlsx") is none
 }
+
+// What happens to all the exports, or to the one that's being edited.
+type Turnover =
+  | delete_others
+  | add_more
+  | rename_all(is_reported: Bool)
+  | borrow_edited  // It's out of the share for longer than the quiet time.
+  | borrow_all
+  | make_or_delete_first
+  | restart
+
+type Turnovers = List<Turnover> where it.size <= 10
+
+test "however exports come and go, just those that exist are kept, and the edited one isn't free" (
+  turnovers: Turnovers,
+) {
+  put(["a.csv", "~$a.csv"])
+  var watch = rig([]), exports: List<Text> = ["edited.csv"]
+  _ = watch.looks(1, "a.csv")
+  watch.lose("a.csv", exports[0])
+  _ = watch.looks(5, "a.csv")
+  for at, turnover in turnovers {
+    match turnover {
+      :delete_others => for name in exports.split_off(1) { remove(name) }
+      :add_more => for name in ["{at}-1.csv", "{at}-2.csv"] {
+        put([name])
+        exports.push(name)
+      }
+      :rename_all(is_reported) => for edit name in exports {
+        watch.rename(name, "{at} {name}", is_reported)
+        name = "{at} {name}"
+      }
+      :borrow_edited | :borrow_all => {
+        borrowed = exports.first_items(if turnover is :borrow_all { exports.size } else { 1 })
+        for name in borrowed { io.rename(in_share(name), "./{name}") }
+        for name in borrowed.reversed() {
+          _ = watch.looks(5, name)
+          io.rename("./{name}", in_share(name))
+        }
+      }
+      :make_or_delete_first => if io.exists("share/a.csv") {
+        remove("a.csv")
+      } else {
+        put(["a.csv"])
+      }
+      :restart => watch = rig([], watch.tracker.memory())
+    }
+
+    expect watch.looks(5, exports[0]).ends_with("?")
+    kept = watch.tracker.documents() + watch.tracker.memory().stamps.keys()
+    expect kept.all(name => name == "a.csv" or exports.has(name))
+    if not io.exists("share/a.csv") {
+      expect exports.all(name => watch.tracker.standing(name) is :uncertain(_))
+        or turnovers[..at].has(:make_or_delete_first)
+    }
+  }
+}

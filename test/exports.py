@@ -16,6 +16,37 @@ def delete_first(old, new):
     for file in new: file.touch()
 
 
+def one_by_one(old, new):
+    for before, after in zip(old, new):
+        draft = after.with_suffix(".tmp")
+        draft.touch()
+        draft.rename(after)
+        before.unlink()
+
+
+def rename(old, new):
+    for before, after in zip(old, new): before.rename(after)
+
+
+def by_way_of_an_archive(old, new):
+    os.mkdir("share/archive")
+    time.sleep(0.5)
+    archived = [Path("share/archive", file.name) for file in old]
+    rename(old, archived)
+    time.sleep(0.5)
+    delete_first(archived, new)
+    os.rmdir("share/archive")
+
+
+WAYS = [
+    ("tue", delete_first),
+    ("wed", delete_first),
+    ("thu", one_by_one),
+    ("fri", rename),
+    ("sat", by_way_of_an_archive),
+]
+
+
 def board():
     page = Path("desk/status.txt")
     return page.read_text() if page.exists() else ""
@@ -45,7 +76,7 @@ watcher = subprocess.Popen(command, stderr=subprocess.DEVNULL)
 try:
     await_that("mon-0.csv is open", lambda: "mon-0.csv: open" in board())
     before = "mon"
-    for day, replace in [("tue", delete_first), ("wed", delete_first)]:
+    for day, replace in WAYS:
         replace(files(before), files(day))
         await_that(f"the board has just the {day} files", lambda: shows_only(day))
         before = day
