@@ -95,6 +95,9 @@
   with the same extension that may have been made, changed or moved since it was last seen is uncertain
   until that companion goes, even if the document returns. Meanwhile they're busy, and a turn for one is
   taken back. What happened while the watcher was down is judged by ctime, so new permissions count too.
+- A neighbor that's held up, and is then gone for the quiet time, leaves the board, or is "not found" if
+  someone waits for it. It may have been the open one, so until that companion goes, whatever of its kind
+  is made, changed or put back in its folder is uncertain.
 - A companion that came while the watcher was down, within the stale time, and fits no document is taken
   for such a document's, last seen at the companion's date. Its name is shown with … for what Word may
   have dropped. Any other companion that fits none holds up nothing.

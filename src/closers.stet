@@ -11,6 +11,7 @@ fn Closer.predates(self, missing: Document) -> Bool { @seen_at < missing.stirred
 pub type Closers {
   by_document: Map<Text, Closer> = Map(),
   missing: Map<Text, Document> = Map(),  // those that have left their names within the quiet time
+  suspects: Map<Search, Set<Text>> = Map(),  // those of the tracker's that have a name to lose
 }
 
 pub fn Closers.new() -> Closers { Closers {} }
@@ -87,12 +88,13 @@ fn Closers.follow_missing(edit self, fresh: Set<Text>, tree: Tree, news: News, l
   for path, edit document in @missing {
     // It may have been back between two looks.
     if news.touched.has(path_key(document.moved_to else path)) {
-      if edit document.loss is some(loss) { loss.since = look.ended }
+      document.lost_since = none
       if document.moved_to is none { document.stirred_at = look.ended }
     }
 
     is_found = document.moved_to is some(place) and tree.stamp_of(place) is not none
-    document.loss = if is_found { none } else { document.loss else Loss { since: look.ended } }
+    document.lost_since = if is_found { none } else { document.lost_since else look.ended }
+    if is_found { document.search = none }
 
     // It has just replaced whatever had its new name.
     place = document.moved_to else continue
@@ -124,19 +126,33 @@ fn Closers.used_by_others(self, tracker: Tracker) -> List<Text> {
 // Returns the documents that an open one may have replaced, once it has been lost for the quiet
 // time. The tracker has dropped them by then if the session has closed.
 fn Closers.take_suspects(edit self, tracker: Tracker, look: Look) -> List<Text> {
-  var due = List<Text>()
+  var pending = Set<Search>(), left_at = Map<Search, MonotonicTime>()
   for path, edit document in @missing {
-    edit loss = document.loss else continue
-    if tracker.sessions_by_document.has(path) and tracker.documents[path].loss is some(known) {
-      loss.suspects.add_all(known.suspects)
+    if document.lost_since is none { continue }
+    if tracker.sessions_by_document.has(path) {
+      document.search = tracker.documents[path].search else document.search
     }
 
-    if not look.has_waited(loss.since, tracker.patience.quiet) { continue }
-    for file in replace(edit loss.suspects, Set()) {
-      if @by_document.get(file) is some(closer) and closer.predates(document) { due.push(file) }
+    search = document.search else continue
+    if document.is_long_lost(look, tracker.patience.quiet) {
+      left_at[search] = max(left_at.get(search) else document.stirred_at, document.stirred_at)
+    } else {
+      pending.add(search)
     }
   }
 
+  for search, files in tracker.suspects {
+    @suspects.get_or_insert(search, Set()).add_all(files.filter(file => @name_of(file) is not none))
+  }
+
+  var due = List<Text>()
+  for search, time in left_at {
+    for file in @suspects.get(search) else continue {
+      if @by_document.get(file) is some(closer) and closer.seen_at < time { due.push(file) }
+    }
+  }
+
+  @suspects.retain((search, _) => pending.has(search))
   due
 }
 
@@ -176,9 +192,9 @@ fn Closers.settle_missing(edit self, look: Look, quiet: Duration) {
     place = document.moved_to else continue
 
     // A save may be hiding it under its new name.
-    if document.loss is some(loss) {
-      if look.has_waited(loss.since, quiet) { continue }
-      @missing[place] = Document { ..document, moved_to: none, stirred_at: loss.since }
+    if document.lost_since is some(since) {
+      if look.has_waited(since, quiet) { continue }
+      @missing[place] = Document { ..document, moved_to: none, stirred_at: since }
     }
 
     // A later session under the new name is only sure to be this document's if it came after the

@@ -77,7 +77,10 @@ fn News.follow(self, path: Str, known: Text?, tree: Tree) -> Trail {
 
   // The name only moves with its folder. `files` are those that have left it, in order.
   var home = copy path, files: List<Text> = if known is some(place) { [place] } else { [] }
-  for (from, to) in @renames {
+  var start = 0
+  while @next_rename(copy files + [home], start) is some(at) {
+    (from, to) = @renames[at]
+    start = at + 1
     for edit file in files {
       target = names.after_rename(file, from, to) else continue
       if not names.is_scratch(names.name_of(target)) { file = target }
@@ -94,6 +97,30 @@ fn News.follow(self, path: Str, known: Text?, tree: Tree) -> Trail {
   files.retain(file => not tree.scope.leaves_out(file))  // A folder above it can take it there.
   moved_to = if tree.stamp_of(path) is none { files.pop() } else { none }
   Trail { moved_to, old_files: files }
+}
+
+// Returns the position of the first rename, from `start` on, of one of these paths or a folder
+// above.
+fn News.next_rename(self, paths: [Text], start: Int) -> Int? {
+  var first: Int? = none
+  for path in paths {
+    var above = path[..]
+    while above != "" {
+      if @positions.get(above) is some(all)
+          and all.get(all.partition_point(at => at < start)) is some(next) {
+        first = min(first else next, next)
+      }
+
+      above = names.folder_of(above)
+    }
+  }
+
+  first
+}
+
+fn News.follow_folder(self, folder: Str, tree: Tree) -> Text {
+  inside = names.join(folder, ".")
+  copy names.folder_of(@follow(inside, none, tree).moved_to else inside)
 }
 
 // Returns the name that a file has now, though its rename hasn't settled or has yet to be observed.
@@ -133,7 +160,15 @@ fn Tracker.trace_old_files(edit self, tree: Tree, news: News, replaced: Map<Text
     if replaced.get(path) is some(stamp) and found.get(stamp) is some(place) { places.push(place) }
     if places.is_empty() { continue }
     own = @documents[path].moved_to else path
-    old_files = Set.of(places.map(place => @destination(place, tree, news))).keys()
+    old_files = Set.of(places.map(place => {
+      // One that's tracked has just been traced.
+      if @documents.get(place) is some(file) {
+        file.moved_to else place
+      } else {
+        @destination(place, tree, news)
+      }
+    })).keys()
+
     @documents[path].old_files =
       old_files.filter(file => file != own and not names.is_scratch(names.name_of(file)))
   }
@@ -155,7 +190,7 @@ fn Tracker.set_aside_old_files(edit self, tree: Tree, look: Look) {
 
     for path in pairing.all_documents() {
       for file in @documents[path].old_files {
-        pairing.set_aside.push_unique(file)
+        pairing.set_aside.add(file)
         claimed.push(file)
       }
     }
@@ -177,7 +212,7 @@ fn Tracker.moved_pairing(self, before: Str, after: Str, tree: Tree) -> Pairing {
 
   // It has left its folder, as for a recycle bin. A document that went too is paired with it anew.
   if tree.inode_above(after) != pairing.folder_inode {
-    return Pairing { ..pairing, documents: [], set_aside: [] }
+    return Pairing { ..pairing, documents: [], set_aside: Set(), searches: [] }
   }
 
   has_same_name = names.name_of(before) == names.name_of(after)
@@ -219,13 +254,14 @@ fn Tracker.pair_remade_companions(edit self, tree: Tree) {
 
   for before in @pairings.keys() {
     if tree.companion_at(before) is not none { continue }
-    set_aside = copy @pairings[before].set_aside
-    for path in copy @pairings[before].documents {
+    Pairing { documents, set_aside, searches, .. } = copy @pairings[before]
+    for path in documents {
       new_path = @documents[path].moved_to else path
       after = names.join(names.folder_of(new_path), names.name_of(before))
       edit pairing = @pairings.get(after) else continue
       pairing.documents.push_unique(path)
-      for file in set_aside { pairing.set_aside.push_unique(file) }
+      pairing.set_aside.add_all(set_aside)
+      for search in searches { add_search(edit pairing.searches, search) }
     }
   }
 }
@@ -294,7 +330,7 @@ fn rename_in_sessions(edit pairings: Map<Text, Pairing>, from: Text, to: Text) {
 
   for _, edit pairing in pairings {
     replace_path(edit pairing.documents, from, to)
-    replace_path(edit pairing.set_aside, from, to)
+    if pairing.set_aside.swap_remove(from) { pairing.set_aside.add(to) }
   }
 }
 

@@ -12,21 +12,23 @@ import ./tree { Companion, Listing, Stamp, Tree }
 
 // A companion's session. A document stays in `documents` until the session closes, since it may be
 // missing from any one listing. `set_aside` has other files that its editor may have: those that
-// used to have a document's name, and those that a lost document may have become.
+// used to have a document's name, and those that a lost document may have become. `searches` go on
+// for those of them that have gone.
 // `folder_inode` tells a companion that moves with its folder from one that leaves it.
 type Pairing {
   program: Text,
   stamp: Stamp,
   folder_inode: Int,
   documents: List<Text>,
-  set_aside: List<Text> = [],
+  set_aside: Set<Text> = Set(),
+  searches: List<Search> = [],
   session: Session,
   phase: Phase = :live,
   byline: Byline,
   opened_at: MonotonicTime,  // when it first could be read, or was written anew as a leftover
 }
 
-fn Pairing.all_documents(self) -> List<Text> { @documents + @set_aside }
+fn Pairing.all_documents(self) -> List<Text> { @documents + @set_aside.keys() }
 
 // A document that has a session, is settling down after one, or is waited for. `stamp` is what it
 // had when it was last seen, and `seen_at` is that listing's date. While it's missing, `moved_to`
@@ -36,7 +38,8 @@ type Document {
   seen_at: FileTime?,
   stirred_at: MonotonicTime,
   moved_to: Text? = none,
-  loss: Loss? = none,
+  lost_since: MonotonicTime? = none,  // It has been neither under its name nor there since then.
+  search: Search? = none,             // while it's lost
   // those that have just given up its name, until a session claims them
   old_files: List<Text> = [],
   is_there: Bool = true,
@@ -55,12 +58,18 @@ fn Document.is_long_held(self, look: Look, quiet: Duration) -> Bool {
 pub type News {
   touched: Set<Text> = Set(),
   renames: List<(Text, Text)> = [],
+  positions: Map<Text, List<Int>> = Map(),  // of the renames, by the old name
   pub readonly has_gaps: Bool = false,
 }
 
 pub fn News.none() -> News { News {} }
 pub fn News.touch(edit self, path: Str) { @touched.add(path_key(path)) }
-pub fn News.note_rename(edit self, from: Str, to: Str) { @renames.push((copy from, copy to)) }
+
+pub fn News.note_rename(edit self, from: Str, to: Str) {
+  @positions.get_or_insert(from, []).push(@renames.size)
+  @renames.push((copy from, copy to))
+}
+
 pub fn News.note_gap(edit self) { @has_gaps = true }
 fn News.may_touch(self, key: Str) -> Bool { @has_gaps or @touched.has(key) }
 
@@ -86,6 +95,7 @@ pub type Tracker {
   start: Start?,  // until the first look has been made
   pairings: Map<Text, Pairing> = Map(),
   documents: Map<Text, Document> = Map(),
+  suspects: Map<Search, Set<Text>> = Map(),  // until the sessions have set them aside
   sessions_by_document: Map<Text, List<Evidence>> = Map(),  // as of the last look
 }
 
@@ -108,6 +118,7 @@ pub data KnownSession {
   is_leftover: Bool = false,
   keeps_files_open: Bool = false,  // It's only saved for a leftover.
   editor: Text? = none,
+  searches: List<Search> = [],
 }
 
 // Forgets every file that's left out.
@@ -118,6 +129,7 @@ pub fn Memory.forget(edit self, scope: Scope) {
   for edit known in @sessions {
     known.documents.retain(path => not scope.leaves_out(path))
     known.set_aside.retain(path => not scope.leaves_out(path))
+    known.searches.retain(search => not scope.leaves_out_folder(search.folder))
   }
 }
 
@@ -147,7 +159,8 @@ pub fn Tracker.new(
       stamp: known.stamp,
       folder_inode: known.folder_inode,
       documents: known.documents,
-      set_aside: known.set_aside,
+      set_aside: Set.of(known.set_aside),
+      searches: known.searches,
       session: Session.new(now),
       byline: Byline.new(if has_names { known.editor } else { none }),
       opened_at: now,
@@ -165,18 +178,19 @@ pub fn Tracker.memory(self) -> Memory {
   }
 
   for companion, pairing in @pairings {
-    Pairing { program, stamp, documents, set_aside, folder_inode, .. } = pairing
+    Pairing { program, stamp, documents, searches, folder_inode, .. } = pairing
     is_leftover = pairing.phase is :leftover
     memory.sessions.push(KnownSession {
       companion,
       program,
       stamp,
       documents,
-      set_aside,
+      set_aside: pairing.set_aside.keys(),
       folder_inode,
       is_leftover,
       keeps_files_open: is_leftover and pairing.session.keeps_files_open,
       editor: pairing.byline.name,
+      searches,
     })
   }
 
@@ -238,7 +252,7 @@ pub fn Tracker.observe(
 ) -> List<Event> {
   // Every session counts toward the standing of each of its documents.
   claim every _, pairing in @pairings {
-    every path in pairing.documents + pairing.set_aside { pairing.allows(@standing(path)) }
+    every path in pairing.documents + pairing.set_aside.keys() { pairing.allows(@standing(path)) }
   }
 
   // Every companion that's in the tree has a session, with each document there that it fits.
@@ -321,7 +335,7 @@ fn Tracker.match_up(
   if start is some(first) { @pair_unseen_documents(first, tree, look, changed_at) }
   prove only_adds(listed, @pairings)
   @note_losses(tree, news, look, changed_at)
-  @set_aside_suspects(tree, look)
+  @set_aside_suspects(tree, news, look, changed_at)
   prove only_adds(listed, @pairings)
   if start is some(first) { @backdate_sessions(tree, first.date, look) }
   prove only_adds(listed, @pairings)
@@ -614,7 +628,7 @@ fn Pairing.signs(
 
 fn Tracker.evidence_by_document(self) -> Map<Text, List<Evidence>> {
   claim every _, pairing in @pairings {
-    every path in pairing.documents + pairing.set_aside {
+    every path in pairing.documents + pairing.set_aside.keys() {
       result.get(path) is some(sessions)
         and any each in sessions { pairing.is_shown_by(each, path, @documents) }
     }
@@ -649,7 +663,7 @@ fn Tracker.evidence(self, companion: Str, pairing: Pairing, path: Str) -> Eviden
 fn Tracker.judge_documents(edit self, wanted: Set<Text>, look: Look) -> List<Event> {
   claim identical(@pairings, old @pairings)
   claim every _, pairing in @pairings {
-    every path in pairing.documents + pairing.set_aside {
+    every path in pairing.documents + pairing.set_aside.keys() {
       pairing.allows(@standing(path))
         and not (pairing.has_rival(path, old @documents) and @standing(path).is_available())
     }

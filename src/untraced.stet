@@ -2,9 +2,26 @@
 // guess which file that has become, but holds up each one that it could be.
 part of tracker
 
-// A document has been neither under its name nor where it was traced to since then. `suspects` are
-// the documents that it may have become, until its sessions have set them aside.
-type Loss { since: MonotonicTime, suspects: Set<Text> = Set() }
+// A lost document may have become any with this extension that has changed in this folder since it
+// was last seen. Documents that are lost together share one search, and so one set of suspects.
+pub data Search { folder: Text, extension: Text, since: FileTime }
+
+// This is the date of a search in a folder that has gone, where even an old file would be new.
+const ever = FileTime.from_seconds(0)
+
+// `beside` is the companion's folder, which shows where a folder has gone to.
+fn Search.or_beside(self, beside: Str?, tree: Tree) -> Search {
+  if @since == ever or tree.folders.has(@folder) { return self }
+  Search { ..self, folder: beside else @folder }
+}
+
+fn Search.run(self, tree: Tree, changed_at: fn(Str) -> FileTime?) -> List<Text> {
+  tree.fresh_in(@folder, @extension, @since, changed_at)
+}
+
+fn Document.is_long_lost(self, look: Look, quiet: Duration) -> Bool {
+  @lost_since is some(since) and look.has_waited(since, quiet)
+}
 
 // A document can be opened and renamed while the watcher is down, which leaves only a new companion
 // that fits nothing. If there's a file that it may have become, it's lost like any other.
@@ -50,30 +67,32 @@ fn Tracker.note_losses(
   claim if moves_fit(old @documents, tree) { moves_fit(@documents, tree) }
 
   companion_folders = @companion_folders(tree)
+  earlier = replace(edit @suspects, Map())
+  var carried = Set<(Search, Search)>()
   for path, edit document in @documents {
-    place = document.moved_to else path
+    (place, before) = (document.moved_to else path, document.search.take())
     if tree.stamp_of(place) is not none {
-      (document.loss, document.seen_at) = (none, tree.last_date_of(place) else document.seen_at)
+      document.lost_since = none
+      document.seen_at = tree.last_date_of(place) else document.seen_at
       continue
     }
 
-    seen_at = document.seen_at else document.stamp?.modified else continue
-    before = document.loss.take() else Loss { since: look.ended }
-    var suspects =
-      Set.of(before.suspects.map(file => news.follow(file, none, tree).moved_to else file))
-
-    // If its folder has gone too, the companion shows where to.
-    var folder = copy names.folder_of(place)
-    if not tree.folders.has(folder) { folder = companion_folders.get(path) else folder }
-    suspects.extend(
-      tree.fresh_in(folder, names.extension(names.name_of(place)), seen_at, changed_at)
+    since = document.seen_at else document.stamp?.modified else continue
+    extension = names.extension(names.name_of(place))
+    search = Search { folder: names.folder_of(place), extension, since }.or_beside(
+      companion_folders.get(path),
+      tree,
     )
+    edit suspects = @suspects.get_or_insert_by(search, () => Set.of(search.run(tree, changed_at)))
+    if before is some(last) and carried.add((last, search)) and earlier.get(last) is some(files) {
+      for file in files {
+        suspects.add(news.follow(file, none, tree).moved_to else file)
+      }
+    }
 
     has_come_and_gone = news.touched.has(path_key(place))
-    document.loss = Loss {
-      since: if has_come_and_gone { look.ended } else { before.since },
-      suspects,
-    }
+    if has_come_and_gone or document.lost_since is none { document.lost_since = look.ended }
+    document.search = search
   }
 }
 
@@ -91,43 +110,98 @@ fn Tracker.companion_folders(self, tree: Tree) -> Map<Text, Text> {
 }
 
 // Once a document has been lost for the quiet time, its sessions hold up the suspects.
-fn Tracker.set_aside_suspects(edit self, tree: Tree, look: Look) {
+fn Tracker.set_aside_suspects(
+  edit self,
+  tree: Tree,
+  news: News,
+  look: Look,
+  changed_at: fn(Str) -> FileTime?,
+) {
   claim only_adds(old @pairings, @pairings)
   claim if moves_fit(old @documents, tree) { moves_fit(@documents, tree) }
 
-  var due = Map<Text, Set<Text>>()
-  for path, edit document in @documents {
-    edit loss = document.loss else continue
-    if loss.suspects.is_empty() or not look.has_waited(loss.since, @patience.quiet) { continue }
-    due[path] = replace(edit loss.suspects, Set()).filter(file => tree.stamp_of(file) is not none)
+  var claimed = List<Text>()
+  for companion, edit pairing in @pairings {
+    lost =
+      pairing.all_documents().filter(path => @documents[path].is_long_lost(look, @patience.quiet))
+    var suspects = List<Text>()
+    for search in Set.of(lost.filter_map(path => @documents[path].search)) {
+      suspects.append(@suspects[search].keys())
+    }
+
+    for edit search in pairing.searches {
+      search.folder = news.follow_folder(search.folder, tree)
+      suspects.append(search.or_beside(names.folder_of(companion), tree).run(tree, changed_at))
+    }
+
+    claimed.append(pairing.hold_up(suspects, tree))
+
+    // If the companion is away too, they may all come back together.
+    if tree.companion_at(companion) is none { continue }
+    for path in lost { pairing.let_go(path, @documents[path], tree) }
   }
 
-  if due.is_empty() { return }
-  var claimed = List<Text>()
-  for _, edit pairing in @pairings {
-    var known = Set.of(pairing.all_documents())
+  pending = Set.of(@documents.filter_map((_, document) => {
+    if document.is_long_lost(look, @patience.quiet) { none } else { document.search }
+  }))
 
-    // A save's temporary file can be set aside and then deleted, but it has another extension.
-    extensions = pairing.documents.map(path => names.extension(names.name_of(path)))
-    for path in pairing.all_documents() {
-      for file in due.get(path) else continue {
-        if extensions.has(names.extension(names.name_of(file))) and known.add(file) {
-          pairing.set_aside.push(file)
-          claimed.push(file)
-        }
-      }
+  @suspects.retain((search, _) => pending.has(search))
+  for file in claimed { @track(file, tree, look) }
+}
+
+// A save's temporary file can be set aside and then deleted, but it has another extension.
+fn Pairing.has_extension(self, extension: Str) -> Bool {
+  @documents.any(path => names.extension(names.name_of(path)) == extension)
+}
+
+// Returns the suspects that it hadn't set aside before.
+fn Pairing.hold_up(edit self, suspects: [Text], tree: Tree) -> List<Text> {
+  claim @documents == old @documents and @session == old @session
+
+  var added = List<Text>()
+  for file in suspects {
+    if tree.stamp_of(file) is none or @documents.has(file) { continue }
+    if @has_extension(names.extension(names.name_of(file))) and @set_aside.add(file) {
+      added.push(file)
     }
   }
 
-  for file in claimed { @track(file, tree, look) }
+  added
+}
+
+// Forgets a lost file that was set aside. It may yet return, so the search for it goes on.
+fn Pairing.let_go(edit self, path: Text, file: Document, tree: Tree) {
+  claim @documents == old @documents and @session == old @session
+
+  search = file.search else return
+  if not @set_aside.swap_remove(path) or not @has_extension(search.extension) { return }
+  add_search(edit @searches, search)
+  folder = names.folder_of(file.moved_to else path)
+  if not tree.folders.has(folder) {
+    add_search(edit @searches, Search { ..search, folder, since: ever })
+  }
+}
+
+fn add_search(edit searches: List<Search>, search: Search) {
+  is_covered = searches.any(each => {
+    each.folder == search.folder
+      and each.extension == search.extension
+      and each.since <= search.since
+  })
+
+  if not is_covered { searches.push(search) }
 }
 
 // Returns the names that documents are being renamed to, and those that open ones may be.
 fn Tracker.possible_new_names(self, evidence: Map<Text, List<Evidence>>) -> Set<Text> {
-  var paths = Set<Text>()
+  var paths = Set<Text>(), searches = Set<Search>()
   for path, document in @documents {
     if document.moved_to is some(target) { paths.add(target) }
-    if document.loss is some(loss) and evidence.has(path) { paths.add_all(loss.suspects) }
+    if document.search is some(search) and evidence.has(path) { searches.add(search) }
+  }
+
+  for search, suspects in @suspects {
+    if searches.has(search) { paths.add_all(suspects) }
   }
 
   paths
