@@ -1914,6 +1914,11 @@ fn delete(path: Str) {
   wait(14s)
 }
 
+fn move_and_wait(from: Str, to: Str) {
+  move(from, to)
+  wait(14s)
+}
+
 fn join_line(person: Str, document: Str) {
   ask(person, document)
   wait(14s)
@@ -2109,5 +2114,29 @@ test "a deleted neighbor leaves the board, or isn't found if someone waits for i
       "  1. Ann",
       "tue-2.csv: uncertain, as ~$mon.csv could belong to mon.csv or tue-2.csv",
     ]
+  })
+}
+
+test "a document that was renamed while open still is when its folder comes out of a bin" {
+  with_share(["F/B.xlsx", "#recycle/Old.xlsx"], () => {
+    watcher = start_watcher()
+    open_with("share/F/~$B.xlsx", in_excel("Dee Smith"))
+    join_line("Ann", "F/B.xlsx")
+    move_and_wait("share/F/B.xlsx", "share/F/C.xlsx")
+    move_and_wait("share/F", "share/#recycle/F")
+    meanwhile = each("nothing", "restart", "closing")
+    if meanwhile == "restart" {
+      kill(watcher)
+      _ = start_watcher()
+      wait(14s)
+    }
+
+    if meanwhile == "closing" { delete("share/#recycle/F/~$B.xlsx") }
+    move_and_wait("share/#recycle/F", "share/F")
+    if meanwhile == "closing" { return expect_turn("Ann", "F/C.xlsx", "free") }
+    expect status() == "F/C.xlsx: open in Excel by Dee Smith\n  1. Ann"
+    expect_notices([])
+    delete("share/F/~$B.xlsx")
+    expect_turn("Ann", "F/C.xlsx", "free (last closed by Dee Smith)")
   })
 }
