@@ -2140,3 +2140,80 @@ test "a document that was renamed while open still is when its folder comes out 
     expect_turn("Ann", "F/C.xlsx", "free (last closed by Dee Smith)")
   })
 }
+
+// How a folder gets out of the watcher's sight for longer than the quiet time.
+type Hiding = in_a_bin | file_by_file | at_a_restart | renamed_unreported
+
+// What happens while it's there.
+type Unseen = nothing | restart | rename | save | rewrite_companion | remake_companion
+
+data Outing { hiding: Hiding, unseen: Unseen, has_new_name: Bool }
+type Outings = List<Outing> where 1 <= it.size <= 3
+
+test "however its folder goes out of sight and returns, a renamed document is open until it's closed" (
+  outings: Outings,
+  is_name_reused: Bool,
+  is_rename_recent: Bool,
+) {
+  set_time_limit(120s)
+  with_share(["F/B.xlsx", "F/~$B.xlsx", "F/Other.xlsx", "#recycle/Old.xlsx"], () => {
+    if outings.any(outing => outing.hiding is :renamed_unreported) {
+      main_host().edit_disk((edit disk) => disk.max_watches = 0)
+    }
+
+    options = "--quiet 2s --rescan 10s"
+    var watcher = start_watcher(options), folder = "share/F", name = "C.xlsx"
+    ask("Ann", "B.xlsx")
+    wait(2s)
+    move("share/F/B.xlsx", "share/F/C.xlsx")
+    if is_name_reused { put("share/F/B.xlsx") }
+    wait(if is_rename_recent { 2s } else { 6s })
+    for at, outing in outings {
+      is_renamed = outing.hiding is :renamed_unreported
+      away = if is_renamed { "share/G{at}" } else { "share/#recycle/{at}" }
+      back = if is_renamed or outing.has_new_name { "share/G{at}" } else { copy folder }
+      if outing.hiding is :at_a_restart { kill(watcher) }
+      move_folder(folder, away, by_file: outing.hiding is :file_by_file)
+      if outing.hiding is :at_a_restart { watcher = start_watcher(options) }
+      wait(6s)
+      match outing.unseen {
+        :nothing => {}
+        :restart => {
+          kill(watcher)
+          watcher = start_watcher(options)
+        }
+        :rename => move("{away}/{replace(edit name, "{at}.xlsx")}", "{away}/{at}.xlsx")
+        :save => replace_with_copy("{away}/{name}")
+        // Nothing would show that a changed companion in another folder is the same session's.
+        _ if outing.hiding is :file_by_file => {}
+        :rewrite_companion => put("{away}/~$B.xlsx", "again")
+        :remake_companion => replace_with_copy("{away}/~$B.xlsx")
+      }
+
+      if not is_renamed {
+        move_folder(away, back, by_file: outing.hiding is :file_by_file)
+      }
+
+      folder = back
+      wait(12s)
+      ask("Bob", "{folder.trim_prefix("share/")}/{name}")
+      wait(6s)
+      expect not watcher.stderr().contains("'s turn")
+      expect status().contains("/{name}: {if is_name_reused { "uncertain" } else { "open" }}")
+      expect not status().contains("Other.xlsx")
+    }
+
+    remove("{folder}/~$B.xlsx")
+    expect becomes_true(6s, () => status().contains("/{name}: free"))
+  })
+}
+
+fn move_folder(from: Str, to: Str, by_file: Bool) {
+  if not by_file { return move(from, to) }
+  make_folder(to)
+  for name in main_host().run_function(() => io.list_names(system.any_path(from))) {
+    move("{from}/{name}", "{to}/{name}")
+  }
+
+  remove(from)
+}
