@@ -103,6 +103,9 @@
   have dropped. Any other companion that fits none holds up nothing.
 - A document that's replaced by one whose name differs only in case counts as renamed.
 - A companion that's moved out of its folder without its document, as into a recycle bin, has gone.
+- If a companion that has gone returns within the stale time, to its folder or beside its document, it's
+  that document's again, whatever it's now called. It counts as a new opening, even if it was a leftover.
+  One that has changed only counts if it returns with its folder, and fits no other document.
 - Once a companion has fitted several documents, they're all uncertain until it goes, apart from one
   that another companion shows to be open.
 - At the start, a session's age comes from its files' dates. After that it comes from what's seen. A

@@ -2168,6 +2168,10 @@ test "however its folder goes out of sight and returns, a renamed document is op
     move("share/F/B.xlsx", "share/F/C.xlsx")
     if is_name_reused { put("share/F/B.xlsx") }
     wait(if is_rename_recent { 2s } else { 6s })
+
+    // After a restart, a rename that hadn't settled is only traced if the file is unchanged.
+    is_in_doubt = is_name_reused
+      or (is_rename_recent and outings[0].hiding is :at_a_restart and outings[0].unseen is :save)
     for at, outing in outings {
       is_renamed = outing.hiding is :renamed_unreported
       away = if is_renamed { "share/G{at}" } else { "share/#recycle/{at}" }
@@ -2199,7 +2203,7 @@ test "however its folder goes out of sight and returns, a renamed document is op
       ask("Bob", "{folder.trim_prefix("share/")}/{name}")
       wait(6s)
       expect not watcher.stderr().contains("'s turn")
-      expect status().contains("/{name}: {if is_name_reused { "uncertain" } else { "open" }}")
+      expect status().contains("/{name}: {if is_in_doubt { "uncertain" } else { "open" }}")
       expect not status().contains("Other.xlsx")
     }
 

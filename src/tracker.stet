@@ -1,5 +1,5 @@
 // Follows the share's sessions and documents from one look to the next. It uses no ports.
-part closers, promises, renames, untraced
+part absences, closers, promises, renames, untraced
 
 import system { FileTime }
 import ./byline { Byline, Reading }
@@ -26,6 +26,18 @@ type Pairing {
   phase: Phase = :live,
   byline: Byline,
   opened_at: MonotonicTime,  // when it first could be read, or was written anew as a leftover
+}
+
+fn Pairing.new(companion: Companion, folder_inode: Int, look: Look) -> Pairing {
+  Pairing {
+    program: companion.program,
+    stamp: companion.stamp,
+    folder_inode,
+    documents: [],
+    session: Session.new(look.ended),
+    byline: Byline.new(),
+    opened_at: look.ended,
+  }
 }
 
 fn Pairing.all_documents(self) -> List<Text> { @documents + @set_aside.keys() }
@@ -86,14 +98,14 @@ pub type Event =
   | changed(document: Text, before: Standing, after: Standing)
   | renamed(from: Text, to: Text)
 
-// The date of the first look, and what the last run left.
-data Start { date: Moment, memory: Memory }
-
 pub type Tracker {
   habits: Habits,
   patience: Patience,
-  start: Start?,  // until the first look has been made
+  last_run: Memory?,  // until the first look has been made
+  started_on: Moment,
+  started_at: MonotonicTime,
   pairings: Map<Text, Pairing> = Map(),
+  absences: Map<Stamp, Absence> = Map(),  // by the companion's stamp
   documents: Map<Text, Document> = Map(),
   suspects: Map<Search, Set<Text>> = Map(),  // until the sessions have set them aside
   sessions_by_document: Map<Text, List<Evidence>> = Map(),  // as of the last look
@@ -106,6 +118,7 @@ pub data Memory {
   sessions: List<KnownSession> = [],
   seen_at: Map<Text, FileTime> = Map(),
   has_looked: Bool = false,  // If so, a companion that isn't among the sessions has come since.
+  absences: List<Absence> = [],
 }
 
 pub data KnownSession {
@@ -126,6 +139,8 @@ pub fn Memory.forget(edit self, scope: Scope) {
   @stamps.retain((path, _) => not scope.leaves_out(path))
   @seen_at.retain((path, _) => not scope.leaves_out(path))
   @sessions.retain(known => not scope.leaves_out(known.companion))
+  @absences.retain(absence => not scope.leaves_out(absence.companion))
+  for edit absence in @absences { absence.forget(scope) }
   for edit known in @sessions {
     known.documents.retain(path => not scope.leaves_out(path))
     known.set_aside.retain(path => not scope.leaves_out(path))
@@ -140,7 +155,8 @@ pub fn Tracker.new(
   date: Moment,
   now: MonotonicTime,
 ) -> Tracker {
-  var tracker = Tracker { habits, patience, start: Start { date, memory } }
+  var tracker = Tracker { habits, patience, last_run: memory, started_on: date, started_at: now }
+  for absence in memory.absences { tracker.absences[absence.stamp] = absence }
   for path in memory.stamps.keys()
       + memory.sessions.flat_map(known => known.documents + known.set_aside) {
     (stamp, seen_at) = (memory.stamps.get(path), memory.seen_at.get(path))
@@ -171,7 +187,7 @@ pub fn Tracker.new(
 }
 
 pub fn Tracker.memory(self) -> Memory {
-  var memory = Memory { has_looked: true }
+  var memory = Memory { has_looked: true, absences: @absences.values() }
   for path, document in @documents {
     if document.stamp is some(stamp) { memory.stamps[path] = stamp }
     if document.seen_at is some(date) { memory.seen_at[path] = date }
@@ -319,6 +335,7 @@ fn Tracker.match_up(
   claim only_adds(old @pairings, @pairings)
   claim moves_fit(@documents, tree)
 
+  @end_absences(tree, look)
   @pair_companions(tree, look)
   spec listed = @pairings
   for path in wanted { @track(path, tree, look) }
@@ -331,15 +348,15 @@ fn Tracker.match_up(
   prove only_adds(listed, @pairings)
   @set_aside_old_files(tree, look)
   prove only_adds(listed, @pairings)
-  start = @start.take()
-  if start is some(first) { @pair_unseen_documents(first, tree, look, changed_at) }
+  last_run = @last_run.take()
+  if last_run is some(memory) { @pair_unseen_documents(memory, tree, look, changed_at) }
   prove only_adds(listed, @pairings)
   @note_losses(tree, news, look, changed_at)
   @set_aside_suspects(tree, news, look, changed_at)
   prove only_adds(listed, @pairings)
-  if start is some(first) { @backdate_sessions(tree, first.date, look) }
+  if last_run is not none { @backdate_sessions(tree, @started_on, look) }
   prove only_adds(listed, @pairings)
-  if start is some(first) { @restore_leftovers(first.memory, tree, look) }
+  if last_run is some(memory) { @restore_leftovers(memory, tree, look) }
   prove only_adds(listed, @pairings)
 }
 
@@ -392,15 +409,7 @@ fn Tracker.pair_folder(
       @pairings[path] = if vanished.get(companion.stamp) is some(before) {
         @moved_pairing(before, path, tree)
       } else {
-        Pairing {
-          program: companion.program,
-          stamp: companion.stamp,
-          folder_inode: tree.inode_above(path),
-          documents: [],
-          session: Session.new(look.ended),
-          byline: Byline.new(),
-          opened_at: look.ended,
-        }
+        Pairing.new(companion, tree.inode_above(path), look)
       }
     }
 
@@ -571,6 +580,7 @@ fn Tracker.observe_sessions(
   }
 
   @name_moved_companions(tree)
+  @note_absences(tree)
   @pairings.retain((_, pairing) => pairing.phase is not :closed)
 }
 

@@ -27,7 +27,7 @@ fn Document.is_long_lost(self, look: Look, quiet: Duration) -> Bool {
 // that fits nothing. If there's a file that it may have become, it's lost like any other.
 fn Tracker.pair_unseen_documents(
   edit self,
-  start: Start,
+  memory: Memory,
   tree: Tree,
   look: Look,
   changed_at: fn(Str) -> FileTime?,
@@ -35,12 +35,12 @@ fn Tracker.pair_unseen_documents(
   claim only_adds(old @pairings, @pairings)
   claim if moves_fit(old @documents, tree) { moves_fit(@documents, tree) }
 
-  if not start.memory.has_looked { return }
-  known = Set.of(start.memory.sessions.map(each => each.stamp))
+  if not memory.has_looked { return }
+  known = Set.of(memory.sessions.map(each => each.stamp))
   for companion in @strays() {
     stamp = tree.companion_at(companion)?.stamp else continue
     opened_at = (changed_at(companion) else stamp.modified).moment()
-    if known.has(stamp) or start.date - opened_at >= @patience.stale { continue }
+    if known.has(stamp) or @started_on - opened_at >= @patience.stale { continue }
 
     // The rename may have come in the same tick of the disk's clock.
     seen_at = FileTime.of(opened_at - 1us)
