@@ -2221,3 +2221,68 @@ fn move_folder(from: Str, to: Str, by_file: Bool) {
 
   remove(from)
 }
+
+fn delete_folder(path: Str) {
+  main_host().run_function(() => io.remove_tree(system.any_path(path)))
+}
+
+fn make_budget(folder: Str) {
+  make_folder("share/{folder}")
+  put("share/{folder}/Budget.xlsx")
+}
+
+test "I keep my place when my document returns under another path that my own words fit" {
+  with_share(["Fin/Budget.xlsx", "Fin/~$Budget.xlsx"], () => {
+    _ = start_watcher()
+    join_line("Cy", `Fin\Budget.xlsx`)
+    join_line("Ann", "Budget.xlsx")
+    delete_folder("share/Fin")
+    wait(14s)
+    make_budget("Finance")
+    wait(14s)
+    join_line("Bob", "Budget.xlsx")
+    expect status().ends_with("Finance/Budget.xlsx: free\n  1. Ann has the turn\n  2. Bob")
+    expect notice("Please check - Cy").starts_with("Fin/Budget.xlsx can't be found.")
+  })
+}
+
+test "nobody who asks later is told first, however soon it returns" {
+  with_share(["Fin/Budget.xlsx", "Fin/~$Budget.xlsx"], () => {
+    if each(true, false) { main_host().edit_disk((edit disk) => disk.max_watches = 0) }
+    watcher = start_watcher()
+    join_line("Ann", `Fin\Budget.xlsx`)
+    delete_folder("share/Fin")
+    wait(each(0s, 3s, 14s))
+    make_budget("FIN")
+    ask("Bob", each(`Fin\Budget.xlsx`, `FIN\Budget.xlsx`))
+    if each(true, false) { ask("Ann", `Fin\Budget.xlsx`) }
+    wait(30s)
+    expect status() == "FIN/Budget.xlsx: free\n  1. Ann has the turn\n  2. Bob"
+    expect not watcher.stderr().contains("Bob's turn")
+  })
+}
+
+test "a namesake that was there before my document went isn't taken for it" {
+  with_share(["Fin/Budget.xlsx", "Fin/~$Budget.xlsx"], () => {
+    watcher = start_watcher()
+    join_line("Ann", "Budget.xlsx")
+    make_budget("Sales")
+    wait(14s)
+    is_stopped = each(false, true)
+    if is_stopped { kill(watcher) }
+    delete_folder("share/Fin")
+    wait(14s)
+    then = each("nothing", "save", "rename", "borrow")
+    if then == "save" { replace_with_copy("share/Sales/Budget.xlsx") }
+    if then == "rename" { move("share/Sales", "share/Shop") }
+    if then == "borrow" {
+      move_and_wait("share/Sales", "outside")
+      move("outside", "share/Sales")
+    }
+
+    if is_stopped { _ = start_watcher() }
+    wait(14s)
+    expect_notices(["Please check - Ann"])
+    expect notice("Please check - Ann").starts_with("Fin/Budget.xlsx can't be found.")
+  })
+}
