@@ -2286,3 +2286,77 @@ test "a namesake that was there before my document went isn't taken for it" {
     expect notice("Please check - Ann").starts_with("Fin/Budget.xlsx can't be found.")
   })
 }
+
+// Each may have a Budget.xlsx.
+table Team | folder: Str {
+  fin      | "Fin"
+  shouted  | "FIN"
+  sales    | "Sales"
+}
+
+type Shuffle = make_or_delete(Team) | save(Team) | ask(names_folder: Bool) | restart
+type Shuffles = List<Shuffle> where it.size <= 12
+
+// `newcomers` have made a budget since this person's was last there.
+data Waiter { person: Text, names_folder: Bool, team: Team, newcomers: List<Team> = [] }
+
+// Returns whose budget a request for `Fin\Budget.xlsx`, or just for `Budget.xlsx`, singles out.
+fn team_meant(names_folder: Bool, teams: [Team]) -> Team? {
+  if names_folder {
+    return [Team.fin, Team.shouted].first_where(team => teams.has(team))
+  }
+
+  if teams is [only] { only } else { none }
+}
+
+test "however budgets come and go, each line has whoever's own words lead there, in order" (
+  shuffles: Shuffles,
+) {
+  set_time_limit(120s)
+  with_share(["Fin/Budget.xlsx"], () => {
+    options = "--quiet 2s --turn 1h"
+    var watcher = start_watcher(options), teams: List<Team> = [:fin], line = List<Waiter>()
+    first: List<Shuffle> = [:ask(true), :ask(false)]
+    for at, shuffle in first + shuffles {
+      match shuffle {
+        :make_or_delete(team) => if teams.find(team) is some(position) {
+          delete_folder("share/{teams.remove(position).folder}")
+          for edit waiter in line {
+            if waiter.team == team { waiter.newcomers.clear() }
+          }
+        } else {
+          make_budget(team.folder)
+          teams.push(team)
+          for edit waiter in line { waiter.newcomers.push(team) }
+        }
+        :save(team) => if teams.has(team) { replace_with_copy("share/{team.folder}/Budget.xlsx") }
+        :ask(names_folder) => if team_meant(names_folder, teams) is some(team) {
+          ask("P{at}", if names_folder { `Fin\Budget.xlsx` } else { "Budget.xlsx" })
+          line.push(Waiter { person: "P{at}", names_folder, team })
+        }
+        :restart => {
+          kill(watcher)
+          watcher = start_watcher(options)
+        }
+      }
+
+      for edit waiter in line {
+        meant = team_meant(waiter.names_folder, teams) else continue
+        if not teams.has(waiter.team) and waiter.newcomers.has(meant) { waiter.team = meant }
+      }
+
+      wait(9s)
+      var expected = List<Text>()
+      for team in Team.all.sorted_by(each => copy each.folder) {
+        for place, waiter in line.filter(each => each.team == team) {
+          standing = if teams.has(team) { "free" } else { "not found" }
+          if place == 0 { expected.push("{team.folder}/Budget.xlsx: {standing}") }
+          turn = if place == 0 and teams.has(team) { " has the turn" } else { "" }
+          expected.push("  {place + 1}. {waiter.person}{turn}")
+        }
+      }
+
+      expect status() == expected.join("\n")
+    }
+  })
+}
