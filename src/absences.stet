@@ -35,8 +35,12 @@ fn Absence.is_there(self, file: AbsentFile, companion: Str, tree: Tree) -> Bool 
   tree.stamp_of(@place_of(file, companion)) is not none
 }
 
+// Whether one of its files is where it should be, or is beside the companion under another name.
 fn Absence.has_file(self, companion: Str, tree: Tree) -> Bool {
-  (@documents + @set_aside).any(file => @is_there(file, companion, tree))
+  files = @documents + @set_aside
+  stamps = Set.of(files.filter_map(file => file.stamp))
+  files.any(file => @is_there(file, companion, tree))
+    or tree.folders[names.folder_of(companion)].documents.any((_, stamp) => stamps.has(stamp))
 }
 
 // Whether this is the same companion, back in its folder or beside its document.
@@ -46,10 +50,7 @@ fn Absence.is_back_at(self, path: Str, found: Companion, tree: Tree) -> Bool {
     return path == @companion and found.stamp.modified == @stamp.modified
   }
 
-  beside = tree.folders[names.folder_of(path)].documents
-  @is_own_folder(path, tree)
-    or @has_file(path, tree)
-    or beside.any((_, stamp) => @documents.any(file => file.stamp == stamp))
+  @is_own_folder(path, tree) or @has_file(path, tree)
 }
 
 // Whether a save may have changed the companion into this one while its whole folder was away.
@@ -143,10 +144,12 @@ fn Tracker.take_returns(edit self, tree: Tree) -> List<(Text, Absence)> {
   returns
 }
 
+// It keeps its lost documents if it has no other, since those are why it set files aside.
 fn Absence.without_missing(self, companion: Str, tree: Tree) -> Absence {
+  found = @documents.filter(file => @is_there(file, companion, tree))
   Absence {
     ..self,
-    documents: @documents.filter(file => @is_there(file, companion, tree)),
+    documents: if found.is_empty() { @documents } else { found },
     set_aside: @set_aside.filter(file => @is_there(file, companion, tree)),
     searches: [],
   }

@@ -2170,8 +2170,11 @@ test "however its folder goes out of sight and returns, a renamed document is op
     wait(if is_rename_recent { 2s } else { 6s })
 
     // After a restart, a rename that hadn't settled is only traced if the file is unchanged.
-    is_in_doubt = is_name_reused
-      or (is_rename_recent and outings[0].hiding is :at_a_restart and outings[0].unseen is :save)
+    is_untraced = is_rename_recent
+      and not is_name_reused
+      and outings[0].hiding is :at_a_restart
+      and outings[0].unseen is :save
+    is_in_doubt = is_name_reused or is_untraced
     for at, outing in outings {
       is_renamed = outing.hiding is :renamed_unreported
       away = if is_renamed { "share/G{at}" } else { "share/#recycle/{at}" }
@@ -2204,7 +2207,8 @@ test "however its folder goes out of sight and returns, a renamed document is op
       wait(6s)
       expect not watcher.stderr().contains("'s turn")
       expect status().contains("/{name}: {if is_in_doubt { "uncertain" } else { "open" }}")
-      expect not status().contains("Other.xlsx")
+      was_other_moved = outings[..=at].any(each => each.hiding is :file_by_file)
+      expect status().contains("Other.xlsx") == (is_untraced and was_other_moved)
     }
 
     remove("{folder}/~$B.xlsx")
