@@ -28,6 +28,7 @@
 14. How an accent is encoded never makes an open document look free.
 15. A lease on another document, its companion or someone else's request never delays my notice, or its
     being taken back.
+16. I keep my place when my document returns under another path that my words fit.
 
 ## Other rules
 - A request takes its place when it first has something in it. Requests that arrive within a few
@@ -45,6 +46,12 @@
   begin with `.` or `~`, end with `~`, have `#` at both ends, or are .tmp, .temp, .bak, .wbk or .xlk files.
 - Someone can wait for a path that doesn't exist yet, unless a document elsewhere has that file name.
   When a document appears that their words fit, they're in its line, with the place that they had.
+- Each person moves to a new document by their own words alone. Someone who asked later, and has its turn,
+  keeps their place and gets a whole turn afterwards.
+- A document appears when it's first listed under a path that the words fit, which on a network disk can
+  be a rescan after it's made. A save isn't an appearance, nor is a move from another such path, unless
+  the file changed on the way. One that's there when those words are first read counts as old, as it does
+  at the first start with an older desk.
 - Hidden files, backups and companions in `requests` are ignored. A link, a folder, or a name of over
   240 bytes, which leaves no room for a notice's heading, is listed on the board as unreadable.
 - Someone whose document becomes uncertain, goes missing or is renamed during their turn keeps their

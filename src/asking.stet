@@ -107,9 +107,19 @@ pub fn Candidates.resolve(self, asked: Str, destination: fn(Str) -> Text) -> Ans
 
 // Whether the request fits this document, whatever others it fits too.
 pub fn could_mean(asked: Str, document: Str) -> Bool {
+  "/{names.key(document)}".ends_with("/{ending_of(asked)}")
+}
+
+// Returns the key that a document's path has to end with, for the request to fit it.
+pub fn ending_of(asked: Str) -> Text {
   path = path_of(asked)
-  ending = if is_full_path(asked) { names.name_of(path) } else { path }
-  "/{names.key(document)}".ends_with("/{names.key(ending)}")
+  names.key(if is_full_path(asked) { names.name_of(path) } else { path })
+}
+
+pub fn endings_that_fit(document: Str) -> List<Text> {
+  key = names.key(document)
+  steps = key.split('/').list()
+  List.filled_by(steps.size, at => steps[at..].join("/"))
 }
 
 fn is_full_path(asked: Str) -> Bool {

@@ -70,7 +70,7 @@ pub fn Inbox.update(
   }
 
   survey.look_along(requests.map(request => asking.path_of(request.asked)))
-  find_newcomers(survey, edit line)
+  find_newcomers(requests, survey, edit line)
 
   // A copy can keep an old modification time, but nobody can choose a ctime. It only ticks every
   // few milliseconds, so the kernel's reports break ties.
@@ -140,21 +140,32 @@ fn Inbox.make_durable(self, folder: io.Folder, changed: [Request]) {
 
 fn sync_names(folder: io.Folder) { folder.sync() }
 
-// Someone who asked for a document before it was listed may not have spelled it as the tree does.
-// They have to be in its line before anyone who asks later is told.
-fn find_newcomers(survey: Survey, edit line: Line) {
-  unplaced = line.tickets.filter(ticket => {
-    ticket.stage.is_in_line()
-      and survey.tree.stamp_of(ticket.document) is none
-      and not survey.tracker.has_seen(ticket.document)
-  })
+// Someone who asked for a document before it was listed may not have spelled it as the tree does,
+// and one that has gone may return under another path. They have to be in its line before anyone
+// who asks later is told, and before their own request is taken in again, if it's among `changed`.
+fn find_newcomers(changed: [Request], survey: Survey, edit line: Line) {
+  saved_again = Set.of(changed.map(request => request.name))
+  var unplaced = List<Size>()
+  for at, ticket in line.tickets {
+    if ticket.stage is not :waiting or survey.tree.stamp_of(ticket.document) is not none {
+      continue
+    }
+
+    may_have_returned = survey.tracker.is_missing_by(ticket.document, survey.began)
+      and (survey.namesakes.has_newcomer(ticket) or saved_again.has(ticket.request.name))
+    if may_have_returned or not survey.tracker.has_seen(ticket.document) { unplaced.push(at) }
+  }
 
   if unplaced.is_empty() { return }
-  candidates = candidates_for(unplaced.map(ticket => ticket.request), survey)
-  for ticket in unplaced {
+  hidden = survey.namesakes.hidden(survey.began)
+  candidates = candidates_for(unplaced.map(at => line.tickets[at].request), survey, hidden)
+  for at in unplaced {
+    ticket = line.tickets[at]
     :found(document) =
       candidates.resolve(ticket.request.asked, path => survey.destination(path)) else continue
-    if document != ticket.document { line.follow_rename(ticket.document, document) }
+    is_new = not survey.tracker.has_seen(ticket.document)
+      or survey.namesakes.is_newcomer(document, ticket, survey.tree)
+    if is_new and document != ticket.document { line.redirect(at, document) }
   }
 }
 
@@ -188,8 +199,9 @@ fn Inbox.admit(edit self, changed: [Request], survey: Survey, edit line: Line) {
   }
 }
 
-fn candidates_for(requests: [Request], survey: Survey) -> Candidates {
+fn candidates_for(requests: [Request], survey: Survey, also_hidden: [Text] = []) -> Candidates {
   var hidden = survey.recent_names()
+  hidden.extend(also_hidden)
   for request in requests {
     path = asking.path_of(request.asked)
 

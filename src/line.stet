@@ -299,6 +299,31 @@ pub fn Line.follow_rename(edit self, from: Str, to: Str) {
   }
 }
 
+// Puts one person in another document's line, with the place that they have. If someone who asked
+// later has its turn, they get a whole one afterwards.
+pub fn Line.redirect(edit self, at: Size, document: Text) {
+  require at < @tickets.size and @tickets[at].stage is :waiting
+  claim @tickets.size == old @tickets.size
+  claim every other, before in old @tickets {
+    @tickets[other]
+      == if other == at {
+        Ticket { ..before, document, opener: none }
+      } else if other > at and before.document == document and before.stage is :told(_) {
+        Ticket { ..before, stage: :waiting }
+      } else {
+        before
+      }
+  }
+
+  for other, edit ticket in @tickets {
+    if other == at {
+      (ticket.document, ticket.opener) = (document, none)
+    } else if other > at and ticket.document == document and ticket.stage is :told(_) {
+      ticket.stage = :waiting
+    }
+  }
+}
+
 // Returns the documents that somebody is in line for.
 pub fn Line.wanted(self) -> Set<Text> {
   Set.of(@tickets.filter(ticket => ticket.stage.is_in_line()).map(ticket => ticket.document))

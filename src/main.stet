@@ -147,7 +147,8 @@ fn watch(share: Path, habits: Habits, options: WatchOptions) -> u8 {
   pace = Pace { poll: options.poll, rescan: options.rescan }
   _ = sockets.until_signal([:int, :term, :hup], 10s, () => {
     inbox = Inbox.new(desk.requests_path(), habits, options.quiet)
-    survey = Survey.new(share, scope, desk_stat, habits, patience, pace, state.memory)
+    survey =
+      Survey.new(share, scope, desk_stat, habits, patience, pace, state.memory, state.sightings)
     watcher.run(desk, survey, inbox, state.line(), turns)
   })
 

@@ -492,7 +492,7 @@ test "a path means the same whether or not its document was there at the last re
   })
 }
 
-test "someone whose document was deleted isn't given another of the same name" {
+test "someone whose document was deleted is given the next of that name to appear" {
   with_share(["a/Plan.xlsx", "a/~$Plan.xlsx", "b/Other.xlsx"], () => {
     _ = start_watcher()
     ask("Zoe", "Plan.xlsx")
@@ -501,7 +501,7 @@ test "someone whose document was deleted isn't given another of the same name" {
     wait(15s)
     put("share/b/Plan.xlsx")
     wait(15s)
-    expect status() == "a/Plan.xlsx: not found\n  1. Zoe"
+    expect status() == "b/Plan.xlsx: free\n  1. Zoe has the turn"
   })
 }
 
@@ -2362,5 +2362,15 @@ test "however budgets come and go, each line has whoever's own words lead there,
 
       expect status() == expected.join("\n")
     }
+  })
+}
+
+test "someone else's words don't move me, even if our document was never there" {
+  with_share(["Other.xlsx"], () => {
+    _ = start_watcher()
+    join_line("Ann", `Finance\Budget.xlsx`)
+    join_line("Bob", `\Finance\Budget.xlsx`)
+    make_budget("Sales")
+    expect_notices(["Please check - Ann", "Your turn - Bob"])
   })
 }

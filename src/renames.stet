@@ -135,10 +135,10 @@ pub fn Tracker.destination(self, path: Str, tree: Tree, news: News) -> Text {
 }
 
 // Returns names that are known to have been in use, and may only be empty for a save or a rename.
-pub fn Tracker.recent_names(self, news: News) -> Set<Text> {
+pub fn Tracker.recent_names(self, news: News, now: MonotonicTime) -> Set<Text> {
   var paths = Set.of(news.renames.map(((from, _)) => from))
   for path, document in @documents {
-    if document.standing is :missing { continue }
+    if document.standing is :missing or @is_missing_by(path, now) { continue }
     if document.stamp is not none { paths.add(path) }
     if document.moved_to is some(target) { paths.add(target) }
   }

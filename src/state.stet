@@ -4,6 +4,7 @@ import json { Json }
 import ./asking
 import ./line { Line, Opener, Outcome, Request, Stage, Ticket, TimesKept }
 import ./names
+import ./namesakes { Sightings }
 import ./scope { Scope }
 import ./tracker { Memory, Tracker }
 
@@ -18,11 +19,16 @@ pub data Place {
   opener: Opener? = none,
 }
 
-pub data State { places: List<Place> = [], memory: Memory = Memory {} }
+pub data State {
+  places: List<Place> = [],
+  memory: Memory = Memory {},
+  sightings: Sightings = Sightings {},
+}
+
 pub State is Json { is_saved = true }
 
-pub fn State.of(line: Line, tracker: Tracker) -> State {
-  State { places: places_of(line), memory: tracker.memory() }
+pub fn State.of(line: Line, tracker: Tracker, sightings: Sightings) -> State {
+  State { places: places_of(line), memory: tracker.memory(), sightings }
 }
 
 fn places_of(line: Line) -> List<Place> { line.tickets.map(ticket => place_of(ticket)) }
@@ -56,6 +62,7 @@ pub fn State.line(self) -> Line { line_of(@places) }
 // afresh.
 pub fn State.vet(edit self, scope: Scope) {
   @memory.forget(scope)
+  @sightings.forget(scope)
   for edit place in @places {
     if not scope.leaves_out(place.document) { continue }
     (place.document, place.opener) = (asking.path_of(place.request.asked), none)

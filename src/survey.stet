@@ -2,11 +2,14 @@
 import io
 import system
 import unix { Change }
+import ./asking
 import ./editors
 import ./feed { Feed }
 import ./habits { Habits }
 import ./holders
+import ./line { Line }
 import ./names
+import ./namesakes { Namesakes, Sightings }
 import ./scope { Scope }
 import ./session { Look, Patience }
 import ./tracker { Closers, Event, Memory, News, Tracker }
@@ -21,6 +24,7 @@ pub type Survey {
   pub readonly tree: Tree,
   pub readonly tracker: Tracker,
   pub readonly closers: Closers = Closers.new(),
+  pub readonly namesakes: Namesakes,
   share: Path,
   pub readonly habits: Habits,
   pace: Pace,
@@ -39,10 +43,12 @@ pub fn Survey.new(
   patience: Patience,
   pace: Pace,
   memory: Memory,
+  sightings: Sightings,
 ) -> Survey {
   tracker = Tracker.new(habits, patience, memory, Clock.now(), Clock.monotonic())
   (tree, feed) = (Tree.new(share, scope, desk), Feed.new(share, scope))
-  Survey { tree, tracker, share, habits, pace, feed }
+  namesakes = Namesakes.new(sightings, patience.quiet)
+  Survey { tree, tracker, namesakes, share, habits, pace, feed }
 }
 
 // Begins a round. It waits for changes, and lists the folders that they were in.
@@ -94,7 +100,8 @@ pub fn Survey.look_along(edit self, paths: [Text]) {
 
 // Ends the round. It lists the folders that a decision depends on, even if no change was reported
 // there, and returns what has changed.
-pub fn Survey.conclude(edit self, wanted: Set<Text>) -> List<Event> {
+pub fn Survey.conclude(edit self, line: Line) -> List<Event> {
+  wanted = line.wanted()
   folders = Set.of(@tracker.paths_to_check(wanted).map(path => @tree.folder_above(path)))
   @tree.refresh(@habits, folders.keys())
 
@@ -115,13 +122,18 @@ pub fn Survey.conclude(edit self, wanted: Set<Text>) -> List<Event> {
     path => editors.read_start(top, path),
   )
   @closers.observe(@tracker, @tree, news, look)
+  endings = Set.of(line.tickets.filter_map(ticket => {
+    if ticket.stage.is_in_line() { asking.ending_of(ticket.request.asked) } else { none }
+  }))
+
+  @namesakes.observe(endings, wanted.filter(path => @tracker.has_lost(path)), @tree, look)
   @tree.forget_changes()
   events
 }
 
 // These two take in the news of the round that's under way.
 pub fn Survey.destination(self, path: Str) -> Text { @tracker.destination(path, @tree, @news) }
-pub fn Survey.recent_names(self) -> Set<Text> { @tracker.recent_names(@news) }
+pub fn Survey.recent_names(self) -> Set<Text> { @tracker.recent_names(@news, @began) }
 
 // Call it after a round that failed, so that the time isn't taken for quiet.
 pub fn Survey.note_gap(edit self) { @news.note_gap() }

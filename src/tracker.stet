@@ -227,6 +227,23 @@ pub fn Tracker.documents(self) -> List<Text> { @documents.keys().sorted() }
 
 pub fn Tracker.has_seen(self, document: Str) -> Bool { @documents.get(document)?.stamp is not none }
 
+// Whether the last look found the document neither under its name nor where it was traced to.
+pub fn Tracker.has_lost(self, document: Str) -> Bool {
+  @documents.get(document)?.lost_since is not none
+}
+
+// Whether the document is "not found", or will be at a look that begins then and finds no change.
+pub fn Tracker.is_missing_by(self, path: Str, time: MonotonicTime) -> Bool {
+  if not @has_lost(path) or time - @documents[path].stirred_at < @patience.quiet { return false }
+  @standing(path) is :missing or @sessions(path).all(each => {
+    pairing = @pairings[each.companion]
+    match pairing.session.missing_since {
+      some(since) => time - since >= @patience.quiet
+      none => not pairing.documents.has(path)
+    }
+  })
+}
+
 // Returns the companions that fit no document.
 pub fn Tracker.strays(self) -> List<Text> {
   @pairings.keys().filter(companion => @pairings[companion].documents.is_empty()).sorted()

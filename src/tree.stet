@@ -86,6 +86,23 @@ pub fn Tree.fresh_documents(self) -> Set<Text> {
   paths
 }
 
+// Returns the documents whose names have these keys. `only_fresh` leaves out those that are known
+// not to have changed since `forget_changes`.
+pub fn Tree.documents_named(self, keys: Set<Text>, only_fresh: Bool) -> Map<Text, Stamp> {
+  var found = Map<Text, Stamp>()
+  if keys.is_empty() { return found }
+  for folder in if only_fresh { @updates.keys() } else { @folders.keys() } {
+    listing = @folders.get(folder) else continue
+    is_compared = only_fresh and @updates[folder].before is not none
+    for name in if is_compared { @updates[folder].fresh.keys() } else { listing.documents.keys() } {
+      if not keys.has(names.key(name)) { continue }
+      found[names.join(folder, name)] = listing.documents.get(name) else continue
+    }
+  }
+
+  found
+}
+
 pub fn Tree.forget_changes(edit self) {
   @gone.clear()
   @updates.clear()

@@ -103,19 +103,19 @@ fn Watcher.round(edit self, desk: Desk) {
 fn Watcher.save(edit self, desk: Desk) {
   // It only skips the write if this very state is known to be on the disk.
   claim if succeeds {
-    @saved == State.of(@line, @survey.tracker)
+    @saved == State.of(@line, @survey.tracker, @survey.namesakes.seen)
       and (old @saved == @saved or any Desk.save(_, written) returned _ { written == @saved })
   }
 
   claim if fails { @saved is none }
 
-  state = State.of(@line, @survey.tracker)
+  state = State.of(@line, @survey.tracker, @survey.namesakes.seen)
   if @saved.take() != state { desk.save(state) }
   @saved = state
 }
 
 fn Watcher.follow_documents(edit self) {
-  for event in @survey.conclude(@line.wanted()) {
+  for event in @survey.conclude(@line) {
     match event {
       :renamed(from, to) => {
         log("{from}: renamed to {to}")

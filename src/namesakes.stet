@@ -1,0 +1,115 @@
+// The documents that each waiting person's words fit, and whether each appeared before or after
+// their own was lost. A file's dates can't say, since a save renews them all.
+import ./asking
+import ./line { Ticket }
+import ./names
+import ./scope { Scope }
+import ./session { Look }
+import ./tree { Stamp, Tree }
+
+// `era` is the one that it appeared in. Once it `has_left` its path, it's only known by its stamp.
+pub data Sighting { stamp: Stamp, era: Int, has_left: Bool = false }
+
+// A new era begins whenever a document that someone waits for is lost.
+pub data Sightings {
+  era: Int = 0,
+  lost_in: Map<Text, Int> = Map(),                    // each such document's era
+  by_ending: Map<Text, Map<Text, Sighting>> = Map(),  // by `asking.ending_of`, and then by path
+}
+
+// Forgets every file that's left out.
+pub fn Sightings.forget(edit self, scope: Scope) {
+  @lost_in.retain((path, _) => not scope.leaves_out(path))
+  for _, edit fits in @by_ending { fits.retain((path, _) => not scope.leaves_out(path)) }
+}
+
+pub type Namesakes {
+  pub readonly seen: Sightings,
+  quiet: Duration,
+  absent_since: Map<Text, MonotonicTime> = Map(),
+}
+
+pub fn Namesakes.new(take seen: Sightings, quiet: Duration) -> Namesakes {
+  Namesakes { seen, quiet }
+}
+
+// Returns those that may only be away for a save.
+pub fn Namesakes.hidden(self, now: MonotonicTime) -> List<Text> {
+  @absent_since.keys().filter(path => now - @absent_since[path] < @quiet)
+}
+
+// Whether this document, which the person's words fit, has appeared since theirs was last seen.
+pub fn Namesakes.is_newcomer(self, document: Str, ticket: Ticket, tree: Tree) -> Bool {
+  lost_in = @seen.lost_in.get(ticket.document) else return false
+  fits = @seen.by_ending.get(asking.ending_of(ticket.request.asked)) else return false
+  stamp = tree.stamp_of(document) else return false
+  not fits.any((path, each) => {
+    each.era < lost_in and (each.stamp == stamp or (path == document and not each.has_left))
+  })
+}
+
+// Whether the last look found any such document.
+pub fn Namesakes.has_newcomer(self, ticket: Ticket) -> Bool {
+  lost_in = @seen.lost_in.get(ticket.document) else return false
+  fits = @seen.by_ending.get(asking.ending_of(ticket.request.asked)) else return false
+  fits.any((_, each) => each.era >= lost_in and not each.has_left)
+}
+
+// Takes in one look. `endings` are what people have asked for, and `lost` has those of their
+// documents that have gone without trace.
+pub fn Namesakes.observe(edit self, endings: Set<Text>, lost: Set<Text>, tree: Tree, look: Look) {
+  @seen.lost_in.retain((path, _) => lost.has(path))
+  if @seen.lost_in.size < lost.size { @seen.era += 1 }
+  for path in lost {
+    if not @seen.lost_in.has(path) { @seen.lost_in[path] = @seen.era }
+  }
+
+  @seen.note_arrivals(endings, tree)
+  @note_departures(tree, look)
+}
+
+fn Sightings.note_arrivals(edit self, endings: Set<Text>, tree: Tree) {
+  var by_stamp = Map<(Text, Stamp), Int>(), by_path = Map<Text, Int>()
+  for ending, fits in @by_ending {
+    for path, each in fits {
+      by_stamp[(ending, each.stamp)] = each.era
+      if not each.has_left { by_path[path] = each.era }
+    }
+  }
+
+  new_endings = endings.filter(ending => not @by_ending.has(ending))
+  @by_ending.retain((ending, _) => endings.has(ending))
+  for ending in new_endings { @by_ending[ending] = Map() }
+
+  keys = Set.of(endings.map(ending => names.key(names.name_of(ending))))
+  for path, stamp in tree.documents_named(keys, only_fresh: new_endings.is_empty()) {
+    for ending in asking.endings_that_fit(path) {
+      edit fits = @by_ending.get(ending) else continue
+      era = if fits.get(path) is some(before) and not before.has_left {
+        before.era
+      } else if new_endings.has(ending) {
+        by_path.get(path) else 0  // For all that's known, it was always there.
+      } else {
+        by_stamp.get((ending, stamp)) else @era
+      }
+
+      fits[path] = Sighting { stamp, era }
+    }
+  }
+}
+
+fn Namesakes.note_departures(edit self, tree: Tree, look: Look) {
+  before = replace(edit @absent_since, Map())
+  last_loss = @seen.lost_in.values().max()
+  for _, edit fits in @seen.by_ending {
+    for path, edit each in fits {
+      if each.has_left or tree.stamp_of(path) is not none { continue }
+      since = before.get(path) else look.ended
+      each.has_left = look.has_waited(since, @quiet)
+      if not each.has_left { @absent_since[path] = since }
+    }
+
+    // One that was there before a loss mustn't pass for a newcomer if it returns.
+    fits.retain((_, each) => not each.has_left or (last_loss is some(era) and each.era < era))
+  }
+}
