@@ -2374,3 +2374,20 @@ test "someone else's words don't move me, even if our document was never there" 
     expect_notices(["Please check - Ann", "Your turn - Bob"])
   })
 }
+
+test "a leftover that's deleted after a save names nobody, unless it was rewritten" {
+  with_share(["B.csv"], () => {
+    write_file("share/~$B.csv", in_excel("Dee Smith"))
+    wait(13h)
+    _ = start_watcher()
+    wait(14s)
+    expect status().starts_with("B.csv: probably free")
+    put("share/B.csv", "saved")
+    wait(14s)
+    is_rewritten = each(false, true)
+    if is_rewritten { open_with("share/~$B.csv", in_excel("Cy Roy")) }
+    delete("share/~$B.csv")
+    join_line("Ann", "B.csv")
+    expect_turn("Ann", "B.csv", if is_rewritten { "free (last closed by Cy Roy)" } else { "free" })
+  })
+}
