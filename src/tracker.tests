@@ -1023,3 +1023,61 @@ test "a session that's out of sight is forgotten once its folder is left out" {
   memory.forget(Scope.skipping("share", ["d"]))
   expect memory == Memory { has_looked: true }
 }
+
+// What happens to a leftover and its document before it's deleted.
+type Afterlife =
+  | save
+  | hold(is_companion: Bool)
+  | hide_companion
+  | rename_document
+  | rename_folder
+  | borrow_folder
+  | restart
+  | go_stale
+  | rewrite(is_dee: Bool, is_watched: Bool)
+
+type Afterlives = List<Afterlife> where it.size <= 8
+
+test "whatever revives a leftover, it only names a closer if it has been rewritten since" (
+  events: Afterlives,
+) {
+  var watch = rig_with_dee_editing(), folder = "d", name = "a.xlsx", closer: Text? = none
+  for at, event in [Afterlife.go_stale] + events {
+    (document, companion) = ("{folder}/{name}", "{folder}/~$a.xlsx")
+    match event {
+      :save => put([document], "saved")
+      :hold(is_companion) => {
+        watch.held.add(if is_companion { companion } else { document })
+      }
+      :hide_companion | :borrow_folder => {
+        (path, looks) = if event is :borrow_folder { (folder, 5) } else { (companion, 1) }
+        io.rename(in_share(path), "away")
+        _ = watch.looks(looks, document)
+        io.rename("away", in_share(path))
+      }
+      :rename_document => {
+        name = "{at}.xlsx"
+        watch.rename(document, "{folder}/{name}", true)
+      }
+      :rename_folder => watch.rename(replace(edit folder, "d{at}"), "d{at}", true)
+      :restart => watch = rig([], watch.tracker.memory())
+      :go_stale => {
+        _ = tasks.sleep(1h)
+        closer = none
+      }
+      :rewrite(is_dee, is_watched) => {
+        editor = if is_dee { "Dee" } else { "Eve" }
+        put([companion], in_excel(editor))
+        closer = editor
+        if not is_watched { watch = rig([], watch.tracker.memory()) }
+      }
+    }
+
+    _ = watch.looks(1, document)
+    watch.held.clear()
+    _ = watch.looks(4, document)
+  }
+
+  remove("{folder}/~$a.xlsx")
+  expect watch.closer("{folder}/{name}") == closer
+}
