@@ -71,8 +71,8 @@
 - If a live session's companion is rewritten with no name, the old one lasts for the quiet time, as it may
   be in a save. A leftover's companion that's rewritten is a new opening, and loses the old name at once.
 - Sessions end together if the same look was the last to find their companions. A session names nobody as
-  the last to close a document if it was then uncertain or a leftover, or its companion had no name just
-  then. Nor does one that ended while the watcher was down, or was reported but fell between two looks.
+  the last to close a document if it was then uncertain, had no name just then, or has been a leftover
+  since its companion's size, date or inode last changed. Nor does one that ended while the watcher was down, or was reported but fell between two looks.
 - A document that's renamed over another brings its own "last closed by", or none. A file that had no
   session, and has a temporary name or another extension, is taken for a save, which leaves the name.
 - "Last closed by" is dropped if a document that isn't on the board changes unreported, as on a network

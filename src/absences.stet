@@ -11,6 +11,7 @@ pub data Absence {
   documents: List<AbsentFile>,
   set_aside: List<AbsentFile>,  // those that went with it
   searches: List<Search>,
+  was_leftover: Bool,
   left_at: FileTime,
   is_all_away: Bool = true,  // None of its documents has been seen since.
 }
@@ -86,6 +87,7 @@ fn Tracker.note_absences(edit self, tree: Tree) {
       documents: pairing.documents.map(path => @absent_file(path)),
       set_aside: lost.map(path => @absent_file(path)),
       searches: pairing.searches,
+      was_leftover: pairing.was_leftover,
       left_at: FileTime.of(@date_of(since)),
     }
   }
@@ -171,6 +173,10 @@ fn Tracker.resume(edit self, absence: Absence, companion: Text, tree: Tree, look
 
   pair(edit @pairings, companion, absence.documents.map(file => absence.place_of(file, companion)))
   edit pairing = @pairings[companion]
+  if pairing.stamp.modified == absence.stamp.modified {
+    pairing.was_leftover = absence.was_leftover
+  }
+
   pairing.set_aside.extend(absence.set_aside.map(file => absence.place_of(file, companion)))
   for search in absence.searches { add_search(edit pairing.searches, search) }
 }

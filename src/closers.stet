@@ -232,9 +232,11 @@ fn Closers.note_sessions(edit self, tracker: Tracker, tree: Tree, look: Look) {
 }
 
 // Returns the name that a session would leave if it ended now. One that has outlasted its
-// companion's doesn't count, as someone else may have opened the document.
+// companion's doesn't count, as someone else may have opened the document. Nor does a revived
+// leftover's, as anyone may have saved the document and then cleared that away.
 fn Tracker.closing_name(self, found: Evidence) -> Text? {
-  is_sure = found.shows_open() and not @pairings[found.companion].byline.is_blank()
+  pairing = @pairings[found.companion]
+  is_sure = found.shows_open() and not pairing.byline.is_blank() and not pairing.was_leftover
   if is_sure { found.editor } else { none }
 }
 

@@ -24,6 +24,7 @@ type Pairing {
   searches: List<Search> = [],
   session: Session,
   phase: Phase = :live,
+  was_leftover: Bool = false,  // at some look since its companion was last written
   byline: Byline,
   opened_at: MonotonicTime,  // when it first could be read, or was written anew as a leftover
 }
@@ -132,6 +133,7 @@ pub data KnownSession {
   keeps_files_open: Bool = false,  // It's only saved for a leftover.
   editor: Text? = none,
   searches: List<Search> = [],
+  was_leftover: Bool = false,
 }
 
 // Forgets every file that's left out.
@@ -178,6 +180,7 @@ pub fn Tracker.new(
       set_aside: Set.of(known.set_aside),
       searches: known.searches,
       session: Session.new(now),
+      was_leftover: known.was_leftover or known.is_leftover,
       byline: Byline.new(if has_names { known.editor } else { none }),
       opened_at: now,
     }
@@ -207,6 +210,7 @@ pub fn Tracker.memory(self) -> Memory {
       keeps_files_open: is_leftover and pairing.session.keeps_files_open,
       editor: pairing.byline.name,
       searches,
+      was_leftover: pairing.was_leftover,
     })
   }
 
@@ -495,7 +499,10 @@ fn Tracker.backdate_sessions(edit self, tree: Tree, now: Moment, look: Look) {
   // What has changed since the last run's memory didn't happen just now.
   for _, edit document in @documents { document.was_saved = false }
   for companion, edit pairing in @pairings {
-    pairing.stamp = tree.companion_at(companion)?.stamp else pairing.stamp
+    if tree.companion_at(companion) is some(found) and found.stamp != pairing.stamp {
+      (pairing.stamp, pairing.was_leftover) = (found.stamp, false)
+    }
+
     var latest = pairing.stamp.modified
     for path in pairing.all_documents() {
       if @documents[path].stamp is some(stamp) and stamp.modified > latest {
@@ -578,6 +585,8 @@ fn Tracker.observe_sessions(
     if tree.companion_at(companion) is some(found) {
       is_rewritten = found.stamp != pairing.stamp
       if is_rewritten and not was_live { pairing.opened_at = look.ended }
+      pairing.was_leftover =
+        pairing.phase is :leftover or (pairing.was_leftover and not is_rewritten)
 
       // A hold can revive a leftover before any listing shows that it has been rewritten.
       may_have_changed =

@@ -727,7 +727,7 @@ test "a nameless session leaves no closer, however soon it follows a named one" 
   expect watch.closer("d/a.xlsx") is none
 }
 
-test "a leftover that goes leaves no closer, unless it had come back to life" {
+test "a leftover that goes leaves no closer, even if it had come back to life" {
   var watch = rig_with_dee_editing()
   remove("d/~$a.xlsx")
   expect watch.closer("d/a.xlsx") == "Dee"
@@ -739,7 +739,7 @@ test "a leftover that goes leaves no closer, unless it had come back to life" {
   if is_revived { put(["d/a.xlsx"], "saved") }
   _ = watch.looks(1, "d/a.xlsx")
   remove("d/~$a.xlsx")
-  expect (watch.closer("d/a.xlsx") else "") == if is_revived { "Eve" } else { "" }
+  expect watch.closer("d/a.xlsx") is none
 }
 
 test "a session that's closed just before the stale time leaves its name" {
