@@ -212,7 +212,7 @@ fn Tracker.moved_pairing(self, before: Str, after: Str, tree: Tree) -> Pairing {
 
   // It has left its folder, as for a recycle bin. A document that went too is paired with it anew.
   if tree.inode_above(after) != pairing.folder_inode {
-    return Pairing { ..pairing, documents: [], set_aside: Set(), searches: [] }
+    return Pairing { ..pairing, documents: [], set_aside: Set(), searches: [], lost_stamps: Set() }
   }
 
   has_same_name = names.name_of(before) == names.name_of(after)
@@ -254,13 +254,14 @@ fn Tracker.pair_remade_companions(edit self, tree: Tree) {
 
   for before in @pairings.keys() {
     if tree.companion_at(before) is not none { continue }
-    Pairing { documents, set_aside, searches, .. } = copy @pairings[before]
+    Pairing { documents, set_aside, searches, lost_stamps, .. } = copy @pairings[before]
     for path in documents {
       new_path = @documents[path].moved_to else path
       after = names.join(names.folder_of(new_path), names.name_of(before))
       edit pairing = @pairings.get(after) else continue
       pairing.documents.push_unique(path)
       pairing.set_aside.add_all(set_aside)
+      pairing.lost_stamps.add_all(lost_stamps)
       for search in searches { add_search(edit pairing.searches, search) }
     }
   }

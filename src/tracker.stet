@@ -12,8 +12,8 @@ import ./tree { Companion, Listing, Stamp, Tree }
 
 // A companion's session. A document stays in `documents` until the session closes, since it may be
 // missing from any one listing. `set_aside` has other files that its editor may have: those that
-// used to have a document's name, and those that a lost document may have become. `searches` go on
-// for those of them that have gone.
+// used to have a document's name, and those that a lost document may have become. `searches` and
+// `lost_stamps` are all that's kept of those of them that have gone.
 // `folder_inode` tells a companion that moves with its folder from one that leaves it.
 type Pairing {
   program: Text,
@@ -22,6 +22,7 @@ type Pairing {
   documents: List<Text>,
   set_aside: Set<Text> = Set(),
   searches: List<Search> = [],
+  lost_stamps: Set<Stamp> = Set(),
   session: Session,
   phase: Phase = :live,
   was_leftover: Bool = false,  // at some look since its companion was last written
@@ -133,6 +134,7 @@ pub data KnownSession {
   keeps_files_open: Bool = false,  // It's only saved for a leftover.
   editor: Text? = none,
   searches: List<Search> = [],
+  lost_stamps: List<Stamp> = [],
   was_leftover: Bool = false,
 }
 
@@ -179,6 +181,7 @@ pub fn Tracker.new(
       documents: known.documents,
       set_aside: Set.of(known.set_aside),
       searches: known.searches,
+      lost_stamps: Set.of(known.lost_stamps),
       session: Session.new(now),
       was_leftover: known.was_leftover or known.is_leftover,
       byline: Byline.new(if has_names { known.editor } else { none }),
@@ -210,6 +213,7 @@ pub fn Tracker.memory(self) -> Memory {
       keeps_files_open: is_leftover and pairing.session.keeps_files_open,
       editor: pairing.byline.name,
       searches,
+      lost_stamps: pairing.lost_stamps.keys(),
       was_leftover: pairing.was_leftover,
     })
   }

@@ -986,6 +986,20 @@ test "however exports come and go, just those that exist are kept, and the edite
   }
 }
 
+test "a forgotten neighbor that turns up unchanged in another folder is still held up" {
+  put(["a.xlsx", "~$a.xlsx", "d/other"])
+  var watch = rig(["d/c.xlsx"])
+  _ = watch.looks(1, "a.xlsx")
+  watch.lose("a.xlsx", "b.xlsx")
+  _ = watch.looks(5, "b.xlsx")
+  io.rename("share/b.xlsx", "away")
+  _ = watch.looks(5, "b.xlsx")
+  expect watch.tracker.documents() == ["a.xlsx", "d/c.xlsx"]
+  if each(true, false) { watch = rig(["d/c.xlsx"], watch.tracker.memory()) }
+  io.rename("away", "share/d/c.xlsx")
+  expect watch.looks(5, "d/c.xlsx") == "?????"
+}
+
 // Dee's d/a.xlsx has become d/b.xlsx, and then d has been away for five seconds.
 fn rig_with_folder_away() -> Rig {
   var watch = rig_with_dee_editing()

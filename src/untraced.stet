@@ -6,12 +6,9 @@ part of tracker
 // was last seen. Documents that are lost together share one search, and so one set of suspects.
 pub data Search { folder: Text, extension: Text, since: FileTime }
 
-// This is the date of a search in a folder that has gone, where even an old file would be new.
-const ever = FileTime.from_seconds(0)
-
 // `beside` is the companion's folder, which shows where a folder has gone to.
 fn Search.or_beside(self, beside: Str?, tree: Tree) -> Search {
-  if @since == ever or tree.folders.has(@folder) { return self }
+  if tree.folders.has(@folder) { return self }
   Search { ..self, folder: beside else @folder }
 }
 
@@ -120,6 +117,7 @@ fn Tracker.set_aside_suspects(
   claim only_adds(old @pairings, @pairings)
   claim if moves_fit(old @documents, tree) { moves_fit(@documents, tree) }
 
+  found = tree.locate(Set.of(@pairings.map((_, pairing) => pairing.lost_stamps.keys()).join([])))
   var claimed = List<Text>()
   for companion, edit pairing in @pairings {
     lost =
@@ -129,16 +127,21 @@ fn Tracker.set_aside_suspects(
       suspects.append(@suspects[search].keys())
     }
 
+    var searches = List<Search>()
     for edit search in pairing.searches {
       search.folder = news.follow_folder(search.folder, tree)
-      suspects.append(search.or_beside(names.folder_of(companion), tree).run(tree, changed_at))
+      add_search(edit searches, search.or_beside(names.folder_of(companion), tree))
     }
 
+    for search in searches { suspects.append(search.run(tree, changed_at)) }
+    suspects.append(pairing.lost_stamps.filter_map(stamp => found.get(stamp)))
+    pairing.lost_stamps.retain(stamp => not found.has(stamp))
     claimed.append(pairing.hold_up(suspects, tree))
 
     // If the companion is away too, they may all come back together.
     if tree.companion_at(companion) is none { continue }
-    for path in lost { pairing.let_go(path, @documents[path], tree) }
+    room = pairing.set_aside.size + tree.folders[names.folder_of(companion)].documents.size
+    for path in lost { pairing.let_go(path, @documents[path], room) }
   }
 
   pending = Set.of(@documents.filter_map((_, document) => {
@@ -169,17 +172,15 @@ fn Pairing.hold_up(edit self, suspects: [Text], tree: Tree) -> List<Text> {
   added
 }
 
-// Forgets a lost file that was set aside. It may yet return, so the search for it goes on.
-fn Pairing.let_go(edit self, path: Text, file: Document, tree: Tree) {
+// Forgets a lost file that was set aside. It may yet return, so the search for it goes on. Its
+// stamp is kept if there are fewer than `room`, which stops replaced files from piling up.
+fn Pairing.let_go(edit self, path: Text, file: Document, room: Int) {
   claim @documents == old @documents and @session == old @session
 
   search = file.search else return
   if not @set_aside.swap_remove(path) or not @has_extension(search.extension) { return }
-  add_search(edit @searches, search)
-  folder = names.folder_of(file.moved_to else path)
-  if not tree.folders.has(folder) {
-    add_search(edit @searches, Search { ..search, folder, since: ever })
-  }
+  add_search(edit @searches, Search { ..search, folder: names.folder_of(file.moved_to else path) })
+  if file.stamp is some(stamp) and @lost_stamps.size < room { @lost_stamps.add(stamp) }
 }
 
 fn add_search(edit searches: List<Search>, search: Search) {
