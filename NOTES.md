@@ -1,12 +1,10 @@
 # Notes
 
 ## Open questions
-- **Who last closed a document whose leftover has gone?** Someone may have cleared up after a crash, or its
-  editor may only have been idle, and have closed it at last. Here nobody is named, because of rule 5, even
-  if a colleague opened and closed the document while the leftover lay there.
-- **Does a program that leaves no companion open the document?** Here a hold that lasts the quiet time does,
-  as it takes a turn too, so "last closed by" is dropped. A shorter hold or a save alone leaves the name,
-  though the latest work may then be someone else's.
+- **Do my words fit "just one document" if they're one's whole path, and only the end of another's?** Here
+  they do, as in a new request. Otherwise someone who asked later in the same words would be told first.
+- **Does a companion's time to get a name run while it's leased?** Here it doesn't, because of rule 9. So
+  someone whose turn it interrupts has no notice until the lease ends.
 
 ## Rules that must always hold
 1. I'm never told that a document is free while a colleague is editing it, even if its companion
@@ -73,6 +71,7 @@
 - Sessions end together if the same look was the last to find their companions. A session names nobody as
   the last to close a document if it was then uncertain, had no name just then, or has been a leftover
   since its companion's size, date or inode last changed. Nor does one that ended while the watcher was down, or was reported but fell between two looks.
+- When a leftover goes, nobody is named, even if a colleague opened and closed the document meanwhile.
 - A document that's renamed over another brings its own "last closed by", or none. A file that had no
   session, and has a temporary name or another extension, is taken for a save, which leaves the name.
 - "Last closed by" is dropped if a document that isn't on the board changes unreported, as on a network
@@ -112,14 +111,13 @@
 - A companion that's moved out of its folder without its document, as into a recycle bin, has gone.
 - If a companion that has gone returns within the stale time, to its folder or beside its document, it's
   that document's again, whatever it's now called. It counts as a new opening, even if it was a leftover.
-  One that has changed only counts if it returns with its folder, and fits no other document.
+  One that has changed only counts if it returns with its folder and its document, and fits no other.
 - Once a companion has fitted several documents, they're all uncertain until it goes, apart from one
   that another companion shows to be open.
 - At the start, a session's age comes from its files' dates. After that it comes from what's seen. A
   leftover stays one across a restart, unless its companion or its document has changed or is held, or
   the companion can't be listed at the start.
-- A leased document or companion counts as held. A companion's time to get a name doesn't run while it's
-  leased, because of rule 9.
+- A leased document or companion counts as held.
 - A leased request is listed on the board as unreadable. It keeps any place that it has, and a new one
   joins at the back once it can be read.
 - A leased notice, board or `state.json` counts as one that can't be written, and is tried in each round.

@@ -2,8 +2,6 @@
 # A program that won't give up its lease on a file, which only the real kernel can show.
 set -e
 
-command -v python3 >/dev/null || { echo 'python3 is needed to take a lease' >"$SKIP_FILE"; exit; }
-
 watcher= holder=
 trap 'kill -9 $watcher $holder 2>/dev/null || true' EXIT
 
