@@ -104,11 +104,7 @@ fn Tracker.end_absences(edit self, tree: Tree, look: Look) {
   claim only_adds(old @pairings, @pairings)
 
   if @absences.is_empty() { return }
-  for (path, absence) in @take_returns(tree) {
-    invariant only_adds(old @pairings, @pairings)
-
-    @resume(absence, path, tree, look)
-  }
+  for (path, absence) in @take_returns(tree) { @resume(absence, path, tree, look) }
 
   now = @date_of(look.began)
   @absences.retain((_, absence) => now - absence.left_at.moment() < @patience.stale)
