@@ -476,7 +476,7 @@ fn Office.let_go(edit self, paper: Int) {
   main_host().run_function(() => if @holds.swap_remove(paper) is some(file) { file.close() })
 }
 
-// As NOTES.md says, a hold that comes soon after a save is taken for the editor's own.
+// As README.md says, a hold that comes soon after a save is taken for the editor's own.
 fn Office.look_in(edit self) {
   if @papers[@at_hand].editor is not some(editor) or editor.program.holds { return }
   @pass(settling)
@@ -561,7 +561,7 @@ fn Office.save(edit self, gap: Duration, asker: Person?) {
   @take_hold(@at_hand)
 }
 
-// As NOTES.md says, an unreported rename is only followed if the file is listed, unchanged, under
+// As README.md says, an unreported rename is only traced if the file is listed, unchanged, under
 // both names. The kernel also misses one in a folder that has only just been renamed.
 fn Office.rename(edit self, is_reported: Bool) {
   if since(@papers[@at_hand].folder_renamed_at) < glance { @pass(glance) }
