@@ -10,8 +10,9 @@ import server/scenarios {
 import ./companions { in_excel, in_libreoffice, in_word }
 import ./line { Outcome, Request }
 import ./machine {
-  ask, kill, make_folder, move, notice, notice_names, put, remove, replace_with_copy, start_watcher,
-  status, sync_share, while_locked,
+  ask, ask_and_wait, crash, kill, make_folder, move, move_and_wait, notice, notice_names, put,
+  put_and_wait, queue, remove, remove_and_wait, remove_folder, replace_with_copy, start_watcher,
+  status, sync_share, turn_off_reports, until_quiet, wait_and_expect_notices, while_locked,
 }
 import ./office { Program, Step, Steps, Title }
 import ./state { Place, State }
@@ -101,7 +102,7 @@ test "a session with saves is logged as opened once, and free once" {
 
 test "with no watches left in the kernel, it finds sessions by listing" {
   with_share(["Budget.xlsx"], () => {
-    main_host().edit_disk((edit disk) => disk.max_watches = 0)
+    turn_off_reports()
     watcher = start_watcher("--rescan 5s")
     put("share/~$Budget.xlsx")
     wait(20s)
@@ -113,7 +114,7 @@ test "with no watches left in the kernel, it finds sessions by listing" {
 // Nothing is reported, as on a network disk.
 fn with_unreported_share(paths: [Str], scene: fn()) {
   with_share(paths, () => {
-    main_host().edit_disk((edit disk) => disk.max_watches = 0)
+    turn_off_reports()
     _ = start_watcher()
     scene()
   })
@@ -154,17 +155,13 @@ test "a share that goes away frees nothing, and is picked up when it's back" {
     move("elsewhere", "share")
     wait(2s)
     remove("share/~$Budget.xlsx")
-    wait(14s)
+    wait(until_quiet)
     expect watcher.stderr().ends_with("Budget.xlsx: free\n")
   })
 }
 
 fn with_budget_open(scene: fn(HostProcess)) {
   with_share(["Budget.xlsx", "~$Budget.xlsx"], () => scene(start_watcher()))
-}
-
-fn queue() -> Text {
-  status().lines().filter(line => line.starts_with("  ")).join("").trim()
 }
 
 test "requests that arrive together line up in the order that they came" {
@@ -259,7 +256,7 @@ test "however requests are changed, each line is in the order of asking" (asking
 
     wait(4s)
     for name in ["Plan", "Rota", "~$Plan", "~$Rota"] { put("share/a/{name}.xlsx") }
-    wait(14s)
+    wait(until_quiet)
     var expected = List<Text>()
     for wish in Wish.all {
       expected.push("{wish.path}: open in Excel")
@@ -389,7 +386,7 @@ test "a request that's corrected to the new name keeps its place, however soon t
 
 test "a corrected request keeps its place though it's read before the rename is seen" {
   with_share(["Budget.xlsx", "~$Budget.xlsx"], () => {
-    main_host().edit_disk((edit disk) => disk.max_watches = 0)
+    turn_off_reports()
     _ = start_watcher()
     for person in ["Ann", "Zoe"] { ask(person, "Budget.xlsx") }
     wait(2s)
@@ -481,7 +478,7 @@ test "a path means the same whether or not its document was there at the last re
     ("hr/2028/Pay.xlsx", "Other.xlsx"),
   )
   with_unreported_share(["2027/Pay.xlsx", listed], () => {
-    main_host().run_function(() => io.make_folders("share/hr/2028"))
+    make_folder("share/hr/2028")
     for name in ["Pay.xlsx", "~$Pay.xlsx"] { put("share/hr/2028/{name}") }
     ask("Ann", asked)
     wait(70s)
@@ -937,7 +934,7 @@ test "a doubt between documents in two folders says which they are, and where th
     ask("Ann", "a/Budget.xlsx")
     wait(2s)
     move("share/a", "share/old")
-    main_host().run_function(() => io.make_folders("share/a"))
+    make_folder("share/a")
     put("share/a/Budget.xlsx")
     wait(15s)
     expect notice("Please check - Ann").lines()[0]
@@ -1029,11 +1026,6 @@ test "a link that's put in the desk's place isn't written through" {
   })
 }
 
-fn crash(watcher: HostProcess) {
-  if each(true, false) { watcher.signal(:kill) } else { power_loss() }
-  _ = watcher.wait_for_exit(1s)
-}
-
 test "after a crash the line is as it was, and whoever had the turn gets a whole one" {
   with_share(["Budget.xlsx"], () => {
     watcher = start_watcher("--turn 30s")
@@ -1100,7 +1092,7 @@ fn expect_only_the_new_name_to_be_uncertain() {
 test "an open document that's saved and renamed unseen is uncertain under its new name" {
   with_share(["Old.ods", "A.ods", ".~lock.A.ods#"], () => {
     is_stopped = each(true, false)
-    if not is_stopped { main_host().edit_disk((edit disk) => disk.max_watches = 0) }
+    if not is_stopped { turn_off_reports() }
     watcher = start_watcher()
     ask("Ann", "A.ods")
     wait(15s)
@@ -1186,7 +1178,7 @@ test "whatever happens unseen, the edited document isn't free, and an untouched 
   set_time_limit(120s)
   with_share(["d/A.ods", "d/Old.ods", "d/Near.ods", "d/Busy.ods", "d/Edited.ods"], () => {
     for at in 0..deeds.size { write_file("archive/{at}.ODS", "contents") }
-    if blindness is :no_reports { main_host().edit_disk((edit disk) => disk.max_watches = 0) }
+    if blindness is :no_reports { turn_off_reports() }
     options = "--quiet 3s --rescan 5s"
     var watcher = start_watcher(options)
     is_open = known is :open | :awaited_and_open
@@ -1613,15 +1605,9 @@ fn with_turn(documents: [Str], people: [Str], scene: fn(HostProcess)) {
   with_share(documents, () => {
     watcher = start_watcher("--turn 1m")
     for person in people { ask(person, documents[0]) }
-    expect_notices(["Your turn - {people[0]}"])
+    wait_and_expect_notices(["Your turn - {people[0]}"])
     scene(watcher)
   })
-}
-
-// Lets the quiet time pass first.
-fn expect_notices(expected: [Text]) {
-  wait(14s)
-  expect notice_names() == expected.map(name => "{name}.txt")
 }
 
 const rota_lock = "share/.~lock.Rota.ods#"
@@ -1648,58 +1634,58 @@ test "a colleague who slips in costs nobody their place, even across a restart" 
     expect becomes_true(14s, () => notice("Your turn - Ann") != "")
     expect consistently(57s, () => notice_names() == ["Your turn - Ann.txt"])
     put(rota_lock, in_libreoffice("Ann Lee"))
-    expect_notices(["Turn taken - Ann"])
+    wait_and_expect_notices(["Turn taken - Ann"])
     remove(rota_lock)
-    expect_notices(["Turn taken - Ann", "Your turn - Bob"])
+    wait_and_expect_notices(["Turn taken - Ann", "Your turn - Bob"])
   })
 }
 
 test "a third opening takes the turn, and only joining at the back starts the count afresh" {
   with_turn(["Budget.xlsx"], ["Ann", "Bob"], watcher => {
     put(budget_lock, in_excel("alee"))
-    expect_notices(["Place kept - Ann"])
+    wait_and_expect_notices(["Place kept - Ann"])
     remove(budget_lock)
-    expect_notices(["Your turn - Ann"])
+    wait_and_expect_notices(["Your turn - Ann"])
     put(budget_lock, in_excel("alee"))
-    expect_notices(["Place kept - Ann"])
+    wait_and_expect_notices(["Place kept - Ann"])
     ask("Ann", "Budget.xlsx")
-    expect_notices(["Place kept - Ann"])
+    wait_and_expect_notices(["Place kept - Ann"])
     move("share/Budget.xlsx", "share/Budget2.xlsx")
-    expect_notices(["Place kept - Ann"])
+    wait_and_expect_notices(["Place kept - Ann"])
     watcher.signal(each(:kill, :term))
-    expect_notices(["Place kept - Ann"])
+    wait_and_expect_notices(["Place kept - Ann"])
     _ = start_watcher()
     remove(budget_lock)
-    expect_notices(["Your turn - Ann"])
+    wait_and_expect_notices(["Your turn - Ann"])
     put("share/~$Budget2.xlsx", in_excel("alee"))
-    expect_notices(["Turn taken - Ann"])
+    wait_and_expect_notices(["Turn taken - Ann"])
     remove("share/~$Budget2.xlsx")
-    expect_notices(["Turn taken - Ann", "Your turn - Bob"])
+    wait_and_expect_notices(["Turn taken - Ann", "Your turn - Bob"])
 
     ask("Ann", "Budget2.xlsx")
     remove("desk/requests/Bob.txt")
-    expect_notices(["Your turn - Ann"])
+    wait_and_expect_notices(["Your turn - Ann"])
     put("share/~$Budget2.xlsx", in_excel("alee"))
-    expect_notices(["Place kept - Ann"])
+    wait_and_expect_notices(["Place kept - Ann"])
   })
 }
 
 test "someone further back who opens the document keeps their own place" {
   with_turn(["Rota.ods"], ["Ann", "Bob", "Cy"], _ => {
     put(rota_lock, in_libreoffice("Bob Jones"))
-    expect_notices(["Place kept - Ann"])
+    wait_and_expect_notices(["Place kept - Ann"])
     expect queue() == "1. Ann  2. Bob  3. Cy"
     remove("desk/requests/Ann.txt")
-    expect_notices([])
+    wait_and_expect_notices([])
     remove(rota_lock)
-    expect_notices(["Your turn - Bob"])
+    wait_and_expect_notices(["Your turn - Bob"])
   })
 }
 
 test "a kept place's notice doesn't come back after another one" {
   with_turn(["Report2027.docx"], ["Ann"], _ => {
     put("share/.~lock.Report2027.docx#", in_libreoffice("Dee Smith"))
-    expect_notices(["Place kept - Ann"])
+    wait_and_expect_notices(["Place kept - Ann"])
     remove("share/.~lock.Report2027.docx#")
     if each(true, false) {
       remove("share/Report2027.docx")
@@ -1707,10 +1693,10 @@ test "a kept place's notice doesn't come back after another one" {
       for name in ["Export2027.docx", "~$port2027.docx"] { put("share/{name}") }
     }
 
-    expect_notices(["Please check - Ann"])
+    wait_and_expect_notices(["Please check - Ann"])
     put("share/Report2027.docx")
     put("share/.~lock.Report2027.docx#", in_libreoffice("Dee Smith"))
-    expect_notices([])
+    wait_and_expect_notices([])
   })
 }
 
@@ -1720,11 +1706,11 @@ test "a leftover that's written anew is the new editor's" {
     wait(13h)
     _ = start_watcher()
     ask("Ann", "B.xlsx")
-    expect_notices(["Your turn - Ann"])
+    wait_and_expect_notices(["Your turn - Ann"])
     expect notice("Your turn - Ann").lines()[0]
       == "B.xlsx is probably free, as ~$B.xlsx is likely left over from a crash (opened by Dee Smith)."
     put("share/~$B.xlsx", in_excel("Ann Lee"))
-    expect_notices(["Turn taken - Ann"])
+    wait_and_expect_notices(["Turn taken - Ann"])
     remove("share/~$B.xlsx")
     expect consistently(5s, () => status() == "B.xlsx: open in Excel by Ann Lee")
     put("share/~$B.xlsx", in_excel("Ann Lee"))
@@ -1735,7 +1721,7 @@ test "a leftover that's written anew is the new editor's" {
 test "who opened a document is forgotten once its folder is left out" {
   with_turn(["HR/Pay.xlsx"], ["Ann"], watcher => {
     put("share/HR/~$Pay.xlsx", in_excel("Dee Smith"))
-    expect_notices(["Place kept - Ann"])
+    wait_and_expect_notices(["Place kept - Ann"])
     kill(watcher)
     _ = start_watcher("--skip HR")
     expect not desk_contents().contains("Dee") and queue() == "1. Ann"
@@ -1797,13 +1783,13 @@ test "a leftover's old name doesn't decide whose the next opening is" {
     wait(13h)
     _ = start_watcher()
     ask("Ann", "Budget.xlsx")
-    expect_notices(["Your turn - Ann"])
+    wait_and_expect_notices(["Your turn - Ann"])
     if each(true, false) { remove(budget_lock) }
     wait(3s)
     put(budget_lock)
     wait(5s)
     put(budget_lock, in_excel(name))
-    expect_notices(["{heading} - Ann"])
+    wait_and_expect_notices(["{heading} - Ann"])
   })
 }
 
@@ -1823,7 +1809,7 @@ test "a rename before the companion has a name changes nothing" {
     if companion == "d/~$B.xlsx" { move("share/d/~$A.xlsx", "share/{companion}") }
     wait(each(0s, 3s))
     put("share/{companion}", in_excel(name))
-    expect_notices(["{heading} - Ann"])
+    wait_and_expect_notices(["{heading} - Ann"])
   })
 }
 
@@ -1836,9 +1822,9 @@ test "a restart before the companion has a name cuts the turn short, and so keep
     is_closed = each(true, false)
     if is_closed { remove(budget_lock) }
     _ = start_watcher()
-    expect_notices(if is_closed { ["Your turn - Ann"] } else { [] })
+    wait_and_expect_notices(if is_closed { ["Your turn - Ann"] } else { [] })
     remove(budget_lock)
-    expect_notices(["Your turn - Ann"])
+    wait_and_expect_notices(["Your turn - Ann"])
   })
 }
 
@@ -1857,11 +1843,11 @@ fn open_twin(name: Str, starts_empty: Bool) {
 test "a session in my name takes my turn, though it fits several documents" {
   with_turn(twins, ["Ann", "Bob"], _ => {
     open_twin("Ann Lee", starts_empty: each(false, true))
-    expect_notices(["Please check - Bob", "Turn taken - Ann"])
+    wait_and_expect_notices(["Please check - Bob", "Turn taken - Ann"])
     expect twins.all(twin => status().contains("{twin}: uncertain"))
     expect notice("Please check - Bob").lines()[0].ends_with(" (opened by Ann Lee).")
     remove(twins_lock)
-    expect_notices(["Turn taken - Ann", "Your turn - Bob"])
+    wait_and_expect_notices(["Turn taken - Ann", "Your turn - Bob"])
   })
 }
 
@@ -1870,9 +1856,9 @@ test "any other that fits several leaves my place, however often" {
     (name, starts_empty) = (each("Dee Smith", ""), each(false, true))
     for _ in 0..4 {
       open_twin(name, starts_empty)
-      expect_notices(["Please check - Ann", "Please check - Bob"])
+      wait_and_expect_notices(["Please check - Ann", "Please check - Bob"])
       remove(twins_lock)
-      expect_notices(["Your turn - Ann"])
+      wait_and_expect_notices(["Your turn - Ann"])
     }
   })
 }
@@ -1903,27 +1889,6 @@ test "whatever fails while a colleague slips in, the place is kept, and only twi
   })
 }
 
-// These steps each let the quiet time pass.
-fn open_with(companion: Str, contents: [u8]) {
-  put(companion, contents)
-  wait(14s)
-}
-
-fn delete(path: Str) {
-  remove(path)
-  wait(14s)
-}
-
-fn move_and_wait(from: Str, to: Str) {
-  move(from, to)
-  wait(14s)
-}
-
-fn join_line(person: Str, document: Str) {
-  ask(person, document)
-  wait(14s)
-}
-
 fn expect_turn(person: Str, document: Str, words: Str) {
   expect notice("Your turn - {person}").cut('\n').0 == "{document} is {words}."
   expect status().lines().has("{document}: {words}")
@@ -1932,9 +1897,9 @@ fn expect_turn(person: Str, document: Str, words: Str) {
 test "everyone whose turn comes is told who last closed the document" {
   with_share(["Budget.xlsx"], () => {
     watcher = start_watcher("--turn 1m")
-    open_with(budget_lock, in_excel("Dee Smith"))
-    for person in ["Ann", "Bob"] { join_line(person, "Budget.xlsx") }
-    delete(budget_lock)
+    put_and_wait(budget_lock, in_excel("Dee Smith"))
+    for person in ["Ann", "Bob"] { ask_and_wait(person, "Budget.xlsx") }
+    remove_and_wait(budget_lock)
     expect_turn("Ann", "Budget.xlsx", "free (last closed by Dee Smith)")
     wait(1m)
     expect_turn("Bob", "Budget.xlsx", "free (last closed by Dee Smith)")
@@ -1945,12 +1910,12 @@ test "everyone whose turn comes is told who last closed the document" {
 test "the next session replaces that name with its own, or with none" {
   with_share(["Budget.xlsx"], () => {
     _ = start_watcher()
-    open_with(budget_lock, in_excel("Dee Smith"))
-    for person in ["Ann", "Bob"] { join_line(person, "Budget.xlsx") }
-    delete(budget_lock)
+    put_and_wait(budget_lock, in_excel("Dee Smith"))
+    for person in ["Ann", "Bob"] { ask_and_wait(person, "Budget.xlsx") }
+    remove_and_wait(budget_lock)
     is_named = each(true, false)
-    open_with(budget_lock, if is_named { in_excel("Ann Lee") } else { [] })
-    delete(budget_lock)
+    put_and_wait(budget_lock, if is_named { in_excel("Ann Lee") } else { [] })
+    remove_and_wait(budget_lock)
     expect_turn(
       "Bob",
       "Budget.xlsx",
@@ -1962,12 +1927,12 @@ test "the next session replaces that name with its own, or with none" {
 test "of two editors, the last to close the document is named" {
   with_share(["Budget.xlsx"], () => {
     _ = start_watcher()
-    open_with(budget_lock, in_excel("Dee Smith"))
-    open_with("share/.~lock.Budget.xlsx#", in_libreoffice("Cy Roy"))
-    join_line("Ann", "Budget.xlsx")
-    delete("share/.~lock.Budget.xlsx#")
+    put_and_wait(budget_lock, in_excel("Dee Smith"))
+    put_and_wait("share/.~lock.Budget.xlsx#", in_libreoffice("Cy Roy"))
+    ask_and_wait("Ann", "Budget.xlsx")
+    remove_and_wait("share/.~lock.Budget.xlsx#")
     expect status() == "Budget.xlsx: open in Excel by Dee Smith\n  1. Ann"
-    delete(budget_lock)
+    remove_and_wait(budget_lock)
     expect_turn("Ann", "Budget.xlsx", "free (last closed by Dee Smith)")
   })
 }
@@ -1975,14 +1940,14 @@ test "of two editors, the last to close the document is named" {
 test "after a restart, only someone who has closed the document since is named" {
   with_share(["Budget.xlsx"], () => {
     watcher = start_watcher()
-    open_with(budget_lock, in_excel("Dee Smith"))
+    put_and_wait(budget_lock, in_excel("Dee Smith"))
     closed = each("before", "meanwhile", "since")
-    if closed == "before" { delete(budget_lock) }
+    if closed == "before" { remove_and_wait(budget_lock) }
     kill(watcher)
-    if closed == "meanwhile" { delete(budget_lock) }
+    if closed == "meanwhile" { remove_and_wait(budget_lock) }
     _ = start_watcher()
-    if closed == "since" { delete(budget_lock) }
-    join_line("Ann", "Budget.xlsx")
+    if closed == "since" { remove_and_wait(budget_lock) }
+    ask_and_wait("Ann", "Budget.xlsx")
     words = if closed == "since" { "free (last closed by Dee Smith)" } else { "free" }
     expect_turn("Ann", "Budget.xlsx", words)
   })
@@ -1991,12 +1956,12 @@ test "after a restart, only someone who has closed the document since is named" 
 test "the name is kept with nobody waiting, and follows a rename" {
   with_share(["Rota.ods"], () => {
     _ = start_watcher()
-    open_with(rota_lock, in_libreoffice("Dee Smith"))
-    delete(rota_lock)
+    put_and_wait(rota_lock, in_libreoffice("Dee Smith"))
+    remove_and_wait(rota_lock)
     expect status() == "No document is open, and nobody is waiting."
     move("share/Rota.ods", "share/Rota2.ods")
     wait(each(14s, 0s))
-    join_line("Ann", "Rota2.ods")
+    ask_and_wait("Ann", "Rota2.ods")
     expect_turn("Ann", "Rota2.ods", "free (last closed by Dee Smith)")
   })
 }
@@ -2004,18 +1969,18 @@ test "the name is kept with nobody waiting, and follows a rename" {
 test "the name is forgotten with a document that's deleted or left out" {
   with_share(["Budget.xlsx", ".recycle/Old.xlsx"], () => {
     _ = start_watcher()
-    open_with(budget_lock, in_excel("Dee Smith"))
-    delete(budget_lock)
+    put_and_wait(budget_lock, in_excel("Dee Smith"))
+    remove_and_wait(budget_lock)
     if each(true, false) {
-      delete("share/Budget.xlsx")
+      remove_and_wait("share/Budget.xlsx")
       put("share/Budget.xlsx")
     } else {
       move("share/Budget.xlsx", "share/.recycle/Budget.xlsx")
-      wait(14s)
+      wait(until_quiet)
       move("share/.recycle/Budget.xlsx", "share/Budget.xlsx")
     }
 
-    join_line("Ann", "Budget.xlsx")
+    ask_and_wait("Ann", "Budget.xlsx")
     expect_turn("Ann", "Budget.xlsx", "free")
   })
 }
@@ -2023,24 +1988,24 @@ test "the name is forgotten with a document that's deleted or left out" {
 test "knowing who closed a document brings its turn no sooner and no later" {
   with_share(["Budget.xlsx", "Rota.ods"], () => {
     _ = start_watcher("--turn 5s")
-    open_with(budget_lock, in_excel("Dee Smith"))
-    delete(budget_lock)
+    put_and_wait(budget_lock, in_excel("Dee Smith"))
+    remove_and_wait(budget_lock)
     ask("Ann", "Budget.xlsx")
     ask("Bob", "Rota.ods")
     expect consistently(
       20s,
       () => (notice("Your turn - Ann") == "") == (notice("Your turn - Bob") == ""),
     )
-    expect_notices(["Turn passed - Ann", "Turn passed - Bob"])
+    wait_and_expect_notices(["Turn passed - Ann", "Turn passed - Bob"])
   })
 }
 
 test "a hold that takes a turn drops the name, and a shorter one or a save doesn't" {
   with_share(["Budget.xlsx"], () => {
     _ = start_watcher("--turn 1m")
-    open_with(budget_lock, in_excel("Dee Smith"))
-    for person in ["Ann", "Bob"] { join_line(person, "Budget.xlsx") }
-    delete(budget_lock)
+    put_and_wait(budget_lock, in_excel("Dee Smith"))
+    for person in ["Ann", "Bob"] { ask_and_wait(person, "Budget.xlsx") }
+    remove_and_wait(budget_lock)
     (hold, words) = each((14s, "free"), (5s, "free (last closed by Dee Smith)"))
     while_locked("share/Budget.xlsx", () => wait(hold))
     replace_with_copy("share/Budget.xlsx")
@@ -2081,10 +2046,10 @@ test "a Word document is open, whichever of the two names has its accents split"
       make_folder("share/{document.cut('/').0}")
       put("share/{document}")
       put("share/{companion}", in_word("Dee Smith"))
-      join_line("Asker {at}", document)
+      ask_and_wait("Asker {at}", document)
     }
 
-    join_line("Ann", "Resume.docx")
+    ask_and_wait("Ann", "Resume.docx")
     report = pairs.map(((document, _)) => "{document}: open in Word by Dee Smith\n")
     expect run_command("look share").stdout == report.join("")
     expect report.all(line => status().contains(line))
@@ -2096,7 +2061,7 @@ test "a companion that fits one name with its accent joined, and another, leaves
   documents = ["Re\u{301}union mars.docx", "Reunion mars.docx"]
   with_share(documents, () => {
     _ = start_watcher()
-    open_with("share/~$union mars.docx", in_word("Dee Smith"))
+    put_and_wait("share/~$union mars.docx", in_word("Dee Smith"))
     expect documents.all(document => status().contains("{document}: uncertain"))
   })
 }
@@ -2106,8 +2071,8 @@ test "a deleted neighbor leaves the board, or isn't found if someone waits for i
     _ = start_watcher()
     remove("share/mon.csv")
     for number in 0..3 { put("share/tue-{number}.csv") }
-    join_line("Ann", "tue-0.csv")
-    for number in 0..2 { delete("share/tue-{number}.csv") }
+    ask_and_wait("Ann", "tue-0.csv")
+    for number in 0..2 { remove_and_wait("share/tue-{number}.csv") }
     expect status().lines() == [
       "mon.csv: open in Excel",
       "tue-0.csv: not found",
@@ -2120,23 +2085,23 @@ test "a deleted neighbor leaves the board, or isn't found if someone waits for i
 test "a document that was renamed while open still is when its folder comes out of a bin" {
   with_share(["F/B.xlsx", "#recycle/Old.xlsx"], () => {
     watcher = start_watcher()
-    open_with("share/F/~$B.xlsx", in_excel("Dee Smith"))
-    join_line("Ann", "F/B.xlsx")
+    put_and_wait("share/F/~$B.xlsx", in_excel("Dee Smith"))
+    ask_and_wait("Ann", "F/B.xlsx")
     move_and_wait("share/F/B.xlsx", "share/F/C.xlsx")
     move_and_wait("share/F", "share/#recycle/F")
     meanwhile = each("nothing", "restart", "closing")
     if meanwhile == "restart" {
       kill(watcher)
       _ = start_watcher()
-      wait(14s)
+      wait(until_quiet)
     }
 
-    if meanwhile == "closing" { delete("share/#recycle/F/~$B.xlsx") }
+    if meanwhile == "closing" { remove_and_wait("share/#recycle/F/~$B.xlsx") }
     move_and_wait("share/#recycle/F", "share/F")
     if meanwhile == "closing" { return expect_turn("Ann", "F/C.xlsx", "free") }
     expect status() == "F/C.xlsx: open in Excel by Dee Smith\n  1. Ann"
-    expect_notices([])
-    delete("share/F/~$B.xlsx")
+    wait_and_expect_notices([])
+    remove_and_wait("share/F/~$B.xlsx")
     expect_turn("Ann", "F/C.xlsx", "free (last closed by Dee Smith)")
   })
 }
@@ -2157,9 +2122,7 @@ test "however its folder goes out of sight and returns, a renamed document is op
 ) {
   set_time_limit(120s)
   with_share(["F/B.xlsx", "F/~$B.xlsx", "F/Other.xlsx", "#recycle/Old.xlsx"], () => {
-    if outings.any(outing => outing.hiding is :renamed_unreported) {
-      main_host().edit_disk((edit disk) => disk.max_watches = 0)
-    }
+    if outings.any(outing => outing.hiding is :renamed_unreported) { turn_off_reports() }
 
     options = "--quiet 2s --rescan 10s"
     var watcher = start_watcher(options), folder = "share/F", name = "C.xlsx"
@@ -2226,10 +2189,6 @@ fn move_folder(from: Str, to: Str, by_file: Bool) {
   remove(from)
 }
 
-fn delete_folder(path: Str) {
-  main_host().run_function(() => io.remove_tree(system.any_path(path)))
-}
-
 fn make_budget(folder: Str) {
   make_folder("share/{folder}")
   put("share/{folder}/Budget.xlsx")
@@ -2238,13 +2197,13 @@ fn make_budget(folder: Str) {
 test "I keep my place when my document returns under another path that my own words fit" {
   with_share(["Fin/Budget.xlsx", "Fin/~$Budget.xlsx"], () => {
     _ = start_watcher()
-    join_line("Cy", `Fin\Budget.xlsx`)
-    join_line("Ann", "Budget.xlsx")
-    delete_folder("share/Fin")
-    wait(14s)
+    ask_and_wait("Cy", `Fin\Budget.xlsx`)
+    ask_and_wait("Ann", "Budget.xlsx")
+    remove_folder("share/Fin")
+    wait(until_quiet)
     make_budget("Finance")
-    wait(14s)
-    join_line("Bob", "Budget.xlsx")
+    wait(until_quiet)
+    ask_and_wait("Bob", "Budget.xlsx")
     expect status().ends_with("Finance/Budget.xlsx: free\n  1. Ann has the turn\n  2. Bob")
     expect notice("Please check - Cy").starts_with("Fin/Budget.xlsx can't be found.")
   })
@@ -2252,10 +2211,10 @@ test "I keep my place when my document returns under another path that my own wo
 
 test "nobody who asks later is told first, however soon it returns" {
   with_share(["Fin/Budget.xlsx", "Fin/~$Budget.xlsx"], () => {
-    if each(true, false) { main_host().edit_disk((edit disk) => disk.max_watches = 0) }
+    if each(true, false) { turn_off_reports() }
     watcher = start_watcher()
-    join_line("Ann", `Fin\Budget.xlsx`)
-    delete_folder("share/Fin")
+    ask_and_wait("Ann", `Fin\Budget.xlsx`)
+    remove_folder("share/Fin")
     wait(each(0s, 3s, 14s))
     make_budget("FIN")
     ask("Bob", each(`Fin\Budget.xlsx`, `FIN\Budget.xlsx`))
@@ -2269,13 +2228,13 @@ test "nobody who asks later is told first, however soon it returns" {
 test "a namesake that was there before my document went isn't taken for it" {
   with_share(["Fin/Budget.xlsx", "Fin/~$Budget.xlsx"], () => {
     watcher = start_watcher()
-    join_line("Ann", "Budget.xlsx")
+    ask_and_wait("Ann", "Budget.xlsx")
     make_budget("Sales")
-    wait(14s)
+    wait(until_quiet)
     is_stopped = each(false, true)
     if is_stopped { kill(watcher) }
-    delete_folder("share/Fin")
-    wait(14s)
+    remove_folder("share/Fin")
+    wait(until_quiet)
     then = each("nothing", "save", "rename", "borrow")
     if then == "save" { replace_with_copy("share/Sales/Budget.xlsx") }
     if then == "rename" { move("share/Sales", "share/Shop") }
@@ -2285,8 +2244,8 @@ test "a namesake that was there before my document went isn't taken for it" {
     }
 
     if is_stopped { _ = start_watcher() }
-    wait(14s)
-    expect_notices(["Please check - Ann"])
+    wait(until_quiet)
+    wait_and_expect_notices(["Please check - Ann"])
     expect notice("Please check - Ann").starts_with("Fin/Budget.xlsx can't be found.")
   })
 }
@@ -2324,7 +2283,7 @@ test "however budgets come and go, each line has whoever's own words lead there,
     for at, shuffle in first + shuffles {
       match shuffle {
         :make_or_delete(team) => if teams.find(team) is some(position) {
-          delete_folder("share/{teams.remove(position).folder}")
+          remove_folder("share/{teams.remove(position).folder}")
           for edit waiter in line {
             if waiter.team == team { waiter.newcomers.clear() }
           }
@@ -2368,10 +2327,10 @@ test "however budgets come and go, each line has whoever's own words lead there,
 test "someone else's words don't move me, even if our document was never there" {
   with_share(["Other.xlsx"], () => {
     _ = start_watcher()
-    join_line("Ann", `Finance\Budget.xlsx`)
-    join_line("Bob", `\Finance\Budget.xlsx`)
+    ask_and_wait("Ann", `Finance\Budget.xlsx`)
+    ask_and_wait("Bob", `\Finance\Budget.xlsx`)
     make_budget("Sales")
-    expect_notices(["Please check - Ann", "Your turn - Bob"])
+    wait_and_expect_notices(["Please check - Ann", "Your turn - Bob"])
   })
 }
 
@@ -2380,14 +2339,14 @@ test "a leftover that's deleted after a save names nobody, unless it was rewritt
     write_file("share/~$B.csv", in_excel("Dee Smith"))
     wait(13h)
     _ = start_watcher()
-    wait(14s)
+    wait(until_quiet)
     expect status().starts_with("B.csv: probably free")
     put("share/B.csv", "saved")
-    wait(14s)
+    wait(until_quiet)
     is_rewritten = each(false, true)
-    if is_rewritten { open_with("share/~$B.csv", in_excel("Cy Roy")) }
-    delete("share/~$B.csv")
-    join_line("Ann", "B.csv")
+    if is_rewritten { put_and_wait("share/~$B.csv", in_excel("Cy Roy")) }
+    remove_and_wait("share/~$B.csv")
+    ask_and_wait("Ann", "B.csv")
     expect_turn("Ann", "B.csv", if is_rewritten { "free (last closed by Cy Roy)" } else { "free" })
   })
 }
