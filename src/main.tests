@@ -1,25 +1,28 @@
 // These tests run the real main on a simulated machine.
 import file_details
 import io
-import json
 import system
 import server/scenarios {
-  CommandResult, HostProcess, becomes_true, consistently, main_host, power_loss, read_file,
-  run_command, set_disk_fault, start_command, wait, write_file,
+  CommandResult, becomes_true, consistently, main_host, power_loss, read_file, run_command,
+  set_disk_fault, start_command, wait, write_file,
 }
 import ./companions { in_excel, in_libreoffice, in_word }
-import ./line { Outcome, Request }
+import ./line { Outcome }
 import ./machine {
   ask, ask_and_wait, crash, kill, make_folder, move, move_and_wait, notice, notice_names, put,
   put_and_wait, queue, remove, remove_and_wait, remove_folder, replace_with_copy, start_watcher,
   status, sync_share, turn_off_reports, until_quiet, wait_and_expect_notices, while_locked,
 }
-import ./office { Program, Step, Steps, Title }
-import ./state { Place, State }
+import ./office
+import ./end_to_end/scenes {
+  budget_lock, expect_turn, rota_lock, with_budget_open, with_turn, with_unreported_share,
+  write_desk_with_place,
+}
 
 with scenarios
 
-fn with_share(paths: [Str], scene: fn()) {
+// Installs the real main on a simulated machine, whose share has these files.
+pub fn with_share(paths: [Str], scene: fn()) {
   scenarios.run(main, autostart: false, () => {
     for path in paths { write_file("share/{path}", "contents") }
     scene()
@@ -111,15 +114,6 @@ test "with no watches left in the kernel, it finds sessions by listing" {
   })
 }
 
-// Nothing is reported, as on a network disk.
-fn with_unreported_share(paths: [Str], scene: fn()) {
-  with_share(paths, () => {
-    turn_off_reports()
-    _ = start_watcher()
-    scene()
-  })
-}
-
 test "an open document that's moved to another folder unreported isn't free there" {
   with_unreported_share(["a/Budget.xlsx", "a/~$Budget.xlsx", "b/Other.xlsx"], () => {
     move("share/a/Budget.xlsx", "share/b/Final.xlsx")
@@ -158,10 +152,6 @@ test "a share that goes away frees nothing, and is picked up when it's back" {
     wait(until_quiet)
     expect watcher.stderr().ends_with("Budget.xlsx: free\n")
   })
-}
-
-fn with_budget_open(scene: fn(HostProcess)) {
-  with_share(["Budget.xlsx", "~$Budget.xlsx"], () => scene(start_watcher()))
 }
 
 test "requests that arrive together line up in the order that they came" {
@@ -330,15 +320,6 @@ test "a request for an open document's temporary name is refused" {
       == "Your request isn't in line, as ~Budget.xlsx is a hidden, temporary or backup name."
     expect status() == "Budget.xlsx: open in Excel\n  1. Ann"
   })
-}
-
-// Leaves the desk as a watcher from before would have, with Bob in line for `document`.
-fn write_desk_with_place(asked: Str, document: Str, outcome: Outcome? = none) {
-  write_file("desk/requests/Bob.txt", asked)
-  dropped = main_host()
-    .run_function(() => file_details.metadata_of(io.open("desk/requests/Bob.txt")).changed)
-  place = Place { request: Request { name: "Bob.txt", asked, dropped }, document, outcome }
-  write_file("desk/state.json", json.encode(State { places: [place] }))
 }
 
 test "whatever an open document is renamed to, whoever asks for that is in its line or refused" {
@@ -1344,73 +1325,6 @@ test "a full disk holds the line, and costs nobody their turn" {
   })
 }
 
-fn play(steps: [Step], is_hasty: Bool = false) {
-  with_share([], () => office.play(steps, is_hasty))
-}
-
-test "whatever an office does, people are told in order, and never during a session" (
-  title: Title,
-  program: Program,
-  steps: Steps,
-) {
-  set_time_limit(120s)
-  play([:turn_to(title), :open(program), :request(:cy)] + steps)
-}
-
-test "the same goes for a day that begins with someone's turn" (title: Title, steps: Steps) {
-  set_time_limit(120s)
-  play([:turn_to(title), :request(:cy), :request(:ann), :idle(6)] + steps)
-}
-
-type Slips = List<Program> where it.size <= 2
-
-test "the same goes for a day on which colleagues keep slipping in" (
-  title: Title,
-  gap: office.Seconds,
-  slips: Slips,
-  last: Program,
-  steps: Steps,
-) {
-  set_time_limit(120s)
-  var day: List<Step> = [
-    :turn_to(title),
-    :request(:cy),
-    :request(:ann),
-    :sign_as(:dee, gap),
-    :idle(6),
-  ]
-  for program in slips { day.extend([:open(program), :close, :idle(6)]) }
-  play(day + [:open(last)] + steps)
-}
-
-test "the same goes for a day on which a document changes hands" (
-  title: Title,
-  program: Program,
-  next: office.Signer,
-  steps: Steps,
-) {
-  set_time_limit(120s)
-  first: List<Step> = [:turn_to(title), :sign_as(:dee, 0), :open(program), :close]
-  play(first + [:sign_as(next, 0)] + steps + [:close, :request(:ann), :request(:bob)])
-}
-
-test "the same goes for a day that begins with a crash" (title: Title, steps: Steps) {
-  set_time_limit(120s)
-  play(
-    [:turn_to(title), :open(:local_microsoft), :request(:cy), :idle(6), :idle(3), :crash] + steps
-  )
-}
-
-test "the same goes for a server with a recycle bin" (
-  bin: office.Bin,
-  title: Title,
-  program: Program,
-  steps: Steps,
-) {
-  set_time_limit(120s)
-  play([:use_bin(bin), :turn_to(title), :open(program), :request(:cy), :idle(2)] + steps)
-}
-
 test "whatever fails while a turn passes on, nobody loses their place" {
   set_time_limit(120s)
   with_share(["Budget.xlsx"], () => {
@@ -1436,102 +1350,6 @@ test "whatever fails while a turn passes on, nobody loses their place" {
     expect told == ["Zoe's turn", "Max's turn", "Ann's turn"]
     expect notice_names() == ["Ann", "Max", "Zoe"].map(person => "Turn passed - {person}.txt")
   })
-}
-
-test "a turn's end is posted before the next turn" {
-  play([
-    :open(:microsoft),
-    :idle(2),
-    :request(:cy),
-    :restart,
-    :save(6),
-    :request(:bob),
-    :save(5),
-    :rename,
-    :rename,
-    :save(6),
-    :rename,
-  ])
-}
-
-test "a day on which a folder's rename once hid a crash" {
-  crash: List<Step> = [:open(:local_microsoft), :request(:cy), :idle(6), :idle(3), :crash]
-  renames: List<Step> = [:rename, :rename_folder]
-  play(crash + renames + List.filled(3, Step.rename_unreported) + renames)
-}
-
-test "days on which a rename once lost a session or a place" {
-  days: List<List<Step>> = [
-    [:open(:microsoft), :request(:cy), :rename, :request(:ann), :rename_folder],
-    [:request(:cy), :request(:ann), :idle(6), :rename, :rename_folder, :request(:cy)],
-    [
-      :request(:cy),
-      :request(:ann),
-      :idle(6),
-      :rename,
-      :request(:cy),
-      :rename_folder,
-      :open(:microsoft),
-      :save(1),
-    ],
-    [:request(:cy), :request(:ann), :idle(6), :rename, :open(:libre)],
-    [:open(:microsoft), :rename, :request(:ann), :save(4)],
-    [
-      :open(:microsoft),
-      :idle(2),
-      :reuse_name_soon(1),
-      :request(:bob),
-      :turn_to_newest,
-      :reuse_name_later,
-    ],
-    [:open(:microsoft), :request(:cy), :reuse_name_soon(0), :rename_folder, :rename_folder],
-    [:open(:libre), :request(:cy), :reuse_name_soon(0), :rename_folder, :request(:bob)],
-    [
-      :request(:cy),
-      :request(:ann),
-      :idle(6),
-      :rename_folder,
-      :rename_folder,
-      :request_new_document(:cy, 6),
-      :request_new_document(:bob, 6),
-      :rename_folder,
-      :reuse_name_later,
-    ],
-    [
-      :open(:libre),
-      :request(:cy),
-      :reuse_name_soon(0),
-      :turn_to_newest,
-      :rename,
-      :open(:microsoft),
-      :request_during_save(:bob),
-      :close,
-    ],
-    [
-      :open(:libre),
-      :request(:cy),
-      :close,
-      :reuse_name_soon(0),
-      :turn_to_newest,
-      :open(:microsoft),
-      :rename_folder,
-      :save(0),
-      :request_during_save(:bob),
-    ],
-    [
-      :open(:local_microsoft),
-      :request(:cy),
-      :idle(6),
-      :idle(3),
-      :crash,
-      :open(:no_companion),
-      :reuse_name_soon(0),
-      :turn_to_newest,
-      :reuse_name_soon(0),
-      :rename_folder,
-    ],
-  ]
-  play(days[each(0..days.size)], is_hasty: true)
 }
 
 test "look says who has each document, if the table says how to tell" {
@@ -1599,19 +1417,6 @@ test "a restart finds the names that a desk lacks, and drops those that the tabl
     }
   })
 }
-
-// The first of these people has the turn for the first of these documents.
-fn with_turn(documents: [Str], people: [Str], scene: fn(HostProcess)) {
-  with_share(documents, () => {
-    watcher = start_watcher("--turn 1m")
-    for person in people { ask(person, documents[0]) }
-    wait_and_expect_notices(["Your turn - {people[0]}"])
-    scene(watcher)
-  })
-}
-
-const rota_lock = "share/.~lock.Rota.ods#"
-const budget_lock = "share/~$Budget.xlsx"
 
 test "a colleague who slips in costs nobody their place, even across a restart" {
   with_turn(["Rota.ods"], ["Ann", "Bob"], watcher => {
@@ -1889,11 +1694,6 @@ test "whatever fails while a colleague slips in, the place is kept, and only twi
   })
 }
 
-fn expect_turn(person: Str, document: Str, words: Str) {
-  expect notice("Your turn - {person}").cut('\n').0 == "{document} is {words}."
-  expect status().lines().has("{document}: {words}")
-}
-
 test "everyone whose turn comes is told who last closed the document" {
   with_share(["Budget.xlsx"], () => {
     watcher = start_watcher("--turn 1m")
@@ -2012,26 +1812,6 @@ test "a hold that takes a turn drops the name, and a shorter one or a save doesn
     wait(1m)
     expect_turn("Bob", "Budget.xlsx", words)
   })
-}
-
-test "days on which the last to close a document was once forgotten" {
-  days: List<List<Step>> = [
-    [:save(0), :save(1)],
-    [:rename_folder, :save(1)],
-    [:rename_folder, :restart, :rename_folder],
-    [:save(4), :save(4), :save(4)],
-    [:close, :rename, :open(:microsoft), :rename_folder],
-    [
-      :close,
-      :sign_as(:anna, 0),
-      :rename_folder,
-      :open(:microsoft),
-      :request_during_save(:ann),
-      :save(1),
-    ],
-  ]
-  first: List<Step> = [:sign_as(:dee, 0), :open(:microsoft)]
-  play(first + days[each(0..days.size)] + [:close, :request(:ann)])
 }
 
 test "a Word document is open, whichever of the two names has its accents split" {
