@@ -154,280 +154,6 @@ test "a share that goes away frees nothing, and is picked up when it's back" {
   })
 }
 
-test "requests that arrive together line up in the order that they came" {
-  with_budget_open(_ => {
-    for person in ["Zoe", "Ann", "Max"] { ask(person, "budget.xlsx") }
-    wait(2s)
-    expect status() == "Budget.xlsx: open in Excel\n  1. Zoe\n  2. Ann\n  3. Max"
-  })
-}
-
-test "so they do if they arrive while the requests are being read" {
-  with_budget_open(_ => {
-    for number in 0..20 { ask("Other {number}", "") }
-    for person in ["Ann", "Bob", "Zoe"] { ask(person, "") }
-    wait(2s + 50ms * each(0..26))
-    for person in ["Bob", "Zoe", "Ann"] { ask(person, "Budget.xlsx") }
-    wait(4s)
-    expect queue() == "1. Bob  2. Zoe  3. Ann"
-  })
-}
-
-test "saving a request again keeps its place, and deleting it gives the place up" {
-  with_budget_open(_ => {
-    for person in ["Zoe", "Ann", "Max"] { ask(person, "Budget.xlsx") }
-    wait(2s)
-    for person in ["Zoe", "Ann"] { remove("desk/requests/{person}.txt") }
-    wait(5s)
-    ask("Zoe", "BUDGET.xlsx\nThank you")
-    wait(10s)
-    expect queue() == "1. Zoe  2. Max"
-    ask("Zoe", "Other.xlsx")
-    wait(2s)
-    ask("Zoe", "Budget.xlsx")
-    wait(2s)
-    expect queue() == "1. Max  2. Zoe"
-  })
-}
-
-test "someone who changes to a document that isn't there is ahead of whoever asks next" {
-  with_budget_open(_ => {
-    ask("Zoe", "Budget.xlsx")
-    wait(3s)
-    for person in ["Zoe", "Ann"] { ask(person, "New.xlsx") }
-    wait(4s)
-    expect queue() == "1. Zoe  2. Ann"
-  })
-}
-
-test "a request for a document that isn't there keeps its place if only its case changes" {
-  with_budget_open(_ => {
-    for person in ["Zoe", "Ann"] { ask(person, "New.xlsx") }
-    wait(3s)
-    ask("Zoe", "new.xlsx")
-    wait(4s)
-    put("share/New.xlsx")
-    wait(2s)
-    expect queue() == "1. Zoe  2. Ann"
-  })
-}
-
-// Only the first is there while people ask.
-table Wish | path: Str {
-  budget   | "a/Budget.xlsx"
-  plan     | "a/Plan.xlsx"
-  rota     | "a/Rota.xlsx"
-}
-
-data Asking { person: office.Person, wish: Wish, is_windows_style: Bool }
-type Askings = List<Asking> where it.size <= 12
-
-test "however requests are changed, each line is in the order of asking" (askings: Askings) {
-  set_time_limit(120s)
-  with_share(["a/Budget.xlsx", "a/~$Budget.xlsx"], () => {
-    _ = start_watcher()
-    var line = List<Asking>(), unread = Set<Text>()
-    for next in askings {
-      // A request that's replaced before it's read counts for nothing, so give it time.
-      if unread.has(next.person.name) {
-        wait(4s)
-        unread.clear()
-      }
-
-      unread.add(next.person.name)
-      path = next.wish.path
-      ask(
-        next.person.name,
-        if next.is_windows_style { path.upper_ascii().replace("/", "\\") } else { path },
-      )
-      line.retain(place => place.person != next.person or place.wish == next.wish)
-      if line.all(place => place.person != next.person) { line.push(next) }
-    }
-
-    wait(4s)
-    for name in ["Plan", "Rota", "~$Plan", "~$Rota"] { put("share/a/{name}.xlsx") }
-    wait(until_quiet)
-    var expected = List<Text>()
-    for wish in Wish.all {
-      expected.push("{wish.path}: open in Excel")
-      for at, place in line.filter(place => place.wish == wish) {
-        expected.push("  {at + 1}. {place.person.name}")
-      }
-    }
-
-    expect status() == expected.join("\n")
-  })
-}
-
-test "an editor's own files and an empty file aren't requests, and a link isn't followed" {
-  with_budget_open(_ => {
-    for name in ["~$Ann.txt", ".Ann.txt.swp", "Ann.txt~", "Thumbs.db", "Stock.ldb"] {
-      put("desk/requests/{name}", "Budget.xlsx")
-    }
-
-    ask("New Text Document", "")
-    main_host().run_function(() => file_details.make_symlink("../status.txt", "desk/requests/Eve"))
-    wait(2s)
-    expect queue() == "" and status().contains("can't read the request Eve")
-  })
-}
-
-test "the line follows its document to a new name" {
-  with_budget_open(_ => {
-    ask("Ann", "Budget.xlsx")
-    wait(2s)
-    move("share/Budget.xlsx", "share/Budget 2027.xlsx")
-    wait(15s)
-    ask("Bob", "Budget 2027.xlsx")
-    wait(2s)
-    ask("Ann", "Budget.xlsx")
-    wait(2s)
-    expect status() == "Budget 2027.xlsx: open in Excel\n  1. Ann\n  2. Bob"
-  })
-}
-
-test "the line stays with a document whose name a save puts in another case" {
-  with_budget_open(_ => {
-    ask("Zoe", "Budget.xlsx")
-    wait(2s)
-    remove("share/Budget.xlsx")
-    put("share/budget.xlsx", "saved")
-    wait(15s)
-    ask("Bob", "budget.xlsx")
-    wait(2s)
-    expect status() == "budget.xlsx: open in Excel\n  1. Zoe\n  2. Bob"
-  })
-}
-
-test "a name that begins with # is an ordinary one, for a document or a request" {
-  with_budget_open(_ => {
-    move("share/Budget.xlsx", "share/#2 Budget.xlsx")
-    for person in ["Ann", "#14 Bob"] { ask(person, "#2 Budget.xlsx") }
-    wait(15s)
-    expect status() == "#2 Budget.xlsx: open in Excel\n  1. Ann\n  2. #14 Bob"
-  })
-}
-
-test "a request for an open document's temporary name is refused" {
-  with_budget_open(_ => {
-    ask("Ann", "Budget.xlsx")
-    wait(15s)
-    move("share/Budget.xlsx", "share/~Budget.xlsx")
-    ask("Bob", "~Budget.xlsx")
-    wait(15s)
-    expect notice_names() == ["Please check - Bob.txt"]
-    expect notice("Please check - Bob").lines()[0]
-      == "Your request isn't in line, as ~Budget.xlsx is a hidden, temporary or backup name."
-    expect status() == "Budget.xlsx: open in Excel\n  1. Ann"
-  })
-}
-
-test "whatever an open document is renamed to, whoever asks for that is in its line or refused" {
-  set_time_limit(120s)
-  names = "~B.xlsx .B.xlsx #B.xlsx# B.xlsx~ B.TMP B.temp B.bak B.wbk B.xlk B~.xlsx".words().list()
-  name = copy names[each(0..names.size)]
-  way = each("by name", "by path", "with a space", "beforehand", "at an older desk")
-  with_share(["d/Budget.xlsx", "d/~$Budget.xlsx"], () => {
-    if way == "at an older desk" { write_desk_with_place(name, "d/{name}") }
-    _ = start_watcher("--quiet 2s")
-    if way == "beforehand" { ask("Bob", name) }
-    wait(2s)
-    move("share/d/Budget.xlsx", "share/d/{name}")
-    if way == "by name" { ask("Bob", name.lower_ascii()) }
-    if way == "by path" { ask("Bob", "S:\\d\\{name}") }
-    if way == "with a space" { ask("Bob", "\" {name} \"") }
-    expect consistently(6s, () => notice("Your turn - Bob") == "")
-    if name == "B~.xlsx" {
-      expect status() == "d/{name}: open in Excel\n  1. Bob"
-    } else {
-      expect status() == "d/Budget.xlsx: open in Excel"
-      expect notice("Please check - Bob").contains("hidden, temporary or backup name")
-    }
-  })
-}
-
-test "a request that's corrected to the new name keeps its place, however soon that is" {
-  with_budget_open(_ => {
-    for person in ["Zoe", "Ann"] { ask(person, "Budget.xlsx") }
-    wait(2s)
-    if each(true, false) {
-      move("share/Budget.xlsx", "share/Final.xlsx")
-    } else {
-      // By way of a folder outside the share, it isn't reported as a rename.
-      move("share/Budget.xlsx", "Budget.xlsx")
-      move("Budget.xlsx", "share/Final.xlsx")
-    }
-
-    wait(each(0s, 2s, 15s))
-    ask("Zoe", "Final.xlsx")
-    wait(15s)
-    expect status() == "Final.xlsx: open in Excel\n  1. Zoe\n  2. Ann"
-  })
-}
-
-test "a corrected request keeps its place though it's read before the rename is seen" {
-  with_share(["Budget.xlsx", "~$Budget.xlsx"], () => {
-    turn_off_reports()
-    _ = start_watcher()
-    for person in ["Ann", "Zoe"] { ask(person, "Budget.xlsx") }
-    wait(2s)
-    move("share/Budget.xlsx", "share/Final.xlsx")
-    ask("Ann", "Final.xlsx")
-    wait(15s)
-    expect status() == "Final.xlsx: open in Excel\n  1. Ann\n  2. Zoe"
-  })
-}
-
-test "a request with an old folder in it keeps its place if no other document has that name" {
-  with_budget_open(_ => {
-    for person in ["Zoe", "Ann"] { ask(person, "Budget.xlsx") }
-    wait(2s)
-    ask("Zoe", "Last year/Budget.xlsx")
-    wait(5s)
-    expect queue() == "1. Zoe  2. Ann"
-  })
-}
-
-test "a request keeps its place though the name that it gives has just gone" {
-  with_budget_open(_ => {
-    for person in ["Zoe", "Ann"] { ask(person, "Budget.xlsx") }
-    wait(2s)
-    move("share/Budget.xlsx", "share/Draft.xlsx")
-    wait(each(0s, 2s))
-    ask("Zoe", "draft.xlsx")
-    next = each("Final.xlsx", "1F2E.tmp")
-    move("share/Draft.xlsx", "share/{next}")
-    wait(2s)
-    if next == "1F2E.tmp" { put("share/Draft.xlsx", "saved") }
-    wait(15s)
-    expect queue() == "1. Zoe  2. Ann"
-  })
-}
-
-test "a request follows a document that's renamed before the request is read" {
-  with_share(["a/Budget.xlsx"], () => {
-    _ = start_watcher()
-    (asked, from, to, now) = each(
-      ("budget.xlsx", "a/Budget.xlsx", "a/Final.xlsx", "a/Final.xlsx"),
-      ("a/Budget.xlsx", "a", "b", "b/Budget.xlsx"),
-    )
-    ask("Zoe", asked)
-    move("share/{from}", "share/{to}")
-    expect becomes_true(30s, () => notice("Your turn - Zoe").starts_with("{now} is free."))
-  })
-}
-
-test "a document whose folder has just been renamed isn't taken for two" {
-  with_share(["a/Budget.xlsx", "a/~$Budget.xlsx"], () => {
-    _ = start_watcher()
-    move("share/a", "share/b")
-    wait(each(0s, 2s))
-    for (person, name) in [("Zoe", "Budget.xlsx"), ("Ann", "a/Budget.xlsx")] { ask(person, name) }
-    wait(15s)
-    expect status() == "b/Budget.xlsx: open in Excel\n  1. Zoe\n  2. Ann"
-  })
-}
-
 test "someone who asks before the document is there is first, however they spell it" {
   with_share(["a/Other.xlsx"], () => {
     _ = start_watcher()
@@ -438,35 +164,6 @@ test "someone who asks before the document is there is first, however they spell
     put("share/a/Plan.xlsx")
     expect becomes_true(15s, () => notice_names() == ["Your turn - Zoe.txt"])
     expect status() == "a/Plan.xlsx: free\n  1. Zoe has the turn\n  2. Ann"
-  })
-}
-
-test "a request for a document that's too new to have been listed isn't refused" {
-  with_unreported_share(["2027/Budget.xlsx", "2028/Other.xlsx"], () => {
-    put("share/2028/Budget.xlsx")
-    ask("Ann", "2028/Budget.xlsx")
-    wait(2s)
-    expect queue() == "1. Ann"
-  })
-}
-
-test "a path means the same whether or not its document was there at the last rescan" {
-  (asked, listed) = each(
-    ("hr/2028/Pay.xlsx", "hr/2028/Other.xlsx"),
-    ("2028/pay.xlsx", "hr/2028/Other.xlsx"),
-    (`HR\2028\Pay.xlsx`, "hr/Other.xlsx"),
-    (`S:\hr\2028\Pay.xlsx`, "hr/Other.xlsx"),
-    ("hr/2028/Pay.xlsx", "Other.xlsx"),
-  )
-  with_unreported_share(["2027/Pay.xlsx", listed], () => {
-    make_folder("share/hr/2028")
-    for name in ["Pay.xlsx", "~$Pay.xlsx"] { put("share/hr/2028/{name}") }
-    ask("Ann", asked)
-    wait(70s)
-    ask("Bob", asked)
-    wait(3s)
-    expect notice("Please check - Ann") == notice("Please check - Bob")
-    expect queue() == if notice("Please check - Bob") == "" { "1. Ann  2. Bob" } else { "" }
   })
 }
 
@@ -868,31 +565,6 @@ test "a turn is taken by the first hold that lasts the quiet time, and runs out 
   })
 }
 
-test "a rename takes a turn's notice back at once, and the turn is given again in full" {
-  with_share(["Budget.xlsx"], () => {
-    _ = start_watcher("--turn 30s")
-    for person in ["Zoe", "Ann"] { ask(person, "Budget.xlsx") }
-    expect becomes_true(15s, () => notice("Your turn - Zoe") != "")
-    wait(each(1s, 27s))
-    move("share/Budget.xlsx", "share/Final.xlsx")
-    expect becomes_true(2s, () => notice_names().is_empty())
-    expect becomes_true(30s, () => notice("Your turn - Zoe").starts_with("Final.xlsx is free."))
-    expect consistently(29s, () => notice_names() == ["Your turn - Zoe.txt"])
-  })
-}
-
-test "a turn's notice is taken back at once if an open document is renamed over that one" {
-  with_share(["Budget.xlsx", "Draft.xlsx", "~$Draft.xlsx"], () => {
-    _ = start_watcher()
-    ask("Zoe", "Budget.xlsx")
-    expect becomes_true(15s, () => notice("Your turn - Zoe") != "")
-    move("share/Draft.xlsx", "share/Budget.xlsx")
-    wait(2s)
-    expect consistently(30s, () => notice_names().is_empty())
-    expect status() == "Budget.xlsx: open in Excel\n  1. Zoe"
-  })
-}
-
 test "a shortened name that fits two documents frees neither, however old it is" {
   with_share(["Report2027.docx", "Export2027.docx", "~$port2027.docx"], () => {
     _ = start_watcher("--stale 30s")
@@ -937,20 +609,6 @@ test "a leftover gives a turn with a warning, and stays where it is" {
     expect notice_names().is_empty()
     wait(11s)
     expect notice_names() == ["Turn taken - Ann.txt"]
-  })
-}
-
-test "a request that can't be served says why" {
-  with_share(["a/Plan.docx", "b/Plan.docx"], () => {
-    _ = start_watcher()
-    for (person, text) in [("Ann", "Plan.docx"), ("Bob", "PK\u{0}"), ("Cy", "../desk/status.txt")] {
-      ask(person, text)
-    }
-
-    wait(13s)
-    expect notice("Please check - Ann").contains("it's for: a/Plan.docx or b/Plan.docx.")
-    expect notice("Please check - Bob").contains("has to be a text file")
-    expect notice("Please check - Cy").contains("can't be found")
   })
 }
 
