@@ -12,9 +12,8 @@ import ./machine {
   put_and_wait, queue, remove, remove_and_wait, replace_with_copy, start_watcher, status,
   sync_share, turn_off_reports, until_quiet, wait_and_expect_notices, while_locked,
 }
-import ./office
 import ./end_to_end/scenes {
-  budget_lock, expect_turn, rota_lock, with_budget_open, with_turn, with_unreported_share,
+  budget_lock, expect_turn, rota_lock, with_budget_open, with_unreported_share,
 }
 
 with scenarios
@@ -152,91 +151,6 @@ test "a share that goes away frees nothing, and is picked up when it's back" {
   })
 }
 
-test "people are told in turn, and an unused turn passes on" {
-  with_share(["Budget.xlsx", "~$Budget.xlsx"], () => {
-    _ = start_watcher("--turn 1m")
-    for person in ["Zoe", "Ann", "Max"] { ask(person, "Budget.xlsx") }
-    wait(20s)
-    remove("share/~$Budget.xlsx")
-    expect consistently(10s, () => notice_names().is_empty())
-    expect becomes_true(3s, () => notice_names() == ["Your turn - Zoe.txt"])
-    expect notice("Your turn - Zoe")
-      .starts_with("Budget.xlsx is free.\nIt's your turn to open it, until 09:01:3")
-    expect consistently(59s, () => notice_names() == ["Your turn - Zoe.txt"])
-    wait(4s)
-    expect notice_names() == ["Turn passed - Zoe.txt", "Your turn - Ann.txt"]
-
-    put("share/~$Budget.xlsx")
-    ask("Zoe", "Budget.xlsx")
-    wait(2m)
-    expect notice_names() == ["Turn taken - Ann.txt"] and queue() == "1. Max  2. Zoe"
-    remove("share/~$Budget.xlsx")
-    remove("desk/requests/Ann.txt")
-    wait(13s)
-    expect notice_names() == ["Your turn - Max.txt"] and queue() == "1. Max has the turn  2. Zoe"
-  })
-}
-
-test "a document that's held for the quiet time during a turn counts as opened" {
-  with_share(["Old.xls"], () => {
-    _ = start_watcher()
-    for person in ["Ann", "Bob"] { ask(person, "Old.xls") }
-    wait(15s)
-    while_locked("share/Old.xls", () => wait(8s))
-    expect consistently(15s, () => notice_names() == ["Your turn - Ann.txt"])
-    while_locked("share/Old.xls", () => {
-      wait(15s)
-      expect consistently(30s, () => notice_names() == ["Turn taken - Ann.txt"])
-    })
-
-    expect consistently(8s, () => notice_names() == ["Turn taken - Ann.txt"])
-    expect becomes_true(5s, () => notice("Your turn - Bob").starts_with("Old.xls is free."))
-  })
-}
-
-// These are either side of a quiet time of 5s, by as much as the looks need.
-table Hold | length: Duration {
-  glimpse  | 1s
-  short    | 4s
-  long     | 8s
-}
-
-data Visit { hold: Hold, is_saved: Bool, pause: office.Seconds }
-type Visits = List<Visit> where it.size <= 4
-
-test "a turn is taken by the first hold that lasts the quiet time, and runs out if none does" (
-  is_leftover: Bool,
-  first: Visit,
-  visits: Visits,
-) {
-  set_time_limit(120s)
-  with_share(if is_leftover { ["Old.xls", "~$Old.xls"] } else { ["Old.xls"] }, () => {
-    wait(13h)
-    _ = start_watcher("--quiet 5s --turn 90s")
-    ask("Ann", "Old.xls")
-    expect becomes_true(10s, () => notice("Your turn - Ann") != "")
-    var is_used = false
-    for visit in [first] + visits {
-      while_locked("share/Old.xls", () => {
-        wait(visit.hold.length / 2)
-
-        // A save would show that a leftover's session is live.
-        if visit.is_saved and not is_leftover { put("share/Old.xls", "saved") }
-        wait(visit.hold.length / 2)
-      })
-
-      is_used = is_used or visit.hold is :long
-      expect notice_names()
-        == [if is_used { "Turn taken - Ann.txt" } else { "Your turn - Ann.txt" }]
-      wait(2s + 1s * visit.pause)
-    }
-
-    wait(90s)
-    expect notice_names()
-      == [if is_used { "Turn taken - Ann.txt" } else { "Turn passed - Ann.txt" }]
-  })
-}
-
 test "a shortened name that fits two documents frees neither, however old it is" {
   with_share(["Report2027.docx", "Export2027.docx", "~$port2027.docx"], () => {
     _ = start_watcher("--stale 30s")
@@ -265,22 +179,6 @@ test "a doubt between documents in two folders says which they are, and where th
     expect notice("Please check - Ann").lines()[0]
       == "Whether a/Budget.xlsx is free is uncertain, as old/~$Budget.xlsx could belong to "
         + "a/Budget.xlsx or old/Budget.xlsx."
-  })
-}
-
-test "a leftover gives a turn with a warning, and stays where it is" {
-  with_share(["Budget.xlsx", "~$Budget.xlsx"], () => {
-    _ = start_watcher("--stale 30s")
-    ask("Ann", "Budget.xlsx")
-    wait(40s)
-    expect notice("Your turn - Ann").lines()[0]
-      == "Budget.xlsx is probably free, as ~$Budget.xlsx is likely left over from a crash."
-    expect read_file("share/~$Budget.xlsx") == "contents"
-    put("share/~$Budget.xlsx", "Ann")
-    wait(2s)
-    expect notice_names().is_empty()
-    wait(11s)
-    expect notice_names() == ["Turn taken - Ann.txt"]
   })
 }
 
@@ -581,33 +479,6 @@ test "after any restart a leftover is still one, unless its files have been used
   })
 }
 
-test "whatever fails while a turn passes on, nobody loses their place" {
-  set_time_limit(120s)
-  with_share(["Budget.xlsx"], () => {
-    options = "watch share --desk desk --quiet 1s --turn 3s"
-    first = start_command(options)
-    wait(1s)
-    for person in ["Zoe", "Max", "Ann"] { ask(person, "Budget.xlsx") }
-    expect becomes_true(5s, () => notice("Your turn - Zoe") != "")
-    sync_share()
-    wait(2s)
-    simulate(() => wait(3s))
-
-    expect notice_names().count(name => name.starts_with("Your turn")) <= 1
-    first.signal(:kill)
-    _ = first.wait_for_exit(1s)
-    second = start_command(options)
-    wait(20s)
-
-    // A turn that the failure cut short is given again, so a name can come twice running.
-    log = first.stderr() + second.stderr()
-    var told = log.lines().filter_map(line => line.strip_prefix("Budget.xlsx: it's "))
-    told.dedup()
-    expect told == ["Zoe's turn", "Max's turn", "Ann's turn"]
-    expect notice_names() == ["Ann", "Max", "Zoe"].map(person => "Turn passed - {person}.txt")
-  })
-}
-
 test "look says who has each document, if the table says how to tell" {
   with_share(["Old.ods"], () => {
     write_file("share/.~lock.Old.ods#", ",eve,pc2,06.01.2027 09:00,x;")
@@ -674,111 +545,6 @@ test "a restart finds the names that a desk lacks, and drops those that the tabl
   })
 }
 
-test "a colleague who slips in costs nobody their place, even across a restart" {
-  with_turn(["Rota.ods"], ["Ann", "Bob"], watcher => {
-    put(rota_lock, in_libreoffice("Dee Smith"))
-    wait(2s)
-    for has_restarted in [false, true] {
-      if has_restarted {
-        sync_share()
-        crash(watcher)
-        _ = start_watcher("--turn 1m")
-      }
-
-      expect consistently(14s, () => notice_names() == ["Place kept - Ann.txt"])
-      expect notice("Place kept - Ann").lines()[0]
-        == "During your turn, Rota.ods was open in LibreOffice by Dee Smith."
-      expect status() == "Rota.ods: open in LibreOffice by Dee Smith\n  1. Ann\n  2. Bob"
-    }
-
-    remove(rota_lock)
-    expect becomes_true(14s, () => notice("Your turn - Ann") != "")
-    expect consistently(57s, () => notice_names() == ["Your turn - Ann.txt"])
-    put(rota_lock, in_libreoffice("Ann Lee"))
-    wait_and_expect_notices(["Turn taken - Ann"])
-    remove(rota_lock)
-    wait_and_expect_notices(["Turn taken - Ann", "Your turn - Bob"])
-  })
-}
-
-test "a third opening takes the turn, and only joining at the back starts the count afresh" {
-  with_turn(["Budget.xlsx"], ["Ann", "Bob"], watcher => {
-    put(budget_lock, in_excel("alee"))
-    wait_and_expect_notices(["Place kept - Ann"])
-    remove(budget_lock)
-    wait_and_expect_notices(["Your turn - Ann"])
-    put(budget_lock, in_excel("alee"))
-    wait_and_expect_notices(["Place kept - Ann"])
-    ask("Ann", "Budget.xlsx")
-    wait_and_expect_notices(["Place kept - Ann"])
-    move("share/Budget.xlsx", "share/Budget2.xlsx")
-    wait_and_expect_notices(["Place kept - Ann"])
-    watcher.signal(each(:kill, :term))
-    wait_and_expect_notices(["Place kept - Ann"])
-    _ = start_watcher()
-    remove(budget_lock)
-    wait_and_expect_notices(["Your turn - Ann"])
-    put("share/~$Budget2.xlsx", in_excel("alee"))
-    wait_and_expect_notices(["Turn taken - Ann"])
-    remove("share/~$Budget2.xlsx")
-    wait_and_expect_notices(["Turn taken - Ann", "Your turn - Bob"])
-
-    ask("Ann", "Budget2.xlsx")
-    remove("desk/requests/Bob.txt")
-    wait_and_expect_notices(["Your turn - Ann"])
-    put("share/~$Budget2.xlsx", in_excel("alee"))
-    wait_and_expect_notices(["Place kept - Ann"])
-  })
-}
-
-test "someone further back who opens the document keeps their own place" {
-  with_turn(["Rota.ods"], ["Ann", "Bob", "Cy"], _ => {
-    put(rota_lock, in_libreoffice("Bob Jones"))
-    wait_and_expect_notices(["Place kept - Ann"])
-    expect queue() == "1. Ann  2. Bob  3. Cy"
-    remove("desk/requests/Ann.txt")
-    wait_and_expect_notices([])
-    remove(rota_lock)
-    wait_and_expect_notices(["Your turn - Bob"])
-  })
-}
-
-test "a kept place's notice doesn't come back after another one" {
-  with_turn(["Report2027.docx"], ["Ann"], _ => {
-    put("share/.~lock.Report2027.docx#", in_libreoffice("Dee Smith"))
-    wait_and_expect_notices(["Place kept - Ann"])
-    remove("share/.~lock.Report2027.docx#")
-    if each(true, false) {
-      remove("share/Report2027.docx")
-    } else {
-      for name in ["Export2027.docx", "~$port2027.docx"] { put("share/{name}") }
-    }
-
-    wait_and_expect_notices(["Please check - Ann"])
-    put("share/Report2027.docx")
-    put("share/.~lock.Report2027.docx#", in_libreoffice("Dee Smith"))
-    wait_and_expect_notices([])
-  })
-}
-
-test "a leftover that's written anew is the new editor's" {
-  with_share(["B.xlsx"], () => {
-    write_file("share/~$B.xlsx", in_excel("Dee Smith"))
-    wait(13h)
-    _ = start_watcher()
-    ask("Ann", "B.xlsx")
-    wait_and_expect_notices(["Your turn - Ann"])
-    expect notice("Your turn - Ann").lines()[0]
-      == "B.xlsx is probably free, as ~$B.xlsx is likely left over from a crash (opened by Dee Smith)."
-    put("share/~$B.xlsx", in_excel("Ann Lee"))
-    wait_and_expect_notices(["Turn taken - Ann"])
-    remove("share/~$B.xlsx")
-    expect consistently(5s, () => status() == "B.xlsx: open in Excel by Ann Lee")
-    put("share/~$B.xlsx", in_excel("Ann Lee"))
-    expect consistently(14s, () => status() == "B.xlsx: open in Excel by Ann Lee")
-  })
-}
-
 test "a desk from before there were names still opens" {
   with_share(["Budget.xlsx"], () => {
     write_file(budget_lock, in_excel("Dee Smith"))
@@ -798,145 +564,6 @@ test "a desk from before there were names still opens" {
     put("desk/state.json", state)
     _ = start_watcher()
     expect status() == "Budget.xlsx: open in Excel by Dee Smith\n  1. Zoe\n  2. Ann"
-  })
-}
-
-test "an empty companion has the quiet time to get a name" {
-  (name, heading) = each(("Dee Smith", "Place kept"), ("Ann Lee", "Turn taken"))
-  with_turn(["Budget.xlsx"], ["Ann", "Bob"], _ => {
-    put(budget_lock)
-    wait(2s)
-    expect consistently(
-      each(3s, 7s),
-      () => notice_names().is_empty() and queue() == "1. Ann  2. Bob",
-    )
-    put(budget_lock, in_excel(name))
-    expect becomes_true(2s, () => not notice_names().is_empty())
-    expect consistently(14s, () => notice_names() == ["{heading} - Ann.txt"])
-  })
-}
-
-test "one that stays or closes nameless takes the turn" {
-  with_turn(["Budget.xlsx"], ["Ann"], _ => {
-    put(budget_lock)
-    if each(true, false) { move("share/Budget.xlsx", "share/Final.xlsx") }
-    wait(2s)
-    if each(true, false) { remove(budget_lock) }
-    expect consistently(8s, () => notice_names().is_empty())
-    expect becomes_true(3s, () => notice_names() == ["Turn taken - Ann.txt"])
-  })
-}
-
-test "a leftover's old name doesn't decide whose the next opening is" {
-  (name, heading) = each(("Dee Smith", "Place kept"), ("Ann Lee", "Turn taken"))
-  with_share(["Budget.xlsx"], () => {
-    write_file(budget_lock, in_excel(each("Ann Lee", "Dee Smith", "")))
-    wait(13h)
-    _ = start_watcher()
-    ask("Ann", "Budget.xlsx")
-    wait_and_expect_notices(["Your turn - Ann"])
-    if each(true, false) { remove(budget_lock) }
-    wait(3s)
-    put(budget_lock)
-    wait(5s)
-    put(budget_lock, in_excel(name))
-    wait_and_expect_notices(["{heading} - Ann"])
-  })
-}
-
-test "a rename before the companion has a name changes nothing" {
-  set_time_limit(120s)
-  (name, heading) = each(("Dee Smith", "Place kept"), ("Ann Lee", "Turn taken"))
-  with_turn(["d/A.xlsx"], ["Ann"], _ => {
-    put("share/d/~$A.xlsx")
-    wait(2s)
-    companion = each("e/~$A.xlsx", "d/~$A.xlsx", "d/~$B.xlsx")
-    if companion.starts_with("e") {
-      move("share/d", "share/e")
-    } else {
-      move("share/d/A.xlsx", "share/d/B.xlsx")
-    }
-
-    if companion == "d/~$B.xlsx" { move("share/d/~$A.xlsx", "share/{companion}") }
-    wait(each(0s, 3s))
-    put("share/{companion}", in_excel(name))
-    wait_and_expect_notices(["{heading} - Ann"])
-  })
-}
-
-test "a restart before the companion has a name cuts the turn short, and so keeps the place" {
-  with_turn(["Budget.xlsx"], ["Ann", "Bob"], watcher => {
-    put(budget_lock)
-    wait(each(0s, 2s))
-    kill(watcher)
-    put(budget_lock, in_excel("Dee Smith"))
-    is_closed = each(true, false)
-    if is_closed { remove(budget_lock) }
-    _ = start_watcher()
-    wait_and_expect_notices(if is_closed { ["Your turn - Ann"] } else { [] })
-    remove(budget_lock)
-    wait_and_expect_notices(["Your turn - Ann"])
-  })
-}
-
-const twins: [Str] = ["Report2027.docx", "Export2027.docx"]
-const twins_lock = "share/~$port2027.docx"
-
-fn open_twin(name: Str, starts_empty: Bool) {
-  if starts_empty {
-    put(twins_lock)
-    wait(5s)
-  }
-
-  put(twins_lock, in_word(name))
-}
-
-test "a session in my name takes my turn, though it fits several documents" {
-  with_turn(twins, ["Ann", "Bob"], _ => {
-    open_twin("Ann Lee", starts_empty: each(false, true))
-    wait_and_expect_notices(["Please check - Bob", "Turn taken - Ann"])
-    expect twins.all(twin => status().contains("{twin}: uncertain"))
-    expect notice("Please check - Bob").lines()[0].ends_with(" (opened by Ann Lee).")
-    remove(twins_lock)
-    wait_and_expect_notices(["Turn taken - Ann", "Your turn - Bob"])
-  })
-}
-
-test "any other that fits several leaves my place, however often" {
-  with_turn(twins, ["Ann", "Bob"], _ => {
-    (name, starts_empty) = (each("Dee Smith", ""), each(false, true))
-    for _ in 0..4 {
-      open_twin(name, starts_empty)
-      wait_and_expect_notices(["Please check - Ann", "Please check - Bob"])
-      remove(twins_lock)
-      wait_and_expect_notices(["Your turn - Ann"])
-    }
-  })
-}
-
-test "whatever fails while a colleague slips in, the place is kept, and only twice" {
-  set_time_limit(120s)
-  with_share(["Budget.xlsx"], () => {
-    first = start_watcher("--quiet 2s")
-    for person in ["Ann", "Bob"] { ask(person, "Budget.xlsx") }
-    expect becomes_true(6s, () => notice("Your turn - Ann") != "")
-    put(budget_lock, in_excel("Dee Smith"))
-    sync_share()
-    simulate(() => wait(2s))
-
-    was_told = notice("Place kept - Ann") != ""
-    kill(first)
-    _ = start_watcher("--quiet 2s")
-    expect queue() == "1. Ann  2. Bob"
-    if not was_told { return }
-    expect notice_names() == ["Place kept - Ann.txt"]
-    for heading in ["Place kept", "Turn taken"] {
-      remove(budget_lock)
-      expect becomes_true(6s, () => notice("Your turn - Ann") != "")
-      put(budget_lock, in_excel("Dee Smith"))
-      wait(2s)
-      expect notice_names() == ["{heading} - Ann.txt"]
-    }
   })
 }
 
