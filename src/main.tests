@@ -99,3 +99,14 @@ test "look says who has each document, if the table says how to tell" {
     expect run_command("look share --habits own.csv").exit_code == 2
   })
 }
+
+test "look goes by the stale time that it's given, which can't be nothing" {
+  with_share(["B.xlsx"], () => {
+    write_file("share/~$B.xlsx", in_excel("Dee Smith"))
+    wait(2h)
+    expect run_command("look share").stdout == "B.xlsx: open in Excel by Dee Smith\n"
+    expect run_command("look share --stale 1h").stdout
+      == "B.xlsx: probably free, as ~$B.xlsx is likely left over from a crash (opened by Dee Smith)\n"
+    expect run_command("look share --stale 0s").exit_code == 2
+  })
+}

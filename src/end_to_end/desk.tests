@@ -5,9 +5,12 @@ import server/scenarios {
   CommandResult, becomes_true, main_host, read_file, run_command, set_disk_fault, start_command,
   wait, write_file,
 }
-import ../machine { ask, move, notice, notice_names, put, queue, remove, start_watcher, status }
+import ../machine {
+  ask, ask_and_wait, move, notice, notice_names, put, queue, remove, start_watcher, status,
+  until_quiet,
+}
 import ../main { with_share }
-import ./scenes { with_budget_open }
+import ./scenes { expect_turn, with_budget_open }
 
 with scenarios
 
@@ -49,6 +52,13 @@ test "the watcher won't start on a desk that's in use, or that holds the share" 
       == CommandResult { exit_code: 1, stderr: "whenfree: another watcher is using the desk\n" }
     expect run_command("watch share --desk {each("share", ".")}").exit_code == 2
     expect run_command("watch nowhere --desk other").exit_code == 1
+  })
+}
+
+test "the watcher refuses a quiet time of nothing, before it makes a desk" {
+  with_share(["B.xlsx"], () => {
+    expect run_command("watch share --desk desk --quiet 0s").exit_code == 2
+    expect not main_host().run_function(() => io.exists("desk"))
   })
 }
 
@@ -99,6 +109,17 @@ test "a link that's put in the desk's place isn't written through" {
     expect read_file("share/hr/status.txt") == "contents"
     expect main_host().run_function(() => io.list_names("share/hr")) == ["status.txt"]
     expect read_file("moved/notices/Your turn - Ann.txt") is not none
+  })
+}
+
+test "the desk's folders are made again if they're deleted" {
+  with_share(["B.xlsx"], () => {
+    _ = start_watcher()
+    for name in ["requests", "notices"] { remove("desk/{name}") }
+    wait(until_quiet)
+    expect main_host().run_function(() => io.exists("desk/requests") and io.exists("desk/notices"))
+    ask_and_wait("Ann", "B.xlsx")
+    expect_turn("Ann", "B.xlsx", "free")
   })
 }
 

@@ -146,3 +146,14 @@ test "a leftover that's deleted after a save names nobody, unless it was rewritt
     expect_turn("Ann", "B.csv", if is_rewritten { "free (last closed by Cy Roy)" } else { "free" })
   })
 }
+
+test "an editor who lets go, and whose companion goes within the crash time, has closed it" {
+  with_share(["B.xlsx"], () => {
+    _ = start_watcher()
+    while_locked("share/B.xlsx", () => put_and_wait("share/~$B.xlsx", in_excel("Dee Smith")))
+    wait(until_quiet)
+    remove_and_wait("share/~$B.xlsx")
+    ask_and_wait("Ann", "B.xlsx")
+    expect_turn("Ann", "B.xlsx", "free (last closed by Dee Smith)")
+  })
+}

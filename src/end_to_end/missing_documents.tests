@@ -6,6 +6,7 @@ import ../machine {
   wait_and_expect_notices,
 }
 import ../main { with_share }
+import ./scenes { expect_turn }
 
 with scenarios
 
@@ -154,6 +155,42 @@ test "a namesake that was there before my document went isn't taken for it" {
     wait(until_quiet)
     wait_and_expect_notices(["Please check - Ann"])
     expect notice("Please check - Ann").starts_with("Fin/Budget.xlsx can't be found.")
+  })
+}
+
+test "of two documents that appear while the watcher is down, mine is the one whose path I gave" {
+  with_share(["Fin/Budget.xlsx", "Fin/~$Budget.xlsx"], () => {
+    watcher = start_watcher()
+    ask_and_wait("Ann", `Fin\Budget.xlsx`)
+    remove_folder("share/Fin")
+    wait(until_quiet)
+    watcher.signal(:term)
+    expect watcher.wait_for_exit(1s) == 0
+    for folder in ["FIN", "Old/Fin"] { make_budget(folder) }
+    _ = start_watcher()
+
+    // The old path has to stay empty for the quiet time, and then the new one has to be quiet.
+    wait(until_quiet * 2)
+    expect_turn("Ann", "FIN/Budget.xlsx", "free")
+  })
+}
+
+test "when two documents appear at once, I move once just one is left, ahead of a later request" {
+  with_share(["Fin/Budget.xlsx", "Fin/~$Budget.xlsx"], () => {
+    for folder in ["A", "B"] { write_file("N/{folder}/Budget.xlsx", "contents") }
+    _ = start_watcher()
+    ask_and_wait("Ann", "Budget.xlsx")
+    remove_folder("share/Fin")
+    wait(until_quiet)
+    move_and_wait("N", "share/N")
+    ask_and_wait("Bob", `A\Budget.xlsx`)
+    expect_turn("Bob", "N/A/Budget.xlsx", "free")
+    expect notice("Please check - Ann").starts_with("Fin/Budget.xlsx can't be found.")
+
+    remove_folder("share/N/B")
+    wait(until_quiet)
+    wait_and_expect_notices(["Your turn - Ann"])
+    expect status() == "N/A/Budget.xlsx: free\n  1. Ann has the turn\n  2. Bob"
   })
 }
 

@@ -1,12 +1,14 @@
 // How requests are read, and the order in which they line up.
 import file_details
 import server/scenarios { main_host, wait }
+import ../companions { in_excel }
 import ../machine {
-  ask, make_folder, move, notice, put, queue, remove, start_watcher, status, until_quiet,
+  ask, ask_and_wait, make_folder, move, notice, put, queue, remove, start_watcher, status,
+  until_quiet, wait_and_expect_notices,
 }
 import ../main { with_share }
 import ../office
-import ./scenes { with_budget_open, with_unreported_share }
+import ./scenes { expect_turn, with_budget_open, with_turn, with_unreported_share }
 
 with scenarios
 
@@ -43,6 +45,16 @@ test "saving a request again keeps its place, and deleting it gives the place up
     ask("Zoe", "Budget.xlsx")
     wait(2s)
     expect queue() == "1. Max  2. Zoe"
+  })
+}
+
+test "new permissions on a finished request count as asking again" {
+  with_turn(["B.xlsx"], ["Ann", "Bob"], _ => {
+    put("share/~$B.xlsx", in_excel("Ann Lee"))
+    wait_and_expect_notices(["Turn taken - Ann"])
+    main_host().run_function(() => file_details.chmod("desk/requests/Ann.txt", 0o600))
+    wait_and_expect_notices([])
+    expect queue() == "1. Bob  2. Ann"
   })
 }
 
@@ -135,6 +147,18 @@ test "an editor's own files and an empty file aren't requests, and a link isn't 
     main_host().run_function(() => file_details.make_symlink("../status.txt", "desk/requests/Eve"))
     wait(2s)
     expect queue() == "" and status().contains("can't read the request Eve")
+  })
+}
+
+test "a request's name can have 240 bytes, and no more" {
+  with_share(["B.xlsx"], () => {
+    _ = start_watcher()
+    (too_long, longest) = ("a".repeat(241 - ".txt".size), "b".repeat(240 - ".txt".size))
+    ask_and_wait(too_long, "B.xlsx")
+    expect status().lines().any(line => line.starts_with("can't read the request"))
+    expect queue() == ""
+    ask_and_wait(longest, "B.xlsx")
+    expect_turn(longest, "B.xlsx", "free")
   })
 }
 

@@ -1,11 +1,14 @@
 // What the watcher still knows after it has been stopped or killed, or the power has failed.
+import file_details
+import io
+import system
 import server/scenarios {
-  becomes_true, consistently, power_loss, read_file, start_command, wait, write_file,
+  becomes_true, consistently, main_host, power_loss, read_file, start_command, wait, write_file,
 }
 import ../companions { in_excel }
 import ../machine {
   ask, crash, kill, move, notice, notice_names, put, queue, remove, replace_with_copy,
-  start_watcher, status, sync_share, while_locked,
+  start_watcher, status, sync_share, until_quiet, wait_and_expect_notices, while_locked,
 }
 import ../main { with_share }
 import ./scenes { budget_lock, with_budget_open }
@@ -192,5 +195,51 @@ test "a desk from before there were names still opens" {
     put("desk/state.json", state)
     _ = start_watcher()
     expect status() == "Budget.xlsx: open in Excel by Dee Smith\n  1. Zoe\n  2. Ann"
+  })
+}
+
+fn saved_stamp(path: Str) -> Text {
+  stat = main_host().run_function(() => io.stat(system.any_path(path))) else panic("it's there")
+  "\{\"inode\":{stat.inode},\"size\":{stat.size},\"modified\":\"{stat.modified}\"}"
+}
+
+fn saved_place(person: Str) -> Text {
+  path = system.any_path("desk/requests/{person}.txt")
+  dropped = main_host().run_function(() => file_details.metadata_of(io.open(path)).changed)
+  """
+    \{"request":\{"name":"{person}.txt","asked":"F/B.xlsx","dropped":"{dropped}"},
+    "document":"F/C.xlsx","times_kept":0}
+    """
+}
+
+// The desk is one that a real watcher wrote, with this machine's inodes and dates put in.
+test "a desk in the sixth saved layout keeps its line, and a session that's out of sight" {
+  with_share(["#recycle/F/C.xlsx"], () => {
+    write_file("share/#recycle/F/~$B.xlsx", in_excel("Dee Smith"))
+    for person in ["Zoe", "Ann", "Zoe"] {
+      write_file("desk/requests/{person}.txt", "F/B.xlsx")
+      wait(2s)
+    }
+
+    document = saved_stamp("share/#recycle/F/C.xlsx")
+    companion = saved_stamp("share/#recycle/F/~$B.xlsx")
+    folder = main_host().run_function(() => io.stat("share/#recycle/F")) else panic("it's there")
+    now = system.FileTime.of(Clock.now())
+    state = """
+      \{"places":[{saved_place("Zoe")},{saved_place("Ann")}],
+      "memory":\{"stamps":\{"F/C.xlsx":{document}},"sessions":[],"seen_at":\{"F/C.xlsx":"{now}"},
+      "has_looked":true,
+      "absences":[\{"companion":"F/~$B.xlsx","stamp":{companion},"folder_inode":{folder.inode},
+      "documents":[\{"path":"F/C.xlsx","stamp":{document},"seen_at":"{now}"}],"set_aside":[],
+      "searches":[],"was_leftover":false,"left_at":"{now}","is_all_away":true}]},
+      "sightings":\{"era":1,"lost_in":\{"F/C.xlsx":1},"by_ending":\{"f/b.xlsx":\{}}}}
+      """
+    write_file("desk/state.json", state)
+
+    _ = start_watcher()
+    wait(until_quiet)
+    move("share/#recycle/F", "share/F")
+    wait_and_expect_notices([])
+    expect status() == "F/C.xlsx: open in Excel by Dee Smith\n  1. Zoe\n  2. Ann"
   })
 }
