@@ -1,111 +1,37 @@
 import file_details
 import io
-import system { FakeDisk, FileTime }
+import system { FakeDisk }
 import tasks
 import ./companions { in_excel, in_libreoffice, in_word }
-import ./editors
-import ./tree { changed_at }
+import ./fake_share { in_share, remove_file, set_age, write_files }
+import ./rig { Rig, rig, rig_with_dee_editing }
 
 with Fs, Disk, FileInfo, FileControl = FakeDisk.new()
 
-// A tracker that looks at a share each second. It gets no news unless a test gives it some, as on a
-// network disk.
-type Rig {
-  tree: Tree,
-  tracker: Tracker,
-  closers: Closers = Closers.new(),
-  wanted: Set<Text>,
-  news: News = News.none(),
-  held: Set<Text> = Set(),
-  renames: List<Text> = [],
-}
-
-fn rig(wanted: [Text], memory: Memory = Memory {}) -> Rig {
-  patience = Patience { quiet: 3s, crash: 5s, stale: 1h }
-  tracker = Tracker.new(Habits.built_in(), patience, memory, Clock.now(), Clock.monotonic())
-  Rig { tree: Tree.new("share"), tracker, wanted: Set.of(wanted) }
-}
-
-fn put(paths: [Str], contents: [u8] = "") {
-  for path in paths {
-    io.make_folders("share")
-    Fs.write_file("share/{path}", contents)
-  }
-}
-
-fn remove(path: Str) { io.remove(in_share(path)) }
-fn in_share(path: Str) -> Path { system.any_path("share/{path}") }
-
-fn set_age(path: Str, age: Duration) {
-  time = FileTime.of(Clock.now() - age)
-  file_details.set_times(in_share(path), time, time)
-}
-
-// Returns a letter for how the document stands after each look.
-fn Rig.looks(edit self, count: Int, document: Str) -> Text {
-  var letters = ""
-  for _ in 0..count {
-    _ = tasks.sleep(1s)
-    @tree.refresh_all(Habits.built_in())
-    look = Look { began: Clock.monotonic(), ended: Clock.monotonic() }
-    news = replace(edit @news, News.none())
-    top = io.Folder.open_to_read("share")
-    events = @tracker.observe(
-      @tree,
-      news,
-      @wanted,
-      look,
-      path => @held.has(path),
-      path => changed_at(top, path),
-      path => editors.read_start(top, path),
-    )
-    for event in events {
-      :renamed(from, to) = event else continue
-      @renames.push("{from} -> {to}")
-      if @wanted.swap_remove(from) { @wanted.add(to) }
-    }
-
-    @closers.observe(@tracker, @tree, news, look)
-    @tree.forget_changes()
-    letters.add(match @tracker.standing(document) {
-      :free => "F"
-      :leftover(_) => "L"
-      :open(_) => "o"
-      :uncertain(_) => "?"
-      :busy => "b"
-      :held => "h"
-      :moving => "m"
-      :missing => "M"
-    })
-  }
-
-  letters
-}
-
 test "a document is free once it has been quiet, and not during a save" {
-  put(["a.xlsx"])
+  write_files(["a.xlsx"])
   var watch = rig(["a.xlsx"])
   expect watch.looks(4, "a.xlsx") == "bbbF"
-  put(["~$a.xlsx"])
+  write_files(["~$a.xlsx"])
   expect watch.looks(1, "a.xlsx") == "o"
-  for path in ["~$a.xlsx", "a.xlsx"] { remove(path) }
+  for path in ["~$a.xlsx", "a.xlsx"] { remove_file(path) }
   expect watch.looks(3, "a.xlsx") == "ooo"
-  put(["~$a.xlsx", "a.xlsx"], "saved")
+  write_files(["~$a.xlsx", "a.xlsx"], "saved")
   expect watch.looks(5, "a.xlsx") == "ooooo"
-  remove("~$a.xlsx")
+  remove_file("~$a.xlsx")
   expect watch.looks(4, "a.xlsx") == "oooF"
-  remove("a.xlsx")
+  remove_file("a.xlsx")
   expect watch.looks(4, "a.xlsx") == "mmmM"
 }
 
 test "whatever stirs a document starts the quiet time again" {
-  put(["d/a.xlsx"])
+  write_files(["d/a.xlsx"])
   var watch = rig(["d/a.xlsx"])
   expect watch.looks(3, "d/a.xlsx") == "bbb"
   match each(0..5) {
     0 => watch.news.touch("d/~$A.xlsx")
     1 => watch.news.note_gap()
-    2 => put(["d/a.xlsx"], "saved")
+    2 => write_files(["d/a.xlsx"], "saved")
     3 => { watch.held.add("d/a.xlsx") }
     else => Fs.denied = ["share/d"]
   }
@@ -117,28 +43,28 @@ test "whatever stirs a document starts the quiet time again" {
 }
 
 test "a shortened name stays uncertain while one of its documents is being saved" {
-  put(["Report2027.docx", "Export2027.docx", "~$port2027.docx"])
+  write_files(["Report2027.docx", "Export2027.docx", "~$port2027.docx"])
   var watch = rig(["Report2027.docx"])
   expect watch.looks(1, "Export2027.docx") == "?"
-  remove("Export2027.docx")
+  remove_file("Export2027.docx")
   expect watch.looks(2, "Report2027.docx") == "??"
-  remove("~$port2027.docx")
+  remove_file("~$port2027.docx")
   expect watch.looks(4, "Report2027.docx") == "???F"
 }
 
 test "old files are a leftover at the start, but an old date on a new companion isn't" {
-  put(["a.xlsx", "~$a.xlsx", "b.xlsx", "c.xlsx", "~$c.xlsx"])
+  write_files(["a.xlsx", "~$a.xlsx", "b.xlsx", "c.xlsx", "~$c.xlsx"])
   for path in ["a.xlsx", "~$a.xlsx", "b.xlsx", "~$c.xlsx"] { set_age(path, 2h) }
   var watch = rig([])
   expect watch.looks(4, "a.xlsx") == "bbbL"
   expect watch.looks(1, "c.xlsx") == "o"
-  put(["~$b.xlsx"])
+  write_files(["~$b.xlsx"])
   set_age("~$b.xlsx", 2h)
   expect watch.looks(5, "b.xlsx") == "ooooo"
 }
 
 test "a date far in the future doesn't put off a leftover for ever" {
-  put(["a.xlsx", "~$a.xlsx"])
+  write_files(["a.xlsx", "~$a.xlsx"])
   set_age("~$a.xlsx", -24h * 36500)
   var watch = rig([])
   expect watch.looks(1, "a.xlsx") == "o"
@@ -147,7 +73,7 @@ test "a date far in the future doesn't put off a leftover for ever" {
 }
 
 test "a program that dies with the document open leaves a leftover" {
-  put(["a.xlsx", "~$a.xlsx"])
+  write_files(["a.xlsx", "~$a.xlsx"])
   var watch = rig([])
   watch.held.add(each("a.xlsx", "~$a.xlsx"))
   expect watch.looks(4, "a.xlsx") == "oooo"
@@ -156,7 +82,7 @@ test "a program that dies with the document open leaves a leftover" {
 }
 
 test "it's still one if a look falls in the middle of its folder's rename" {
-  put(["d/a.xlsx", "d/~$a.xlsx"])
+  write_files(["d/a.xlsx", "d/~$a.xlsx"])
   var watch = rig([])
   watch.held.add("d/a.xlsx")
   _ = watch.looks(4, "d/a.xlsx")
@@ -168,33 +94,26 @@ test "it's still one if a look falls in the middle of its folder's rename" {
 }
 
 test "a document that nobody waits for is forgotten after its session" {
-  put(["a.xlsx", "~$a.xlsx", "~$gone.xlsx"])
+  write_files(["a.xlsx", "~$a.xlsx", "~$gone.xlsx"])
   var watch = rig([])
   expect watch.looks(1, "a.xlsx") == "o" and watch.tracker.strays() == ["~$gone.xlsx"]
-  remove("~$a.xlsx")
+  remove_file("~$a.xlsx")
   _ = watch.looks(4, "a.xlsx")
   expect watch.tracker.documents().is_empty()
 }
 
-fn Rig.rename(edit self, from: Str, to: Str, is_reported: Bool) {
-  io.rename(in_share(from), in_share(to))
-  if not is_reported { return }
-  @news.note_rename(from, to)
-  for path in [from, to] { @news.touch(path) }
-}
-
 test "a session follows its document to a new name, though the companion keeps the old one" {
-  put(["a.xlsx", "~$a.xlsx"])
+  write_files(["a.xlsx", "~$a.xlsx"])
   var watch = rig(["b.xlsx"])
   _ = watch.looks(1, "a.xlsx")
   watch.rename("a.xlsx", "b.xlsx", each(true, false))
   expect watch.looks(6, "b.xlsx") == "mmmooo" and watch.renames == ["a.xlsx -> b.xlsx"]
 
-  remove("~$a.xlsx")
+  remove_file("~$a.xlsx")
   expect watch.looks(2, "b.xlsx") == "oo"
-  put(["~$a.xlsx"], "again")
+  write_files(["~$a.xlsx"], "again")
   expect watch.looks(4, "b.xlsx") == "oooo"
-  remove("~$a.xlsx")
+  remove_file("~$a.xlsx")
   expect watch.looks(4, "b.xlsx") == "oooF"
 }
 
@@ -202,7 +121,7 @@ test "a session follows its document to any name that isn't marked as hidden or 
   mark = Char(u8(each(32..127)))
   name = each("{mark}b.xlsx", "b{mark}.xlsx")
   if mark == '/' or name is ".b.xlsx" | "~b.xlsx" { return }
-  put(["a.xlsx", "~$a.xlsx"])
+  write_files(["a.xlsx", "~$a.xlsx"])
   var watch = rig([name])
   _ = watch.looks(1, "a.xlsx")
   watch.rename("a.xlsx", name, true)
@@ -210,76 +129,76 @@ test "a session follows its document to any name that isn't marked as hidden or 
 }
 
 test "a document that's opened and renamed between two looks is still open" {
-  put(["a.xlsx"])
+  write_files(["a.xlsx"])
   var watch = rig(["a.xlsx"])
   _ = watch.looks(4, "a.xlsx")
-  put(["~$a.xlsx"])
+  write_files(["~$a.xlsx"])
   watch.rename("a.xlsx", "b.xlsx", each(true, false))
   expect watch.looks(6, "b.xlsx") == "bbbooo"
 }
 
 test "a reported rename is followed through a save and a second rename" {
-  put(["a.xlsx"])
+  write_files(["a.xlsx"])
   var watch = rig(["a.xlsx"])
   _ = watch.looks(1, "a.xlsx")
   watch.rename("a.xlsx", "b.xlsx", true)
   watch.rename("b.xlsx", "b.tmp", true)
-  put(["b.xlsx"], "saved")
+  write_files(["b.xlsx"], "saved")
   watch.rename("b.xlsx", "c.xlsx", true)
   expect watch.looks(7, "c.xlsx") == "bbbbbbF" and watch.renames == ["a.xlsx -> c.xlsx"]
 }
 
 test "a reported rename is followed through a save and a rename of its old folder" {
-  put(["d/a.xlsx", "d/~$a.xlsx", "other/x"])
+  write_files(["d/a.xlsx", "d/~$a.xlsx", "other/x"])
   var watch = rig([])
   _ = watch.looks(1, "d/a.xlsx")
   (first, last) = each(("d/b.xlsx", "e/b.xlsx"), ("other/b.xlsx", "other/b.xlsx"))
   watch.rename("d/a.xlsx", first, true)
-  put([first], "saved")
+  write_files([first], "saved")
   watch.rename("d", "e", true)
   expect watch.looks(6, last) == "bbbooo"
 }
 
 test "a save isn't taken for a rename because its folder is renamed too" {
-  put(["d/a.xlsx"])
+  write_files(["d/a.xlsx"])
   var watch = rig(["d/a.xlsx"])
   _ = watch.looks(1, "d/a.xlsx")
   watch.rename("d/a.xlsx", "d/Copy of a.xlsx", true)
-  put(["d/a.xlsx"], "saved")
+  write_files(["d/a.xlsx"], "saved")
   watch.rename("d", "e", true)
   _ = watch.looks(6, "e/a.xlsx")
   expect watch.renames == ["d/a.xlsx -> e/a.xlsx"]
 }
 
 test "a save that renames the old version away isn't a rename, however slow it is" {
-  put(["a.xlsx", "~$a.xlsx"])
+  write_files(["a.xlsx", "~$a.xlsx"])
   var watch = rig(["a.xlsx"])
   _ = watch.looks(1, "a.xlsx")
   (backup, looks) = each(("Copy of a.xlsx", 3), ("1F2E.tmp", 9), ("a.xlsx~", 9))
   watch.rename("a.xlsx", backup, each(true, false))
   expect watch.looks(looks, "a.xlsx") == "o".repeat(looks)
-  put(["a.xlsx"], "saved")
+  write_files(["a.xlsx"], "saved")
   expect watch.looks(5, "a.xlsx") == "ooooo" and watch.renames.is_empty()
 }
 
 test "however a save respells a name, it's still one document, and open" {
   (before, after) =
     each(("Plan.xlsx", "plan.xlsx"), ("a.XLSX", "a.xlsx"), ("\u{e9}.ods", "e\u{301}.ods"))
-  put([before, "~${before}"])
+  write_files([before, "~${before}"])
   var watch = rig([copy before])
   _ = watch.looks(1, before)
   (aside, is_reported) = (each("1F2E.tmp", "1F2E3D4C"), each(true, false))
   watch.rename(before, aside, is_reported)
   _ = watch.looks(each(0, 2), before)
-  put([after], "saved")
-  remove(aside)
+  write_files([after], "saved")
+  remove_file(aside)
   expect watch.looks(6, after) == "oooooo" and watch.renames == ["{before} -> {after}"]
-  remove("~${before}")
+  remove_file("~${before}")
   expect watch.looks(4, after) == "oooF"
 }
 
 test "a document and its companion that are renamed together are one session" {
-  put(["a.xlsx", "~$a.xlsx"])
+  write_files(["a.xlsx", "~$a.xlsx"])
   var watch = rig(["a.xlsx"])
   _ = watch.looks(1, "a.xlsx")
   is_reported = each(true, false)
@@ -289,16 +208,16 @@ test "a document and its companion that are renamed together are one session" {
 }
 
 test "Save As frees the document that's left behind" {
-  put(["a.txt", ".a.txt.swp"])
+  write_files(["a.txt", ".a.txt.swp"])
   var watch = rig(["a.txt"])
   _ = watch.looks(1, "a.txt")
-  put(["b.txt"])
+  write_files(["b.txt"])
   watch.rename(".a.txt.swp", ".b.txt.swp", true)
   expect watch.looks(4, "a.txt") == "oooF" and watch.looks(1, "b.txt") == "o"
 }
 
 test "so does Save As to another folder, under the same name" {
-  put(["a.txt", ".a.txt.swp", "d/a.txt"])
+  write_files(["a.txt", ".a.txt.swp", "d/a.txt"])
   var watch = rig(["a.txt"])
   _ = watch.looks(1, "a.txt")
   watch.rename(".a.txt.swp", "d/.a.txt.swp", each(true, false))
@@ -307,7 +226,7 @@ test "so does Save As to another folder, under the same name" {
 
 test "a companion that's put in a recycle bin has gone" {
   bin = each(".recycle", "Trash")  // Only the first is left out of the share.
-  put(["a.xlsx", "~$a.xlsx", "{bin}/other"])
+  write_files(["a.xlsx", "~$a.xlsx", "{bin}/other"])
   var watch = rig(["a.xlsx"])
   _ = watch.looks(1, "a.xlsx")
   if each(true, false) { watch = rig(["a.xlsx"], watch.tracker.memory()) }
@@ -316,7 +235,7 @@ test "a companion that's put in a recycle bin has gone" {
 }
 
 test "a companion that's moved along with its renamed document still holds it" {
-  put(["a.xlsx", "~$a.xlsx", "d/other"])
+  write_files(["a.xlsx", "~$a.xlsx", "d/other"])
   var watch = rig(["d/b.xlsx"])
   _ = watch.looks(1, "a.xlsx")
   is_reported = each(true, false)
@@ -328,19 +247,19 @@ test "a companion that's moved along with its renamed document still holds it" {
 }
 
 test "a companion whose folder is renamed still holds a document that has gone elsewhere" {
-  put(["d/a.xlsx", "d/~$a.xlsx"])
+  write_files(["d/a.xlsx", "d/~$a.xlsx"])
   var watch = rig(["b.xlsx"])
   _ = watch.looks(1, "d/a.xlsx")
   watch.rename("d/a.xlsx", "b.xlsx", true)
   _ = watch.looks(5, "b.xlsx")
   if each(true, false) { watch = rig(["b.xlsx"], watch.tracker.memory()) }
   watch.rename("d", "e", each(true, false))
-  if each(true, false) { put(["d/other"]) }
+  if each(true, false) { write_files(["d/other"]) }
   expect watch.looks(9, "b.xlsx") == "ooooooooo"
 }
 
 test "a renamed folder keeps its sessions, their documents and their ages" {
-  put(["d/a.xlsx", "d/~$a.xlsx", "d/old.xlsx", "d/~$old.xlsx"])
+  write_files(["d/a.xlsx", "d/~$a.xlsx", "d/old.xlsx", "d/~$old.xlsx"])
   for path in ["d/old.xlsx", "d/~$old.xlsx"] { set_age(path, 2h) }
   var watch = rig([])
   _ = watch.looks(1, "d/a.xlsx")
@@ -354,117 +273,117 @@ test "a renamed folder keeps its sessions, their documents and their ages" {
 }
 
 test "a rename is followed even if a save hides the new name when it's due to settle" {
-  put(["a.xlsx", "~$a.xlsx"])
+  write_files(["a.xlsx", "~$a.xlsx"])
   var watch = rig(["b.xlsx"])
   _ = watch.looks(1, "a.xlsx")
   watch.rename("a.xlsx", "b.xlsx", true)
   _ = watch.looks(3, "b.xlsx")
-  remove("b.xlsx")
+  remove_file("b.xlsx")
   _ = watch.looks(1, "b.xlsx")
-  put(["b.xlsx"], "saved")
+  write_files(["b.xlsx"], "saved")
   expect watch.looks(6, "b.xlsx") == "oooooo"
 }
 
 test "the next run dates a session by its files, though they changed while it was down" {
-  put(["a.xlsx", "~$a.xlsx"])
+  write_files(["a.xlsx", "~$a.xlsx"])
   var first = rig([])
   _ = first.looks(1, "a.xlsx")
-  put(["a.xlsx", "~$a.xlsx"], "saved")
+  write_files(["a.xlsx", "~$a.xlsx"], "saved")
   _ = tasks.sleep(2h)
   var second = rig([], first.tracker.memory())
   expect second.looks(4, "a.xlsx") == "bbbL"
 }
 
 test "a companion that's made afresh as its folder moves stays with its renamed document" {
-  put(["d/a.xlsx"])
+  write_files(["d/a.xlsx"])
   was_seen_open = each(true, false)
-  if was_seen_open { put(["d/~$a.xlsx"]) }
+  if was_seen_open { write_files(["d/~$a.xlsx"]) }
   var watch = rig(["d/a.xlsx", "e/b.xlsx"])
   _ = watch.looks(1, "d/a.xlsx")
   is_reported = each(true, false)
   watch.rename("d/a.xlsx", "d/b.xlsx", is_reported)
   if was_seen_open { _ = watch.looks(each(0, 1, 5), "d/b.xlsx") }
-  put(["d/~$a.xlsx"], "again")
+  write_files(["d/~$a.xlsx"], "again")
   watch.rename("d", "e", is_reported)
   expect watch.looks(12, "e/b.xlsx").trim_start_chars("m").trim_chars("o") == ""
   expect watch.looks(1, "e/b.xlsx") == "o"
 }
 
 test "a rename pairs a companion with a document that was never seen beside it" {
-  put(["d/a.xlsx"])
+  write_files(["d/a.xlsx"])
   folder = each("d", "e")
   var watch = rig(["{folder}/b.xlsx"])
   _ = watch.looks(1, "d/a.xlsx")
-  put(["d/~$a.xlsx"])
+  write_files(["d/~$a.xlsx"])
   watch.rename("d/a.xlsx", "d/b.xlsx", each(true, false))
   if folder == "e" { watch.rename("d", "e", each(true, false)) }
   expect watch.looks(6, "{folder}/b.xlsx") == "mmmooo"
 }
 
 test "so it does if a save hides the companion at the first look" {
-  put(["a.xlsx"])
+  write_files(["a.xlsx"])
   var watch = rig(["b.xlsx"])
   _ = watch.looks(1, "a.xlsx")
   watch.news.touch("~$a.xlsx")
   watch.rename("a.xlsx", "b.xlsx", true)
   _ = watch.looks(1, "b.xlsx")
-  put(["~$a.xlsx"])
+  write_files(["~$a.xlsx"])
   expect watch.looks(6, "b.xlsx") == "mmoooo"
 }
 
 test "a save revives a leftover, unless another session explains it" {
-  put(["a.xlsx", "~$a.xlsx"])
+  write_files(["a.xlsx", "~$a.xlsx"])
   for path in ["a.xlsx", "~$a.xlsx"] { set_age(path, 2h) }
   var watch = rig([])
   expect watch.looks(4, "a.xlsx") == "bbbL"
-  put([".~lock.a.xlsx#", "a.xlsx"], "saved")
+  write_files([".~lock.a.xlsx#", "a.xlsx"], "saved")
   expect watch.looks(1, "a.xlsx") == "o"
-  remove(".~lock.a.xlsx#")
+  remove_file(".~lock.a.xlsx#")
   expect watch.looks(4, "a.xlsx") == "oooL"
-  put(["a.xlsx"], "saved again")
+  write_files(["a.xlsx"], "saved again")
   expect watch.looks(5, "a.xlsx") == "ooooo"
 }
 
 test "a renamed document isn't free while it's edited, though a new file soon takes its name" {
-  put(["a.xlsx", "~$a.xlsx"])
+  write_files(["a.xlsx", "~$a.xlsx"])
   var watch = rig(["a.xlsx", "b.xlsx"])
   _ = watch.looks(1, "a.xlsx")
   is_reported = each(true, false)
   watch.rename("a.xlsx", "b.xlsx", is_reported)
   _ = watch.looks(each(0, 2), "a.xlsx")
-  put(["a.xlsx"], "new")
+  write_files(["a.xlsx"], "new")
   expect watch.looks(6, "b.xlsx") == "??????" and watch.looks(1, "a.xlsx") == "o"
 
   if each(true, false) { watch = rig(["c.xlsx"], watch.tracker.memory()) }
   watch.rename("b.xlsx", "c.xlsx", is_reported)
   _ = watch.looks(4, "c.xlsx")
   expect watch.looks(6, "c.xlsx") == "??????"
-  remove("~$a.xlsx")
+  remove_file("~$a.xlsx")
   expect watch.looks(4, "c.xlsx") == "???F"
 }
 
 test "nor is it if that happens while the watcher is down" {
-  put(["a.xlsx", "~$a.xlsx"])
+  write_files(["a.xlsx", "~$a.xlsx"])
   var first = rig([])
   _ = first.looks(1, "a.xlsx")
   first.rename("a.xlsx", "b.xlsx", false)
-  put(["a.xlsx"], "new")
+  write_files(["a.xlsx"], "new")
   var second = rig(["b.xlsx"], first.tracker.memory())
   expect second.looks(6, "b.xlsx") == "??????"
 }
 
 test "a temporary name that a save gives the old version is soon forgotten" {
-  put(["a.xlsx", "~$a.xlsx"])
+  write_files(["a.xlsx", "~$a.xlsx"])
   var watch = rig([])
   _ = watch.looks(1, "a.xlsx")
   watch.rename("a.xlsx", "1F2E3D4C", true)
-  put(["a.xlsx"], "saved")
-  remove("1F2E3D4C")
+  write_files(["a.xlsx"], "saved")
+  remove_file("1F2E3D4C")
   expect watch.looks(6, "a.xlsx") == "oooooo" and watch.tracker.documents() == ["a.xlsx"]
 }
 
 test "a program that still holds a renamed document isn't taken to have let go" {
-  put(["0.xlsx", "~$0.xlsx"])
+  write_files(["0.xlsx", "~$0.xlsx"])
   var watch = rig([])
   watch.held.add("0.xlsx")
   _ = watch.looks(5, "0.xlsx")
@@ -477,78 +396,72 @@ test "a program that still holds a renamed document isn't taken to have let go" 
 }
 
 test "a companion that only comes and goes in its folder's new place keeps its session open" {
-  put(["d/a.xlsx", "d/~$a.xlsx"])
+  write_files(["d/a.xlsx", "d/~$a.xlsx"])
   var watch = rig(["e/b.xlsx"])
   _ = watch.looks(1, "d/a.xlsx")
   watch.rename("d/a.xlsx", "d/b.xlsx", true)
   _ = watch.looks(5, "d/b.xlsx")
   watch.rename("d", "e", true)
-  remove("e/~$a.xlsx")
+  remove_file("e/~$a.xlsx")
   for _ in 0..4 {
     expect not watch.looks(2, "e/b.xlsx").contains("F")
     watch.news.touch("e/~$a.xlsx")
   }
 
-  put(["e/~$a.xlsx"], "again")
+  write_files(["e/~$a.xlsx"], "again")
   expect watch.looks(6, "e/b.xlsx") == "oooooo"
 }
 
 test "a file stays set aside when a save remakes the companion as their folder moves" {
-  put(["d/a.xlsx", "d/~$a.xlsx"])
+  write_files(["d/a.xlsx", "d/~$a.xlsx"])
   var watch = rig(["e/b.xlsx"])
   _ = watch.looks(1, "d/a.xlsx")
   watch.rename("d/a.xlsx", "d/b.xlsx", true)
-  put(["d/a.xlsx"], "new")
+  write_files(["d/a.xlsx"], "new")
   _ = watch.looks(5, "d/b.xlsx")
-  put(["d/~$a.xlsx"], "again")
+  write_files(["d/~$a.xlsx"], "again")
   watch.rename("d", "e", true)
   expect watch.looks(9, "e/b.xlsx") == "mmm??????"
 }
 
-// Saves an open document and renames it, with no report.
-fn Rig.lose(edit self, from: Str, to: Str) {
-  put([from], "saved as {to}")
-  @rename(from, to, false)
-}
-
 test "a lost document's suspects wait for the quiet time, and then until its companion goes" {
-  put(["a.xlsx", "~$a.xlsx", "b.xlsx"])
+  write_files(["a.xlsx", "~$a.xlsx", "b.xlsx"])
   var watch = rig(["a.xlsx", "b.xlsx"])
   expect watch.looks(4, "b.xlsx") == "bbbF"
   watch.lose("a.xlsx", "b.xlsx")
   expect watch.looks(5, "b.xlsx") == "mmm??" and watch.looks(1, "a.xlsx") == "o"
-  if each(true, false) { put(["a.xlsx"], "new") }
+  if each(true, false) { write_files(["a.xlsx"], "new") }
   expect watch.looks(5, "b.xlsx") == "?????"
-  remove("~$a.xlsx")
+  remove_file("~$a.xlsx")
   expect watch.looks(4, "b.xlsx") == "???F" and watch.renames.is_empty()
 }
 
 test "a document that changes during another's save isn't held up by it" {
-  put(["a.xlsx", "~$a.xlsx"])
+  write_files(["a.xlsx", "~$a.xlsx"])
   var watch = rig(["b.xlsx"])
   _ = watch.looks(1, "a.xlsx")
-  remove("a.xlsx")
-  put(["b.xlsx"])
+  remove_file("a.xlsx")
+  write_files(["b.xlsx"])
   expect watch.looks(3, "b.xlsx") == "mmm"
-  put(["a.xlsx"], "saved")
+  write_files(["a.xlsx"], "saved")
   expect watch.looks(2, "b.xlsx") == "FF"
 }
 
 test "nor is it by a document that had no companion, or by a save's temporary file" {
-  put(["a.xlsx", "c.xlsx", "~$c.xlsx"])
+  write_files(["a.xlsx", "c.xlsx", "~$c.xlsx"])
   var watch = rig(["a.xlsx", "b.xlsx", "README"])
   _ = watch.looks(1, "a.xlsx")
   watch.rename("c.xlsx", "1F2E3D4C", true)
-  put(["c.xlsx"], "saved")
+  write_files(["c.xlsx"], "saved")
   _ = watch.looks(1, "a.xlsx")
-  for path in ["a.xlsx", "1F2E3D4C"] { remove(path) }
+  for path in ["a.xlsx", "1F2E3D4C"] { remove_file(path) }
   _ = watch.looks(5, "a.xlsx")
-  put(["b.xlsx", "README"])
+  write_files(["b.xlsx", "README"])
   expect watch.looks(4, each("b.xlsx", "README")) == "bbbF"
 }
 
 test "a suspect is still held up when it's renamed again, traced or not" {
-  put(["a.xlsx", "~$a.xlsx", "d/other"])
+  write_files(["a.xlsx", "~$a.xlsx", "d/other"])
   is_reported = each(true, false)
   last = if is_reported { "d/c.xlsx" } else { "c.xlsx" }
   var watch = rig([copy last])
@@ -561,7 +474,7 @@ test "a suspect is still held up when it's renamed again, traced or not" {
 }
 
 test "a document can be lost after it was traced, set aside, or taken for a leftover's" {
-  put(["a.xlsx", "~$a.xlsx", "d/other"])
+  write_files(["a.xlsx", "~$a.xlsx", "d/other"])
   (place, last) = each(("d/b.xlsx", "d/c.xlsx"), ("b.xlsx", "c.xlsx"), ("a.xlsx", "c.xlsx"))
   if place == "a.xlsx" {
     for path in ["a.xlsx", "~$a.xlsx"] { set_age(path, 2h) }
@@ -570,29 +483,29 @@ test "a document can be lost after it was traced, set aside, or taken for a left
   var watch = rig([copy last])
   _ = watch.looks(1, "a.xlsx")
   if place != "a.xlsx" { watch.rename("a.xlsx", place, true) }
-  if place == "b.xlsx" { put(["a.xlsx"], "new") }
+  if place == "b.xlsx" { write_files(["a.xlsx"], "new") }
   _ = watch.looks(each(1, 5), place)
   watch.lose(place, last)
   expect watch.looks(6, last) == "mmm???"
 }
 
 test "a companion that fits no document only holds others up if it came while the watcher was down" {
-  put(["old.xlsx", "~$known.xlsx"])
+  write_files(["old.xlsx", "~$known.xlsx"])
   var watch = rig(["old.xlsx", "b.xlsx"])
   _ = tasks.sleep(1s)
-  put(["b.xlsx"])
+  write_files(["b.xlsx"])
   expect watch.looks(4, "b.xlsx") == "bbbF"
   watch = rig(["old.xlsx", "b.xlsx"], watch.tracker.memory())
   expect watch.looks(4, "b.xlsx").ends_with("F")
 
-  put(["~$a.xlsx", "~$a.pptx", "c.xlsx"])
+  write_files(["~$a.xlsx", "~$a.pptx", "c.xlsx"])
   watch = rig(["old.xlsx", "b.xlsx"], watch.tracker.memory())
   expect watch.looks(5, "c.xlsx") == "bbb??" and watch.looks(1, each("old.xlsx", "b.xlsx")) == "F"
   expect watch.tracker.strays() == ["~$a.pptx", "~$known.xlsx"]
 }
 
 test "a hold only lasts the quiet time if it's seen at every look" {
-  put(["a.xlsx"])
+  write_files(["a.xlsx"])
   var watch = rig(["a.xlsx"])
   watch.held.add("a.xlsx")
   expect watch.looks(3, "a.xlsx") == "bbb"
@@ -603,7 +516,7 @@ test "a hold only lasts the quiet time if it's seen at every look" {
 }
 
 test "a hold revives a leftover at once, or after the quiet time if someone may have the turn" {
-  put(["a.xlsx", "~$a.xlsx"])
+  write_files(["a.xlsx", "~$a.xlsx"])
   for path in ["a.xlsx", "~$a.xlsx"] { set_age(path, 2h) }
   is_wanted = each(true, false)
   var watch = rig(if is_wanted { ["a.xlsx"] } else { [] })
@@ -612,36 +525,15 @@ test "a hold revives a leftover at once, or after the quiet time if someone may 
   expect watch.looks(4, "a.xlsx") == if is_wanted { "bbbo" } else { "oooo" }
 }
 
-// Returns the initial of the document's editor after each look, or a dash for none.
-fn Rig.initials(edit self, count: Int, document: Str) -> Text {
-  var letters = ""
-  for _ in 0..count {
-    _ = @looks(1, document)
-    letters.add(match @tracker.standing(document) {
-      :open(found) | :leftover(found) | :uncertain(found) => (found.editor else "-").first_bytes(1)
-      :free | :busy | :held | :moving | :missing => " "
-    })
-  }
-
-  letters
-}
-
-fn rig_with_dee_editing() -> Rig {
-  put(["d/a.xlsx", "d/~$a.xlsx"], in_excel("Dee"))
-  var watch = rig([])
-  expect watch.initials(1, "d/a.xlsx") == "D"
-  watch
-}
-
 test "a name lasts through a save, but not in a companion that stays nameless" {
   var watch = rig_with_dee_editing()
-  remove("d/~$a.xlsx")
+  remove_file("d/~$a.xlsx")
   expect watch.initials(3, "d/a.xlsx") == "DDD"
-  put(["d/a.xlsx", "d/~$a.xlsx"])
+  write_files(["d/a.xlsx", "d/~$a.xlsx"])
   expect watch.initials(3, "d/a.xlsx") == "DDD"
-  put(["d/~$a.xlsx"], in_excel("Eve"))
+  write_files(["d/~$a.xlsx"], in_excel("Eve"))
   expect watch.initials(5, "d/a.xlsx") == "EEEEE"
-  put(["d/~$a.xlsx"], "damaged")
+  write_files(["d/~$a.xlsx"], "damaged")
   expect watch.initials(5, "d/a.xlsx") == "EEE--"
 }
 
@@ -651,15 +543,15 @@ test "a name lasts through a rename, and a restart at which its companion is awa
   watch.rename("d/a.xlsx", "d/b.xlsx", is_reported)
   watch.rename("d", "e", is_reported)
   expect watch.initials(6, "e/b.xlsx") == "   DDD"
-  remove("e/~$a.xlsx")
+  remove_file("e/~$a.xlsx")
   watch = rig([], watch.tracker.memory())
   expect watch.initials(3, "e/b.xlsx") == "DDD"
 }
 
 test "a reported rewrite is read, though its size and date are the same" {
   var watch = rig_with_dee_editing()
-  put(["d/~$a.xlsx"], in_excel("Eve"))
-  date = watch.tracker.pairings["d/~$a.xlsx"].stamp.modified
+  write_files(["d/~$a.xlsx"], in_excel("Eve"))
+  date = (try watch.tree.companion_at("d/~$a.xlsx")).stamp.modified
   file_details.set_times(in_share("d/~$a.xlsx"), date, date)
   expect watch.initials(1, "d/a.xlsx") == "D"
   watch.news.touch("d/~$a.xlsx")
@@ -667,7 +559,7 @@ test "a reported rewrite is read, though its size and date are the same" {
 }
 
 test "a companion that couldn't be read is tried again" {
-  put(["a.xlsx", "~$a.xlsx"], in_excel("Dee"))
+  write_files(["a.xlsx", "~$a.xlsx"], in_excel("Dee"))
   file_details.chmod(in_share("~$a.xlsx"), 0)
   var watch = rig([])
   expect watch.initials(2, "a.xlsx") == "--"
@@ -677,17 +569,17 @@ test "a companion that couldn't be read is tried again" {
 
 test "only a companion's first 4,096 bytes are read" {
   (size, initial) = each((4096, "D"), (4097, "-"))
-  put(["a.ods", ".~lock.a.ods#"], "Dee,".pad_end(size - 1, 'x') + ";")
+  write_files(["a.ods", ".~lock.a.ods#"], "Dee,".pad_end(size - 1, 'x') + ";")
   var watch = rig([])
   expect watch.initials(1, "a.ods") == initial
 }
 
 test "a leftover that's emptied loses its name at once" {
-  put(["a.ods", ".~lock.a.ods#"], in_libreoffice("Dee"))
+  write_files(["a.ods", ".~lock.a.ods#"], in_libreoffice("Dee"))
   for path in ["a.ods", ".~lock.a.ods#"] { set_age(path, 2h) }
   var watch = rig([])
   expect watch.initials(4, "a.ods") == "   D"
-  put([".~lock.a.ods#"])
+  write_files([".~lock.a.ods#"])
   expect watch.initials(1, "a.ods") == "-"
 }
 
@@ -705,40 +597,40 @@ fn Rig.closer(edit self, document: Str) -> Text? {
 test "the last session to end counts, and those that end together have to agree" {
   var watch = rig_with_dee_editing()
   other = each("Cy", "Dee", "")
-  put(["d/.~lock.a.xlsx#"], in_libreoffice(other))
+  write_files(["d/.~lock.a.xlsx#"], in_libreoffice(other))
   _ = watch.looks(1, "d/a.xlsx")
   (first, last, name) =
     each(("d/~$a.xlsx", "d/.~lock.a.xlsx#", other), ("d/.~lock.a.xlsx#", "d/~$a.xlsx", "Dee"))
   gap = each(0, 1, 5)
-  remove(first)
+  remove_file(first)
   _ = watch.looks(gap, "d/a.xlsx")
-  remove(last)
+  remove_file(last)
   expect (watch.closer("d/a.xlsx") else "") == if gap > 0 or other == "Dee" { name } else { "" }
 }
 
 test "a nameless session leaves no closer, however soon it follows a named one" {
   var watch = rig_with_dee_editing()
-  remove("d/~$a.xlsx")
+  remove_file("d/~$a.xlsx")
   _ = watch.looks(each(0, 1, 5), "d/a.xlsx")
   companion = each("d/~$a.xlsx", "d/.a.xlsx.swp")
-  put([companion])
+  write_files([companion])
   _ = watch.looks(each(1, 5), "d/a.xlsx")
-  remove(companion)
+  remove_file(companion)
   expect watch.closer("d/a.xlsx") is none
 }
 
 test "a leftover that goes leaves no closer, even if it had come back to life" {
   var watch = rig_with_dee_editing()
-  remove("d/~$a.xlsx")
+  remove_file("d/~$a.xlsx")
   expect watch.closer("d/a.xlsx") == "Dee"
-  put(["d/~$a.xlsx"], in_excel("Eve"))
+  write_files(["d/~$a.xlsx"], in_excel("Eve"))
   _ = watch.looks(1, "d/a.xlsx")
   _ = tasks.sleep(1h)
   expect watch.looks(1, "d/a.xlsx") == "L"
   is_revived = each(true, false)
-  if is_revived { put(["d/a.xlsx"], "saved") }
+  if is_revived { write_files(["d/a.xlsx"], "saved") }
   _ = watch.looks(1, "d/a.xlsx")
-  remove("d/~$a.xlsx")
+  remove_file("d/~$a.xlsx")
   expect watch.closer("d/a.xlsx") is none
 }
 
@@ -746,19 +638,22 @@ test "a session that's closed just before the stale time leaves its name" {
   var watch = rig_with_dee_editing()
   _ = tasks.sleep(1h - 3s)
   expect watch.looks(1, "d/a.xlsx") == "o"
-  remove("d/~$a.xlsx")
+  remove_file("d/~$a.xlsx")
   expect watch.closer("d/a.xlsx") == "Dee"
 }
 
 test "a session that fits several documents leaves no closer, unless a sure one outlasts it" {
-  put(["Report2027.docx", "Export2027.docx", ".~lock.Report2027.docx#"], in_libreoffice("Cy"))
-  put(["~$port2027.docx"], in_word("Dee"))
+  write_files(
+    ["Report2027.docx", "Export2027.docx", ".~lock.Report2027.docx#"],
+    in_libreoffice("Cy"),
+  )
+  write_files(["~$port2027.docx"], in_word("Dee"))
   var watch = rig([]), order = ["~$port2027.docx", ".~lock.Report2027.docx#"]
   is_cy_last = each(true, false)
   if not is_cy_last { order.reverse() }
   for companion in order {
     _ = watch.looks(1, "Report2027.docx")
-    remove(companion)
+    remove_file(companion)
   }
 
   expect (watch.closer("Report2027.docx") else "") == if is_cy_last { "Cy" } else { "" }
@@ -767,15 +662,15 @@ test "a session that fits several documents leaves no closer, unless a sure one 
 
 fn Rig.open_and_close(edit self, document: Str, editor: Str) {
   companion = names.join(names.folder_of(document), "~${names.name_of(document)}")
-  put([companion], in_excel(editor))
+  write_files([companion], in_excel(editor))
   _ = @looks(1, document)
-  remove(companion)
+  remove_file(companion)
   _ = @looks(1, document)
 }
 
 fn rig_after_dee() -> Rig {
-  put(["d/a.xlsx"], "Dee's work")
-  put(["d/other.xlsx"])
+  write_files(["d/a.xlsx"], "Dee's work")
+  write_files(["d/other.xlsx"])
   var watch = rig([])
   watch.open_and_close("d/a.xlsx", "Dee")
   _ = watch.looks(3, "d/a.xlsx")
@@ -789,18 +684,18 @@ test "a closer follows a rename, whenever the document is closed" {
     each(("d/a.xlsx", "b.xlsx", "b.xlsx", "d/~$a.xlsx"), ("d", "e", "e/a.xlsx", "e/~$a.xlsx"))
   (gap, is_reported) = (each(0, 1, 3, 5), each(true, false))
   if each(true, false) {
-    remove("d/~$a.xlsx")
+    remove_file("d/~$a.xlsx")
     _ = watch.looks(gap, place)
     watch.rename(from, to, is_reported)
   } else {
     watch.rename(from, to, is_reported)
     _ = watch.looks(gap, place)
-    remove(companion)
+    remove_file(companion)
     if is_reported { watch.news.touch(companion) }
   }
 
   expect watch.closer(place) == "Dee"
-  put(["d/a.xlsx"], "new")
+  write_files(["d/a.xlsx"], "new")
   expect watch.closer("d/a.xlsx") is none
 }
 
@@ -828,21 +723,21 @@ test "a closer is forgotten once the document has been gone for the quiet time, 
   place = each("d/a.xlsx", "d/b.xlsx")
   if place != "d/a.xlsx" { watch.rename("d/a.xlsx", place, true) }
   _ = watch.looks(each(0, 1, 3, 5), place)
-  remove(place)
+  remove_file(place)
   watch.news.touch(place)
   gap = each(1, 3, 4)
   _ = watch.looks(gap, place)
-  put([place], "new")
+  write_files([place], "new")
   watch.news.touch(place)
   expect (watch.closer(place) else "") == if gap < 4 { "Dee" } else { "" }
 }
 
 test "a companion that outlasts its document leaves no closer for the next of that name" {
   var watch = rig_with_dee_editing()
-  remove("d/a.xlsx")
+  remove_file("d/a.xlsx")
   _ = watch.looks(each(4, 6), "d/a.xlsx")
-  remove("d/~$a.xlsx")
-  put(["d/a.xlsx"], "new")
+  remove_file("d/~$a.xlsx")
+  write_files(["d/a.xlsx"], "new")
   expect watch.closer("d/a.xlsx") is none
 }
 
@@ -850,7 +745,7 @@ test "a closer stays with the name if a save renames the old version away" {
   var watch = rig_after_dee()
   watch.rename("d/a.xlsx", "d/b.xlsx", true)
   _ = watch.looks(each(0, 3), "d/a.xlsx")
-  put(["d/a.xlsx"], "saved")
+  write_files(["d/a.xlsx"], "saved")
   expect watch.closer("d/a.xlsx") == "Dee" and watch.closer("d/b.xlsx") is none
 }
 
@@ -892,7 +787,7 @@ test "a save with no companion leaves the closer, unless nothing was watching th
   (is_wanted, is_reported) = (each(true, false), each(true, false))
   if is_wanted { watch.wanted.add("d/a.xlsx") }
   draft = each("d/a.tmp", "d/1F2E3D4C")
-  put([draft], "saved")
+  write_files([draft], "saved")
   _ = watch.looks(1, "d/a.xlsx")
   watch.rename(draft, "d/a.xlsx", is_reported)
   expect (watch.closer("d/a.xlsx") else "") == if is_wanted or is_reported { "Dee" } else { "" }
@@ -901,12 +796,12 @@ test "a save with no companion leaves the closer, unless nothing was watching th
 test "a session that's only reported leaves no closer, unless a known one outlasts it" {
   var watch = rig_with_dee_editing()
   is_dee_last = each(true, false)
-  if not is_dee_last { remove("d/~$a.xlsx") }
+  if not is_dee_last { remove_file("d/~$a.xlsx") }
   _ = watch.looks(each(0, 1, 5), "d/a.xlsx")
   opened = each("A.xlsx", "other.xlsx")
   watch.news.touch("d/.~lock.{opened}#")
   _ = watch.looks(1, "d/a.xlsx")
-  remove("d/~$a.xlsx")
+  remove_file("d/~$a.xlsx")
   expect (watch.closer("d/a.xlsx") else "")
     == if is_dee_last or opened != "A.xlsx" { "Dee" } else { "" }
 }
@@ -921,10 +816,10 @@ test "nor does one under either name of a document that's being renamed" {
 
 test "a document that a closing session may have moved to loses its closer" {
   var watch = rig_after_dee()
-  put(["d/~$other.xlsx"], in_excel("Eve"))
+  write_files(["d/~$other.xlsx"], in_excel("Eve"))
   _ = watch.looks(1, "d/other.xlsx")
   watch.lose("d/other.xlsx", "d/a.xlsx")
-  remove("d/~$other.xlsx")
+  remove_file("d/~$other.xlsx")
   watch.news.touch("d/a.xlsx")
   expect watch.closer("d/a.xlsx") is none
 }
@@ -944,16 +839,16 @@ type Turnovers = List<Turnover> where it.size <= 10
 test "however exports come and go, just those that exist are kept, and the edited one isn't free" (
   turnovers: Turnovers,
 ) {
-  put(["a.csv", "~$a.csv"])
+  write_files(["a.csv", "~$a.csv"])
   var watch = rig([]), exports: List<Text> = ["edited.csv"]
   _ = watch.looks(1, "a.csv")
   watch.lose("a.csv", exports[0])
   _ = watch.looks(5, "a.csv")
   for at, turnover in turnovers {
     match turnover {
-      :delete_others => for name in exports.split_off(1) { remove(name) }
+      :delete_others => for name in exports.split_off(1) { remove_file(name) }
       :add_more => for name in ["{at}-1.csv", "{at}-2.csv"] {
-        put([name])
+        write_files([name])
         exports.push(name)
       }
       :rename_all(is_reported) => for edit name in exports {
@@ -969,9 +864,9 @@ test "however exports come and go, just those that exist are kept, and the edite
         }
       }
       :make_or_delete_first => if io.exists("share/a.csv") {
-        remove("a.csv")
+        remove_file("a.csv")
       } else {
-        put(["a.csv"])
+        write_files(["a.csv"])
       }
       :restart => watch = rig([], watch.tracker.memory())
     }
@@ -987,7 +882,7 @@ test "however exports come and go, just those that exist are kept, and the edite
 }
 
 test "a forgotten neighbor that turns up unchanged in another folder is still held up" {
-  put(["a.xlsx", "~$a.xlsx", "d/other"])
+  write_files(["a.xlsx", "~$a.xlsx", "d/other"])
   var watch = rig(["d/c.xlsx"])
   _ = watch.looks(1, "a.xlsx")
   watch.lose("a.xlsx", "b.xlsx")
@@ -1027,7 +922,7 @@ test "a later companion of the same name doesn't hold up the renamed document" {
   io.remove("away/~$a.xlsx")
   io.rename("away", "share/d")
   _ = watch.looks(each(0, 1), "d/b.xlsx")
-  put(["d/a.xlsx", "d/~$a.xlsx"], in_excel("Eve"))
+  write_files(["d/a.xlsx", "d/~$a.xlsx"], in_excel("Eve"))
   expect watch.looks(4, "d/b.xlsx").ends_with("F") and watch.looks(1, "d/a.xlsx") == "o"
 }
 
@@ -1059,7 +954,7 @@ test "whatever revives a leftover, it only names a closer if it has been rewritt
   for at, event in [Afterlife.go_stale] + events {
     (document, companion) = ("{folder}/{name}", "{folder}/~$a.xlsx")
     match event {
-      :save => put([document], "saved")
+      :save => write_files([document], "saved")
       :hold(is_companion) => {
         watch.held.add(if is_companion { companion } else { document })
       }
@@ -1081,7 +976,7 @@ test "whatever revives a leftover, it only names a closer if it has been rewritt
       }
       :rewrite(is_dee, is_watched) => {
         editor = if is_dee { "Dee" } else { "Eve" }
-        put([companion], in_excel(editor))
+        write_files([companion], in_excel(editor))
         closer = editor
         if not is_watched { watch = rig([], watch.tracker.memory()) }
       }
@@ -1092,6 +987,6 @@ test "whatever revives a leftover, it only names a closer if it has been rewritt
     _ = watch.looks(4, document)
   }
 
-  remove("{folder}/~$a.xlsx")
+  remove_file("{folder}/~$a.xlsx")
   expect watch.closer("{folder}/{name}") == closer
 }

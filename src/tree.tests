@@ -1,11 +1,8 @@
 import file_details
 import system { FakeDisk }
+import ./fake_share { write_files }
 
 with Fs, Disk, FileInfo, FileControl = FakeDisk.new()
-
-fn put(paths: [Str]) {
-  for path in paths { Fs.files["share/{path}"] = [] }
-}
 
 fn listed() -> Tree {
   var tree = Tree.new("share")
@@ -18,8 +15,8 @@ fn Tree.fits(self, companion: Str) -> List<Text> {
 }
 
 test "a companion is paired with every document beside it that it fits" {
-  put(["a/~$port2027.docx", "a/Report2027.docx", "a/Export2027.docx", "Import2027.docx"])
-  put(["~$Budget.xlsx", "Budget.xlsx", "a/Budget.xlsx", "~$Gone.xlsx"])
+  write_files(["a/~$port2027.docx", "a/Report2027.docx", "a/Export2027.docx", "Import2027.docx"])
+  write_files(["~$Budget.xlsx", "Budget.xlsx", "a/Budget.xlsx", "~$Gone.xlsx"])
   tree = listed()
   expect tree.fits("a/~$port2027.docx") == ["a/Export2027.docx", "a/Report2027.docx"]
   expect tree.fits("~$Budget.xlsx") == ["Budget.xlsx"]
@@ -28,7 +25,7 @@ test "a companion is paired with every document beside it that it fits" {
 }
 
 test "a link can be a companion, but isn't followed" {
-  put(["a/notes.org"])
+  write_files(["a/notes.org"])
   file_details.make_symlink("ann@desk.12", "share/a/.#notes.org")
   file_details.make_symlink("a", "share/b")
   tree = listed()
@@ -37,7 +34,7 @@ test "a link can be a companion, but isn't followed" {
 }
 
 test "listing one folder finds the folders that have come, gone or been replaced" {
-  put(["a/deep/one", "b/deep/two"])
+  write_files(["a/deep/one", "b/deep/two"])
   var tree = listed()
   io.rename("share/a", "share/c")
   io.rename("share/b", "share/a")
@@ -48,7 +45,7 @@ test "listing one folder finds the folders that have come, gone or been replaced
 }
 
 test "a folder that can't be read isn't taken for an empty one" {
-  put(["a/Budget.xlsx", "a/~$Budget.xlsx"])
+  write_files(["a/Budget.xlsx", "a/~$Budget.xlsx"])
   var tree = listed()
   Fs.denied = ["share/a"]
   tree.refresh(Habits.built_in(), ["a"])
