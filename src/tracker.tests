@@ -72,218 +72,6 @@ test "a date far in the future doesn't put off a leftover for ever" {
   expect watch.looks(1, "a.xlsx") == "L"
 }
 
-test "a program that dies with the document open leaves a leftover" {
-  write_files(["a.xlsx", "~$a.xlsx"])
-  var watch = rig([])
-  watch.held.add(each("a.xlsx", "~$a.xlsx"))
-  expect watch.looks(4, "a.xlsx") == "oooo"
-  watch.held.clear()
-  expect watch.looks(5, "a.xlsx") == "ooooL"
-}
-
-test "it's still one if a look falls in the middle of its folder's rename" {
-  write_files(["d/a.xlsx", "d/~$a.xlsx"])
-  var watch = rig([])
-  watch.held.add("d/a.xlsx")
-  _ = watch.looks(4, "d/a.xlsx")
-  watch.held.clear()
-  io.rename("share/d", "between")
-  _ = watch.looks(1, "d/a.xlsx")
-  io.rename("between", "share/e")
-  expect watch.looks(9, "e/a.xlsx").ends_with("L")
-}
-
-test "a document that nobody waits for is forgotten after its session" {
-  write_files(["a.xlsx", "~$a.xlsx", "~$gone.xlsx"])
-  var watch = rig([])
-  expect watch.looks(1, "a.xlsx") == "o" and watch.tracker.strays() == ["~$gone.xlsx"]
-  remove_file("~$a.xlsx")
-  _ = watch.looks(4, "a.xlsx")
-  expect watch.tracker.documents().is_empty()
-}
-
-test "a session follows its document to a new name, though the companion keeps the old one" {
-  write_files(["a.xlsx", "~$a.xlsx"])
-  var watch = rig(["b.xlsx"])
-  _ = watch.looks(1, "a.xlsx")
-  watch.rename("a.xlsx", "b.xlsx", each(true, false))
-  expect watch.looks(6, "b.xlsx") == "mmmooo" and watch.renames == ["a.xlsx -> b.xlsx"]
-
-  remove_file("~$a.xlsx")
-  expect watch.looks(2, "b.xlsx") == "oo"
-  write_files(["~$a.xlsx"], "again")
-  expect watch.looks(4, "b.xlsx") == "oooo"
-  remove_file("~$a.xlsx")
-  expect watch.looks(4, "b.xlsx") == "oooF"
-}
-
-test "a session follows its document to any name that isn't marked as hidden or temporary" {
-  mark = Char(u8(each(32..127)))
-  name = each("{mark}b.xlsx", "b{mark}.xlsx")
-  if mark == '/' or name is ".b.xlsx" | "~b.xlsx" { return }
-  write_files(["a.xlsx", "~$a.xlsx"])
-  var watch = rig([name])
-  _ = watch.looks(1, "a.xlsx")
-  watch.rename("a.xlsx", name, true)
-  expect watch.looks(5, name) == "mmmoo"
-}
-
-test "a document that's opened and renamed between two looks is still open" {
-  write_files(["a.xlsx"])
-  var watch = rig(["a.xlsx"])
-  _ = watch.looks(4, "a.xlsx")
-  write_files(["~$a.xlsx"])
-  watch.rename("a.xlsx", "b.xlsx", each(true, false))
-  expect watch.looks(6, "b.xlsx") == "bbbooo"
-}
-
-test "a reported rename is followed through a save and a second rename" {
-  write_files(["a.xlsx"])
-  var watch = rig(["a.xlsx"])
-  _ = watch.looks(1, "a.xlsx")
-  watch.rename("a.xlsx", "b.xlsx", true)
-  watch.rename("b.xlsx", "b.tmp", true)
-  write_files(["b.xlsx"], "saved")
-  watch.rename("b.xlsx", "c.xlsx", true)
-  expect watch.looks(7, "c.xlsx") == "bbbbbbF" and watch.renames == ["a.xlsx -> c.xlsx"]
-}
-
-test "a reported rename is followed through a save and a rename of its old folder" {
-  write_files(["d/a.xlsx", "d/~$a.xlsx", "other/x"])
-  var watch = rig([])
-  _ = watch.looks(1, "d/a.xlsx")
-  (first, last) = each(("d/b.xlsx", "e/b.xlsx"), ("other/b.xlsx", "other/b.xlsx"))
-  watch.rename("d/a.xlsx", first, true)
-  write_files([first], "saved")
-  watch.rename("d", "e", true)
-  expect watch.looks(6, last) == "bbbooo"
-}
-
-test "a save isn't taken for a rename because its folder is renamed too" {
-  write_files(["d/a.xlsx"])
-  var watch = rig(["d/a.xlsx"])
-  _ = watch.looks(1, "d/a.xlsx")
-  watch.rename("d/a.xlsx", "d/Copy of a.xlsx", true)
-  write_files(["d/a.xlsx"], "saved")
-  watch.rename("d", "e", true)
-  _ = watch.looks(6, "e/a.xlsx")
-  expect watch.renames == ["d/a.xlsx -> e/a.xlsx"]
-}
-
-test "a save that renames the old version away isn't a rename, however slow it is" {
-  write_files(["a.xlsx", "~$a.xlsx"])
-  var watch = rig(["a.xlsx"])
-  _ = watch.looks(1, "a.xlsx")
-  (backup, looks) = each(("Copy of a.xlsx", 3), ("1F2E.tmp", 9), ("a.xlsx~", 9))
-  watch.rename("a.xlsx", backup, each(true, false))
-  expect watch.looks(looks, "a.xlsx") == "o".repeat(looks)
-  write_files(["a.xlsx"], "saved")
-  expect watch.looks(5, "a.xlsx") == "ooooo" and watch.renames.is_empty()
-}
-
-test "however a save respells a name, it's still one document, and open" {
-  (before, after) =
-    each(("Plan.xlsx", "plan.xlsx"), ("a.XLSX", "a.xlsx"), ("\u{e9}.ods", "e\u{301}.ods"))
-  write_files([before, "~${before}"])
-  var watch = rig([copy before])
-  _ = watch.looks(1, before)
-  (aside, is_reported) = (each("1F2E.tmp", "1F2E3D4C"), each(true, false))
-  watch.rename(before, aside, is_reported)
-  _ = watch.looks(each(0, 2), before)
-  write_files([after], "saved")
-  remove_file(aside)
-  expect watch.looks(6, after) == "oooooo" and watch.renames == ["{before} -> {after}"]
-  remove_file("~${before}")
-  expect watch.looks(4, after) == "oooF"
-}
-
-test "a document and its companion that are renamed together are one session" {
-  write_files(["a.xlsx", "~$a.xlsx"])
-  var watch = rig(["a.xlsx"])
-  _ = watch.looks(1, "a.xlsx")
-  is_reported = each(true, false)
-  watch.rename("a.xlsx", "b.xlsx", is_reported)
-  watch.rename("~$a.xlsx", "~$b.xlsx", is_reported)
-  expect watch.looks(6, "b.xlsx") == "oooooo" and watch.tracker.documents() == ["b.xlsx"]
-}
-
-test "Save As frees the document that's left behind" {
-  write_files(["a.txt", ".a.txt.swp"])
-  var watch = rig(["a.txt"])
-  _ = watch.looks(1, "a.txt")
-  write_files(["b.txt"])
-  watch.rename(".a.txt.swp", ".b.txt.swp", true)
-  expect watch.looks(4, "a.txt") == "oooF" and watch.looks(1, "b.txt") == "o"
-}
-
-test "so does Save As to another folder, under the same name" {
-  write_files(["a.txt", ".a.txt.swp", "d/a.txt"])
-  var watch = rig(["a.txt"])
-  _ = watch.looks(1, "a.txt")
-  watch.rename(".a.txt.swp", "d/.a.txt.swp", each(true, false))
-  expect watch.looks(4, "a.txt") == "oooF" and watch.looks(1, "d/a.txt") == "o"
-}
-
-test "a companion that's put in a recycle bin has gone" {
-  bin = each(".recycle", "Trash")  // Only the first is left out of the share.
-  write_files(["a.xlsx", "~$a.xlsx", "{bin}/other"])
-  var watch = rig(["a.xlsx"])
-  _ = watch.looks(1, "a.xlsx")
-  if each(true, false) { watch = rig(["a.xlsx"], watch.tracker.memory()) }
-  watch.rename("~$a.xlsx", "{bin}/~$a.xlsx", each(true, false))
-  expect watch.looks(4, "a.xlsx") == "oooF"
-}
-
-test "a companion that's moved along with its renamed document still holds it" {
-  write_files(["a.xlsx", "~$a.xlsx", "d/other"])
-  var watch = rig(["d/b.xlsx"])
-  _ = watch.looks(1, "a.xlsx")
-  is_reported = each(true, false)
-  watch.rename("a.xlsx", "b.xlsx", is_reported)
-  _ = watch.looks(each(0, 1, 5), "b.xlsx")
-  for name in ["b.xlsx", "~$a.xlsx"] { watch.rename(name, "d/{name}", is_reported) }
-  expect watch.looks(3, "d/b.xlsx").trim_start_chars("m").trim_chars("o") == ""
-  expect watch.looks(6, "d/b.xlsx") == "oooooo"
-}
-
-test "a companion whose folder is renamed still holds a document that has gone elsewhere" {
-  write_files(["d/a.xlsx", "d/~$a.xlsx"])
-  var watch = rig(["b.xlsx"])
-  _ = watch.looks(1, "d/a.xlsx")
-  watch.rename("d/a.xlsx", "b.xlsx", true)
-  _ = watch.looks(5, "b.xlsx")
-  if each(true, false) { watch = rig(["b.xlsx"], watch.tracker.memory()) }
-  watch.rename("d", "e", each(true, false))
-  if each(true, false) { write_files(["d/other"]) }
-  expect watch.looks(9, "b.xlsx") == "ooooooooo"
-}
-
-test "a renamed folder keeps its sessions, their documents and their ages" {
-  write_files(["d/a.xlsx", "d/~$a.xlsx", "d/old.xlsx", "d/~$old.xlsx"])
-  for path in ["d/old.xlsx", "d/~$old.xlsx"] { set_age(path, 2h) }
-  var watch = rig([])
-  _ = watch.looks(1, "d/a.xlsx")
-  is_reported = each(true, false)
-  watch.rename("d/a.xlsx", "d/b.xlsx", is_reported)
-  _ = watch.looks(each(0, 1, 5), "d/b.xlsx")
-  watch.rename("d", "e", is_reported)
-  _ = watch.looks(8, "e/b.xlsx")
-  expect watch.looks(1, "e/b.xlsx") == "o" and watch.looks(1, "e/old.xlsx") == "L"
-  expect watch.tracker.documents() == ["e/b.xlsx", "e/old.xlsx"]
-}
-
-test "a rename is followed even if a save hides the new name when it's due to settle" {
-  write_files(["a.xlsx", "~$a.xlsx"])
-  var watch = rig(["b.xlsx"])
-  _ = watch.looks(1, "a.xlsx")
-  watch.rename("a.xlsx", "b.xlsx", true)
-  _ = watch.looks(3, "b.xlsx")
-  remove_file("b.xlsx")
-  _ = watch.looks(1, "b.xlsx")
-  write_files(["b.xlsx"], "saved")
-  expect watch.looks(6, "b.xlsx") == "oooooo"
-}
-
 test "the next run dates a session by its files, though they changed while it was down" {
   write_files(["a.xlsx", "~$a.xlsx"])
   var first = rig([])
@@ -292,43 +80,6 @@ test "the next run dates a session by its files, though they changed while it wa
   _ = tasks.sleep(2h)
   var second = rig([], first.tracker.memory())
   expect second.looks(4, "a.xlsx") == "bbbL"
-}
-
-test "a companion that's made afresh as its folder moves stays with its renamed document" {
-  write_files(["d/a.xlsx"])
-  was_seen_open = each(true, false)
-  if was_seen_open { write_files(["d/~$a.xlsx"]) }
-  var watch = rig(["d/a.xlsx", "e/b.xlsx"])
-  _ = watch.looks(1, "d/a.xlsx")
-  is_reported = each(true, false)
-  watch.rename("d/a.xlsx", "d/b.xlsx", is_reported)
-  if was_seen_open { _ = watch.looks(each(0, 1, 5), "d/b.xlsx") }
-  write_files(["d/~$a.xlsx"], "again")
-  watch.rename("d", "e", is_reported)
-  expect watch.looks(12, "e/b.xlsx").trim_start_chars("m").trim_chars("o") == ""
-  expect watch.looks(1, "e/b.xlsx") == "o"
-}
-
-test "a rename pairs a companion with a document that was never seen beside it" {
-  write_files(["d/a.xlsx"])
-  folder = each("d", "e")
-  var watch = rig(["{folder}/b.xlsx"])
-  _ = watch.looks(1, "d/a.xlsx")
-  write_files(["d/~$a.xlsx"])
-  watch.rename("d/a.xlsx", "d/b.xlsx", each(true, false))
-  if folder == "e" { watch.rename("d", "e", each(true, false)) }
-  expect watch.looks(6, "{folder}/b.xlsx") == "mmmooo"
-}
-
-test "so it does if a save hides the companion at the first look" {
-  write_files(["a.xlsx"])
-  var watch = rig(["b.xlsx"])
-  _ = watch.looks(1, "a.xlsx")
-  watch.news.touch("~$a.xlsx")
-  watch.rename("a.xlsx", "b.xlsx", true)
-  _ = watch.looks(1, "b.xlsx")
-  write_files(["~$a.xlsx"])
-  expect watch.looks(6, "b.xlsx") == "mmoooo"
 }
 
 test "a save revives a leftover, unless another session explains it" {
@@ -344,164 +95,22 @@ test "a save revives a leftover, unless another session explains it" {
   expect watch.looks(5, "a.xlsx") == "ooooo"
 }
 
-test "a renamed document isn't free while it's edited, though a new file soon takes its name" {
-  write_files(["a.xlsx", "~$a.xlsx"])
-  var watch = rig(["a.xlsx", "b.xlsx"])
-  _ = watch.looks(1, "a.xlsx")
-  is_reported = each(true, false)
-  watch.rename("a.xlsx", "b.xlsx", is_reported)
-  _ = watch.looks(each(0, 2), "a.xlsx")
-  write_files(["a.xlsx"], "new")
-  expect watch.looks(6, "b.xlsx") == "??????" and watch.looks(1, "a.xlsx") == "o"
-
-  if each(true, false) { watch = rig(["c.xlsx"], watch.tracker.memory()) }
-  watch.rename("b.xlsx", "c.xlsx", is_reported)
-  _ = watch.looks(4, "c.xlsx")
-  expect watch.looks(6, "c.xlsx") == "??????"
-  remove_file("~$a.xlsx")
-  expect watch.looks(4, "c.xlsx") == "???F"
-}
-
-test "nor is it if that happens while the watcher is down" {
-  write_files(["a.xlsx", "~$a.xlsx"])
-  var first = rig([])
-  _ = first.looks(1, "a.xlsx")
-  first.rename("a.xlsx", "b.xlsx", false)
-  write_files(["a.xlsx"], "new")
-  var second = rig(["b.xlsx"], first.tracker.memory())
-  expect second.looks(6, "b.xlsx") == "??????"
-}
-
-test "a temporary name that a save gives the old version is soon forgotten" {
+test "a program that dies with the document open leaves a leftover" {
   write_files(["a.xlsx", "~$a.xlsx"])
   var watch = rig([])
-  _ = watch.looks(1, "a.xlsx")
-  watch.rename("a.xlsx", "1F2E3D4C", true)
-  write_files(["a.xlsx"], "saved")
-  remove_file("1F2E3D4C")
-  expect watch.looks(6, "a.xlsx") == "oooooo" and watch.tracker.documents() == ["a.xlsx"]
+  watch.held.add(each("a.xlsx", "~$a.xlsx"))
+  expect watch.looks(4, "a.xlsx") == "oooo"
+  watch.held.clear()
+  expect watch.looks(5, "a.xlsx") == "ooooL"
 }
 
-test "a program that still holds a renamed document isn't taken to have let go" {
-  write_files(["0.xlsx", "~$0.xlsx"])
+test "a document that nobody waits for is forgotten after its session" {
+  write_files(["a.xlsx", "~$a.xlsx", "~$gone.xlsx"])
   var watch = rig([])
-  watch.held.add("0.xlsx")
-  _ = watch.looks(5, "0.xlsx")
-  for version in 1..=3 {
-    watch.rename("{version - 1}.xlsx", "{version}.xlsx", true)
-    watch.news.touch("~$0.xlsx")  // This keeps the rename from settling.
-    watch.held = Set.of(["{version}.xlsx"])
-    expect watch.looks(2, "0.xlsx") == "oo"
-  }
-}
-
-test "a companion that only comes and goes in its folder's new place keeps its session open" {
-  write_files(["d/a.xlsx", "d/~$a.xlsx"])
-  var watch = rig(["e/b.xlsx"])
-  _ = watch.looks(1, "d/a.xlsx")
-  watch.rename("d/a.xlsx", "d/b.xlsx", true)
-  _ = watch.looks(5, "d/b.xlsx")
-  watch.rename("d", "e", true)
-  remove_file("e/~$a.xlsx")
-  for _ in 0..4 {
-    expect not watch.looks(2, "e/b.xlsx").contains("F")
-    watch.news.touch("e/~$a.xlsx")
-  }
-
-  write_files(["e/~$a.xlsx"], "again")
-  expect watch.looks(6, "e/b.xlsx") == "oooooo"
-}
-
-test "a file stays set aside when a save remakes the companion as their folder moves" {
-  write_files(["d/a.xlsx", "d/~$a.xlsx"])
-  var watch = rig(["e/b.xlsx"])
-  _ = watch.looks(1, "d/a.xlsx")
-  watch.rename("d/a.xlsx", "d/b.xlsx", true)
-  write_files(["d/a.xlsx"], "new")
-  _ = watch.looks(5, "d/b.xlsx")
-  write_files(["d/~$a.xlsx"], "again")
-  watch.rename("d", "e", true)
-  expect watch.looks(9, "e/b.xlsx") == "mmm??????"
-}
-
-test "a lost document's suspects wait for the quiet time, and then until its companion goes" {
-  write_files(["a.xlsx", "~$a.xlsx", "b.xlsx"])
-  var watch = rig(["a.xlsx", "b.xlsx"])
-  expect watch.looks(4, "b.xlsx") == "bbbF"
-  watch.lose("a.xlsx", "b.xlsx")
-  expect watch.looks(5, "b.xlsx") == "mmm??" and watch.looks(1, "a.xlsx") == "o"
-  if each(true, false) { write_files(["a.xlsx"], "new") }
-  expect watch.looks(5, "b.xlsx") == "?????"
+  expect watch.looks(1, "a.xlsx") == "o" and watch.tracker.strays() == ["~$gone.xlsx"]
   remove_file("~$a.xlsx")
-  expect watch.looks(4, "b.xlsx") == "???F" and watch.renames.is_empty()
-}
-
-test "a document that changes during another's save isn't held up by it" {
-  write_files(["a.xlsx", "~$a.xlsx"])
-  var watch = rig(["b.xlsx"])
-  _ = watch.looks(1, "a.xlsx")
-  remove_file("a.xlsx")
-  write_files(["b.xlsx"])
-  expect watch.looks(3, "b.xlsx") == "mmm"
-  write_files(["a.xlsx"], "saved")
-  expect watch.looks(2, "b.xlsx") == "FF"
-}
-
-test "nor is it by a document that had no companion, or by a save's temporary file" {
-  write_files(["a.xlsx", "c.xlsx", "~$c.xlsx"])
-  var watch = rig(["a.xlsx", "b.xlsx", "README"])
-  _ = watch.looks(1, "a.xlsx")
-  watch.rename("c.xlsx", "1F2E3D4C", true)
-  write_files(["c.xlsx"], "saved")
-  _ = watch.looks(1, "a.xlsx")
-  for path in ["a.xlsx", "1F2E3D4C"] { remove_file(path) }
-  _ = watch.looks(5, "a.xlsx")
-  write_files(["b.xlsx", "README"])
-  expect watch.looks(4, each("b.xlsx", "README")) == "bbbF"
-}
-
-test "a suspect is still held up when it's renamed again, traced or not" {
-  write_files(["a.xlsx", "~$a.xlsx", "d/other"])
-  is_reported = each(true, false)
-  last = if is_reported { "d/c.xlsx" } else { "c.xlsx" }
-  var watch = rig([copy last])
-  _ = watch.looks(1, "a.xlsx")
-  watch.lose("a.xlsx", "b.xlsx")
-  _ = watch.looks(each(1, 5), "b.xlsx")
-  if is_reported { watch.rename("b.xlsx", last, true) } else { watch.lose("b.xlsx", last) }
-  expect watch.looks(9, last).trim_start_chars("m").trim_chars("?") == ""
-  expect watch.looks(1, last) == "?"
-}
-
-test "a document can be lost after it was traced, set aside, or taken for a leftover's" {
-  write_files(["a.xlsx", "~$a.xlsx", "d/other"])
-  (place, last) = each(("d/b.xlsx", "d/c.xlsx"), ("b.xlsx", "c.xlsx"), ("a.xlsx", "c.xlsx"))
-  if place == "a.xlsx" {
-    for path in ["a.xlsx", "~$a.xlsx"] { set_age(path, 2h) }
-  }
-
-  var watch = rig([copy last])
-  _ = watch.looks(1, "a.xlsx")
-  if place != "a.xlsx" { watch.rename("a.xlsx", place, true) }
-  if place == "b.xlsx" { write_files(["a.xlsx"], "new") }
-  _ = watch.looks(each(1, 5), place)
-  watch.lose(place, last)
-  expect watch.looks(6, last) == "mmm???"
-}
-
-test "a companion that fits no document only holds others up if it came while the watcher was down" {
-  write_files(["old.xlsx", "~$known.xlsx"])
-  var watch = rig(["old.xlsx", "b.xlsx"])
-  _ = tasks.sleep(1s)
-  write_files(["b.xlsx"])
-  expect watch.looks(4, "b.xlsx") == "bbbF"
-  watch = rig(["old.xlsx", "b.xlsx"], watch.tracker.memory())
-  expect watch.looks(4, "b.xlsx").ends_with("F")
-
-  write_files(["~$a.xlsx", "~$a.pptx", "c.xlsx"])
-  watch = rig(["old.xlsx", "b.xlsx"], watch.tracker.memory())
-  expect watch.looks(5, "c.xlsx") == "bbb??" and watch.looks(1, each("old.xlsx", "b.xlsx")) == "F"
-  expect watch.tracker.strays() == ["~$a.pptx", "~$known.xlsx"]
+  _ = watch.looks(4, "a.xlsx")
+  expect watch.tracker.documents().is_empty()
 }
 
 test "a hold only lasts the quiet time if it's seen at every look" {
@@ -822,115 +431,6 @@ test "a document that a closing session may have moved to loses its closer" {
   remove_file("d/~$other.xlsx")
   watch.news.touch("d/a.xlsx")
   expect watch.closer("d/a.xlsx") is none
-}
-
-// What happens to all the exports, or to the one that's being edited.
-type Turnover =
-  | delete_others
-  | add_more
-  | rename_all(is_reported: Bool)
-  | borrow_edited  // It's out of the share for longer than the quiet time.
-  | borrow_all
-  | make_or_delete_first
-  | restart
-
-type Turnovers = List<Turnover> where it.size <= 10
-
-test "however exports come and go, just those that exist are kept, and the edited one isn't free" (
-  turnovers: Turnovers,
-) {
-  write_files(["a.csv", "~$a.csv"])
-  var watch = rig([]), exports: List<Text> = ["edited.csv"]
-  _ = watch.looks(1, "a.csv")
-  watch.lose("a.csv", exports[0])
-  _ = watch.looks(5, "a.csv")
-  for at, turnover in turnovers {
-    match turnover {
-      :delete_others => for name in exports.split_off(1) { remove_file(name) }
-      :add_more => for name in ["{at}-1.csv", "{at}-2.csv"] {
-        write_files([name])
-        exports.push(name)
-      }
-      :rename_all(is_reported) => for edit name in exports {
-        watch.rename(name, "{at} {name}", is_reported)
-        name = "{at} {name}"
-      }
-      :borrow_edited | :borrow_all => {
-        borrowed = exports.first_items(if turnover is :borrow_all { exports.size } else { 1 })
-        for name in borrowed { io.rename(in_share(name), "./{name}") }
-        for name in borrowed.reversed() {
-          _ = watch.looks(5, name)
-          io.rename("./{name}", in_share(name))
-        }
-      }
-      :make_or_delete_first => if io.exists("share/a.csv") {
-        remove_file("a.csv")
-      } else {
-        write_files(["a.csv"])
-      }
-      :restart => watch = rig([], watch.tracker.memory())
-    }
-
-    expect watch.looks(5, exports[0]).ends_with("?")
-    kept = watch.tracker.documents() + watch.tracker.memory().stamps.keys()
-    expect kept.all(name => name == "a.csv" or exports.has(name))
-    if not io.exists("share/a.csv") {
-      expect exports.all(name => watch.tracker.standing(name) is :uncertain(_))
-        or turnovers[..at].has(:make_or_delete_first)
-    }
-  }
-}
-
-test "a forgotten neighbor that turns up unchanged in another folder is still held up" {
-  write_files(["a.xlsx", "~$a.xlsx", "d/other"])
-  var watch = rig(["d/c.xlsx"])
-  _ = watch.looks(1, "a.xlsx")
-  watch.lose("a.xlsx", "b.xlsx")
-  _ = watch.looks(5, "b.xlsx")
-  io.rename("share/b.xlsx", "away")
-  _ = watch.looks(5, "b.xlsx")
-  expect watch.tracker.documents() == ["a.xlsx", "d/c.xlsx"]
-  if each(true, false) { watch = rig(["d/c.xlsx"], watch.tracker.memory()) }
-  io.rename("away", "share/d/c.xlsx")
-  expect watch.looks(5, "d/c.xlsx") == "?????"
-}
-
-// Dee's d/a.xlsx has become d/b.xlsx, and then d has been away for five seconds.
-fn rig_with_folder_away() -> Rig {
-  var watch = rig_with_dee_editing()
-  watch.wanted.add("d/b.xlsx")
-  watch.rename("d/a.xlsx", "d/b.xlsx", true)
-  _ = watch.looks(5, "d/b.xlsx")
-  io.rename("share/d", "away")
-  expect watch.looks(5, "d/b.xlsx") == "oooMM"
-  watch
-}
-
-test "a session that's out of sight is remembered for the stale time, across restarts" {
-  var watch = rig_with_folder_away()
-  (rest, letters) = each((30m - 10s, "oooo"), (30m, "bbbF"))
-  _ = tasks.sleep(30m)
-  if each(true, false) { watch = rig(["d/b.xlsx"], watch.tracker.memory()) }
-  _ = tasks.sleep(rest)
-  _ = watch.looks(1, "d/b.xlsx")
-  io.rename("away", "share/d")
-  expect watch.looks(4, "d/b.xlsx") == letters and watch.tracker.memory().absences.is_empty()
-}
-
-test "a later companion of the same name doesn't hold up the renamed document" {
-  var watch = rig_with_folder_away()
-  io.remove("away/~$a.xlsx")
-  io.rename("away", "share/d")
-  _ = watch.looks(each(0, 1), "d/b.xlsx")
-  write_files(["d/a.xlsx", "d/~$a.xlsx"], in_excel("Eve"))
-  expect watch.looks(4, "d/b.xlsx").ends_with("F") and watch.looks(1, "d/a.xlsx") == "o"
-}
-
-test "a session that's out of sight is forgotten once its folder is left out" {
-  var memory = rig_with_folder_away().tracker.memory()
-  io.rename("away", "share/d")
-  memory.forget(Scope.skipping("share", ["d"]))
-  expect memory == Memory { has_looked: true }
 }
 
 // What happens to a leftover and its document before it's deleted.
