@@ -12,7 +12,7 @@ test "a request is read as office computers write it" {
   expect read_content("PK\u{3}\u{4}\u{0}") == :not_text
 }
 
-test "so it is in Notepad's ANSI and UTF-16 BE" {
+test "a request is read in Notepad's ANSI and UTF-16 BE" {
   expect read_content(concat(["Q1 ", [0x96], " Ann", [0x92], "s ", [0x80]]))
     == :line("Q1 – Ann’s €")
   expect read_content([0xfe, 0xff, 0, 0xe9, 0xd8, 0x3d, 0xdc, 0xca, 0, 0x0d]) == :line("é📊")
@@ -49,14 +49,14 @@ fn answer(asked: Str, hidden: [Text] = [], moved_to: Text? = none) -> Answer {
     .resolve(asked, path => if hidden.has(path) { moved_to else path } else { path })
 }
 
-test "a path, or an ending that only one document has" {
+test "a request finds a document by its path, or by an ending that no other has" {
   expect answer(each("Rota.ods", "rota.ODS", "./Rota.ods", "/Rota.ods")) == :found("Rota.ods")
   expect answer(each(`HR\rota.ods`, `"hr/Rota.ods"`)) == :found("hr/Rota.ods")
   expect answer(each("pay.xlsx", `"S:\hr\Pay.xlsx"`, `\\nas\all\hr\Pay.xlsx`))
     == :found("hr/Pay.xlsx")
 }
 
-test "it doesn't guess between documents" {
+test "a request's document isn't guessed at" {
   plans: List<Text> = ["hr/2027/Plan.docx", "it/2027/Plan.docx"]
   expect answer(each("Plan.docx", "2027/Plan.docx", `S:\Plan.docx`)) == :unclear(plans)
   expect answer(each("it/Pay.xlsx", "r/Pay.xlsx", "../hr/Pay.xlsx")) == :unclear(["hr/Pay.xlsx"])

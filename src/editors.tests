@@ -35,7 +35,7 @@ test "a companion that's cut short anywhere has no name" {
   for size in 0..whole.size { expect Layout.libreoffice.name_in(whole[..size]) is none }
 }
 
-test "nor has one that's badly encoded" {
+test "a companion that's badly encoded has no name" {
   expect Layout.excel.name_in(counted(55, [0x44, each(0xd83d, 0xdcca)])) is none
   (before, after) = each(("D", "e,dee;"), ("Dee,dee,pc", ";"))
   expect Layout.libreoffice.name_in(concat([before, [0xff], after])) is none

@@ -60,7 +60,7 @@ test "a table that would hide documents or sessions is refused" {
   }
 }
 
-test "so is one that's written with wildcards or commas, which would match nothing" {
+test "a table that's written with wildcards or commas, which would match nothing, is refused" {
   expect table_of(
     each(`A,{stem}.lck,*.book`, `A,{stem}.lck,"book,sums"`, `A,{stem}.lc?,book`)
   ) fails BadHabit { .. }
@@ -145,7 +145,7 @@ test "a companion fits however the disk and the editor each encode every accent"
   }
 }
 
-test "so it does however an accent is encoded in a habit's fixed text or extension" {
+test "a companion fits however an accent is encoded in a habit's fixed text or extension" {
   [habit, listed, companion, document] =
     List.filled_by(4, _ => copy each("\u{e9}", "e\u{301}")) else panic("there are four")
   habits = table_of("A,\{name}.bloqu{habit},donn{listed}es")

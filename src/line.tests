@@ -126,7 +126,7 @@ test "an uncertain session only takes the turn if it's new, and in that person's
   expect line.round(:uncertain(session_of(["a", "c"])), 2m, [doubt]) == stage
 }
 
-test "one that has closed nameless by the next look leaves the place" {
+test "an uncertain session that has closed nameless by the next look leaves the place" {
   var line = line_of([("Ann", "a"), ("Bob", "a")])
   _ = line.round(:free, 0s)
   doubt = Evidence { ..nameless_since(1s), fits: ["a", "b"] }

@@ -43,7 +43,7 @@ test "a companion that nothing touches becomes a leftover, until something does"
   expect phases("hhhhhhhhhhhhhhh") == "ooooooooooooooo"
 }
 
-test "it's a leftover sooner if its program kept the files open and has let go" {
+test "a session is a leftover sooner if its program kept the files open and has let go" {
   expect phases("hhhhoooooo") == "ooooooooLL"
 }
 
@@ -53,7 +53,7 @@ test "a program that only holds the files to save isn't taken to have crashed" {
   expect phases("hhhhsoooooo") == "ooooooooooo"
 }
 
-test "nor is one whose document someone else holds for a while" {
+test "a program whose document someone else holds for a while isn't taken to have crashed" {
   expect phases("oooohhhhoooooo") == "oooooooooooooo"
   expect phases("oooohhhhohhhhoooooo") == "ooooooooooooooooooo"
 }
