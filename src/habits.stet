@@ -3,6 +3,7 @@ import csv
 import unicode
 import ./editors { Layout }
 import ./names
+import ./accents
 
 const built_in_bytes: [u8] = embed "../habits.csv"
 
@@ -76,7 +77,7 @@ fn parse_habit(row: Row) -> Habit {
     fail BadHabit { companion, problem: "can't have a wildcard" }
   }
 
-  extensions = row.documents.words().map(word => names.folded(word.trim_prefix(".")))
+  extensions = row.documents.words().map(word => accents.folded(word.trim_prefix(".")))
   if extensions.is_empty() or not extensions.all(word => word == "*" or is_extension(word)) {
     fail BadHabit { companion, problem: "needs plain extensions with spaces between them, or *" }
   }
@@ -88,9 +89,9 @@ fn parse_habit(row: Row) -> Habit {
 
   Habit {
     program: row.program,
-    prefix: names.folded(prefix),
+    prefix: accents.folded(prefix),
     part,
-    suffix: names.folded(suffix),
+    suffix: accents.folded(suffix),
     extensions: if extensions.has("*") { [] } else { extensions },
     layout,
   }
@@ -131,9 +132,9 @@ fn utf16_size(c: Char) -> Int {
 fn shortenings(document: Str) -> List<Text> {
   var found: List<Text> = [shortened(document)]
   if document.is_ascii() { return found }
-  for (first, after_first) in names.beginnings(document) {
-    for (second, rest) in names.beginnings(after_first) {
-      (joined, split) = ("{first}{second}{names.joined(rest)}", "{first}{second}{rest}")
+  for (first, after_first) in accents.beginnings(document) {
+    for (second, rest) in accents.beginnings(after_first) {
+      (joined, split) = ("{first}{second}{accents.composed(rest)}", "{first}{second}{rest}")
       for count in dropped_from(joined)..=dropped_from(split) {
         found.push_unique(unicode.nfd(without_start(split, count)))
       }
@@ -154,25 +155,24 @@ fn Habit.could_name(self, folded_name: Str) -> Bool {
   not middle.is_empty() and (@part is :stem or @covers(middle))
 }
 
-// Returns the program that would leave a file of this name, or none if it isn't a companion's.
-pub fn Habits.program_of(self, name: Str) -> Text? {
-  folded_name = names.folded(name)
-  @rows.first_where(habit => habit.could_name(folded_name))?.program
+// A name that fits several rows is the first one's.
+fn Habits.habit_of(self, companion: Str) -> read Habit? {
+  folded_name = accents.folded(companion)
+  @rows.first_where(habit => habit.could_name(folded_name))
 }
 
+// Returns the program that would leave a file of this name, or none if it isn't a companion's.
+pub fn Habits.program_of(self, name: Str) -> Text? { @habit_of(name)?.program }
+
 // Returns how a companion of this name gives its editor's, if it does.
-pub fn Habits.layout_of(self, name: Str) -> Layout? {
-  folded_name = names.folded(name)
-  @rows.first_where(habit => habit.could_name(folded_name))?.layout
-}
+pub fn Habits.layout_of(self, name: Str) -> Layout? { @habit_of(name)?.layout }
 
 pub fn Habits.is_companion(self, name: Str) -> Bool { @program_of(name) is not none }
 
 // Returns the names of the documents that would have this companion. An ellipsis stands for what
 // Word may have dropped.
 pub fn Habits.documents_of(self, companion: Str) -> List<Text> {
-  folded_name = names.folded(companion)
-  habit = @rows.first_where(each => each.could_name(folded_name)) else return []
+  habit = @habit_of(companion) else return []
   split = unicode.nfd(companion)
   middle = unicode.nfc(split[habit.prefix.size..split.size - habit.suffix.size])
   match habit.part {
