@@ -59,9 +59,7 @@ pub fn Desk.load(self) -> State {
 }
 
 pub fn Desk.save(self, state: State) {
-  encoded = json.encode(state)
-  if leases.is_leased(@top, state_name) { fail @top.error(state_name, :busy) }
-  @top.save(state_name, encoded)
+  leases.save(@top, state_name, json.encode(state), durable: true)
 }
 
 pub fn Desk.show_board(self, text: Str) { show(@top, board_name, text) }
@@ -80,10 +78,9 @@ pub fn Desk.remove_notices(self, keep: Set<Text>, habits: Habits) {
 
 // What's shown is made again after a restart, so it needn't survive a power failure.
 fn show(folder: io.Folder, name: Str, text: Str) {
-  if not has_contents(folder, name, text) { folder.save(name, text, durable: false) }
+  if not has_contents(folder, name, text) { leases.save(folder, name, text, durable: false) }
 }
 
-// It fails for a leased file, which a save would wait for.
 fn has_contents(folder: io.Folder, name: Str, text: Str) -> Bool {
   file = leases.open(folder, name) catch io.Error { reason: :missing, .. } { return false }
   var found = List.filled(text.size + 1, u8(0))

@@ -121,24 +121,22 @@ fn Inbox.drop_withdrawn(edit self, present: Set<Text>, edit line: Line) {
 }
 
 // A place lasts only as long as its file, and the programs that write or delete those don't wait
-// for the disk.
+// for the disk. A leased request can't be synced, but that only fails once the rest have been.
 fn Inbox.make_durable(self, folder: io.Folder, changed: [Request]) {
-  var is_any_leased = false
+  var leased: io.Error? = none
   for request in changed {
     file = leases.open(folder, request.name) catch e {
       if e.reason is not :missing | :busy { fail e }
-      if e.reason is :busy { is_any_leased = true }
+      if e.reason is :busy { leased = e }
       continue
     }
 
     file.sync()
   }
 
-  if not changed.is_empty() or not @absent_since.is_empty() { sync_names(folder) }
-  if is_any_leased { fail folder.error("", :busy) }
+  if not changed.is_empty() or not @absent_since.is_empty() { leases.sync_names(folder) }
+  if leased is some(e) { fail e }
 }
-
-fn sync_names(folder: io.Folder) { folder.sync() }
 
 // Someone who asked for a document before it was listed may not have spelled it as the tree does,
 // and one that has gone may return under another path. They have to be in its line before anyone

@@ -56,12 +56,13 @@ claim never uses files except [
   io.Folder.remove,
 ]
 
-// Opening a file waits for any lease on it. So outside leases.stet only folders and new files are
-// opened, apart from the habits and the state, which are read once at the start. A save opens the
-// old file too, so the desk tries that first.
+// Opening a file waits for any lease on it. So outside leases.stet only folders are
+// opened, apart from the habits and the state, which are read once at the start.
 claim never uses Disk.open except [
   leases.open,
   leases.is_open_for_writing,
+  leases.save,
+  leases.sync_names,
   io.Folder.open_to_read,
   io.Folder.open_or_create,
   io.Folder.subfolder,
@@ -69,13 +70,11 @@ claim never uses Disk.open except [
   io.Folder.list,
   io.Folder.list_names,
   io.Folder.exists,
-  io.Folder.save,
   io.Folder.remove,
   io.is_within,
   tree.changed_at,
   feed.Feed.start,
   feed.Feed.listen,
-  inbox.sync_names,
   desk.Desk.load,
   load_habits,
 ]
