@@ -8,6 +8,7 @@ import ./habits { Habits }
 import ./leases
 import ./line { Line, Request, Stage, Ticket }
 import ./names
+import ./refusals
 import ./scope { Scope }
 import ./survey { Survey }
 
@@ -231,11 +232,9 @@ fn keeps_place(ticket: Ticket, request: Request, answer: asking.Answer, survey: 
 fn new_ticket(request: Request, answer: asking.Answer) -> Ticket {
   path = asking.path_of(request.asked)
   stage: Stage = match answer {
-    :unclear(paths) =>
-      :done(:refused("it doesn't say which document it's for: {paths.join(" or ")}"))
-    :scratch => :done(:refused("{names.name_of(path)} is a hidden, temporary or backup name"))
-    :nothing if path == "" =>
-      :done(:refused("it has to be a text file with a document's name in it"))
+    :unclear(paths) => :done(:refused(refusals.unclear(paths)))
+    :scratch => :done(:refused(refusals.scratch(names.name_of(path))))
+    :nothing if path == "" => :done(:refused(refusals.names_nothing))
     :found(_) | :nothing => :waiting
   }
 

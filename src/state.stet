@@ -5,6 +5,7 @@ import ./asking
 import ./line { Line, Opener, Outcome, Request, Stage, Ticket, TimesKept }
 import ./names
 import ./namesakes { Sightings }
+import ./refusals
 import ./scope { Scope }
 import ./tracker { Memory, Tracker }
 
@@ -70,20 +71,9 @@ pub fn State.vet(edit self, scope: Scope) {
 
   @places.retain(place => match place.outcome {
     none => not names.is_scratch(names.name_of(place.document))
-    some(:refused(reason)) => not may_name_left_out(reason, scope)
+    some(:refused(reason)) => not refusals.may_name_left_out(reason, scope)
     some(:taken | :passed) => true
   })
-}
-
-// A refusal lists paths after a colon, with "or" between them. A path can have that word in it too.
-fn may_name_left_out(reason: Str, scope: Scope) -> Bool {
-  var rest = reason.cut_text(": ").1
-  while rest is some(paths) {
-    if scope.leaves_out(paths) { return true }
-    rest = paths.cut_text(" or ").1
-  }
-
-  false
 }
 
 pub proof fn a_restart_keeps_every_place(before: Line) {
