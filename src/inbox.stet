@@ -1,14 +1,15 @@
-// Brings the line up to date with the requests folder. It never changes that folder.
+// Reads the requests folder, which it never changes, and finds which requests have come, changed or
+// gone. placing.stet decides which document's line each of them is in.
 import file_details
 import io
 import system
-import ./asking { Candidates }
+import ./asking
 import ./feed { Feed }
 import ./habits { Habits }
 import ./leases
-import ./line { Line, Request, Stage, Ticket }
+import ./line { Line, Request }
 import ./names
-import ./refusals
+import ./placing
 import ./scope { Scope }
 import ./survey { Survey }
 
@@ -70,13 +71,10 @@ pub fn Inbox.update(
     problems.push("the requests may not survive a power failure: {e.reason}")
   }
 
-  survey.look_along(requests.map(request => asking.path_of(request.asked)))
-  find_newcomers(requests, survey, edit line)
-
   // A copy can keep an old modification time, but nobody can choose a ctime. It only ticks every
   // few milliseconds, so the kernel's reports break ties.
   requests.sort_by(request => (request.dropped, arrivals.get(request.name) else Int.max_value()))
-  @admit(requests, survey, edit line)
+  @put_off = placing.place(requests, @put_off, edit survey, edit line)
   problems
 }
 
@@ -137,106 +135,4 @@ fn Inbox.make_durable(self, folder: io.Folder, changed: [Request]) {
 
   if not changed.is_empty() or not @absent_since.is_empty() { leases.sync_names(folder) }
   if leased is some(e) { fail e }
-}
-
-// Someone who asked for a document before it was listed may not have spelled it as the tree does,
-// and one that has gone may return under another path. They have to be in its line before anyone
-// who asks later is told, and before their own request is taken in again, if it's among `changed`.
-fn find_newcomers(changed: [Request], survey: Survey, edit line: Line) {
-  saved_again = Set.of(changed.map(request => request.name))
-  var unplaced = List<Size>()
-  for at, ticket in line.tickets {
-    if ticket.stage is not :waiting or survey.tree.stamp_of(ticket.document) is not none {
-      continue
-    }
-
-    may_have_returned = survey.tracker.is_missing_by(ticket.document, survey.began)
-      and (survey.namesakes.has_newcomer(ticket) or saved_again.has(ticket.request.name))
-    if may_have_returned or not survey.tracker.has_seen(ticket.document) { unplaced.push(at) }
-  }
-
-  if unplaced.is_empty() { return }
-  hidden = survey.namesakes.hidden(survey.began)
-  candidates = candidates_for(unplaced.map(at => line.tickets[at].request), survey, hidden)
-  for at in unplaced {
-    ticket = line.tickets[at]
-    :found(document) =
-      candidates.resolve(ticket.request.asked, path => survey.destination(path)) else continue
-    is_new = not survey.tracker.has_seen(ticket.document)
-      or survey.namesakes.is_newcomer(document, ticket, survey.tree)
-    if is_new and document != ticket.document { line.redirect(at, document) }
-  }
-}
-
-// Puts each new request at the back. One that's been saved again is new, unless it's still in line
-// and is for the same document.
-fn Inbox.admit(edit self, changed: [Request], survey: Survey, edit line: Line) {
-  had_a_look = Set.of(replace(edit @put_off, []))
-  if changed.is_empty() { return }
-  candidates = candidates_for(changed, survey)
-  for position, request in changed {
-    answer = candidates.resolve(request.asked, path => survey.destination(path))
-    if line.tickets.find_where(ticket => ticket.request.name == request.name) is some(at) {
-      if keeps_place(line.tickets[at], request, answer, survey) {
-        line.renew(at, request)
-        continue
-      }
-
-      // The tree can be older than the request, and lack its document's new name. Those that came
-      // after it wait too, or they'd get ahead.
-      if line.tickets[at].stage.is_in_line()
-          and answer is not :found(_)
-          and not had_a_look.has(request) {
-        @put_off = copy changed[position..]
-        return
-      }
-
-      line.leave(at)
-    }
-
-    line.join(new_ticket(request, answer))
-  }
-}
-
-fn candidates_for(requests: [Request], survey: Survey, also_hidden: [Text] = []) -> Candidates {
-  var hidden = survey.recent_names()
-  hidden.extend(also_hidden)
-  for request in requests {
-    path = asking.path_of(request.asked)
-
-    // Its folder may just have been renamed.
-    now = survey.destination(path)
-    if survey.tree.stamp_of(now) is not none or hidden.has(now) { hidden.add(path) }
-  }
-
-  Candidates.new(requests.map(request => request.asked), survey.tree, hidden.keys())
-}
-
-// The same words may no longer find the document, if it has been renamed or deleted meanwhile.
-fn keeps_place(ticket: Ticket, request: Request, answer: asking.Answer, survey: Survey) -> Bool {
-  own = survey.destination(ticket.document)
-  has_same_words =
-    names.key(asking.path_of(request.asked)) == names.key(asking.path_of(ticket.request.asked))
-  still_fits = has_same_words
-    or (survey.tracker.has_seen(ticket.document)
-      and asking.could_mean(request.asked, ticket.document))
-  ticket.stage.is_in_line() and match answer {
-    :found(document) => survey.destination(document) == own
-    :unclear(namesakes) => still_fits or namesakes.all(path => survey.destination(path) == own)
-    :nothing => still_fits
-    :scratch => false
-  }
-}
-
-// Someone can wait for a document that isn't there yet, under the path that they gave.
-fn new_ticket(request: Request, answer: asking.Answer) -> Ticket {
-  path = asking.path_of(request.asked)
-  stage: Stage = match answer {
-    :unclear(paths) => :done(:refused(refusals.unclear(paths)))
-    :scratch => :done(:refused(refusals.scratch(names.name_of(path))))
-    :nothing if path == "" => :done(:refused(refusals.names_nothing))
-    :found(_) | :nothing => :waiting
-  }
-
-  Ticket { request, document: if answer is :found(document) { document } else { path }, stage }
 }
