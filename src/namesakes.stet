@@ -38,21 +38,28 @@ pub fn Namesakes.hidden(self, now: MonotonicTime) -> List<Text> {
   @absent_since.keys().filter(path => now - @absent_since[path] < @quiet)
 }
 
-// Whether this document, which the person's words fit, has appeared since theirs was last seen.
-pub fn Namesakes.is_newcomer(self, document: Str, ticket: Ticket, tree: Tree) -> Bool {
-  lost_in = @seen.lost_in.get(ticket.document) else return false
-  fits = @seen.by_ending.get(asking.ending_of(ticket.request.asked)) else return false
-  stamp = tree.stamp_of(document) else return false
-  not fits.any((path, each) => {
-    each.era < lost_in and (each.stamp == stamp or (path == document and not each.has_left))
-  })
+// The era in which someone's document was lost, and the documents that their words fit, by path.
+pub type Loss { era: Int, fits: read Map<Text, Sighting> }
+
+// Returns none unless the last look had this person in line, and found their document lost.
+pub fn Namesakes.loss_of(self, ticket: Ticket) -> Loss? {
+  Loss {
+    era: try @seen.lost_in.get(ticket.document),
+    fits: try @seen.by_ending.get(asking.ending_of(ticket.request.asked)),
+  }
 }
 
-// Whether the last look found any such document.
-pub fn Namesakes.has_newcomer(self, ticket: Ticket) -> Bool {
-  lost_in = @seen.lost_in.get(ticket.document) else return false
-  fits = @seen.by_ending.get(asking.ending_of(ticket.request.asked)) else return false
-  fits.any((_, each) => each.era >= lost_in and not each.has_left)
+// Whether the last look found a document that has appeared since the loss.
+pub fn Loss.has_new_namesake(self) -> Bool {
+  @fits.any((_, each) => each.era >= @era and not each.has_left)
+}
+
+// Whether this document is one from before the loss, though it may have been moved or saved since.
+// One that's too new for the last look to have found isn't.
+pub fn Loss.was_there_before(self, document: Str, stamp: Stamp) -> Bool {
+  @fits.any((path, each) => {
+    each.era < @era and (each.stamp == stamp or (path == document and not each.has_left))
+  })
 }
 
 // Takes in one look. `endings` are what people have asked for, and `lost` has those of their

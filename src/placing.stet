@@ -18,8 +18,52 @@ pub fn place(
 
   // Those who are already waiting move first. A request that's saved again is then compared with
   // its new document, and so keeps its place.
-  find_newcomers(changed, survey, edit line)
+  move_waiting(changed, survey, edit line)
   admit(changed, Set.of(put_off), survey, edit line)
+}
+
+// Someone who asked for a document before it was listed may not have spelled it as the tree does,
+// and one that has gone may return under another path. This moves them to that document's line.
+fn move_waiting(changed: [Request], survey: Survey, edit line: Line) {
+  saved_again = Set.of(changed.map(request => request.name))
+  var seekers = List<Size>()
+  for at, ticket in line.tickets {
+    if is_seeking(ticket, saved_again.has(ticket.request.name), survey) { seekers.push(at) }
+  }
+
+  if seekers.is_empty() { return }
+  hidden = survey.namesakes.hidden(survey.began)
+  candidates = candidates_for(seekers.map(at => line.tickets[at].request), survey, hidden)
+  for at in seekers {
+    ticket = line.tickets[at]
+    :found(document) =
+      candidates.resolve(ticket.request.asked, path => survey.destination(path)) else continue
+    if may_move_to(document, ticket, survey) { line.redirect(at, document) }
+  }
+}
+
+// Whether to search the share for what this person's words mean now.
+fn is_seeking(ticket: Ticket, is_saved_again: Bool, survey: Survey) -> Bool {
+  if ticket.stage is not :waiting or survey.tree.stamp_of(ticket.document) is not none {
+    return false
+  }
+
+  if not survey.tracker.has_seen(ticket.document) { return true }
+  if not survey.tracker.is_missing_by(ticket.document, survey.began) { return false }
+
+  // The search goes through every document, so it waits until a look has found something. But a
+  // request that's saved again can't wait, as it's about to be taken in.
+  is_saved_again or (survey.namesakes.loss_of(ticket) is some(loss) and loss.has_new_namesake())
+}
+
+// Whether this document, which the person's words single out, can be taken for theirs. If theirs
+// was once there, one that was there with it is some other document.
+fn may_move_to(document: Text, ticket: Ticket, survey: Survey) -> Bool {
+  if document == ticket.document { return false }
+  if not survey.tracker.has_seen(ticket.document) { return true }
+  loss = survey.namesakes.loss_of(ticket) else return false
+  stamp = survey.tree.stamp_of(document) else return false
+  not loss.was_there_before(document, stamp)
 }
 
 // Puts each new request at the back. One that's been saved again is new, unless it's still in line
@@ -98,33 +142,4 @@ fn new_ticket(request: Request, answer: asking.Answer) -> Ticket {
   }
 
   Ticket { request, document: if answer is :found(document) { document } else { path }, stage }
-}
-
-// Someone who asked for a document before it was listed may not have spelled it as the tree does,
-// and one that has gone may return under another path. They have to be in its line before anyone
-// who asks later is told, and before their own request is taken in again, if it's among `changed`.
-fn find_newcomers(changed: [Request], survey: Survey, edit line: Line) {
-  saved_again = Set.of(changed.map(request => request.name))
-  var unplaced = List<Size>()
-  for at, ticket in line.tickets {
-    if ticket.stage is not :waiting or survey.tree.stamp_of(ticket.document) is not none {
-      continue
-    }
-
-    may_have_returned = survey.tracker.is_missing_by(ticket.document, survey.began)
-      and (survey.namesakes.has_newcomer(ticket) or saved_again.has(ticket.request.name))
-    if may_have_returned or not survey.tracker.has_seen(ticket.document) { unplaced.push(at) }
-  }
-
-  if unplaced.is_empty() { return }
-  hidden = survey.namesakes.hidden(survey.began)
-  candidates = candidates_for(unplaced.map(at => line.tickets[at].request), survey, hidden)
-  for at in unplaced {
-    ticket = line.tickets[at]
-    :found(document) =
-      candidates.resolve(ticket.request.asked, path => survey.destination(path)) else continue
-    is_new = not survey.tracker.has_seen(ticket.document)
-      or survey.namesakes.is_newcomer(document, ticket, survey.tree)
-    if is_new and document != ticket.document { line.redirect(at, document) }
-  }
 }

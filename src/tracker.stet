@@ -241,6 +241,10 @@ pub fn Tracker.has_lost(self, document: Str) -> Bool {
 }
 
 // Whether the document is "not found", or will be at a look that begins then and finds no change.
+// A round takes in the requests before its look, which needs to know what's wanted. That look may
+// find this document missing, and the one that has replaced it free. Waiting for its verdict would
+// move the first in line a round late, after someone who asked later had been told. So this has to
+// foresee `judge_documents`, and must change whenever that does.
 pub fn Tracker.is_missing_by(self, path: Str, time: MonotonicTime) -> Bool {
   if not @has_lost(path) or time - @documents[path].stirred_at < @patience.quiet { return false }
   @standing(path) is :missing or @sessions(path).all(each => {

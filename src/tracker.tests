@@ -130,3 +130,18 @@ test "a hold revives a leftover at once, or after the quiet time if someone may 
   watch.held.add("a.xlsx")
   expect watch.looks(4, "a.xlsx") == if is_wanted { "bbbo" } else { "oooo" }
 }
+
+test "the tracker foresees the very look at which a deleted document is first not found" {
+  write_files(if each(true, false) { ["a.xlsx", "~$a.xlsx"] } else { ["a.xlsx"] })
+  var watch = rig(["a.xlsx"])
+  _ = watch.looks(each(1, 5), "a.xlsx")
+  remove_file("a.xlsx")
+  _ = watch.looks(each(0, 1, 5), "a.xlsx")
+  remove_file("~$a.xlsx")
+  for _ in 0..6 {
+    is_foreseen = watch.tracker.is_missing_by("a.xlsx", Clock.monotonic() + 1s)
+    expect is_foreseen == (watch.looks(1, "a.xlsx") == "M")
+  }
+
+  expect watch.tracker.standing("a.xlsx") is :missing
+}
