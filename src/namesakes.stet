@@ -76,32 +76,71 @@ pub fn Namesakes.observe(edit self, endings: Set<Text>, lost: Set<Text>, tree: T
 }
 
 fn Sightings.note_arrivals(edit self, endings: Set<Text>, tree: Tree) {
-  var by_stamp = Map<(Text, Stamp), Int>(), by_path = Map<Text, Int>()
-  for ending, fits in @by_ending {
-    for path, each in fits {
-      by_stamp[(ending, each.stamp)] = each.era
-      if not each.has_left { by_path[path] = each.era }
+  // Known words only need the documents that have changed, but new ones need them all.
+  has_new_words = endings.any(ending => not @by_ending.has(ending))
+  found = documents_by_ending(endings, tree, only_fresh: not has_new_words)
+  eras = if has_new_words { @eras_by_path() } else { Map() }
+
+  @by_ending.retain((ending, _) => endings.has(ending))
+  for ending, documents in found {
+    if edit @by_ending.get(ending) is some(fits) {
+      add_sightings(edit fits, documents, @era)
+    } else {
+      @by_ending[ending] = first_sightings(documents, eras)
+    }
+  }
+}
+
+// Returns the path and stamp of the documents that each ending fits.
+fn documents_by_ending(
+  endings: Set<Text>,
+  tree: Tree,
+  only_fresh: Bool,
+) -> Map<Text, Map<Text, Stamp>> {
+  var found = Map<Text, Map<Text, Stamp>>()
+  for ending in endings { found[ending] = Map() }
+
+  keys = Set.of(endings.map(ending => names.key(names.name_of(ending))))
+  for path, stamp in tree.documents_named(keys, only_fresh) {
+    for ending in asking.endings_that_fit(path) {
+      if edit found.get(ending) is some(documents) { documents[path] = stamp }
     }
   }
 
-  new_endings = endings.filter(ending => not @by_ending.has(ending))
-  @by_ending.retain((ending, _) => endings.has(ending))
-  for ending in new_endings { @by_ending[ending] = Map() }
+  found
+}
 
-  keys = Set.of(endings.map(ending => names.key(names.name_of(ending))))
-  for path, stamp in tree.documents_named(keys, only_fresh: new_endings.is_empty()) {
-    for ending in asking.endings_that_fit(path) {
-      edit fits = @by_ending.get(ending) else continue
-      era = if fits.get(path) is some(before) and not before.has_left {
-        before.era
-      } else if new_endings.has(ending) {
-        by_path.get(path) else 0  // For all that's known, it was always there.
-      } else {
-        by_stamp.get((ending, stamp)) else @era
-      }
-
-      fits[path] = Sighting { stamp, era }
+fn Sightings.eras_by_path(self) -> Map<Text, Int> {
+  var eras = Map<Text, Int>()
+  for _, fits in @by_ending {
+    for path, each in fits {
+      if not each.has_left { eras[path] = each.era }
     }
+  }
+
+  eras
+}
+
+// Nothing was watching for new words. So unless other words have shown when a document appeared,
+// it was always there, for all that's known.
+fn first_sightings(documents: Map<Text, Stamp>, eras: Map<Text, Int>) -> Map<Text, Sighting> {
+  Map.of_pairs(
+    documents.map((path, stamp) => (path, Sighting { stamp, era: eras.get(path) else 0 }))
+  )
+}
+
+// A document keeps its era through a save, which leaves its path, and through a move, which leaves
+// its stamp. Any other has appeared `now`.
+fn add_sightings(edit fits: Map<Text, Sighting>, documents: Map<Text, Stamp>, now: Int) {
+  by_stamp = Map.of_pairs(fits.map((_, each) => (each.stamp, each.era)))
+  for path, stamp in documents {
+    era = if fits.get(path) is some(before) and not before.has_left {
+      before.era
+    } else {
+      by_stamp.get(stamp) else now
+    }
+
+    fits[path] = Sighting { stamp, era }
   }
 }
 
