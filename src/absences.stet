@@ -74,7 +74,7 @@ fn Tracker.note_absences(edit self, tree: Tree) {
   for companion, pairing in @pairings {
     if pairing.phase is not :closed or present.has(pairing.stamp) { continue }
     is_plain = pairing.documents.all(path => {
-      @documents[path].is_there and companion_path_keys(@habits, path).has(path_key(companion))
+      @documents[path].is_there and @habits.companion_path_keys(path).has(path_key(companion))
     })
 
     if is_plain { continue }

@@ -174,9 +174,9 @@ fn Closers.opened_between_looks(self, tracker: Tracker, tree: Tree, news: News) 
 
   paths.filter(path => {
     name = @name_of(path) else return false
-    var keys = companion_path_keys(tracker.habits, path)
+    var keys = tracker.habits.companion_path_keys(path)
     if @missing.get(path)?.moved_to is some(place) {
-      keys.append(companion_path_keys(tracker.habits, place))
+      keys.append(tracker.habits.companion_path_keys(place))
     }
 
     keys.any(key => reported.has(key) and not closing.has((copy names.name_of(key), name)))

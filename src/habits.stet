@@ -196,3 +196,8 @@ pub fn Habits.companion_keys(self, document: Str) -> List<Text> {
 
   keys
 }
+
+// Returns the `names.path_key` of each companion that the document at this path could have.
+pub fn Habits.companion_path_keys(self, path: Str) -> List<Text> {
+  @companion_keys(names.name_of(path)).map(key => names.join(names.folder_of(path), key))
+}

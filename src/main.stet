@@ -12,11 +12,12 @@ import ./holders
 import ./inbox { Inbox }
 import ./leases
 import ./line { Line }
+import ./news { News }
 import ./notices
 import ./scope { NoSuchFolder, Scope }
 import ./session { Look, Patience }
 import ./survey { Pace, Survey }
-import ./tracker { Closers, Memory, News, Tracker }
+import ./tracker { Closers, Memory, Tracker }
 import ./tree { Tree, changed_at }
 import ./watcher
 

@@ -17,6 +17,9 @@ pub fn folder_of(path: Str) -> Str {
 
 pub fn name_of(path: Str) -> Str { path.cut_last('/').1 else path }
 
+// Only the file's name is keyed, as folders whose names differ are listed apart.
+pub fn path_key(path: Str) -> Text { join(folder_of(path), key(name_of(path))) }
+
 pub fn stem(name: Str) -> Str {
   (before, after) = name.cut_last('.')
   if after is none { name } else { before }

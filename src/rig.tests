@@ -5,8 +5,9 @@ import ./companions { in_excel }
 import ./editors
 import ./fake_share { in_share, write_files }
 import ./habits { Habits }
+import ./news { News }
 import ./session { Look, Patience }
-import ./tracker { Closers, Memory, News, Tracker }
+import ./tracker { Closers, Memory, Tracker }
 import ./tree { Tree, changed_at }
 
 // A tracker that looks at a share each second. It gets no news unless a test gives it some, as on a

@@ -10,9 +10,10 @@ import ./holders
 import ./line { Line }
 import ./names
 import ./namesakes { Namesakes, Sightings }
+import ./news { News }
 import ./scope { Scope }
 import ./session { Look, Patience }
-import ./tracker { Closers, Event, Memory, News, Tracker }
+import ./tracker { Closers, Event, Memory, Tracker }
 import ./tree { Tree, changed_at }
 
 pub data Pace {

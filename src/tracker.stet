@@ -5,7 +5,8 @@ import system { FileTime }
 import ./byline { Byline, Reading }
 import ./editors { Contents }
 import ./habits { Habits }
-import ./names
+import ./names { path_key }
+import ./news { News }
 import ./scope { Scope }
 import ./session { Evidence, Look, Patience, Phase, Session, Signs, Standing }
 import ./tree { Companion, Listing, Stamp, Tree }
@@ -66,34 +67,6 @@ fn Document.is_held(self) -> Bool { @held_since is not none }
 
 fn Document.is_long_held(self, look: Look, quiet: Duration) -> Bool {
   @held_since is some(since) and look.has_waited(since, quiet)
-}
-
-// What the system has reported since the last look. It shows what came and went in between.
-pub type News {
-  touched: Set<Text> = Set(),
-  renames: List<(Text, Text)> = [],
-  positions: Map<Text, List<Int>> = Map(),  // of the renames, by the old name
-  pub readonly has_gaps: Bool = false,
-}
-
-pub fn News.none() -> News { News {} }
-pub fn News.touch(edit self, path: Str) { @touched.add(path_key(path)) }
-
-pub fn News.note_rename(edit self, from: Str, to: Str) {
-  @positions.get_or_insert(from, []).push(@renames.size)
-  @renames.push((copy from, copy to))
-}
-
-pub fn News.note_gap(edit self) { @has_gaps = true }
-fn News.may_touch(self, key: Str) -> Bool { @has_gaps or @touched.has(key) }
-
-fn path_key(path: Str) -> Text {
-  names.join(names.folder_of(path), names.key(names.name_of(path)))
-}
-
-// Returns the `path_key` of each companion that this document could have.
-fn companion_path_keys(habits: Habits, path: Str) -> List<Text> {
-  habits.companion_keys(names.name_of(path)).map(key => names.join(names.folder_of(path), key))
 }
 
 pub type Event =
@@ -487,7 +460,7 @@ fn Tracker.observe_documents(
     document.was_saved = document.is_there and stamp != document.stamp
     document.stamp = stamp else document.stamp
 
-    companion_keys = companion_path_keys(@habits, path)
+    companion_keys = @habits.companion_path_keys(path)
     was_touched = news.may_touch(path_key(path)) or companion_keys.any(key => news.may_touch(key))
     is_unknown = not tree.is_readable(path)
     if has_come_or_gone or document.was_saved or document.is_held() or was_touched or is_unknown {
