@@ -74,12 +74,12 @@ fn Tracker.note_absences(edit self, tree: Tree) {
   for companion, pairing in @pairings {
     if pairing.phase is not :closed or present.has(pairing.stamp) { continue }
     is_plain = pairing.documents.all(path => {
-      @documents[path].is_there and @habits.companion_path_keys(path).has(path_key(companion))
+      @documents[path].file.is_there and @habits.companion_path_keys(path).has(path_key(companion))
     })
 
     if is_plain { continue }
     since = pairing.session.missing_since else panic("a closed session's companion is missing")
-    lost = pairing.set_aside.keys().filter(path => not @documents[path].is_there)
+    lost = pairing.set_aside.keys().filter(path => not @documents[path].file.is_there)
     @absences[pairing.stamp] = Absence {
       companion,
       stamp: pairing.stamp,
@@ -94,8 +94,8 @@ fn Tracker.note_absences(edit self, tree: Tree) {
 }
 
 fn Tracker.absent_file(self, path: Text) -> AbsentFile {
-  Document { moved_to, stamp, seen_at, .. } = @documents[path]
-  AbsentFile { path: moved_to else path, stamp, seen_at }
+  Document { file, seen_at, .. } = @documents[path]
+  AbsentFile { path: file.moved_to else path, stamp: file.stamp, seen_at }
 }
 
 // Gives each companion that has returned the files that it had. Any that have changed or moved
@@ -159,7 +159,7 @@ fn Tracker.resume(edit self, absence: Absence, companion: Text, tree: Tree, look
   for file in absence.documents + absence.set_aside {
     path = absence.place_of(file, companion)
     if @documents.has(path) { continue }
-    @documents[path] = Document { stamp: file.stamp, seen_at: file.seen_at, stirred_at: look.ended }
+    @documents[path] = Document.new(file.stamp, file.seen_at, look.ended)
   }
 
   if not @pairings.has(companion) {

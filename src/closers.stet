@@ -6,11 +6,14 @@ part of tracker
 // have closed it.
 type Closer { name: Text?, seen_at: MonotonicTime }
 
-fn Closer.predates(self, missing: Document) -> Bool { @seen_at < missing.stirred_at }
+// A document with a closer that has left its name within the quiet time.
+type Departure { file: Whereabouts, left_at: MonotonicTime }
+
+fn Closer.predates(self, departure: Departure) -> Bool { @seen_at < departure.left_at }
 
 pub type Closers {
   by_document: Map<Text, Closer> = Map(),
-  missing: Map<Text, Document> = Map(),  // those that have left their names within the quiet time
+  missing: Map<Text, Departure> = Map(),
   suspects: Map<Search, Set<Text>> = Map(),  // those of the tracker's that have a name to lose
 }
 
@@ -42,7 +45,7 @@ pub fn Closers.observe(edit self, tracker: Tracker, tree: Tree, news: News, look
 fn Closers.forget_replaced(edit self, fresh: Set<Text>, tracker: Tracker, news: News) {
   // A closer stays under a document's old name until its rename has settled.
   var old_names = Map<Text, Text>(), replaced = List<Text>()
-  for path, document in @missing { old_names[document.moved_to else continue] = path }
+  for path, departure in @missing { old_names[departure.file.moved_to else continue] = path }
 
   for path in fresh {
     was_watched = news.touched.has(path_key(path))
@@ -69,7 +72,7 @@ fn Closers.may_be_save(self, from: Text, to: Text) -> Bool {
   if @by_document.has(from) { return false }
   names.is_scratch(names.name_of(from))
     or names.extension(names.name_of(from)) != names.extension(names.name_of(to))
-    or @missing.get(to)?.moved_to == from
+    or @missing.get(to)?.file.moved_to == from
 }
 
 // Every document may have a closer, so this only visits those that have gone.
@@ -78,27 +81,41 @@ fn Closers.follow_missing(edit self, fresh: Set<Text>, tree: Tree, news: News, l
     for name, stamp in documents {
       path = names.join(folder, name)
       if not @by_document.has(path) { continue }
-      @missing[path] = Document { stamp, seen_at: none, stirred_at: look.ended }
+      @missing[path] = Departure {
+        file: Whereabouts { stamp, is_there: false },
+        left_at: look.ended,
+      }
     }
   }
 
-  for path, edit document in @missing { document.is_there = tree.stamp_of(path) is not none }
-  @missing.retain((_, document) => not document.is_there)
-  trace_missing(edit @missing, tree, news)
-  for path, edit document in @missing {
+  @missing.retain((path, _) => tree.stamp_of(path) is none)
+  var lost = Map<Text, Stamp>()
+  for path, edit departure in @missing {
+    if departure.file.follow_reports(path, tree, news) is some(stamp) { lost[path] = stamp }
+  }
+
+  leads = Leads.new(lost, tree)
+  for path, edit departure in @missing {
+    departure.file.follow_leads(path, leads)
+
     // It may have been back between two looks.
-    if news.touched.has(path_key(document.moved_to else path)) {
-      document.lost_since = none
-      if document.moved_to is none { document.stirred_at = look.ended }
+    if news.touched.has(path_key(departure.file.moved_to else path)) {
+      departure.file.lost_since = none
+      if departure.file.moved_to is none { departure.left_at = look.ended }
     }
 
-    is_found = document.moved_to is some(place) and tree.stamp_of(place) is not none
-    document.lost_since = if is_found { none } else { document.lost_since else look.ended }
-    if is_found { document.search = none }
+    is_found = departure.file.moved_to is some(place) and tree.stamp_of(place) is not none
+    departure.file.lost_since = if is_found {
+      none
+    } else {
+      departure.file.lost_since else look.ended
+    }
+
+    if is_found { departure.file.search = none }
 
     // It has just replaced whatever had its new name.
-    place = document.moved_to else continue
-    if fresh.has(place) and @by_document.get(place) is some(there) and there.predates(document) {
+    place = departure.file.moved_to else continue
+    if fresh.has(place) and @by_document.get(place) is some(there) and there.predates(departure) {
       @by_document.swap_remove(place)
     }
   }
@@ -127,15 +144,15 @@ fn Closers.used_by_others(self, tracker: Tracker) -> List<Text> {
 // time. The tracker has dropped them by then if the session has closed.
 fn Closers.take_suspects(edit self, tracker: Tracker, look: Look) -> List<Text> {
   var pending = Set<Search>(), left_at = Map<Search, MonotonicTime>()
-  for path, edit document in @missing {
-    if document.lost_since is none { continue }
+  for path, edit departure in @missing {
+    if departure.file.lost_since is none { continue }
     if tracker.sessions_by_document.has(path) {
-      document.search = tracker.documents[path].search else document.search
+      departure.file.search = tracker.documents[path].file.search else departure.file.search
     }
 
-    search = document.search else continue
-    if document.is_long_lost(look, tracker.patience.quiet) {
-      left_at[search] = max(left_at.get(search) else document.stirred_at, document.stirred_at)
+    search = departure.file.search else continue
+    if departure.file.is_long_lost(look, tracker.patience.quiet) {
+      left_at[search] = max(left_at.get(search) else departure.left_at, departure.left_at)
     } else {
       pending.add(search)
     }
@@ -175,7 +192,7 @@ fn Closers.opened_between_looks(self, tracker: Tracker, tree: Tree, news: News) 
   paths.filter(path => {
     name = @name_of(path) else return false
     var keys = tracker.habits.companion_path_keys(path)
-    if @missing.get(path)?.moved_to is some(place) {
+    if @missing.get(path)?.file.moved_to is some(place) {
       keys.append(tracker.habits.companion_path_keys(place))
     }
 
@@ -186,15 +203,18 @@ fn Closers.opened_between_looks(self, tracker: Tracker, tree: Tree, news: News) 
 // Once a name has stayed empty for the quiet time, its closer moves on or is forgotten.
 fn Closers.settle_missing(edit self, look: Look, quiet: Duration) {
   for path in @missing.keys() {
-    if not look.has_waited(@missing[path].stirred_at, quiet) { continue }
-    document = @missing.swap_remove(path) else panic("it was just there")
+    if not look.has_waited(@missing[path].left_at, quiet) { continue }
+    departure = @missing.swap_remove(path) else panic("it was just there")
     closer = @by_document.swap_remove(path) else continue
-    place = document.moved_to else continue
+    place = departure.file.moved_to else continue
 
     // A save may be hiding it under its new name.
-    if document.lost_since is some(since) {
+    if departure.file.lost_since is some(since) {
       if look.has_waited(since, quiet) { continue }
-      @missing[place] = Document { ..document, moved_to: none, stirred_at: since }
+      @missing[place] = Departure {
+        file: Whereabouts { ..departure.file, moved_to: none },
+        left_at: since,
+      }
     }
 
     // A later session under the new name is only sure to be this document's if it came after the
@@ -202,7 +222,7 @@ fn Closers.settle_missing(edit self, look: Look, quiet: Duration) {
     edit there = @by_document.get_or_insert(place, closer)
     if there.seen_at < closer.seen_at {
       there = closer
-    } else if there.predates(document) and there.name != closer.name {
+    } else if there.predates(departure) and there.name != closer.name {
       there.name = none
     }
   }
@@ -226,7 +246,7 @@ fn Closers.note_sessions(edit self, tracker: Tracker, tree: Tree, look: Look) {
       if tree.companion_at(each.companion) is none { continue }
       name = tracker.closing_name(each)
       @note(path, name, tree, look)
-      if tracker.documents[path].moved_to is some(place) { @note(place, name, tree, look) }
+      if tracker.documents[path].file.moved_to is some(place) { @note(place, name, tree, look) }
     }
   }
 }

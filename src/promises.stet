@@ -10,8 +10,9 @@ spec fn Pairing.allows(self, standing: Standing) -> Bool {
 
 // Whether the session may be another document's instead, with neither of them being renamed.
 spec fn Pairing.has_rival(self, path: Text, documents: Map<Text, Document>) -> Bool {
-  documents.get(path)?.moved_to is none
-    and any other in @documents { other != path and documents.get(other)?.moved_to is none }
+  documents.get(path)?.file.moved_to is none and any other in @documents {
+    other != path and documents.get(other)?.file.moved_to is none
+  }
 }
 
 spec fn Pairing.is_shown_by(
@@ -107,7 +108,9 @@ spec fn Pairing.is_up_to_date(
 
 // Only a document that the tree lacks is taken to be moving.
 spec fn moves_fit(documents: Map<Text, Document>, tree: Tree) -> Bool {
-  every path, document in documents { document.moved_to is none or tree.stamp_of(path) is none }
+  every path, document in documents {
+    document.file.moved_to is none or tree.stamp_of(path) is none
+  }
 }
 
 // A session can only leave its own name as a document's closer, and none if it's uncertain or a

@@ -22,53 +22,29 @@ fn Tracker.track_renamed_with_companions(edit self, tree: Tree, news: News, look
   }
 }
 
-// Finds where each missing document has gone: by the renames that were reported, or else by its
-// stamp, which also works for those that weren't. Failing both, a save may have respelled its name.
-fn trace_missing(edit documents: Map<Text, Document>, tree: Tree, news: News) {
-  proved require every path, document in documents {
-    document.is_there == (tree.stamp_of(path) is not none)
+fn Tracker.trace_missing(edit self, tree: Tree, news: News) {
+  proved require every path, document in @documents {
+    document.file.is_there == (tree.stamp_of(path) is not none)
   }
 
-  claim moves_fit(documents, tree)
+  claim moves_fit(@documents, tree)
 
   var lost = Map<Text, Stamp>()
-  for path, edit document in documents {
-    if document.is_there and document.moved_to is none and not news.touched.has(path_key(path)) {
-      continue
-    }
-
-    trail = news.follow(path, document.moved_to, tree)
-    document.moved_to = trail.moved_to
-    document.old_files.extend(trail.old_files)
-    if document.is_there { continue }
-    if document.moved_to is some(target) and tree.stamp_of(target) is some(stamp) {
-      document.stamp = stamp
-    } else if trail.has_left_behind(document.stamp, tree) {
-      document.stamp = none
-    } else if document.stamp is some(stamp) {
-      lost[path] = stamp
-    }
+  for path, edit document in @documents {
+    if document.file.follow_reports(path, tree, news) is some(stamp) { lost[path] = stamp }
   }
 
-  found = tree.locate(Set.of(lost.values()))
-  respellings = tree.respellings(lost.keys())
-  for path, edit document in documents {
-    if document.is_there { continue }
-    if document.stamp is some(stamp) and found.get(stamp) is some(target) {
-      document.moved_to = target
-    } else if respellings.get(path) is some(target) {
-      document.moved_to = target
-    }
-  }
+  leads = Leads.new(lost, tree)
+  for path, edit document in @documents { document.file.follow_leads(path, leads) }
 }
 
 // Returns the name that a file has now, though its rename hasn't settled or has yet to be observed.
 pub fn Tracker.destination(self, path: Str, tree: Tree, news: News) -> Text {
   if tree.stamp_of(path) is not none { return path }
-  trail = news.follow(path, @documents.get(path)?.moved_to, tree)
+  trail = news.follow(path, @documents.get(path)?.file.moved_to, tree)
   reported = trail.moved_to else path
   if tree.stamp_of(reported) is not none { return reported }
-  stamp = @documents.get(path)?.stamp else return reported
+  stamp = @documents.get(path)?.file.stamp else return reported
   if trail.has_left_behind(stamp, tree) { return reported }
   tree.locate(Set.of([stamp])).get(stamp) else reported
 }
@@ -78,8 +54,8 @@ pub fn Tracker.recent_names(self, news: News, now: MonotonicTime) -> Set<Text> {
   var paths = Set.of(news.renames.map(((from, _)) => from))
   for path, document in @documents {
     if document.standing is :missing or @is_missing_by(path, now) { continue }
-    if document.stamp is not none { paths.add(path) }
-    if document.moved_to is some(target) { paths.add(target) }
+    if document.file.stamp is not none { paths.add(path) }
+    if document.file.moved_to is some(target) { paths.add(target) }
   }
 
   paths
@@ -95,20 +71,20 @@ fn Tracker.trace_old_files(edit self, tree: Tree, news: News, replaced: Map<Text
 
   found = tree.locate(Set.of(unreported))
   for path in @documents.keys() {
-    var places = copy @documents[path].old_files
+    var places = copy @documents[path].file.old_files
     if replaced.get(path) is some(stamp) and found.get(stamp) is some(place) { places.push(place) }
     if places.is_empty() { continue }
-    own = @documents[path].moved_to else path
+    own = @documents[path].file.moved_to else path
     old_files = Set.of(places.map(place => {
       // One that's tracked has just been traced.
-      if @documents.get(place) is some(file) {
-        file.moved_to else place
+      if @documents.get(place) is some(tracked) {
+        tracked.file.moved_to else place
       } else {
         @destination(place, tree, news)
       }
     })).keys()
 
-    @documents[path].old_files =
+    @documents[path].file.old_files =
       old_files.filter(file => file != own and not names.is_scratch(names.name_of(file)))
   }
 }
@@ -123,12 +99,12 @@ fn Tracker.set_aside_old_files(edit self, tree: Tree, look: Look) {
   for _, edit pairing in @pairings {
     // A save's temporary name may never be listed.
     pairing.set_aside.retain(path => {
-      @documents[path].stamp is not none
+      @documents[path].file.stamp is not none
         or not look.has_waited(@documents[path].stirred_at, @patience.quiet)
     })
 
     for path in pairing.all_documents() {
-      for file in @documents[path].old_files {
+      for file in @documents[path].file.old_files {
         pairing.set_aside.add(file)
         claimed.push(file)
       }
@@ -138,7 +114,7 @@ fn Tracker.set_aside_old_files(edit self, tree: Tree, look: Look) {
   // Until the document is quiet, a companion that a save is hiding may yet come back for them.
   for _, edit document in @documents {
     is_quiet = look.has_waited(document.stirred_at, @patience.quiet)
-    document.old_files.retain(file => not is_quiet and not claimed.has(file))
+    document.file.old_files.retain(file => not is_quiet and not claimed.has(file))
   }
 
   for file in claimed { @track(file, tree, look) }
@@ -172,8 +148,11 @@ fn Tracker.pair_missing_documents(edit self, tree: Tree) {
   for path, document in @documents {
     invariant only_adds(old @pairings, @pairings)
 
-    if document.is_there or (document.stamp is none and document.moved_to is none) { continue }
-    new_path = document.moved_to else path
+    if document.file.is_there or (document.file.stamp is none and document.file.moved_to is none) {
+      continue
+    }
+
+    new_path = document.file.moved_to else path
     for key in @habits.companion_keys(names.name_of(path)) {
       beside_old = by_key.get(names.join(names.folder_of(path), key)) else []
       beside_new = by_key.get(names.join(names.folder_of(new_path), key)) else []
@@ -195,7 +174,7 @@ fn Tracker.pair_remade_companions(edit self, tree: Tree) {
     if tree.companion_at(before) is not none { continue }
     Pairing { documents, set_aside, searches, lost_stamps, .. } = copy @pairings[before]
     for path in documents {
-      new_path = @documents[path].moved_to else path
+      new_path = @documents[path].file.moved_to else path
       after = names.join(names.folder_of(new_path), names.name_of(before))
       edit pairing = @pairings.get(after) else continue
       pairing.documents.push_unique(path)
@@ -214,20 +193,20 @@ fn Tracker.name_moved_companions(edit self, tree: Tree) {
     @pairings.get(companion) is some(now) and now == Pairing { ..before, byline: now.byline }
   }
 
-  if @documents.all((_, document) => document.moved_to is none) { return }
+  if @documents.all((_, document) => document.file.moved_to is none) { return }
   var editors = Map<(Text, Text), Text>()
   for companion, pairing in @pairings {
     if tree.companion_at(companion) is none { continue }
     name = pairing.byline.name else continue
     for path in pairing.documents {
-      editors[(pairing.program, @documents[path].moved_to else path)] = name
+      editors[(pairing.program, @documents[path].file.moved_to else path)] = name
     }
   }
 
   for companion, edit pairing in @pairings {
     if pairing.byline.name is not none or tree.companion_at(companion) is not none { continue }
     for path in pairing.documents {
-      place = @documents[path].moved_to else continue
+      place = @documents[path].file.moved_to else continue
       pairing.byline = Byline.new(editors.get((pairing.program, place)) else continue)
     }
   }
@@ -246,7 +225,7 @@ fn Tracker.settle_renames(edit self, tree: Tree, look: Look) -> List<Event> {
     invariant follows_all(old @pairings, @pairings, events, tree)
 
     if not look.has_waited(@documents[from].stirred_at, @patience.quiet) { continue }
-    to = @documents[from].moved_to else continue
+    to = @documents[from].file.moved_to else continue
     if tree.stamp_of(to) is none { continue }
 
     @documents.swap_remove(from)

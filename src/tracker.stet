@@ -8,8 +8,10 @@ import ./habits { Habits }
 import ./names { path_key }
 import ./news { News }
 import ./scope { Scope }
+import ./searches { Search, add_search }
 import ./session { Evidence, Look, Patience, Phase, Session, Signs, Standing }
 import ./tree { Companion, Listing, Stamp, Tree }
+import ./whereabouts { Leads, Whereabouts }
 
 // A companion's session. A document stays in `documents` until the session closes, since it may be
 // missing from any one listing. `set_aside` has other files that its editor may have: those that
@@ -45,22 +47,19 @@ fn Pairing.new(companion: Companion, folder_inode: Int, look: Look) -> Pairing {
 
 fn Pairing.all_documents(self) -> List<Text> { @documents + @set_aside.keys() }
 
-// A document that has a session, is settling down after one, or is waited for. `stamp` is what it
-// had when it was last seen, and `seen_at` is that listing's date. While it's missing, `moved_to`
-// is where it seems to have gone.
+// A document that has a session, is settling down after one, or is waited for. `seen_at` is the
+// date of the last listing that had it.
 type Document {
-  stamp: Stamp?,
+  file: Whereabouts,
   seen_at: FileTime?,
   stirred_at: MonotonicTime,
-  moved_to: Text? = none,
-  lost_since: MonotonicTime? = none,  // It has been neither under its name nor there since then.
-  search: Search? = none,             // while it's lost
-  // those that have just given up its name, until a session claims them
-  old_files: List<Text> = [],
-  is_there: Bool = true,
   held_since: MonotonicTime? = none,  // It has been held at every look since then.
   was_saved: Bool = false,
   standing: Standing = :busy,
+}
+
+fn Document.new(stamp: Stamp?, seen_at: FileTime?, now: MonotonicTime) -> Document {
+  Document { file: Whereabouts { stamp }, seen_at, stirred_at: now }
 }
 
 fn Document.is_held(self) -> Bool { @held_since is not none }
@@ -137,7 +136,7 @@ pub fn Tracker.new(
   for path in memory.stamps.keys()
       + memory.sessions.flat_map(known => known.documents + known.set_aside) {
     (stamp, seen_at) = (memory.stamps.get(path), memory.seen_at.get(path))
-    tracker.documents[path] = Document { stamp, seen_at, stirred_at: now }
+    tracker.documents[path] = Document.new(stamp, seen_at, now)
   }
 
   for known in memory.sessions {
@@ -168,7 +167,7 @@ pub fn Tracker.new(
 pub fn Tracker.memory(self) -> Memory {
   var memory = Memory { has_looked: true, absences: @absences.values() }
   for path, document in @documents {
-    if document.stamp is some(stamp) { memory.stamps[path] = stamp }
+    if document.file.stamp is some(stamp) { memory.stamps[path] = stamp }
     if document.seen_at is some(date) { memory.seen_at[path] = date }
   }
 
@@ -206,11 +205,13 @@ pub fn Tracker.sessions(self, document: Str) -> List<Evidence> {
 
 pub fn Tracker.documents(self) -> List<Text> { @documents.keys().sorted() }
 
-pub fn Tracker.has_seen(self, document: Str) -> Bool { @documents.get(document)?.stamp is not none }
+pub fn Tracker.has_seen(self, document: Str) -> Bool {
+  @documents.get(document)?.file.stamp is not none
+}
 
 // Whether the last look found the document neither under its name nor where it was traced to.
 pub fn Tracker.has_lost(self, document: Str) -> Bool {
-  @documents.get(document)?.lost_since is not none
+  @documents.get(document)?.file.lost_since is not none
 }
 
 // Whether the document is "not found", or will be at a look that begins then and finds no change.
@@ -236,7 +237,7 @@ pub fn Tracker.strays(self) -> List<Text> {
 
 // Returns the files whose folders have to be listed for the next look to be trusted.
 pub fn Tracker.paths_to_check(self, wanted: Set<Text>) -> List<Text> {
-  var paths = wanted.keys() + @documents.filter_map((_, document) => document.moved_to)
+  var paths = wanted.keys() + @documents.filter_map((_, document) => document.file.moved_to)
   for companion, pairing in @pairings {
     if pairing.session.missing_since is not none
         or pairing.all_documents().any(path => wanted.has(path)) {
@@ -251,7 +252,7 @@ pub fn Tracker.paths_to_check(self, wanted: Set<Text>) -> List<Text> {
 pub fn Tracker.new_stamps(self, wanted: Set<Text>, tree: Tree) -> Set<Stamp> {
   Set.of(wanted.filter_map(path => {
     stamp = try tree.stamp_of(path)
-    if @documents.get(path)?.stamp == stamp { none } else { stamp }
+    if @documents.get(path)?.file.stamp == stamp { none } else { stamp }
   }))
 }
 
@@ -343,7 +344,7 @@ fn Tracker.match_up(
   for path in wanted { @track(path, tree, look) }
   @track_renamed_with_companions(tree, news, look)
   replaced = @observe_documents(tree, news, look, is_held)
-  trace_missing(edit @documents, tree, news)
+  @trace_missing(tree, news)
   @trace_old_files(tree, news, replaced)
   @pair_missing_documents(tree)
   @pair_remade_companions(tree)
@@ -366,8 +367,7 @@ fn Tracker.track(edit self, path: Str, tree: Tree, look: Look) {
   claim if moves_fit(old @documents, tree) { moves_fit(@documents, tree) }
 
   if @documents.has(path) { return }
-  (stamp, seen_at) = (tree.last_stamp_of(path), tree.last_date_of(path))
-  @documents[path] = Document { stamp, seen_at, stirred_at: look.ended }
+  @documents[path] = Document.new(tree.last_stamp_of(path), tree.last_date_of(path), look.ended)
 }
 
 fn Tracker.pair_companions(edit self, tree: Tree, look: Look) {
@@ -438,27 +438,27 @@ fn Tracker.observe_documents(
   is_held: fn(Str) -> Bool,
 ) -> Map<Text, Stamp> {
   claim every path, document in @documents {
-    document.is_there == (tree.stamp_of(path) is not none)
+    document.file.is_there == (tree.stamp_of(path) is not none)
   }
 
   var replaced = Map<Text, Stamp>()
   for path, edit document in @documents {
     stamp = tree.stamp_of(path)
-    if document.stamp is some(before) and stamp is some(now) and now.inode != before.inode {
+    if document.file.stamp is some(before) and stamp is some(now) and now.inode != before.inode {
       replaced[path] = before
     }
 
-    has_come_or_gone = document.is_there != (stamp is not none)
-    document.is_there = stamp is not none
+    has_come_or_gone = document.file.is_there != (stamp is not none)
+    document.file.is_there = stamp is not none
     held_before = if news.has_gaps { none } else { document.held_since }
-    document.held_since = if document.is_there and is_held(path) {
+    document.held_since = if document.file.is_there and is_held(path) {
       held_before else look.ended
     } else {
       none
     }
 
-    document.was_saved = document.is_there and stamp != document.stamp
-    document.stamp = stamp else document.stamp
+    document.was_saved = document.file.is_there and stamp != document.file.stamp
+    document.file.stamp = stamp else document.file.stamp
 
     companion_keys = @habits.companion_path_keys(path)
     was_touched = news.may_touch(path_key(path)) or companion_keys.any(key => news.may_touch(key))
@@ -486,7 +486,7 @@ fn Tracker.backdate_sessions(edit self, tree: Tree, now: Moment, look: Look) {
 
     var latest = pairing.stamp.modified
     for path in pairing.all_documents() {
-      if @documents[path].stamp is some(stamp) and stamp.modified > latest {
+      if @documents[path].file.stamp is some(stamp) and stamp.modified > latest {
         latest = stamp.modified
       }
     }
@@ -626,7 +626,7 @@ fn Pairing.signs(
 
   // If its folder has moved, a save may be remaking it there.
   is_remade = stamp is none and @documents.any(path => {
-    folder = names.folder_of(documents[path].moved_to else path)
+    folder = names.folder_of(documents[path].file.moved_to else path)
     news.may_touch(path_key(names.join(folder, names.name_of(companion))))
   })
 
@@ -638,7 +638,7 @@ fn Pairing.signs(
     has_changed: (stamp is some(latest) and latest != @stamp)
       or own.any(path => documents[path].was_saved),
     is_held: held.any(path => @phase is :live or not glanced_at.has(path))
-      or own.any(path => documents[path].moved_to is some(place) and is_held(place))
+      or own.any(path => documents[path].file.moved_to is some(place) and is_held(place))
       or (stamp is not none and is_held(companion)),
   }
 }
@@ -666,7 +666,8 @@ fn Tracker.evidence(self, companion: Str, pairing: Pairing, path: Str) -> Eviden
   claim pairing.is_shown_by(result, path, @documents)
 
   // A document that's being renamed is there under both names, but is only one.
-  fits = Set.of((pairing.documents + [copy path]).map(each => @documents[each].moved_to else each))
+  fits =
+    Set.of((pairing.documents + [copy path]).map(each => @documents[each].file.moved_to else each))
   Evidence {
     companion,
     program: pairing.program,
@@ -700,9 +701,9 @@ fn Tracker.judge_documents(edit self, wanted: Set<Text>, look: Look) -> List<Eve
     }
 
     // A new name isn't free until the old name's sessions and line have caught up with it.
-    is_arriving = document.is_there and arriving.has(path)
+    is_arriving = document.file.is_there and arriving.has(path)
     is_calm = look.has_waited(document.stirred_at, @patience.quiet) and not is_arriving
-    is_there = document.is_there and not is_arriving
+    is_there = document.file.is_there and not is_arriving
     is_long_held = document.is_long_held(look, @patience.quiet)
     standing = session.judge(evidence.get(path) else [], is_there, is_calm, is_long_held)
     if standing != document.standing { events.push(:changed(path, document.standing, standing)) }

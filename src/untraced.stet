@@ -2,24 +2,6 @@
 // guess which file that has become, but holds up each one that it could be.
 part of tracker
 
-// A lost document may have become any with this extension that has changed in this folder since it
-// was last seen. Documents that are lost together share one search, and so one set of suspects.
-pub data Search { folder: Text, extension: Text, since: FileTime }
-
-// `beside` is the companion's folder, which shows where a folder has gone to.
-fn Search.or_beside(self, beside: Str?, tree: Tree) -> Search {
-  if tree.folders.has(@folder) { return self }
-  Search { ..self, folder: beside else @folder }
-}
-
-fn Search.run(self, tree: Tree, changed_at: fn(Str) -> FileTime?) -> List<Text> {
-  tree.fresh_in(@folder, @extension, @since, changed_at)
-}
-
-fn Document.is_long_lost(self, look: Look, quiet: Duration) -> Bool {
-  @lost_since is some(since) and look.has_waited(since, quiet)
-}
-
 // A document can be opened and renamed while the watcher is down, which leaves only a new companion
 // that fits nothing. If there's a file that it may have become, it's lost like any other.
 fn Tracker.pair_unseen_documents(
@@ -45,7 +27,8 @@ fn Tracker.pair_unseen_documents(
     for name in @habits.documents_of(names.name_of(companion)) {
       if tree.fresh_in(folder, names.extension(name), seen_at, changed_at).is_empty() { continue }
       path = names.join(folder, name)
-      @documents[path] = Document { stamp: none, seen_at, stirred_at: look.ended, is_there: false }
+      file = Whereabouts { stamp: none, is_there: false }
+      @documents[path] = Document { file, seen_at, stirred_at: look.ended }
       pair(edit @pairings, companion, [path])
     }
   }
@@ -67,14 +50,14 @@ fn Tracker.note_losses(
   earlier = replace(edit @suspects, Map())
   var carried = Set<(Search, Search)>()
   for path, edit document in @documents {
-    (place, before) = (document.moved_to else path, document.search.take())
+    (place, before) = (document.file.moved_to else path, document.file.search.take())
     if tree.stamp_of(place) is not none {
-      document.lost_since = none
+      document.file.lost_since = none
       document.seen_at = tree.last_date_of(place) else document.seen_at
       continue
     }
 
-    since = document.seen_at else document.stamp?.modified else continue
+    since = document.seen_at else document.file.stamp?.modified else continue
     extension = names.extension(names.name_of(place))
     search = Search { folder: names.folder_of(place), extension, since }.or_beside(
       companion_folders.get(path),
@@ -88,8 +71,11 @@ fn Tracker.note_losses(
     }
 
     has_come_and_gone = news.touched.has(path_key(place))
-    if has_come_and_gone or document.lost_since is none { document.lost_since = look.ended }
-    document.search = search
+    if has_come_and_gone or document.file.lost_since is none {
+      document.file.lost_since = look.ended
+    }
+
+    document.file.search = search
   }
 }
 
@@ -99,7 +85,7 @@ fn Tracker.companion_folders(self, tree: Tree) -> Map<Text, Text> {
   for companion, pairing in @pairings {
     if tree.companion_at(companion) is none { continue }
     for path in pairing.all_documents() {
-      if not @documents[path].is_there { folders[path] = names.folder_of(companion) }
+      if not @documents[path].file.is_there { folders[path] = names.folder_of(companion) }
     }
   }
 
@@ -120,10 +106,10 @@ fn Tracker.set_aside_suspects(
   found = tree.locate(Set.of(@pairings.map((_, pairing) => pairing.lost_stamps.keys()).join([])))
   var claimed = List<Text>()
   for companion, edit pairing in @pairings {
-    lost =
-      pairing.all_documents().filter(path => @documents[path].is_long_lost(look, @patience.quiet))
+    lost = pairing.all_documents()
+      .filter(path => @documents[path].file.is_long_lost(look, @patience.quiet))
     var suspects = List<Text>()
-    for search in Set.of(lost.filter_map(path => @documents[path].search)) {
+    for search in Set.of(lost.filter_map(path => @documents[path].file.search)) {
       suspects.append(@suspects[search].keys())
     }
 
@@ -141,11 +127,11 @@ fn Tracker.set_aside_suspects(
     // If the companion is away too, they may all come back together.
     if tree.companion_at(companion) is none { continue }
     room = pairing.set_aside.size + tree.folders[names.folder_of(companion)].documents.size
-    for path in lost { pairing.let_go(path, @documents[path], room) }
+    for path in lost { pairing.let_go(path, @documents[path].file, room) }
   }
 
   pending = Set.of(@documents.filter_map((_, document) => {
-    if document.is_long_lost(look, @patience.quiet) { none } else { document.search }
+    if document.file.is_long_lost(look, @patience.quiet) { none } else { document.file.search }
   }))
 
   @suspects.retain((search, _) => pending.has(search))
@@ -174,7 +160,7 @@ fn Pairing.hold_up(edit self, suspects: [Text], tree: Tree) -> List<Text> {
 
 // Forgets a lost file that was set aside. It may yet return, so the search for it goes on. Its
 // stamp is kept if there are fewer than `room`, which stops replaced files from piling up.
-fn Pairing.let_go(edit self, path: Text, file: Document, room: Int) {
+fn Pairing.let_go(edit self, path: Text, file: Whereabouts, room: Int) {
   claim @documents == old @documents and @session == old @session
 
   search = file.search else return
@@ -183,22 +169,12 @@ fn Pairing.let_go(edit self, path: Text, file: Document, room: Int) {
   if file.stamp is some(stamp) and @lost_stamps.size < room { @lost_stamps.add(stamp) }
 }
 
-fn add_search(edit searches: List<Search>, search: Search) {
-  is_covered = searches.any(each => {
-    each.folder == search.folder
-      and each.extension == search.extension
-      and each.since <= search.since
-  })
-
-  if not is_covered { searches.push(search) }
-}
-
 // Returns the names that documents are being renamed to, and those that open ones may be.
 fn Tracker.possible_new_names(self, evidence: Map<Text, List<Evidence>>) -> Set<Text> {
   var paths = Set<Text>(), searches = Set<Search>()
   for path, document in @documents {
-    if document.moved_to is some(target) { paths.add(target) }
-    if document.search is some(search) and evidence.has(path) { searches.add(search) }
+    if document.file.moved_to is some(target) { paths.add(target) }
+    if document.file.search is some(search) and evidence.has(path) { searches.add(search) }
   }
 
   for search, suspects in @suspects {
