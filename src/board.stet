@@ -1,9 +1,10 @@
 // The report of how the share's documents stand.
 import printf
+import ./closers { Closers }
 import ./line { Line }
 import ./names
 import ./session { Evidence, Standing }
-import ./tracker { Closers, Tracker }
+import ./tracker { Tracker }
 import ./tree { Tree }
 
 // Returns words that can follow the document's name and a colon.

@@ -1,6 +1,15 @@
-// Who last closed each document. This is kept apart from the tracker, which it only reads, since
-// tracking a document for longer would change when it's free.
-part of tracker
+// Who last closed each document. This is kept apart from the tracker, which it only asks questions,
+// since tracking a document for longer would change when it's free.
+part closer_promises
+
+import ./habits { Habits }
+import ./names { path_key }
+import ./news { News }
+import ./searches { Search }
+import ./session { Evidence, Look }
+import ./tracker { Tracker }
+import ./tree { Stamp, Tree }
+import ./whereabouts { Leads, Whereabouts }
 
 // Who had a document open at the last look that found it open. Once it's free, they're the last to
 // have closed it.
@@ -12,12 +21,14 @@ type Departure { file: Whereabouts, left_at: MonotonicTime }
 fn Closer.predates(self, departure: Departure) -> Bool { @seen_at < departure.left_at }
 
 pub type Closers {
+  habits: Habits,
+  quiet: Duration,
   by_document: Map<Text, Closer> = Map(),
   missing: Map<Text, Departure> = Map(),
   suspects: Map<Search, Set<Text>> = Map(),  // those of the tracker's that have a name to lose
 }
 
-pub fn Closers.new() -> Closers { Closers {} }
+pub fn Closers.new(take habits: Habits, quiet: Duration) -> Closers { Closers { habits, quiet } }
 
 pub fn Closers.name_of(self, document: Str) -> Text? { @by_document.get(document)?.name }
 
@@ -25,7 +36,7 @@ pub fn Closers.name_of(self, document: Str) -> Text? { @by_document.get(document
 pub fn Closers.observe(edit self, tracker: Tracker, tree: Tree, news: News, look: Look) {
   // Each session whose companion is there leaves its documents with its own name or none, whoever
   // came before.
-  claim every path, sessions in tracker.sessions_by_document {
+  claim every path, sessions in tracker.all_sessions() {
     every each in sessions {
       tree.companion_at(each.companion) is none or may_leave(each, @name_of(path))
     }
@@ -36,7 +47,7 @@ pub fn Closers.observe(edit self, tracker: Tracker, tree: Tree, news: News, look
   @follow_missing(fresh, tree, news, look)
   @note_doubts(@opened_between_looks(tracker, tree, news), tracker, tree, look)
   suspects = @take_suspects(tracker, look)
-  @settle_missing(look, tracker.patience.quiet)
+  @settle_missing(look)
   @note_doubts(suspects + @used_by_others(tracker), tracker, tree, look)
   @note_sessions(tracker, tree, look)
 }
@@ -48,9 +59,7 @@ fn Closers.forget_replaced(edit self, fresh: Set<Text>, tracker: Tracker, news: 
   for path, departure in @missing { old_names[departure.file.moved_to else continue] = path }
 
   for path in fresh {
-    was_watched = news.touched.has(path_key(path))
-      or @missing.has(path)
-      or (tracker.documents.get(path) is some(document) and document.was_saved)
+    was_watched = news.touched.has(path_key(path)) or @missing.has(path) or tracker.was_saved(path)
     if not was_watched { replaced.extend([path, old_names.get(path) else path]) }
   }
 
@@ -133,11 +142,13 @@ fn Closers.note_doubts(edit self, paths: [Text], tracker: Tracker, tree: Tree, l
 // Returns the documents that have a long hold, or sessions of which none is surely their closer's.
 // A session can set a file aside after its companion has gone.
 fn Closers.used_by_others(self, tracker: Tracker) -> List<Text> {
-  tracker.documents.keys().filter(path => {
-    sessions = tracker.sessions_by_document.get(path) else return tracker.standing(path) is :held
+  doubted = tracker.all_sessions().filter_map((path, sessions) => {
     name = @name_of(path)  // If there's none, it may still be on its way from an old name.
-    not sessions.any(each => each.fits.size <= 1 and (name is none or each.editor == name))
+    is_sure = sessions.any(each => each.fits.size <= 1 and (name is none or each.editor == name))
+    if is_sure { none } else { copy path }
   })
+
+  doubted + tracker.held_without_session()
 }
 
 // Returns the documents that an open one may have replaced, once it has been lost for the quiet
@@ -146,19 +157,19 @@ fn Closers.take_suspects(edit self, tracker: Tracker, look: Look) -> List<Text> 
   var pending = Set<Search>(), left_at = Map<Search, MonotonicTime>()
   for path, edit departure in @missing {
     if departure.file.lost_since is none { continue }
-    if tracker.sessions_by_document.has(path) {
-      departure.file.search = tracker.documents[path].file.search else departure.file.search
+    if tracker.all_sessions().has(path) {
+      departure.file.search = tracker.search_for(path) else departure.file.search
     }
 
     search = departure.file.search else continue
-    if departure.file.is_long_lost(look, tracker.patience.quiet) {
+    if departure.file.is_long_lost(look, @quiet) {
       left_at[search] = max(left_at.get(search) else departure.left_at, departure.left_at)
     } else {
       pending.add(search)
     }
   }
 
-  for search, files in tracker.suspects {
+  for search, files in tracker.all_suspects() {
     @suspects.get_or_insert(search, Set()).add_all(files.filter(file => @name_of(file) is not none))
   }
 
@@ -175,7 +186,7 @@ fn Closers.take_suspects(edit self, tracker: Tracker, look: Look) -> List<Text> 
 
 // Returns the documents with a companion that was reported, and isn't their closer's.
 fn Closers.opened_between_looks(self, tracker: Tracker, tree: Tree, news: News) -> List<Text> {
-  reported = news.touched.filter(key => tracker.habits.is_companion(names.name_of(key)))
+  reported = news.touched.filter(key => @habits.is_companion(names.name_of(key)))
   if reported.is_empty() { return [] }
   var paths = @missing.keys()
   for folder in Set.of(reported.map(key => copy names.folder_of(key))) {
@@ -184,16 +195,14 @@ fn Closers.opened_between_looks(self, tracker: Tracker, tree: Tree, news: News) 
   }
 
   // The closer's own companion is reported as it goes, perhaps in a folder that has just moved.
-  closing = Set.of(tracker.pairings.filter_map((companion, pairing) => {
-    if tree.companion_at(companion) is not none { return none }
-    (names.key(names.name_of(companion)), try pairing.byline.name)
-  }))
+  closing = Set.of(tracker.closing_editors(tree)
+    .map(((companion, editor)) => { (names.key(names.name_of(companion)), editor) }))
 
   paths.filter(path => {
     name = @name_of(path) else return false
-    var keys = tracker.habits.companion_path_keys(path)
+    var keys = @habits.companion_path_keys(path)
     if @missing.get(path)?.file.moved_to is some(place) {
-      keys.append(tracker.habits.companion_path_keys(place))
+      keys.append(@habits.companion_path_keys(place))
     }
 
     keys.any(key => reported.has(key) and not closing.has((copy names.name_of(key), name)))
@@ -201,16 +210,16 @@ fn Closers.opened_between_looks(self, tracker: Tracker, tree: Tree, news: News) 
 }
 
 // Once a name has stayed empty for the quiet time, its closer moves on or is forgotten.
-fn Closers.settle_missing(edit self, look: Look, quiet: Duration) {
+fn Closers.settle_missing(edit self, look: Look) {
   for path in @missing.keys() {
-    if not look.has_waited(@missing[path].left_at, quiet) { continue }
+    if not look.has_waited(@missing[path].left_at, @quiet) { continue }
     departure = @missing.swap_remove(path) else panic("it was just there")
     closer = @by_document.swap_remove(path) else continue
     place = departure.file.moved_to else continue
 
     // A save may be hiding it under its new name.
     if departure.file.lost_since is some(since) {
-      if look.has_waited(since, quiet) { continue }
+      if look.has_waited(since, @quiet) { continue }
       @missing[place] = Departure {
         file: Whereabouts { ..departure.file, moved_to: none },
         left_at: since,
@@ -229,12 +238,13 @@ fn Closers.settle_missing(edit self, look: Look, quiet: Duration) {
 }
 
 fn Closers.note_sessions(edit self, tracker: Tracker, tree: Tree, look: Look) {
-  claim every path, sessions in tracker.sessions_by_document {
+  claim every path, sessions in tracker.all_sessions() {
     every each in sessions { @has_noted(path, each, tree, look) }
   }
 
-  for path, sessions in tracker.sessions_by_document {
-    invariant every done, noted in tracker.sessions_by_document {
+  all_sessions = tracker.all_sessions()
+  for path, sessions in all_sessions {
+    invariant every done, noted in all_sessions {
       _rest.has(done) or every each in noted { @has_noted(done, each, tree, look) }
     }
 
@@ -246,18 +256,9 @@ fn Closers.note_sessions(edit self, tracker: Tracker, tree: Tree, look: Look) {
       if tree.companion_at(each.companion) is none { continue }
       name = tracker.closing_name(each)
       @note(path, name, tree, look)
-      if tracker.documents[path].file.moved_to is some(place) { @note(place, name, tree, look) }
+      if tracker.moved_to(path) is some(place) { @note(place, name, tree, look) }
     }
   }
-}
-
-// Returns the name that a session would leave if it ended now. One that has outlasted its
-// companion's doesn't count, as someone else may have opened the document. Nor does a revived
-// leftover's, as anyone may have saved the document and then cleared that away.
-fn Tracker.closing_name(self, found: Evidence) -> Text? {
-  pairing = @pairings[found.companion]
-  is_sure = found.shows_open() and not pairing.byline.is_blank() and not pairing.was_leftover
-  if is_sure { found.editor } else { none }
 }
 
 fn Closers.note(edit self, path: Text, name: Text?, tree: Tree, look: Look) {

@@ -4,6 +4,7 @@ import sockets
 import system
 import zone
 import ./board
+import ./closers { Closers }
 import ./desk { Desk }
 import ./editors
 import ./feed
@@ -17,7 +18,7 @@ import ./notices
 import ./scope { NoSuchFolder, Scope }
 import ./session { Look, Patience }
 import ./survey { Pace, Survey }
-import ./tracker { Closers, Memory, Tracker }
+import ./tracker { Memory, Tracker }
 import ./tree { Tree, changed_at }
 import ./watcher
 
@@ -174,7 +175,7 @@ fn look(share: Path, habits: Habits, options: LookOptions) -> u8 {
     path => changed_at(top, path),
     path => editors.read_start(top, path),
   )
-  for line in board.lines(tracker, Closers.new(), Line.new()) {
+  for line in board.lines(tracker, Closers.new(habits, patience.quiet), Line.new()) {
     Console.print(board.printable(line))
   }
 

@@ -38,6 +38,9 @@ fn Tracker.trace_missing(edit self, tree: Tree, news: News) {
   for path, edit document in @documents { document.file.follow_leads(path, leads) }
 }
 
+// Returns where the last look traced a missing document to.
+pub fn Tracker.moved_to(self, document: Str) -> Text? { @documents.get(document)?.file.moved_to }
+
 // Returns the name that a file has now, though its rename hasn't settled or has yet to be observed.
 pub fn Tracker.destination(self, path: Str, tree: Tree, news: News) -> Text {
   if tree.stamp_of(path) is not none { return path }

@@ -1,13 +1,14 @@
 // The tests' stand-in for a survey, which lets each of them choose the news and the holds.
 import io
 import tasks
+import ./closers { Closers }
 import ./companions { in_excel }
 import ./editors
 import ./fake_share { in_share, write_files }
 import ./habits { Habits }
 import ./news { News }
 import ./session { Look, Patience }
-import ./tracker { Closers, Memory, Tracker }
+import ./tracker { Memory, Tracker }
 import ./tree { Tree, changed_at }
 
 // A tracker that looks at a share each second. It gets no news unless a test gives it some, as on a
@@ -15,7 +16,7 @@ import ./tree { Tree, changed_at }
 pub data Rig {
   tree: Tree,
   tracker: Tracker,
-  closers: Closers = Closers.new(),
+  closers: Closers,
   wanted: Set<Text>,
   news: News = News.none(),
   held: Set<Text> = Set(),
@@ -25,7 +26,8 @@ pub data Rig {
 pub fn rig(wanted: [Text], memory: Memory = Memory {}) -> Rig {
   patience = Patience { quiet: 3s, crash: 5s, stale: 1h }
   tracker = Tracker.new(Habits.built_in(), patience, memory, Clock.now(), Clock.monotonic())
-  Rig { tree: Tree.new("share"), tracker, wanted: Set.of(wanted) }
+  closers = Closers.new(Habits.built_in(), patience.quiet)
+  Rig { tree: Tree.new("share"), tracker, closers, wanted: Set.of(wanted) }
 }
 
 // Returns a letter for how the document stands after each look.

@@ -3,6 +3,7 @@ import io
 import system
 import unix { Change }
 import ./asking
+import ./closers { Closers }
 import ./editors
 import ./feed { Feed }
 import ./habits { Habits }
@@ -13,7 +14,7 @@ import ./namesakes { Namesakes, Sightings }
 import ./news { News }
 import ./scope { Scope }
 import ./session { Look, Patience }
-import ./tracker { Closers, Event, Memory, Tracker }
+import ./tracker { Event, Memory, Tracker }
 import ./tree { Tree, changed_at }
 
 pub data Pace {
@@ -24,7 +25,7 @@ pub data Pace {
 pub type Survey {
   pub readonly tree: Tree,
   pub readonly tracker: Tracker,
-  pub readonly closers: Closers = Closers.new(),
+  pub readonly closers: Closers,
   pub readonly namesakes: Namesakes,
   share: Path,
   pub readonly habits: Habits,
@@ -49,7 +50,8 @@ pub fn Survey.new(
   tracker = Tracker.new(habits, patience, memory, Clock.now(), Clock.monotonic())
   (tree, feed) = (Tree.new(share, scope, desk), Feed.new(share, scope))
   namesakes = Namesakes.new(sightings, patience.quiet)
-  Survey { tree, tracker, namesakes, share, habits, pace, feed }
+  closers = Closers.new(habits, patience.quiet)
+  Survey { tree, tracker, closers, namesakes, share, habits, pace, feed }
 }
 
 // Begins a round. It waits for changes, and lists the folders that they were in.

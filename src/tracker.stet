@@ -1,5 +1,5 @@
 // Follows the share's sessions and documents from one look to the next. It uses no ports.
-part absences, closers, promises, renames, untraced
+part absences, promises, renames, untraced
 
 import system { FileTime }
 import ./byline { Byline, Reading }
@@ -201,6 +201,41 @@ pub fn Tracker.standing(self, document: Str) -> Standing {
 // Returns all the sessions from which the document's standing was judged.
 pub fn Tracker.sessions(self, document: Str) -> List<Evidence> {
   @sessions_by_document.get(document) else []
+}
+
+// Returns the same for every document that has a session.
+pub fn Tracker.all_sessions(self) -> read Map<Text, List<Evidence>> { @sessions_by_document }
+
+// Returns the name that a session would leave if it ended now. One that has outlasted its
+// companion's doesn't count, as someone else may have opened the document. Nor does a revived
+// leftover's, as anyone may have saved the document and then cleared that away.
+pub fn Tracker.closing_name(self, found: Evidence) -> Text? {
+  pairing = @pairings[found.companion]
+  is_sure = found.shows_open() and not pairing.byline.is_blank() and not pairing.was_leftover
+  if is_sure { found.editor } else { none }
+}
+
+// Returns the companion and the editor of each session whose companion has gone, if it had a name.
+pub fn Tracker.closing_editors(self, tree: Tree) -> List<(Text, Text)> {
+  @pairings.filter_map((companion, pairing) => {
+    if tree.companion_at(companion) is not none { return none }
+    (companion, try pairing.byline.name)
+  })
+}
+
+pub fn Tracker.held_without_session(self) -> List<Text> {
+  @documents.filter_map((path, document) => {
+    if document.standing is :held and not @sessions_by_document.has(path) {
+      copy path
+    } else {
+      none
+    }
+  })
+}
+
+// Whether the last look found a tracked document written or replaced.
+pub fn Tracker.was_saved(self, document: Str) -> Bool {
+  @documents.get(document)?.was_saved else false
 }
 
 pub fn Tracker.documents(self) -> List<Text> { @documents.keys().sorted() }

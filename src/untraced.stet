@@ -79,6 +79,11 @@ fn Tracker.note_losses(
   }
 }
 
+pub fn Tracker.search_for(self, document: Str) -> Search? { @documents.get(document)?.file.search }
+
+// Returns what each search has found, for the documents that haven't been lost for the quiet time.
+pub fn Tracker.all_suspects(self) -> read Map<Search, Set<Text>> { @suspects }
+
 // Returns the folder that has each missing document's companion.
 fn Tracker.companion_folders(self, tree: Tree) -> Map<Text, Text> {
   var folders = Map<Text, Text>()
