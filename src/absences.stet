@@ -8,18 +8,10 @@ pub data Absence {
   companion: Text,
   stamp: Stamp,
   folder_inode: Int,
-  documents: List<AbsentFile>,
-  set_aside: List<AbsentFile>,  // those that went with it
-  searches: List<Search>,
+  files: Flat<SavedFiles<AbsentFile>>,
   was_leftover: Bool,
   left_at: FileTime,
   is_all_away: Bool = true,  // None of its documents has been seen since.
-}
-
-fn Absence.forget(edit self, scope: Scope) {
-  @documents.retain(file => not scope.leaves_out(file.path))
-  @set_aside.retain(file => not scope.leaves_out(file.path))
-  @searches.retain(search => not scope.leaves_out_folder(search.folder))
 }
 
 // Returns where one of its files should be, now that the companion is at this path.
@@ -38,7 +30,7 @@ fn Absence.is_there(self, file: AbsentFile, companion: Str, tree: Tree) -> Bool 
 
 // Whether one of its files is where it should be, or is beside the companion under another name.
 fn Absence.has_file(self, companion: Str, tree: Tree) -> Bool {
-  files = @documents + @set_aside
+  files = @files.value.all()
   stamps = Set.of(files.filter_map(file => file.stamp))
   files.any(file => @is_there(file, companion, tree))
     or tree.folders[names.folder_of(companion)].documents.any((_, stamp) => stamps.has(stamp))
@@ -59,7 +51,7 @@ fn Absence.is_remade_at(self, path: Str, found: Companion, tree: Tree) -> Bool {
   @is_all_away
     and @is_own_folder(path, tree)
     and @has_file(path, tree)
-    and found.fits.all(each => @documents.any(file => @place_of(file, path) == each))
+    and found.fits.all(each => @files.value.documents.any(file => @place_of(file, path) == each))
 }
 
 fn Tracker.date_of(self, time: MonotonicTime) -> Moment { @started_on + (time - @started_at) }
@@ -73,24 +65,29 @@ fn Tracker.note_absences(edit self, tree: Tree) {
   present = Set.of(@pairings.filter_map((companion, _) => tree.companion_at(companion)?.stamp))
   for companion, pairing in @pairings {
     if pairing.phase is not :closed or present.has(pairing.stamp) { continue }
-    is_plain = pairing.documents.all(path => {
+    is_plain = pairing.files.documents.all(path => {
       @documents[path].file.is_there and @habits.companion_path_keys(path).has(path_key(companion))
     })
 
     if is_plain { continue }
     since = pairing.session.missing_since else panic("a closed session's companion is missing")
-    lost = pairing.set_aside.keys().filter(path => not @documents[path].file.is_there)
     @absences[pairing.stamp] = Absence {
       companion,
       stamp: pairing.stamp,
       folder_inode: pairing.folder_inode,
-      documents: pairing.documents.map(path => @absent_file(path)),
-      set_aside: lost.map(path => @absent_file(path)),
-      searches: pairing.searches,
+      files: Flat(@absent_files(pairing.files)),
       was_leftover: pairing.was_leftover,
       left_at: FileTime.of(@date_of(since)),
     }
   }
+}
+
+// Of the files that were set aside, only those that went with the companion are remembered. The
+// lost stamps are dropped, so once it's back, only its searches can find those files. That's a gap,
+// which README.md lists among the limits, and not something that the tracker relies on.
+fn Tracker.absent_files(self, files: SessionFiles) -> SavedFiles<AbsentFile> {
+  gone = files.set_aside.filter(path => not @documents[path].file.is_there)
+  SessionFiles { ..files, set_aside: gone, lost_stamps: Set() }.saved(path => @absent_file(path))
 }
 
 fn Tracker.absent_file(self, path: Text) -> AbsentFile {
@@ -109,7 +106,7 @@ fn Tracker.end_absences(edit self, tree: Tree, look: Look) {
   now = @date_of(look.began)
   @absences.retain((_, absence) => now - absence.left_at.moment() < @patience.stale)
   for _, edit absence in @absences {
-    if absence.documents.any(file => tree.stamp_of(file.path) is not none) {
+    if absence.files.value.documents.any(file => tree.stamp_of(file.path) is not none) {
       absence.is_all_away = false
     }
   }
@@ -144,19 +141,22 @@ fn Tracker.take_returns(edit self, tree: Tree) -> List<(Text, Absence)> {
 
 // It keeps its lost documents if it has no other, since those are why it set files aside.
 fn Absence.without_missing(self, companion: Str, tree: Tree) -> Absence {
-  found = @documents.filter(file => @is_there(file, companion, tree))
-  Absence {
-    ..self,
-    documents: if found.is_empty() { @documents } else { found },
-    set_aside: @set_aside.filter(file => @is_there(file, companion, tree)),
+  before = @files.value
+  found = before.documents.filter(file => @is_there(file, companion, tree))
+  files = SavedFiles {
+    documents: if found.is_empty() { before.documents } else { found },
+    set_aside: before.set_aside.filter(file => @is_there(file, companion, tree)),
     searches: [],
+    lost_stamps: [],
   }
+
+  Absence { ..self, files: Flat(files) }
 }
 
 fn Tracker.resume(edit self, absence: Absence, companion: Text, tree: Tree, look: Look) {
   claim only_adds(old @pairings, @pairings)
 
-  for file in absence.documents + absence.set_aside {
+  for file in absence.files.value.all() {
     path = absence.place_of(file, companion)
     if @documents.has(path) { continue }
     @documents[path] = Document.new(file.stamp, file.seen_at, look.ended)
@@ -167,12 +167,9 @@ fn Tracker.resume(edit self, absence: Absence, companion: Text, tree: Tree, look
     @pairings[companion] = Pairing.new(found, tree.inode_above(companion), look)
   }
 
-  pair(edit @pairings, companion, absence.documents.map(file => absence.place_of(file, companion)))
   edit pairing = @pairings[companion]
+  pairing.files.add_all(absence.files.value.restored(file => absence.place_of(file, companion)))
   if pairing.stamp.modified == absence.stamp.modified {
     pairing.was_leftover = absence.was_leftover
   }
-
-  pairing.set_aside.extend(absence.set_aside.map(file => absence.place_of(file, companion)))
-  for search in absence.searches { add_search(edit pairing.searches, search) }
 }

@@ -10,7 +10,7 @@ spec fn Pairing.allows(self, standing: Standing) -> Bool {
 
 // Whether the session may be another document's instead, with neither of them being renamed.
 spec fn Pairing.has_rival(self, path: Text, documents: Map<Text, Document>) -> Bool {
-  documents.get(path)?.file.moved_to is none and any other in @documents {
+  documents.get(path)?.file.moved_to is none and any other in @files.documents {
     other != path and documents.get(other)?.file.moved_to is none
   }
 }
@@ -27,7 +27,7 @@ spec fn Pairing.is_shown_by(
 // This companion has a session, with every document that its name fits.
 spec fn is_paired(pairings: Map<Text, Pairing>, path: Text, companion: Companion) -> Bool {
   pairings.get(path) is some(pairing)
-    and every document in companion.fits { pairing.documents.has(document) }
+    and every document in companion.fits { pairing.files.documents.has(document) }
 }
 
 spec fn pairs_folder(pairings: Map<Text, Pairing>, folder: Text, listing: Listing) -> Bool {
@@ -46,17 +46,18 @@ spec fn has_session(
   fits: [Text],
   tree: Tree,
 ) -> Bool {
-  pairings.get(companion) is some(pairing)
-    and every path in fits { pairing.documents.has(path) or tree.stamp_of(path) is none }
+  pairings.get(companion) is some(pairing) and every path in fits {
+    pairing.files.documents.has(path) or tree.stamp_of(path) is none
+  }
 }
 
 // Whether the session has this document, or else the one that it has been renamed to.
 spec fn Pairing.follows(self, path: Text, events: [Event], tree: Tree) -> Bool {
-  @documents.has(path)
+  @files.documents.has(path)
     or (tree.stamp_of(path) is none and any event in events {
       event is :renamed(from, to)
         and from == path
-        and @documents.has(to)
+        and @files.documents.has(to)
         and tree.stamp_of(to) is not none
     })
 }
@@ -70,7 +71,7 @@ spec fn follows_all(
   (every companion, _ in after { before.has(companion) }) and every companion, pairing in before {
     after.get(companion) is some(now)
       and (now.session, now.phase) == (pairing.session, pairing.phase)
-      and every path in pairing.documents { now.follows(path, events, tree) }
+      and every path in pairing.files.documents { now.follows(path, events, tree) }
   }
 }
 
@@ -86,7 +87,7 @@ spec fn only_adds(before: Map<Text, Pairing>, after: Map<Text, Pairing>) -> Bool
     after.get(companion) is some(now)
       and (now.session.missing_since is none
         or now.session.missing_since == pairing.session.missing_since)
-      and every path in pairing.documents { now.documents.has(path) }
+      and every path in pairing.files.documents { now.files.documents.has(path) }
   }
 }
 

@@ -101,14 +101,14 @@ fn Tracker.set_aside_old_files(edit self, tree: Tree, look: Look) {
   var claimed = List<Text>()
   for _, edit pairing in @pairings {
     // A save's temporary name may never be listed.
-    pairing.set_aside.retain(path => {
+    pairing.files.set_aside.retain(path => {
       @documents[path].file.stamp is not none
         or not look.has_waited(@documents[path].stirred_at, @patience.quiet)
     })
 
-    for path in pairing.all_documents() {
+    for path in pairing.files.all() {
       for file in @documents[path].file.old_files {
-        pairing.set_aside.add(file)
+        pairing.files.set_aside.add(file)
         claimed.push(file)
       }
     }
@@ -130,16 +130,16 @@ fn Tracker.moved_pairing(self, before: Str, after: Str, tree: Tree) -> Pairing {
 
   // It has left its folder, as for a recycle bin. A document that went too is paired with it anew.
   if tree.inode_above(after) != pairing.folder_inode {
-    return Pairing { ..pairing, documents: [], set_aside: Set(), searches: [], lost_stamps: Set() }
+    return Pairing { ..pairing, files: SessionFiles {} }
   }
 
   has_same_name = names.name_of(before) == names.name_of(after)
-  documents = pairing.documents.filter(path => has_same_name or tree.stamp_of(path) is none)
+  documents = pairing.files.documents.filter(path => has_same_name or tree.stamp_of(path) is none)
 
   // A look that falls during a folder's rename can find the companion under neither path.
   var session = pairing.session
   if has_same_name { session.forget_absence() }
-  Pairing { ..pairing, documents, session }
+  Pairing { ..pairing, files: SessionFiles { ..pairing.files, documents }, session }
 }
 
 // A listing can't pair a companion with a document that a save or a rename has taken away. If their
@@ -175,15 +175,15 @@ fn Tracker.pair_remade_companions(edit self, tree: Tree) {
 
   for before in @pairings.keys() {
     if tree.companion_at(before) is not none { continue }
-    Pairing { documents, set_aside, searches, lost_stamps, .. } = copy @pairings[before]
-    for path in documents {
+
+    // Each document goes to the companion that's beside it, and takes all the other files along.
+    var others = copy @pairings[before].files
+    for path in replace(edit others.documents, []) {
       new_path = @documents[path].file.moved_to else path
       after = names.join(names.folder_of(new_path), names.name_of(before))
       edit pairing = @pairings.get(after) else continue
-      pairing.documents.push_unique(path)
-      pairing.set_aside.add_all(set_aside)
-      pairing.lost_stamps.add_all(lost_stamps)
-      for search in searches { add_search(edit pairing.searches, search) }
+      pairing.files.documents.push_unique(path)
+      pairing.files.add_all(others)
     }
   }
 }
@@ -201,14 +201,14 @@ fn Tracker.name_moved_companions(edit self, tree: Tree) {
   for companion, pairing in @pairings {
     if tree.companion_at(companion) is none { continue }
     name = pairing.byline.name else continue
-    for path in pairing.documents {
+    for path in pairing.files.documents {
       editors[(pairing.program, @documents[path].file.moved_to else path)] = name
     }
   }
 
   for companion, edit pairing in @pairings {
     if pairing.byline.name is not none or tree.companion_at(companion) is not none { continue }
-    for path in pairing.documents {
+    for path in pairing.files.documents {
       place = @documents[path].file.moved_to else continue
       pairing.byline = Byline.new(editors.get((pairing.program, place)) else continue)
     }
@@ -245,14 +245,14 @@ fn rename_in_sessions(edit pairings: Map<Text, Pairing>, from: Text, to: Text) {
   claim every companion, before in old pairings {
     pairings.get(companion) is some(now)
       and (now.session, now.phase) == (before.session, before.phase)
-      and every path in before.documents {
-        now.documents.has(if path == from { to } else { path })
+      and every path in before.files.documents {
+        now.files.documents.has(if path == from { to } else { path })
       }
   }
 
   for _, edit pairing in pairings {
-    replace_path(edit pairing.documents, from, to)
-    if pairing.set_aside.swap_remove(from) { pairing.set_aside.add(to) }
+    replace_path(edit pairing.files.documents, from, to)
+    if pairing.files.set_aside.swap_remove(from) { pairing.files.set_aside.add(to) }
   }
 }
 

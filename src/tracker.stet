@@ -1,6 +1,7 @@
 // Follows the share's sessions and documents from one look to the next. It uses no ports.
 part absences, promises, renames, untraced
 
+import format { Flat }
 import system { FileTime }
 import ./byline { Byline, Reading }
 import ./editors { Contents }
@@ -10,22 +11,17 @@ import ./news { News }
 import ./scope { Scope }
 import ./searches { Search, add_search }
 import ./session { Evidence, Look, Patience, Phase, Session, Signs, Standing }
+import ./session_files { SavedFiles, SessionFiles }
 import ./tree { Companion, Listing, Stamp, Tree }
 import ./whereabouts { Leads, Whereabouts }
 
-// A companion's session. A document stays in `documents` until the session closes, since it may be
-// missing from any one listing. `set_aside` has other files that its editor may have: those that
-// used to have a document's name, and those that a lost document may have become. `searches` and
-// `lost_stamps` are all that's kept of those of them that have gone.
-// `folder_inode` tells a companion that moves with its folder from one that leaves it.
+// A companion's session. `folder_inode` tells a companion that moves with its folder from one that
+// leaves it.
 type Pairing {
   program: Text,
   stamp: Stamp,
   folder_inode: Int,
-  documents: List<Text>,
-  set_aside: Set<Text> = Set(),
-  searches: List<Search> = [],
-  lost_stamps: Set<Stamp> = Set(),
+  files: SessionFiles = SessionFiles {},
   session: Session,
   phase: Phase = :live,
   was_leftover: Bool = false,  // at some look since its companion was last written
@@ -38,14 +34,11 @@ fn Pairing.new(companion: Companion, folder_inode: Int, look: Look) -> Pairing {
     program: companion.program,
     stamp: companion.stamp,
     folder_inode,
-    documents: [],
     session: Session.new(look.ended),
     byline: Byline.new(),
     opened_at: look.ended,
   }
 }
-
-fn Pairing.all_documents(self) -> List<Text> { @documents + @set_aside.keys() }
 
 // A document that has a session, is settling down after one, or is waited for. `seen_at` is the
 // date of the last listing that had it.
@@ -99,14 +92,11 @@ pub data KnownSession {
   companion: Text,
   program: Text,
   stamp: Stamp,
-  documents: List<Text>,
-  set_aside: List<Text> = [],
+  files: Flat<SavedFiles<Text>>,  // In state.json, its fields are among these.
   folder_inode: Int = 0,
   is_leftover: Bool = false,
   keeps_files_open: Bool = false,  // It's only saved for a leftover.
   editor: Text? = none,
-  searches: List<Search> = [],
-  lost_stamps: List<Stamp> = [],
   was_leftover: Bool = false,
 }
 
@@ -116,12 +106,8 @@ pub fn Memory.forget(edit self, scope: Scope) {
   @seen_at.retain((path, _) => not scope.leaves_out(path))
   @sessions.retain(known => not scope.leaves_out(known.companion))
   @absences.retain(absence => not scope.leaves_out(absence.companion))
-  for edit absence in @absences { absence.forget(scope) }
-  for edit known in @sessions {
-    known.documents.retain(path => not scope.leaves_out(path))
-    known.set_aside.retain(path => not scope.leaves_out(path))
-    known.searches.retain(search => not scope.leaves_out_folder(search.folder))
-  }
+  for edit known in @sessions { known.files.value.forget(scope, path => path) }
+  for edit absence in @absences { absence.files.value.forget(scope, file => file.path) }
 }
 
 pub fn Tracker.new(
@@ -133,15 +119,14 @@ pub fn Tracker.new(
 ) -> Tracker {
   var tracker = Tracker { habits, patience, last_run: memory, started_on: date, started_at: now }
   for absence in memory.absences { tracker.absences[absence.stamp] = absence }
-  for path in memory.stamps.keys()
-      + memory.sessions.flat_map(known => known.documents + known.set_aside) {
+  for path in memory.stamps.keys() + memory.sessions.flat_map(known => known.files.value.all()) {
     (stamp, seen_at) = (memory.stamps.get(path), memory.seen_at.get(path))
     tracker.documents[path] = Document.new(stamp, seen_at, now)
   }
 
   for known in memory.sessions {
     // Older desks don't say when a document was seen, but it was there with its companion.
-    for path in known.documents {
+    for path in known.files.value.documents {
       tracker.documents[path].seen_at = memory.seen_at.get(path) else known.stamp.modified
     }
 
@@ -150,10 +135,7 @@ pub fn Tracker.new(
       program: known.program,
       stamp: known.stamp,
       folder_inode: known.folder_inode,
-      documents: known.documents,
-      set_aside: Set.of(known.set_aside),
-      searches: known.searches,
-      lost_stamps: Set.of(known.lost_stamps),
+      files: known.files.value.restored(path => path),
       session: Session.new(now),
       was_leftover: known.was_leftover or known.is_leftover,
       byline: Byline.new(if has_names { known.editor } else { none }),
@@ -172,20 +154,17 @@ pub fn Tracker.memory(self) -> Memory {
   }
 
   for companion, pairing in @pairings {
-    Pairing { program, stamp, documents, searches, folder_inode, .. } = pairing
+    Pairing { program, stamp, folder_inode, files, .. } = pairing
     is_leftover = pairing.phase is :leftover
     memory.sessions.push(KnownSession {
       companion,
       program,
       stamp,
-      documents,
-      set_aside: pairing.set_aside.keys(),
+      files: Flat(files.saved(path => path)),
       folder_inode,
       is_leftover,
       keeps_files_open: is_leftover and pairing.session.keeps_files_open,
       editor: pairing.byline.name,
-      searches,
-      lost_stamps: pairing.lost_stamps.keys(),
       was_leftover: pairing.was_leftover,
     })
   }
@@ -260,14 +239,14 @@ pub fn Tracker.is_missing_by(self, path: Str, time: MonotonicTime) -> Bool {
     pairing = @pairings[each.companion]
     match pairing.session.missing_since {
       some(since) => time - since >= @patience.quiet
-      none => not pairing.documents.has(path)
+      none => not pairing.files.documents.has(path)
     }
   })
 }
 
 // Returns the companions that fit no document.
 pub fn Tracker.strays(self) -> List<Text> {
-  @pairings.keys().filter(companion => @pairings[companion].documents.is_empty()).sorted()
+  @pairings.keys().filter(companion => @pairings[companion].files.documents.is_empty()).sorted()
 }
 
 // Returns the files whose folders have to be listed for the next look to be trusted.
@@ -275,7 +254,7 @@ pub fn Tracker.paths_to_check(self, wanted: Set<Text>) -> List<Text> {
   var paths = wanted.keys() + @documents.filter_map((_, document) => document.file.moved_to)
   for companion, pairing in @pairings {
     if pairing.session.missing_since is not none
-        or pairing.all_documents().any(path => wanted.has(path)) {
+        or pairing.files.all().any(path => wanted.has(path)) {
       paths.push(companion)
     }
   }
@@ -306,7 +285,9 @@ pub fn Tracker.observe(
 ) -> List<Event> {
   // Every session counts toward the standing of each of its documents.
   claim every _, pairing in @pairings {
-    every path in pairing.documents + pairing.set_aside.keys() { pairing.allows(@standing(path)) }
+    every path in pairing.files.documents + pairing.files.set_aside.keys() {
+      pairing.allows(@standing(path))
+    }
   }
 
   // Every companion that's in the tree has a session, with each document there that it fits.
@@ -320,7 +301,7 @@ pub fn Tracker.observe(
   // No session is dropped before it closes, and it only gives up a document for its new name.
   claim every companion, before in old @pairings {
     match @pairings.get(companion) {
-      some(now) => every path in before.documents { now.follows(path, result, tree) }
+      some(now) => every path in before.files.documents { now.follows(path, result, tree) }
       none => tree.companion_at(companion) is none and before.may_close(look, @patience.quiet)
     }
   }
@@ -332,8 +313,8 @@ pub fn Tracker.observe(
 
   // A companion that fits two documents that are both there makes neither available.
   claim every _, pairing in @pairings {
-    every path in pairing.documents {
-      every other in pairing.documents {
+    every path in pairing.files.documents {
+      every other in pairing.files.documents {
         other == path
           or tree.stamp_of(path) is none
           or tree.stamp_of(other) is none
@@ -349,7 +330,7 @@ pub fn Tracker.observe(
   renames = @settle_renames(tree, look)
   prove every companion, before in paired {
     match @pairings.get(companion) {
-      some(now) => every path in before.documents { now.follows(path, renames, tree) }
+      some(now) => every path in before.files.documents { now.follows(path, renames, tree) }
       none => tree.companion_at(companion) is none and before.may_close(look, @patience.quiet)
     }
   }
@@ -458,10 +439,10 @@ fn Tracker.pair_folder(
 fn pair(edit pairings: Map<Text, Pairing>, companion: Text, documents: [Text]) {
   claim only_adds(old pairings, pairings)
   claim pairings.get(companion) is some(pairing)
-    and every path in documents { pairing.documents.has(path) }
+    and every path in documents { pairing.files.documents.has(path) }
 
   edit pairing = pairings[companion]
-  for path in documents { pairing.documents.push_unique(path) }
+  for path in documents { pairing.files.documents.push_unique(path) }
 }
 
 // Returns the earlier stamp of each document that's now another file.
@@ -520,7 +501,7 @@ fn Tracker.backdate_sessions(edit self, tree: Tree, now: Moment, look: Look) {
     }
 
     var latest = pairing.stamp.modified
-    for path in pairing.all_documents() {
+    for path in pairing.files.all() {
       if @documents[path].file.stamp is some(stamp) and stamp.modified > latest {
         latest = stamp.modified
       }
@@ -539,8 +520,8 @@ fn Tracker.restore_leftovers(edit self, memory: Memory, tree: Tree, look: Look) 
   leftovers = Map.of(memory.sessions.filter(each => each.is_leftover), each => (each.stamp, each))
   for _, edit pairing in @pairings {
     known = leftovers.get(pairing.stamp) else continue
-    stamps = known.documents.filter_map(path => memory.stamps.get(path))
-    is_used = pairing.documents.any(path => {
+    stamps = known.files.value.documents.filter_map(path => memory.stamps.get(path))
+    is_used = pairing.files.documents.any(path => {
       @documents[path].is_held() or (tree.stamp_of(path) is some(stamp) and not stamps.has(stamp))
     })
 
@@ -561,7 +542,7 @@ fn Tracker.observe_sessions(
 ) {
   claim every companion, before in old @pairings {
     match @pairings.get(companion) {
-      some(now) => now.documents == before.documents
+      some(now) => now.files.documents == before.files.documents
       none => tree.companion_at(companion) is none and before.may_close(look, @patience.quiet)
     }
   }
@@ -572,7 +553,7 @@ fn Tracker.observe_sessions(
 
   var in_session = Set<Text>()
   for _, pairing in @pairings {
-    if pairing.phase is :live { in_session.extend(pairing.all_documents()) }
+    if pairing.phase is :live { in_session.extend(pairing.files.all()) }
   }
 
   // A short hold leaves a turn running, so it mustn't bring that document's leftover back to life.
@@ -585,7 +566,7 @@ fn Tracker.observe_sessions(
   for companion, edit pairing in @pairings {
     invariant every done, before in old @pairings {
       @pairings.get(done) is some(now)
-        and now.documents == before.documents
+        and now.files.documents == before.files.documents
         and if _rest.has(done) {
           now.session == before.session
         } else {
@@ -651,16 +632,16 @@ fn Pairing.signs(
 
   // Someone else's session doesn't bring a leftover back to life, and nor does an old file.
   own = if @phase is :live {
-    @all_documents()
+    @files.all()
   } else {
-    @documents.filter(path => not in_session.has(path))
+    @files.documents.filter(path => not in_session.has(path))
   }
 
   held = own.filter(path => documents[path].is_held())
   stamp = tree.companion_at(companion)?.stamp
 
   // If its folder has moved, a save may be remaking it there.
-  is_remade = stamp is none and @documents.any(path => {
+  is_remade = stamp is none and @files.documents.any(path => {
     folder = names.folder_of(documents[path].file.moved_to else path)
     news.may_touch(path_key(names.join(folder, names.name_of(companion))))
   })
@@ -680,7 +661,7 @@ fn Pairing.signs(
 
 fn Tracker.evidence_by_document(self) -> Map<Text, List<Evidence>> {
   claim every _, pairing in @pairings {
-    every path in pairing.documents + pairing.set_aside.keys() {
+    every path in pairing.files.documents + pairing.files.set_aside.keys() {
       result.get(path) is some(sessions)
         and any each in sessions { pairing.is_shown_by(each, path, @documents) }
     }
@@ -688,7 +669,7 @@ fn Tracker.evidence_by_document(self) -> Map<Text, List<Evidence>> {
 
   var found = Map<Text, List<Evidence>>()
   for companion, pairing in @pairings {
-    for path in pairing.all_documents() {
+    for path in pairing.files.all() {
       found.get_or_insert(path, []).push(@evidence(companion, pairing, path))
     }
   }
@@ -701,8 +682,9 @@ fn Tracker.evidence(self, companion: Str, pairing: Pairing, path: Str) -> Eviden
   claim pairing.is_shown_by(result, path, @documents)
 
   // A document that's being renamed is there under both names, but is only one.
-  fits =
-    Set.of((pairing.documents + [copy path]).map(each => @documents[each].file.moved_to else each))
+  fits = Set.of(
+    (pairing.files.documents + [copy path]).map(each => @documents[each].file.moved_to else each)
+  )
   Evidence {
     companion,
     program: pairing.program,
@@ -716,7 +698,7 @@ fn Tracker.evidence(self, companion: Str, pairing: Pairing, path: Str) -> Eviden
 fn Tracker.judge_documents(edit self, wanted: Set<Text>, look: Look) -> List<Event> {
   claim identical(@pairings, old @pairings)
   claim every _, pairing in @pairings {
-    every path in pairing.documents + pairing.set_aside.keys() {
+    every path in pairing.files.documents + pairing.files.set_aside.keys() {
       pairing.allows(@standing(path))
         and not (pairing.has_rival(path, old @documents) and @standing(path).is_available())
     }

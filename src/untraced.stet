@@ -89,7 +89,7 @@ fn Tracker.companion_folders(self, tree: Tree) -> Map<Text, Text> {
   var folders = Map<Text, Text>()
   for companion, pairing in @pairings {
     if tree.companion_at(companion) is none { continue }
-    for path in pairing.all_documents() {
+    for path in pairing.files.all() {
       if not @documents[path].file.is_there { folders[path] = names.folder_of(companion) }
     }
   }
@@ -108,30 +108,31 @@ fn Tracker.set_aside_suspects(
   claim only_adds(old @pairings, @pairings)
   claim if moves_fit(old @documents, tree) { moves_fit(@documents, tree) }
 
-  found = tree.locate(Set.of(@pairings.map((_, pairing) => pairing.lost_stamps.keys()).join([])))
+  found =
+    tree.locate(Set.of(@pairings.map((_, pairing) => pairing.files.lost_stamps.keys()).join([])))
   var claimed = List<Text>()
   for companion, edit pairing in @pairings {
-    lost = pairing.all_documents()
-      .filter(path => @documents[path].file.is_long_lost(look, @patience.quiet))
+    lost =
+      pairing.files.all().filter(path => @documents[path].file.is_long_lost(look, @patience.quiet))
     var suspects = List<Text>()
     for search in Set.of(lost.filter_map(path => @documents[path].file.search)) {
       suspects.append(@suspects[search].keys())
     }
 
     var searches = List<Search>()
-    for edit search in pairing.searches {
+    for edit search in pairing.files.searches {
       search.folder = news.follow_folder(search.folder, tree)
       add_search(edit searches, search.or_beside(names.folder_of(companion), tree))
     }
 
     for search in searches { suspects.append(search.run(tree, changed_at)) }
-    suspects.append(pairing.lost_stamps.filter_map(stamp => found.get(stamp)))
-    pairing.lost_stamps.retain(stamp => not found.has(stamp))
+    suspects.append(pairing.files.lost_stamps.filter_map(stamp => found.get(stamp)))
+    pairing.files.lost_stamps.retain(stamp => not found.has(stamp))
     claimed.append(pairing.hold_up(suspects, tree))
 
     // If the companion is away too, they may all come back together.
     if tree.companion_at(companion) is none { continue }
-    room = pairing.set_aside.size + tree.folders[names.folder_of(companion)].documents.size
+    room = pairing.files.set_aside.size + tree.folders[names.folder_of(companion)].documents.size
     for path in lost { pairing.let_go(path, @documents[path].file, room) }
   }
 
@@ -145,17 +146,17 @@ fn Tracker.set_aside_suspects(
 
 // A save's temporary file can be set aside and then deleted, but it has another extension.
 fn Pairing.has_extension(self, extension: Str) -> Bool {
-  @documents.any(path => names.extension(names.name_of(path)) == extension)
+  @files.documents.any(path => names.extension(names.name_of(path)) == extension)
 }
 
 // Returns the suspects that it hadn't set aside before.
 fn Pairing.hold_up(edit self, suspects: [Text], tree: Tree) -> List<Text> {
-  claim @documents == old @documents and @session == old @session
+  claim @files.documents == old @files.documents and @session == old @session
 
   var added = List<Text>()
   for file in suspects {
-    if tree.stamp_of(file) is none or @documents.has(file) { continue }
-    if @has_extension(names.extension(names.name_of(file))) and @set_aside.add(file) {
+    if tree.stamp_of(file) is none or @files.documents.has(file) { continue }
+    if @has_extension(names.extension(names.name_of(file))) and @files.set_aside.add(file) {
       added.push(file)
     }
   }
@@ -166,12 +167,16 @@ fn Pairing.hold_up(edit self, suspects: [Text], tree: Tree) -> List<Text> {
 // Forgets a lost file that was set aside. It may yet return, so the search for it goes on. Its
 // stamp is kept if there are fewer than `room`, which stops replaced files from piling up.
 fn Pairing.let_go(edit self, path: Text, file: Whereabouts, room: Int) {
-  claim @documents == old @documents and @session == old @session
+  claim @files.documents == old @files.documents and @session == old @session
 
   search = file.search else return
-  if not @set_aside.swap_remove(path) or not @has_extension(search.extension) { return }
-  add_search(edit @searches, Search { ..search, folder: names.folder_of(file.moved_to else path) })
-  if file.stamp is some(stamp) and @lost_stamps.size < room { @lost_stamps.add(stamp) }
+  if not @files.set_aside.swap_remove(path) or not @has_extension(search.extension) { return }
+  add_search(edit @files.searches, Search {
+    ..search,
+    folder: names.folder_of(file.moved_to else path),
+  })
+
+  if file.stamp is some(stamp) and @files.lost_stamps.size < room { @files.lost_stamps.add(stamp) }
 }
 
 // Returns the names that documents are being renamed to, and those that open ones may be.
