@@ -1,5 +1,6 @@
-// Follows the share's sessions and documents from one look to the next. It uses no ports.
-part absences, promises, renames, untraced
+// Follows the share's sessions and documents from one look to the next. It uses no ports. To see
+// how its parts fit together, begin at `Tracker.observe`.
+part absences, promises, renames, restarts, untraced
 
 import format { Flat }
 import system { FileTime }
@@ -78,38 +79,6 @@ pub type Tracker {
   sessions_by_document: Map<Text, List<Evidence>> = Map(),  // as of the last look
 }
 
-// What a listing can't tell the next run: which file each document was and when, in case it's
-// renamed meanwhile, and which documents each companion belongs to, in case they already have been.
-pub data Memory {
-  stamps: Map<Text, Stamp> = Map(),
-  sessions: List<KnownSession> = [],
-  seen_at: Map<Text, FileTime> = Map(),
-  has_looked: Bool = false,  // If so, a companion that isn't among the sessions has come since.
-  absences: List<Absence> = [],
-}
-
-pub data KnownSession {
-  companion: Text,
-  program: Text,
-  stamp: Stamp,
-  files: Flat<SavedFiles<Text>>,  // In state.json, its fields are among these.
-  folder_inode: Int = 0,
-  is_leftover: Bool = false,
-  keeps_files_open: Bool = false,  // It's only saved for a leftover.
-  editor: Text? = none,
-  was_leftover: Bool = false,
-}
-
-// Forgets every file that's left out.
-pub fn Memory.forget(edit self, scope: Scope) {
-  @stamps.retain((path, _) => not scope.leaves_out(path))
-  @seen_at.retain((path, _) => not scope.leaves_out(path))
-  @sessions.retain(known => not scope.leaves_out(known.companion))
-  @absences.retain(absence => not scope.leaves_out(absence.companion))
-  for edit known in @sessions { known.files.value.forget(scope, path => path) }
-  for edit absence in @absences { absence.files.value.forget(scope, file => file.path) }
-}
-
 pub fn Tracker.new(
   take habits: Habits,
   patience: Patience,
@@ -118,58 +87,8 @@ pub fn Tracker.new(
   now: MonotonicTime,
 ) -> Tracker {
   var tracker = Tracker { habits, patience, last_run: memory, started_on: date, started_at: now }
-  for absence in memory.absences { tracker.absences[absence.stamp] = absence }
-  for path in memory.stamps.keys() + memory.sessions.flat_map(known => known.files.value.all()) {
-    (stamp, seen_at) = (memory.stamps.get(path), memory.seen_at.get(path))
-    tracker.documents[path] = Document.new(stamp, seen_at, now)
-  }
-
-  for known in memory.sessions {
-    // Older desks don't say when a document was seen, but it was there with its companion.
-    for path in known.files.value.documents {
-      tracker.documents[path].seen_at = memory.seen_at.get(path) else known.stamp.modified
-    }
-
-    has_names = tracker.habits.layout_of(names.name_of(known.companion)) is not none
-    tracker.pairings[known.companion] = Pairing {
-      program: known.program,
-      stamp: known.stamp,
-      folder_inode: known.folder_inode,
-      files: known.files.value.restored(path => path),
-      session: Session.new(now),
-      was_leftover: known.was_leftover or known.is_leftover,
-      byline: Byline.new(if has_names { known.editor } else { none }),
-      opened_at: now,
-    }
-  }
-
+  tracker.restore(memory)
   tracker
-}
-
-pub fn Tracker.memory(self) -> Memory {
-  var memory = Memory { has_looked: true, absences: @absences.values() }
-  for path, document in @documents {
-    if document.file.stamp is some(stamp) { memory.stamps[path] = stamp }
-    if document.seen_at is some(date) { memory.seen_at[path] = date }
-  }
-
-  for companion, pairing in @pairings {
-    Pairing { program, stamp, folder_inode, files, .. } = pairing
-    is_leftover = pairing.phase is :leftover
-    memory.sessions.push(KnownSession {
-      companion,
-      program,
-      stamp,
-      files: Flat(files.saved(path => path)),
-      folder_inode,
-      is_leftover,
-      keeps_files_open: is_leftover and pairing.session.keeps_files_open,
-      editor: pairing.byline.name,
-      was_leftover: pairing.was_leftover,
-    })
-  }
-
-  memory
 }
 
 // Nothing is known of a document until it has been watched for a while, so until then it's busy.
@@ -354,29 +273,57 @@ fn Tracker.match_up(
   claim only_adds(old @pairings, @pairings)
   claim moves_fit(@documents, tree)
 
+  // Each stage works on what the one before it has found.
+  @track_listed(tree, news, wanted, look)
+  @trace_documents(tree, news, look, is_held)
+  @pair_traced(tree, look)
+  match @last_run.take() {
+    some(memory) => @take_over(memory, tree, news, look, changed_at)
+    none => @search_for_lost(tree, news, look, changed_at)
+  }
+}
+
+// Gives each listed companion a session, and tracks every document that this look has to follow.
+fn Tracker.track_listed(edit self, tree: Tree, news: News, wanted: Set<Text>, look: Look) {
+  claim pairs_all(@pairings, tree)
+  claim only_adds(old @pairings, @pairings)
+
+  // A companion that has returned would no longer be recognized once it had a new session.
   @end_absences(tree, look)
   @pair_companions(tree, look)
-  spec listed = @pairings
   for path in wanted { @track(path, tree, look) }
+
+  // This goes by which companions have just been left with no document.
   @track_renamed_with_companions(tree, news, look)
+}
+
+// Finds which tracked documents are there, and then where the rest have gone. Their old files come
+// last, as one of those may be a tracked document that has moved on again.
+fn Tracker.trace_documents(
+  edit self,
+  tree: Tree,
+  news: News,
+  look: Look,
+  is_held: fn(Str) -> Bool,
+) {
+  claim identical(@pairings, old @pairings)
+  claim moves_fit(@documents, tree)
+
   replaced = @observe_documents(tree, news, look, is_held)
   @trace_missing(tree, news)
   @trace_old_files(tree, news, replaced)
+}
+
+// Gives the sessions the files that only tracing shows to be theirs. A remade companion inherits
+// the missing documents, and a session only claims the old files of the documents that it has by
+// then.
+fn Tracker.pair_traced(edit self, tree: Tree, look: Look) {
+  claim only_adds(old @pairings, @pairings)
+  claim if moves_fit(old @documents, tree) { moves_fit(@documents, tree) }
+
   @pair_missing_documents(tree)
   @pair_remade_companions(tree)
-  prove only_adds(listed, @pairings)
   @set_aside_old_files(tree, look)
-  prove only_adds(listed, @pairings)
-  last_run = @last_run.take()
-  if last_run is some(memory) { @pair_unseen_documents(memory, tree, look, changed_at) }
-  prove only_adds(listed, @pairings)
-  @note_losses(tree, news, look, changed_at)
-  @set_aside_suspects(tree, news, look, changed_at)
-  prove only_adds(listed, @pairings)
-  if last_run is not none { @backdate_sessions(tree, @started_on, look) }
-  prove only_adds(listed, @pairings)
-  if last_run is some(memory) { @restore_leftovers(memory, tree, look) }
-  prove only_adds(listed, @pairings)
 }
 
 fn Tracker.track(edit self, path: Str, tree: Tree, look: Look) {
@@ -485,50 +432,6 @@ fn Tracker.observe_documents(
   }
 
   replaced
-}
-
-// The files' dates are all there is to say how long the first look's sessions have been idle. After
-// that they're ignored, since they can come from a colleague's computer whose clock is wrong.
-fn Tracker.backdate_sessions(edit self, tree: Tree, now: Moment, look: Look) {
-  claim only_adds(old @pairings, @pairings)
-  claim if moves_fit(old @documents, tree) { moves_fit(@documents, tree) }
-
-  // What has changed since the last run's memory didn't happen just now.
-  for _, edit document in @documents { document.was_saved = false }
-  for companion, edit pairing in @pairings {
-    if tree.companion_at(companion) is some(found) and found.stamp != pairing.stamp {
-      (pairing.stamp, pairing.was_leftover) = (found.stamp, false)
-    }
-
-    var latest = pairing.stamp.modified
-    for path in pairing.files.all() {
-      if @documents[path].file.stamp is some(stamp) and stamp.modified > latest {
-        latest = stamp.modified
-      }
-    }
-
-    pairing.session = Session.new(look.ended - max(now - latest.moment(), 0s))
-  }
-}
-
-// The dates can't show that a program let go, so the last run's leftovers stay leftovers, unless
-// their files have changed or are held. They're known by their stamps, as they may have moved.
-fn Tracker.restore_leftovers(edit self, memory: Memory, tree: Tree, look: Look) {
-  claim only_adds(old @pairings, @pairings)
-  claim identical(@documents, old @documents)
-
-  leftovers = Map.of(memory.sessions.filter(each => each.is_leftover), each => (each.stamp, each))
-  for _, edit pairing in @pairings {
-    known = leftovers.get(pairing.stamp) else continue
-    stamps = known.files.value.documents.filter_map(path => memory.stamps.get(path))
-    is_used = pairing.files.documents.any(path => {
-      @documents[path].is_held() or (tree.stamp_of(path) is some(stamp) and not stamps.has(stamp))
-    })
-
-    if is_used { continue }
-    pairing.session = Session.left_over(known.keeps_files_open, look.began, @patience)
-    pairing.phase = :leftover
-  }
 }
 
 fn Tracker.observe_sessions(

@@ -2,36 +2,20 @@
 // guess which file that has become, but holds up each one that it could be.
 part of tracker
 
-// A document can be opened and renamed while the watcher is down, which leaves only a new companion
-// that fits nothing. If there's a file that it may have become, it's lost like any other.
-fn Tracker.pair_unseen_documents(
+// Finds what each document that couldn't be traced may have become, and has its sessions hold that
+// up.
+fn Tracker.search_for_lost(
   edit self,
-  memory: Memory,
   tree: Tree,
+  news: News,
   look: Look,
   changed_at: fn(Str) -> FileTime?,
 ) {
   claim only_adds(old @pairings, @pairings)
   claim if moves_fit(old @documents, tree) { moves_fit(@documents, tree) }
 
-  if not memory.has_looked { return }
-  known = Set.of(memory.sessions.map(each => each.stamp))
-  for companion in @strays() {
-    stamp = tree.companion_at(companion)?.stamp else continue
-    opened_at = (changed_at(companion) else stamp.modified).moment()
-    if known.has(stamp) or @started_on - opened_at >= @patience.stale { continue }
-
-    // The rename may have come in the same tick of the disk's clock.
-    seen_at = FileTime.of(opened_at - 1us)
-    folder = names.folder_of(companion)
-    for name in @habits.documents_of(names.name_of(companion)) {
-      if tree.fresh_in(folder, names.extension(name), seen_at, changed_at).is_empty() { continue }
-      path = names.join(folder, name)
-      file = Whereabouts { stamp: none, is_there: false }
-      @documents[path] = Document { file, seen_at, stirred_at: look.ended }
-      pair(edit @pairings, companion, [path])
-    }
-  }
+  @note_losses(tree, news, look, changed_at)
+  @set_aside_suspects(tree, news, look, changed_at)
 }
 
 // Gathers suspects from the first look at which a document is lost, since each look only shows what

@@ -1,6 +1,5 @@
 import io
 import system { FakeDisk }
-import tasks
 import ./fake_share { in_share, remove_file, set_age, write_files }
 import ./rig { rig }
 
@@ -69,21 +68,6 @@ test "a document can be lost after it was traced, set aside, or taken for a left
   _ = watch.looks(each(1, 5), place)
   watch.lose(place, last)
   expect watch.looks(6, last) == "mmm???"
-}
-
-test "a companion that fits no document only holds others up if it came while the watcher was down" {
-  write_files(["old.xlsx", "~$known.xlsx"])
-  var watch = rig(["old.xlsx", "b.xlsx"])
-  _ = tasks.sleep(1s)
-  write_files(["b.xlsx"])
-  expect watch.looks(4, "b.xlsx") == "bbbF"
-  watch = rig(["old.xlsx", "b.xlsx"], watch.tracker.memory())
-  expect watch.looks(4, "b.xlsx").ends_with("F")
-
-  write_files(["~$a.xlsx", "~$a.pptx", "c.xlsx"])
-  watch = rig(["old.xlsx", "b.xlsx"], watch.tracker.memory())
-  expect watch.looks(5, "c.xlsx") == "bbb??" and watch.looks(1, each("old.xlsx", "b.xlsx")) == "F"
-  expect watch.tracker.strays() == ["~$a.pptx", "~$known.xlsx"]
 }
 
 // What happens to all the exports, or to the one that's being edited.
