@@ -91,6 +91,15 @@ spec fn only_adds(before: Map<Text, Pairing>, after: Map<Text, Pairing>) -> Bool
   }
 }
 
+// Every session is as it was, with the same documents.
+spec fn keeps_sessions(before: Map<Text, Pairing>, after: Map<Text, Pairing>) -> Bool {
+  (every companion, _ in after { before.has(companion) }) and every companion, pairing in before {
+    after.get(companion) is some(now)
+      and (now.session, now.phase) == (pairing.session, pairing.phase)
+      and now.files.documents == pairing.files.documents
+  }
+}
+
 // Whether its session has taken in this look. It's missing exactly if the tree lacks its companion,
 // and a leftover exactly if that's there and has been idle for long enough.
 spec fn Pairing.is_up_to_date(

@@ -188,33 +188,6 @@ fn Tracker.pair_remade_companions(edit self, tree: Tree) {
   }
 }
 
-// A companion can move before it has a name. The pairing that it leaves behind takes the new one's,
-// or it would pass for a session that closed nameless.
-fn Tracker.name_moved_companions(edit self, tree: Tree) {
-  claim every companion, _ in @pairings { (old @pairings).has(companion) }
-  claim every companion, before in old @pairings {
-    @pairings.get(companion) is some(now) and now == Pairing { ..before, byline: now.byline }
-  }
-
-  if @documents.all((_, document) => document.file.moved_to is none) { return }
-  var editors = Map<(Text, Text), Text>()
-  for companion, pairing in @pairings {
-    if tree.companion_at(companion) is none { continue }
-    name = pairing.byline.name else continue
-    for path in pairing.files.documents {
-      editors[(pairing.program, @documents[path].file.moved_to else path)] = name
-    }
-  }
-
-  for companion, edit pairing in @pairings {
-    if pairing.byline.name is not none or tree.companion_at(companion) is not none { continue }
-    for path in pairing.files.documents {
-      place = @documents[path].file.moved_to else continue
-      pairing.byline = Byline.new(editors.get((pairing.program, place)) else continue)
-    }
-  }
-}
-
 // A save often renames the old version away and then puts a new one in its place. So a document has
 // only been renamed once its old name has stayed empty for the quiet time.
 fn Tracker.settle_renames(edit self, tree: Tree, look: Look) -> List<Event> {

@@ -1,6 +1,6 @@
 // Follows the share's sessions and documents from one look to the next. It uses no ports. To see
 // how its parts fit together, begin at `Tracker.observe`.
-part absences, promises, renames, restarts, untraced
+part absences, promises, reading, renames, restarts, untraced
 
 import format { Flat }
 import system { FileTime }
@@ -25,9 +25,13 @@ type Pairing {
   files: SessionFiles = SessionFiles {},
   session: Session,
   phase: Phase = :live,
-  was_leftover: Bool = false,  // at some look since its companion was last written
+  was_live: Bool = true,      // before the last look
+  was_touched: Bool = false,  // as that look's `Signs` had it
+
+  // reading.stet keeps these three up to date.
   byline: Byline,
-  opened_at: MonotonicTime,  // when it first could be read, or was written anew as a leftover
+  was_leftover: Bool = false,  // at some look since its companion was last written
+  opened_at: MonotonicTime,    // when it first could be read, or was written anew as a leftover
 }
 
 fn Pairing.new(companion: Companion, folder_inode: Int, look: Look) -> Pairing {
@@ -103,23 +107,6 @@ pub fn Tracker.sessions(self, document: Str) -> List<Evidence> {
 
 // Returns the same for every document that has a session.
 pub fn Tracker.all_sessions(self) -> read Map<Text, List<Evidence>> { @sessions_by_document }
-
-// Returns the name that a session would leave if it ended now. One that has outlasted its
-// companion's doesn't count, as someone else may have opened the document. Nor does a revived
-// leftover's, as anyone may have saved the document and then cleared that away.
-pub fn Tracker.closing_name(self, found: Evidence) -> Text? {
-  pairing = @pairings[found.companion]
-  is_sure = found.shows_open() and not pairing.byline.is_blank() and not pairing.was_leftover
-  if is_sure { found.editor } else { none }
-}
-
-// Returns the companion and the editor of each session whose companion has gone, if it had a name.
-pub fn Tracker.closing_editors(self, tree: Tree) -> List<(Text, Text)> {
-  @pairings.filter_map((companion, pairing) => {
-    if tree.companion_at(companion) is not none { return none }
-    (companion, try pairing.byline.name)
-  })
-}
 
 pub fn Tracker.held_without_session(self) -> List<Text> {
   @documents.filter_map((path, document) => {
@@ -244,7 +231,7 @@ pub fn Tracker.observe(
 
   @match_up(tree, news, wanted, look, is_held, changed_at)
   spec paired = @pairings
-  @observe_sessions(tree, news, wanted, look, is_held, read_start)
+  @update_sessions(tree, news, wanted, look, is_held, read_start)
   spec observed = @pairings
   renames = @settle_renames(tree, look)
   prove every companion, before in paired {
@@ -434,7 +421,8 @@ fn Tracker.observe_documents(
   replaced
 }
 
-fn Tracker.observe_sessions(
+// Moves each session on by this look, and ends those that have closed.
+fn Tracker.update_sessions(
   edit self,
   tree: Tree,
   news: News,
@@ -448,6 +436,34 @@ fn Tracker.observe_sessions(
       some(now) => now.files.documents == before.files.documents
       none => tree.companion_at(companion) is none and before.may_close(look, @patience.quiet)
     }
+  }
+
+  claim every companion, pairing in @pairings {
+    pairing.is_up_to_date(companion, tree, look, @patience)
+  }
+
+  // A session's signs compare its companion with the stamp that reading then replaces. One that has
+  // closed is only dropped once all that's known of it has been put in its absence.
+  @observe_sessions(tree, news, wanted, look, is_held)
+  @read_companions(tree, look, read_start)
+  @name_moved_companions(tree)
+  @note_absences(tree)
+  @pairings.retain((_, pairing) => pairing.phase is not :closed)
+}
+
+fn Tracker.observe_sessions(
+  edit self,
+  tree: Tree,
+  news: News,
+  wanted: Set<Text>,
+  look: Look,
+  is_held: fn(Str) -> Bool,
+) {
+  claim every companion, before in old @pairings {
+    @pairings.get(companion) is some(now)
+      and now.files.documents == before.files.documents
+      and (now.phase is not :closed
+        or (tree.companion_at(companion) is none and before.may_close(look, @patience.quiet)))
   }
 
   claim every companion, pairing in @pairings {
@@ -480,42 +496,8 @@ fn Tracker.observe_sessions(
     }
 
     signs = pairing.signs(companion, @documents, in_session, glanced_at, tree, news, is_held)
-    was_live = pairing.phase is :live
+    (pairing.was_live, pairing.was_touched) = (pairing.phase is :live, signs.was_touched)
     pairing.phase = pairing.session.observe(signs, look, @patience)
-    if tree.companion_at(companion) is some(found) {
-      is_rewritten = found.stamp != pairing.stamp
-      if is_rewritten and not was_live { pairing.opened_at = look.ended }
-      pairing.was_leftover =
-        pairing.phase is :leftover or (pairing.was_leftover and not is_rewritten)
-
-      // A hold can revive a leftover before any listing shows that it has been rewritten.
-      may_have_changed =
-        is_rewritten or signs.was_touched or (pairing.phase is :live and not was_live)
-      if may_have_changed or not pairing.byline.is_read {
-        reading = read_name(@habits, companion, read_start)
-        pairing.byline.take_in(reading, was_live, look)
-
-        // It may be a colleague's, so the wait for its name only begins once that can be read.
-        if reading is :leased and pairing.byline.name is none { pairing.opened_at = look.ended }
-      }
-
-      (pairing.stamp, pairing.folder_inode) = (found.stamp, tree.inode_above(companion))
-    }
-
-    pairing.byline.expire(look, @patience.quiet)
-  }
-
-  @name_moved_companions(tree)
-  @note_absences(tree)
-  @pairings.retain((_, pairing) => pairing.phase is not :closed)
-}
-
-fn read_name(habits: Habits, companion: Str, read_start: fn(Str) -> Contents) -> Reading {
-  layout = habits.layout_of(names.name_of(companion)) else return :nameless
-  match read_start(companion) {
-    :start(bytes) => if layout.name_in(bytes) is some(name) { :named(name) } else { :nameless }
-    :leased => :leased
-    :unreadable => :unreadable
   }
 }
 
