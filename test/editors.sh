@@ -1,27 +1,9 @@
 #!/bin/sh
 # Editors' names on a real disk: companions that could hang a reader, and a colleague who slips in.
 set -e
+. "$(dirname "$0")/helpers.sh"
 
-watcher=
-trap 'kill -9 $watcher 2>/dev/null || true' EXIT
-
-start() {
-  "$PROGRAM" watch share --desk desk --quiet 3s --poll 100ms --rescan 1h 2>>log &
-  watcher=$!
-}
-
-await() {
-  for _ in $(seq 300); do
-    if "$@" 2>/dev/null; then return; fi
-    sleep 0.1
-  done
-  echo "gave up waiting for: $*"
-  cat log desk/status.txt
-  exit 1
-}
-
-board_has() { grep -qxF -- "$1" desk/status.txt; }
-notices_are() { [ "$(ls desk/notices)" = "$1" ]; }
+options='--quiet 3s --rescan 1h'
 
 mkdir share
 touch share/Budget.xlsx share/Huge.xlsx share/Link.xlsx share/Pipe.xlsx
@@ -34,19 +16,18 @@ mkfifo 'share/~$Pipe.xlsx'
 Link.xlsx: open in Excel
 Pipe.xlsx: open in Excel' ]
 
-start
+start $options
 await board_has 'Pipe.xlsx: open in Excel'
-echo Budget.xlsx >desk/requests/Ann.txt
+ask Ann Budget.xlsx
 await notices_are 'Your turn - Ann.txt'
 : >'share/~$Budget.xlsx'
-await notices_are ''
+await notices_are
 cat share/dee >>'share/~$Budget.xlsx'
 await notices_are 'Place kept - Ann.txt'
 
-kill -9 $watcher
-wait $watcher || true
+crash
 rm desk/status.txt
-start
+start $options
 await board_has 'Budget.xlsx: open in Excel by Dee'
 notices_are 'Place kept - Ann.txt'
 rm 'share/~$Budget.xlsx'

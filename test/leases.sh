@@ -1,23 +1,11 @@
 #!/bin/sh
 # A program that won't give up its lease on a file, which only the real kernel can show.
 set -e
-
-watcher= holder=
-trap 'kill -9 $watcher $holder 2>/dev/null || true' EXIT
+. "$(dirname "$0")/helpers.sh"
 
 # This gives up well before the kernel would break a lease, which takes 45 seconds.
-await() {
-  for _ in $(seq 100); do
-    if "$@" 2>/dev/null; then return; fi
-    sleep 0.1
-  done
-  echo "gave up waiting for: $*"
-  cat log desk/status.txt
-  exit 1
-}
+await_seconds=10
 
-board_has() { grep -qxF -- "$1" desk/status.txt; }
-notices_are() { [ "$(ls desk/notices)" = "$1" ]; }
 line_is() { [ "$(sed -n '/^Budget/,/^Rota/s/^  //p' desk/status.txt | tr '\n' ' ')" = "$1 " ]; }
 signed() { printf '%55s\003\000%s\000%s\000%s\000' '' "$@"; }
 
@@ -36,23 +24,22 @@ for _ in range(500):
     except BlockingIOError:  # The watcher has it open.
         time.sleep(0.01)
 time.sleep(60)' "$1" &
-  holder=$!
+  other=$!
   await test -e leased
 }
 
-release() { kill $holder; wait $holder 2>/dev/null || true; }
+release() { kill $other; wait $other 2>/dev/null || true; }
 
 # Dee has Budget.xlsx open, Bob waits for it, and Ann has the turn for Rota.xlsx.
 begin() {
-  if [ -n "$watcher" ]; then kill $watcher; wait $watcher; fi
-  rm -rf share desk
+  if [ -n "$watcher" ]; then stop; fi
+  rm -rf share desk log
   mkdir -p share desk/requests
   touch share/Budget.xlsx share/Rota.xlsx
   signed D e e >'share/~$Budget.xlsx'
-  echo Budget.xlsx >desk/requests/Bob.txt
-  echo Rota.xlsx >desk/requests/Ann.txt
-  "$PROGRAM" watch share --desk desk --quiet 2s --poll 100ms 2>log &
-  watcher=$!
+  ask Bob Budget.xlsx
+  ask Ann Rota.xlsx
+  start --quiet 2s
   await notices_are 'Your turn - Ann.txt'
 }
 
@@ -84,14 +71,14 @@ done
 
 # A leased request keeps its place for longer than the quiet time, and a new one joins late.
 lease desk/requests/Bob.txt
-echo Budget.xlsx >desk/requests/Cy.txt
+ask Cy Budget.xlsx
 sleep 3
 release
 await line_is '1. Bob 2. Cy'
 echo Budget.xlsx >Eve.txt
 lease Eve.txt
 mv Eve.txt desk/requests
-echo Budget.xlsx >desk/requests/Flo.txt
+ask Flo Budget.xlsx
 await line_is '1. Bob 2. Cy 3. Flo'
 release
 await line_is '1. Bob 2. Cy 3. Flo 4. Eve'
@@ -112,7 +99,7 @@ lease companion
 mv companion 'share/~$Rota.xlsx'
 await board_has 'Rota.xlsx: open in Excel'
 sleep 3
-notices_are ''
+notices_are
 release
 await notices_are 'Place kept - Ann.txt'
 await board_has 'Rota.xlsx: open in Excel by Roy'
