@@ -33,8 +33,7 @@ These are the ones that neither SPEC.md nor README.md gives.
   notice's heading.
 
 ### Which document a request is for
-- Case doesn't matter. A partial path has to fit just one document, and a full path from a colleague's
-  computer counts only for its file name.
+- Case doesn't matter. A partial path has to fit just one document.
 - Words that are one document's whole path fit just that one, even if they also end another's path. That
   goes for a new request and for someone whose document can't be found, or a later request in the same
   words would be told first.
@@ -70,8 +69,7 @@ These are the ones that neither SPEC.md nor README.md gives.
 - A "Your turn" that's out isn't reworded.
 - "Place kept" names the session that the board shows. It doesn't come back once another notice has
   replaced it. An opening while the watcher is down brings no such notice, and isn't one of the two.
-- Nobody is told while the line can't be saved, or an old notice can't be removed. While the share or
-  the requests can't be read at all, the notices that are out stay as they are.
+- Nobody is told while the line can't be saved, or an old notice can't be removed.
 
 ### An editor's name
 - A name's words are parted by spaces, so the first word of `Roy, Cy` has the comma in it. A tab or a line
@@ -127,7 +125,6 @@ These are the ones that neither SPEC.md nor README.md gives.
 - Nothing in a folder that can't be read is called free. Links in the share aren't followed, and nothing
   in the desk counts as a document.
 - `--skip` takes a real folder, and not a link or the share's top. Otherwise the program exits with 2.
-- A desk that's renamed is still served, under its new name. If it's deleted, restart the watcher. Its
-  `requests` and `notices` folders are made again if they're deleted.
+- A desk that's renamed is still served, under its new name. If it's deleted, restart the watcher.
 - To ask whether a file is open for writing, the watcher takes a lease on it for some microseconds in
   each round. A program that opens it just then without blocking is told to try again.
